@@ -1,0 +1,3 @@
+module statemap
+
+go 1.23

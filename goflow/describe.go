@@ -1,0 +1,40 @@
+package goflow
+
+import "go/types"
+
+// A Query says what to look for in a package.
+type Query struct {
+	Field    string
+	Tags     []string // build tags
+	Excluded []string // constants that aren't modes
+}
+
+// A Description is what a package does to the field.
+type Description struct {
+	Constants []Constant
+	Skipped   []string
+}
+
+// A program is a package together with the field that holds its mode.
+type program struct {
+	*source
+	field *types.Var
+}
+
+// Describe fails if the package doesn't compile, or has no such field.
+func Describe(files []File, query Query) (Description, error) {
+	source, err := load(files, query.Tags)
+	if err != nil {
+		return Description{}, err
+	}
+	field, err := source.findField(query.Field)
+	if err != nil {
+		return Description{}, err
+	}
+	p := &program{source: source, field: field}
+	listed, err := p.listedModes(query.Excluded)
+	if err != nil {
+		return Description{}, err
+	}
+	return Description{Constants: rank(listed), Skipped: source.skipped}, nil
+}

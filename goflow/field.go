@@ -1,0 +1,99 @@
+package goflow
+
+import (
+	"fmt"
+	"go/ast"
+	"go/types"
+	"strings"
+)
+
+// findField accepts Type.field, a longer chain such as Type.state.mode, or the bare name of a field
+// that only one struct has.
+func (s *source) findField(name string) (*types.Var, error) {
+	find := s.fieldByChain
+	if !strings.Contains(name, ".") {
+		find = s.fieldByName
+	}
+	field, err := find(name)
+	if err != nil {
+		return nil, err
+	}
+	if isUnknown(field.Type()) {
+		return nil, fmt.Errorf("the type of %s is imported, so the package isn't self-contained", name)
+	}
+	basic, isBasic := field.Type().Underlying().(*types.Basic)
+	if !isBasic || basic.Info()&(types.IsInteger|types.IsString) == 0 {
+		return nil, fmt.Errorf("%s has type %s, but a mode must be an integer or a string", name, field.Type())
+	}
+	return field, nil
+}
+
+func (s *source) fieldByChain(chain string) (*types.Var, error) {
+	names := strings.Split(chain, ".")
+	owner := s.pkg.Scope().Lookup(names[0])
+	if owner == nil {
+		return nil, fmt.Errorf("the package has no type %s", names[0])
+	}
+	var field *types.Var
+	for _, name := range names[1:] {
+		found, _, _ := types.LookupFieldOrMethod(owner.Type(), true, s.pkg, name)
+		if field, _ = found.(*types.Var); field == nil {
+			return nil, fmt.Errorf("%s has no field %s", owner.Name(), name)
+		}
+		owner = field
+	}
+	return field.Origin(), nil
+}
+
+func (s *source) fieldByName(name string) (*types.Var, error) {
+	var fields []*types.Var
+	s.inspect(func(node ast.Node) {
+		if ident, ok := node.(*ast.Ident); ok && ident.Name == name {
+			if field, ok := s.info.Defs[ident].(*types.Var); ok && field.IsField() {
+				fields = append(fields, field)
+			}
+		}
+	})
+	switch len(fields) {
+	case 0:
+		return nil, fmt.Errorf("no struct has a field %s", name)
+	case 1:
+		return fields[0], nil
+	}
+	return nil, fmt.Errorf("%d structs have a field %s, so name one, as in Type.%[2]s", len(fields), name)
+}
+
+// isField reports whether an object is the mode field, in any instance of a generic struct.
+func (p *program) isField(object types.Object) bool {
+	variable, ok := object.(*types.Var)
+	return ok && variable.Origin() == p.field
+}
+
+func (p *program) selectsField(e ast.Expr) bool {
+	selector, ok := ast.Unparen(e).(*ast.SelectorExpr)
+	return ok && p.isField(p.info.Uses[selector.Sel])
+}
+
+func (p *program) isModeType(t types.Type) bool { return types.Identical(t, p.field.Type()) }
+
+// elementFor returns what a struct literal gives one of its fields, or nil if it leaves that zero.
+func elementFor(literal *ast.CompositeLit, structure *types.Struct, field *types.Var) ast.Expr {
+	for index, element := range literal.Elts {
+		if pair, isKeyed := element.(*ast.KeyValueExpr); isKeyed {
+			if pair.Key.(*ast.Ident).Name == field.Name() {
+				return pair.Value
+			}
+		} else if structure.Field(index).Origin() == field {
+			return element
+		}
+	}
+	return nil
+}
+
+// pointee returns what a pointer type points to, and any other type as it is.
+func pointee(t types.Type) types.Type {
+	if pointer, ok := t.Underlying().(*types.Pointer); ok {
+		return pointer.Elem()
+	}
+	return t
+}

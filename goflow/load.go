@@ -1,0 +1,162 @@
+// Package goflow reads a Go package, and describes what its code does to one struct field.
+package goflow
+
+import (
+	"bytes"
+	"errors"
+	"go/ast"
+	"go/build"
+	"go/parser"
+	"go/token"
+	"go/types"
+	"io"
+	"regexp"
+)
+
+// A File is one source file of the package.
+type File struct {
+	Name    string
+	Content []byte
+}
+
+// A source is a package that has been parsed and type-checked.
+type source struct {
+	fset    *token.FileSet
+	files   []*ast.File
+	skipped []string // the files that build constraints leave out
+	pkg     *types.Package
+	info    *types.Info
+}
+
+func load(files []File, tags []string) (*source, error) {
+	s := &source{fset: token.NewFileSet()}
+	for _, file := range files {
+		isBuilt, err := matchesConstraints(file, tags)
+		if err != nil {
+			return nil, err
+		}
+		if !isBuilt {
+			s.skipped = append(s.skipped, file.Name)
+			continue
+		}
+		parsed, err := parser.ParseFile(s.fset, file.Name, file.Content, parser.SkipObjectResolution)
+		if err != nil {
+			return nil, err
+		}
+		s.files = append(s.files, parsed)
+	}
+	if len(s.files) == 0 {
+		return nil, errors.New("there are no Go files to build")
+	}
+	return s, s.check()
+}
+
+func matchesConstraints(file File, tags []string) (bool, error) {
+	context := build.Default
+	context.BuildTags = tags
+	context.CgoEnabled = true
+	context.OpenFile = func(string) (io.ReadCloser, error) {
+		return io.NopCloser(bytes.NewReader(file.Content)), nil
+	}
+	return context.MatchFile("", file.Name)
+}
+
+// check returns the first type error that isn't just a result of leaving the imports unread.
+func (s *source) check() error {
+	s.info = &types.Info{
+		Types:      map[ast.Expr]types.TypeAndValue{},
+		Instances:  map[*ast.Ident]types.Instance{},
+		Defs:       map[*ast.Ident]types.Object{},
+		Uses:       map[*ast.Ident]types.Object{},
+		Implicits:  map[ast.Node]types.Object{},
+		Selections: map[*ast.SelectorExpr]*types.Selection{},
+	}
+	var problems []types.Error
+	config := types.Config{
+		Importer: unreadImports{},
+		Error:    func(err error) { problems = append(problems, err.(types.Error)) },
+	}
+	s.pkg, _ = config.Check(s.files[0].Name.Name, s.fset, s.files, s.info)
+
+	// go/types can't find a member that's promoted from an imported type, such as sync.Mutex's Lock.
+	mayBePromoted := map[token.Pos]bool{}
+	s.inspect(func(node ast.Node) {
+		if selector, ok := node.(*ast.SelectorExpr); ok && s.info.Uses[selector.Sel] == nil {
+			mayBePromoted[selector.Sel.Pos()] = selector.Sel.IsExported() &&
+				embedsUnknown(s.typeOf(selector.X), map[types.Type]bool{})
+		}
+	})
+	for _, problem := range problems {
+		if !problem.Soft && !mayBePromoted[problem.Pos] && !causedByImports.MatchString(problem.Msg) {
+			return problem
+		}
+	}
+	return nil
+}
+
+// Valid code gets these errors when its imports are unread. For example, go/types doesn't see that
+// panic(fmt.Sprint(x)) ends a function.
+var causedByImports = regexp.MustCompile(errUnread.Error() +
+	`|^missing return|have \(unknown type\)|^duplicate key unknown|^missing type in composite literal`)
+
+func embedsUnknown(t types.Type, seen map[types.Type]bool) bool {
+	t = pointee(t).Underlying()
+	if seen[t] {
+		return false
+	}
+	seen[t] = true
+	switch t := t.(type) {
+	case *types.Struct:
+		for index := range t.NumFields() {
+			if field := t.Field(index); field.Embedded() && embedsUnknown(field.Type(), seen) {
+				return true
+			}
+		}
+	case *types.Interface:
+		for index := range t.NumEmbeddeds() {
+			if embedsUnknown(t.EmbeddedType(index), seen) {
+				return true
+			}
+		}
+	}
+	return isUnknown(t)
+}
+
+// unreadImports gives go/types an empty package along with an error. It then accepts any name from
+// that package, and gives it the invalid type.
+type unreadImports struct{}
+
+var errUnread = errors.New("imports aren't read")
+
+// This finds the usual name in paths such as math/rand/v2, gopkg.in/yaml.v3 and x/go-gpio.
+var packageName = regexp.MustCompile(`(\w+?)(?:[./]v\d+|[.-]go)?$`)
+
+func (unreadImports) Import(path string) (*types.Package, error) {
+	if path == "unsafe" {
+		return types.Unsafe, nil
+	}
+	name := path
+	if match := packageName.FindStringSubmatch(path); match != nil {
+		name = match[1]
+	}
+	return types.NewPackage(path, name), errUnread
+}
+
+// typeOf returns the invalid type for an expression whose type depends on an import.
+func (s *source) typeOf(e ast.Expr) types.Type {
+	if t := s.info.TypeOf(e); t != nil {
+		return t
+	}
+	return types.Typ[types.Invalid]
+}
+
+func isUnknown(t types.Type) bool { return t.Underlying() == types.Typ[types.Invalid] }
+
+// inspect visits every node of the package in source order.
+func (s *source) inspect(visit func(ast.Node)) {
+	for _, file := range s.files {
+		for node := range ast.Preorder(file) {
+			visit(node)
+		}
+	}
+}

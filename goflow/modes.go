@@ -1,0 +1,126 @@
+package goflow
+
+import (
+	"cmp"
+	"fmt"
+	"go/ast"
+	"go/constant"
+	"go/token"
+	"go/types"
+	"slices"
+)
+
+// A Constant is one value that the field may hold.
+type Constant struct {
+	Names []string // the first is the one to show
+}
+
+// A mention is a constant as the code spells it in one place.
+type mention struct {
+	value constant.Value
+	name  string // empty for a literal or an expression
+}
+
+func (p *program) mentionIn(e ast.Expr) (mention, bool) {
+	found := mention{value: p.info.Types[e].Value}
+	if ident, ok := ast.Unparen(e).(*ast.Ident); ok {
+		found.name = ident.Name
+	}
+	isConstant := found.value != nil && found.value.Kind() != constant.Unknown
+	return found, isConstant && p.isModeType(p.typeOf(e))
+}
+
+// declaredModes returns the package's constants of the field's type, in source order. There are
+// none if that's a plain type such as int, since its constants may mean anything.
+func (p *program) declaredModes() []mention {
+	if _, isNamed := types.Unalias(p.field.Type()).(*types.Named); !isNamed {
+		return nil
+	}
+	var declared []*types.Const
+	for _, name := range p.pkg.Scope().Names() {
+		c, ok := p.pkg.Scope().Lookup(name).(*types.Const)
+		if ok && p.isModeType(c.Type()) && c.Val().Kind() != constant.Unknown {
+			declared = append(declared, c)
+		}
+	}
+	slices.SortFunc(declared, func(a, b *types.Const) int { return cmp.Compare(a.Pos(), b.Pos()) })
+	var modes []mention
+	for _, c := range declared {
+		modes = append(modes, mention{c.Val(), c.Name()})
+	}
+	return modes
+}
+
+// usedModes returns the constants that the code gives the field, or tests it for.
+func (p *program) usedModes() (modes []mention) {
+	pair := func(field, value ast.Expr) {
+		if mode, ok := p.mentionIn(value); ok && p.selectsField(field) {
+			modes = append(modes, mode)
+		}
+	}
+	p.inspect(func(node ast.Node) {
+		switch node := node.(type) {
+		case *ast.AssignStmt:
+			if node.Tok == token.ASSIGN && len(node.Lhs) == len(node.Rhs) {
+				for index, target := range node.Lhs {
+					pair(target, node.Rhs[index])
+				}
+			}
+		case *ast.BinaryExpr:
+			if node.Op == token.EQL || node.Op == token.NEQ {
+				pair(node.X, node.Y)
+				pair(node.Y, node.X)
+			}
+		case *ast.SwitchStmt:
+			for _, clause := range node.Body.List {
+				for _, value := range clause.(*ast.CaseClause).List {
+					pair(node.Tag, value)
+				}
+			}
+		case *ast.CompositeLit:
+			if structure, ok := pointee(p.typeOf(node)).Underlying().(*types.Struct); ok {
+				if mode, ok := p.mentionIn(elementFor(node, structure, p.field)); ok {
+					modes = append(modes, mode)
+				}
+			}
+		}
+	})
+	return modes
+}
+
+// listedModes returns the declared and the used modes, apart from those with an excluded name.
+func (p *program) listedModes(excluded []string) ([]mention, error) {
+	modes := append(p.declaredModes(), p.usedModes()...)
+	for _, name := range excluded {
+		if !slices.ContainsFunc(modes, func(m mention) bool { return m.name == name }) {
+			return nil, fmt.Errorf("%s can't be excluded, as it isn't one of the modes", name)
+		}
+	}
+	return slices.DeleteFunc(modes, func(m mention) bool { return slices.Contains(excluded, m.name) }), nil
+}
+
+// rank returns a Constant for each value, in rising order.
+func rank(mentions []mention) (constants []Constant) {
+	slices.SortStableFunc(mentions, func(a, b mention) int { return compareValues(a.value, b.value) })
+	for len(mentions) > 0 {
+		value := mentions[0].value
+		var names []string
+		for ; len(mentions) > 0 && compareValues(mentions[0].value, value) == 0; mentions = mentions[1:] {
+			if name := mentions[0].name; name != "" && !slices.Contains(names, name) {
+				names = append(names, name)
+			}
+		}
+		constants = append(constants, Constant{Names: append(names, value.ExactString())})
+	}
+	return constants
+}
+
+func compareValues(a, b constant.Value) int {
+	switch {
+	case constant.Compare(a, token.LSS, b):
+		return -1
+	case constant.Compare(b, token.LSS, a):
+		return 1
+	}
+	return 0
+}

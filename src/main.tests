@@ -1,0 +1,36 @@
+// These tests run the real main on a simulated machine.
+import server/scenarios { CommandResult, run_command }
+
+const types: Str = `
+  package p
+  type Mode int
+  const (Idle Mode = iota; Heating)
+  type T struct{ mode Mode }
+  `
+
+fn with_tool(scene: fn()) {
+  files: [(Str, [u8])] = [
+    ("p/types.go", types),
+    ("p/types_test.go", "not Go"),
+    ("p/_draft.go", "not Go"),
+    ("p/README", "not Go"),
+  ]
+
+  scenarios.run(main, autostart: false, files: files, scene)
+}
+
+test "a package is a folder or a file" with scenarios {
+  with_tool(() => {
+    expect run_command("{each("p", "p/types.go")} T.mode")
+      == CommandResult { stdout: "Modes of T.mode: Idle, Heating\n" }
+  })
+}
+
+test "what can't be read is refused" with scenarios {
+  with_tool(() => {
+    expect run_command("q T.mode")
+      == CommandResult { exit_code: 2, stderr: "statemap: \"q\": no such file or folder\n" }
+    expect run_command("p T.state")
+      == CommandResult { exit_code: 2, stderr: "statemap: T has no field state\n" }
+  })
+}

@@ -1,0 +1,21 @@
+// Reads a Go package with go/parser and go/types. reader.go answers the port, by calling goflow/.
+
+pub data Source { name: Text, content: List<u8> }
+
+// `excluded` names constants that have the field's type but aren't modes.
+pub data Query { field: Text, tags: List<Text> = [], excluded: List<Text> = [] }
+
+// One value that the field may hold. The first name is the one to show, and the last is its
+// literal.
+pub data Constant { names: List<Text> } where names.size > 0
+
+pub data Description {
+  constants: List<Constant>,  // in rising order of value
+  skipped: List<Text>,        // the files that build constraints leave out
+}
+
+pub data Refused { message: Text }
+
+pub port Reader {
+  describe(sources: [Source], query: Query) readonly -> Description fails Refused
+}

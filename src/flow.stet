@@ -1,0 +1,43 @@
+// A flow is what one entry point of a package does to one controller's mode. It's a graph whose
+// edges are steps, and a run is any path from node 0 whose tests pass.
+
+// The position of a constant among the package's constants, which are in rising order, or `other`.
+pub type Value = Int where it >= -1
+
+// Stands for every value that isn't one of those constants.
+pub const other: Value = -1
+
+pub type Operand = constant(Value) | variable(Size) | field | unknown
+
+pub type Relation = equal | unequal | less | at_most
+
+pub data Place { file: Text, line: Size }
+
+// `calls` are the calls that lead from the entry point to the assignment, outermost first.
+pub data Site { place: Place, calls: List<Place> = [] }
+
+pub type Step =
+  | pass
+  | guard(condition: Text)  // does nothing, but says in the source's words why a run came this way
+  | test(left: Operand, relation: Relation, right: Operand)
+  | set(variable: Size, operand: Operand)
+  | assign(site: Site, operand: Operand)  // the only step that makes a transition
+  | reset(operand: Operand)               // the mode is now this, as in a controller that's new
+  | forget(place: Place)                  // the mode may be changed by code that isn't followed
+
+pub data Edge { from: Size, to: Size, step: Step }
+
+pub data Flow { node_count: Size, edges: List<Edge> }
+  where node_count > 0, edges.all(edge => edge.from < node_count and edge.to < node_count)
+
+// Whether two values can be related in this way. `other` can be anywhere in the order, and two of
+// them may differ or not.
+pub fn Relation.may_hold(self, left: Value, right: Value) -> Bool {
+  is_either_other = left == other or right == other
+  match self {
+    :equal => left == right
+    :unequal => is_either_other or left != right
+    :less => is_either_other or left < right
+    :at_most => is_either_other or left <= right
+  }
+}

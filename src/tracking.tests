@@ -1,0 +1,165 @@
+import ./flow { Place, Relation, Site, Step }
+
+const idle = 0
+const heating = 1
+const cooling = 2
+const place = Place { file: "t.go", line: 1 }
+
+fn assign(operand: Operand) -> Step { :assign(Site { place }, operand) }
+
+// Returns (edge, from, to) for each move of a flow with three constants.
+fn moves_of(flow: Flow) -> Set<(Int, Int, Int)> {
+  Set.of(
+    track(flow, 3).moves(flow).map(move => (Int(move.edge), Int(move.from), Int(move.to.value)))
+  )
+}
+
+fn moves_along(steps: List<Step>) -> List<(Int, Int, Int)> {
+  edges = List.filled_by(steps.size, at => Edge { from: at, to: at + 1, step: steps[at] })
+  moves_of(Flow { node_count: steps.size + 1, edges }).keys().sorted()
+}
+
+test "an assignment with no guard is possible from every mode" {
+  expect moves_along([assign(:constant(idle))])
+    == [(0, other, idle), (0, idle, idle), (0, heating, idle), (0, cooling, idle)]
+}
+
+test "two assignments in a row are two moves" {
+  guard = Step.test(:field, :equal, :constant(heating))
+  expect moves_along([guard, assign(:constant(idle)), assign(:constant(cooling))])
+    == [(1, heating, idle), (2, idle, cooling)]
+}
+
+test "a copy of the mode stands for it until the mode changes" {
+  save = Step.set(0, :field)
+  guard = Step.test(:variable(0), :equal, :constant(heating))
+  expect moves_along([save, guard, assign(:constant(idle))]) == [(2, heating, idle)]
+  expect moves_along([save, :reset(:constant(cooling)), guard, assign(:variable(0))])
+    == [(3, cooling, heating)]
+}
+
+// The generated flows are small, so that their edges meet and form loops.
+type Node = Int where 0 <= it <= 3
+type Term = low | middle | high | stray | first | second | field | unknown
+
+type Action =
+  | pass
+  | test(Term, Relation, Term)
+  | set_first(Term)
+  | set_second(Term)
+  | assign(Term)
+  | reset(Term)
+  | forget
+
+fn Term.operand(self, variable_count: Size) -> Operand {
+  match self {
+    :low => :constant(0)
+    :middle => :constant(1)
+    :high => :constant(2)
+    :stray => :constant(other)
+    :first => if variable_count > 0 { :variable(0) } else { :unknown }
+    :second => if variable_count > 1 { :variable(1) } else { :field }
+    :field => :field
+    :unknown => :unknown
+  }
+}
+
+fn flow_of(actions: [(Node, Node, Action)], variable_count: Size) -> Flow {
+  edges = actions.map(((from, to, action)) => {
+    step: Step = match action {
+      :pass => :pass
+      :test(a, relation, b) => :test(a.operand(variable_count), relation, b.operand(variable_count))
+      :set_first(term) => :set(0, term.operand(variable_count))
+      :set_second(term) => :set(1, term.operand(variable_count))
+      :assign(term) => assign(term.operand(variable_count))
+      :reset(term) => :reset(term.operand(variable_count))
+      :forget => :forget(place)
+    }
+
+    Edge { from, to, step }
+  })
+
+  Flow { node_count: 4, edges }
+}
+
+// The model visits every state that a run can reach, one at a time.
+data State { node: Int, mode: Int, variables: List<Int> }
+
+const all_values: List<Int> = [-1, 0, 1, 2]
+
+fn State.values(self, operand: Operand) -> List<Int> {
+  match operand {
+    :constant(value) => [value]
+    :variable(variable) => [@variables[variable]]
+    :field => [@mode]
+    :unknown => all_values
+  }
+}
+
+// Here the constants are 0, 10 and 20, and other values lie around and between them.
+fn numbers_for(value: Int) -> List<Int> {
+  if value == -1 { [-5, 5, 15, 25] } else { [value * 10] }
+}
+
+fn can_pass(left: Int, relation: Relation, right: Int) -> Bool {
+  numbers_for(left).any(a => numbers_for(right).any(b => match relation {
+    :equal => a == b
+    :unequal => a != b
+    :less => a < b
+    :at_most => a <= b
+  }))
+}
+
+fn State.after(self, edge: Edge) -> List<State> {
+  moved = State { ..self, node: edge.to }
+  match edge.step {
+    :pass | :guard(_) => [moved]
+    :test(left, relation, right) => if @values(left)
+        .any(a => @values(right).any(b => can_pass(a, relation, b))) {
+      [moved]
+    } else {
+      []
+    }
+    :set(variable, operand) => @values(operand).map(value => {
+      var next = copy moved
+      next.variables[variable] = value
+      next
+    })
+    :assign(_, operand) | :reset(operand) => @values(operand).map(mode => State { ..moved, mode })
+    :forget(_) => all_values.map(mode => State { ..moved, mode })
+  }
+}
+
+fn model_moves(flow: Flow) -> Set<(Int, Int, Int)> {
+  var pending = List<State>(), seen = Set<State>(), moves = Set<(Int, Int, Int)>()
+  for mode in all_values {
+    for a in all_values {
+      for b in all_values { pending.push(State { node: 0, mode, variables: [a, b] }) }
+    }
+  }
+
+  while pending.pop() is some(state) {
+    if not seen.add(state) { continue }
+    for index, edge in flow.edges {
+      if edge.from != state.node { continue }
+      for next in state.after(edge) {
+        if edge.step is :assign(_, _) { moves.add((index, state.mode, next.mode)) }
+        pending.push(next)
+      }
+    }
+  }
+
+  moves
+}
+
+test "no move of any run is missed" (actions: List<(Node, Node, Action)>) {
+  flow = flow_of(actions, variable_count: 2)
+  expect moves_of(flow).has_all(model_moves(flow))
+}
+
+test "without variables, every move is one that some run makes" (
+  actions: List<(Node, Node, Action)>,
+) {
+  flow = flow_of(actions, variable_count: 0)
+  expect moves_of(flow) == model_moves(flow)
+}

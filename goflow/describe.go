@@ -12,13 +12,15 @@ type Query struct {
 // A Description is what a package does to the field.
 type Description struct {
 	Constants []Constant
+	Flows     []Flow
 	Skipped   []string
 }
 
 // A program is a package together with the field that holds its mode.
 type program struct {
 	*source
-	field *types.Var
+	field    *types.Var
+	mentions []mention
 }
 
 // Describe fails if the package doesn't compile, or has no such field.
@@ -36,5 +38,6 @@ func Describe(files []File, query Query) (Description, error) {
 	if err != nil {
 		return Description{}, err
 	}
-	return Description{Constants: rank(listed), Skipped: source.skipped}, nil
+	flows := p.flows()
+	return Description{Constants: p.numberConstants(listed, flows), Flows: flows, Skipped: source.skipped}, nil
 }

@@ -99,8 +99,34 @@ func (p *program) listedModes(excluded []string) ([]mention, error) {
 	return slices.DeleteFunc(modes, func(m mention) bool { return slices.Contains(excluded, m.name) }), nil
 }
 
+// literal returns the operand for a constant.
+func (p *program) literal(m mention) Operand {
+	p.mentions = append(p.mentions, m)
+	return Operand{Kind: Literal, Index: len(p.mentions) - 1}
+}
+
+// numberConstants returns the listed modes in rising order, and makes the flows refer to them by
+// their positions.
+func (p *program) numberConstants(listed []mention, flows []Flow) []Constant {
+	constants, values := rank(listed)
+	for _, flow := range flows {
+		for index := range flow.Edges {
+			for _, operand := range []*Operand{&flow.Edges[index].Left, &flow.Edges[index].Right} {
+				if operand.Kind != Literal {
+					continue
+				}
+				position, found := slices.BinarySearchFunc(values, p.mentions[operand.Index].value, compareValues)
+				if operand.Index = position; !found {
+					operand.Index = Other
+				}
+			}
+		}
+	}
+	return constants
+}
+
 // rank returns a Constant for each value, in rising order.
-func rank(mentions []mention) (constants []Constant) {
+func rank(mentions []mention) (constants []Constant, values []constant.Value) {
 	slices.SortStableFunc(mentions, func(a, b mention) int { return compareValues(a.value, b.value) })
 	for len(mentions) > 0 {
 		value := mentions[0].value
@@ -111,8 +137,9 @@ func rank(mentions []mention) (constants []Constant) {
 			}
 		}
 		constants = append(constants, Constant{Names: append(names, value.ExactString())})
+		values = append(values, value)
 	}
-	return constants
+	return constants, values
 }
 
 func compareValues(a, b constant.Value) int {

@@ -1,10 +1,12 @@
 // statemap PACKAGE FIELD
 //
-// Prints the modes of a Go package's field.
+// Prints the transitions of a Go package's mode field.
 import cli
 import io
 import system
+import ./machine
 import ./reader { Query, Reader, Source }
+import ./report
 
 // Recovers the state machine in a Go package.
 data Options {
@@ -38,8 +40,7 @@ fn read_package(package: cli.File) -> List<Source> {
 fn run(options: Options) {
   query = Query { field: options.field, tags: options.tags, excluded: options.excluded }
   description = Reader.describe(read_package(options.package), query)
-  names = description.constants.map(constant => constant.names[0])
-  io.write_stdout("Modes of {options.field}: {names.join(", ")}\n")
+  io.write_stdout(report.text(options.field, machine.extract(description)))
 }
 
 fn main() -> u8 {

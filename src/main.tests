@@ -6,6 +6,7 @@ const types: Str = `
   type Mode int
   const (Idle Mode = iota; Heating)
   type T struct{ mode Mode }
+  func (t *T) Heat() { t.mode = Heating }
   `
 
 fn with_tool(scene: fn()) {
@@ -21,8 +22,15 @@ fn with_tool(scene: fn()) {
 
 test "a package is a folder or a file" with scenarios {
   with_tool(() => {
-    expect run_command("{each("p", "p/types.go")} T.mode")
-      == CommandResult { stdout: "Modes of T.mode: Idle, Heating\n" }
+    stdout = """
+      Modes of T.mode: Idle, Heating
+
+      FROM     TO       LINE
+      Idle     Heating  types.go:5
+      Heating  Heating  types.go:5
+
+      """
+    expect run_command("{each("p", "p/types.go")} T.mode") == CommandResult { stdout }
   })
 }
 

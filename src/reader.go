@@ -2,6 +2,7 @@
 package main
 
 import (
+	"go/token"
 	"statemap/goflow"
 	"strings"
 )
@@ -14,9 +15,60 @@ func Describe(sources []Source, query Query) (Description, error) {
 	}
 	return Description{
 		Constants: convert(found.Constants, func(c goflow.Constant) Constant { return Constant(c) }),
+		Flows:     convert(found.Flows, flowOf),
 		Skipped:   found.Skipped,
 	}, nil
 }
+
+func flowOf(flow goflow.Flow) Flow {
+	return Flow{NodeCount: flow.NodeCount, Edges: convert(flow.Edges, func(edge goflow.Edge) Edge {
+		return Edge{From: edge.From, To: edge.To, Step: stepOf(edge.Step)}
+	})}
+}
+
+var relations = map[token.Token]Relation{
+	token.EQL: RelationEqual,
+	token.NEQ: RelationUnequal,
+	token.LSS: RelationLess,
+	token.LEQ: RelationAtMost,
+}
+
+func stepOf(step goflow.Step) Step {
+	left, right := operandOf(step.Left), operandOf(step.Right)
+	switch step.Kind {
+	case goflow.Pass:
+		return StepPass{}
+	case goflow.Guard:
+		return StepGuard{step.Condition}
+	case goflow.Test:
+		return StepTest{left, relations[step.Relation], right}
+	case goflow.Set:
+		return StepSet{step.Left.Index, right}
+	case goflow.Assign:
+		return StepAssign{Site{placeOf(step.Place), convert(step.Calls, placeOf)}, right}
+	case goflow.Reset:
+		return StepReset{right}
+	case goflow.Forget:
+		return StepForget{placeOf(step.Place)}
+	}
+	panic("a step has no kind")
+}
+
+func operandOf(operand goflow.Operand) Operand {
+	switch operand.Kind {
+	case goflow.Unknown:
+		return OperandUnknown{}
+	case goflow.Literal:
+		return OperandConstant{operand.Index}
+	case goflow.Variable:
+		return OperandVariable{operand.Index}
+	case goflow.Field:
+		return OperandField{}
+	}
+	panic("an operand has no kind")
+}
+
+func placeOf(place goflow.Place) Place { return Place(place) }
 
 func convert[From, To any](items []From, one func(From) To) []To {
 	converted := make([]To, len(items))

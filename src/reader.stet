@@ -1,4 +1,5 @@
 // Reads a Go package with go/parser and go/types. reader.go answers the port, by calling goflow/.
+import ./flow { Flow }
 
 pub data Source { name: Text, content: List<u8> }
 
@@ -11,7 +12,8 @@ pub data Constant { names: List<Text> } where names.size > 0
 
 pub data Description {
   constants: List<Constant>,  // in rising order of value
-  skipped: List<Text>,        // the files that build constraints leave out
+  flows: List<Flow>,
+  skipped: List<Text>,  // the files that build constraints leave out
 }
 
 pub data Refused { message: Text }

@@ -1,0 +1,67 @@
+package goflow
+
+import "go/token"
+
+// These types mirror those of src/flow.stet, which says what they mean.
+
+type Flow struct {
+	NodeCount int
+	Edges     []Edge
+}
+
+type Edge struct {
+	From, To int
+	Step
+}
+
+type StepKind int
+
+const (
+	Pass   StepKind = iota
+	Guard           // Condition
+	Test            // Left, Relation, Right
+	Set             // Left is the variable, and Right its value
+	Assign          // Place, Calls, Right
+	Reset           // Right
+	Forget          // Place
+)
+
+// A Step only uses the fields that are listed beside its kind.
+type Step struct {
+	Kind        StepKind
+	Condition   string
+	Left, Right Operand
+	Relation    token.Token // EQL, NEQ, LSS or LEQ
+	Place       Place
+	Calls       []Place
+}
+
+type OperandKind int
+
+const (
+	Unknown OperandKind = iota
+	Literal
+	Variable
+	Field
+)
+
+// An Operand's Index numbers a variable or a constant. While flows are being built, a constant's is
+// its position in program.mentions.
+type Operand struct {
+	Kind  OperandKind
+	Index int
+}
+
+// Other is the index of every constant that the field is never given.
+const Other = -1
+
+type Place struct {
+	File string
+	Line int
+}
+
+// placeOf ignores //line comments, so that it names a line of the files that were read.
+func (s *source) placeOf(pos token.Pos) Place {
+	position := s.fset.PositionFor(pos, false)
+	return Place{File: position.Filename, Line: position.Line}
+}

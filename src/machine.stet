@@ -1,0 +1,36 @@
+// Builds the transition table from the flows.
+import ./flow { Flow, Site, other }
+import ./reader { Constant, Description }
+import ./tracking
+
+// A mode is the position of its constant.
+pub type Mode = Size
+
+pub data Transition { from: Mode, to: Mode, site: Site }
+
+pub data Machine { constants: List<Constant>, transitions: List<Transition> }
+
+pub fn Machine.name(self, mode: Mode) -> Str { @constants[mode].names[0] }
+
+fn transitions_of(flow: Flow, constant_count: Size) -> List<Transition> {
+  var transitions = List<Transition>()
+  for move in tracking.track(flow, constant_count).moves(flow) {
+    :assign(site, _) = flow.edges[move.edge].step else panic("a move is made by an assignment")
+    if move.from != other and move.to.value != other {
+      transitions.push(Transition { from: move.from, to: move.to.value, site })
+    }
+  }
+
+  transitions
+}
+
+pub fn extract(description: Description) -> Machine {
+  var distinct = Set<Transition>()
+  for flow in description.flows {
+    distinct.extend(transitions_of(flow, description.constants.size))
+  }
+
+  var transitions = distinct.into_list()
+  transitions.sort_by(row => (row.from, row.to, row.site.place.file[..], row.site.place.line))
+  Machine { constants: description.constants, transitions }
+}

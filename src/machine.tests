@@ -1,0 +1,50 @@
+// These tests take Go code through the real reader to the table.
+import ./reader { Query, Reader }
+import ./samples { controller }
+
+fn machine_of(code: Str) -> Machine {
+  extract(Reader.describe(controller(code), Query { field: "T.mode" }))
+}
+
+// Returns the pairs of modes in the table, as in "AB BC" for A to B and B to C.
+fn pairs(code: Str) -> Text {
+  machine = machine_of(code)
+  var found = machine.transitions.map(row => "{machine.name(row.from)}{machine.name(row.to)}")
+  found.dedup()
+  found.join(" ")
+}
+
+// The same, for the body of one method.
+fn pairs_in(body: Str) -> Text { pairs("func (t *T) F(u *T, m M) \{ {body} }") }
+
+const every_pair: Str = "AA AB AC BA BB BC CA CB CC"
+
+test "an assignment with no known guard is possible from every mode" {
+  expect pairs_in("t.mode = B") == "AB BB CB"
+  expect pairs_in("if t.on \{ (t.mode) = B }") == "AB BB CB"
+}
+
+test "a value that isn't known may be every mode" {
+  body =
+    each("t.mode = m", "t.mode++", "t.mode += B", "t.mode = M(t.n)", "for t.mode = range m \{}")
+  expect pairs_in(body) == every_pair
+}
+
+test "a constant with no name is a mode too" { expect pairs_in("t.mode = 7") == "A7 B7 C7 77" }
+
+test "a field of the same name in another struct is left out" {
+  expect pairs(`type U struct{ mode M }; func (u *U) F() { u.mode = B }`) == ""
+}
+
+test "each transition cites its own line" {
+  machine = machine_of(`
+    func (t *T) F() { t.mode = A }
+    //line other.go:100
+    func (t *T) G() { t.n,
+      t.mode = 1, B }
+    `)
+  expect machine.transitions.size == 6
+  for row in machine.transitions {
+    expect row.site.place.file == "t.go" and row.site.place.line == if row.to == 0 { 1 } else { 4 }
+  }
+}

@@ -3,40 +3,72 @@ package goflow
 import (
 	"go/ast"
 	"go/token"
+	"slices"
 )
 
-// flows returns a flow for each assignment to the field. No guard is known yet.
+// A builder turns one function into a flow. A flow follows one controller's field, its subject.
+type builder struct {
+	*program
+	subject  path
+	assigned []path // every field that the function assigns
+	flow     Flow
+	at       int // the node that the next step starts from
+}
+
+// flows returns a flow for each field that each function assigns.
 func (p *program) flows() (flows []Flow) {
 	p.inspect(func(node ast.Node) {
-		for index, target := range targetsOf(node) {
-			if !p.selectsField(target) {
-				continue
-			}
-			step := Step{Kind: Assign, Place: p.placeOf(target.Pos())}
-			if s, ok := node.(*ast.AssignStmt); ok && s.Tok == token.ASSIGN && len(s.Lhs) == len(s.Rhs) {
-				if mode, ok := p.mentionIn(s.Rhs[index]); ok {
-					step.Right = p.literal(mode)
-				}
-			}
-			flows = append(flows, Flow{NodeCount: 2, Edges: []Edge{{From: 0, To: 1, Step: step}}})
+		var body *ast.BlockStmt
+		switch node := node.(type) {
+		case *ast.FuncDecl:
+			body = node.Body
+		case *ast.FuncLit:
+			body = node.Body
+		}
+		if body == nil {
+			return
+		}
+		for _, subject := range p.build(body, nil).assigned {
+			flows = append(flows, p.build(body, subject).flow)
 		}
 	})
 	return flows
 }
 
-// targetsOf returns what a statement assigns to, or declares with :=.
-func targetsOf(node ast.Node) []ast.Expr {
-	switch node := node.(type) {
-	case *ast.AssignStmt:
-		return node.Lhs
-	case *ast.IncDecStmt:
-		return []ast.Expr{node.X}
-	case *ast.RangeStmt:
-		if node.Value != nil {
-			return []ast.Expr{node.Key, node.Value}
-		} else if node.Key != nil {
-			return []ast.Expr{node.Key}
-		}
-	}
-	return nil
+func (p *program) build(body *ast.BlockStmt, subject path) *builder {
+	b := &builder{program: p, subject: subject}
+	b.at = b.newNode()
+	b.statement(body)
+	return b
+}
+
+func (b *builder) newNode() int {
+	b.flow.NodeCount++
+	return b.flow.NodeCount - 1
+}
+
+// edge leaves the current node as it is, so that several edges can start there.
+func (b *builder) edge(to int, step Step) {
+	b.flow.Edges = append(b.flow.Edges, Edge{From: b.at, To: to, Step: step})
+}
+
+func (b *builder) step(step Step) {
+	next := b.newNode()
+	b.edge(next, step)
+	b.at = next
+}
+
+// join goes on to a node that other edges may lead to as well.
+func (b *builder) join(node int) {
+	b.edge(node, Step{Kind: Pass})
+	b.at = node
+}
+
+// stop makes the code that follows unreachable, up to the next join.
+func (b *builder) stop() { b.at = b.newNode() }
+
+func (b *builder) forget(pos token.Pos) { b.step(Step{Kind: Forget, Place: b.placeOf(pos)}) }
+
+func (b *builder) isSubject(place path) bool {
+	return !place.isOpaque() && slices.Equal(place, b.subject)
 }

@@ -21,6 +21,7 @@ type program struct {
 	*source
 	field    *types.Var
 	mentions []mention
+	shared   map[*types.Var]bool
 }
 
 // Describe fails if the package doesn't compile, or has no such field.
@@ -38,6 +39,7 @@ func Describe(files []File, query Query) (Description, error) {
 	if err != nil {
 		return Description{}, err
 	}
+	p.findSharedVariables()
 	flows := p.flows()
 	return Description{Constants: p.numberConstants(listed, flows), Flows: flows, Skipped: source.skipped}, nil
 }

@@ -48,3 +48,46 @@ test "each transition cites its own line" {
     expect row.site.place.file == "t.go" and row.site.place.line == if row.to == 0 { 1 } else { 4 }
   }
 }
+
+test "two assignments in a row are two transitions" {
+  expect pairs_in(`if t.mode == A { t.mode = B; t.mode = C }`) == "AB BC"
+}
+
+test "a condition narrows the modes on both of its sides" {
+  expect pairs_in(`if t.mode == A { t.mode = B } else { t.mode = A }`) == "AB BA CA"
+  expect pairs_in(`if A != t.mode { return }; t.mode = C`) == "AC"
+  expect pairs_in(`if t.mode > A && !(t.mode >= C) { t.mode = A }`) == "BA"
+  expect pairs_in(`if t.mode < B || t.mode == C && t.on { t.mode = B }`) == "AB CB"
+  expect pairs_in(`if t.mode == A || t.on { t.mode = B }`) == "AB BB CB"
+  expect pairs_in(`if t.mode <= B { if t.on { t.mode = A } }; if false { t.mode = C }`) == "AA BA"
+}
+
+test "a test of one controller doesn't guard another" {
+  expect pairs_in(`if u.mode == A { t.mode = B }`) == "AB BB CB"
+  expect pairs_in(`if t.mode == A { t = u; t.mode = B }`) == "AB BB CB"
+  expect pairs_in(`p := &t; if t.mode == A { *p = u; t.mode = B }`) == "AB BB CB"
+  expect pairs_in(`if t.mode == A { t, t.mode = u, B; t.mode = C }`) == "AB AC BC CC"
+}
+
+test "two pointers may be the same controller, but two fields can't" {
+  expect pairs_in(`if t.mode == A && u.mode == A { u.mode = B; t.mode = C }`) == "AB AC BC"
+  expect pairs(`
+    type S struct{ up, down T }
+    func (s *S) F() { if s.up.mode == A && s.down.mode == A { s.down.mode = B; s.up.mode = C } }
+    `)
+    == "AB AC"
+}
+
+fn pairs_in_zones(body: Str) -> Text {
+  pairs(`type S struct{ T; all []T; now *T }; func (s *S) F(i, j int, u *T) {` + body + "}")
+}
+
+test "a controller may be embedded, an element, or behind a pointer" {
+  expect pairs_in_zones(`if s.mode == A { (*s).T.mode = B }`) == "AB"
+  expect pairs_in_zones(`if s.all[i].mode == A { s.all[i].mode = B }`) == "AB"
+  expect pairs_in_zones(`if s.now.mode == A { s.now.mode = B }`) == "AB"
+  expect pairs_in_zones(`if s.all[i].mode == A { s.all[j].mode = B }`) == "AB BB CB"
+  expect pairs_in_zones(`if s.all[i].mode == A { i++; s.all[i].mode = B }`) == "AB BB CB"
+  expect pairs_in_zones(`if s.all[s.n].mode == A { s.n++; s.all[s.n].mode = B }`) == "AB BB CB"
+  expect pairs_in_zones(`if s.now.mode == A { s.now = u; s.now.mode = B }`) == "AB BB CB"
+}

@@ -1,0 +1,102 @@
+package goflow
+
+import (
+	"go/ast"
+	"go/constant"
+	"go/token"
+)
+
+// disturbs reports whether evaluating the expressions may change a mode.
+func (b *builder) disturbs(expressions ...ast.Expr) bool {
+	for _, e := range expressions {
+		for node := range ast.Preorder(e) {
+			if call, ok := node.(*ast.CallExpr); ok && !b.info.Types[call.Fun].IsType() {
+				return true
+			}
+		}
+	}
+	return false
+}
+
+// evaluate adds the steps for the expressions' side effects.
+func (b *builder) evaluate(expressions ...ast.Expr) {
+	for _, e := range expressions {
+		if b.disturbs(e) {
+			b.forget(e.Pos())
+		}
+	}
+}
+
+// peek returns the value of an expression that has been evaluated. Go doesn't say whether a field
+// is read before or after the calls beside it, so isStale says that those may change the mode.
+func (b *builder) peek(e ast.Expr, isStale bool) Operand {
+	if mode, ok := b.mentionIn(e); ok {
+		return b.literal(mode)
+	}
+	if !isStale && b.isSubject(b.pathOf(e)) {
+		return Operand{Kind: Field}
+	}
+	return Operand{}
+}
+
+// branch leads from the current node to yes where a condition may be true, and to no where it may
+// be false. The caller has to set the current node afterwards.
+func (b *builder) branch(condition ast.Expr, yes, no int) {
+	if value := b.info.Types[condition].Value; value != nil && value.Kind() == constant.Bool {
+		if constant.BoolVal(value) {
+			b.join(yes)
+		} else {
+			b.join(no)
+		}
+		return
+	}
+	switch e := ast.Unparen(condition).(type) {
+	case *ast.UnaryExpr:
+		if e.Op == token.NOT {
+			b.branch(e.X, no, yes)
+			return
+		}
+	case *ast.BinaryExpr:
+		if e.Op == token.LAND || e.Op == token.LOR {
+			second := b.newNode()
+			if e.Op == token.LAND {
+				b.branch(e.X, second, no)
+			} else {
+				b.branch(e.X, yes, second)
+			}
+			b.at = second
+			b.branch(e.Y, yes, no)
+			return
+		}
+		if b.isModeType(b.typeOf(e.X)) && b.isModeType(b.typeOf(e.Y)) {
+			isStale := b.disturbs(e)
+			b.evaluate(e.X, e.Y)
+			b.compare(b.peek(e.X, isStale), e.Op, b.peek(e.Y, isStale), yes, no)
+			return
+		}
+	}
+	b.evaluate(condition)
+	b.edge(yes, Step{Kind: Pass})
+	b.edge(no, Step{Kind: Pass})
+}
+
+var opposite = map[token.Token]token.Token{
+	token.EQL: token.NEQ, token.NEQ: token.EQL,
+	token.LSS: token.GEQ, token.GEQ: token.LSS,
+	token.GTR: token.LEQ, token.LEQ: token.GTR,
+}
+
+func (b *builder) compare(left Operand, op token.Token, right Operand, yes, no int) {
+	b.edge(yes, test(left, op, right))
+	b.edge(no, test(left, opposite[op], right))
+}
+
+func test(left Operand, op token.Token, right Operand) Step {
+	switch op {
+	case token.GTR:
+		return test(right, token.LSS, left)
+	case token.GEQ:
+		return test(right, token.LEQ, left)
+	}
+	return Step{Kind: Test, Left: left, Relation: op, Right: right}
+}

@@ -1,0 +1,118 @@
+package goflow
+
+import (
+	"go/ast"
+	"go/token"
+	"go/types"
+	"slices"
+)
+
+// A path names a place in memory, such as s.zones[i].mode, so that a test of one controller isn't
+// taken as a guard for another. It starts with a *types.Var, or with an ast.Node if it's opaque,
+// which means that nothing is known of the place. The rest are of the four types below.
+type path []any
+
+type (
+	member  string
+	element struct{ index any } // a private *types.Var, or a constant's text
+	deref   struct{}
+	address struct{}
+)
+
+func (p path) then(steps ...any) path {
+	p = slices.Clone(p)
+	for _, step := range steps {
+		if step == (deref{}) && p[len(p)-1] == (address{}) {
+			p = p[:len(p)-1]
+		} else {
+			p = append(p, step)
+		}
+	}
+	return p
+}
+
+func (p path) isOpaque() bool {
+	_, isVariable := p[0].(*types.Var)
+	return !isVariable
+}
+
+// dependsOn reports whether the path names another place once the variable is set.
+func (p path) dependsOn(v *types.Var) bool {
+	return slices.ContainsFunc(p, func(step any) bool { return step == v || step == element{v} })
+}
+
+// mayBeSame is false only if the paths end in different variables, or in different fields.
+func mayBeSame(a, b path) bool {
+	isStorage := func(step any) bool {
+		switch step.(type) {
+		case member, *types.Var:
+			return true
+		}
+		return false
+	}
+	for i, j := len(a)-1, len(b)-1; i >= 0 && j >= 0 && isStorage(a[i]) && isStorage(b[j]); i, j = i-1, j-1 {
+		if a[i] != b[j] {
+			return false
+		}
+	}
+	return true
+}
+
+// isFragile reports whether a path follows a pointer that other code could point elsewhere.
+func (p *program) isFragile(place path) bool {
+	if len(place) < 2 {
+		return false
+	}
+	root, _ := place[0].(*types.Var)
+	return place[1] == (deref{}) && !p.isPrivate(root) || slices.Contains(place[2:], any(deref{}))
+}
+
+func (b *builder) pathOf(e ast.Expr) path {
+	switch e := ast.Unparen(e).(type) {
+	case *ast.Ident:
+		if v := b.variableOf(e); v != nil {
+			return path{v}
+		}
+	case *ast.StarExpr:
+		return b.pathOf(e.X).then(deref{})
+	case *ast.UnaryExpr:
+		if e.Op == token.AND {
+			return b.pathOf(e.X).then(address{})
+		}
+	case *ast.SelectorExpr:
+		if selection := b.info.Selections[e]; selection != nil && selection.Kind() == types.FieldVal {
+			place, _ := b.pathThrough(e.X, selection.Index())
+			return place
+		}
+	case *ast.IndexExpr:
+		if index, ok := b.indexOf(e.Index); ok {
+			if _, isArray := b.typeOf(e.X).Underlying().(*types.Array); isArray {
+				return b.pathOf(e.X).then(index)
+			}
+			return b.pathOf(e.X).then(deref{}, index)
+		}
+	}
+	return path{e}
+}
+
+// pathThrough follows the fields that a selection lists, which include the embedded ones.
+func (b *builder) pathThrough(base ast.Expr, fields []int) (path, types.Type) {
+	place, t := b.pathOf(base), b.typeOf(base)
+	for _, index := range fields {
+		if isPointer(t) {
+			place = place.then(deref{})
+		}
+		field := pointee(t).Underlying().(*types.Struct).Field(index)
+		place, t = place.then(member(field.Name())), field.Type()
+	}
+	return place, t
+}
+
+func (b *builder) indexOf(e ast.Expr) (element, bool) {
+	if value := b.info.Types[e].Value; value != nil {
+		return element{value.ExactString()}, true
+	}
+	place := b.pathOf(e)
+	v, _ := place[0].(*types.Var)
+	return element{v}, len(place) == 1 && b.isPrivate(v)
+}

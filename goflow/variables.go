@@ -1,0 +1,83 @@
+package goflow
+
+import (
+	"go/ast"
+	"go/token"
+	"go/types"
+)
+
+// targetsOf returns what a statement assigns to, or declares with :=.
+func targetsOf(node ast.Node) []ast.Expr {
+	switch node := node.(type) {
+	case *ast.AssignStmt:
+		return node.Lhs
+	case *ast.IncDecStmt:
+		return []ast.Expr{node.X}
+	case *ast.RangeStmt:
+		if node.Value != nil {
+			return []ast.Expr{node.Key, node.Value}
+		} else if node.Key != nil {
+			return []ast.Expr{node.Key}
+		}
+	}
+	return nil
+}
+
+// variableOf returns the variable that an expression names or declares, or nil.
+func (s *source) variableOf(e ast.Expr) *types.Var {
+	ident, ok := ast.Unparen(e).(*ast.Ident)
+	if !ok {
+		return nil
+	}
+	variable, _ := s.info.ObjectOf(ident).(*types.Var)
+	return variable
+}
+
+// addressTakenBy returns x for &x, and for x.f where the method f takes a pointer to x or into it.
+func (s *source) addressTakenBy(node ast.Node) ast.Expr {
+	switch node := node.(type) {
+	case *ast.UnaryExpr:
+		if node.Op == token.AND {
+			return node.X
+		}
+	case *ast.SelectorExpr:
+		selection := s.info.Selections[node]
+		if selection != nil && selection.Kind() == types.MethodVal &&
+			hasPointerReceiver(selection.Obj().(*types.Func)) && !isPointer(s.typeOf(node.X)) {
+			return node.X
+		}
+	}
+	return nil
+}
+
+func isPointer(t types.Type) bool {
+	_, ok := t.Underlying().(*types.Pointer)
+	return ok
+}
+
+func hasPointerReceiver(method *types.Func) bool {
+	receiver := method.Signature().Recv()
+	return receiver != nil && isPointer(receiver.Type())
+}
+
+// findSharedVariables notes the variables that can change through a pointer or in a closure.
+func (p *program) findSharedVariables() {
+	p.shared = map[*types.Var]bool{}
+	p.inspect(func(node ast.Node) {
+		p.shared[p.variableOf(p.addressTakenBy(node))] = true
+		if closure, ok := node.(*ast.FuncLit); ok {
+			for inner := range ast.Preorder(closure) {
+				for _, target := range targetsOf(inner) {
+					if v := p.variableOf(target); v != nil && (v.Pos() < closure.Pos() || v.Pos() >= closure.End()) {
+						p.shared[v] = true
+					}
+				}
+			}
+		}
+	})
+}
+
+// isPrivate reports whether a variable only changes by assignments in its own function.
+func (p *program) isPrivate(v *types.Var) bool {
+	return v != nil && v.Parent() != p.pkg.Scope() && !p.shared[v]
+}

@@ -3,6 +3,7 @@ package goflow
 import (
 	"go/ast"
 	"go/token"
+	"go/types"
 	"slices"
 )
 
@@ -29,6 +30,13 @@ func (b *builder) assign(targets, sources []ast.Expr) {
 		} else if !b.isPrivate(v) && !b.selectsField(target) && b.isFragile(b.subject) {
 			b.forget(target.Pos())
 		}
+	}
+}
+
+// define gives a variable a value that isn't known.
+func (b *builder) define(object types.Object) {
+	if v, ok := object.(*types.Var); ok && b.subject.dependsOn(v) {
+		b.step(Step{Kind: Reset})
 	}
 }
 

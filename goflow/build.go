@@ -13,6 +13,14 @@ type builder struct {
 	assigned []path // every field that the function assigns
 	flow     Flow
 	at       int // the node that the next step starts from
+	*frame
+}
+
+// A frame is the builder's state for the body of one function.
+type frame struct {
+	exits      []exit
+	labels     map[string]int
+	nextClause int // where fallthrough leads
 }
 
 // flows returns a flow for each field that each function assigns.
@@ -36,7 +44,7 @@ func (p *program) flows() (flows []Flow) {
 }
 
 func (p *program) build(body *ast.BlockStmt, subject path) *builder {
-	b := &builder{program: p, subject: subject}
+	b := &builder{program: p, subject: subject, frame: &frame{labels: map[string]int{}}}
 	b.at = b.newNode()
 	b.statement(body)
 	return b

@@ -1,6 +1,7 @@
 package goflow
 
 import (
+	"fmt"
 	"go/ast"
 	"go/token"
 )
@@ -12,6 +13,12 @@ func (b *builder) statements(list []ast.Stmt) {
 }
 
 func (b *builder) statement(s ast.Stmt) {
+	label := ""
+	for labeled, ok := s.(*ast.LabeledStmt); ok; labeled, ok = s.(*ast.LabeledStmt) {
+		label, s = labeled.Label.Name, labeled.Stmt
+		b.join(b.labelNode(label))
+	}
+
 	switch s := s.(type) {
 	case nil, *ast.EmptyStmt:
 	case *ast.BlockStmt:
@@ -32,12 +39,42 @@ func (b *builder) statement(s ast.Stmt) {
 	case *ast.ReturnStmt:
 		b.evaluate(s.Results...)
 		b.stop()
+	case *ast.DeclStmt:
+		b.declaration(s.Decl.(*ast.GenDecl))
+	case *ast.SendStmt:
+		b.evaluate(s.Chan, s.Value)
+	case *ast.GoStmt:
+		b.evaluate(s.Call)
+	case *ast.DeferStmt:
+		b.evaluate(s.Call)
+	case *ast.BranchStmt:
+		b.jump(s)
+	case *ast.ForStmt:
+		b.forStatement(s, label)
+	case *ast.RangeStmt:
+		b.rangeStatement(s, label)
+	case *ast.SwitchStmt:
+		b.switchStatement(s, label)
+	case *ast.TypeSwitchStmt:
+		b.typeSwitch(s, label)
+	case *ast.SelectStmt:
+		b.selectStatement(s, label)
 	default:
-		// Other statements aren't followed yet, so each of their assignments has no known guard.
-		for node := range ast.Preorder(s) {
-			b.forget(s.Pos())
-			b.assign(targetsOf(node), nil)
+		panic(fmt.Sprintf("%T is a statement that isn't known", s))
+	}
+}
+
+func (b *builder) declaration(d *ast.GenDecl) {
+	if d.Tok != token.VAR {
+		return
+	}
+	for _, spec := range d.Specs {
+		spec := spec.(*ast.ValueSpec)
+		var targets []ast.Expr
+		for _, name := range spec.Names {
+			targets = append(targets, name)
 		}
+		b.assign(targets, spec.Values)
 	}
 }
 

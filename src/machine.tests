@@ -91,3 +91,39 @@ test "a controller may be embedded, an element, or behind a pointer" {
   expect pairs_in_zones(`if s.all[s.n].mode == A { s.n++; s.all[s.n].mode = B }`) == "AB BB CB"
   expect pairs_in_zones(`if s.now.mode == A { s.now = u; s.now.mode = B }`) == "AB BB CB"
 }
+
+test "a switch narrows the modes in each clause" {
+  expect pairs_in(`switch t.mode { case A: t.mode = B; case B, C: t.mode = A }`) == "AB BA CA"
+  expect pairs_in(`switch t.mode { default: t.mode = A; case A, B: }`) == "CA"
+  expect pairs_in(`switch { case t.mode == A: case t.on, t.mode == B: t.mode = A }`) == "BA CA"
+  expect pairs_in(`switch t.mode { case A: t.mode = B; fallthrough; case C: t.mode = A }`)
+    == "AB BA CA"
+  expect pairs_in(`switch t.mode { case A: if t.on { break }; return; case B: return }; t.mode = B`)
+    == "AB CB"
+}
+
+test "a loop carries its modes round to the next turn" {
+  expect pairs_in(`if t.mode == A { for t.on { t.mode = B } }`) == "AB BB"
+  expect pairs_in(`if t.mode == A { for range 3 { t.mode = B; t.mode = C } }`) == "AB BC CB"
+  expect pairs_in(`if t.mode == A { for ; t.on; t.mode = C { t.mode = B; continue } }`)
+    == "AB BC CB"
+  expect pairs_in(`for t.mode != A { }; t.mode = B`) == "AB"
+  expect pairs_in_zones(
+    `for i = range s.all { if j > 0 { s.all[i].mode = B } else if s.all[i].mode != A { return } }`
+  ) == "AB BB CB"
+}
+
+test "labels and goto are followed" {
+  expect pairs_in(`out: for { switch t.mode { case A: break out; default: break } }; t.mode = B`)
+    == "AB"
+  expect pairs_in(`if t.mode != A { return }; again: t.mode = B; if t.on { goto again }`) == "AB BB"
+  expect pairs_in(`if t.mode == A { goto set }; return; set: t.mode = C`) == "AC"
+  expect pairs_in(`next: for { for t.mode != A { continue next }; t.mode = B }`) == "AB"
+}
+
+test "each clause of a select or a type switch starts from the same modes" {
+  expect pairs_in(
+    `if t.mode == A { switch any(m).(type) { case int: t.mode = B; case M: t.mode = C } }`
+  ) == "AB AC"
+  expect pairs_in(`var c chan M; select { case <-c: t.mode = B; case t.mode = <-c: }`) == every_pair
+}

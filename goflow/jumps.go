@@ -1,0 +1,190 @@
+package goflow
+
+import (
+	"go/ast"
+	"go/token"
+)
+
+// An exit is where break and continue lead in one loop, switch or select.
+type exit struct {
+	label      string
+	onBreak    int
+	onContinue int // none in a switch or a select
+}
+
+const none = -1
+
+// within builds the inside of a statement that can be left by break, and goes on after it.
+func (b *builder) within(label string, onContinue int, build func(end int)) {
+	end := b.newNode()
+	b.exits = append(b.exits, exit{label: label, onBreak: end, onContinue: onContinue})
+	build(end)
+	b.exits = b.exits[:len(b.exits)-1]
+	b.at = end
+}
+
+func (b *builder) labelNode(label string) int {
+	if _, ok := b.labels[label]; !ok {
+		b.labels[label] = b.newNode()
+	}
+	return b.labels[label]
+}
+
+func (b *builder) jump(s *ast.BranchStmt) {
+	b.join(b.destination(s))
+	b.stop()
+}
+
+func (b *builder) destination(s *ast.BranchStmt) int {
+	switch s.Tok {
+	case token.GOTO:
+		return b.labelNode(s.Label.Name)
+	case token.FALLTHROUGH:
+		return b.nextClause
+	}
+	for index := len(b.exits) - 1; index >= 0; index-- {
+		exit := b.exits[index]
+		if s.Label != nil && s.Label.Name != exit.label {
+			continue
+		}
+		if s.Tok == token.BREAK {
+			return exit.onBreak
+		}
+		if exit.onContinue != none {
+			return exit.onContinue
+		}
+	}
+	panic("go/types accepted a jump that leads nowhere")
+}
+
+func (b *builder) forStatement(s *ast.ForStmt, label string) {
+	b.statement(s.Init)
+	head, body, post := b.newNode(), b.newNode(), b.newNode()
+	b.within(label, post, func(end int) {
+		b.join(head)
+		if s.Cond == nil {
+			b.join(body)
+		} else {
+			b.branch(s.Cond, body, end)
+		}
+		b.at = body
+		b.statement(s.Body)
+		b.join(post)
+		b.statement(s.Post)
+		b.join(head)
+	})
+}
+
+func (b *builder) rangeStatement(s *ast.RangeStmt, label string) {
+	b.evaluate(s.X)
+	head := b.newNode()
+	b.within(label, head, func(end int) {
+		b.join(head)
+		b.edge(end, Step{Kind: Pass})
+		b.assign(targetsOf(s), nil)
+		b.statement(s.Body)
+		b.join(head)
+	})
+}
+
+func (b *builder) switchStatement(s *ast.SwitchStmt, label string) {
+	b.statement(s.Init)
+	tag := b.switchTag(s)
+	b.within(label, none, func(end int) {
+		var bodies []int
+		otherwise := end
+		for _, clause := range s.Body.List {
+			body := b.newNode()
+			bodies = append(bodies, body)
+			values := clause.(*ast.CaseClause).List
+			if values == nil {
+				otherwise = body
+			}
+			for _, value := range values {
+				next := b.newNode()
+				b.matchCase(s, tag, value, body, next)
+				b.at = next
+			}
+		}
+		b.join(otherwise)
+
+		outer := b.nextClause
+		bodies = append(bodies, end)
+		for index, clause := range s.Body.List {
+			b.at, b.nextClause = bodies[index], bodies[index+1]
+			b.statements(clause.(*ast.CaseClause).Body)
+			b.join(end)
+		}
+		b.nextClause = outer
+	})
+}
+
+func (b *builder) switchTag(s *ast.SwitchStmt) Operand {
+	if s.Tag == nil {
+		return Operand{}
+	}
+	isStale := b.disturbs(s.Tag)
+	for _, clause := range s.Body.List {
+		isStale = isStale || b.disturbs(clause.(*ast.CaseClause).List...)
+	}
+	b.evaluate(s.Tag)
+	return b.peek(s.Tag, isStale)
+}
+
+func (b *builder) matchCase(s *ast.SwitchStmt, tag Operand, value ast.Expr, yes, no int) {
+	if s.Tag == nil {
+		b.branch(value, yes, no)
+		return
+	}
+	b.evaluate(value)
+	b.compare(tag, token.EQL, b.peek(value, b.disturbs(value)), yes, no)
+}
+
+func (b *builder) typeSwitch(s *ast.TypeSwitchStmt, label string) {
+	b.statement(s.Init)
+	b.evaluate(switchedValue(s))
+	start := b.at
+	b.within(label, none, func(end int) {
+		hasDefault := false
+		for _, clause := range s.Body.List {
+			clause := clause.(*ast.CaseClause)
+			hasDefault = hasDefault || clause.List == nil
+			b.at = start
+			b.define(b.info.Implicits[clause])
+			b.statements(clause.Body)
+			b.join(end)
+		}
+		if !hasDefault {
+			b.at = start
+			b.join(end)
+		}
+	})
+}
+
+func switchedValue(s *ast.TypeSwitchStmt) ast.Expr {
+	if assignment, ok := s.Assign.(*ast.AssignStmt); ok {
+		return ast.Unparen(assignment.Rhs[0]).(*ast.TypeAssertExpr).X
+	}
+	return ast.Unparen(s.Assign.(*ast.ExprStmt).X).(*ast.TypeAssertExpr).X
+}
+
+func (b *builder) selectStatement(s *ast.SelectStmt, label string) {
+	// Go evaluates every clause's channel and sent value before it chooses a clause.
+	for _, clause := range s.Body.List {
+		if receive, ok := clause.(*ast.CommClause).Comm.(*ast.AssignStmt); ok {
+			b.evaluate(receive.Rhs...)
+		} else {
+			b.statement(clause.(*ast.CommClause).Comm)
+		}
+	}
+	start := b.at
+	b.within(label, none, func(end int) {
+		for _, clause := range s.Body.List {
+			clause := clause.(*ast.CommClause)
+			b.at = start
+			b.assign(targetsOf(clause.Comm), nil)
+			b.statements(clause.Body)
+			b.join(end)
+		}
+	})
+}

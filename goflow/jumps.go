@@ -65,9 +65,16 @@ func (b *builder) forStatement(s *ast.ForStmt, label string) {
 		if s.Cond == nil {
 			b.join(body)
 		} else {
-			b.branch(s.Cond, body, end)
+			done := b.newNode()
+			b.branch(s.Cond, body, done)
+			b.at = done
+			if s.Post == nil { // That a counter has run out says nothing to a reader.
+				b.guard(denied(s.Cond))
+			}
+			b.join(end)
+			b.at = body
+			b.guard(affirmed(s.Cond))
 		}
-		b.at = body
 		b.statement(s.Body)
 		b.join(post)
 		b.statement(s.Post)
@@ -91,23 +98,7 @@ func (b *builder) switchStatement(s *ast.SwitchStmt, label string) {
 	b.statement(s.Init)
 	tag := b.switchTag(s)
 	b.within(label, none, func(end int) {
-		var bodies []int
-		otherwise := end
-		for _, clause := range s.Body.List {
-			body := b.newNode()
-			bodies = append(bodies, body)
-			values := clause.(*ast.CaseClause).List
-			if values == nil {
-				otherwise = body
-			}
-			for _, value := range values {
-				next := b.newNode()
-				b.matchCase(s, tag, value, body, next)
-				b.at = next
-			}
-		}
-		b.join(otherwise)
-
+		bodies := b.chooseClause(s, tag, end)
 		outer := b.nextClause
 		bodies = append(bodies, end)
 		for index, clause := range s.Body.List {
@@ -117,6 +108,42 @@ func (b *builder) switchStatement(s *ast.SwitchStmt, label string) {
 		}
 		b.nextClause = outer
 	})
+}
+
+// chooseClause adds the tests of a switch, and returns the node at which each clause's body starts.
+func (b *builder) chooseClause(s *ast.SwitchStmt, tag Operand, end int) (bodies []int) {
+	otherwise := end
+	var unmatched []ast.Expr
+	for _, clause := range s.Body.List {
+		body, values := b.newNode(), clause.(*ast.CaseClause).List
+		bodies = append(bodies, body)
+		if values == nil {
+			otherwise = body
+			continue
+		}
+		matched := b.newNode()
+		for _, value := range values {
+			next := b.newNode()
+			b.matchCase(s, tag, value, matched, next)
+			b.at = next
+			if s.Tag == nil {
+				b.guard(denied(value))
+			} else {
+				// With a tag, a match implies that the earlier ones failed, so only the default says so.
+				unmatched = append(unmatched, value)
+			}
+		}
+		next := b.at
+		b.at = matched
+		b.guardClause(s, values)
+		b.join(body)
+		b.at = next
+	}
+	for _, value := range unmatched {
+		b.guard(denied(caseCondition(s, value)))
+	}
+	b.join(otherwise)
+	return bodies
 }
 
 func (b *builder) switchTag(s *ast.SwitchStmt) Operand {
@@ -150,6 +177,7 @@ func (b *builder) typeSwitch(s *ast.TypeSwitchStmt, label string) {
 			clause := clause.(*ast.CaseClause)
 			hasDefault = hasDefault || clause.List == nil
 			b.at = start
+			b.guardTypeClause(s, clause)
 			b.define(b.info.Implicits[clause])
 			b.statements(clause.Body)
 			b.join(end)
@@ -182,6 +210,7 @@ func (b *builder) selectStatement(s *ast.SelectStmt, label string) {
 		for _, clause := range s.Body.List {
 			clause := clause.(*ast.CommClause)
 			b.at = start
+			b.guardCommunication(clause.Comm)
 			b.assign(targetsOf(clause.Comm), nil)
 			b.statements(clause.Body)
 			b.join(end)

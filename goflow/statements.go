@@ -83,9 +83,11 @@ func (b *builder) ifStatement(s *ast.IfStmt) {
 	yes, no, end := b.newNode(), b.newNode(), b.newNode()
 	b.branch(s.Cond, yes, no)
 	b.at = yes
+	b.guard(affirmed(s.Cond))
 	b.statement(s.Body)
 	b.join(end)
 	b.at = no
+	b.guard(denied(s.Cond))
 	b.statement(s.Else)
 	b.join(end)
 }

@@ -1,23 +1,28 @@
 // Builds the transition table from the flows.
 import ./flow { Flow, Site, other }
+import ./guards
 import ./reader { Constant, Description }
 import ./tracking
 
 // A mode is the position of its constant.
 pub type Mode = Size
 
-pub data Transition { from: Mode, to: Mode, site: Site }
+// `conditions` are those that every run passes on its way to making the transition.
+pub data Transition { from: Mode, to: Mode, site: Site, conditions: List<Text> }
 
 pub data Machine { constants: List<Constant>, transitions: List<Transition> }
 
 pub fn Machine.name(self, mode: Mode) -> Str { @constants[mode].names[0] }
 
 fn transitions_of(flow: Flow, constant_count: Size) -> List<Transition> {
+  flow_guards = guards.of(flow)
   var transitions = List<Transition>()
   for move in tracking.track(flow, constant_count).moves(flow) {
-    :assign(site, _) = flow.edges[move.edge].step else panic("a move is made by an assignment")
+    edge = flow.edges[move.edge]
+    :assign(site, _) = edge.step else panic("a move is made by an assignment")
     if move.from != other and move.to.value != other {
-      transitions.push(Transition { from: move.from, to: move.to.value, site })
+      conditions = flow_guards.before([move.to.chosen_at else edge.from, edge.from])
+      transitions.push(Transition { from: move.from, to: move.to.value, site, conditions })
     }
   }
 

@@ -127,3 +127,35 @@ test "each clause of a select or a type switch starts from the same modes" {
   ) == "AB AC"
   expect pairs_in(`var c chan M; select { case <-c: t.mode = B; case t.mode = <-c: }`) == every_pair
 }
+
+// Returns the distinct conditions of the transitions to B.
+fn conditions(code: Str) -> List<Text> {
+  rows = machine_of(code).transitions.filter(row => row.to == 1)
+  Set.of(rows.map(row => row.conditions.join(" && "))).into_list()
+}
+
+fn conditions_in(body: Str) -> List<Text> {
+  conditions("func (t *T) F(x any, c chan M) \{ {body} }")
+}
+
+test "a transition has the conditions that every run passes on the way to it" {
+  expect conditions_in(`t.mode = B`) == [""]
+  expect conditions_in(`if t.on { t.n++ }; t.mode = B`) == [""]
+  expect conditions_in(`if t.mode == A || t.on { if t.n < 3 { t.mode = B } }`)
+    == ["(t.mode == A || t.on) && t.n < 3"]
+  expect conditions_in(
+    `if !t.on { return }; if t.n < 3 {} else if t.mode != A {} else { t.mode = B }`
+  ) == ["t.on && !(t.n < 3) && t.mode == A"]
+  expect conditions_in(`for i := 0; i < 3; i++ {}; for t.on {}; for t.n > 0 { t.mode = B }`)
+    == ["!t.on && t.n > 0"]
+}
+
+test "the clauses of a switch or a select are conditions too" {
+  expect conditions_in(`switch t.mode { case B: case A, C: t.mode = B }`)
+    == ["(t.mode == A || t.mode == C)"]
+  expect conditions_in(`switch t.n { default: t.mode = B; case 1, 2: }`) == ["t.n != 1 && t.n != 2"]
+  expect conditions_in(`switch { case t.on: case t.n > 1: t.mode = B }`) == ["!t.on && t.n > 1"]
+  expect conditions_in(`switch t.n { case 1: fallthrough; case 2: t.mode = B }`) == [""]
+  expect conditions_in(`switch x.(type) { case int, M: t.mode = B }`) == ["x is int or M"]
+  expect conditions_in(`select { case <-c: t.mode = B; default: }`) == ["<-c"]
+}

@@ -25,9 +25,9 @@ test "a package is a folder or a file" with scenarios {
     stdout = """
       Modes of T.mode: Idle, Heating
 
-      FROM     TO       LINE
-      Idle     Heating  types.go:5
-      Heating  Heating  types.go:5
+      FROM     TO       LINE        WHEN
+      Idle     Heating  types.go:5  -
+      Heating  Heating  types.go:5  -
 
       """
     expect run_command("{each("p", "p/types.go")} T.mode") == CommandResult { stdout }

@@ -7,9 +7,10 @@ import ./machine { Machine }
 fn cite(place: Place) -> Text { "{place.file}:{place.line}" }
 
 fn transition_table(machine: Machine) -> Text {
-  var rows: List<List<Text>> = [["FROM", "TO", "LINE"]]
+  var rows: List<List<Text>> = [["FROM", "TO", "LINE", "WHEN"]]
   for row in machine.transitions {
-    rows.push([machine.name(row.from), machine.name(row.to), cite(row.site.place)])
+    when = if row.conditions.is_empty() { "-" } else { row.conditions.join(" && ") }
+    rows.push([machine.name(row.from), machine.name(row.to), cite(row.site.place), when])
   }
 
   unicode.format_table(rows, [])

@@ -7,6 +7,8 @@ import ./tracking
 // A mode is the position of its constant.
 pub type Mode = Size
 
+pub data Change { from: Mode, to: Mode }
+
 // `conditions` are those that every run passes on its way to making the transition.
 pub data Transition { from: Mode, to: Mode, site: Site, conditions: List<Text> }
 

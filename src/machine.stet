@@ -9,12 +9,13 @@ pub type Mode = Size
 
 pub data Change { from: Mode, to: Mode }
 
+// Assigning the current mode again isn't a real change.
+pub fn Change.is_real(self) -> Bool { @from != @to }
+
 // `conditions` are those that every run passes on its way to making the transition.
-pub data Transition { from: Mode, to: Mode, site: Site, conditions: List<Text> }
+pub data Transition { change: Change, site: Site, conditions: List<Text> }
 
-pub data Machine { constants: List<Constant>, transitions: List<Transition> }
-
-pub fn Machine.name(self, mode: Mode) -> Str { @constants[mode].names[0] }
+pub data Machine { modes: List<Constant>, transitions: List<Transition> }
 
 fn transitions_of(flow: Flow, constant_count: Size) -> List<Transition> {
   flow_guards = guards.of(flow)
@@ -24,7 +25,8 @@ fn transitions_of(flow: Flow, constant_count: Size) -> List<Transition> {
     :assign(site, _) = edge.step else panic("a move is made by an assignment")
     if move.from != other and move.to.value != other {
       conditions = flow_guards.before([move.to.chosen_at else edge.from, edge.from])
-      transitions.push(Transition { from: move.from, to: move.to.value, site, conditions })
+      change = Change { from: move.from, to: move.to.value }
+      transitions.push(Transition { change, site, conditions })
     }
   }
 
@@ -38,6 +40,8 @@ pub fn extract(description: Description) -> Machine {
   }
 
   var transitions = distinct.into_list()
-  transitions.sort_by(row => (row.from, row.to, row.site.place.file[..], row.site.place.line))
-  Machine { constants: description.constants, transitions }
+  transitions.sort_by(
+    row => (row.change.from, row.change.to, row.site.place.file[..], row.site.place.line)
+  )
+  Machine { modes: description.constants, transitions }
 }

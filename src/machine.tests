@@ -6,10 +6,13 @@ fn machine_of(code: Str) -> Machine {
   extract(Reader.describe(controller(code), Query { field: "T.mode" }))
 }
 
+fn Machine.name(self, mode: Mode) -> Str { @modes[mode].names[0] }
+
 // Returns the pairs of modes in the table, as in "AB BC" for A to B and B to C.
 fn pairs(code: Str) -> Text {
   machine = machine_of(code)
-  var found = machine.transitions.map(row => "{machine.name(row.from)}{machine.name(row.to)}")
+  var found =
+    machine.transitions.map(row => "{machine.name(row.change.from)}{machine.name(row.change.to)}")
   found.dedup()
   found.join(" ")
 }
@@ -45,7 +48,8 @@ test "each transition cites its own line" {
     `)
   expect machine.transitions.size == 6
   for row in machine.transitions {
-    expect row.site.place.file == "t.go" and row.site.place.line == if row.to == 0 { 1 } else { 4 }
+    expect row.site.place.file == "t.go"
+      and row.site.place.line == if row.change.to == 0 { 1 } else { 4 }
   }
 }
 
@@ -130,7 +134,7 @@ test "each clause of a select or a type switch starts from the same modes" {
 
 // Returns the distinct conditions of the transitions to B.
 fn conditions(code: Str) -> List<Text> {
-  rows = machine_of(code).transitions.filter(row => row.to == 1)
+  rows = machine_of(code).transitions.filter(row => row.change.to == 1)
   Set.of(rows.map(row => row.conditions.join(" && "))).into_list()
 }
 

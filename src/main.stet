@@ -1,23 +1,30 @@
-// statemap PACKAGE FIELD
+// statemap PACKAGE FIELD [--design FILE]
 //
-// Prints the transitions of a Go package's mode field.
+// Prints the transitions of a Go package's mode field, and how they differ from the design's.
 import cli
 import io
 import system
-import ./machine
+import ./design { Design }
+import ./findings
+import ./machine { Machine }
 import ./reader { Query, Reader, Source }
 import ./report
 
-// Recovers the state machine in a Go package.
+// Recovers the state machine in a Go package, and compares it with the design.
 data Options {
   package: cli.File,          // the package's folder, or its only file
   field: Text,                // the field that holds the mode, as in Thermostat.mode
+  design: cli.File?,          // the transitions that are allowed
   tags: List<Text> = [],      // a build tag to set
   excluded: List<Text> = [],  // a constant that isn't a mode, such as numModes
 }
 
 Options is cli.Cli {
-  package as "PACKAGE", field as "FIELD", tags as "--tag TAG", excluded as "--exclude NAME"
+  package as "PACKAGE",
+  field as "FIELD",
+  design as "--design FILE",
+  tags as "--tag TAG",
+  excluded as "--exclude NAME"
 }
 
 // These are the files that Go would consider building.
@@ -37,22 +44,35 @@ fn read_package(package: cli.File) -> List<Source> {
     .map(name => Source { name, content: io.read("{path}/{name}") })
 }
 
-fn run(options: Options) {
+type InvalidDesign { message: Text }
+
+fn read_design(file: cli.File, code: Machine) -> Design {
+  design.parse(io.read_text(file.path()), code.modes) catch design.InvalidLine(line) {
+    fail InvalidDesign { message: "{file.text()}:{line.number}: {line.problem.message}" }
+  }
+}
+
+// Returns whether the code is free of faults.
+fn run(options: Options) -> Bool {
   query = Query { field: options.field, tags: options.tags, excluded: options.excluded }
-  description = Reader.describe(read_package(options.package), query)
-  io.write_stdout(report.text(options.field, machine.extract(description)))
+  code = machine.extract(Reader.describe(read_package(options.package), query))
+  intended: Design? = if options.design is some(file) { read_design(file, code) } else { none }
+  found = findings.compare(code, intended)
+  io.write_stdout(report.text(code, intended, found))
+  found.is_clean(intended)
 }
 
 fn main() -> u8 {
   options = cli.read<Options>("statemap") catch e { return cli.report(e) }
-  run(options) catch failure {
+  is_clean = run(options) catch failure {
     message = match failure {
       io.Error(e) => "{e}"
       reader.Refused(e) => e.message
+      InvalidDesign(e) => e.message
     }
 
     return io.report(2, "statemap: {system.unquoted_line(message)}")
   }
 
-  0
+  if is_clean { 0 } else { 1 }
 }

@@ -1,23 +1,65 @@
 // Lays out what was found, for a person to read.
 import printf
 import unicode
+import ./design { Design }
+import ./findings { Findings }
 import ./flow { Place }
-import ./machine { Machine }
+import ./machine { Machine, Mode, Transition }
 
 fn cite(place: Place) -> Text { "{place.file}:{place.line}" }
 
-fn transition_table(machine: Machine) -> Text {
-  var rows: List<List<Text>> = [["FROM", "TO", "LINE", "WHEN"]]
-  for row in machine.transitions {
-    when = if row.conditions.is_empty() { "-" } else { row.conditions.join(" && ") }
-    rows.push([machine.name(row.from), machine.name(row.to), cite(row.site.place), when])
-  }
+fn transition_lines(transitions: [Transition], names: [Text]) -> List<Text> {
+  rows = transitions.map(row => {
+    when = if row.conditions.is_empty() { "" } else { "when {row.conditions.join(" && ")}" }
+    cells: List<Text> = [
+      names[row.change.from],
+      "-> {names[row.change.to]}",
+      cite(row.site.place),
+      when,
+    ]
+    cells
+  })
 
-  unicode.format_table(rows, [])
+  unicode.format_table(rows, []).lines().map(line => copy line.trim_end())
 }
 
-pub fn text(field: Str, machine: Machine) -> Text {
-  names = machine.constants.map(constant => constant.names[0])
-  heading = printf.replace_control_chars("Modes of {field}: {names.join(", ")}")
-  "{heading}\n\n{transition_table(machine)}"
+// Every line passes through here, since names and conditions come from files that may be hostile.
+fn section(title: Str, lines: [Text]) -> Text {
+  if lines.is_empty() { return "{title}: none\n" }
+
+  var text = "{title}: {lines.size}\n"
+  for line in lines { text.add("  {printf.replace_control_chars(line)}\n") }
+  text
+}
+
+fn dead_end_line(name: Str, mode: Mode, design: Design?) -> Text {
+  if design is some(intended) and intended.finals.has(mode) {
+    "{name} (final in the design)"
+  } else {
+    name
+  }
+}
+
+pub fn text(machine: Machine, design: Design?, findings: Findings) -> Text {
+  modes = machine.modes.map(mode => mode.names[0])
+  absent = design?.absent else []
+  names = modes + absent
+  var sections: List<Text> = [
+    section("Modes", modes),
+    section("Transitions", transition_lines(machine.transitions, names)),
+  ]
+
+  if design is not none {
+    missing = findings.missing.map(change => "{names[change.from]} -> {names[change.to]}")
+    sections.push(section("Forbidden transitions", transition_lines(findings.forbidden, names)))
+    sections.push(section("Missing transitions", missing))
+  }
+
+  if not absent.is_empty() {
+    sections.push(section("Modes that only the design has", absent))
+  }
+
+  dead_ends = findings.dead_ends.map(mode => dead_end_line(names[mode], mode, design))
+  sections.push(section("Modes with no way out", dead_ends))
+  sections.join("\n")
 }

@@ -19,8 +19,8 @@ expect_text() {
 }
 
 echo 'package p; type M int; const Idle M = 0; type T struct{ mode M }' > t.go
-expect_exit 0 "$PROGRAM" . T.mode
-expect_text out 'Modes of T.mode: Idle'
+expect_exit 1 "$PROGRAM" . T.mode
+expect_text out 'Modes with no way out: 1'
 
 expect_exit 2 "$PROGRAM" missing T.mode
 expect_text err 'no such file or folder'

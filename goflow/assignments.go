@@ -9,7 +9,7 @@ import (
 
 // assign takes no sources if the values aren't known.
 func (b *builder) assign(targets, sources []ast.Expr) {
-	isStale := b.disturbs(targets...) || b.disturbs(sources...)
+	isStale := b.mayDisturb(targets...) || b.mayDisturb(sources...)
 	b.evaluate(targets...)
 	b.evaluate(sources...)
 	for index, target := range targets {
@@ -20,22 +20,26 @@ func (b *builder) assign(targets, sources []ast.Expr) {
 		if len(sources) == len(targets) {
 			value = b.peek(sources[index], isStale || len(targets) > 1)
 		}
-		b.store(b.pathOf(target), value, target.Pos())
+		place := b.pathOf(target)
+		if isStale && b.isFragile(place) {
+			// Go doesn't say whether its pointers are followed before or after the calls.
+			place = path{target}
+		}
+		b.store(place, value, target.Pos())
 	}
 
 	// Go finds every target before it assigns any, so what the paths depend on changes last.
 	for _, target := range targets {
-		if v := b.variableOf(target); v != nil && b.subject.dependsOn(v) {
-			b.step(Step{Kind: Reset})
-		} else if !b.isPrivate(v) && !b.selectsField(target) && b.isFragile(b.subject) {
-			b.forget(target.Pos())
+		if b.isRelink(target) {
+			b.undergo(relinks, target.Pos())
 		}
+		b.define(b.variableOf(target))
 	}
 }
 
 // define gives a variable a value that isn't known.
 func (b *builder) define(object types.Object) {
-	if v, ok := object.(*types.Var); ok && b.subject.dependsOn(v) {
+	if v, _ := object.(*types.Var); v != nil && b.subject.dependsOn(v) {
 		b.step(Step{Kind: Reset})
 	}
 }

@@ -25,21 +25,11 @@ type frame struct {
 
 // flows returns a flow for each field that each function assigns.
 func (p *program) flows() (flows []Flow) {
-	p.inspect(func(node ast.Node) {
-		var body *ast.BlockStmt
-		switch node := node.(type) {
-		case *ast.FuncDecl:
-			body = node.Body
-		case *ast.FuncLit:
-			body = node.Body
+	for _, r := range p.routines {
+		for _, subject := range p.build(r.body, nil).assigned {
+			flows = append(flows, p.build(r.body, subject).flow)
 		}
-		if body == nil {
-			return
-		}
-		for _, subject := range p.build(body, nil).assigned {
-			flows = append(flows, p.build(body, subject).flow)
-		}
-	})
+	}
 	return flows
 }
 
@@ -75,7 +65,12 @@ func (b *builder) join(node int) {
 // stop makes the code that follows unreachable, up to the next join.
 func (b *builder) stop() { b.at = b.newNode() }
 
-func (b *builder) forget(pos token.Pos) { b.step(Step{Kind: Forget, Place: b.placeOf(pos)}) }
+// undergo forgets the mode if code that isn't followed may change it.
+func (b *builder) undergo(effects effect, pos token.Pos) {
+	if effects&changes != 0 || effects&relinks != 0 && b.isFragile(b.subject) {
+		b.step(Step{Kind: Forget, Place: b.placeOf(pos)})
+	}
+}
 
 func (b *builder) isSubject(place path) bool {
 	return !place.isOpaque() && slices.Equal(place, b.subject)

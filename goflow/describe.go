@@ -20,8 +20,14 @@ type Description struct {
 type program struct {
 	*source
 	field    *types.Var
-	mentions []mention
-	shared   map[*types.Var]bool
+	mentions []mention // the constants that the flows refer to
+	routineIndex
+
+	shared map[*types.Var]bool // the variables that can change through a pointer or in a closure
+
+	routes                               map[types.Type][]path // a cache for routesIn
+	links                                map[types.Type]bool   // a cache for linksToField
+	parametersMayHold, parametersMayLink bool                  // what type parameters may stand for
 }
 
 // Describe fails if the package doesn't compile, or has no such field.
@@ -40,6 +46,9 @@ func Describe(files []File, query Query) (Description, error) {
 		return Description{}, err
 	}
 	p.findSharedVariables()
+	p.examineTypeArguments()
+	p.indexRoutines()
+	p.findEffects()
 	flows := p.flows()
 	return Description{Constants: p.numberConstants(listed, flows), Flows: flows, Skipped: source.skipped}, nil
 }

@@ -6,24 +6,47 @@ import (
 	"go/token"
 )
 
-// disturbs reports whether evaluating the expressions may change a mode.
-func (b *builder) disturbs(expressions ...ast.Expr) bool {
-	for _, e := range expressions {
-		for node := range ast.Preorder(e) {
-			if call, ok := node.(*ast.CallExpr); ok && !b.info.Types[call.Fun].IsType() {
-				return true
-			}
-		}
-	}
-	return false
+// mayDisturb reports whether evaluating the expressions may change a mode, or where a path leads.
+func (b *builder) mayDisturb(expressions ...ast.Expr) bool {
+	return b.effectsIn(expressions...)&disturbs != 0
 }
 
-// evaluate adds the steps for the expressions' side effects.
+// evaluate adds the steps for the expressions' side effects, in the order that Go runs them.
 func (b *builder) evaluate(expressions ...ast.Expr) {
 	for _, e := range expressions {
-		if b.disturbs(e) {
-			b.forget(e.Pos())
+		ast.Inspect(e, b.evaluateNode)
+	}
+}
+
+// evaluateNode returns true if the node's children are still to be evaluated.
+func (b *builder) evaluateNode(node ast.Node) bool {
+	switch e := node.(type) {
+	case *ast.FuncLit:
+		return false
+	case *ast.CallExpr:
+		b.call(e)
+		return false
+	case *ast.UnaryExpr:
+		b.evaluate(e.X)
+		b.undergo(b.effectsOf(e), e.Pos())
+		return false
+	case *ast.BinaryExpr:
+		if e.Op == token.LAND || e.Op == token.LOR {
+			end := b.newNode()
+			b.branch(e, end, end)
+			b.at = end
+			return false
 		}
+	}
+	return true
+}
+
+func (b *builder) call(call *ast.CallExpr) {
+	b.evaluate(call.Fun)
+	b.evaluate(call.Args...)
+	b.undergo(b.effectsOf(call), call.Pos())
+	if b.neverReturns(call) {
+		b.stop()
 	}
 }
 
@@ -69,7 +92,7 @@ func (b *builder) branch(condition ast.Expr, yes, no int) {
 			return
 		}
 		if b.isModeType(b.typeOf(e.X)) && b.isModeType(b.typeOf(e.Y)) {
-			isStale := b.disturbs(e)
+			isStale := b.mayDisturb(e)
 			b.evaluate(e.X, e.Y)
 			b.compare(b.peek(e.X, isStale), e.Op, b.peek(e.Y, isStale), yes, no)
 			return

@@ -9,7 +9,8 @@ import (
 type exit struct {
 	label      string
 	onBreak    int
-	onContinue int // none in a switch or a select
+	onContinue int    // none in a switch or a select
+	onLeaving  effect // what an iterator may still do after a jump out of its loop
 }
 
 const none = -1
@@ -30,7 +31,15 @@ func (b *builder) labelNode(label string) int {
 	return b.labels[label]
 }
 
+// leaveLoops comes before a jump or a return. It doesn't ask which of the loops that really leaves.
+func (b *builder) leaveLoops(pos token.Pos) {
+	for _, exit := range b.exits {
+		b.undergo(exit.onLeaving, pos)
+	}
+}
+
 func (b *builder) jump(s *ast.BranchStmt) {
+	b.leaveLoops(s.Pos())
 	b.join(b.destination(s))
 	b.stop()
 }
@@ -85,8 +94,11 @@ func (b *builder) forStatement(s *ast.ForStmt, label string) {
 func (b *builder) rangeStatement(s *ast.RangeStmt, label string) {
 	b.evaluate(s.X)
 	head := b.newNode()
+	own, iterators := b.iterationEffects(s)
 	b.within(label, head, func(end int) {
+		b.exits[len(b.exits)-1].onLeaving = total(0, iterators)
 		b.join(head)
+		b.undergo(total(own, iterators), s.Pos())
 		b.edge(end, Step{Kind: Pass})
 		b.assign(targetsOf(s), nil)
 		b.statement(s.Body)
@@ -150,9 +162,9 @@ func (b *builder) switchTag(s *ast.SwitchStmt) Operand {
 	if s.Tag == nil {
 		return Operand{}
 	}
-	isStale := b.disturbs(s.Tag)
+	isStale := b.mayDisturb(s.Tag)
 	for _, clause := range s.Body.List {
-		isStale = isStale || b.disturbs(clause.(*ast.CaseClause).List...)
+		isStale = isStale || b.mayDisturb(clause.(*ast.CaseClause).List...)
 	}
 	b.evaluate(s.Tag)
 	return b.peek(s.Tag, isStale)
@@ -164,7 +176,7 @@ func (b *builder) matchCase(s *ast.SwitchStmt, tag Operand, value ast.Expr, yes,
 		return
 	}
 	b.evaluate(value)
-	b.compare(tag, token.EQL, b.peek(value, b.disturbs(value)), yes, no)
+	b.compare(tag, token.EQL, b.peek(value, b.mayDisturb(value)), yes, no)
 }
 
 func (b *builder) typeSwitch(s *ast.TypeSwitchStmt, label string) {

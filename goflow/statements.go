@@ -43,10 +43,11 @@ func (b *builder) statement(s ast.Stmt) {
 		b.declaration(s.Decl.(*ast.GenDecl))
 	case *ast.SendStmt:
 		b.evaluate(s.Chan, s.Value)
+		b.undergo(disturbs, s.Pos())
 	case *ast.GoStmt:
-		b.evaluate(s.Call)
+		b.postpone(s.Call)
 	case *ast.DeferStmt:
-		b.evaluate(s.Call)
+		b.postpone(s.Call)
 	case *ast.BranchStmt:
 		b.jump(s)
 	case *ast.ForStmt:
@@ -62,6 +63,12 @@ func (b *builder) statement(s ast.Stmt) {
 	default:
 		panic(fmt.Sprintf("%T is a statement that isn't known", s))
 	}
+}
+
+// postpone handles the call in a go or a defer statement, of which only the operands run now.
+func (b *builder) postpone(call *ast.CallExpr) {
+	b.evaluate(call.Fun)
+	b.evaluate(call.Args...)
 }
 
 func (b *builder) declaration(d *ast.GenDecl) {

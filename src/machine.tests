@@ -163,3 +163,69 @@ test "the clauses of a switch or a select are conditions too" {
   expect conditions_in(`switch x.(type) { case int, M: t.mode = B }`) == ["x is int or M"]
   expect conditions_in(`select { case <-c: t.mode = B; default: }`) == ["<-c"]
 }
+
+// Whether a guard still holds after `middle`. The declarations may assign A, but not C.
+fn keeps_guard(middle: Str, declarations: Str = "") -> Bool {
+  imports = `import ("context"; "fmt"; "log"; "sort"; "sync"; "time"); `
+  head = `func (t *T) F(c chan int, mu *sync.Mutex) { if t.mode != B { return }; `
+  not pairs("{imports}{head}{middle}; t.mode = C }\n{declarations}").contains("AC")
+}
+
+const sets_a: Str = `func (t *T) Reset() { t.mode = A }; `
+
+test "a call keeps a guard unless it may change the mode" {
+  expect keeps_guard(`t.count()`, sets_a + `func (t *T) count() { t.n++ }`)
+  expect not keeps_guard(`t.count()`, sets_a + `func (t *T) count() { t.Reset() }`)
+  expect not keeps_guard(
+    `_ = t.on && t.ok()`,
+    sets_a + `func (t *T) ok() bool { t.Reset(); return true }`,
+  )
+  expect not keeps_guard(`func() { t.mode = A }()`)
+  expect keeps_guard(each(`defer t.Reset()`, `go t.Reset()`, `_ = func() { t.mode = A }`), sets_a)
+}
+
+test "an interface or a function value may be any of the package's that fits" {
+  expect keeps_guard(`relay.Open()`, sets_a + `var relay interface{ Open() }`)
+  expect not keeps_guard(`relay.Reset()`, sets_a + `var relay interface{ Reset() }`)
+  expect keeps_guard(`hook(1)`, sets_a + `var hook func(int); var other = new(T).Reset`)
+  expect not keeps_guard(`hook()`, sets_a + `var hook = new(T).Reset`)
+  expect not keeps_guard(`hook(t)`, sets_a + `var hook = (*T).Reset`)
+  expect not keeps_guard(`(*T).Reset(t)`, sets_a)
+  expect not keeps_guard(`hook()`, sets_a + `var hook context.CancelFunc = new(T).Reset`)
+}
+
+test "an iterator may change the mode before and after a turn" {
+  each_one = `func (t *T) each(yield func() bool) { yield(); t.mode = A }`
+  expect not keeps_guard(`for range t.each {}`, each_one)
+  expect not keeps_guard(
+    `for range t.each { if t.mode == B { goto out } }; return; out: t.n++`,
+    each_one,
+  )
+  expect keeps_guard(`for range t.n {}`, each_one)
+}
+
+test "imported code only reaches the mode through its arguments" {
+  expect keeps_guard(
+    each(`time.Sleep(1)`, `fmt.Println(t, t.mode)`, `mu.Unlock()`, `timer.Reset(1)`),
+    sets_a + `var timer time.Timer`,
+  )
+  expect not keeps_guard(each(`new(sync.Once).Do(t.Reset)`, `sort.Sort(t)`), sets_a)
+  expect not keeps_guard(`fmt.Println(t)`, `func (t *T) String() string { t.mode = A; return "" }`)
+}
+
+test "another goroutine may change the mode at a lock or a channel" {
+  expect not keeps_guard(
+    each(`mu.Lock()`, `<-c`, `c <- 1`, `for range c {}`, `select { case c <- 1: }`)
+  )
+}
+
+test "a call that never returns ends the run" {
+  expect keeps_guard(`if t.on { t.mode = A; ` + each(`panic(fmt.Sprint(1)) }`, `log.Fatal() }`))
+}
+
+test "a call may point a field at another controller" {
+  code = `type S struct{ now, next *T }; func (s *S) turn() M { s.now = s.next; return B }; `
+  expect pairs(code + `func (s *S) F() { if s.now.mode == A { s.turn(); s.now.mode = B } }`)
+    == "AB BB CB"
+  expect pairs(code + `func (s *S) F(t *T) { if t.mode == A { s.turn(); t.mode = B } }`) == "AB"
+}

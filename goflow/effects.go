@@ -1,0 +1,157 @@
+package goflow
+
+import (
+	"go/ast"
+	"go/token"
+	"go/types"
+	"slices"
+)
+
+// An effect is a set of things that some code may do.
+type effect uint8
+
+const (
+	changes effect = 1 << iota // changes a mode
+	relinks                    // points a pointer, a slice or a map at another controller
+
+	// Taking a lock or using a channel lets other goroutines' work show, so it may do both.
+	disturbs = changes | relinks
+)
+
+// findEffects gives each routine its own effects, and passes them up to all of its callers.
+func (p *program) findEffects() {
+	callers := map[*routine][]*routine{}
+	for _, r := range p.routines {
+		walkOutsideLiterals(r.body, func(node ast.Node) {
+			own, callees := p.directEffects(node)
+			r.effects |= own
+			for _, callee := range callees {
+				callers[callee] = append(callers[callee], r)
+			}
+		})
+	}
+	for pending := slices.Clone(p.routines); len(pending) > 0; pending = pending[1:] {
+		for _, caller := range callers[pending[0]] {
+			if added := pending[0].effects &^ caller.effects; added != 0 {
+				caller.effects |= added
+				pending = append(pending, caller)
+			}
+		}
+	}
+}
+
+func walkOutsideLiterals(root ast.Node, visit func(ast.Node)) {
+	ast.Inspect(root, func(node ast.Node) bool {
+		_, isLiteral := node.(*ast.FuncLit)
+		if node != nil && !isLiteral {
+			visit(node)
+		}
+		return !isLiteral
+	})
+}
+
+// effectsOf returns what one node may do, including what it calls, but not its children.
+func (p *program) effectsOf(node ast.Node) effect { return total(p.directEffects(node)) }
+
+func total(own effect, callees []*routine) effect {
+	for _, callee := range callees {
+		own |= callee.effects
+	}
+	return own
+}
+
+// effectsIn returns what evaluating the expressions may do.
+func (p *program) effectsIn(expressions ...ast.Expr) (all effect) {
+	for _, e := range expressions {
+		walkOutsideLiterals(e, func(node ast.Node) { all |= p.effectsOf(node) })
+	}
+	return all
+}
+
+func (p *program) directEffects(node ast.Node) (own effect, callees []*routine) {
+	switch node := node.(type) {
+	case *ast.CallExpr:
+		return p.callEffects(node)
+	case *ast.SendStmt:
+		own = disturbs
+	case *ast.UnaryExpr:
+		if node.Op == token.ARROW {
+			own = disturbs
+		}
+	case *ast.RangeStmt:
+		own, callees = p.iterationEffects(node)
+	}
+	for _, target := range targetsOf(node) {
+		if p.selectsField(target) {
+			own |= changes
+		}
+		if p.isRelink(target) {
+			own |= relinks
+		}
+	}
+	return own, callees
+}
+
+// isRelink reports whether assigning to the target may make a fragile path name another controller.
+func (p *program) isRelink(target ast.Expr) bool {
+	return !p.isPrivate(p.variableOf(target)) && p.linksToField(p.typeOf(target))
+}
+
+// iterationEffects returns what may happen between two turns of a range loop.
+func (p *program) iterationEffects(s *ast.RangeStmt) (own effect, callees []*routine) {
+	t := p.typeOf(s.X)
+	_, isChannel := t.Underlying().(*types.Chan)
+	_, isFunction := t.Underlying().(*types.Signature)
+	mayBeEither := isUnknown(t) || isTypeParameter(t)
+	if isChannel || mayBeEither && s.Value == nil {
+		own = disturbs
+	}
+	if isFunction || mayBeEither {
+		callees = p.valuesWhere(isIterator)
+	}
+	return own, callees
+}
+
+func isIterator(signature *types.Signature) bool {
+	if signature.Params().Len() != 1 || signature.Results().Len() != 0 {
+		return false
+	}
+	_, takesFunction := signature.Params().At(0).Type().Underlying().(*types.Signature)
+	return takesFunction
+}
+
+func (p *program) callEffects(call *ast.CallExpr) (effect, []*routine) {
+	callee := ast.Unparen(call.Fun)
+	if p.info.Types[callee].IsType() {
+		return 0, nil
+	}
+	switch object := p.info.Uses[p.calledName(call)].(type) {
+	case *types.Builtin:
+		return p.builtinEffects(object.Name(), call.Args), nil
+	case *types.Func:
+		return 0, p.implementations(object)
+	}
+	if literal, ok := callee.(*ast.FuncLit); ok {
+		return 0, []*routine{p.literals[literal]}
+	}
+	if signature, ok := p.typeOf(callee).Underlying().(*types.Signature); ok {
+		return 0, p.valuesOfType(signature)
+	}
+	if name := p.calledName(call); name != nil && p.info.Uses[name] == nil {
+		return p.importedEffects(call, name)
+	}
+	// This is a function value of an imported type, such as context.CancelFunc.
+	return 0, p.valuesWhere(func(s *types.Signature) bool { return s.Variadic() || s.Params().Len() == len(call.Args) })
+}
+
+func (p *program) builtinEffects(name string, arguments []ast.Expr) effect {
+	switch name {
+	case "append", "clear", "copy", "delete":
+		if t := p.typeOf(arguments[0]); p.holdsField(elementType(t)) {
+			return disturbs
+		} else if p.linksToField(t) {
+			return relinks
+		}
+	}
+	return 0
+}

@@ -1,0 +1,95 @@
+package goflow
+
+import "go/types"
+
+// anyElement stands in a route for all the elements of an array.
+var anyElement = element{}
+
+// routesIn returns the steps to each mode field that's stored inside a value of this type.
+func (p *program) routesIn(t types.Type) []path {
+	if routes, ok := p.routes[t]; ok {
+		return routes
+	}
+	var routes []path
+	extend := func(step any, inner types.Type) {
+		for _, route := range p.routesIn(inner) {
+			routes = append(routes, append(path{step}, route...))
+		}
+	}
+	switch shape := t.Underlying().(type) {
+	case *types.Array:
+		extend(anyElement, shape.Elem())
+	case *types.Struct:
+		for index := range shape.NumFields() {
+			if field := shape.Field(index); p.isField(field) {
+				routes = append(routes, path{member(field.Name())})
+			} else {
+				extend(member(field.Name()), field.Type())
+			}
+		}
+	}
+	if isTypeParameter(t) && p.parametersMayHold {
+		routes = append(routes, path{anyElement, member(p.field.Name())})
+	}
+	p.routes[t] = routes
+	return routes
+}
+
+func (p *program) holdsField(t types.Type) bool { return len(p.routesIn(t)) > 0 }
+
+// linksToField reports whether a type leads to a mode field through a pointer, a slice or a map.
+func (p *program) linksToField(t types.Type) bool {
+	if _, ok := p.links[t]; !ok {
+		p.links[t] = p.searchLinks(t, map[types.Type]bool{})
+	}
+	return p.links[t]
+}
+
+func (p *program) searchLinks(t types.Type, seen map[types.Type]bool) bool {
+	if seen[t] {
+		return false
+	}
+	seen[t] = true
+	switch shape := t.Underlying().(type) {
+	case *types.Array:
+		return p.searchLinks(shape.Elem(), seen)
+	case *types.Pointer, *types.Slice, *types.Map:
+		return p.holdsField(elementType(shape)) || p.searchLinks(elementType(shape), seen)
+	case *types.Struct:
+		for index := range shape.NumFields() {
+			if p.searchLinks(shape.Field(index).Type(), seen) {
+				return true
+			}
+		}
+	}
+	return isTypeParameter(t) && p.parametersMayLink
+}
+
+// elementType returns the type of what a pointer or a collection holds, and any other type as it is.
+func elementType(t types.Type) types.Type {
+	if container, ok := t.Underlying().(interface{ Elem() types.Type }); ok {
+		return container.Elem()
+	}
+	return t
+}
+
+func isTypeParameter(t types.Type) bool {
+	_, ok := types.Unalias(t).(*types.TypeParam)
+	return ok
+}
+
+// examineTypeArguments notes whether generic code is ever given a controller. If so, any type
+// parameter may stand for one.
+func (p *program) examineTypeArguments() {
+	p.routes, p.links = map[types.Type][]path{}, map[types.Type]bool{}
+	var mayHold, mayLink bool
+	for _, instance := range p.info.Instances {
+		for index := range instance.TypeArgs.Len() {
+			mayHold = mayHold || p.holdsField(instance.TypeArgs.At(index))
+			mayLink = mayLink || p.linksToField(instance.TypeArgs.At(index))
+		}
+	}
+	p.parametersMayHold, p.parametersMayLink = mayHold, mayLink
+	clear(p.routes)
+	clear(p.links)
+}

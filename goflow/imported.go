@@ -1,0 +1,75 @@
+package goflow
+
+import (
+	"go/ast"
+	"go/types"
+	"slices"
+	"strings"
+)
+
+// Imports aren't read, so this file holds all that's assumed of them.
+
+var (
+	waitingMethods    = []string{"Lock", "RLock", "TryLock", "TryRLock", "Wait", "Acquire"}
+	printingPackages  = []string{"errors", "fmt", "log"}
+	methodsOfPrinting = []string{"Error", "Format", "GoString", "String", "Write"}
+)
+
+// importedEffects assumes that imported code only reaches this package through the call's arguments.
+func (p *program) importedEffects(call *ast.CallExpr, name *ast.Ident) (own effect, callees []*routine) {
+	if slices.Contains(waitingMethods, name.Name) {
+		own = disturbs
+	}
+
+	// It may be a method of ours after all, if its receiver comes from an import or is an interface.
+	selector, _ := ast.Unparen(call.Fun).(*ast.SelectorExpr)
+	if !name.IsExported() || selector != nil && types.IsInterface(p.typeOf(selector.X)) {
+		callees = slices.Clone(p.methods[name.Name])
+	}
+
+	isPrinting := slices.Contains(printingPackages, p.calledPackage(call))
+	for _, argument := range call.Args {
+		t := p.typeOf(argument)
+		if literal, ok := ast.Unparen(argument).(*ast.FuncLit); ok {
+			callees = append(callees, p.literals[literal])
+		} else if signature, ok := t.Underlying().(*types.Signature); ok {
+			callees = append(callees, p.valuesOfType(signature)...)
+		}
+		if !isPrinting && p.linksToField(t) {
+			own = disturbs
+		}
+		methods := types.NewMethodSet(t)
+		for index := range methods.Len() {
+			method := methods.At(index).Obj().(*types.Func)
+			if method.Exported() && (!isPrinting || slices.Contains(methodsOfPrinting, method.Name())) {
+				callees = append(callees, p.implementations(method)...)
+			}
+		}
+	}
+	return own, callees
+}
+
+// calledPackage returns the import path for a call such as fmt.Println(), or else "".
+func (s *source) calledPackage(call *ast.CallExpr) string {
+	if selector, ok := ast.Unparen(call.Fun).(*ast.SelectorExpr); ok {
+		name, _ := selector.X.(*ast.Ident)
+		if imported, ok := s.info.Uses[name].(*types.PkgName); ok {
+			return imported.Imported().Path()
+		}
+	}
+	return ""
+}
+
+func (s *source) neverReturns(call *ast.CallExpr) bool {
+	name := s.calledName(call)
+	if builtin, ok := s.info.Uses[name].(*types.Builtin); ok {
+		return builtin.Name() == "panic"
+	}
+	switch s.calledPackage(call) {
+	case "os":
+		return name.Name == "Exit"
+	case "log":
+		return strings.HasPrefix(name.Name, "Fatal") || strings.HasPrefix(name.Name, "Panic")
+	}
+	return false
+}

@@ -1,0 +1,124 @@
+package goflow
+
+import (
+	"go/ast"
+	"go/types"
+)
+
+// A routine is a function, a method or a function literal.
+type routine struct {
+	body      *ast.BlockStmt
+	signature *types.Signature
+	effects   effect // its own, and those of all that it may call
+}
+
+// A routineIndex finds the routines that a call may reach.
+type routineIndex struct {
+	routines []*routine // in source order
+	declared map[*types.Func]*routine
+	literals map[*ast.FuncLit]*routine
+	methods  map[string][]*routine
+	values   []*routine // those that are used other than by calling them
+}
+
+func (p *program) indexRoutines() {
+	p.declared, p.literals = map[*types.Func]*routine{}, map[*ast.FuncLit]*routine{}
+	p.methods = map[string][]*routine{}
+	isCalled := map[ast.Node]bool{}
+	p.inspect(func(node ast.Node) {
+		switch node := node.(type) {
+		case *ast.FuncDecl:
+			if function, ok := p.info.Defs[node.Name].(*types.Func); ok && node.Body != nil {
+				p.declared[function] = p.addRoutine(node.Body, function.Signature())
+				if node.Recv != nil {
+					p.methods[function.Name()] = append(p.methods[function.Name()], p.declared[function])
+				}
+			}
+		case *ast.FuncLit:
+			// This has no type if it's given to imported code in a way that go/types doesn't record.
+			signature, _ := p.typeOf(node).(*types.Signature)
+			p.literals[node] = p.addRoutine(node.Body, signature)
+			if !isCalled[node] {
+				p.values = append(p.values, p.literals[node])
+			}
+		case *ast.CallExpr:
+			isCalled[ast.Unparen(node.Fun)] = true
+			isCalled[p.calledName(node)] = true
+		}
+	})
+	p.inspect(func(node ast.Node) {
+		if name, ok := node.(*ast.Ident); ok && !isCalled[name] {
+			if function, ok := p.info.Uses[name].(*types.Func); ok {
+				p.values = append(p.values, p.implementations(function)...)
+			}
+		}
+	})
+}
+
+func (p *program) addRoutine(body *ast.BlockStmt, signature *types.Signature) *routine {
+	p.routines = append(p.routines, &routine{body: body, signature: signature})
+	return p.routines[len(p.routines)-1]
+}
+
+// implementations returns a function itself, or for an interface's method, each one of that name.
+func (p *program) implementations(function *types.Func) []*routine {
+	if r := p.declared[function.Origin()]; r != nil {
+		return []*routine{r}
+	}
+	return p.methods[function.Name()]
+}
+
+// calledName returns f for f(), f[T]() and x.f(). It's nil for T.f(x), which counts as calling a value.
+func (s *source) calledName(call *ast.CallExpr) *ast.Ident {
+	callee := ast.Unparen(call.Fun)
+	switch instance := callee.(type) {
+	case *ast.IndexExpr:
+		callee = instance.X
+	case *ast.IndexListExpr:
+		callee = instance.X
+	}
+	switch callee := callee.(type) {
+	case *ast.Ident:
+		return callee
+	case *ast.SelectorExpr:
+		if !s.info.Types[callee.X].IsType() {
+			return callee.Sel
+		}
+	}
+	return nil
+}
+
+// valuesOfType returns the routines that a function value of this type may be.
+func (p *program) valuesOfType(signature *types.Signature) []*routine {
+	return p.valuesWhere(func(other *types.Signature) bool {
+		if len(p.info.Instances) > 0 { // Either may be written with type parameters.
+			return other.Params().Len() == signature.Params().Len() && other.Results().Len() == signature.Results().Len()
+		}
+		return types.Identical(other, signature)
+	})
+}
+
+// valuesWhere also returns the methods that match with their receiver first, as in T.f.
+func (p *program) valuesWhere(matches func(*types.Signature) bool) (found []*routine) {
+	for _, r := range p.values {
+		if r.signature == nil || matches(r.signature) || r.signature.Recv() != nil && matches(withReceiverFirst(r.signature)) {
+			found = append(found, r)
+		}
+	}
+	return found
+}
+
+func withReceiverFirst(method *types.Signature) *types.Signature {
+	return types.NewSignatureType(nil, nil, nil, types.NewTuple(parametersOf(method)...), method.Results(), method.Variadic())
+}
+
+// parametersOf starts with the receiver, if there is one.
+func parametersOf(signature *types.Signature) (parameters []*types.Var) {
+	if signature.Recv() != nil {
+		parameters = append(parameters, signature.Recv())
+	}
+	for index := range signature.Params().Len() {
+		parameters = append(parameters, signature.Params().At(index))
+	}
+	return parameters
+}

@@ -7,40 +7,110 @@ import (
 	"slices"
 )
 
+// An update is one of the changes that a statement makes at once.
+type update struct {
+	value Operand
+	apply func(Operand)
+}
+
 // assign takes no sources if the values aren't known.
 func (b *builder) assign(targets, sources []ast.Expr) {
 	isStale := b.mayDisturb(targets...) || b.mayDisturb(sources...)
 	b.evaluate(targets...)
-	b.evaluate(sources...)
-	for index, target := range targets {
-		if !b.selectsField(target) {
-			continue
-		}
-		var value Operand
-		if len(sources) == len(targets) {
-			value = b.peek(sources[index], isStale || len(targets) > 1)
-		}
-		place := b.pathOf(target)
-		if isStale && b.isFragile(place) {
-			// Go doesn't say whether its pointers are followed before or after the calls.
-			place = path{target}
-		}
-		b.store(place, value, target.Pos())
-	}
+	values := b.operands(sources, len(targets), isStale)
 
 	// Go finds every target before it assigns any, so what the paths depend on changes last.
-	for _, target := range targets {
-		if b.isRelink(target) {
-			b.undergo(relinks, target.Pos())
+	var stores, variables []update
+	for index, target := range targets {
+		if b.selectsField(target) {
+			stores = append(stores, b.storeUpdate(target, values[index], isStale))
 		}
-		b.define(b.variableOf(target))
+		if v := b.variableOf(target); v != nil {
+			variables = append(variables, b.variableUpdates(v, values[index], Operand{})...)
+		}
+	}
+	updates := append(stores, variables...)
+	if len(updates) > 1 {
+		for index := range updates {
+			updates[index].value = b.snapshot(updates[index].value)
+		}
+	}
+	for _, update := range updates {
+		update.apply(update.value)
+	}
+	if index := slices.IndexFunc(targets, b.isRelink); index >= 0 {
+		b.undergo(relinks, targets[index].Pos())
 	}
 }
 
-// define gives a variable a value that isn't known.
-func (b *builder) define(object types.Object) {
-	if v, _ := object.(*types.Var); v != nil && b.subject.dependsOn(v) {
-		b.step(Step{Kind: Reset})
+func (b *builder) storeUpdate(target ast.Expr, value Operand, isStale bool) update {
+	place := b.pathOf(target)
+	if isStale && b.isFragile(place) {
+		// Go doesn't say whether its pointers are followed before or after the calls.
+		place = path{target}
+	}
+	return update{value, func(value Operand) { b.store(place, value, target.Pos()) }}
+}
+
+// variableUpdates gives a variable a value. If the subject's path depends on the variable, it then
+// names another controller, which is in the given mode.
+func (b *builder) variableUpdates(v *types.Var, value, mode Operand) (updates []update) {
+	if slot, ok := b.slots[v]; ok {
+		updates = append(updates, update{value, func(value Operand) { b.set(slot, value) }})
+	}
+	if b.subject.dependsOn(v) {
+		updates = append(updates, update{mode, b.reset})
+	}
+	return updates
+}
+
+// define is variableUpdates for a variable that changes alone.
+func (b *builder) define(v *types.Var, value, mode Operand) {
+	for _, update := range b.variableUpdates(v, value, mode) {
+		update.apply(update.value)
+	}
+}
+
+func (b *builder) defineZero(v *types.Var) { b.define(v, b.zero(), Operand{}) }
+
+func (b *builder) set(slot, value Operand) { b.step(Step{Kind: Set, Left: slot, Right: value}) }
+
+func (b *builder) reset(mode Operand) { b.step(Step{Kind: Reset, Right: mode}) }
+
+// snapshot returns an operand that keeps the current value, whatever is assigned next.
+func (b *builder) snapshot(value Operand) Operand {
+	if value.Kind != Field && value.Kind != Variable {
+		return value
+	}
+	slot := b.newSlot()
+	b.set(slot, value)
+	return slot
+}
+
+// newSlot returns a variable of the flow. Its number is used again once its statement has ended.
+func (b *builder) newSlot() Operand {
+	b.slotCount++
+	b.serials++
+	return Operand{Kind: Variable, Index: b.slotCount - 1, serial: b.serials}
+}
+
+// declare gives a slot to a variable, if it can hold a mode and all of its changes can be seen.
+func (b *builder) declare(v *types.Var) {
+	if b.isPrivate(v) && b.isModeType(v.Type()) {
+		b.slots[v] = b.newSlot()
+	}
+}
+
+// declareAll declares the variables that a statement introduces.
+func (b *builder) declareAll(s ast.Stmt) {
+	names := targetsOf(s)
+	for _, spec := range variableSpecs(s) {
+		names = append(names, namesOf(spec)...)
+	}
+	for _, name := range names {
+		if ident, ok := name.(*ast.Ident); ok && b.info.Defs[ident] != nil {
+			b.declare(b.variableOf(ident))
+		}
 	}
 }
 
@@ -52,7 +122,7 @@ func (b *builder) store(place path, value Operand, pos token.Pos) {
 	switch {
 	case slices.Equal(place, b.subject):
 		if place.isOpaque() {
-			b.step(Step{Kind: Reset}) // It may be another controller than last time.
+			b.reset(Operand{}) // It may be another controller than last time.
 		}
 		b.step(Step{Kind: Assign, Place: b.placeOf(pos), Right: value})
 	case mayBeSame(place, b.subject):

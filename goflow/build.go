@@ -1,23 +1,25 @@
 package goflow
 
 import (
-	"go/ast"
 	"go/token"
+	"go/types"
 	"slices"
 )
 
 // A builder turns one function into a flow. A flow follows one controller's field, its subject.
 type builder struct {
 	*program
-	subject  path
-	assigned []path // every field that the function assigns
-	flow     Flow
-	at       int // the node that the next step starts from
+	subject   path
+	assigned  []path // every field that the function assigns
+	flow      Flow
+	at        int // the node that the next step starts from
+	slotCount int // how many of the flow's variables are in use
 	*frame
 }
 
 // A frame is the builder's state for the body of one function.
 type frame struct {
+	slots      map[*types.Var]Operand
 	exits      []exit
 	labels     map[string]int
 	nextClause int // where fallthrough leads
@@ -26,18 +28,33 @@ type frame struct {
 // flows returns a flow for each field that each function assigns.
 func (p *program) flows() (flows []Flow) {
 	for _, r := range p.routines {
-		for _, subject := range p.build(r.body, nil).assigned {
-			flows = append(flows, p.build(r.body, subject).flow)
+		for _, subject := range p.build(r, nil).assigned {
+			flows = append(flows, p.build(r, subject).flow)
 		}
 	}
 	return flows
 }
 
-func (p *program) build(body *ast.BlockStmt, subject path) *builder {
-	b := &builder{program: p, subject: subject, frame: &frame{labels: map[string]int{}}}
+func (p *program) build(r *routine, subject path) *builder {
+	b := &builder{program: p, subject: subject, frame: newFrame()}
 	b.at = b.newNode()
-	b.statement(body)
+	for _, parameter := range parametersOf(r.signature) {
+		b.declare(parameter)
+	}
+	b.body(r)
 	return b
+}
+
+func newFrame() *frame { return &frame{slots: map[*types.Var]Operand{}, labels: map[string]int{}} }
+
+func (b *builder) body(r *routine) {
+	for index := range r.signature.Results().Len() {
+		if result := r.signature.Results().At(index); result.Name() != "" {
+			b.declare(result)
+			b.defineZero(result)
+		}
+	}
+	b.statement(r.body)
 }
 
 func (b *builder) newNode() int {

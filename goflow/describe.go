@@ -21,6 +21,7 @@ type program struct {
 	*source
 	field    *types.Var
 	mentions []mention // the constants that the flows refer to
+	serials  int       // how many variables the flows have
 	routineIndex
 
 	shared map[*types.Var]bool // the variables that can change through a pointer or in a closure

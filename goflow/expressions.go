@@ -50,11 +50,26 @@ func (b *builder) call(call *ast.CallExpr) {
 	}
 }
 
+// operands evaluates expressions that give count values between them.
+func (b *builder) operands(expressions []ast.Expr, count int, isStale bool) []Operand {
+	b.evaluate(expressions...)
+	values := make([]Operand, count)
+	if len(expressions) == count {
+		for index, e := range expressions {
+			values[index] = b.peek(e, isStale)
+		}
+	}
+	return values
+}
+
 // peek returns the value of an expression that has been evaluated. Go doesn't say whether a field
 // is read before or after the calls beside it, so isStale says that those may change the mode.
 func (b *builder) peek(e ast.Expr, isStale bool) Operand {
 	if mode, ok := b.mentionIn(e); ok {
 		return b.literal(mode)
+	}
+	if slot, ok := b.slots[b.variableOf(e)]; ok {
+		return slot
 	}
 	if !isStale && b.isSubject(b.pathOf(e)) {
 		return Operand{Kind: Field}
@@ -92,9 +107,8 @@ func (b *builder) branch(condition ast.Expr, yes, no int) {
 			return
 		}
 		if b.isModeType(b.typeOf(e.X)) && b.isModeType(b.typeOf(e.Y)) {
-			isStale := b.mayDisturb(e)
-			b.evaluate(e.X, e.Y)
-			b.compare(b.peek(e.X, isStale), e.Op, b.peek(e.Y, isStale), yes, no)
+			sides := b.operands([]ast.Expr{e.X, e.Y}, 2, b.mayDisturb(e))
+			b.compare(sides[0], e.Op, sides[1], yes, no)
 			return
 		}
 	}

@@ -48,8 +48,9 @@ const (
 // An Operand's Index numbers a variable or a constant. While flows are being built, a constant's is
 // its position in program.mentions.
 type Operand struct {
-	Kind  OperandKind
-	Index int
+	Kind   OperandKind
+	Index  int
+	serial int // tells apart the variables that use the same Index in turn
 }
 
 // Other is the index of every constant that the field is never given.

@@ -3,6 +3,7 @@ package goflow
 import (
 	"go/ast"
 	"go/token"
+	"go/types"
 )
 
 // An exit is where break and continue lead in one loop, switch or select.
@@ -166,8 +167,7 @@ func (b *builder) switchTag(s *ast.SwitchStmt) Operand {
 	for _, clause := range s.Body.List {
 		isStale = isStale || b.mayDisturb(clause.(*ast.CaseClause).List...)
 	}
-	b.evaluate(s.Tag)
-	return b.peek(s.Tag, isStale)
+	return b.operands([]ast.Expr{s.Tag}, 1, isStale)[0]
 }
 
 func (b *builder) matchCase(s *ast.SwitchStmt, tag Operand, value ast.Expr, yes, no int) {
@@ -175,8 +175,7 @@ func (b *builder) matchCase(s *ast.SwitchStmt, tag Operand, value ast.Expr, yes,
 		b.branch(value, yes, no)
 		return
 	}
-	b.evaluate(value)
-	b.compare(tag, token.EQL, b.peek(value, b.mayDisturb(value)), yes, no)
+	b.compare(tag, token.EQL, b.operands([]ast.Expr{value}, 1, b.mayDisturb(value))[0], yes, no)
 }
 
 func (b *builder) typeSwitch(s *ast.TypeSwitchStmt, label string) {
@@ -190,7 +189,9 @@ func (b *builder) typeSwitch(s *ast.TypeSwitchStmt, label string) {
 			hasDefault = hasDefault || clause.List == nil
 			b.at = start
 			b.guardTypeClause(s, clause)
-			b.define(b.info.Implicits[clause])
+			if v, ok := b.info.Implicits[clause].(*types.Var); ok {
+				b.define(v, Operand{}, Operand{})
+			}
 			b.statements(clause.Body)
 			b.join(end)
 		}
@@ -223,6 +224,7 @@ func (b *builder) selectStatement(s *ast.SelectStmt, label string) {
 			clause := clause.(*ast.CommClause)
 			b.at = start
 			b.guardCommunication(clause.Comm)
+			b.declareAll(clause.Comm)
 			b.assign(targetsOf(clause.Comm), nil)
 			b.statements(clause.Body)
 			b.join(end)

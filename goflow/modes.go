@@ -12,7 +12,8 @@ import (
 
 // A Constant is one value that the field may hold.
 type Constant struct {
-	Names []string // the first is the one to show
+	Names       []string // the first is the one to show
+	IsTentative bool     // it's only a mode if some run stores it
 }
 
 // A mention is a constant as the code spells it in one place.
@@ -105,10 +106,51 @@ func (p *program) literal(m mention) Operand {
 	return Operand{Kind: Literal, Index: len(p.mentions) - 1}
 }
 
-// numberConstants returns the listed modes in rising order, and makes the flows refer to them by
-// their positions.
+func (p *program) zero() Operand { return p.literal(mention{value: p.zeroValue()}) }
+
+func (p *program) zeroValue() constant.Value {
+	if p.field.Type().Underlying().(*types.Basic).Info()&types.IsString != 0 {
+		return constant.MakeString("")
+	}
+	return constant.MakeInt64(0)
+}
+
+// storedConstants returns the constants that the flows' assignments may get, even through variables.
+func (p *program) storedConstants(flows []Flow) (stored []mention) {
+	var pending []Operand
+	sources := map[int][]Operand{}
+	for _, flow := range flows {
+		for _, edge := range flow.Edges {
+			if edge.Kind == Assign {
+				pending = append(pending, edge.Right)
+			} else if edge.Kind == Set {
+				sources[edge.Left.serial] = append(sources[edge.Left.serial], edge.Right)
+			}
+		}
+	}
+	for ; len(pending) > 0; pending = pending[1:] {
+		if operand := pending[0]; operand.Kind == Literal {
+			stored = append(stored, p.mentions[operand.Index])
+		} else if operand.Kind == Variable {
+			pending = append(pending, sources[operand.serial]...)
+			delete(sources, operand.serial)
+		}
+	}
+	return stored
+}
+
+// numberConstants returns the listed and the stored constants in rising order, and makes the flows
+// refer to them by their positions.
 func (p *program) numberConstants(listed []mention, flows []Flow) []Constant {
-	constants, values := rank(listed)
+	constants, values := rank(slices.Concat(listed, p.storedConstants(flows)))
+
+	// A variable often starts as zero, and is given a real mode before it's stored.
+	zero := p.zeroValue()
+	isZero := func(m mention) bool { return compareValues(m.value, zero) == 0 }
+	if position, found := slices.BinarySearchFunc(values, zero, compareValues); found {
+		constants[position].IsTentative = !slices.ContainsFunc(listed, isZero)
+	}
+
 	for _, flow := range flows {
 		for index := range flow.Edges {
 			for _, operand := range []*Operand{&flow.Edges[index].Left, &flow.Edges[index].Right} {

@@ -35,9 +35,7 @@ func (p *program) indexRoutines() {
 				}
 			}
 		case *ast.FuncLit:
-			// This has no type if it's given to imported code in a way that go/types doesn't record.
-			signature, _ := p.typeOf(node).(*types.Signature)
-			p.literals[node] = p.addRoutine(node.Body, signature)
+			p.literals[node] = p.addRoutine(node.Body, p.typeOf(node).Underlying().(*types.Signature))
 			if !isCalled[node] {
 				p.values = append(p.values, p.literals[node])
 			}
@@ -101,7 +99,7 @@ func (p *program) valuesOfType(signature *types.Signature) []*routine {
 // valuesWhere also returns the methods that match with their receiver first, as in T.f.
 func (p *program) valuesWhere(matches func(*types.Signature) bool) (found []*routine) {
 	for _, r := range p.values {
-		if r.signature == nil || matches(r.signature) || r.signature.Recv() != nil && matches(withReceiverFirst(r.signature)) {
+		if matches(r.signature) || r.signature.Recv() != nil && matches(withReceiverFirst(r.signature)) {
 			found = append(found, r)
 		}
 	}

@@ -19,6 +19,9 @@ func (b *builder) statement(s ast.Stmt) {
 		b.join(b.labelNode(label))
 	}
 
+	b.declareAll(s)
+	defer func(count int) { b.slotCount = count }(b.slotCount)
+
 	switch s := s.(type) {
 	case nil, *ast.EmptyStmt:
 	case *ast.BlockStmt:
@@ -40,7 +43,7 @@ func (b *builder) statement(s ast.Stmt) {
 		b.evaluate(s.Results...)
 		b.stop()
 	case *ast.DeclStmt:
-		b.declaration(s.Decl.(*ast.GenDecl))
+		b.declaration(s)
 	case *ast.SendStmt:
 		b.evaluate(s.Chan, s.Value)
 		b.undergo(disturbs, s.Pos())
@@ -71,17 +74,15 @@ func (b *builder) postpone(call *ast.CallExpr) {
 	b.evaluate(call.Args...)
 }
 
-func (b *builder) declaration(d *ast.GenDecl) {
-	if d.Tok != token.VAR {
-		return
-	}
-	for _, spec := range d.Specs {
-		spec := spec.(*ast.ValueSpec)
-		var targets []ast.Expr
-		for _, name := range spec.Names {
-			targets = append(targets, name)
+func (b *builder) declaration(s *ast.DeclStmt) {
+	for _, spec := range variableSpecs(s) {
+		if spec.Values != nil {
+			b.assign(namesOf(spec), spec.Values)
+			continue
 		}
-		b.assign(targets, spec.Values)
+		for _, name := range spec.Names {
+			b.defineZero(b.variableOf(name))
+		}
 	}
 }
 

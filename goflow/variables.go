@@ -23,6 +23,22 @@ func targetsOf(node ast.Node) []ast.Expr {
 	return nil
 }
 
+func variableSpecs(s ast.Stmt) (specs []*ast.ValueSpec) {
+	if s, ok := s.(*ast.DeclStmt); ok && s.Decl.(*ast.GenDecl).Tok == token.VAR {
+		for _, spec := range s.Decl.(*ast.GenDecl).Specs {
+			specs = append(specs, spec.(*ast.ValueSpec))
+		}
+	}
+	return specs
+}
+
+func namesOf(spec *ast.ValueSpec) (names []ast.Expr) {
+	for _, name := range spec.Names {
+		names = append(names, name)
+	}
+	return names
+}
+
 // variableOf returns the variable that an expression names or declares, or nil.
 func (s *source) variableOf(e ast.Expr) *types.Var {
 	ident, ok := ast.Unparen(e).(*ast.Ident)

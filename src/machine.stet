@@ -1,10 +1,10 @@
 // Builds the transition table from the flows.
-import ./flow { Flow, Site, other }
+import ./flow { Flow, Site, Value }
 import ./guards
 import ./reader { Constant, Description }
-import ./tracking
+import ./tracking { Move }
 
-// A mode is the position of its constant.
+// A position in a Machine's modes.
 pub type Mode = Size
 
 pub data Change { from: Mode, to: Mode }
@@ -17,31 +17,50 @@ pub data Transition { change: Change, site: Site, conditions: List<Text> }
 
 pub data Machine { modes: List<Constant>, transitions: List<Transition> }
 
-fn transitions_of(flow: Flow, constant_count: Size) -> List<Transition> {
-  flow_guards = guards.of(flow)
-  var transitions = List<Transition>()
-  for move in tracking.track(flow, constant_count).moves(flow) {
-    edge = flow.edges[move.edge]
-    :assign(site, _) = edge.step else panic("a move is made by an assignment")
-    if move.from != other and move.to.value != other {
-      conditions = flow_guards.before([move.to.chosen_at else edge.from, edge.from])
-      change = Change { from: move.from, to: move.to.value }
-      transitions.push(Transition { change, site, conditions })
+fn stores_by_name(moves: [Move], value: Value) -> Bool {
+  moves.any(move => move.to.value == value and move.to.chosen_at is not none)
+}
+
+fn modes_among(constants: [Constant], moves: [List<Move>]) -> List<Value> {
+  var modes = List<Value>()
+  for value, constant in constants {
+    if not constant.is_tentative or moves.any(of_flow => stores_by_name(of_flow, value)) {
+      modes.push(value)
     }
   }
 
-  transitions
+  modes
+}
+
+fn transitions_of(flow: Flow, moves: [Move], modes: Map<Value, Mode>) -> List<Transition> {
+  flow_guards = guards.of(flow)
+  moves.filter_map(move => {
+    change = Change { from: try modes.get(move.from), to: try modes.get(move.to.value) }
+    edge = flow.edges[move.edge]
+    :assign(site, _) = edge.step else panic("a move is made by an assignment")
+    Transition {
+      change,
+      site,
+      conditions: flow_guards.before([move.to.chosen_at else edge.from, edge.from]),
+    }
+  })
 }
 
 pub fn extract(description: Description) -> Machine {
+  constants = description.constants
+  moves = description.flows.map(flow => tracking.track(flow, constants.size).moves(flow))
+  values = modes_among(constants, moves)
+  var modes = Map<Value, Mode>()
+  for mode, value in values { modes[value] = mode }
+
   var distinct = Set<Transition>()
-  for flow in description.flows {
-    distinct.extend(transitions_of(flow, description.constants.size))
+  for index, flow in description.flows {
+    distinct.extend(transitions_of(flow, moves[index], modes))
   }
 
   var transitions = distinct.into_list()
   transitions.sort_by(
     row => (row.change.from, row.change.to, row.site.place.file[..], row.site.place.line)
   )
-  Machine { modes: description.constants, transitions }
+  Machine { modes: values.map(value => constants[value]), transitions }
 }

@@ -1,6 +1,6 @@
 // These tests take Go code through the real reader to the table.
 import ./reader { Query, Reader }
-import ./samples { controller }
+import ./samples { controller, package }
 
 fn machine_of(code: Str) -> Machine {
   extract(Reader.describe(controller(code), Query { field: "T.mode" }))
@@ -228,4 +228,47 @@ test "a call may point a field at another controller" {
   expect pairs(code + `func (s *S) F() { if s.now.mode == A { s.turn(); s.now.mode = B } }`)
     == "AB BB CB"
   expect pairs(code + `func (s *S) F(t *T) { if t.mode == A { s.turn(); t.mode = B } }`) == "AB"
+}
+
+test "a local variable carries a mode to the assignment" {
+  expect pairs_in(`next := B; if t.on { next = C }; if t.mode == A { t.mode = next }`) == "AB AC"
+  expect pairs_in(`var next M; switch t.mode { case A: next = B; case B: next = C }; t.mode = next`)
+    == "AB BC CA"
+  expect pairs_in(`if now := t.mode; now == A { t.mode = B; t.mode = now }`) == "AB BA"
+  expect pairs_in(`if t.mode == A { m = C; m, t.mode = t.mode, m; t.mode = m }`) == "AC CA"
+  expect pairs_in(`if m != t.mode && m != A && t.mode != A { t.mode = m }`) == "BC CB"
+}
+
+test "an old copy of the mode is no guard" {
+  expect pairs_in(
+    `if t.mode == C { return }; was := t.mode; t.mode = B; if was == A { t.mode = C }`
+  ) == "AB BB BC"
+}
+
+test "a variable that can change unseen isn't trusted" {
+  change = each(`p := &m; *p = C`, `func() { m = C }()`, `m.bump()`, `m++`, `for m = range C {}`)
+  expect pairs(
+    "func (m *M) bump() \{}; func (t *T) F() \{ m := B; {change}; if t.mode == A \{ t.mode = m } }"
+  ) == "AA AB AC"
+}
+
+test "an argument may be none of the modes" {
+  expect pairs_in(`switch m { case A, B, C: default: t.mode = A }`) == "AA BA CA"
+}
+
+test "a value's conditions include those under which it was chosen" {
+  expect conditions_in(`next := A; if t.n < 18 { next = B }; if t.on { t.mode = next }`)
+    == ["t.n < 18 && t.on"]
+}
+
+fn plain_modes(body: Str) -> List<Text> {
+  sources = package("type T struct\{ mode string }; func (t *T) F(on bool) \{ {body} }")
+  extract(Reader.describe(sources, Query { field: "mode" })).modes.map(mode => mode.names[0])
+}
+
+test "an unnamed constant is a mode if it can be stored" {
+  expect plain_modes(`{ s := "note"; print(s) }; next := "heat"; t.mode = next`) == [`"heat"`]
+  expect plain_modes(`var next string; if on { next = "heat" }; t.mode = next`) == [`""`, `"heat"`]
+  expect plain_modes(`var next string; if on { next = "heat" } else { return }; t.mode = next`)
+    == [`"heat"`]
 }

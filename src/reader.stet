@@ -8,7 +8,10 @@ pub data Query { field: Text, tags: List<Text> = [], excluded: List<Text> = [] }
 
 // One value that the field may hold. The first name is the one to show, and the last is its
 // literal.
-pub data Constant { names: List<Text> } where names.size > 0
+pub data Constant {
+  names: List<Text>,
+  is_tentative: Bool = false,  // it's only a mode if some run stores it by name
+} where names.size > 0
 
 pub data Description {
   constants: List<Constant>,  // in rising order of value

@@ -124,7 +124,7 @@ func (b *builder) store(place path, value Operand, pos token.Pos) {
 		if place.isOpaque() {
 			b.reset(Operand{}) // It may be another controller than last time.
 		}
-		b.step(Step{Kind: Assign, Place: b.placeOf(pos), Right: value})
+		b.step(Step{Kind: Assign, Place: b.placeOf(pos), Calls: b.calls, Right: value})
 	case mayBeSame(place, b.subject):
 		// That controller's own flow has the transition. Here it's only a change that may happen.
 		next := b.newNode()

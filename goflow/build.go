@@ -6,55 +6,44 @@ import (
 	"slices"
 )
 
-// A builder turns one function into a flow. A flow follows one controller's field, its subject.
+// A builder turns one entry into a flow. A flow follows one controller's field, its subject.
 type builder struct {
 	*program
 	subject   path
-	assigned  []path // every field that the function assigns
+	assigned  []path // every field that the entry assigns
 	flow      Flow
 	at        int // the node that the next step starts from
 	slotCount int // how many of the flow's variables are in use
+	followed  map[*routine]bool
+	repeated  int // how much of repeatBudget is spent
 	*frame
 }
 
-// A frame is the builder's state for the body of one function.
+// A frame is the builder's state for one call of a routine.
 type frame struct {
+	routine    *routine
+	caller     *frame
+	calls      []Place
+	outcome    outcome
 	slots      map[*types.Var]Operand
+	bound      map[*types.Var]path // the parameters that stand for a caller's place
 	exits      []exit
 	labels     map[string]int
 	nextClause int // where fallthrough leads
 }
 
-// flows returns a flow for each field that each function assigns.
-func (p *program) flows() (flows []Flow) {
-	for _, r := range p.routines {
-		for _, subject := range p.build(r, nil).assigned {
-			flows = append(flows, p.build(r, subject).flow)
-		}
-	}
-	return flows
-}
-
-func (p *program) build(r *routine, subject path) *builder {
-	b := &builder{program: p, subject: subject, frame: newFrame()}
+func (p *program) build(entry *routine, subject path) *builder {
+	b := &builder{program: p, subject: subject, followed: map[*routine]bool{entry: true}, frame: newFrame(entry)}
 	b.at = b.newNode()
-	for _, parameter := range parametersOf(r.signature) {
+	for _, parameter := range parametersOf(entry.signature) {
 		b.declare(parameter)
 	}
-	b.body(r)
+	b.body(outcome{yes: b.newNode()})
 	return b
 }
 
-func newFrame() *frame { return &frame{slots: map[*types.Var]Operand{}, labels: map[string]int{}} }
-
-func (b *builder) body(r *routine) {
-	for index := range r.signature.Results().Len() {
-		if result := r.signature.Results().At(index); result.Name() != "" {
-			b.declare(result)
-			b.defineZero(result)
-		}
-	}
-	b.statement(r.body)
+func newFrame(r *routine) *frame {
+	return &frame{routine: r, slots: map[*types.Var]Operand{}, bound: map[*types.Var]path{}, labels: map[string]int{}}
 }
 
 func (b *builder) newNode() int {

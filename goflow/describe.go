@@ -20,11 +20,13 @@ type Description struct {
 type program struct {
 	*source
 	field    *types.Var
-	mentions []mention // the constants that the flows refer to
-	serials  int       // how many variables the flows have
+	mentions []mention  // the constants that the flows refer to
+	serials  int        // how many variables the flows have
+	pending  []*routine // the entries that are still to be built
 	routineIndex
 
-	shared map[*types.Var]bool // the variables that can change through a pointer or in a closure
+	reassigned map[*types.Var]bool
+	shared     map[*types.Var]bool // the variables that can change through a pointer or in a closure
 
 	routes                               map[types.Type][]path // a cache for routesIn
 	links                                map[types.Type]bool   // a cache for linksToField
@@ -46,7 +48,7 @@ func Describe(files []File, query Query) (Description, error) {
 	if err != nil {
 		return Description{}, err
 	}
-	p.findSharedVariables()
+	p.examineVariables()
 	p.examineTypeArguments()
 	p.indexRoutines()
 	p.findEffects()

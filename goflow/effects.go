@@ -11,8 +11,10 @@ import (
 type effect uint8
 
 const (
-	changes effect = 1 << iota // changes a mode
-	relinks                    // points a pointer, a slice or a map at another controller
+	changes  effect = 1 << iota // changes a mode
+	relinks                     // points a pointer, a slice or a map at another controller
+	reads                       // reads a mode
+	recovers                    // stops a panic
 
 	// Taking a lock or using a channel lets other goroutines' work show, so it may do both.
 	disturbs = changes | relinks
@@ -72,6 +74,10 @@ func (p *program) directEffects(node ast.Node) (own effect, callees []*routine) 
 	switch node := node.(type) {
 	case *ast.CallExpr:
 		return p.callEffects(node)
+	case *ast.SelectorExpr:
+		if p.selectsField(node) {
+			own = reads
+		}
 	case *ast.SendStmt:
 		own = disturbs
 	case *ast.UnaryExpr:
@@ -146,6 +152,8 @@ func (p *program) callEffects(call *ast.CallExpr) (effect, []*routine) {
 
 func (p *program) builtinEffects(name string, arguments []ast.Expr) effect {
 	switch name {
+	case "recover":
+		return recovers
 	case "append", "clear", "copy", "delete":
 		if t := p.typeOf(arguments[0]); p.holdsField(elementType(t)) {
 			return disturbs

@@ -41,21 +41,13 @@ func (b *builder) evaluateNode(node ast.Node) bool {
 	return true
 }
 
-func (b *builder) call(call *ast.CallExpr) {
-	b.evaluate(call.Fun)
-	b.evaluate(call.Args...)
-	b.undergo(b.effectsOf(call), call.Pos())
-	if b.neverReturns(call) {
-		b.stop()
-	}
-}
-
 // operands evaluates expressions that give count values between them.
 func (b *builder) operands(expressions []ast.Expr, count int, isStale bool) []Operand {
-	b.evaluate(expressions...)
 	values := make([]Operand, count)
-	if len(expressions) == count {
-		for index, e := range expressions {
+	for index, e := range expressions {
+		if call, r := b.calleeToFollow(e, true); r != nil {
+			copy(values[index:], b.followForResults(call, r))
+		} else if b.evaluate(e); len(expressions) == count {
 			values[index] = b.peek(e, isStale)
 		}
 	}
@@ -111,6 +103,10 @@ func (b *builder) branch(condition ast.Expr, yes, no int) {
 			b.compare(sides[0], e.Op, sides[1], yes, no)
 			return
 		}
+	}
+	if call, r := b.calleeToFollow(condition, true); r != nil {
+		b.follow(call, r, outcome{isCondition: true, yes: yes, no: no})
+		return
 	}
 	b.evaluate(condition)
 	b.edge(yes, Step{Kind: Pass})

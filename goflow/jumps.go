@@ -32,7 +32,7 @@ func (b *builder) labelNode(label string) int {
 	return b.labels[label]
 }
 
-// leaveLoops comes before a jump or a return. It doesn't ask which of the loops that really leaves.
+// leaveLoops comes before a jump. It doesn't ask which of the loops that really leaves.
 func (b *builder) leaveLoops(pos token.Pos) {
 	for _, exit := range b.exits {
 		b.undergo(exit.onLeaving, pos)

@@ -70,7 +70,9 @@ func (p *program) isFragile(place path) bool {
 func (b *builder) pathOf(e ast.Expr) path {
 	switch e := ast.Unparen(e).(type) {
 	case *ast.Ident:
-		if v := b.variableOf(e); v != nil {
+		if v := b.variableOf(e); b.bound[v] != nil {
+			return b.bound[v]
+		} else if v != nil {
 			return path{v}
 		}
 	case *ast.StarExpr:

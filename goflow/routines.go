@@ -10,6 +10,8 @@ type routine struct {
 	body      *ast.BlockStmt
 	signature *types.Signature
 	effects   effect // its own, and those of all that it may call
+	isPublic  bool   // it can be called from outside the package
+	isEntry   bool
 }
 
 // A routineIndex finds the routines that a call may reach.
@@ -30,6 +32,7 @@ func (p *program) indexRoutines() {
 		case *ast.FuncDecl:
 			if function, ok := p.info.Defs[node.Name].(*types.Func); ok && node.Body != nil {
 				p.declared[function] = p.addRoutine(node.Body, function.Signature())
+				p.declared[function].isPublic = function.Exported() || function.Name() == "main"
 				if node.Recv != nil {
 					p.methods[function.Name()] = append(p.methods[function.Name()], p.declared[function])
 				}
@@ -119,4 +122,11 @@ func parametersOf(signature *types.Signature) (parameters []*types.Var) {
 		parameters = append(parameters, signature.Params().At(index))
 	}
 	return parameters
+}
+
+func resultsOf(signature *types.Signature) (results []*types.Var) {
+	for index := range signature.Results().Len() {
+		results = append(results, signature.Results().At(index))
+	}
+	return results
 }

@@ -40,8 +40,7 @@ func (b *builder) statement(s ast.Stmt) {
 	case *ast.IfStmt:
 		b.ifStatement(s)
 	case *ast.ReturnStmt:
-		b.evaluate(s.Results...)
-		b.stop()
+		b.returnStatement(s)
 	case *ast.DeclStmt:
 		b.declaration(s)
 	case *ast.SendStmt:
@@ -66,12 +65,6 @@ func (b *builder) statement(s ast.Stmt) {
 	default:
 		panic(fmt.Sprintf("%T is a statement that isn't known", s))
 	}
-}
-
-// postpone handles the call in a go or a defer statement, of which only the operands run now.
-func (b *builder) postpone(call *ast.CallExpr) {
-	b.evaluate(call.Fun)
-	b.evaluate(call.Args...)
 }
 
 func (b *builder) declaration(s *ast.DeclStmt) {

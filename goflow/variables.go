@@ -76,11 +76,14 @@ func hasPointerReceiver(method *types.Func) bool {
 	return receiver != nil && isPointer(receiver.Type())
 }
 
-// findSharedVariables notes the variables that can change through a pointer or in a closure.
-func (p *program) findSharedVariables() {
-	p.shared = map[*types.Var]bool{}
+// examineVariables notes how each variable can change.
+func (p *program) examineVariables() {
+	p.shared, p.reassigned = map[*types.Var]bool{}, map[*types.Var]bool{}
 	p.inspect(func(node ast.Node) {
 		p.shared[p.variableOf(p.addressTakenBy(node))] = true
+		for _, target := range targetsOf(node) {
+			p.reassigned[p.variableOf(target)] = true
+		}
 		if closure, ok := node.(*ast.FuncLit); ok {
 			for inner := range ast.Preorder(closure) {
 				for _, target := range targetsOf(inner) {
@@ -96,4 +99,9 @@ func (p *program) findSharedVariables() {
 // isPrivate reports whether a variable only changes by assignments in its own function.
 func (p *program) isPrivate(v *types.Var) bool {
 	return v != nil && v.Parent() != p.pkg.Scope() && !p.shared[v]
+}
+
+// isFixed reports whether a parameter keeps its argument's value.
+func (p *program) isFixed(parameter *types.Var) bool {
+	return p.isPrivate(parameter) && !p.reassigned[parameter]
 }

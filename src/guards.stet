@@ -37,7 +37,7 @@ pub fn of(flow: Flow) -> Guards {
   Guards { guards, latest }
 }
 
-// Returns the conditions on the way to each of the nodes in turn, with no guard repeated.
+// Returns the conditions on the way to each of the nodes in turn, with none repeated.
 pub fn Guards.before(self, nodes: [Size]) -> List<Text> {
   var passed = Set<Size>()
   for node in nodes {
@@ -50,5 +50,5 @@ pub fn Guards.before(self, nodes: [Size]) -> List<Text> {
     passed.extend(chain.reversed())
   }
 
-  passed.map(index => @guards[index].condition)
+  Set.of(passed.map(index => @guards[index].condition)).into_list()
 }

@@ -272,3 +272,91 @@ test "an unnamed constant is a mode if it can be stored" {
   expect plain_modes(`var next string; if on { next = "heat" } else { return }; t.mode = next`)
     == [`"heat"`]
 }
+
+const setter: Str = `func (t *T) set(m M) { t.mode = m }; `
+
+fn pairs_with(helpers: Str, body: Str) -> Text {
+  pairs("{helpers}\nfunc (t *T) F(u *T, m M) \{ {body} }")
+}
+
+test "a helper's assignment has its callers' guards and arguments" {
+  expect pairs_with(setter, `if t.mode == A { t.set(B); t.set(C) }`) == "AB BC"
+  expect pairs_with(setter, `if t.mode == A { u.set(B) }`) == "AB BB CB"
+  expect pairs_with(`func set(n int, t *T, m ...M) { t.mode = B }`, `if t.mode == A { set(1, t) }`)
+    == "AB"
+  expect pairs_with(`func set(t, u *T) { t = u; t.mode = B }`, `if t.mode == A { set(t, u) }`)
+    == "AB BB CB"
+}
+
+test "a transition in a helper cites the assignment, and the calls that lead there" {
+  machine = machine_of(`
+    func (t *T) set(m M) { t.mode = m }
+    func (t *T) heat() { t.set(B) }
+    func (t *T) F() { if t.mode == A { t.heat() } }
+    `)
+  expect machine.transitions.map(
+    row => (row.site.place.line, row.site.calls.map(call => call.line))
+  ) == [(1, [3, 2])]
+}
+
+test "a helper that can be reached in another way may start in any mode" {
+  guarded = `func (t *T) heat() { t.mode = B }; func (t *T) F() { if t.mode == A { t.heat() } }; `
+  expect pairs(guarded) == "AB"
+  expect pairs(guarded.replace("heat", "Heat")) == "AB BB CB"
+  expect pairs(guarded + each(`var f = new(T).heat`, `func G(h interface{ heat() }) { h.heat() }`))
+    == "AB BB CB"
+  expect pairs(`func ping(t *T) { t.mode = B; pong(t) }; func pong(t *T) { ping(t) }`) == "AB BB CB"
+  expect pairs(
+    `func f(t *T) int { t.mode = B; return 1 }; var x = f(nil); func F(t *T) { if t.mode == A { f(t) } }`
+  ) == "AB BB CB"
+}
+
+test "a recursive call may start and end in any mode" {
+  walk = `func (t *T) walk() { if t.on { t.mode = B; t.walk(); if t.mode == B { t.mode = C } } }`
+  expect pairs_with(walk, `if t.mode == A { t.walk() }`) == "AB BB BC CB"
+}
+
+test "a predicate or a getter is a known guard" {
+  expect pairs_with(`func (t T) idle() bool { return t.mode == A }`, `if t.idle() { t.mode = B }`)
+    == "AB"
+  expect pairs_with(
+    `func (t *T) Mode() M { return t.mode }`,
+    `switch t.Mode() { case A: t.mode = B }`,
+  ) == "AB"
+  expect pairs_with(`func (m M) busy() bool { return m != A }`, `if !t.mode.busy() { t.mode = B }`)
+    == "AB"
+  expect pairs_with(
+    `func (t *T) must(m M) { if t.mode != m { panic(m) } }`,
+    `t.must(A); t.mode = B`,
+  ) == "AB"
+  allowed = `func ok(from, to M) bool { switch from { case A: return to != A }; return to == A }`
+  expect pairs_with(allowed, `if ok(t.mode, m) { t.mode = m }`) == "AB AC BA CA"
+}
+
+test "a function may choose the next mode" {
+  next = `func next(m M) (n M, ok bool) { if m == A { return B, true }; n = A; return }`
+  expect pairs_with(next, `t.mode, _ = next(t.mode)`) == "AB BA CA"
+  expect pairs_with(`func next() (m M) { defer func() { m = C }(); return B }`, `t.mode = next()`)
+    == every_pair
+}
+
+test "a copy of a controller doesn't change the original" {
+  expect pairs_with(
+    `func (t T) try() { t.mode = B }`,
+    `if t.mode == A { t.try(); if t.mode == A { t.mode = C } }`,
+  ) == "AB AC BB CB"
+}
+
+test "a deferred call or a goroutine may run in any mode, but has its arguments" {
+  expect pairs_with(setter, "if t.mode == A \{ {each("defer", "go")} t.set(B); t.mode = C }")
+    == "AB AC BB CB"
+  expect pairs_with(
+    setter + `func (t *T) pulse() { defer t.set(A); t.mode = B }`,
+    `t.pulse(); t.mode = C`,
+  ).contains("AC")
+}
+
+test "a function that recovers may stop partway" {
+  risky = `func (t *T) risky() { defer func() { recover() }(); t.mode = B; t.n /= t.n; t.mode = A }`
+  expect pairs_with(risky, `if t.mode == A { t.risky(); t.mode = C }`).contains("BC")
+}

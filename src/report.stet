@@ -3,10 +3,14 @@ import printf
 import unicode
 import ./design { Design }
 import ./findings { Findings }
-import ./flow { Place }
+import ./flow { Place, Site }
 import ./machine { Machine, Mode, Transition }
 
 fn cite(place: Place) -> Text { "{place.file}:{place.line}" }
+
+fn cite_with_calls(site: Site) -> Text {
+  ([site.place] + site.calls.reversed()).map(place => cite(place)).join(" via ")
+}
 
 fn transition_lines(transitions: [Transition], names: [Text]) -> List<Text> {
   rows = transitions.map(row => {
@@ -14,7 +18,7 @@ fn transition_lines(transitions: [Transition], names: [Text]) -> List<Text> {
     cells: List<Text> = [
       names[row.change.from],
       "-> {names[row.change.to]}",
-      cite(row.site.place),
+      cite_with_calls(row.site),
       when,
     ]
     cells

@@ -1,0 +1,216 @@
+package goflow
+
+import (
+	"go/ast"
+	"go/types"
+	"slices"
+)
+
+// A call is followed by building the callee's body in its place, so each caller's guards and
+// arguments apply to the callee's assignments.
+
+// repeatBudget is how many bytes of source a flow may build for a second time. Without it, functions
+// that each call the next one twice would make a flow of exponential size.
+const repeatBudget = 256 << 10
+
+// An outcome says what a caller wants of a call's results.
+type outcome struct {
+	slots       []Operand // a variable for each result that's a mode
+	isCondition bool
+	yes, no     int // where a condition leads. Any other call goes on at yes.
+}
+
+// An argument has been evaluated, and is ready for its parameter.
+type argument struct {
+	value Operand
+	place path // nil if it isn't known
+}
+
+// staticCallee returns nil unless the call names one of the package's functions or methods.
+func (p *program) staticCallee(call *ast.CallExpr) *routine {
+	if function, ok := p.info.Uses[p.calledName(call)].(*types.Func); ok {
+		return p.declared[function.Origin()]
+	}
+	return nil
+}
+
+// calleeToFollow returns nil if following the call is of no use, or can't be done.
+func (b *builder) calleeToFollow(e ast.Expr, isResultWanted bool) (*ast.CallExpr, *routine) {
+	call, ok := ast.Unparen(e).(*ast.CallExpr)
+	if !ok {
+		return nil, nil
+	}
+	r := b.staticCallee(call)
+	if r == nil || r.effects&(changes|reads) == 0 && !(isResultWanted && b.passesModes(r)) {
+		return nil, nil
+	}
+	for frame := b.frame; frame != nil; frame = frame.caller {
+		if frame.routine == r {
+			return nil, nil
+		}
+	}
+	if b.followed[r] {
+		size := int(r.body.End() - r.body.Pos())
+		if b.repeated+size > repeatBudget {
+			return nil, nil
+		}
+		b.repeated += size
+	}
+	b.followed[r] = true
+	return call, r
+}
+
+func (p *program) passesModes(r *routine) bool {
+	return slices.ContainsFunc(append(parametersOf(r.signature), resultsOf(r.signature)...),
+		func(v *types.Var) bool { return p.isModeType(v.Type()) })
+}
+
+func (b *builder) call(call *ast.CallExpr) {
+	if _, r := b.calleeToFollow(call, false); r != nil {
+		b.followForResults(call, r)
+		return
+	}
+	b.skip(call)
+	b.undergo(b.effectsOf(call), call.Pos())
+	if b.neverReturns(call) {
+		b.stop()
+	}
+}
+
+// skip evaluates the operands of a call that isn't followed. The callee gets flows of its own.
+func (b *builder) skip(call *ast.CallExpr) {
+	b.evaluate(call.Fun)
+	b.evaluate(call.Args...)
+	if r := b.staticCallee(call); r != nil {
+		b.addEntry(r)
+	}
+}
+
+// postpone handles the call in a go or a defer statement. Its operands are evaluated now, and its
+// body runs on a side branch, where the mode may be any.
+func (b *builder) postpone(call *ast.CallExpr) {
+	_, r := b.calleeToFollow(call, false)
+	if r == nil {
+		b.skip(call)
+		return
+	}
+	arguments := b.arguments(call, r, disturbs)
+	now := b.at
+	b.reset(Operand{})
+	b.enter(call, r, arguments, outcome{yes: b.newNode()})
+	b.at = now
+}
+
+func (b *builder) followForResults(call *ast.CallExpr, r *routine) []Operand {
+	want := outcome{yes: b.newNode()}
+	for _, result := range resultsOf(r.signature) {
+		var slot Operand
+		if b.isModeType(result.Type()) {
+			slot = b.newSlot()
+		}
+		want.slots = append(want.slots, slot)
+	}
+	b.follow(call, r, want)
+	b.at = want.yes
+	return want.slots
+}
+
+// follow leaves it to its caller to set the current node afterwards.
+func (b *builder) follow(call *ast.CallExpr, r *routine, want outcome) {
+	slotCount := b.slotCount
+	b.enter(call, r, b.arguments(call, r, r.effects), want)
+	b.slotCount = slotCount
+}
+
+// arguments returns one for each parameter. meanwhile is what may happen until the callee returns.
+func (b *builder) arguments(call *ast.CallExpr, r *routine, meanwhile effect) []argument {
+	expressions, count := call.Args, len(call.Args)
+	if count == 1 {
+		if tuple, ok := b.typeOf(call.Args[0]).(*types.Tuple); ok {
+			count = tuple.Len()
+		}
+	}
+	own := b.effectsIn(call.Fun) | b.effectsIn(expressions...)
+	isStale := own&disturbs != 0
+
+	var arguments []argument
+	if r.signature.Recv() != nil {
+		arguments = append(arguments, b.receiver(ast.Unparen(call.Fun).(*ast.SelectorExpr), r, isStale))
+	}
+	for index, value := range b.operands(expressions, count, isStale) {
+		arguments = append(arguments, argument{value: value})
+		if count == len(expressions) {
+			arguments[len(arguments)-1].place = b.pathOf(expressions[index])
+		}
+	}
+
+	parameters := parametersOf(r.signature)
+	if r.signature.Variadic() {
+		arguments = append(arguments[:len(parameters)-1], argument{})
+	}
+	for index, parameter := range parameters {
+		if arguments[index].value.Kind == Field {
+			arguments[index].value = b.snapshot(arguments[index].value)
+		}
+		if !b.canStandFor(parameter, arguments[index].place, own|meanwhile) {
+			arguments[index].place = nil
+		}
+	}
+	return arguments
+}
+
+func (b *builder) receiver(method *ast.SelectorExpr, r *routine, isStale bool) argument {
+	value := b.operands([]ast.Expr{method.X}, 1, isStale)[0]
+	embedding := b.info.Selections[method].Index()
+	place, t := b.pathThrough(method.X, embedding[:len(embedding)-1])
+	if wantsPointer := isPointer(r.signature.Recv().Type()); wantsPointer && !isPointer(t) {
+		return argument{place: place.then(address{})}
+	} else if !wantsPointer && isPointer(t) {
+		place = place.then(deref{})
+	}
+	if !isStale && b.isSubject(place) {
+		value = Operand{Kind: Field}
+	}
+	return argument{value, place}
+}
+
+// canStandFor reports whether a parameter has the value at that place for as long as the call lasts.
+func (p *program) canStandFor(parameter *types.Var, place path, meanwhile effect) bool {
+	if place == nil || place.isOpaque() || !p.isFixed(parameter) {
+		return false
+	}
+	switch parameter.Type().Underlying().(type) {
+	case *types.Pointer, *types.Slice, *types.Map:
+		return p.linksToField(parameter.Type()) && (meanwhile&relinks == 0 || !p.isFragile(place.then(deref{})))
+	case *types.Struct, *types.Array:
+		return meanwhile&disturbs == 0 // It's a copy, so it's only the same until either one changes.
+	case *types.Basic:
+		return len(place) == 1 && p.isPrivate(place[0].(*types.Var)) // It may be used as an index.
+	}
+	return false
+}
+
+func (b *builder) enter(call *ast.CallExpr, r *routine, arguments []argument, want outcome) {
+	callee := newFrame(r)
+	callee.caller, callee.calls = b.frame, append(slices.Clone(b.calls), b.placeOf(call.Lparen))
+	b.frame = callee
+	for index, parameter := range parametersOf(r.signature) {
+		b.bind(parameter, arguments[index])
+	}
+	b.body(want)
+	b.frame = callee.caller
+}
+
+func (b *builder) bind(parameter *types.Var, given argument) {
+	if given.value.Kind == Variable && b.isFixed(parameter) && b.isModeType(parameter.Type()) {
+		// Sharing the caller's variable lets the callee's tests narrow that too.
+		b.slots[parameter] = given.value
+	} else if b.declare(parameter); b.slots[parameter].Kind == Variable {
+		b.set(b.slots[parameter], given.value)
+	}
+	if given.place != nil {
+		b.bound[parameter] = given.place
+	} else if b.subject.dependsOn(parameter) {
+		b.reset(Operand{})
+	}
+}

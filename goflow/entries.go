@@ -1,0 +1,68 @@
+package goflow
+
+import "go/ast"
+
+// An entry is a routine that may start in any mode, with any arguments. The others are only built
+// as part of their callers.
+
+// flows returns a flow for each field that each entry assigns.
+func (p *program) flows() (flows []Flow) {
+	p.findEntries()
+	isBuilt := map[*routine]bool{}
+	buildPending := func() {
+		for ; len(p.pending) > 0; p.pending = p.pending[1:] {
+			survey := p.build(p.pending[0], nil)
+			for r := range survey.followed {
+				isBuilt[r] = true
+			}
+			for _, subject := range survey.assigned {
+				flows = append(flows, p.build(p.pending[0], subject).flow)
+			}
+		}
+	}
+	buildPending()
+
+	// What's left are routines that only call each other, and what they call.
+	for _, r := range p.routines {
+		if !isBuilt[r] {
+			p.addEntry(r)
+			buildPending()
+		}
+	}
+	return flows
+}
+
+func (p *program) addEntry(r *routine) {
+	if !r.isEntry && r.effects&changes != 0 {
+		r.isEntry = true
+		p.pending = append(p.pending, r)
+	}
+}
+
+// findEntries adds every routine but the unexported ones that are only ever called by name.
+func (p *program) findEntries() {
+	isFollowable := map[ast.Node]bool{}
+	hasCaller := map[*routine]bool{}
+	for _, r := range p.routines {
+		walkOutsideLiterals(r.body, func(node ast.Node) {
+			if call, ok := node.(*ast.CallExpr); ok && p.staticCallee(call) != nil {
+				isFollowable[call], hasCaller[p.staticCallee(call)] = true, true
+			}
+		})
+	}
+	for _, r := range p.routines {
+		if r.isPublic || !hasCaller[r] {
+			p.addEntry(r)
+		}
+	}
+	for _, r := range p.values {
+		p.addEntry(r)
+	}
+	p.inspect(func(node ast.Node) {
+		if _, callees := p.directEffects(node); !isFollowable[node] {
+			for _, r := range callees {
+				p.addEntry(r)
+			}
+		}
+	})
+}

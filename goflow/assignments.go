@@ -22,11 +22,17 @@ func (b *builder) assign(targets, sources []ast.Expr) {
 	// Go finds every target before it assigns any, so what the paths depend on changes last.
 	var stores, variables []update
 	for index, target := range targets {
-		if b.selectsField(target) {
-			stores = append(stores, b.storeUpdate(target, values[index], isStale))
+		var source ast.Expr
+		if len(sources) == len(targets) {
+			source = sources[index]
 		}
+		stores = append(stores, b.storeUpdates(target, source, values[index], isStale)...)
 		if v := b.variableOf(target); v != nil {
-			variables = append(variables, b.variableUpdates(v, values[index], Operand{})...)
+			var mode Operand
+			if b.subject.startsAt(v) {
+				mode = b.modeWithin(source, b.subject[1:], isStale)
+			}
+			variables = append(variables, b.variableUpdates(v, values[index], mode)...)
 		}
 	}
 	updates := append(stores, variables...)
@@ -41,15 +47,6 @@ func (b *builder) assign(targets, sources []ast.Expr) {
 	if index := slices.IndexFunc(targets, b.isRelink); index >= 0 {
 		b.undergo(relinks, targets[index].Pos())
 	}
-}
-
-func (b *builder) storeUpdate(target ast.Expr, value Operand, isStale bool) update {
-	place := b.pathOf(target)
-	if isStale && b.isFragile(place) {
-		// Go doesn't say whether its pointers are followed before or after the calls.
-		place = path{target}
-	}
-	return update{value, func(value Operand) { b.store(place, value, target.Pos()) }}
 }
 
 // variableUpdates gives a variable a value. If the subject's path depends on the variable, it then
@@ -71,7 +68,13 @@ func (b *builder) define(v *types.Var, value, mode Operand) {
 	}
 }
 
-func (b *builder) defineZero(v *types.Var) { b.define(v, b.zero(), Operand{}) }
+func (b *builder) defineZero(v *types.Var) {
+	var mode Operand
+	if b.subject.startsAt(v) {
+		mode = b.zeroWithin(b.subject[1:])
+	}
+	b.define(v, b.zero(), mode)
+}
 
 func (b *builder) set(slot, value Operand) { b.step(Step{Kind: Set, Left: slot, Right: value}) }
 

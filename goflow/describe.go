@@ -1,6 +1,9 @@
 package goflow
 
-import "go/types"
+import (
+	"go/ast"
+	"go/types"
+)
 
 // A Query says what to look for in a package.
 type Query struct {
@@ -25,8 +28,9 @@ type program struct {
 	pending  []*routine // the entries that are still to be built
 	routineIndex
 
-	reassigned map[*types.Var]bool
-	shared     map[*types.Var]bool // the variables that can change through a pointer or in a closure
+	isAddressTaken bool // of the field, anywhere
+	reassigned     map[*types.Var]bool
+	shared         map[*types.Var]bool // the variables that can change through a pointer or in a closure
 
 	routes                               map[types.Type][]path // a cache for routesIn
 	links                                map[types.Type]bool   // a cache for linksToField
@@ -50,8 +54,9 @@ func Describe(files []File, query Query) (Description, error) {
 	}
 	p.examineVariables()
 	p.examineTypeArguments()
+	p.inspect(func(node ast.Node) { p.isAddressTaken = p.isAddressTaken || p.takesAddress(node) })
 	p.indexRoutines()
 	p.findEffects()
-	flows := p.flows()
+	flows := append(p.flows(), p.escapeFlows()...)
 	return Description{Constants: p.numberConstants(listed, flows), Flows: flows, Skipped: source.skipped}, nil
 }

@@ -73,7 +73,7 @@ func (p *program) effectsIn(expressions ...ast.Expr) (all effect) {
 func (p *program) directEffects(node ast.Node) (own effect, callees []*routine) {
 	switch node := node.(type) {
 	case *ast.CallExpr:
-		return p.callEffects(node)
+		own, callees = p.callEffects(node)
 	case *ast.SelectorExpr:
 		if p.selectsField(node) {
 			own = reads
@@ -87,8 +87,11 @@ func (p *program) directEffects(node ast.Node) (own effect, callees []*routine) 
 	case *ast.RangeStmt:
 		own, callees = p.iterationEffects(node)
 	}
-	for _, target := range targetsOf(node) {
-		if p.selectsField(target) {
+	if p.isEscape(node) {
+		own |= changes
+	}
+	for index, target := range targetsOf(node) {
+		if p.routesOverwritten(target, sourceFor(node, index)) != nil {
 			own |= changes
 		}
 		if p.isRelink(target) {

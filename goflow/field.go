@@ -69,6 +69,15 @@ func (p *program) isField(object types.Object) bool {
 	return ok && variable.Origin() == p.field
 }
 
+func (p *program) declaresField(structure *types.Struct) bool {
+	for index := range structure.NumFields() {
+		if p.isField(structure.Field(index)) {
+			return true
+		}
+	}
+	return false
+}
+
 func (p *program) selectsField(e ast.Expr) bool {
 	selector, ok := ast.Unparen(e).(*ast.SelectorExpr)
 	return ok && p.isField(p.info.Uses[selector.Sel])
@@ -77,13 +86,13 @@ func (p *program) selectsField(e ast.Expr) bool {
 func (p *program) isModeType(t types.Type) bool { return types.Identical(t, p.field.Type()) }
 
 // elementFor returns what a struct literal gives one of its fields, or nil if it leaves that zero.
-func elementFor(literal *ast.CompositeLit, structure *types.Struct, field *types.Var) ast.Expr {
+func elementFor(literal *ast.CompositeLit, structure *types.Struct, name string) ast.Expr {
 	for index, element := range literal.Elts {
 		if pair, isKeyed := element.(*ast.KeyValueExpr); isKeyed {
-			if pair.Key.(*ast.Ident).Name == field.Name() {
+			if pair.Key.(*ast.Ident).Name == name {
 				return pair.Value
 			}
-		} else if structure.Field(index).Origin() == field {
+		} else if structure.Field(index).Name() == name {
 			return element
 		}
 	}

@@ -52,10 +52,15 @@ func (p *program) importedEffects(call *ast.CallExpr, name *ast.Ident) (own effe
 // calledPackage returns the import path for a call such as fmt.Println(), or else "".
 func (s *source) calledPackage(call *ast.CallExpr) string {
 	if selector, ok := ast.Unparen(call.Fun).(*ast.SelectorExpr); ok {
-		name, _ := selector.X.(*ast.Ident)
-		if imported, ok := s.info.Uses[name].(*types.PkgName); ok {
-			return imported.Imported().Path()
-		}
+		return s.packageOf(selector)
+	}
+	return ""
+}
+
+func (s *source) packageOf(selector *ast.SelectorExpr) string {
+	name, _ := selector.X.(*ast.Ident)
+	if imported, ok := s.info.Uses[name].(*types.PkgName); ok {
+		return imported.Imported().Path()
 	}
 	return ""
 }

@@ -79,8 +79,8 @@ func (p *program) usedModes() (modes []mention) {
 				}
 			}
 		case *ast.CompositeLit:
-			if structure, ok := pointee(p.typeOf(node)).Underlying().(*types.Struct); ok {
-				if mode, ok := p.mentionIn(elementFor(node, structure, p.field)); ok {
+			if structure, ok := pointee(p.typeOf(node)).Underlying().(*types.Struct); ok && p.declaresField(structure) {
+				if mode, ok := p.mentionIn(elementFor(node, structure, p.field.Name())); ok {
 					modes = append(modes, mode)
 				}
 			}

@@ -36,6 +36,8 @@ func (p path) isOpaque() bool {
 	return !isVariable
 }
 
+func (p path) startsAt(v *types.Var) bool { return len(p) > 0 && p[0] == v }
+
 // dependsOn reports whether the path names another place once the variable is set.
 func (p path) dependsOn(v *types.Var) bool {
 	return slices.ContainsFunc(p, func(step any) bool { return step == v || step == element{v} })

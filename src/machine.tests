@@ -360,3 +360,63 @@ test "a function that recovers may stop partway" {
   risky = `func (t *T) risky() { defer func() { recover() }(); t.mode = B; t.n /= t.n; t.mode = A }`
   expect pairs_with(risky, `if t.mode == A { t.risky(); t.mode = C }`).contains("BC")
 }
+
+test "replacing a whole controller assigns its mode" {
+  expect pairs_in(`if t.mode == A { *t = T{mode: B}; t.mode = C }`) == "AB BC"
+  expect pairs_in(`if t.mode == B { *t = T{n: 1} }`) == "BA"
+  expect pairs_in(`if t.mode == B { *t = T{t.mode, true, 0} }`) == "BB"
+  expect pairs_in(`*t = *u`) == every_pair
+  expect pairs_in_zones(`if s.mode == A { *s = S{T: T{mode: C}} }`) == "AC"
+  expect pairs(`func F(a *[2]T) { *a = [2]T{} }`) == every_pair
+  expect pairs(`func put[V any](p *V, v V) { *p = v }; func F(t *T) { put(t, T{}) }`) == every_pair
+}
+
+test "a new controller starts in the mode that it's made with" {
+  expect pairs_in(`v := &T{mode: B}; v.mode = C`) == "BC"
+  expect pairs_in(each(`v := new(T); v.mode = C`, `var v T; v.mode = C`)) == "AC"
+  expect pairs_in(`_ = *t; v := *t; v.n++; _ = []T{{mode: B}}`) == ""
+}
+
+test "a write that can't be followed counts as every transition" {
+  body = each(
+    `_ = &t.mode`,
+    `copy(make([]T, 1), []T{*t})`,
+    `clear([]T{})`,
+    `_ = (*struct{ mode M; on bool; n int })(t)`,
+  )
+  expect pairs_in(body) == every_pair
+  expect pairs(`func (m *M) Next() {}; var next = new(T).mode.Next`) == every_pair
+  expect pairs(`import "encoding/json"; func F(t *T) { json.Unmarshal(nil, t) }`) == ""
+}
+
+fn transition_count(code: Str, field: Str) -> Size {
+  extract(Reader.describe(controller(code), Query { field })).transitions.size
+}
+
+test "an exported or embedded field can be written in more ways" {
+  decoded =
+    `import "encoding/json"; type U struct{ Mode M }; func F(u *U) { json.Unmarshal(nil, u) }`
+  expect transition_count(decoded, "U.Mode") == 9
+  expect transition_count(
+    `type U struct{ M }; func (m *M) Next() {}; func F(u *U) { u.Next() }`,
+    "U.M",
+  ) == 9
+}
+
+test "a write through a pointer to the field cites its own line" {
+  rows = machine_of("func F(t *T) \{ p := &t.mode\n*p = B }").transitions
+  expect rows.count(row => row.site.place.line == 2) == 3
+}
+
+test "a controller that comes out of imported code is still seen" {
+  held = `import "sync/atomic"; var held atomic.Pointer[T]; `
+  expect pairs(held + `func F() { held.Load().mode = B }`) == "AB BB CB"
+  expect pairs(held + `func F() { *held.Load() = T{mode: B} }`) == "AB BB CB"
+  expect pairs(held + `func (t *T) b() { t.mode = B }; func F() { held.Load().b(); (&T{}).b() }`)
+    == "AB BB CB"
+}
+
+test "a generic controller is followed" {
+  code = `type G[V any] struct{ mode M }; func (g *G[V]) set(m M) { g.mode = m }; `
+  expect transition_count(code + `func F(g *G[int]) { if g.mode == A { g.set(B) } }`, "G.mode") == 1
+}

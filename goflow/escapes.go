@@ -1,0 +1,64 @@
+package goflow
+
+import (
+	"go/ast"
+	"go/types"
+	"strings"
+)
+
+// An escape lets the field be written in a way that can't be followed. It counts as an assignment of
+// any mode in any mode, so that no transition is missed.
+
+// escapeFlows also covers the code that's outside every function.
+func (p *program) escapeFlows() (flows []Flow) {
+	p.inspect(func(node ast.Node) {
+		if p.isEscape(node) {
+			step := Step{Kind: Assign, Place: p.placeOf(node.Pos())}
+			flows = append(flows, Flow{NodeCount: 2, Edges: []Edge{{From: 0, To: 1, Step: step}}})
+		}
+	})
+	return flows
+}
+
+func (p *program) isEscape(node ast.Node) bool {
+	call, isCall := node.(*ast.CallExpr)
+	if !isCall || len(call.Args) == 0 {
+		return p.takesAddress(node)
+	}
+	first := p.typeOf(call.Args[0])
+	if converted := p.info.Types[call.Fun]; converted.IsType() {
+		// The same memory is given another struct type, whose field isn't known as the mode.
+		return isPointer(first) && isPointer(converted.Type) &&
+			p.holdsField(pointee(first)) != p.holdsField(pointee(converted.Type))
+	}
+	name := p.calledName(call)
+	switch object := p.info.Uses[name].(type) {
+	case *types.Builtin:
+		_, isSlice := first.Underlying().(*types.Slice)
+		return (object.Name() == "copy" || object.Name() == "clear") && isSlice && p.holdsField(elementType(first))
+	case nil:
+		// A decoder, such as json.Unmarshal, can set an exported field.
+		return name != nil && p.field.Exported() && isDecoder(name.Name) &&
+			p.linksToField(p.typeOf(call.Args[len(call.Args)-1]))
+	}
+	return false
+}
+
+func isDecoder(name string) bool {
+	return strings.HasPrefix(name, "Unmarshal") || strings.HasPrefix(name, "Decode") || name == "Read"
+}
+
+// takesAddress is true of &c.mode, and of selecting a method that takes a pointer to the mode.
+func (p *program) takesAddress(node ast.Node) bool {
+	if operand := p.addressTakenBy(node); operand != nil && (p.selectsField(operand) || p.mayBeField(operand)) {
+		return true
+	}
+	selector, _ := node.(*ast.SelectorExpr)
+	selection := p.info.Selections[selector]
+	if selection == nil || selection.Kind() == types.FieldVal || len(selection.Index()) == 1 {
+		return false
+	}
+	// The method is promoted, perhaps from the field itself.
+	method := selection.Obj().(*types.Func)
+	return p.field.Embedded() && hasPointerReceiver(method) && p.isModeType(pointee(method.Signature().Recv().Type()))
+}

@@ -1,0 +1,104 @@
+package goflow
+
+import (
+	"go/ast"
+	"go/token"
+	"go/types"
+	"slices"
+)
+
+// routesOverwritten returns the steps from an assignment's target to each mode field that it sets.
+// That's no steps for c.mode, and one for *c. The source is nil if there's none of its own.
+func (p *program) routesOverwritten(target, source ast.Expr) []path {
+	if ident, ok := ast.Unparen(target).(*ast.Ident); ok && p.info.Uses[ident] == nil {
+		return nil // It's a new variable, or _.
+	}
+	if p.selectsField(target) {
+		return []path{{}}
+	}
+	if p.mayBeField(target) {
+		return []path{{anyElement}}
+	}
+	t := p.typeOf(target)
+	if isUnknown(t) && source != nil {
+		t = p.typeOf(source)
+	}
+	return p.routesIn(t)
+}
+
+// mayBeField reports whether an expression may be the field, though it doesn't plainly select it.
+func (p *program) mayBeField(e ast.Expr) bool {
+	switch e := ast.Unparen(e).(type) {
+	case *ast.SelectorExpr: // The struct came out of imported code, so its type isn't known.
+		return e.Sel.Name == p.field.Name() && p.info.Uses[e.Sel] == nil && p.packageOf(e) == ""
+	case *ast.StarExpr:
+		return p.isAddressTaken && p.isModeType(p.typeOf(e))
+	}
+	return false
+}
+
+// sourceFor returns nil unless the statement has an expression for that target alone.
+func sourceFor(node ast.Node, index int) ast.Expr {
+	if s, ok := node.(*ast.AssignStmt); ok && len(s.Lhs) == len(s.Rhs) {
+		return s.Rhs[index]
+	}
+	return nil
+}
+
+// storeUpdates returns an update for each mode field that's set by assigning to the target.
+func (b *builder) storeUpdates(target, source ast.Expr, value Operand, isStale bool) (updates []update) {
+	for _, route := range b.routesOverwritten(target, source) {
+		place := b.pathOf(target).then(route...)
+		// Go doesn't say whether a target's pointers are followed before or after the calls.
+		if slices.Contains(route, any(anyElement)) || isStale && b.isFragile(place) {
+			place = path{target}
+		}
+		stored := value
+		if !b.selectsField(target) && !b.mayBeField(target) {
+			stored = b.modeWithin(source, route, isStale)
+		}
+		updates = append(updates, update{stored, func(value Operand) { b.store(place, value, target.Pos()) }})
+	}
+	return updates
+}
+
+// modeWithin returns the mode at the end of a route into the value of an evaluated expression.
+func (b *builder) modeWithin(e ast.Expr, route path, isStale bool) Operand {
+	if e == nil {
+		return Operand{}
+	}
+	if len(route) == 0 {
+		return b.peek(e, isStale)
+	}
+	switch e := ast.Unparen(e).(type) {
+	case *ast.UnaryExpr:
+		if e.Op == token.AND && route[0] == (deref{}) {
+			return b.modeWithin(e.X, route[1:], isStale)
+		}
+	case *ast.CallExpr:
+		isNew := b.info.Uses[b.calledName(e)] == types.Universe.Lookup("new")
+		if isNew && b.info.Types[e.Args[0]].IsType() && route[0] == (deref{}) {
+			return b.zeroWithin(route[1:])
+		}
+	case *ast.CompositeLit:
+		structure, isStruct := b.typeOf(e).Underlying().(*types.Struct)
+		if name, isMember := route[0].(member); isStruct && isMember {
+			if element := elementFor(e, structure, string(name)); element != nil {
+				return b.modeWithin(element, route[1:], isStale)
+			}
+			return b.zeroWithin(route[1:])
+		}
+	}
+	if !isStale && b.isSubject(b.pathOf(e).then(route...)) {
+		return Operand{Kind: Field}
+	}
+	return Operand{}
+}
+
+// zeroWithin returns the mode at the end of a route into a zero value.
+func (b *builder) zeroWithin(route path) Operand {
+	if slices.Contains(route, any(deref{})) {
+		return Operand{}
+	}
+	return b.zero()
+}

@@ -14,9 +14,11 @@ type Query struct {
 
 // A Description is what a package does to the field.
 type Description struct {
-	Constants []Constant
-	Flows     []Flow
-	Skipped   []string
+	Constants        []Constant
+	Flows            []Flow
+	Escapes          []Place
+	UncheckedImports []Place
+	Skipped          []string
 }
 
 // A program is a package together with the field that holds its mode.
@@ -57,6 +59,16 @@ func Describe(files []File, query Query) (Description, error) {
 	p.inspect(func(node ast.Node) { p.isAddressTaken = p.isAddressTaken || p.takesAddress(node) })
 	p.indexRoutines()
 	p.findEffects()
-	flows := append(p.flows(), p.escapeFlows()...)
-	return Description{Constants: p.numberConstants(listed, flows), Flows: flows, Skipped: source.skipped}, nil
+
+	flows, escapes := p.flows(), p.escapes()
+	for _, place := range escapes {
+		flows = append(flows, escapeFlow(place))
+	}
+	return Description{
+		Constants:        p.numberConstants(listed, flows),
+		Flows:            flows,
+		Escapes:          escapes,
+		UncheckedImports: source.uncheckedImports(),
+		Skipped:          source.skipped,
+	}, nil
 }

@@ -9,15 +9,30 @@ import (
 // An escape lets the field be written in a way that can't be followed. It counts as an assignment of
 // any mode in any mode, so that no transition is missed.
 
-// escapeFlows also covers the code that's outside every function.
-func (p *program) escapeFlows() (flows []Flow) {
+// escapes also covers the code that's outside every function.
+func (p *program) escapes() (places []Place) {
 	p.inspect(func(node ast.Node) {
 		if p.isEscape(node) {
-			step := Step{Kind: Assign, Place: p.placeOf(node.Pos())}
-			flows = append(flows, Flow{NodeCount: 2, Edges: []Edge{{From: 0, To: 1, Step: step}}})
+			places = append(places, p.placeOf(node.Pos()))
 		}
 	})
-	return flows
+	return places
+}
+
+func escapeFlow(place Place) Flow {
+	return Flow{NodeCount: 2, Edges: []Edge{{From: 0, To: 1, Step: Step{Kind: Assign, Place: place}}}}
+}
+
+// uncheckedImports returns the imports that let code write to a field without naming its type.
+func (s *source) uncheckedImports() (places []Place) {
+	for _, file := range s.files {
+		for _, spec := range file.Imports {
+			if path := strings.Trim(spec.Path.Value, "\"`"); path == "reflect" || path == "unsafe" {
+				places = append(places, s.placeOf(spec.Pos()))
+			}
+		}
+	}
+	return places
 }
 
 func (p *program) isEscape(node ast.Node) bool {

@@ -1,5 +1,6 @@
 // A flow is what one entry point of a package does to one controller's mode. It's a graph whose
 // edges are steps, and a run is any path from node 0 whose tests pass.
+import graph { Graph }
 
 // The position of a constant among the package's constants, which are in rising order, or `other`.
 pub type Value = Int where it >= -1
@@ -29,6 +30,16 @@ pub data Edge { from: Size, to: Size, step: Step }
 
 pub data Flow { node_count: Size, edges: List<Edge> }
   where node_count > 0, edges.all(edge => edge.from < node_count and edge.to < node_count)
+
+pub fn Flow.graph(self) -> Graph {
+  arcs = @edges.map(edge => (Int(edge.from), Int(edge.to)))
+  Graph.from_edges(@node_count, arcs) else panic("a flow has under a billion steps")
+}
+
+pub fn Flow.site_of(self, edge: Size) -> Site {
+  :assign(site, _) = @edges[edge].step else panic("the edge is an assignment")
+  site
+}
 
 // Whether two values can be related in this way. `other` can be anywhere in the order, and two of
 // them may differ or not.

@@ -1,5 +1,4 @@
 // Finds the conditions that every run has to pass to reach a node.
-import graph { Graph }
 import ./flow { Flow }
 
 // `earlier` is the guard that every path passes last before this one.
@@ -16,9 +15,7 @@ pub fn of(flow: Flow) -> Guards {
     if edge.step is :guard(condition) { conditions[edge.to] = condition }
   }
 
-  arcs = flow.edges.map(edge => (Int(edge.from), Int(edge.to)))
-  whole = Graph.from_edges(flow.node_count, arcs) else panic("a flow has under a billion steps")
-  tree = whole.dominators(0).tree
+  tree = flow.graph().dominators(0).tree
 
   var guards = List<Guard>(), latest = List<Size?>.filled(flow.node_count, none)
   var pending: List<Size> = [0]

@@ -1,6 +1,7 @@
 // Builds the transition table from the flows.
 import ./flow { Flow, Site, Value }
 import ./guards
+import ./notes { Note }
 import ./reader { Constant, Description }
 import ./tracking { Move }
 
@@ -15,41 +16,52 @@ pub fn Change.is_real(self) -> Bool { @from != @to }
 // `conditions` are those that every run passes on its way to making the transition.
 pub data Transition { change: Change, site: Site, conditions: List<Text> }
 
-pub data Machine { modes: List<Constant>, transitions: List<Transition> }
+pub data Machine {
+  modes: List<Constant>,
+  transitions: List<Transition>,
+  notes: List<Note> = [],
+  skipped: List<Text> = [],  // the files that build constraints leave out
+}
 
 fn stores_by_name(moves: [Move], value: Value) -> Bool {
   moves.any(move => move.to.value == value and move.to.chosen_at is not none)
 }
 
-fn modes_among(constants: [Constant], moves: [List<Move>]) -> List<Value> {
-  var modes = List<Value>()
-  for value, constant in constants {
-    if not constant.is_tentative or moves.any(of_flow => stores_by_name(of_flow, value)) {
-      modes.push(value)
-    }
+fn values_where(constants: [Constant], is_wanted: fn(Value) -> Bool) -> List<Value> {
+  var values = List<Value>()
+  for value in 0..constants.size {
+    if is_wanted(value) { values.push(value) }
   }
 
-  modes
+  values
 }
 
 fn transitions_of(flow: Flow, moves: [Move], modes: Map<Value, Mode>) -> List<Transition> {
   flow_guards = guards.of(flow)
   moves.filter_map(move => {
     change = Change { from: try modes.get(move.from), to: try modes.get(move.to.value) }
-    edge = flow.edges[move.edge]
-    :assign(site, _) = edge.step else panic("a move is made by an assignment")
-    Transition {
-      change,
-      site,
-      conditions: flow_guards.before([move.to.chosen_at else edge.from, edge.from]),
-    }
+    node = flow.edges[move.edge].from
+    conditions = flow_guards.before([move.to.chosen_at else node, node])
+    Transition { change, site: flow.site_of(move.edge), conditions }
   })
 }
 
 pub fn extract(description: Description) -> Machine {
   constants = description.constants
-  moves = description.flows.map(flow => tracking.track(flow, constants.size).moves(flow))
-  values = modes_among(constants, moves)
+  certain = values_where(constants, value => not constants[value].is_tentative)
+  var moves = List<List<Move>>(), found = Set<Note>()
+  for flow in description.flows {
+    tracked = tracking.track(flow, constants.size)
+    flow_moves = tracked.moves(flow)
+    found.extend(notes.unknown_values(flow, flow_moves) + notes.lost_guards(flow, tracked, certain))
+    moves.push(flow_moves)
+  }
+
+  values = values_where(
+    constants,
+    value => not constants[value].is_tentative
+      or moves.any(of_flow => stores_by_name(of_flow, value)),
+  )
   var modes = Map<Value, Mode>()
   for mode, value in values { modes[value] = mode }
 
@@ -62,5 +74,16 @@ pub fn extract(description: Description) -> Machine {
   transitions.sort_by(
     row => (row.change.from, row.change.to, row.site.place.file[..], row.site.place.line)
   )
-  Machine { modes: values.map(value => constants[value]), transitions }
+
+  cited = Set.of(transitions.map(row => row.site.place))
+  for flow in description.flows { found.extend(notes.idle_assignments(flow, cited)) }
+  for place in description.escapes { found.add(Note { place, reason: :escape }) }
+  for place in description.unchecked_imports { found.add(Note { place, reason: :unchecked }) }
+
+  Machine {
+    modes: values.map(value => constants[value]),
+    transitions,
+    notes: notes.tidy(found),
+    skipped: description.skipped,
+  }
 }

@@ -420,3 +420,18 @@ test "a generic controller is followed" {
   code = `type G[V any] struct{ mode M }; func (g *G[V]) set(m M) { g.mode = m }; `
   expect transition_count(code + `func F(g *G[int]) { if g.mode == A { g.set(B) } }`, "G.mode") == 1
 }
+
+test "notes explain the surprises" {
+  machine = machine_of(`
+    import "reflect"
+    func (t *T) F(m M) { t.mode = m }
+    func (t *T) G(m M) { if m == A { t.mode = m } }
+    func (t *T) H(c chan int) { if t.mode == A { <-c; t.mode = B } }
+    func (t *T) I(c chan int) { <-c; t.mode = B
+      <-c }
+    func (t *T) J() { if t.mode == A && t.mode == B { t.mode = C } }
+    func (t *T) K() any { return reflect.ValueOf(&t.mode) }
+    `)
+  expect machine.notes.map(note => "{note.place.line} {note.reason.name}")
+    == ["1 unchecked", "2 unknown_value", "4 forgotten", "7 never_runs", "8 escape"]
+}

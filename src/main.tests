@@ -109,3 +109,13 @@ test "control characters in the code don't reach the terminal" with scenarios {
     expect run_command("p T.mode").stdout.contains("u.go:3  when s == `\u{fffd}\u{fffd}`\n")
   })
 }
+
+test "notes say what wasn't read or known" with scenarios {
+  with_tool(() => {
+    write_file("p/board.go", "//go:build board\n\npackage p\nfunc (t *T) F() \{ t.mode++ }\n")
+    expect run_command("p T.mode").stdout
+      .ends_with("Notes: 1\n  board.go: not read, because of its build constraints\n")
+    expect run_command("p T.mode --tag board").stdout
+      .contains("Notes: 1\n  board.go:4: the value isn't known")
+  })
+}

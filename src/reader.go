@@ -14,9 +14,11 @@ func Describe(sources []Source, query Query) (Description, error) {
 		return Description{}, Refused{Message: strings.ToValidUTF8(err.Error(), "\uFFFD")}
 	}
 	return Description{
-		Constants: convert(found.Constants, func(c goflow.Constant) Constant { return Constant(c) }),
-		Flows:     convert(found.Flows, flowOf),
-		Skipped:   found.Skipped,
+		Constants:        convert(found.Constants, func(c goflow.Constant) Constant { return Constant(c) }),
+		Flows:            convert(found.Flows, flowOf),
+		Escapes:          convert(found.Escapes, placeOf),
+		UncheckedImports: convert(found.UncheckedImports, placeOf),
+		Skipped:          found.Skipped,
 	}, nil
 }
 

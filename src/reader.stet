@@ -1,5 +1,5 @@
 // Reads a Go package with go/parser and go/types. reader.go answers the port, by calling goflow/.
-import ./flow { Flow }
+import ./flow { Flow, Place }
 
 pub data Source { name: Text, content: List<u8> }
 
@@ -16,7 +16,9 @@ pub data Constant {
 pub data Description {
   constants: List<Constant>,  // in rising order of value
   flows: List<Flow>,
-  skipped: List<Text>,  // the files that build constraints leave out
+  escapes: List<Place>,            // where the field can be written in ways that aren't followed
+  unchecked_imports: List<Place>,  // of reflect and unsafe
+  skipped: List<Text>,             // the files that build constraints leave out
 }
 
 pub data Refused { message: Text }

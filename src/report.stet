@@ -65,5 +65,10 @@ pub fn text(machine: Machine, design: Design?, findings: Findings) -> Text {
 
   dead_ends = findings.dead_ends.map(mode => dead_end_line(names[mode], mode, design))
   sections.push(section("Modes with no way out", dead_ends))
+
+  notes = machine.skipped.map(file => "{file}: not read, because of its build constraints")
+    + machine.notes.map(note => "{cite(note.place)}: {note.reason.message}")
+  if not notes.is_empty() { sections.push(section("Notes", notes)) }
+
   sections.join("\n")
 }

@@ -1,0 +1,50 @@
+// Finds the places where the table is wider or narrower than a reader would expect.
+import ./flow { Flow, Place, Value, other }
+import ./tracking { Move, Tracking }
+
+pub table Reason | message: Str {
+  unknown_value  | "the value isn't known, so it counts as every mode that the tests before it allow"
+  forgotten      | "other code may change the mode here, so earlier guards don't hold after it"
+  never_runs     | "this assignment makes no transition, as it never runs in any of the modes"
+  escape         | "the field can be written unseen through this, so it counts as every transition"
+  unchecked      | "writes that use this import aren't seen"
+}
+
+pub data Note { place: Place, reason: Reason }
+
+pub fn unknown_values(flow: Flow, moves: [Move]) -> List<Note> {
+  unknown = moves.filter(move => move.to.value == other and move.to.chosen_at is none)
+  unknown.map(move => Note { place: flow.site_of(move.edge).place, reason: :unknown_value })
+}
+
+// Returns the places that forget something about the mode, ahead of an assignment.
+pub fn lost_guards(flow: Flow, tracked: Tracking, modes: [Value]) -> List<Note> {
+  var is_assigning = List.filled(flow.node_count, false)
+  for edge in flow.edges {
+    if edge.step is :assign(_, _) { is_assigning[edge.from] = true }
+  }
+
+  may_assign = flow.graph().ancestors(is_assigning)
+  flow.edges.filter_map(edge => {
+    :forget(place) = edge.step else return none
+    possible = Set.of(tracked.modes_at(edge.from))
+    is_narrowed = not possible.is_empty() and modes.any(mode => not possible.has(mode))
+    if is_narrowed and may_assign[edge.to] { Note { place, reason: :forgotten } } else { none }
+  })
+}
+
+// `cited` has the places that make some transition.
+pub fn idle_assignments(flow: Flow, cited: Set<Place>) -> List<Note> {
+  flow.edges.filter_map(edge => {
+    :assign(site, _) = edge.step else return none
+    if cited.has(site.place) { none } else { Note { place: site.place, reason: :never_runs } }
+  })
+}
+
+// Puts the notes in order, and drops those that add nothing.
+pub fn tidy(notes: Set<Note>) -> List<Note> {
+  var kept = notes.keys()
+    .filter(note => note.reason == :escape or not notes.has(Note { ..note, reason: :escape }))
+  kept.sort_by(note => (note.place.file[..], note.place.line))
+  kept
+}

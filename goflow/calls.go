@@ -41,7 +41,7 @@ func (b *builder) calleeToFollow(e ast.Expr, isResultWanted bool) (*ast.CallExpr
 		return nil, nil
 	}
 	r := b.staticCallee(call)
-	if r == nil || r.effects&(changes|reads) == 0 && !(isResultWanted && b.passesModes(r)) {
+	if r == nil || !b.isWorthFollowing(r, isResultWanted) {
 		return nil, nil
 	}
 	for frame := b.frame; frame != nil; frame = frame.caller {
@@ -60,9 +60,15 @@ func (b *builder) calleeToFollow(e ast.Expr, isResultWanted bool) (*ast.CallExpr
 	return call, r
 }
 
-func (p *program) passesModes(r *routine) bool {
-	return slices.ContainsFunc(append(parametersOf(r.signature), resultsOf(r.signature)...),
-		func(v *types.Var) bool { return p.isModeType(v.Type()) })
+// isWorthFollowing is true of a callee that assigns the mode, and of one that looks at a mode and
+// then answers or panics.
+func (p *program) isWorthFollowing(r *routine, isResultWanted bool) bool {
+	seesMode := r.effects&reads != 0 || p.anyIsMode(parametersOf(r.signature)) || p.anyIsMode(resultsOf(r.signature))
+	return r.effects&stores != 0 || seesMode && (isResultWanted || r.effects&halts != 0)
+}
+
+func (p *program) anyIsMode(variables []*types.Var) bool {
+	return slices.ContainsFunc(variables, func(v *types.Var) bool { return p.isModeType(v.Type()) })
 }
 
 func (b *builder) call(call *ast.CallExpr) {

@@ -13,30 +13,43 @@ type effect uint8
 const (
 	changes  effect = 1 << iota // changes a mode
 	relinks                     // points a pointer, a slice or a map at another controller
-	reads                       // reads a mode
 	recovers                    // stops a panic
+	stores                      // has an assignment to the field
+	reads                       // mentions the field
+	halts                       // panics or exits on purpose
 
 	// Taking a lock or using a channel lets other goroutines' work show, so it may do both.
 	disturbs = changes | relinks
+
+	// These say whether a call is worth following, so they only pass through calls that can be.
+	visible = stores | reads | halts
 )
 
 // findEffects gives each routine its own effects, and passes them up to all of its callers.
 func (p *program) findEffects() {
-	callers := map[*routine][]*routine{}
+	type call struct {
+		caller *routine
+		passes effect
+	}
+	calls := map[*routine][]call{}
 	for _, r := range p.routines {
 		walkOutsideLiterals(r.body, func(node ast.Node) {
 			own, callees := p.directEffects(node)
 			r.effects |= own
+			passes := ^visible
+			if node, ok := node.(*ast.CallExpr); ok && p.staticCallee(node) != nil {
+				passes |= visible
+			}
 			for _, callee := range callees {
-				callers[callee] = append(callers[callee], r)
+				calls[callee] = append(calls[callee], call{r, passes})
 			}
 		})
 	}
 	for pending := slices.Clone(p.routines); len(pending) > 0; pending = pending[1:] {
-		for _, caller := range callers[pending[0]] {
-			if added := pending[0].effects &^ caller.effects; added != 0 {
-				caller.effects |= added
-				pending = append(pending, caller)
+		for _, call := range calls[pending[0]] {
+			if added := pending[0].effects & call.passes &^ call.caller.effects; added != 0 {
+				call.caller.effects |= added
+				pending = append(pending, call.caller)
 			}
 		}
 	}
@@ -74,6 +87,9 @@ func (p *program) directEffects(node ast.Node) (own effect, callees []*routine) 
 	switch node := node.(type) {
 	case *ast.CallExpr:
 		own, callees = p.callEffects(node)
+		if p.neverReturns(node) {
+			own |= halts
+		}
 	case *ast.SelectorExpr:
 		if p.selectsField(node) {
 			own = reads
@@ -92,7 +108,7 @@ func (p *program) directEffects(node ast.Node) (own effect, callees []*routine) 
 	}
 	for index, target := range targetsOf(node) {
 		if p.routesOverwritten(target, sourceFor(node, index)) != nil {
-			own |= changes
+			own |= changes | stores
 		}
 		if p.isRelink(target) {
 			own |= relinks

@@ -33,7 +33,7 @@ func (p *program) flows() (flows []Flow) {
 }
 
 func (p *program) addEntry(r *routine) {
-	if !r.isEntry && r.effects&changes != 0 {
+	if !r.isEntry && r.effects&stores != 0 {
 		r.isEntry = true
 		p.pending = append(p.pending, r)
 	}

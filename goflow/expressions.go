@@ -45,7 +45,8 @@ func (b *builder) evaluateNode(node ast.Node) bool {
 func (b *builder) operands(expressions []ast.Expr, count int, isStale bool) []Operand {
 	values := make([]Operand, count)
 	for index, e := range expressions {
-		if call, r := b.calleeToFollow(e, true); r != nil {
+		isWanted := len(expressions) < count || b.isModeType(b.typeOf(e))
+		if call, r := b.calleeToFollow(e, isWanted); r != nil {
 			copy(values[index:], b.followForResults(call, r))
 		} else if b.evaluate(e); len(expressions) == count {
 			values[index] = b.peek(e, isStale)

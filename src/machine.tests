@@ -333,6 +333,20 @@ test "a predicate or a getter is a known guard" {
   expect pairs_with(allowed, `if ok(t.mode, m) { t.mode = m }`) == "AB AC BA CA"
 }
 
+test "a check that's given the mode and panics is a known guard" {
+  must = `func must(have, want M) { if have != want { panic(have) } }`
+  expect pairs_with(must, `must(t.mode, A); t.mode = B`) == "AB"
+}
+
+fn step_count(code: Str) -> Int {
+  Reader.describe(controller(code), Query { field: "T.mode" }).flows.sum(flow => flow.edges.size)
+}
+
+test "a call that can't tell anything about the mode isn't followed" {
+  code = `func (t *T) show() { if t.mode == A { print(1) } }; func (t *T) F() { t.mode = B; `
+  expect step_count(code + "t.show() }") == step_count(code + "}")
+}
+
 test "a function may choose the next mode" {
   next = `func next(m M) (n M, ok bool) { if m == A { return B, true }; n = A; return }`
   expect pairs_with(next, `t.mode, _ = next(t.mode)`) == "AB BA CA"

@@ -131,9 +131,11 @@ func (b *builder) follow(call *ast.CallExpr, r *routine, want outcome) {
 // arguments returns one for each parameter. meanwhile is what may happen until the callee returns.
 func (b *builder) arguments(call *ast.CallExpr, r *routine, meanwhile effect) []argument {
 	expressions, count := call.Args, len(call.Args)
-	if count == 1 {
+	if count == 1 { // It may be a call with several results.
 		if tuple, ok := b.typeOf(call.Args[0]).(*types.Tuple); ok {
 			count = tuple.Len()
+		} else if isUnknown(b.typeOf(call.Args[0])) {
+			count = r.signature.Params().Len()
 		}
 	}
 	own := b.effectsIn(call.Fun) | b.effectsIn(expressions...)

@@ -4,6 +4,7 @@ package goflow
 import (
 	"bytes"
 	"errors"
+	"fmt"
 	"go/ast"
 	"go/build"
 	"go/parser"
@@ -91,7 +92,17 @@ func (s *source) check() error {
 			return problem
 		}
 	}
-	return nil
+	return s.uncheckedLiteral()
+}
+
+// uncheckedLiteral fails if go/types skipped a function, as it does in the key of an imported map.
+func (s *source) uncheckedLiteral() (err error) {
+	s.inspect(func(node ast.Node) {
+		if literal, ok := node.(*ast.FuncLit); ok && err == nil && isUnknown(s.typeOf(literal)) {
+			err = fmt.Errorf("%s: this function can't be checked without the imports", s.fset.Position(node.Pos()))
+		}
+	})
+	return err
 }
 
 // Valid code gets these errors when its imports are unread. For example, go/types doesn't see that

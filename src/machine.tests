@@ -430,6 +430,11 @@ test "a controller that comes out of imported code is still seen" {
     == "AB BB CB"
 }
 
+test "one imported call may give a helper all of its arguments" {
+  helper = "import \"hw\"; func set(t *T, m M{each("", ", rest ...int")}) \{ t.mode = m }"
+  expect pairs_with(helper, `set(hw.Next())`) == every_pair
+}
+
 test "a generic controller is followed" {
   code = `type G[V any] struct{ mode M }; func (g *G[V]) set(m M) { g.mode = m }; `
   expect transition_count(code + `func F(g *G[int]) { if g.mode == A { g.set(B) } }`, "G.mode") == 1

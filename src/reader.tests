@@ -63,6 +63,11 @@ test "imports are accepted without being read" {
   expect modes(imports + declared + uses).size == 2
 }
 
+test "a function that go/types skips is refused" {
+  expect refusal(`import "hw"; ` + declared + "\nvar x = hw.Map\{func() int \{ return 1 }(): 2}")
+    == "t.go:2:16: this function can't be checked without the imports"
+}
+
 test "build constraints choose the files" {
   sources = package(declared) + [source("x.go", "//go:build board\n\npackage p; const C M = 3")]
   expect Reader.describe(sources, Query { field: "mode" }).skipped == ["x.go"]

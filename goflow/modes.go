@@ -31,10 +31,15 @@ func (p *program) mentionIn(e ast.Expr) (mention, bool) {
 	return found, isConstant && p.isModeType(p.typeOf(e))
 }
 
-// declaredModes returns the package's constants of the field's type, in source order. There are
-// none if that's a plain type such as int, since its constants may mean anything.
+// hasOwnType is false if the field has a plain type such as int, whose constants may mean anything.
+func (p *program) hasOwnType() bool {
+	_, isNamed := types.Unalias(p.field.Type()).(*types.Named)
+	return isNamed
+}
+
+// declaredModes returns the package's constants of the field's own type, in source order.
 func (p *program) declaredModes() []mention {
-	if _, isNamed := types.Unalias(p.field.Type()).(*types.Named); !isNamed {
+	if !p.hasOwnType() {
 		return nil
 	}
 	var declared []*types.Const
@@ -50,6 +55,32 @@ func (p *program) declaredModes() []mention {
 		modes = append(modes, mention{c.Val(), c.Name()})
 	}
 	return modes
+}
+
+// importedModes returns the names of the declared modes whose values depend on an import.
+func (p *program) importedModes() (names []string) {
+	var values []ast.Expr // A constant with no value repeats the one before it.
+	p.inspect(func(node ast.Node) {
+		spec, ok := node.(*ast.ValueSpec)
+		if !ok || !p.hasOwnType() {
+			return
+		}
+		if spec.Values != nil {
+			values = spec.Values
+		}
+		for index, name := range spec.Names {
+			c, ok := p.info.Defs[name].(*types.Const)
+			if !ok || c.Val().Kind() != constant.Unknown || c.Parent() != p.pkg.Scope() {
+				continue
+			}
+			// go/types gives Mode(hw.Heat) no type.
+			conversion, isCall := ast.Unparen(values[index]).(*ast.CallExpr)
+			if p.isModeType(c.Type()) || isCall && p.isModeType(p.typeOf(conversion.Fun)) {
+				names = append(names, c.Name())
+			}
+		}
+	})
+	return names
 }
 
 // usedModes returns the constants that the code gives the field, or tests it for.
@@ -91,9 +122,14 @@ func (p *program) usedModes() (modes []mention) {
 
 // listedModes returns the declared and the used modes, apart from those with an excluded name.
 func (p *program) listedModes(excluded []string) ([]mention, error) {
-	modes := append(p.declaredModes(), p.usedModes()...)
+	modes, imported := append(p.declaredModes(), p.usedModes()...), p.importedModes()
+	for _, name := range imported {
+		if !slices.Contains(excluded, name) {
+			return nil, fmt.Errorf("the value of %s is imported, so the package isn't self-contained", name)
+		}
+	}
 	for _, name := range excluded {
-		if !slices.ContainsFunc(modes, func(m mention) bool { return m.name == name }) {
+		if !slices.Contains(imported, name) && !slices.ContainsFunc(modes, func(m mention) bool { return m.name == name }) {
 			return nil, fmt.Errorf("%s can't be excluded, as it isn't one of the modes", name)
 		}
 	}

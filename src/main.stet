@@ -56,6 +56,10 @@ fn read_design(file: cli.File, code: Machine) -> Design {
 fn run(options: Options) -> Bool {
   query = Query { field: options.field, tags: options.tags, excluded: options.excluded }
   code = machine.extract(Reader.describe(read_package(options.package), query))
+  if code.modes.is_empty() {
+    fail reader.Refused { message: "{query.field} has no modes, as no constant is a value of it" }
+  }
+
   intended: Design? = if options.design is some(file) { read_design(file, code) } else { none }
   found = findings.compare(code, intended)
   io.write_stdout(report.text(code, intended, found))

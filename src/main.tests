@@ -95,6 +95,8 @@ test "what can't be understood is refused" with scenarios {
     expect run_command("p T.mode --design design")
       == refusal("design:2: a quoted mode isn't closed")
     expect run_command("p T.state") == refusal("T has no field state")
+    write_file("p/u.go", "package p\ntype U struct\{ n int }\nfunc (u *U) F() \{ u.n++ }\n")
+    expect run_command("p U.n") == refusal("U.n has no modes, as no constant is a value of it")
     write_file("p/u.go", "package p\nvar x = y\n")
     expect run_command("p T.mode") == refusal("u.go:2:9: undefined: y")
   })

@@ -46,6 +46,12 @@ test "a field that's missing, ambiguous or no mode is refused" {
     == "the type of T.mode is imported, so the package isn't self-contained"
 }
 
+test "a mode whose value is imported is refused, unless it's excluded" {
+  code = `import "hw"; ` + declared + each(`; const H M = hw.Heat`, `; const H = M(hw.Heat)`)
+  expect refusal(code) == "the value of H is imported, so the package isn't self-contained"
+  expect modes(code, excluded: ["H"]).size == 2
+}
+
 test "a package that doesn't compile is refused" {
   expect refusal("func (").starts_with("t.go:1:")
   expect refusal(`import "fmt"; ` + declared + "\nvar x = fmt.Sprint(C)")

@@ -34,6 +34,8 @@ type program struct {
 	reassigned     map[*types.Var]bool
 	shared         map[*types.Var]bool // the variables that can change through a pointer or in a closure
 
+	namedPointers map[*types.Var]path // see pointersIn
+
 	routes                               map[types.Type][]path // a cache for routesIn
 	links                                map[types.Type]bool   // a cache for linksToField
 	parametersMayHold, parametersMayLink bool                  // what type parameters may stand for
@@ -45,11 +47,11 @@ func Describe(files []File, query Query) (Description, error) {
 	if err != nil {
 		return Description{}, err
 	}
-	field, err := source.findField(query.Field)
+	chain, err := source.findField(query.Field)
 	if err != nil {
 		return Description{}, err
 	}
-	p := &program{source: source, field: field}
+	p := &program{source: source, field: chain[len(chain)-1], namedPointers: pointersIn(chain)}
 	listed, err := p.listedModes(query.Excluded)
 	if err != nil {
 		return Description{}, err

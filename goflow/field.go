@@ -8,16 +8,17 @@ import (
 )
 
 // findField accepts Type.field, a longer chain such as Type.state.mode, or the bare name of a field
-// that only one struct has.
-func (s *source) findField(name string) (*types.Var, error) {
+// that only one struct has. It returns each field on the way, and the last one holds the mode.
+func (s *source) findField(name string) ([]*types.Var, error) {
 	find := s.fieldByChain
 	if !strings.Contains(name, ".") {
 		find = s.fieldByName
 	}
-	field, err := find(name)
+	chain, err := find(name)
 	if err != nil {
 		return nil, err
 	}
+	field := chain[len(chain)-1]
 	if isUnknown(field.Type()) {
 		return nil, fmt.Errorf("the type of %s is imported, so the package isn't self-contained", name)
 	}
@@ -25,27 +26,29 @@ func (s *source) findField(name string) (*types.Var, error) {
 	if !isBasic || basic.Info()&(types.IsInteger|types.IsString) == 0 {
 		return nil, fmt.Errorf("%s has type %s, but a mode must be an integer or a string", name, field.Type())
 	}
-	return field, nil
+	return chain, nil
 }
 
-func (s *source) fieldByChain(chain string) (*types.Var, error) {
+func (s *source) fieldByChain(chain string) (fields []*types.Var, err error) {
 	names := strings.Split(chain, ".")
 	owner := s.pkg.Scope().Lookup(names[0])
 	if owner == nil {
 		return nil, fmt.Errorf("the package has no type %s", names[0])
 	}
-	var field *types.Var
 	for _, name := range names[1:] {
-		found, _, _ := types.LookupFieldOrMethod(owner.Type(), true, s.pkg, name)
-		if field, _ = found.(*types.Var); field == nil {
+		found, indexes, _ := types.LookupFieldOrMethod(owner.Type(), true, s.pkg, name)
+		if _, isField := found.(*types.Var); !isField {
 			return nil, fmt.Errorf("%s has no field %s", owner.Name(), name)
 		}
-		owner = field
+		for _, index := range indexes {
+			field := pointee(owner.Type()).Underlying().(*types.Struct).Field(index)
+			owner, fields = field, append(fields, field.Origin())
+		}
 	}
-	return field.Origin(), nil
+	return fields, nil
 }
 
-func (s *source) fieldByName(name string) (*types.Var, error) {
+func (s *source) fieldByName(name string) ([]*types.Var, error) {
 	var fields []*types.Var
 	s.inspect(func(node ast.Node) {
 		if ident, ok := node.(*ast.Ident); ok && ident.Name == name {
@@ -58,7 +61,7 @@ func (s *source) fieldByName(name string) (*types.Var, error) {
 	case 0:
 		return nil, fmt.Errorf("no struct has a field %s", name)
 	case 1:
-		return fields[0], nil
+		return fields, nil
 	}
 	return nil, fmt.Errorf("%d structs have a field %s, so name one, as in Type.%[2]s", len(fields), name)
 }

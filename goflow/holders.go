@@ -1,9 +1,27 @@
 package goflow
 
-import "go/types"
+import (
+	"go/types"
+	"slices"
+)
 
 // anyElement stands in a route for all the elements of an array.
 var anyElement = element{}
+
+// pointersIn returns the pointer fields in a chain such as Thermostat.state.mode, each with its
+// route to the mode. Setting one changes the mode that the user asked about.
+func pointersIn(chain []*types.Var) map[*types.Var]path {
+	pointers := map[*types.Var]path{}
+	var route path
+	for _, field := range slices.Backward(chain) {
+		if isPointer(field.Type()) {
+			route = path{deref{}}.then(route...)
+			pointers[field] = route
+		}
+		route = path{member(field.Name())}.then(route...)
+	}
+	return pointers
+}
 
 // routesIn returns the steps to each mode field that's stored inside a value of this type.
 func (p *program) routesIn(t types.Type) []path {
@@ -23,6 +41,8 @@ func (p *program) routesIn(t types.Type) []path {
 		for index := range shape.NumFields() {
 			if field := shape.Field(index); p.isField(field) {
 				routes = append(routes, path{member(field.Name())})
+			} else if route := p.namedPointers[field.Origin()]; route != nil {
+				routes = append(routes, path{member(field.Name())}.then(route...))
 			} else {
 				extend(member(field.Name()), field.Type())
 			}

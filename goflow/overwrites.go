@@ -19,6 +19,11 @@ func (p *program) routesOverwritten(target, source ast.Expr) []path {
 	if p.mayBeField(target) {
 		return []path{{anyElement}}
 	}
+	if selector, ok := ast.Unparen(target).(*ast.SelectorExpr); ok {
+		if field, ok := p.info.Uses[selector.Sel].(*types.Var); ok && p.namedPointers[field.Origin()] != nil {
+			return []path{p.namedPointers[field.Origin()]}
+		}
+	}
 	t := p.typeOf(target)
 	if isUnknown(t) && source != nil {
 		t = p.typeOf(source)

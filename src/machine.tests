@@ -2,15 +2,15 @@
 import ./reader { Query, Reader }
 import ./samples { controller, package }
 
-fn machine_of(code: Str) -> Machine {
-  extract(Reader.describe(controller(code), Query { field: "T.mode" }))
+fn machine_of(code: Str, field: Str = "T.mode") -> Machine {
+  extract(Reader.describe(controller(code), Query { field }))
 }
 
 fn Machine.name(self, mode: Mode) -> Str { @modes[mode].names[0] }
 
 // Returns the pairs of modes in the table, as in "AB BC" for A to B and B to C.
-fn pairs(code: Str) -> Text {
-  machine = machine_of(code)
+fn pairs(code: Str, field: Str = "T.mode") -> Text {
+  machine = machine_of(code, field)
   var found =
     machine.transitions.map(row => "{machine.name(row.change.from)}{machine.name(row.change.to)}")
   found.dedup()
@@ -385,6 +385,13 @@ test "replacing a whole controller assigns its mode" {
   expect pairs(`func put[V any](p *V, v V) { *p = v }; func F(t *T) { put(t, T{}) }`) == every_pair
 }
 
+test "replacing a pointer in the field's chain assigns the mode" {
+  head = `type S struct{ now *T }; func (s *S) F() { if s.now.mode == A { `
+  code = head + each(`s.now = &T{mode: C} } }`, `*s = S{&T{mode: C}} } }`)
+  expect pairs(code, "S.now.mode") == "AC"
+  expect pairs(code, "T.mode") == ""
+}
+
 test "a new controller starts in the mode that it's made with" {
   expect pairs_in(`v := &T{mode: B}; v.mode = C`) == "BC"
   expect pairs_in(each(`v := new(T); v.mode = C`, `var v T; v.mode = C`)) == "AC"
@@ -403,9 +410,7 @@ test "a write that can't be followed counts as every transition" {
   expect pairs(`import "encoding/json"; func F(t *T) { json.Unmarshal(nil, t) }`) == ""
 }
 
-fn transition_count(code: Str, field: Str) -> Size {
-  extract(Reader.describe(controller(code), Query { field })).transitions.size
-}
+fn transition_count(code: Str, field: Str) -> Size { machine_of(code, field).transitions.size }
 
 test "an exported or embedded field can be written in more ways" {
   decoded =

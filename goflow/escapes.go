@@ -3,6 +3,7 @@ package goflow
 import (
 	"go/ast"
 	"go/types"
+	"slices"
 	"strings"
 )
 
@@ -49,14 +50,31 @@ func (p *program) isEscape(node ast.Node) bool {
 	name := p.calledName(call)
 	switch object := p.info.Uses[name].(type) {
 	case *types.Builtin:
-		_, isSlice := first.Underlying().(*types.Slice)
-		return (object.Name() == "copy" || object.Name() == "clear") && isSlice && p.holdsField(elementType(first))
+		return (object.Name() == "copy" || object.Name() == "clear") && p.mayBeControllerSlice(first)
 	case nil:
 		// A decoder, such as json.Unmarshal, can set an exported field.
 		return name != nil && p.field.Exported() && isDecoder(name.Name) &&
 			p.linksToField(p.typeOf(call.Args[len(call.Args)-1]))
 	}
 	return false
+}
+
+// mayBeControllerSlice also looks through a type parameter's constraint.
+func (p *program) mayBeControllerSlice(t types.Type) bool {
+	var choices []types.Type
+	switch shape := t.Underlying().(type) {
+	case *types.Slice:
+		return p.holdsField(shape.Elem())
+	case *types.Interface:
+		for index := range shape.NumEmbeddeds() {
+			choices = append(choices, shape.EmbeddedType(index))
+		}
+	case *types.Union:
+		for index := range shape.Len() {
+			choices = append(choices, shape.Term(index).Type())
+		}
+	}
+	return slices.ContainsFunc(choices, p.mayBeControllerSlice)
 }
 
 func isDecoder(name string) bool {

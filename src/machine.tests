@@ -406,6 +406,7 @@ test "a write that can't be followed counts as every transition" {
     `_ = (*struct{ mode M; on bool; n int })(t)`,
   )
   expect pairs_in(body) == every_pair
+  expect pairs(`func F[S ~[]T](to, from S) { copy(to, from) }`) == every_pair
   expect pairs(`func (m *M) Next() {}; var next = new(T).mode.Next`) == every_pair
   expect pairs(`import "encoding/json"; func F(t *T) { json.Unmarshal(nil, t) }`) == ""
 }

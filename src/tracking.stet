@@ -3,6 +3,7 @@
 // The variables are tracked apart for each mode. That keeps the link between them in code such as
 // `switch c.mode { case Idle: next = Heating … }; c.mode = next`, and the work stays polynomial.
 import ./flow { Edge, Flow, Operand, Value, other }
+import ./runs { Hop, Memory, Reading }
 
 // A value that an operand may have. If it came from a constant, `chosen_at` is that step's node.
 pub data Choice { value: Value, chosen_at: Size? = none }
@@ -21,13 +22,53 @@ pub data Move { edge: Size, from: Value, to: Choice }
 
 pub type Tracking { constant_count: Size, nodes: List<Cases> }
 
+spec fn offers(choices: Set<Choice>, value: Value) -> Bool {
+  any choice in choices { choice.value == value }
+}
+
+spec fn allows(variables: Variables, held: SpecMap<Size, Value>) -> Bool {
+  every variable: Size {
+    if variables.get(variable) is some(choices) and held.get(variable) is some(value) {
+      offers(choices, value)
+    }
+  }
+}
+
+spec fn Case.covers(self, memory: Memory) -> Bool {
+  @mode == memory.mode and allows(@variables, memory.held)
+}
+
+spec fn cover(cases: Cases, memory: Memory) -> Bool {
+  cases.get(memory.mode) is some(variables) and allows(variables, memory.held)
+}
+
+// Whether the edge, if it's taken from a memory that's covered, leads to one that's covered.
+spec fn Tracking.follows(self, edge: Edge, memory: Memory, reading: Reading) -> Bool {
+  edge.from < @nodes.size
+    and edge.to < @nodes.size
+    and if cover(@nodes[edge.from], memory)
+        and memory.may_take(edge.step, reading, @constant_count) {
+          cover(@nodes[edge.to], memory.after(edge.step, reading))
+        }
+}
+
+spec fn Tracking.is_closed_under(self, edge: Edge) -> Bool {
+  every memory: Memory, reading: Reading { @follows(edge, memory, reading) }
+}
+
 fn anything(constant_count: Size) -> Set<Choice> {
+  claim every value in other..constant_count { result.has(Choice { value }) }
+
   var choices = Set<Choice>()
   for value in other..constant_count { choices.add(Choice { value }) }
   choices
 }
 
 fn Case.choices(self, operand: Operand, node: Size, constant_count: Size) -> Set<Choice> {
+  claim every memory: Memory, value: Value {
+    if @covers(memory) and memory.may_read(operand, value, constant_count) { offers(result, value) }
+  }
+
   match operand {
     :constant(value) => Set.of([Choice { value, chosen_at: node }])
     :field => Set.of([Choice { value: @mode }])
@@ -42,6 +83,12 @@ fn Case.with_modes(self, modes: Set<Choice>) -> List<Case> {
 
 // Returns the cases that this one can become by taking the edge.
 fn Case.after(self, edge: Edge, constant_count: Size) -> List<Case> {
+  claim every memory: Memory, reading: Reading {
+    if @covers(memory) and memory.may_take(edge.step, reading, constant_count) {
+      any next in result { next.covers(memory.after(edge.step, reading)) }
+    }
+  }
+
   var variables = copy @variables
   match edge.step {
     :pass | :guard(_) => {}
@@ -66,6 +113,10 @@ fn Case.after(self, edge: Edge, constant_count: Size) -> List<Case> {
 
 // Whether `cases` already allows all that `case` does.
 fn includes(cases: Cases, case: Case) -> Bool {
+  claim every memory: Memory {
+    if result and case.covers(memory) { cover(cases, memory) }
+  }
+
   variables = cases.get(case.mode) else return false
   variables.all(
     (variable, known) => case.variables.get(variable) is some(new) and known.has_all(new)
@@ -73,6 +124,10 @@ fn includes(cases: Cases, case: Case) -> Bool {
 }
 
 fn include(edit cases: Cases, take case: Case) {
+  claim every memory: Memory {
+    if cover(old cases, memory) { cover(cases, memory) }
+  }
+
   edit variables = cases.get(case.mode) else {
     cases[case.mode] = take case.variables
     return
@@ -84,31 +139,51 @@ fn include(edit cases: Cases, take case: Case) {
   }
 }
 
-// Returns the cases that the edge leads to, and that its end doesn't have yet.
-fn Tracking.new_cases(self, edge: Edge) -> List<Case> {
-  var found = List<Case>()
-  for mode, variables in @nodes[edge.from] {
-    for next in Case { mode, variables }.after(edge, @constant_count) {
-      if not includes(@nodes[edge.to], next) { found.push(next) }
+fn Tracking.cases_at(self, node: Size) -> List<Case> {
+  require node < @nodes.size
+  claim every memory: Memory {
+    if cover(@nodes[node], memory) {
+      any case in result { case.covers(memory) }
     }
   }
 
-  found
+  @nodes[node].map((mode, variables) => Case { mode, variables })
+}
+
+// Returns the cases that the edge leads to, and that its end doesn't have yet.
+fn Tracking.new_cases(self, edge: Edge) -> List<Case> {
+  require edge.from < @nodes.size, edge.to < @nodes.size
+  claim if result.is_empty() { @is_closed_under(edge) }
+
+  @cases_at(edge.from).flat_map(
+    case => case.after(edge, @constant_count).filter(next => not includes(@nodes[edge.to], next))
+  )
 }
 
 // A run may start in any mode, so an assignment with no guard is possible from every one.
 pub fn track(flow: Flow, constant_count: Size) -> Tracking {
+  claim result.constant_count == constant_count and result.nodes.size == flow.node_count
+  claim every memory: Memory {
+    if memory.mode < constant_count { cover(result.nodes[0], memory) }
+  }
+
+  claim every edge in flow.edges { result.is_closed_under(edge) }
+
   var tracking = Tracking { constant_count, nodes: List.filled(flow.node_count, Cases()) }
   for mode in other..constant_count { tracking.nodes[0][mode] = Variables() }
 
   // The edges come in the source's order, so one pass settles all but the loops.
   loop {
     var is_settled = true
-    for edge in flow.edges {
-      for case in take tracking.new_cases(edge) {
-        include(edit tracking.nodes[edge.to], case)
-        is_settled = false
+    for index, edge in flow.edges {
+      invariant if is_settled {
+        every done in flow.edges[..index] { tracking.is_closed_under(done) }
       }
+
+      new = tracking.new_cases(edge)
+      if new.is_empty() { continue }
+      for case in take new { include(edit tracking.nodes[edge.to], case) }
+      is_settled = false
     }
 
     if is_settled { return tracking }
@@ -117,16 +192,78 @@ pub fn track(flow: Flow, constant_count: Size) -> Tracking {
 
 pub fn Tracking.modes_at(self, node: Size) -> List<Value> { @nodes[node].keys() }
 
+spec fn has_move(moves: [Move], edge: Int, from: Value, to: Value) -> Bool {
+  any move in moves {
+    move.edge == edge and move.from == from and move.to.value == to
+  }
+}
+
+// Whether the edge may assign the value in this memory, and the memory is covered.
+spec fn Tracking.may_assign(self, edge: Edge, memory: Memory, value: Value) -> Bool {
+  edge.from < @nodes.size
+    and edge.step is :assign(_, operand)
+    and cover(@nodes[edge.from], memory)
+    and memory.may_read(operand, value, @constant_count)
+}
+
+spec fn Tracking.lists_moves(self, moves: [Move], index: Int, edge: Edge) -> Bool {
+  every memory: Memory, value: Value {
+    if @may_assign(edge, memory, value) { has_move(moves, index, memory.mode, value) }
+  }
+}
+
+fn Tracking.moves_on(self, index: Size, edge: Edge) -> List<Move> {
+  claim @lists_moves(result, index, edge)
+
+  :assign(_, operand) = edge.step else return []
+  @cases_at(edge.from).flat_map(case => {
+    choices = case.choices(operand, edge.from, @constant_count)
+    choices.map(choice => Move { edge: index, from: case.mode, to: choice })
+  })
+}
+
 pub fn Tracking.moves(self, flow: Flow) -> List<Move> {
+  require @nodes.size == flow.node_count
+  claim every index, edge in flow.edges { @lists_moves(result, index, edge) }
+
   var moves = List<Move>()
   for index, edge in flow.edges {
-    :assign(_, operand) = edge.step else continue
-    for mode, variables in @nodes[edge.from] {
-      for choice in Case { mode, variables }.choices(operand, edge.from, @constant_count) {
-        moves.push(Move { edge: index, from: mode, to: choice })
-      }
-    }
+    invariant every done in 0..index { @lists_moves(moves, done, flow.edges[done]) }
+
+    moves.append(@moves_on(index, edge))
   }
 
   moves
+}
+
+// Whatever mode and variables a run starts with, each assignment that it makes is among the moves.
+pub proof fn no_move_is_missed(
+  flow: Flow,
+  constant_count: Size,
+  start: Memory,
+  hops: [Hop],
+  index: Size,
+  value: Value,
+) {
+  require start.may_run(flow, hops, constant_count), index < flow.edges.size
+  require flow.edges[index].from == runs.node_after(hops)
+  require flow.edges[index].step is :assign(_, operand)
+    and start.after_all(hops).may_read(operand, value, constant_count)
+  claim has_move(track(flow, constant_count).moves(flow), index, start.after_all(hops).mode, value)
+
+  runs_stay_covered(track(flow, constant_count), flow, start, hops)
+}
+
+proof fn runs_stay_covered(tracking: Tracking, flow: Flow, start: Memory, hops: [Hop]) {
+  require tracking.nodes.size == flow.node_count, start.may_run(flow, hops, tracking.constant_count)
+  require if start.mode < tracking.constant_count { cover(tracking.nodes[0], start) }
+  require every edge in flow.edges { tracking.is_closed_under(edge) }
+  claim tracking.nodes.get(runs.node_after(hops)) is some(cases)
+    and cover(cases, start.after_all(hops))
+
+  if hops.last() is some(last) {
+    earlier = hops[..hops.size - 1]
+    runs_stay_covered(tracking, flow, start, earlier)
+    prove tracking.follows(last.edge, start.after_all(earlier), last.reading)
+  }
 }

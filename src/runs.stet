@@ -1,0 +1,57 @@
+// Says what a run of a flow is, one value at a time. The claims in tracking.stet are about these
+// runs, and nothing here is built.
+import ./flow { Edge, Flow, Operand, Step, Value }
+
+// `held` has the value of each variable.
+pub spec data Memory { mode: Value, held: SpecMap<Size, Value> }
+
+// The values that a step's operands turn out to have. Only a test looks at the second.
+pub data Reading { first: Value, second: Value }
+
+pub spec fn Memory.may_read(self, operand: Operand, value: Value, constant_count: Int) -> Bool {
+  value < constant_count and match operand {
+    :constant(constant) => value == constant
+    :variable(variable) => @held.get(variable) == value
+    :field => value == @mode
+    :unknown => true
+  }
+}
+
+pub spec fn Memory.may_take(self, step: Step, reading: Reading, constant_count: Int) -> Bool {
+  match step {
+    :pass | :guard(_) => true
+    :forget(_) => reading.first < constant_count
+    :set(_, operand) | :assign(_, operand) | :reset(operand) =>
+      @may_read(operand, reading.first, constant_count)
+    :test(left, relation, right) => @may_read(left, reading.first, constant_count)
+      and @may_read(right, reading.second, constant_count)
+      and relation.may_hold(reading.first, reading.second)
+  }
+}
+
+pub spec fn Memory.after(self, step: Step, reading: Reading) -> Memory {
+  match step {
+    :pass | :guard(_) | :test(_, _, _) => self
+    :set(variable, _) => Memory { mode: @mode, held: @held.with_entry(variable, reading.first) }
+    :assign(_, _) | :reset(_) | :forget(_) => Memory { mode: reading.first, held: @held }
+  }
+}
+
+// A run is a list of hops from node 0.
+pub data Hop { edge: Edge, reading: Reading }
+
+pub spec fn node_after(hops: [Hop]) -> Int { hops.last()?.edge.to else 0 }
+
+pub spec fn Memory.after_all(self, hops: [Hop]) -> Memory {
+  last = hops.last() else return self
+  @after_all(hops[..hops.size - 1]).after(last.edge.step, last.reading)
+}
+
+pub spec fn Memory.may_run(self, flow: Flow, hops: [Hop], constant_count: Int) -> Bool {
+  last = hops.last() else return @mode < constant_count
+  earlier = hops[..hops.size - 1]
+  @may_run(flow, earlier, constant_count)
+    and flow.edges.has(last.edge)
+    and last.edge.from == node_after(earlier)
+    and @after_all(earlier).may_take(last.edge.step, last.reading, constant_count)
+}

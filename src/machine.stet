@@ -36,7 +36,18 @@ fn values_where(constants: [Constant], is_wanted: fn(Value) -> Bool) -> List<Val
   values
 }
 
+// Whether a move between two of the modes has a row, which cites the move's own assignment.
+spec fn shows(rows: [Transition], flow: Flow, move: Move, modes: Map<Value, Mode>) -> Bool {
+  if modes.get(move.from) is some(from) and modes.get(move.to.value) is some(to) {
+    flow.edges.get(move.edge) is some(edge)
+      and edge.step is :assign(site, _)
+      and any row in rows { row.change == Change { from, to } and row.site == site }
+  }
+}
+
 fn transitions_of(flow: Flow, moves: [Move], modes: Map<Value, Mode>) -> List<Transition> {
+  claim every move in moves { shows(result, flow, move, modes) }
+
   flow_guards = guards.of(flow)
   moves.filter_map(move => {
     change = Change { from: try modes.get(move.from), to: try modes.get(move.to.value) }
@@ -44,6 +55,29 @@ fn transitions_of(flow: Flow, moves: [Move], modes: Map<Value, Mode>) -> List<Tr
     conditions = flow_guards.before([move.to.chosen_at else node, node])
     Transition { change, site: flow.site_of(move.edge), conditions }
   })
+}
+
+// `moves` has a list for each flow.
+fn table_of(flows: [Flow], moves: [List<Move>], modes: Map<Value, Mode>) -> List<Transition> {
+  require moves.size == flows.size
+  claim every index, flow in flows {
+    every move in moves[index] { shows(result, flow, move, modes) }
+  }
+
+  var rows = List<Transition>()
+  for index, flow in flows {
+    invariant every done in 0..index {
+      every move in moves[done] { shows(rows, flows[done], move, modes) }
+    }
+
+    rows.append(transitions_of(flow, moves[index], modes))
+  }
+
+  var distinct = Set.of(rows).into_list()
+  distinct.sort_by(
+    row => (row.change.from, row.change.to, row.site.place.file[..], row.site.place.line)
+  )
+  distinct
 }
 
 pub fn extract(description: Description) -> Machine {
@@ -65,16 +99,7 @@ pub fn extract(description: Description) -> Machine {
   var modes = Map<Value, Mode>()
   for mode, value in values { modes[value] = mode }
 
-  var distinct = Set<Transition>()
-  for index, flow in description.flows {
-    distinct.extend(transitions_of(flow, moves[index], modes))
-  }
-
-  var transitions = distinct.into_list()
-  transitions.sort_by(
-    row => (row.change.from, row.change.to, row.site.place.file[..], row.site.place.line)
-  )
-
+  transitions = table_of(description.flows, moves, modes)
   cited = Set.of(transitions.map(row => row.site.place))
   for flow in description.flows { found.extend(notes.idle_assignments(flow, cited)) }
   for place in description.escapes { found.add(Note { place, reason: :escape }) }

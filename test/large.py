@@ -1,0 +1,44 @@
+#!/usr/bin/env python3
+"""Runs $PROGRAM on packages far larger than a thermostat, and checks each whole table."""
+import os
+import re
+import subprocess
+import time
+
+MODES = [f"M{number}" for number in range(30)]
+HEAD = [f"package p; type M int; const (M0 M = iota; {'; '.join(MODES[1:])}); type T struct{{ mode M }}"]
+
+
+def check(name, lines, expected):
+    """`expected` has a (from, to, line) for each transition."""
+    with open("p.go", "w") as file:
+        file.write("\n".join(lines))
+    start = time.monotonic()
+    result = subprocess.run([os.environ["PROGRAM"], "p.go", "T.mode"], capture_output=True, text=True)
+    assert result.stderr == "", f"{name}: {result.stderr}"
+    rows = re.findall(r"^  (\w+) +-> (\w+) +p\.go:(\d+)", result.stdout, re.M)
+    assert {(a, b, int(line)) for a, b, line in rows} == expected, f"{name}: the table is wrong"
+    print(f"{name}: {len(rows)} rows in {time.monotonic() - start:.1f} s")
+
+
+def guarded_assignments(name, count, first, each, last):
+    lines, expected = HEAD + [first], set()
+    for number in range(count):
+        source, target = MODES[number % 30], MODES[number // 30 % 30]
+        lines.append(each.format(n=number, source=source, target=target))
+        expected.add((source, target, len(lines)))
+    check(name, lines + [last], expected)
+
+
+def doubling_calls(depth):
+    """There are 2 ** depth ways to reach the assignment."""
+    lines = HEAD + [f"func (t *T) f{depth}() {{ if t.mode == M0 {{ t.mode = M1 }} }}"]
+    lines += [f"func (t *T) f{n}() {{ t.f{n + 1}()\nt.f{n + 1}() }}" for n in range(depth)]
+    check("doubling calls", lines, {("M0", "M1", 2)})
+
+
+guarded_assignments("many methods", 30_000, "",
+                    "func (t *T) F{n}() {{ if t.mode == {source} {{ t.mode = {target} }} }}", "")
+guarded_assignments("one long loop", 3_000, "func (t *T) F(events []int) { for _, e := range events {",
+                    "if e == {n} && t.mode == {source} {{ t.mode = {target} }}", "} }")
+doubling_calls(40)

@@ -22,6 +22,20 @@ echo 'package p; type M int; const Idle M = 0; type T struct{ mode M }' > t.go
 expect_exit 1 "$PROGRAM" . T.mode
 expect_text out 'Modes with no way out: 1'
 
+example=$(dirname "$0")/../example
+expect_exit 1 "$PROGRAM" "$example" Thermostat.mode --design "$example/design.txt"
+sed -n '/^Forbidden/,$p' out > findings
+diff findings - <<'END'
+Forbidden transitions: 1
+  Heating  -> Cooling  thermostat.go:72 via thermostat.go:54  when t.isRunning()
+
+Missing transitions: 1
+  Fault -> Off
+
+Modes with no way out: 1
+  Fault
+END
+
 expect_exit 2 "$PROGRAM" missing T.mode
 expect_text err 'no such file or folder'
 

@@ -8,10 +8,12 @@
   logger would cancel the guard before it.
 - **Is assigning the current mode again a transition?** It's listed, but it's never forbidden, and it
   isn't a way out.
+- **Is a guard still known after a lock is taken or a channel is used?** No, since another goroutine
+  may have changed the mode. Anywhere else, other goroutines are assumed to leave it alone.
 - The spec gives no format for the design, so README.md defines one.
 
 ## Rules that must always hold
-1. No transition that the code can make is left out of the table.
+1. No transition that the code can make is left out of the table, given what README.md assumes.
 2. An assignment with no known guard counts as possible from every mode.
 3. Two assignments in a row are two transitions, so an intermediate mode is never hidden.
 4. Each transition cites the line that makes it.
@@ -19,3 +21,19 @@
    when the design allows it and the table lacks it.
 6. A mode is said to have no way out exactly when no transition leads from it to another mode.
 7. A package or a design that can't be understood is refused, and never reported as clean.
+
+## Other rules
+- The field has to be an integer or a string. One with no modes is refused, and so is a declared mode
+  whose value is imported.
+- Constants of equal value are one mode, which is shown by its first name.
+- A value that isn't a mode has no rows. An unnamed zero is only a mode if the code stores it or tests
+  for it.
+- Making a controller isn't a transition, and nor is moving one by `append` or a sort. Overwriting one
+  is, and so is setting a pointer that FIELD goes through, as `state` in `Thermostat.state.mode`.
+- Taking the field's address, using `copy` or `clear` on a slice of controllers, or decoding into an
+  exported field counts as every transition.
+- An exported function, a function value, a deferred call and a goroutine may start in any mode. So may
+  a recursive call, and a helper that's called again after one entry point has repeated 256 KB of source.
+- `_test.go` files aren't read. Build constraints are matched for the machine that runs the command.
+- A package that can't be type-checked without its imports, as with a dot import, is refused.
+- A mode that only the design has is a fault.

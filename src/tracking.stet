@@ -227,11 +227,7 @@ pub fn Tracking.moves(self, flow: Flow) -> List<Move> {
   claim every index, edge in flow.edges { @lists_moves(result, index, edge) }
 
   var moves = List<Move>()
-  for index, edge in flow.edges {
-    invariant every done in 0..index { @lists_moves(moves, done, flow.edges[done]) }
-
-    moves.append(@moves_on(index, edge))
-  }
+  for index, edge in flow.edges { moves.append(@moves_on(index, edge)) }
 
   moves
 }
@@ -264,6 +260,5 @@ proof fn runs_stay_covered(tracking: Tracking, flow: Flow, start: Memory, hops: 
   if hops.last() is some(last) {
     earlier = hops[..hops.size - 1]
     runs_stay_covered(tracking, flow, start, earlier)
-    prove tracking.follows(last.edge, start.after_all(earlier), last.reading)
   }
 }

@@ -52,3 +52,19 @@ pub fn Relation.may_hold(self, left: Value, right: Value) -> Bool {
     :at_most => is_either_other or left <= right
   }
 }
+
+// A test that passes for two real values may hold for their positions, so no run is lost by them.
+pub proof fn positions_lose_no_test(constants: [Int], a: Int, relation: Relation, b: Int) {
+  require every j in 0..constants.size {
+    every i in 0..j { constants[i] < constants[j] }
+  }
+
+  require match relation {
+    :equal => a == b
+    :unequal => a != b
+    :less => a < b
+    :at_most => a <= b
+  }
+
+  claim relation.may_hold(constants.find(a) else other, constants.find(b) else other)
+}

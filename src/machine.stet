@@ -45,8 +45,20 @@ spec fn shows(rows: [Transition], flow: Flow, move: Move, modes: Map<Value, Mode
   }
 }
 
+// Whether one of the moves makes the row's change, by the assignment that the row cites.
+spec fn backs(moves: [Move], flow: Flow, row: Transition, modes: Map<Value, Mode>) -> Bool {
+  any move in moves {
+    modes.get(move.from) == row.change.from
+      and modes.get(move.to.value) == row.change.to
+      and flow.edges.get(move.edge) is some(edge)
+      and edge.step is :assign(site, _)
+      and row.site == site
+  }
+}
+
 fn transitions_of(flow: Flow, moves: [Move], modes: Map<Value, Mode>) -> List<Transition> {
   claim every move in moves { shows(result, flow, move, modes) }
+  claim every row in result { backs(moves, flow, row, modes) }
 
   flow_guards = guards.of(flow)
   moves.filter_map(move => {
@@ -64,10 +76,18 @@ fn table_of(flows: [Flow], moves: [List<Move>], modes: Map<Value, Mode>) -> List
     every move in moves[index] { shows(result, flow, move, modes) }
   }
 
+  claim every row in result {
+    any index, flow in flows { backs(moves[index], flow, row, modes) }
+  }
+
   var rows = List<Transition>()
   for index, flow in flows {
     invariant every done in 0..index {
       every move in moves[done] { shows(rows, flows[done], move, modes) }
+    }
+
+    invariant every row in rows {
+      any done in 0..index { backs(moves[done], flows[done], row, modes) }
     }
 
     rows.append(transitions_of(flow, moves[index], modes))

@@ -36,29 +36,82 @@ fn values_where(constants: [Constant], is_wanted: fn(Value) -> Bool) -> List<Val
   values
 }
 
-// Whether a move between two of the modes has a row, which cites the move's own assignment.
-spec fn shows(rows: [Transition], flow: Flow, move: Move, modes: Map<Value, Mode>) -> Bool {
-  if modes.get(move.from) is some(from) and modes.get(move.to.value) is some(to) {
-    flow.edges.get(move.edge) is some(edge)
-      and edge.step is :assign(site, _)
-      and any row in rows { row.change == Change { from, to } and row.site == site }
+// Whether `values` has each constant that's a mode, in rising order, and nothing else.
+spec fn are_the_modes(values: [Value], constants: [Constant], moves: [List<Move>]) -> Bool {
+  every value in values { 0 <= value < constants.size }
+    and every later in 0..values.size {
+      every earlier in 0..later { values[earlier] < values[later] }
+    }
+    and every value, constant in constants {
+      values.has(value)
+        == (not constant.is_tentative or any of_flow in moves {
+          any move in of_flow { move.to.value == value and move.to.chosen_at is not none }
+        })
+    }
+}
+
+// Returns the value of each mode. `moves` has a list for each flow.
+fn mode_values(constants: [Constant], moves: [List<Move>]) -> List<Value> {
+  claim are_the_modes(result, constants, moves)
+
+  values_where(
+    constants,
+    value => not constants[value].is_tentative
+      or moves.any(of_flow => stores_by_name(of_flow, value)),
+  )
+}
+
+spec fn is_numbering(modes: Map<Value, Mode>, values: [Value]) -> Bool {
+  every value in values { modes.has(value) }
+    and every value, mode in modes { values.get(mode) == value }
+}
+
+fn numbering(values: [Value]) -> Map<Value, Mode> {
+  claim is_numbering(result, values)
+
+  var modes = Map<Value, Mode>()
+  for mode, value in values { modes[value] = mode }
+  modes
+}
+
+// Whether the row has the move's two modes, and cites the move's own assignment.
+spec fn Transition.shows(self, move: Move, flow: Flow, values: [Value]) -> Bool {
+  values.get(@change.from) == move.from
+    and values.get(@change.to) == move.to.value
+    and flow.edges.get(move.edge) is some(edge)
+    and edge.step is :assign(site, _)
+    and @site == site
+}
+
+// Whether each move between two of the modes has a row.
+spec fn show_all(rows: [Transition], moves: [Move], flow: Flow, values: [Value]) -> Bool {
+  every move in moves {
+    if values.has(move.from) and values.has(move.to.value) {
+      any row in rows { row.shows(move, flow, values) }
+    }
   }
 }
 
-// Whether one of the moves makes the row's change, by the assignment that the row cites.
-spec fn backs(moves: [Move], flow: Flow, row: Transition, modes: Map<Value, Mode>) -> Bool {
-  any move in moves {
-    modes.get(move.from) == row.change.from
-      and modes.get(move.to.value) == row.change.to
-      and flow.edges.get(move.edge) is some(edge)
-      and edge.step is :assign(site, _)
-      and row.site == site
-  }
+spec fn Transition.shows_one_of(self, moves: [Move], flow: Flow, values: [Value]) -> Bool {
+  any move in moves { @shows(move, flow, values) }
+}
+
+// Whether the rows show all of the flows' moves between modes, and nothing else.
+spec fn is_table(rows: [Transition], flows: [Flow], moves: [List<Move>], values: [Value]) -> Bool {
+  moves.size == flows.size
+    and every index, flow in flows { show_all(rows, moves[index], flow, values) }
+    and every row in rows {
+      any index, flow in flows { row.shows_one_of(moves[index], flow, values) }
+    }
 }
 
 fn transitions_of(flow: Flow, moves: [Move], modes: Map<Value, Mode>) -> List<Transition> {
-  claim every move in moves { shows(result, flow, move, modes) }
-  claim every row in result { backs(moves, flow, row, modes) }
+  claim every values: List<Value> {
+    if is_numbering(modes, values) {
+      show_all(result, moves, flow, values)
+        and every row in result { row.shows_one_of(moves, flow, values) }
+    }
+  }
 
   flow_guards = guards.of(flow)
   moves.filter_map(move => {
@@ -69,25 +122,16 @@ fn transitions_of(flow: Flow, moves: [Move], modes: Map<Value, Mode>) -> List<Tr
   })
 }
 
-// `moves` has a list for each flow.
-fn table_of(flows: [Flow], moves: [List<Move>], modes: Map<Value, Mode>) -> List<Transition> {
+fn table_of(flows: [Flow], moves: [List<Move>], values: [Value]) -> List<Transition> {
   require moves.size == flows.size
-  claim every index, flow in flows {
-    every move in moves[index] { shows(result, flow, move, modes) }
-  }
+  claim is_table(result, flows, moves, values)
 
-  claim every row in result {
-    any index, flow in flows { backs(moves[index], flow, row, modes) }
-  }
-
+  modes = numbering(values)
   var rows = List<Transition>()
   for index, flow in flows {
-    invariant every done in 0..index {
-      every move in moves[done] { shows(rows, flows[done], move, modes) }
-    }
-
+    invariant every done in 0..index { show_all(rows, moves[done], flows[done], values) }
     invariant every row in rows {
-      any done in 0..index { backs(moves[done], flows[done], row, modes) }
+      any done in 0..index { row.shows_one_of(moves[done], flows[done], values) }
     }
 
     rows.append(transitions_of(flow, moves[index], modes))
@@ -100,7 +144,15 @@ fn table_of(flows: [Flow], moves: [List<Move>], modes: Map<Value, Mode>) -> List
   distinct
 }
 
-pub fn extract(description: Description) -> Machine {
+// What tracking finds. `moves` has a list for each flow.
+data Survey { moves: List<List<Move>>, notes: Set<Note> }
+
+fn survey(description: Description) -> Survey {
+  claim result.moves.size == description.flows.size
+  claim every index, flow in description.flows {
+    result.moves[index] == tracking.track(flow, description.constants.size).moves(flow)
+  }
+
   constants = description.constants
   certain = values_where(constants, value => not constants[value].is_tentative)
   var moves = List<List<Move>>(), found = Set<Note>()
@@ -111,22 +163,28 @@ pub fn extract(description: Description) -> Machine {
     moves.push(flow_moves)
   }
 
-  values = values_where(
-    constants,
-    value => not constants[value].is_tentative
-      or moves.any(of_flow => stores_by_name(of_flow, value)),
-  )
-  var modes = Map<Value, Mode>()
-  for mode, value in values { modes[value] = mode }
+  Survey { moves, notes: found }
+}
 
-  transitions = table_of(description.flows, moves, modes)
+pub fn extract(description: Description) -> Machine {
+  spec tracked = survey(description).moves
+  spec listed = mode_values(description.constants, tracked)
+  claim result.modes.size == listed.size
+  claim every mode, value in listed { result.modes.get(mode) == description.constants.get(value) }
+  claim is_table(result.transitions, description.flows, tracked, listed)
+
+  var surveyed = survey(description)
+  values = mode_values(description.constants, surveyed.moves)
+  transitions = table_of(description.flows, surveyed.moves, values)
+
+  var found = take surveyed.notes
   cited = Set.of(transitions.map(row => row.site.place))
   for flow in description.flows { found.extend(notes.idle_assignments(flow, cited)) }
   for place in description.escapes { found.add(Note { place, reason: :escape }) }
   for place in description.unchecked_imports { found.add(Note { place, reason: :unchecked }) }
 
   Machine {
-    modes: values.map(value => constants[value]),
+    modes: values.map(value => description.constants[value]),
     transitions,
     notes: notes.tidy(found),
     skipped: description.skipped,

@@ -1,4 +1,4 @@
-// Says what a run of a flow is, one value at a time. The claims in tracking.stet are about these
+// Says what a run of a flow is, one value at a time. The other modules' claims are about these
 // runs, and nothing here is built.
 import ./flow { Edge, Flow, Operand, Step, Value }
 
@@ -41,6 +41,14 @@ pub spec fn Memory.after(self, step: Step, reading: Reading) -> Memory {
 pub data Hop { edge: Edge, reading: Reading }
 
 pub spec fn node_after(hops: [Hop]) -> Int { hops.last()?.edge.to else 0 }
+
+pub spec fn visits(hops: [Hop], node: Int) -> Bool {
+  node == node_after(hops) or any hop in hops { hop.edge.from == node }
+}
+
+pub spec fn passes(hops: [Hop], condition: Text) -> Bool {
+  any hop in hops { hop.edge.step == :guard(condition) }
+}
 
 pub spec fn Memory.after_all(self, hops: [Hop]) -> Memory {
   last = hops.last() else return self

@@ -2,8 +2,8 @@
 // runs, and nothing here is built.
 import ./flow { Edge, Flow, Operand, Step, Value }
 
-// `held` has the value of each variable.
-pub spec data Memory { mode: Value, held: SpecMap<Size, Value> }
+// `held` has the value of each variable, and `trail` the nodes that the run has left behind.
+pub spec data Memory { mode: Value, held: SpecMap<Size, Value>, trail: SpecSet<Size> }
 
 // The values that a step's operands turn out to have. Only a test looks at the second.
 pub data Reading { first: Value, second: Value }
@@ -29,11 +29,12 @@ pub spec fn Memory.may_take(self, step: Step, reading: Reading, constant_count: 
   }
 }
 
-pub spec fn Memory.after(self, step: Step, reading: Reading) -> Memory {
-  match step {
-    :pass | :guard(_) | :test(_, _, _) => self
-    :set(variable, _) => Memory { mode: @mode, held: @held.with_entry(variable, reading.first) }
-    :assign(_, _) | :reset(_) | :forget(_) => Memory { mode: reading.first, held: @held }
+pub spec fn Memory.after(self, edge: Edge, reading: Reading) -> Memory {
+  moved = Memory { ..self, trail: @trail.with_key(edge.from) }
+  match edge.step {
+    :pass | :guard(_) | :test(_, _, _) => moved
+    :set(variable, _) => Memory { ..moved, held: @held.with_entry(variable, reading.first) }
+    :assign(_, _) | :reset(_) | :forget(_) => Memory { ..moved, mode: reading.first }
   }
 }
 
@@ -51,8 +52,14 @@ pub spec fn passes(hops: [Hop], condition: Text) -> Bool {
 }
 
 pub spec fn Memory.after_all(self, hops: [Hop]) -> Memory {
+  claim every node: Size {
+    if result.trail.has(node) {
+      @trail.has(node) or any hop in hops { hop.edge.from == node }
+    }
+  }
+
   last = hops.last() else return self
-  @after_all(hops[..hops.size - 1]).after(last.edge.step, last.reading)
+  @after_all(hops[..hops.size - 1]).after(last.edge, last.reading)
 }
 
 pub spec fn Memory.may_run(self, flow: Flow, hops: [Hop], constant_count: Int) -> Bool {

@@ -22,24 +22,29 @@ pub data Move { edge: Size, from: Value, to: Choice }
 
 pub type Tracking { constant_count: Size, nodes: List<Cases> }
 
-spec fn offers(choices: Set<Choice>, value: Value) -> Bool {
-  any choice in choices { choice.value == value }
+// Whether the choice is of this value, and names no node that's off the trail.
+spec fn Choice.explains(self, value: Value, trail: SpecSet<Size>) -> Bool {
+  @value == value and if @chosen_at is some(node) { trail.has(node) }
 }
 
-spec fn allows(variables: Variables, held: SpecMap<Size, Value>) -> Bool {
+spec fn offers(choices: Set<Choice>, value: Value, trail: SpecSet<Size>) -> Bool {
+  any choice in choices { choice.explains(value, trail) }
+}
+
+spec fn allows(variables: Variables, memory: Memory) -> Bool {
   every variable: Size {
-    if variables.get(variable) is some(choices) and held.get(variable) is some(value) {
-      offers(choices, value)
+    if variables.get(variable) is some(choices) and memory.held.get(variable) is some(value) {
+      offers(choices, value, memory.trail)
     }
   }
 }
 
 spec fn Case.covers(self, memory: Memory) -> Bool {
-  @mode == memory.mode and allows(@variables, memory.held)
+  @mode == memory.mode and allows(@variables, memory)
 }
 
 spec fn cover(cases: Cases, memory: Memory) -> Bool {
-  cases.get(memory.mode) is some(variables) and allows(variables, memory.held)
+  cases.get(memory.mode) is some(variables) and allows(variables, memory)
 }
 
 // Whether the edge, if it's taken from a memory that's covered, leads to one that's covered.
@@ -48,7 +53,7 @@ spec fn Tracking.follows(self, edge: Edge, memory: Memory, reading: Reading) -> 
     and edge.to < @nodes.size
     and if cover(@nodes[edge.from], memory)
         and memory.may_take(edge.step, reading, @constant_count) {
-          cover(@nodes[edge.to], memory.after(edge.step, reading))
+          cover(@nodes[edge.to], memory.after(edge, reading))
         }
 }
 
@@ -66,7 +71,9 @@ fn anything(constant_count: Size) -> Set<Choice> {
 
 fn Case.choices(self, operand: Operand, node: Size, constant_count: Size) -> Set<Choice> {
   claim every memory: Memory, value: Value {
-    if @covers(memory) and memory.may_read(operand, value, constant_count) { offers(result, value) }
+    if @covers(memory) and memory.may_read(operand, value, constant_count) {
+      offers(result, value, memory.trail.with_key(node))
+    }
   }
 
   match operand {
@@ -85,7 +92,13 @@ fn Case.with_modes(self, modes: Set<Choice>) -> List<Case> {
 fn Case.after(self, edge: Edge, constant_count: Size) -> List<Case> {
   claim every memory: Memory, reading: Reading {
     if @covers(memory) and memory.may_take(edge.step, reading, constant_count) {
-      any next in result { next.covers(memory.after(edge.step, reading)) }
+      any next in result { next.covers(memory.after(edge, reading)) }
+    }
+  }
+
+  prove every memory: Memory {
+    if @covers(memory) {
+      allows(@variables, Memory { ..memory, trail: memory.trail.with_key(edge.from) })
     }
   }
 
@@ -192,9 +205,9 @@ pub fn track(flow: Flow, constant_count: Size) -> Tracking {
 
 pub fn Tracking.modes_at(self, node: Size) -> List<Value> { @nodes[node].keys() }
 
-spec fn has_move(moves: [Move], edge: Int, from: Value, to: Value) -> Bool {
+spec fn has_move(moves: [Move], edge: Int, from: Value, to: Value, trail: SpecSet<Size>) -> Bool {
   any move in moves {
-    move.edge == edge and move.from == from and move.to.value == to
+    move.edge == edge and move.from == from and move.to.explains(to, trail)
   }
 }
 
@@ -208,7 +221,9 @@ spec fn Tracking.may_assign(self, edge: Edge, memory: Memory, value: Value) -> B
 
 spec fn Tracking.lists_moves(self, moves: [Move], index: Int, edge: Edge) -> Bool {
   every memory: Memory, value: Value {
-    if @may_assign(edge, memory, value) { has_move(moves, index, memory.mode, value) }
+    if @may_assign(edge, memory, value) {
+      has_move(moves, index, memory.mode, value, memory.trail.with_key(edge.from))
+    }
   }
 }
 
@@ -245,7 +260,10 @@ pub proof fn no_move_is_missed(
   require flow.edges[index].from == runs.node_after(hops)
   require flow.edges[index].step is :assign(_, operand)
     and start.after_all(hops).may_read(operand, value, constant_count)
-  claim has_move(track(flow, constant_count).moves(flow), index, start.after_all(hops).mode, value)
+
+  spec memory = start.after_all(hops)
+  spec trail = memory.trail.with_key(flow.edges[index].from)
+  claim has_move(track(flow, constant_count).moves(flow), index, memory.mode, value, trail)
 
   runs_stay_covered(track(flow, constant_count), flow, start, hops)
 }

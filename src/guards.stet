@@ -43,6 +43,10 @@ pub spec fn Guards.fits(self, flow: Flow) -> Bool {
     and every edge in flow.edges { @follows(edge) }
 }
 
+pub spec fn is_on_the_way(flow: Flow, node: Int, condition: Text) -> Bool {
+  any guards: Guards { guards.fits(flow) and guards.lists(node, condition) }
+}
+
 // Whether `wanted` is `last` or one of its earlier guards.
 fn Guards.leads_back(self, last: Size?, wanted: Size?) -> Bool {
   claim every condition: Text {
@@ -152,8 +156,30 @@ pub fn Guards.before(self, nodes: [Size]) -> List<Text> {
   Set.of(passed.map(index => @guards[index].condition)).into_list()
 }
 
-// A run has passed each condition that's listed for a node that it has come to.
-pub proof fn runs_pass_what_is_listed(
+// A run has passed each condition that's on the way to a node that it has come to.
+pub proof fn runs_pass_what_is_on_the_way(
+  flow: Flow,
+  constant_count: Size,
+  start: Memory,
+  hops: [Hop],
+) {
+  require start.may_run(flow, hops, constant_count)
+  claim every node: Size, condition: Text {
+    if runs.visits(hops, node) and is_on_the_way(flow, node, condition) {
+      runs.passes(hops, condition)
+    }
+  }
+
+  prove every guards: Guards, node: Size, condition: Text {
+    if guards.fits(flow) and runs.visits(hops, node) and guards.lists(node, condition) {
+      runs.passes(hops, condition)
+    }
+  } by {
+    runs_pass_what_is_listed(guards, flow, constant_count, start, hops)
+  }
+}
+
+proof fn runs_pass_what_is_listed(
   guards: Guards,
   flow: Flow,
   constant_count: Size,

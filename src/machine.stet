@@ -3,6 +3,7 @@ import ./flow { Flow, Site, Value }
 import ./guards
 import ./notes { Note }
 import ./reader { Constant, Description }
+import ./runs { Run }
 import ./tracking { Move }
 
 // A position in a Machine's modes.
@@ -74,13 +75,18 @@ fn numbering(values: [Value]) -> Map<Value, Mode> {
   modes
 }
 
-// Whether the row has the move's two modes, and cites the move's own assignment.
+// Whether the row has the move's two modes, cites the move's own assignment, and only has
+// conditions that are on the way to that assignment or to where its value was chosen.
 spec fn Transition.shows(self, move: Move, flow: Flow, values: [Value]) -> Bool {
   values.get(@change.from) == move.from
     and values.get(@change.to) == move.to.value
     and flow.edges.get(move.edge) is some(edge)
     and edge.step is :assign(site, _)
     and @site == site
+    and every condition in @conditions {
+      guards.is_on_the_way(flow, edge.from, condition)
+        or move.to.chosen_at is some(node) and guards.is_on_the_way(flow, node, condition)
+    }
 }
 
 // Whether each move between two of the modes has a row.
@@ -151,6 +157,7 @@ fn survey(description: Description) -> Survey {
   claim result.moves.size == description.flows.size
   claim every index, flow in description.flows {
     result.moves[index] == tracking.track(flow, description.constants.size).moves(flow)
+      and tracking.explain_all(result.moves[index], flow, description.constants.size)
   }
 
   constants = description.constants
@@ -159,6 +166,7 @@ fn survey(description: Description) -> Survey {
   for flow in description.flows {
     tracked = tracking.track(flow, constants.size)
     flow_moves = tracked.moves(flow)
+    proof tracking.no_move_is_missed(flow, constants.size)
     found.extend(notes.unknown_values(flow, flow_moves) + notes.lost_guards(flow, tracked, certain))
     moves.push(flow_moves)
   }
@@ -166,12 +174,43 @@ fn survey(description: Description) -> Survey {
   Survey { moves, notes: found }
 }
 
+// Whether the modes are the constants with these values, in the same order.
+spec fn Machine.lists(self, values: [Value], constants: [Constant]) -> Bool {
+  @modes.size == values.size
+    and every mode, value in values { constants.get(value) == @modes[mode] }
+}
+
+// Whether a row names the run's two modes, cites its assignment, and only has conditions that the
+// run has passed.
+spec fn Machine.records(self, run: Run, flow: Flow, constants: [Constant]) -> Bool {
+  any row in @transitions {
+    @modes.get(row.change.from) is some(from)
+      and constants.get(run.from()) == from
+      and @modes.get(row.change.to) is some(to)
+      and constants.get(run.to) == to
+      and flow.edges.get(run.edge) is some(edge)
+      and edge.step is :assign(site, _)
+      and row.site == site
+      and every condition in row.conditions { runs.passes(run.hops, condition) }
+  }
+}
+
 pub fn extract(description: Description) -> Machine {
   spec tracked = survey(description).moves
   spec listed = mode_values(description.constants, tracked)
-  claim result.modes.size == listed.size
-  claim every mode, value in listed { result.modes.get(mode) == description.constants.get(value) }
+  claim result.lists(listed, description.constants)
   claim is_table(result.transitions, description.flows, tracked, listed)
+  claim every index, flow in description.flows {
+    every run: Run {
+      if run.is_possible(flow, description.constants.size)
+          and listed.has(run.from())
+          and listed.has(run.to) {
+        result.records(run, flow, description.constants)
+      }
+    }
+  } by {
+    rows_record_runs(result, description.constants, listed, flow, tracked[index])
+  }
 
   var surveyed = survey(description)
   values = mode_values(description.constants, surveyed.moves)
@@ -188,5 +227,23 @@ pub fn extract(description: Description) -> Machine {
     transitions,
     notes: notes.tidy(found),
     skipped: description.skipped,
+  }
+}
+
+proof fn rows_record_runs(
+  machine: Machine,
+  constants: [Constant],
+  values: [Value],
+  flow: Flow,
+  moves: [Move],
+) {
+  require tracking.explain_all(moves, flow, constants.size)
+  require show_all(machine.transitions, moves, flow, values), machine.lists(values, constants)
+  claim every run: Run {
+    if run.is_possible(flow, constants.size) and values.has(run.from()) and values.has(run.to) {
+      machine.records(run, flow, constants)
+    }
+  } by {
+    guards.runs_pass_what_is_on_the_way(flow, constants.size, run.start, run.hops)
   }
 }

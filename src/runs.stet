@@ -70,3 +70,18 @@ pub spec fn Memory.may_run(self, flow: Flow, hops: [Hop], constant_count: Int) -
     and last.edge.from == node_after(earlier)
     and @after_all(earlier).may_take(last.edge.step, last.reading, constant_count)
 }
+
+// A run that goes on to assign `to`, on the edge numbered `edge`.
+pub spec data Run { start: Memory, hops: List<Hop>, edge: Size, to: Value }
+
+// The mode just before that assignment.
+pub spec fn Run.from(self) -> Value { @start.after_all(@hops).mode }
+
+pub spec fn Run.is_possible(self, flow: Flow, constant_count: Int) -> Bool {
+  @start.trail.is_empty()
+    and @start.may_run(flow, @hops, constant_count)
+    and flow.edges.get(@edge) is some(edge)
+    and edge.from == node_after(@hops)
+    and edge.step is :assign(_, operand)
+    and @start.after_all(@hops).may_read(operand, @to, constant_count)
+}

@@ -3,7 +3,7 @@
 // The variables are tracked apart for each mode. That keeps the link between them in code such as
 // `switch c.mode { case Idle: next = Heating … }; c.mode = next`, and the work stays polynomial.
 import ./flow { Edge, Flow, Operand, Value, other }
-import ./runs { Hop, Memory, Reading }
+import ./runs { Hop, Memory, Reading, Run }
 
 // A value that an operand may have. If it came from a constant, `chosen_at` is that step's node.
 pub data Choice { value: Value, chosen_at: Size? = none }
@@ -247,25 +247,33 @@ pub fn Tracking.moves(self, flow: Flow) -> List<Move> {
   moves
 }
 
+// Whether this is the run's assignment, and the run has been where the value was chosen.
+pub spec fn Move.explains(self, run: Run) -> Bool {
+  @edge == run.edge
+    and @from == run.from()
+    and @to.value == run.to
+    and if @to.chosen_at is some(node) { runs.visits(run.hops, node) }
+}
+
+pub spec fn explain_all(moves: [Move], flow: Flow, constant_count: Int) -> Bool {
+  every run: Run {
+    if run.is_possible(flow, constant_count) {
+      any move in moves { move.explains(run) }
+    }
+  }
+}
+
 // Whatever mode and variables a run starts with, each assignment that it makes is among the moves.
-pub proof fn no_move_is_missed(
-  flow: Flow,
-  constant_count: Size,
-  start: Memory,
-  hops: [Hop],
-  index: Size,
-  value: Value,
-) {
-  require start.may_run(flow, hops, constant_count), index < flow.edges.size
-  require flow.edges[index].from == runs.node_after(hops)
-  require flow.edges[index].step is :assign(_, operand)
-    and start.after_all(hops).may_read(operand, value, constant_count)
+pub proof fn no_move_is_missed(flow: Flow, constant_count: Size) {
+  claim explain_all(track(flow, constant_count).moves(flow), flow, constant_count)
 
-  spec memory = start.after_all(hops)
-  spec trail = memory.trail.with_key(flow.edges[index].from)
-  claim has_move(track(flow, constant_count).moves(flow), index, memory.mode, value, trail)
-
-  runs_stay_covered(track(flow, constant_count), flow, start, hops)
+  prove every run: Run {
+    if run.is_possible(flow, constant_count) {
+      any move in track(flow, constant_count).moves(flow) { move.explains(run) }
+    }
+  } by {
+    runs_stay_covered(track(flow, constant_count), flow, run.start, run.hops)
+  }
 }
 
 proof fn runs_stay_covered(tracking: Tracking, flow: Flow, start: Memory, hops: [Hop]) {

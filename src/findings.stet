@@ -82,3 +82,8 @@ pub proof fn clean_code_matches_its_design(machine: Machine, design: Design) {
         has_way_out(machine, mode) or design.finals.has(mode)
       })
 }
+
+pub proof fn clean_code_has_ways_out(machine: Machine) {
+  claim compare(machine, none).is_clean(none)
+    == every mode in 0..machine.modes.size { has_way_out(machine, mode) }
+}

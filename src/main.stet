@@ -54,6 +54,30 @@ fn read_design(file: cli.File, code: Machine) -> Design {
 
 // Returns whether the code is free of faults.
 fn run(options: Options) -> Bool {
+  // There's no verdict on input that couldn't be read or understood.
+  claim if succeeds {
+    io.list_names never failed
+      and io.read never failed
+      and io.read_text never failed
+      and Reader.describe never failed
+      and design.parse never failed
+  }
+
+  // The verdict and the report are about what was read.
+  claim if succeeds {
+    any findings.compare(table, plan) returned differences {
+      any Reader.describe(_, _) returned description { table == machine.extract(description) }
+        and not table.modes.is_empty()
+        and if options.design is none {
+          plan is none
+        } else {
+          any design.parse(_, modes) returned parsed { modes == table.modes and plan == parsed }
+        }
+        and result == differences.is_clean(plan)
+        and io.printed() == report.text(table, plan, differences).bytes
+    }
+  }
+
   query = Query { field: options.field, tags: options.tags, excluded: options.excluded }
   code = machine.extract(Reader.describe(read_package(options.package), query))
   if code.modes.is_empty() {
@@ -67,6 +91,10 @@ fn run(options: Options) -> Bool {
 }
 
 fn main() -> u8 {
+  claim if run returned true { result == 0 }
+  claim if run returned false { result == 1 }
+  claim if run failed _ { result == 2 }
+
   options = cli.read<Options>("statemap") catch e { return cli.report(e) }
   is_clean = run(options) catch failure {
     message = match failure {

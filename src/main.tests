@@ -1,5 +1,6 @@
 // These tests run the real main on a simulated machine.
 import server/scenarios { CommandResult, run_command, write_file }
+import ./drawn_designs { Line, Lines, Meaning, Name, code_modes }
 
 const code: Str = `
   package p
@@ -119,5 +120,95 @@ test "notes say what wasn't read or known" with scenarios {
       .ends_with("Notes: 1\n  board.go: not read, because of its build constraints\n")
     expect run_command("p T.mode --tag board").stdout
       .contains("Notes: 1\n  board.go:4: the value isn't known")
+  })
+}
+
+fn titled(title: Str, lines: List<Text>) -> List<Text> {
+  ["{title}: {if lines.is_empty() { "none" } else { "{lines.size}" }}"] + lines
+}
+
+fn model_rows(changes: [(Name, Name)]) -> List<Text> {
+  changes.sorted_by(((from, to)) => drawn_designs.line_of(from, to)).map(((from, to)) => {
+    line = drawn_designs.line_of(from, to)
+    "{from.constant} -> {to.constant} t.go:{line} when t.mode == {from.constant}"
+  })
+}
+
+// Runs the tool on code that makes these changes, and compares all that it says, apart from
+// spacing.
+fn check_findings(made: List<(Name, Name)>, meaning: Meaning) {
+  forbidden = made.filter(((from, to)) => from != to and not meaning.allowed.has((from, to)))
+  missing = meaning.allowed.filter(change => not made.has(change))
+  stuck = code_modes.filter(mode => made.all(((from, to)) => from != mode or to == mode))
+  fault_count = forbidden.size
+    + missing.size
+    + meaning.absent.size
+    + stuck.count(mode => not meaning.finals.has(mode))
+
+  var expected = titled("Modes", ["Cool", "Heat", "Idle"])
+  expected += titled("Transitions", model_rows(made))
+  expected += titled("Forbidden transitions", model_rows(forbidden))
+  expected += titled("Missing transitions", missing.map(((a, b)) => "{a.constant} -> {b.constant}"))
+  if not meaning.absent.is_empty() {
+    expected += titled(
+      "Modes that only the design has",
+      meaning.absent.map(mode => "{mode.constant}"),
+    )
+  }
+
+  expected += titled("Modes with no way out", stuck.map(mode => {
+    "{mode.constant}{if meaning.finals.has(mode) { " (final in the design)" } else { "" }}"
+  }))
+
+  write_file("p/t.go", drawn_designs.code_making(made))
+  outcome = run_command("p T.mode --design design")
+  printed = outcome.stdout.lines().map(line => line.words().list().join(" "))
+  expect printed.filter(line => not line.is_empty()) == expected
+  expect outcome.exit_code == (if fault_count == 0 { 0 } else { 1 }) and outcome.stderr == ""
+}
+
+test "a drawn design's text leads to the model's findings and exit code" (
+  drawn: Lines,
+  all_are_final: Bool,
+) with scenarios {
+  var lines: List<Line> = drawn
+  if all_are_final { lines.push(Line { rule: :final([:star]) }) }
+  meaning = drawn_designs.meaning_of(lines)
+  with_tool(() => {
+    write_file("design", lines.map(line => line.text()).join(""))
+
+    // Drawn code would nearly always have several faults, and one would hide another in the exit
+    // code. So the code is as near to the design as it can be, and then differs by each change in
+    // turn.
+    faithful = meaning.allowed.filter(((from, to)) => code_modes.has(from) and code_modes.has(to))
+    check_findings(faithful, meaning)
+    for from in code_modes {
+      for to in code_modes {
+        var drifted = faithful.filter(change => change != (from, to))
+        if drifted == faithful { drifted.push((from, to)) }
+        check_findings(drifted, meaning)
+      }
+    }
+  })
+}
+
+test "one bad line gets a drawn design refused, with no report" (above: Lines, below: Lines)
+    with scenarios {
+  bad_lines = [
+    "Idle",
+    "Idle ->",
+    "-> Idle",
+    "Idle Heat -> Cool",
+    "Idle,, Heat -> Cool",
+    "* -> * -> *",
+    "final",
+  ]
+  with_tool(() => {
+    for bad in bad_lines {
+      lines = above.map(line => line.text()) + ["{bad}\n"] + below.map(line => line.text())
+      write_file("design", lines.join(""))
+      expect run_command("p T.mode --design design")
+        == refusal("design:{above.size + 1}: {design.Problem.malformed.message}")
+    }
   })
 }

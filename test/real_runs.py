@@ -4,214 +4,16 @@
 Makes up random packages, and runs a traced copy of each that logs every assignment to the mode. Each
 (from, to, line) that really happens has to be in the table. Usage: real_runs.py [COUNT [FIRST_SEED]]
 """
-import os
-import random
-import re
-import subprocess
-import sys
-
-MODES = ["A", "B", "C", "D"]
-HELPERS = 4
-
-PRELUDE = """package p
-type M int
-const (A M = iota; B; C; D)
-type T struct{ mode M; peer *T }
-type S struct{ one T; all []T; now *T; hook func(); any interface{ poke() } }
-var Flip func() bool
-var Trace func(from, to, line int)
-func (m M) high() bool { return m >= C }
-func (t T) is(m M) bool { return t.mode == m }
-func (t *T) get() M { return t.mode }
-func (s *S) each(yield func() bool) { _ = yield() && yield(); s.hook() }
-"""
-
-# Only the traced copy has this.
-DRIVER = """package p
-func store(p *M, m M, line int) M { old := *p; Trace(int(old), int(m), line); *p = m; return old }
-func Run(pick func(int) int) {
-  defer func() { if r := recover(); r != nil && r != "stop" { panic(r) } }()
-  s := &S{all: make([]T, 2), hook: func() {}}
-  all := []*T{&s.one, &s.all[0], &s.all[1], {}}
-  for _, t := range all { t.mode, t.peer = M(pick(4)), all[pick(4)] }
-  s.now, s.any = all[pick(4)], all[pick(4)]
-  for range 2 { all[pick(4)].Entry(s, all[pick(4)], M(pick(4)), pick(2)) }
-}
-"""
-
-
-class Generator:
-    """Writes «place|value» for an assignment, and ‹place› for a swap of its mode with m."""
-
-    def __init__(self, seed):
-        self.random = random.Random(seed)
-        self.pick = lambda *choices: self.random.choice(choices)
-        self.labels = 0
-
-    def pointer(self):
-        # Most code is about one controller, so that its guards and assignments meet.
-        if self.random.random() < 0.7:
-            return self.favorite
-        return self.pick("t", "u", "s.now", "t.peer", "(&s.one)", "(&s.all[i])", "(&s.all[0])")
-
-    def call(self, name):
-        index = self.random.randrange(self.level + 1, HELPERS)
-        return f"{self.pointer()}.{name}{index}(s, {self.pointer()}, {self.value(False)}, i)"
-
-    def can_call(self):
-        return self.level + 1 < HELPERS
-
-    def value(self, may_call=True):
-        if may_call and self.can_call() and self.random.random() < 0.1:
-            return self.call("choose")
-        return self.pick(*MODES, *MODES, "m", "n", f"{self.pointer()}.mode", f"{self.pointer()}.get()")
-
-    def condition(self, depth=2):
-        kind = self.random.randrange(10 if depth else 7)
-        if kind < 4:
-            left = self.pick(*[f"{self.pointer()}.mode"] * 4, "m", "n")
-            return f"{left} {self.pick('==', '==', '==', '!=', '<', '>=', '>', '<=')} {self.value()}"
-        if kind == 4:
-            return self.pick(f"{self.pointer()}.is({self.value()})", f"{self.pointer()}.mode.high()")
-        if kind == 5 and self.can_call():
-            return self.call("ask")
-        if kind < 7:
-            return "Flip()"
-        if kind == 7:
-            return f"!({self.condition(depth - 1)})"
-        return f"({self.condition(depth - 1)} {self.pick('&&', '||')} {self.condition(depth - 1)})"
-
-    def block(self, depth, jumps):
-        return "\n".join(self.statement(depth, jumps) for _ in range(self.random.randint(1, 3)))
-
-    def statement(self, depth, jumps):
-        kind = self.random.randrange(20 if depth else 10)
-        if kind < 5:
-            return f"«{self.pointer()}|{self.value()}»"
-        if kind == 5:
-            return self.pick(f"m = {self.value()}", f"n = {self.value()}", "m, n = n, m", f"‹{self.pointer()}›")
-        if kind == 6:
-            return self.pick("u = t.peer", "t = u", "s.now = u", "t.peer = u", "i = 1 - i", "u = &T{B, t}",
-                             "s.hook()", "s.any.poke()", 'if Flip() { panic("stop") }')
-        if kind == 7 and self.can_call():
-            return self.pick("", "", "", "defer ") + self.call("act")
-        if kind < 10:
-            return f"if {self.condition()} {{ {self.random.choice(jumps)} }}"
-        return self.compound(depth - 1, jumps)
-
-    def compound(self, depth, jumps):
-        inner = lambda *more: self.block(depth, jumps + list(more))
-        closure = lambda: self.block(0, ["return"])
-        self.labels += 1
-        label = f"L{self.labels}"
-        in_loop = lambda: f"if Flip() {{ continue {label} }}\n" + inner("break", "continue", f"break {label}")
-        first, second, third = self.random.sample(MODES, 3)
-        return self.pick(
-            *[lambda: f"if {self.condition()} {{\n{inner()}\n}}"] * 4,
-            *[lambda: f"if {self.condition()} {{\n{inner()}\n}} else {{\n{inner()}\n}}"] * 2,
-            *[lambda: f"switch {self.pick(self.pointer() + '.mode', self.pointer() + '.get()', 'm')} {{\n"
-                      f"case {first}:\n{inner('break')}\n{self.pick('', '', 'fallthrough')}\n"
-                      f"default:\n{inner()}\ncase {second}, {third}:\n{inner()}\n}}"] * 3,
-            lambda: f"switch {{\ncase {self.condition()}:\n{inner()}\ncase {self.condition()}:\n{inner()}\n}}",
-            lambda: f"{label}: for {self.condition()} && Flip() {{\n{in_loop()}\n}}",
-            lambda: f"{label}: for i = range s.all {{\n{in_loop()}\n}}",
-            lambda: f"{label}: for range s.each {{\n{in_loop()}\n}}",
-            lambda: f"{label}: {{\n{inner()}\n}}\nif Flip() {{ goto {label} }}",
-            lambda: f"if n := {self.value()}; n != {first} {{\n{inner()}\n}}",
-            lambda: self.pick(
-                lambda: f"func() {{\n{closure()}\n}}()",
-                lambda: f"defer func() {{\n{self.pick('', 'recover()')}\n{closure()}\n}}()",
-                lambda: f"s.hook = func() {{\nif Flip() {{\n{closure()}\n}}\n}}",
-                lambda: "if Flip() { t.act0(s, u, m, i) }",
-            )(),
-        )()
-
-    def function(self, name, level, result="", answer=lambda: ""):
-        self.level, self.favorite = level, self.pick("t", "t", "t", "u", "s.now", "(&s.all[i])")
-        body = self.block(2, [f"return {answer()}"])
-        return (f"func (t *T) {name}(s *S, u *T, m M, i int) {result} {{\n"
-                f"var n M; _ = n\n{body}\nreturn {answer()}\n}}\n")
-
-    def package(self):
-        code = PRELUDE + f"func (t *T) poke() {{\n«t|{self.pick(*MODES)}»\n}}\n" + self.function("Entry", -1)
-        for level in range(HELPERS):
-            code += self.function(f"act{level}", level)
-            code += self.function(f"ask{level}", level, "bool", self.condition)
-            code += self.function(f"choose{level}", level, "M", self.value)
-        return without_unused_helpers(code)
-
-
-def without_unused_helpers(code):
-    """A helper that nothing calls would be taken to start in any mode, and could hide a miss."""
-    while True:
-        unused = [name for name in re.findall(r"\) ((?:act|ask|choose)\d)\(", code) if f".{name}(" not in code]
-        if not unused:
-            return code
-        code = re.sub(rf"func \(t \*T\) {unused[0]}\(.*?(?=\nfunc \(t|\Z)", "", code, flags=re.S)
-
-
-def plain(code):
-    code = re.sub(r"«(.*)\|(.*)»", r"\1.mode = \2", code)
-    return re.sub(r"‹(.*)›", r"m, \1.mode = \1.mode, m", code)
-
-
-def traced(code):
-    lines = []
-    for number, line in enumerate(code.split("\n"), 1):
-        line = re.sub(r"«(.*)\|(.*)»", rf"store(&\1.mode, \2, {number})", line)
-        lines.append(re.sub(r"‹(.*)›", rf"m = store(&\1.mode, m, {number})", line))
-    return "\n".join(lines)
-
-
-def write(path, text):
-    os.makedirs(os.path.dirname(path), exist_ok=True)
-    with open(path, "w") as file:
-        file.write(text)
-
-
-def real_transitions(seeds):
-    imports = "".join(f'import p{seed} "traced/p{seed}"\n' for seed in seeds)
-    runs = "".join(f"run({seed}, &p{seed}.Flip, &p{seed}.Trace, p{seed}.Run)\n" for seed in seeds)
-    write("traced/go.mod", "module traced\ngo 1.23\n")
-    write("traced/main.go", "package main\n" + imports + """import ("fmt"; "math/rand")
-        func run(seed int, flip *func() bool, trace *func(int, int, int), start func(func(int) int)) {
-          random, fuel, seen := rand.New(rand.NewSource(1)), 0, map[[3]int]bool{}
-          *flip = func() bool { fuel--; return fuel > 0 && random.Intn(2) == 0 }
-          *trace = func(from, to, line int) { seen[[3]int{from, to, line}] = true }
-          for range 2000 { fuel = 30; start(random.Intn) }
-          for row := range seen { fmt.Println(seed, row[0], row[1], row[2]) }
-        }
-        func main() {\n""" + runs + "}\n")
-    # Inlining is off because it makes these packages slow to compile.
-    output = subprocess.run(["go", "run", "-gcflags=traced/...=-l -N", "."], cwd="traced", check=True,
-                            stdout=subprocess.PIPE, text=True).stdout
-    found = {seed: set() for seed in seeds}
-    for row in output.splitlines():
-        seed, source, target, line = map(int, row.split())
-        found[seed].add((MODES[source], MODES[target], line))
-    return found
-
-
-def reported_transitions(seed):
-    result = subprocess.run([os.environ["PROGRAM"], f"plain/p{seed}", "T.mode"], capture_output=True, text=True)
-    assert result.returncode in (0, 1), f"seed {seed}: {result.stderr}"
-    return {(a, b, int(line)) for a, b, line in re.findall(r"^  (\w) +-> (\w) +p\.go:(\d+)", result.stdout, re.M)}
+import tracing
+from random_packages import Generator
 
 
 def main():
-    count = int(sys.argv[1]) if len(sys.argv) > 1 else 100
-    first = int(sys.argv[2]) if len(sys.argv) > 2 else 0
-    seeds = range(first, first + count)
-    for seed in seeds:
-        code = Generator(seed).package()
-        write(f"plain/p{seed}/p.go", plain(code))
-        write(f"traced/p{seed}/p.go", traced(code))
-        write(f"traced/p{seed}/driver.go", DRIVER)
-
+    packages = {f"p{seed}": Generator(seed).package() for seed in tracing.seeds(100)}
     real_count = reported_count = 0
-    for seed, real in real_transitions(seeds).items():
-        reported = reported_transitions(seed)
-        assert real <= reported, f"seed {seed}: the table lacks {sorted(real - reported)}"
+    for name, stores in tracing.real_stores(packages).items():
+        real, reported = set(stores), set(tracing.reported_rows(name, packages[name]))
+        assert real <= reported, f"{name}: the table lacks {sorted(real - reported)}"
         real_count += len(real)
         reported_count += len(reported)
 

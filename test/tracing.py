@@ -1,0 +1,92 @@
+"""Runs Go packages for real, and through $PROGRAM, so that the two can be compared.
+
+A package's code is marked. «Text like this» is only in the copy that's run, where @ is its own file and
+line. ‹Text like this› is only in the copy that $PROGRAM reads. Both copies have the same lines.
+"""
+import os
+import re
+import subprocess
+import sys
+from collections import namedtuple
+
+# `driver` is only in the copy that's run, and has a func Run(pick func(int) int).
+Package = namedtuple("Package", "code driver modes")
+
+# An assignment that happened, and a row of the table.
+Store = namedtuple("Store", "source target place")
+Row = namedtuple("Row", "source target place")
+
+TRACE = """package trace
+import ("fmt"; "math/rand")
+var random *rand.Rand
+var fuel int
+var seen map[string]bool
+func Flip() bool { fuel--; return fuel > 0 && random.Intn(2) == 0 }
+func Store(from, to any, place string) { seen[fmt.Sprintf("%v\\t%v\\t%s", from, to, place)] = true }
+func Run(name string, start func(func(int) int)) {
+  random, seen = rand.New(rand.NewSource(1)), map[string]bool{}
+  for range 2000 { fuel = 30; start(random.Intn) }
+  for store := range seen { fmt.Printf("%s\\t%s\\n", name, store) }
+}
+"""
+
+HOOKS = """package p
+import "traced/trace"
+func init() { Flip = trace.Flip }
+func store(p *M, m M, place string) M { old := *p; trace.Store(old, m, place); *p = m; return old }
+"""
+
+
+def assign(target, value):
+    return f"«store(&»{target}‹ =›«,» {value}«, @)»"
+
+
+def plain(code):
+    return re.sub("«.*?»|[‹›]", "", code)
+
+
+def traced(file, code):
+    lines = re.sub("‹.*?›|[«»]", "", code).split("\n")
+    return "\n".join(line.replace("@", f'"{file}:{number}"') for number, line in enumerate(lines, 1))
+
+
+def write(path, text):
+    os.makedirs(os.path.dirname(path), exist_ok=True)
+    with open(path, "w") as file:
+        file.write(text)
+
+
+def real_stores(packages):
+    """Takes the packages by name, and returns a list of Stores for each."""
+    for name, package in packages.items():
+        write(f"traced/{name}/p.go", traced("p.go", package.code))
+        write(f"traced/{name}/driver.go", HOOKS + package.driver)
+    imports = "".join(f'import {name} "traced/{name}"\n' for name in ["trace", *packages])
+    runs = "".join(f'trace.Run("{name}", {name}.Run)\n' for name in packages)
+    write("traced/go.mod", "module traced\ngo 1.23\n")
+    write("traced/trace/trace.go", TRACE)
+    write("traced/main.go", f"package main\n{imports}func main() {{\n{runs}}}\n")
+
+    # Inlining is off because it makes these packages slow to compile.
+    output = subprocess.run(["go", "run", "-gcflags=traced/...=-l -N", "."], cwd="traced", check=True,
+                            stdout=subprocess.PIPE, text=True).stdout
+    found = {name: [] for name in packages}
+    for line in output.splitlines():
+        name, source, target, place = line.split("\t")
+        modes = packages[name].modes
+        found[name].append(Store(modes[int(source)], modes[int(target)], place))
+    return found
+
+
+def reported_rows(name, package):
+    write(f"plain/{name}/p.go", plain(package.code))
+    result = subprocess.run([os.environ["PROGRAM"], f"plain/{name}", "T.mode"], capture_output=True, text=True)
+    assert result.returncode in (0, 1), f"{name}: {result.stderr}"
+    return [Row(*row) for row in re.findall(r"^  (\w) +-> (\w) +(p\.go:\d+)", result.stdout, re.M)]
+
+
+def seeds(usual_count):
+    """A script may be given [COUNT [FIRST_SEED]], to search further than the gate does."""
+    count = int(sys.argv[1]) if len(sys.argv) > 1 else usual_count
+    first = int(sys.argv[2]) if len(sys.argv) > 2 else 0
+    return range(first, first + count)

@@ -2,7 +2,7 @@
 import random
 import re
 
-from tracing import Package, assign
+from tracing import Package, assign, call
 
 MODES = ["A", "B", "C", "D"]
 HELPERS = 4
@@ -26,7 +26,7 @@ func Run(pick func(int) int) {
   all := []*T{&s.one, &s.all[0], &s.all[1], {}}
   for _, t := range all { t.mode, t.peer = M(pick(4)), all[pick(4)] }
   s.now, s.any = all[pick(4)], all[pick(4)]
-  for range 2 { all[pick(4)].Entry(s, all[pick(4)], M(pick(4)), pick(2)) }
+  for range 2 { all[pick(4)].Entry(s, all[pick(4)], M(pick(4)), pick(2), "") }
 }
 """
 
@@ -45,7 +45,7 @@ class Generator:
 
     def call(self, name):
         index = self.random.randrange(self.level + 1, HELPERS)
-        return f"{self.pointer()}.{name}{index}(s, {self.pointer()}, {self.value(False)}, i)"
+        return call(self.pointer(), f"{name}{index}", f"s, {self.pointer()}, {self.value(False)}, i")
 
     def can_call(self):
         return self.level + 1 < HELPERS
@@ -72,7 +72,7 @@ class Generator:
 
     def swap(self):
         field = f"{self.pointer()}.mode"
-        return f"‹m, {field} = {field}, m›«m = store(&{field}, m, @)»"
+        return f"‹m, {field} = {field}, m›«m = store(&{field}, m, @, via)»"
 
     def block(self, depth, jumps):
         return "\n".join(self.statement(depth, jumps) for _ in range(self.random.randint(1, 3)))
@@ -94,7 +94,7 @@ class Generator:
 
     def compound(self, depth, jumps):
         inner = lambda *more: self.block(depth, jumps + list(more))
-        closure = lambda: self.block(0, ["return"])
+        closure = lambda: '«const via = "";»' + self.block(0, ["return"])
         self.labels += 1
         label = f"L{self.labels}"
         in_loop = lambda: f"if Flip() {{ continue {label} }}\n" + inner("break", "continue", f"break {label}")
@@ -115,14 +115,14 @@ class Generator:
                 lambda: f"func() {{\n{closure()}\n}}()",
                 lambda: f"defer func() {{\n{self.pick('', 'recover()')}\n{closure()}\n}}()",
                 lambda: f"s.hook = func() {{\nif Flip() {{\n{closure()}\n}}\n}}",
-                lambda: "if Flip() { t.act0(s, u, m, i) }",
+                lambda: f"if Flip() {{ {call('t', 'act0', 's, u, m, i')} }}",
             )(),
         )()
 
     def function(self, name, level, result="", answer=lambda: ""):
         self.level, self.favorite = level, self.pick("t", "t", "t", "u", "s.now", "(&s.all[i])")
         body = self.block(2, [f"return {answer()}"])
-        return (f"func (t *T) {name}(s *S, u *T, m M, i int) {result} {{\n"
+        return (f"func (t *T) {name}(s *S, u *T, m M, i int«, via string») {result} {{\n"
                 f"var n M; _ = n\n{body}\nreturn {answer()}\n}}\n")
 
     def package(self):

@@ -12,9 +12,10 @@ from collections import namedtuple
 # `driver` is only in the copy that's run, and has a func Run(pick func(int) int).
 Package = namedtuple("Package", "code driver modes")
 
-# An assignment that happened, and a row of the table.
-Store = namedtuple("Store", "source target place")
-Row = namedtuple("Row", "source target place")
+# An assignment that happened. `calls` has a (callee, place) for each call on the way, outermost first.
+Store = namedtuple("Store", "source target place calls")
+
+Row = namedtuple("Row", "source target place via")
 
 TRACE = """package trace
 import ("fmt"; "math/rand")
@@ -22,7 +23,7 @@ var random *rand.Rand
 var fuel int
 var seen map[string]bool
 func Flip() bool { fuel--; return fuel > 0 && random.Intn(2) == 0 }
-func Store(from, to any, place string) { seen[fmt.Sprintf("%v\\t%v\\t%s", from, to, place)] = true }
+func Store(from, to any, place, via string) { seen[fmt.Sprintf("%v\\t%v\\t%s\\t%s", from, to, place, via)] = true }
 func Run(name string, start func(func(int) int)) {
   random, seen = rand.New(rand.NewSource(1)), map[string]bool{}
   for range 2000 { fuel = 30; start(random.Intn) }
@@ -33,12 +34,18 @@ func Run(name string, start func(func(int) int)) {
 HOOKS = """package p
 import "traced/trace"
 func init() { Flip = trace.Flip }
-func store(p *M, m M, place string) M { old := *p; trace.Store(old, m, place); *p = m; return old }
+const via = ""
+func store(p *M, m M, place, via string) M { old := *p; trace.Store(old, m, place, via); *p = m; return old }
 """
 
 
 def assign(target, value):
-    return f"«store(&»{target}‹ =›«,» {value}«, @)»"
+    return f"«store(&»{target}‹ =›«,» {value}«, @, via)»"
+
+
+def call(receiver, name, arguments):
+    """Calls a method whose parameters end in «, via string»."""
+    return f'{receiver}.{name}({arguments}«, via + "{name} " + @ + ","»)'
 
 
 def plain(code):
@@ -72,9 +79,10 @@ def real_stores(packages):
                             stdout=subprocess.PIPE, text=True).stdout
     found = {name: [] for name in packages}
     for line in output.splitlines():
-        name, source, target, place = line.split("\t")
+        name, source, target, place, via = line.split("\t")
         modes = packages[name].modes
-        found[name].append(Store(modes[int(source)], modes[int(target)], place))
+        calls = [tuple(call.split()) for call in via.split(",")[:-1]]
+        found[name].append(Store(modes[int(source)], modes[int(target)], place, calls))
     return found
 
 
@@ -82,7 +90,8 @@ def reported_rows(name, package):
     write(f"plain/{name}/p.go", plain(package.code))
     result = subprocess.run([os.environ["PROGRAM"], f"plain/{name}", "T.mode"], capture_output=True, text=True)
     assert result.returncode in (0, 1), f"{name}: {result.stderr}"
-    return [Row(*row) for row in re.findall(r"^  (\w) +-> (\w) +(p\.go:\d+)", result.stdout, re.M)]
+    rows = re.findall(r"^  (\S+) +-> (\S+) +(\S+)((?: via \S+)*)", result.stdout, re.M)
+    return [Row(source, target, place, via.split()[1::2]) for source, target, place, via in rows]
 
 
 def seeds(usual_count):

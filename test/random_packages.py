@@ -2,7 +2,7 @@
 import random
 import re
 
-from tracing import Package, assign, call
+from tracing import Package, assign, call, tag, test
 
 MODES = ["A", "B", "C", "D"]
 HELPERS = 4
@@ -12,9 +12,9 @@ type M int
 const (A M = iota; B; C; D)
 type T struct{ mode M; peer *T }
 type S struct{ one T; all []T; now *T; hook func(); any interface{ poke() } }
-var Flip func() bool
+var Flip func(int) bool
 func (m M) high() bool { return m >= C }
-func (t T) is(m M) bool { return t.mode == m }
+func (t T) isIn(m M) bool { return t.mode == m }
 func (t *T) get() M { return t.mode }
 func (s *S) each(yield func() bool) { _ = yield() && yield(); s.hook() }
 """
@@ -26,7 +26,7 @@ func Run(pick func(int) int) {
   all := []*T{&s.one, &s.all[0], &s.all[1], {}}
   for _, t := range all { t.mode, t.peer = M(pick(4)), all[pick(4)] }
   s.now, s.any = all[pick(4)], all[pick(4)]
-  for range 2 { all[pick(4)].Entry(s, all[pick(4)], M(pick(4)), pick(2), "") }
+  for range 2 { trace.Enter(); all[pick(4)].Entry(s, all[pick(4)], M(pick(4)), pick(2), "") }
 }
 """
 
@@ -35,7 +35,7 @@ class Generator:
     def __init__(self, seed):
         self.random = random.Random(seed)
         self.pick = lambda *choices: self.random.choice(choices)
-        self.labels = 0
+        self.labels = self.flips = 0
 
     def pointer(self):
         # Most code is about one controller, so that its guards and assignments meet.
@@ -55,17 +55,22 @@ class Generator:
             return self.call("choose")
         return self.pick(*MODES, *MODES, "m", "n", f"{self.pointer()}.mode", f"{self.pointer()}.get()")
 
+    def flip(self):
+        # Each has a number, so that one's answer can't stand for another's.
+        self.flips += 1
+        return test(f"Flip({self.flips})")
+
     def condition(self, depth=2):
         kind = self.random.randrange(10 if depth else 7)
         if kind < 4:
             left = self.pick(*[f"{self.pointer()}.mode"] * 4, "m", "n")
-            return f"{left} {self.pick('==', '==', '==', '!=', '<', '>=', '>', '<=')} {self.value()}"
+            return test(f"{left} {self.pick('==', '==', '==', '!=', '<', '>=', '>', '<=')} {self.value()}")
         if kind == 4:
-            return self.pick(f"{self.pointer()}.is({self.value()})", f"{self.pointer()}.mode.high()")
+            return test(self.pick(f"{self.pointer()}.isIn({self.value()})", f"{self.pointer()}.mode.high()"))
         if kind == 5 and self.can_call():
-            return self.call("ask")
+            return test(self.call("ask"))
         if kind < 7:
-            return "Flip()"
+            return self.flip()
         if kind == 7:
             return f"!({self.condition(depth - 1)})"
         return f"({self.condition(depth - 1)} {self.pick('&&', '||')} {self.condition(depth - 1)})"
@@ -85,7 +90,7 @@ class Generator:
             return self.pick(f"m = {self.value()}", f"n = {self.value()}", "m, n = n, m", self.swap())
         if kind == 6:
             return self.pick("u = t.peer", "t = u", "s.now = u", "t.peer = u", "i = 1 - i", "u = &T{B, t}",
-                             "s.hook()", "s.any.poke()", 'if Flip() { panic("stop") }')
+                             "s.hook()", "s.any.poke()", f'if {self.flip()} {{ panic("stop") }}')
         if kind == 7 and self.can_call():
             return self.pick("", "", "", "defer ") + self.call("act")
         if kind < 10:
@@ -97,25 +102,26 @@ class Generator:
         closure = lambda: '«const via = "";»' + self.block(0, ["return"])
         self.labels += 1
         label = f"L{self.labels}"
-        in_loop = lambda: f"if Flip() {{ continue {label} }}\n" + inner("break", "continue", f"break {label}")
+        in_loop = lambda: f"if {self.flip()} {{ continue {label} }}\n" + inner("break", "continue", f"break {label}")
+        mode = lambda: self.pick(f"{self.pointer()}.mode", f"{self.pointer()}.get()", "m")
         first, second, third = self.random.sample(MODES, 3)
         return self.pick(
             *[lambda: f"if {self.condition()} {{\n{inner()}\n}}"] * 4,
             *[lambda: f"if {self.condition()} {{\n{inner()}\n}} else {{\n{inner()}\n}}"] * 2,
-            *[lambda: f"switch {self.pick(self.pointer() + '.mode', self.pointer() + '.get()', 'm')} {{\n"
+            *[lambda: f"switch {tag(mode(), [first, second, third])} {{\n"
                       f"case {first}:\n{inner('break')}\n{self.pick('', '', 'fallthrough')}\n"
                       f"default:\n{inner()}\ncase {second}, {third}:\n{inner()}\n}}"] * 3,
             lambda: f"switch {{\ncase {self.condition()}:\n{inner()}\ncase {self.condition()}:\n{inner()}\n}}",
-            lambda: f"{label}: for {self.condition()} && Flip() {{\n{in_loop()}\n}}",
+            lambda: f"{label}: for {self.condition()} && {self.flip()} {{\n{in_loop()}\n}}",
             lambda: f"{label}: for i = range s.all {{\n{in_loop()}\n}}",
             lambda: f"{label}: for range s.each {{\n{in_loop()}\n}}",
-            lambda: f"{label}: {{\n{inner()}\n}}\nif Flip() {{ goto {label} }}",
-            lambda: f"if n := {self.value()}; n != {first} {{\n{inner()}\n}}",
+            lambda: f"{label}: {{\n{inner()}\n}}\nif {self.flip()} {{ goto {label} }}",
+            lambda: f"if n := {self.value()}; {test(f'n != {first}')} {{\n{inner()}\n}}",
             lambda: self.pick(
                 lambda: f"func() {{\n{closure()}\n}}()",
                 lambda: f"defer func() {{\n{self.pick('', 'recover()')}\n{closure()}\n}}()",
-                lambda: f"s.hook = func() {{\nif Flip() {{\n{closure()}\n}}\n}}",
-                lambda: f"if Flip() {{ {call('t', 'act0', 's, u, m, i')} }}",
+                lambda: f"s.hook = func() {{\nif {self.flip()} {{\n{closure()}\n}}\n}}",
+                lambda: f"if {self.flip()} {{ {call('t', 'act0', 's, u, m, i')} }}",
             )(),
         )()
 

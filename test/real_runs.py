@@ -2,11 +2,12 @@
 """Checks $PROGRAM against Go itself.
 
 Makes up random packages, and runs a traced copy of each that logs every assignment to the mode. Each
-one that really happens has to have a row, with its line and the calls that led to it.
-Usage: real_runs.py [COUNT [FIRST_SEED]]
+one that really happens has to have a row, with its line, the calls that led to it, and only conditions
+that held on the way. Usage: real_runs.py [COUNT [FIRST_SEED]]
 """
 from collections import defaultdict
 
+import conditions
 import tracing
 from random_packages import Generator
 
@@ -26,7 +27,9 @@ def check(name, stores, rows):
     for store in stores:
         assert table[store[:3]], f"{name}: the table lacks {store[:3]}"
         via = expected_via(store.calls)
-        assert any(row.via == via for row in table[store[:3]]), f"{name}: the table lacks {store[:3]} via {via}"
+        printed = [row.when for row in table[store[:3]] if row.via == via]
+        assert printed, f"{name}: the table lacks {store[:3]} via {via}"
+        assert any(conditions.held(when, store.answers) for when in printed), f"{name}: {store} breaks {printed}"
 
 
 def main():

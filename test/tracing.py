@@ -13,29 +13,53 @@ from collections import namedtuple
 Package = namedtuple("Package", "code driver modes")
 
 # An assignment that happened. `calls` has a (callee, place) for each call on the way, outermost first.
-Store = namedtuple("Store", "source target place calls")
+# `answers` has a (text, answer) for each test since the driver last called trace.Enter.
+Store = namedtuple("Store", "source target place calls answers")
 
-Row = namedtuple("Row", "source target place via")
+Row = namedtuple("Row", "source target place via when")
 
-TRACE = """package trace
-import ("fmt"; "math/rand")
+TRACE = r"""package trace
+import ("fmt"; "maps"; "math/rand"; "slices")
+type test struct{ text string; answer bool }
+type tests map[test]bool
 var random *rand.Rand
 var fuel int
-var seen map[string]bool
-func Flip() bool { fuel--; return fuel > 0 && random.Intn(2) == 0 }
-func Store(from, to any, place, via string) { seen[fmt.Sprintf("%v\\t%v\\t%s\\t%s", from, to, place, via)] = true }
+var made tests
+var seen map[string][]tests
+func Enter() { made = tests{} }
+func Flip(int) bool { fuel--; return fuel > 0 && random.Intn(2) == 0 }
+func Test(text string, answer bool) bool { made[test{text, answer}] = true; return answer }
+func (some tests) within(all tests) bool {
+  for one := range some { if !all[one] { return false } }
+  return true
+}
+// A condition that follows from some tests follows from more, so only the least are kept.
+func Store(from, to any, place, via string) {
+  store := fmt.Sprintf("%v\t%v\t%s\t%s", from, to, place, via)
+  if !slices.ContainsFunc(seen[store], func(earlier tests) bool { return earlier.within(made) }) {
+    seen[store] = append(slices.DeleteFunc(seen[store], made.within), maps.Clone(made))
+  }
+}
 func Run(name string, start func(func(int) int)) {
-  random, seen = rand.New(rand.NewSource(1)), map[string]bool{}
+  random, seen = rand.New(rand.NewSource(1)), map[string][]tests{}
   for range 2000 { fuel = 30; start(random.Intn) }
-  for store := range seen { fmt.Printf("%s\\t%s\\n", name, store) }
+  for store, ways := range seen {
+    for _, way := range ways {
+      line := name + "\t" + store
+      for one := range way { line += fmt.Sprintf("\t%s\t%v", one.text, one.answer) }
+      fmt.Println(line)
+    }
+  }
 }
 """
 
 HOOKS = """package p
 import "traced/trace"
-func init() { Flip = trace.Flip }
 const via = ""
+var test = trace.Test
+func init() { Flip = trace.Flip }
 func store(p *M, m M, place, via string) M { old := *p; trace.Store(old, m, place, via); *p = m; return old }
+func match(m M, cases map[string]M) M { for text, value := range cases { test(text, m == value) }; return m }
 """
 
 
@@ -46,6 +70,17 @@ def assign(target, value):
 def call(receiver, name, arguments):
     """Calls a method whose parameters end in «, via string»."""
     return f'{receiver}.{name}({arguments}«, via + "{name} " + @ + ","»)'
+
+
+def test(code):
+    """Goes round each part of a condition that has no !, && or || at its top."""
+    return f"«test(`{plain(code)}`, »{code}«)»"
+
+
+def tag(code, values):
+    """Goes round a mode that a switch compares with these values."""
+    cases = ", ".join(f"`{plain(code)} == {value}`: {value}" for value in values)
+    return f"«match(»{code}«, map[string]M{{{cases}}})»"
 
 
 def plain(code):
@@ -79,10 +114,11 @@ def real_stores(packages):
                             stdout=subprocess.PIPE, text=True).stdout
     found = {name: [] for name in packages}
     for line in output.splitlines():
-        name, source, target, place, via = line.split("\t")
+        name, source, target, place, via, *tests = line.split("\t")
         modes = packages[name].modes
         calls = [tuple(call.split()) for call in via.split(",")[:-1]]
-        found[name].append(Store(modes[int(source)], modes[int(target)], place, calls))
+        answers = [(text, answer == "true") for text, answer in zip(tests[::2], tests[1::2])]
+        found[name].append(Store(modes[int(source)], modes[int(target)], place, calls, answers))
     return found
 
 
@@ -90,8 +126,8 @@ def reported_rows(name, package):
     write(f"plain/{name}/p.go", plain(package.code))
     result = subprocess.run([os.environ["PROGRAM"], f"plain/{name}", "T.mode"], capture_output=True, text=True)
     assert result.returncode in (0, 1), f"{name}: {result.stderr}"
-    rows = re.findall(r"^  (\S+) +-> (\S+) +(\S+)((?: via \S+)*)", result.stdout, re.M)
-    return [Row(source, target, place, via.split()[1::2]) for source, target, place, via in rows]
+    rows = re.findall(r"^  (\S+) +-> (\S+) +(\S+)((?: via \S+)*)(?: +when (.*))?$", result.stdout, re.M)
+    return [Row(source, target, place, via.split()[1::2], when) for source, target, place, via, when in rows]
 
 
 def seeds(usual_count):

@@ -39,7 +39,15 @@ func caseCondition(s *ast.SwitchStmt, value ast.Expr) ast.Expr {
 	if s.Tag == nil {
 		return value
 	}
-	return &ast.BinaryExpr{X: s.Tag, Op: token.EQL, Y: value}
+	return &ast.BinaryExpr{X: compared(s.Tag), Op: token.EQL, Y: compared(value)}
+}
+
+// compared adds the parentheses that an expression needs beside ==, as ExprString adds none.
+func compared(e ast.Expr) ast.Expr {
+	if binary, ok := e.(*ast.BinaryExpr); ok && binary.Op.Precedence() <= token.EQL.Precedence() {
+		return &ast.ParenExpr{X: e}
+	}
+	return e
 }
 
 func (b *builder) guardClause(s *ast.SwitchStmt, values []ast.Expr) {

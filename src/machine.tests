@@ -164,6 +164,14 @@ test "the clauses of a switch or a select are conditions too" {
   expect conditions_in(`select { case <-c: t.mode = B; default: }`) == ["<-c"]
 }
 
+test "a switch on a bool keeps each side of its comparison together" {
+  expect conditions_in(`switch t.on { case t.n > 1 && t.n < 5: t.mode = B }`)
+    == ["t.on == (t.n > 1 && t.n < 5)"]
+  expect conditions_in(`switch t.on || t.n > 1 { case t.n < 5: default: t.mode = B }`)
+    == ["(t.on || t.n > 1) != (t.n < 5)"]
+  expect conditions_in(`switch t.n + 1 { case 2: t.mode = B }`) == ["t.n + 1 == 2"]
+}
+
 // Whether a guard still holds after `middle`. The declarations may assign A, but not C.
 fn keeps_guard(middle: Str, declarations: Str = "") -> Bool {
   imports = `import ("context"; "fmt"; "log"; "sort"; "sync"; "time"); `

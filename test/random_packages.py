@@ -73,7 +73,10 @@ class Generator:
             return self.flip()
         if kind == 7:
             return f"!({self.condition(depth - 1)})"
-        return f"({self.condition(depth - 1)} {self.pick('&&', '||')} {self.condition(depth - 1)})"
+        return f"({self.joined(depth)})"
+
+    def joined(self, depth):
+        return f"{self.condition(depth - 1)} {self.pick('&&', '||')} {self.condition(depth - 1)}"
 
     def swap(self):
         field = f"{self.pointer()}.mode"
@@ -104,6 +107,7 @@ class Generator:
         label = f"L{self.labels}"
         in_loop = lambda: f"if {self.flip()} {{ continue {label} }}\n" + inner("break", "continue", f"break {label}")
         mode = lambda: self.pick(f"{self.pointer()}.mode", f"{self.pointer()}.get()", "m")
+        truth = lambda: self.pick("true", "false", self.condition(0), self.joined(1), self.joined(1))
         first, second, third = self.random.sample(MODES, 3)
         return self.pick(
             *[lambda: f"if {self.condition()} {{\n{inner()}\n}}"] * 4,
@@ -112,6 +116,7 @@ class Generator:
                       f"case {first}:\n{inner('break')}\n{self.pick('', '', 'fallthrough')}\n"
                       f"default:\n{inner()}\ncase {second}, {third}:\n{inner()}\n}}"] * 3,
             lambda: f"switch {{\ncase {self.condition()}:\n{inner()}\ncase {self.condition()}:\n{inner()}\n}}",
+            lambda: f"switch {truth()} {{\ncase {truth()}:\n{inner()}\ndefault:\n{inner()}\n}}",
             lambda: f"{label}: for {self.condition()} && {self.flip()} {{\n{in_loop()}\n}}",
             lambda: f"{label}: for i = range s.all {{\n{in_loop()}\n}}",
             lambda: f"{label}: for range s.each {{\n{in_loop()}\n}}",

@@ -1,41 +1,39 @@
 """Makes up tangled Go packages, in the marked form that tracing.py runs."""
 import random
-import re
 
+import random_modes
 from tracing import Package, assign, call, tag, test
 
-MODES = ["A", "B", "C", "D"]
 HELPERS = 4
 
-PRELUDE = """package p
-type M int
-const (A M = iota; B; C; D)
-type T struct{ mode M; peer *T }
+PRELUDE = """type T struct{ mode M; peer *T }; type holder = T
 type S struct{ one T; all []T; now *T; hook func(); any interface{ poke() } }
 var Flip func(int) bool
-func (m M) high() bool { return m >= C }
 func (t T) isIn(m M) bool { return t.mode == m }
 func (t *T) get() M { return t.mode }
-func (s *S) each(yield func() bool) { _ = yield() && yield(); s.hook() }
-"""
+func (s *S) each(yield func() bool) { _ = yield() && yield(); s.hook() }"""
 
+# It never gives the code an unnamed zero, so any that's stored is the code's own.
 DRIVER = """
 func Run(pick func(int) int) {
   defer func() { if r := recover(); r != nil && r != "stop" { panic(r) } }()
   s := &S{all: make([]T, 2), hook: func() {}}
   all := []*T{&s.one, &s.all[0], &s.all[1], {}}
-  for _, t := range all { t.mode, t.peer = M(pick(4)), all[pick(4)] }
+  for _, t := range all { t.mode, t.peer = modes[pick(len(modes))], all[pick(4)] }
   s.now, s.any = all[pick(4)], all[pick(4)]
-  for range 2 { trace.Enter(); all[pick(4)].Entry(s, all[pick(4)], M(pick(4)), pick(2), "") }
+  for range 2 { trace.Enter(); all[pick(4)].Entry(s, all[pick(4)], modes[pick(len(modes))], pick(2), "") }
 }
 """
 
 
 class Generator:
+    """Makes one file with four integer modes."""
+
     def __init__(self, seed):
         self.random = random.Random(seed)
         self.pick = lambda *choices: self.random.choice(choices)
         self.labels = self.flips = 0
+        self.modes, self.file_names = random_modes.FOUR_INTEGERS, ["p.go"]
 
     def pointer(self):
         # Most code is about one controller, so that its guards and assignments meet.
@@ -53,7 +51,8 @@ class Generator:
     def value(self, may_call=True):
         if may_call and self.can_call() and self.random.random() < 0.1:
             return self.call("choose")
-        return self.pick(*MODES, *MODES, "m", "n", f"{self.pointer()}.mode", f"{self.pointer()}.get()")
+        constants = self.modes.constants * 2 + self.modes.aliases
+        return self.pick(*constants, "m", "n", f"{self.pointer()}.mode", f"{self.pointer()}.get()")
 
     def flip(self):
         # Each has a number, so that one's answer can't stand for another's.
@@ -66,7 +65,8 @@ class Generator:
             left = self.pick(*[f"{self.pointer()}.mode"] * 4, "m", "n")
             return test(f"{left} {self.pick('==', '==', '==', '!=', '<', '>=', '>', '<=')} {self.value()}")
         if kind == 4:
-            return test(self.pick(f"{self.pointer()}.isIn({self.value()})", f"{self.pointer()}.mode.high()"))
+            high = "{}.mode.high()" if self.modes.has_own_type else "high({}.mode)"
+            return test(self.pick(f"{self.pointer()}.isIn({self.value()})", high.format(self.pointer())))
         if kind == 5 and self.can_call():
             return test(self.call("ask"))
         if kind < 7:
@@ -92,7 +92,7 @@ class Generator:
         if kind == 5:
             return self.pick(f"m = {self.value()}", f"n = {self.value()}", "m, n = n, m", self.swap())
         if kind == 6:
-            return self.pick("u = t.peer", "t = u", "s.now = u", "t.peer = u", "i = 1 - i", "u = &T{B, t}",
+            return self.pick("u = t.peer", "t = u", "s.now = u", "t.peer = u", "i = 1 - i", f"u = &T{{{self.modes.constants[1]}, t}}",
                              "s.hook()", "s.any.poke()", f'if {self.flip()} {{ panic("stop") }}')
         if kind == 7 and self.can_call():
             return self.pick("", "", "", "defer ") + self.call("act")
@@ -108,7 +108,7 @@ class Generator:
         in_loop = lambda: f"if {self.flip()} {{ continue {label} }}\n" + inner("break", "continue", f"break {label}")
         mode = lambda: self.pick(f"{self.pointer()}.mode", f"{self.pointer()}.get()", "m")
         truth = lambda: self.pick("true", "false", self.condition(0), self.joined(1), self.joined(1))
-        first, second, third = self.random.sample(MODES, 3)
+        first, second, third = self.random.sample(self.modes.constants, 3)
         return self.pick(
             *[lambda: f"if {self.condition()} {{\n{inner()}\n}}"] * 4,
             *[lambda: f"if {self.condition()} {{\n{inner()}\n}} else {{\n{inner()}\n}}"] * 2,
@@ -121,7 +121,7 @@ class Generator:
             lambda: f"{label}: for i = range s.all {{\n{in_loop()}\n}}",
             lambda: f"{label}: for range s.each {{\n{in_loop()}\n}}",
             lambda: f"{label}: {{\n{inner()}\n}}\nif {self.flip()} {{ goto {label} }}",
-            lambda: f"if n := {self.value()}; {test(f'n != {first}')} {{\n{inner()}\n}}",
+            lambda: f"if n := {self.modes.typed(self.value())}; {test(f'n != {first}')} {{\n{inner()}\n}}",
             lambda: self.pick(
                 lambda: f"func() {{\n{closure()}\n}}()",
                 lambda: f"defer func() {{\n{self.pick('', 'recover()')}\n{closure()}\n}}()",
@@ -134,22 +134,42 @@ class Generator:
         self.level, self.favorite = level, self.pick("t", "t", "t", "u", "s.now", "(&s.all[i])")
         body = self.block(2, [f"return {answer()}"])
         return (f"func (t *T) {name}(s *S, u *T, m M, i int«, via string») {result} {{\n"
-                f"var n M; _ = n\n{body}\nreturn {answer()}\n}}\n")
+                f"var n M; _ = n\n{body}\nreturn {answer()}\n}}")
+
+    def declarations(self):
+        functions = {"Entry": self.function("Entry", -1)}
+        for level in range(HELPERS):
+            functions[f"act{level}"] = self.function(f"act{level}", level)
+            functions[f"ask{level}"] = self.function(f"ask{level}", level, "bool", self.condition)
+            functions[f"choose{level}"] = self.function(f"choose{level}", level, "M", self.value)
+        high = "(m M) high()" if self.modes.has_own_type else "high(m M)"
+        return [*self.modes.declarations, *PRELUDE.split("\n"),
+                f"func {high} bool {{ return m >= {self.modes.constants[2]} }}",
+                f"func (t *T) poke() {{\n{assign('t.mode', self.pick(*self.modes.constants))}\n}}",
+                *without_unused_helpers(functions).values()]
 
     def package(self):
-        code = PRELUDE + f"func (t *T) poke() {{\n{assign('t.mode', self.pick(*MODES))}\n}}\n"
-        code += self.function("Entry", -1)
-        for level in range(HELPERS):
-            code += self.function(f"act{level}", level)
-            code += self.function(f"ask{level}", level, "bool", self.condition)
-            code += self.function(f"choose{level}", level, "M", self.value)
-        return Package(without_unused_helpers(code), DRIVER, MODES)
+        files = {name: "package p\n" for name in self.file_names}
+        for declaration in self.declarations():
+            files[self.pick(*files)] += declaration + "\n"
+        return Package(files, DRIVER, self.modes)
 
 
-def without_unused_helpers(code):
+class VariedGenerator(Generator):
+    """Also draws the modes, and spreads the code over several files."""
+
+    def __init__(self, seed):
+        super().__init__(seed)
+        self.modes, self.file_names = random_modes.draw(self.random), ["a.go", "b.go", "c.go"]
+
+    def condition(self, depth=2):
+        if self.modes.limits and self.random.random() < 0.1:
+            return test(f"{self.pointer()}.mode {self.pick('==', '!=', '<', '>=')} {self.pick(*self.modes.limits)}")
+        return super().condition(depth)
+
+
+def without_unused_helpers(functions):
     """A helper that nothing calls would be taken to start in any mode, and could hide a miss."""
-    while True:
-        unused = [name for name in re.findall(r"\) ((?:act|ask|choose)\d)\(", code) if f".{name}(" not in code]
-        if not unused:
-            return code
-        code = re.sub(rf"func \(t \*T\) {unused[0]}\(.*?(?=\nfunc \(t|\Z)", "", code, flags=re.S)
+    code = "".join(functions.values())
+    used = {name: text for name, text in functions.items() if name == "Entry" or f".{name}(" in code}
+    return functions if used == functions else without_unused_helpers(used)

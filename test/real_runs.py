@@ -9,7 +9,7 @@ from collections import defaultdict
 
 import conditions
 import tracing
-from random_packages import Generator
+from random_packages import Generator, VariedGenerator
 
 
 def expected_via(calls):
@@ -20,7 +20,17 @@ def expected_via(calls):
     return via
 
 
-def check(name, stores, rows):
+def check_modes(name, modes, stores, report):
+    """An unnamed zero may be left out, but only if each line that stores it has a note."""
+    expected = [mode for mode in modes.shown.values() if mode != modes.zero or mode in report.modes]
+    assert report.modes == expected, f"{name}: the modes are {report.modes}, not {expected}"
+    for store in stores:
+        if store.source in report.modes and store.target not in report.modes:
+            is_noted = any(note.startswith(f"{store.place}: the value isn't known") for note in report.notes)
+            assert is_noted, f"{name}: nothing shows {store[:3]}"
+
+
+def check_rows(name, stores, rows):
     table = defaultdict(list)
     for row in rows:
         table[row[:3]].append(row)
@@ -32,19 +42,21 @@ def check(name, stores, rows):
         assert any(conditions.held(when, store.answers) for when in printed), f"{name}: {store} breaks {printed}"
 
 
-def main():
-    packages = {f"p{seed}": Generator(seed).package() for seed in tracing.seeds(100)}
+def check(packages):
     real_count = reported_count = 0
     for name, stores in tracing.real_stores(packages).items():
-        rows = tracing.reported_rows(name, packages[name])
-        check(name, stores, rows)
-        real_count += len({store[:3] for store in stores})
-        reported_count += len({row[:3] for row in rows})
+        report = tracing.report(name, packages[name])
+        check_modes(name, packages[name].modes, stores, report)
+        transitions = [store for store in stores if store.source in report.modes and store.target in report.modes]
+        check_rows(name, transitions, report.rows)
+        real_count += len({store[:3] for store in transitions})
+        reported_count += len({row[:3] for row in report.rows})
 
-    # A table that listed everything would pass the check above. Of one that ignored all guards, about
+    # A table that listed everything would pass the checks above. Of one that ignored all guards, about
     # a sixth would be seen. It can't be all, since these packages are full of aliases and defers.
     print(f"{real_count} of the {reported_count} reported transitions were seen to happen")
     assert real_count >= reported_count / 3
 
 
-main()
+check({f"p{seed}": Generator(seed).package() for seed in tracing.seeds(100)})
+check({f"varied{seed}": VariedGenerator(seed).package() for seed in tracing.seeds(150)})

@@ -9,14 +9,15 @@ import subprocess
 import sys
 from collections import namedtuple
 
-# `driver` is only in the copy that's run, and has a func Run(pick func(int) int).
-Package = namedtuple("Package", "code driver modes")
+# `driver` is only in the copy that's run, and has a func Run(pick func(int) int). It may use `modes`.
+Package = namedtuple("Package", "files driver modes")
 
 # An assignment that happened. `calls` has a (callee, place) for each call on the way, outermost first.
 # `answers` has a (text, answer) for each test since the driver last called trace.Enter.
 Store = namedtuple("Store", "source target place calls answers")
 
 Row = namedtuple("Row", "source target place via when")
+Report = namedtuple("Report", "modes rows notes")
 
 TRACE = r"""package trace
 import ("fmt"; "maps"; "math/rand"; "slices")
@@ -94,15 +95,17 @@ def traced(file, code):
 
 def write(path, text):
     os.makedirs(os.path.dirname(path), exist_ok=True)
-    with open(path, "w") as file:
+    with open(path, "w", encoding="utf-8") as file:
         file.write(text)
 
 
 def real_stores(packages):
     """Takes the packages by name, and returns a list of Stores for each."""
     for name, package in packages.items():
-        write(f"traced/{name}/p.go", traced("p.go", package.code))
-        write(f"traced/{name}/driver.go", HOOKS + package.driver)
+        for file, code in package.files.items():
+            write(f"traced/{name}/{file}", traced(file, code))
+        constants = ", ".join(package.modes.constants)
+        write(f"traced/{name}/driver.go", f"{HOOKS}var modes = []M{{{constants}}}\n{package.driver}")
     imports = "".join(f'import {name} "traced/{name}"\n' for name in ["trace", *packages])
     runs = "".join(f'trace.Run("{name}", {name}.Run)\n' for name in packages)
     write("traced/go.mod", "module traced\ngo 1.23\n")
@@ -111,23 +114,31 @@ def real_stores(packages):
 
     # Inlining is off because it makes these packages slow to compile.
     output = subprocess.run(["go", "run", "-gcflags=traced/...=-l -N", "."], cwd="traced", check=True,
-                            stdout=subprocess.PIPE, text=True).stdout
+                            stdout=subprocess.PIPE, encoding="utf-8").stdout
     found = {name: [] for name in packages}
     for line in output.splitlines():
         name, source, target, place, via, *tests = line.split("\t")
-        modes = packages[name].modes
+        shown = packages[name].modes.shown
         calls = [tuple(call.split()) for call in via.split(",")[:-1]]
         answers = [(text, answer == "true") for text, answer in zip(tests[::2], tests[1::2])]
-        found[name].append(Store(modes[int(source)], modes[int(target)], place, calls, answers))
+        found[name].append(Store(shown[source], shown[target], place, calls, answers))
     return found
 
 
-def reported_rows(name, package):
-    write(f"plain/{name}/p.go", plain(package.code))
-    result = subprocess.run([os.environ["PROGRAM"], f"plain/{name}", "T.mode"], capture_output=True, text=True)
+def read_row(line):
+    source, target, place, via, when = re.fullmatch(r"(\S+) +-> (\S+) +(\S+)((?: via \S+)*)(?: +when (.*))?", line).groups()
+    return Row(source, target, place, via.split()[1::2], when)
+
+
+def report(name, package):
+    for file, code in package.files.items():
+        write(f"plain/{name}/{file}", plain(code))
+    options = [f"--exclude={limit}" for limit in package.modes.limits]
+    result = subprocess.run([os.environ["PROGRAM"], f"plain/{name}", "T.mode", *options],
+                            capture_output=True, encoding="utf-8")
     assert result.returncode in (0, 1), f"{name}: {result.stderr}"
-    rows = re.findall(r"^  (\S+) +-> (\S+) +(\S+)((?: via \S+)*)(?: +when (.*))?$", result.stdout, re.M)
-    return [Row(source, target, place, via.split()[1::2], when) for source, target, place, via, when in rows]
+    sections = {text.split(":")[0]: text.strip().split("\n  ")[1:] for text in result.stdout.split("\n\n")}
+    return Report(sections["Modes"], [read_row(line) for line in sections["Transitions"]], sections.get("Notes", []))
 
 
 def seeds(usual_count):

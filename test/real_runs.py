@@ -42,15 +42,16 @@ def check_rows(name, stores, rows):
         assert any(conditions.held(when, store.answers) for when in printed), f"{name}: {store} breaks {printed}"
 
 
+def check_package(name, package, stores, report):
+    """Returns how many transitions were seen to happen, and how many were reported."""
+    check_modes(name, package.modes, stores, report)
+    transitions = [store for store in stores if store.source in report.modes and store.target in report.modes]
+    check_rows(name, transitions, report.rows)
+    return len({store[:3] for store in transitions}), len({row[:3] for row in report.rows})
+
+
 def check(packages):
-    real_count = reported_count = 0
-    for name, stores in tracing.real_stores(packages).items():
-        report = tracing.report(name, packages[name])
-        check_modes(name, packages[name].modes, stores, report)
-        transitions = [store for store in stores if store.source in report.modes and store.target in report.modes]
-        check_rows(name, transitions, report.rows)
-        real_count += len({store[:3] for store in transitions})
-        reported_count += len({row[:3] for row in report.rows})
+    real_count, reported_count = map(sum, zip(*tracing.check_each(check_package, packages)))
 
     # A table that listed everything would pass the checks above. Of one that ignored all guards, about
     # a sixth would be seen. It can't be all, since these packages are full of aliases and defers.
@@ -58,5 +59,6 @@ def check(packages):
     assert real_count >= reported_count / 3
 
 
-check({f"p{seed}": Generator(seed).package() for seed in tracing.seeds(100)})
-check({f"varied{seed}": VariedGenerator(seed).package() for seed in tracing.seeds(150)})
+if __name__ == "__main__":
+    check({f"p{seed}": Generator(seed).package() for seed in tracing.seeds(100)})
+    check({f"varied{seed}": VariedGenerator(seed).package() for seed in tracing.seeds(150)})

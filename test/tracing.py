@@ -8,6 +8,8 @@ import re
 import subprocess
 import sys
 from collections import namedtuple
+from concurrent.futures import ProcessPoolExecutor
+from functools import partial
 
 # `driver` is only in the copy that's run, and has a func Run(pick func(int) int). It may use `modes`.
 Package = namedtuple("Package", "files driver modes")
@@ -20,35 +22,40 @@ Row = namedtuple("Row", "source target place via when")
 Report = namedtuple("Report", "modes rows notes")
 
 TRACE = r"""package trace
-import ("fmt"; "maps"; "math/rand"; "slices")
+import ("fmt"; "math/big"; "math/rand"; "slices"; "strings")
 type test struct{ text string; answer bool }
-type tests map[test]bool
-var random *rand.Rand
-var fuel int
-var made tests
-var seen map[string][]tests
-func Enter() { made = tests{} }
+var random, fuel = rand.New(rand.NewSource(1)), 0
+
+// A set of tests has a bit for each.
+var bits, made, seen = map[test]int{}, new(big.Int), map[string][]*big.Int{}
+var scratch big.Int
+func within(some, all *big.Int) bool { return scratch.AndNot(some, all).Sign() == 0 }
+
+func Enter() { made.SetInt64(0) }
 func Flip(int) bool { fuel--; return fuel > 0 && random.Intn(2) == 0 }
-func Test(text string, answer bool) bool { made[test{text, answer}] = true; return answer }
-func (some tests) within(all tests) bool {
-  for one := range some { if !all[one] { return false } }
-  return true
+func Test(text string, answer bool) bool {
+  if _, ok := bits[test{text, answer}]; !ok { bits[test{text, answer}] = len(bits) }
+  made.SetBit(made, bits[test{text, answer}], 1)
+  return answer
 }
-// A condition that follows from some tests follows from more, so only the least are kept.
+
+// A condition that follows from some tests follows from more, so only the least sets are kept.
 func Store(from, to any, place, via string) {
   store := fmt.Sprintf("%v\t%v\t%s\t%s", from, to, place, via)
-  if !slices.ContainsFunc(seen[store], func(earlier tests) bool { return earlier.within(made) }) {
-    seen[store] = append(slices.DeleteFunc(seen[store], made.within), maps.Clone(made))
-  }
+  if slices.ContainsFunc(seen[store], func(way *big.Int) bool { return within(way, made) }) { return }
+  seen[store] = slices.DeleteFunc(seen[store], func(way *big.Int) bool { return within(made, way) })
+  seen[store] = append(seen[store], new(big.Int).Set(made))
 }
-func Run(name string, start func(func(int) int)) {
-  random, seen = rand.New(rand.NewSource(1)), map[string][]tests{}
+
+func Run(start func(func(int) int)) {
   for range 2000 { fuel = 30; start(random.Intn) }
   for store, ways := range seen {
     for _, way := range ways {
-      line := name + "\t" + store
-      for one := range way { line += fmt.Sprintf("\t%s\t%v", one.text, one.answer) }
-      fmt.Println(line)
+      cells := []string{store}
+      for one, bit := range bits {
+        if way.Bit(bit) == 1 { cells = append(cells, one.text, fmt.Sprint(one.answer)) }
+      }
+      fmt.Println(strings.Join(cells, "\t"))
     }
   }
 }
@@ -99,30 +106,31 @@ def write(path, text):
         file.write(text)
 
 
-def real_stores(packages):
-    """Takes the packages by name, and returns a list of Stores for each."""
+def build(packages):
     for name, package in packages.items():
         for file, code in package.files.items():
             write(f"traced/{name}/{file}", traced(file, code))
         constants = ", ".join(package.modes.constants)
         write(f"traced/{name}/driver.go", f"{HOOKS}var modes = []M{{{constants}}}\n{package.driver}")
     imports = "".join(f'import {name} "traced/{name}"\n' for name in ["trace", *packages])
-    runs = "".join(f'trace.Run("{name}", {name}.Run)\n' for name in packages)
+    cases = "".join(f'case "{name}": trace.Run({name}.Run)\n' for name in packages)
     write("traced/go.mod", "module traced\ngo 1.23\n")
     write("traced/trace/trace.go", TRACE)
-    write("traced/main.go", f"package main\n{imports}func main() {{\n{runs}}}\n")
+    write("traced/main.go", f'package main\nimport "os"\n{imports}func main() {{ switch os.Args[1] {{\n{cases}}} }}\n')
 
     # Inlining is off because it makes these packages slow to compile.
-    output = subprocess.run(["go", "run", "-gcflags=traced/...=-l -N", "."], cwd="traced", check=True,
-                            stdout=subprocess.PIPE, encoding="utf-8").stdout
-    found = {name: [] for name in packages}
+    subprocess.run(["go", "build", "-buildvcs=false", "-gcflags=traced/...=-l -N", "-o", "run"], cwd="traced", check=True)
+
+
+def real_stores(name, package):
+    output = subprocess.run(["traced/run", name], check=True, stdout=subprocess.PIPE, encoding="utf-8").stdout
+    stores, shown = [], package.modes.shown
     for line in output.splitlines():
-        name, source, target, place, via, *tests = line.split("\t")
-        shown = packages[name].modes.shown
+        source, target, place, via, *tests = line.split("\t")
         calls = [tuple(call.split()) for call in via.split(",")[:-1]]
         answers = [(text, answer == "true") for text, answer in zip(tests[::2], tests[1::2])]
-        found[name].append(Store(shown[source], shown[target], place, calls, answers))
-    return found
+        stores.append(Store(shown[source], shown[target], place, calls, answers))
+    return stores
 
 
 def read_row(line):
@@ -139,6 +147,17 @@ def report(name, package):
     assert result.returncode in (0, 1), f"{name}: {result.stderr}"
     sections = {text.split(":")[0]: text.strip().split("\n  ")[1:] for text in result.stdout.split("\n\n")}
     return Report(sections["Modes"], [read_row(line) for line in sections["Transitions"]], sections.get("Notes", []))
+
+
+def check_one(check, name, package):
+    return check(name, package, real_stores(name, package), report(name, package))
+
+
+def check_each(check, packages):
+    """Takes the packages by name, and returns check(name, package, stores, report) for each."""
+    build(packages)
+    with ProcessPoolExecutor(4) as pool:
+        return list(pool.map(partial(check_one, check), packages.keys(), packages.values()))
 
 
 def seeds(usual_count):

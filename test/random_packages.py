@@ -1,16 +1,14 @@
 """Makes up tangled Go packages, in the marked form that tracing.py runs."""
 import random
 
+import layouts
 import random_modes
 from tracing import Package, assign, call, tag, test
 
 HELPERS = 4
 
-PRELUDE = """type T struct{ mode M; peer *T }; type holder = T
-type S struct{ one T; all []T; now *T; hook func(); any interface{ poke() } }
+PRELUDE = """type S struct{ one T; all []T; now *T; hook func(); any interface{ poke() } }
 var Flip func(int) bool
-func (t T) isIn(m M) bool { return t.mode == m }
-func (t *T) get() M { return t.mode }
 func (s *S) each(yield func() bool) { _ = yield() && yield(); s.hook() }"""
 
 # It never gives the code an unnamed zero, so any that's stored is the code's own.
@@ -19,7 +17,7 @@ func Run(pick func(int) int) {
   defer func() { if r := recover(); r != nil && r != "stop" { panic(r) } }()
   s := &S{all: make([]T, 2), hook: func() {}}
   all := []*T{&s.one, &s.all[0], &s.all[1], {}}
-  for _, t := range all { t.mode, t.peer = modes[pick(len(modes))], all[pick(4)] }
+  for _, t := range all { *t = newController(modes[pick(len(modes))], all[pick(4)]) }
   s.now, s.any = all[pick(4)], all[pick(4)]
   for range 2 { trace.Enter(); all[pick(4)].Entry(s, all[pick(4)], modes[pick(len(modes))], pick(2), "") }
 }
@@ -34,12 +32,19 @@ class Generator:
         self.pick = lambda *choices: self.random.choice(choices)
         self.labels = self.flips = 0
         self.modes, self.file_names = random_modes.FOUR_INTEGERS, ["p.go"]
+        self.layout = layouts.Layout()
 
     def pointer(self):
         # Most code is about one controller, so that its guards and assignments meet.
         if self.random.random() < 0.7:
             return self.favorite
         return self.pick("t", "u", "s.now", "t.peer", "(&s.one)", "(&s.all[i])", "(&s.all[0])")
+
+    def field(self):
+        return self.layout.field(self.pointer())
+
+    def constant(self):
+        return self.pick(*self.modes.constants)
 
     def call(self, name):
         index = self.random.randrange(self.level + 1, HELPERS)
@@ -52,7 +57,7 @@ class Generator:
         if may_call and self.can_call() and self.random.random() < 0.1:
             return self.call("choose")
         constants = self.modes.constants * 2 + self.modes.aliases
-        return self.pick(*constants, "m", "n", f"{self.pointer()}.mode", f"{self.pointer()}.get()")
+        return self.pick(*constants, "m", "n", self.field(), f"{self.pointer()}.get()")
 
     def flip(self):
         # Each has a number, so that one's answer can't stand for another's.
@@ -62,11 +67,11 @@ class Generator:
     def condition(self, depth=2):
         kind = self.random.randrange(10 if depth else 7)
         if kind < 4:
-            left = self.pick(*[f"{self.pointer()}.mode"] * 4, "m", "n")
+            left = self.pick(*[self.field()] * 4, "m", "n")
             return test(f"{left} {self.pick('==', '==', '==', '!=', '<', '>=', '>', '<=')} {self.value()}")
         if kind == 4:
-            high = "{}.mode.high()" if self.modes.has_own_type else "high({}.mode)"
-            return test(self.pick(f"{self.pointer()}.isIn({self.value()})", high.format(self.pointer())))
+            high = "{}.high()" if self.modes.has_own_type else "high({})"
+            return test(self.pick(f"{self.pointer()}.isIn({self.value()})", high.format(self.field())))
         if kind == 5 and self.can_call():
             return test(self.call("ask"))
         if kind < 7:
@@ -79,7 +84,7 @@ class Generator:
         return f"{self.condition(depth - 1)} {self.pick('&&', '||')} {self.condition(depth - 1)}"
 
     def swap(self):
-        field = f"{self.pointer()}.mode"
+        field = self.field()
         return f"‹m, {field} = {field}, m›«m = store(&{field}, m, @, via)»"
 
     def block(self, depth, jumps):
@@ -88,11 +93,12 @@ class Generator:
     def statement(self, depth, jumps):
         kind = self.random.randrange(20 if depth else 10)
         if kind < 5:
-            return assign(f"{self.pointer()}.mode", self.value())
+            return assign(self.field(), self.value())
         if kind == 5:
             return self.pick(f"m = {self.value()}", f"n = {self.value()}", "m, n = n, m", self.swap())
         if kind == 6:
-            return self.pick("u = t.peer", "t = u", "s.now = u", "t.peer = u", "i = 1 - i", f"u = &T{{{self.modes.constants[1]}, t}}",
+            return self.pick("u = t.peer", "t = u", "s.now = u", "t.peer = u", "i = 1 - i",
+                             f"u = &{self.layout.new_controller(self.constant(), 't')}",
                              "s.hook()", "s.any.poke()", f'if {self.flip()} {{ panic("stop") }}')
         if kind == 7 and self.can_call():
             return self.pick("", "", "", "defer ") + self.call("act")
@@ -106,7 +112,7 @@ class Generator:
         self.labels += 1
         label = f"L{self.labels}"
         in_loop = lambda: f"if {self.flip()} {{ continue {label} }}\n" + inner("break", "continue", f"break {label}")
-        mode = lambda: self.pick(f"{self.pointer()}.mode", f"{self.pointer()}.get()", "m")
+        mode = lambda: self.pick(self.field(), f"{self.pointer()}.get()", "m")
         truth = lambda: self.pick("true", "false", self.condition(0), self.joined(1), self.joined(1))
         first, second, third = self.random.sample(self.modes.constants, 3)
         return self.pick(
@@ -143,29 +149,51 @@ class Generator:
             functions[f"ask{level}"] = self.function(f"ask{level}", level, "bool", self.condition)
             functions[f"choose{level}"] = self.function(f"choose{level}", level, "M", self.value)
         high = "(m M) high()" if self.modes.has_own_type else "high(m M)"
-        return [*self.modes.declarations, *PRELUDE.split("\n"),
+        own = self.layout.field("t")
+        return [*self.modes.declarations, self.layout.declaration(), *PRELUDE.split("\n"),
+                f"func (t T) isIn(m M) bool {{ return {own} == m }}",
+                f"func (t *T) get() M {{ return {own} }}",
                 f"func {high} bool {{ return m >= {self.modes.constants[2]} }}",
-                f"func (t *T) poke() {{\n{assign('t.mode', self.pick(*self.modes.constants))}\n}}",
+                f"func (t *T) poke() {{\n{assign(own, self.constant())}\n}}",
                 *without_unused_helpers(functions).values()]
 
     def package(self):
         files = {name: "package p\n" for name in self.file_names}
         for declaration in self.declarations():
             files[self.pick(*files)] += declaration + "\n"
-        return Package(files, DRIVER, self.modes)
+        return Package(files, DRIVER, self.modes, self.layout)
 
 
 class VariedGenerator(Generator):
-    """Also draws the modes, and spreads the code over several files."""
+    """Also draws the modes and the layout, uses several files, and changes the mode in less direct ways."""
 
     def __init__(self, seed):
         super().__init__(seed)
         self.modes, self.file_names = random_modes.draw(self.random), ["a.go", "b.go", "c.go"]
+        self.layout = self.pick(*layouts.ALL)
 
     def condition(self, depth=2):
         if self.modes.limits and self.random.random() < 0.1:
-            return test(f"{self.pointer()}.mode {self.pick('==', '!=', '<', '>=')} {self.pick(*self.modes.limits)}")
+            return test(f"{self.field()} {self.pick('==', '!=', '<', '>=')} {self.pick(*self.modes.limits)}")
         return super().condition(depth)
+
+    def statement(self, depth, jumps):
+        if self.random.random() >= 0.15:
+            return super().statement(depth, jumps)
+
+        # A change that's overlooked only shows if it comes between a guard and an assignment.
+        change, field = self.overwrite(), self.field()
+        guard = test(f"{field} == {self.constant()}")
+        return self.pick(change, f"if {guard} {{\n{change}\n{assign(field, self.constant())}\n}}")
+
+    def overwrite(self):
+        target, other, part = self.pointer(), self.pointer(), self.layout.part
+        mode = self.pick(None, self.value(), self.value(), self.value())
+        return self.pick(
+            *[assign(f"*{target}", self.layout.new_controller(mode, other))] * 2,
+            assign(self.pick(f"*{target}", "s.one", "s.all[i]"), f"*{other}"),
+            "‹*t, *u = *u, *t›«store(u, store(t, *u, @, via), @, via)»",
+            *[assign(f"{target}.{part}", new) for new in (self.layout.new_part(mode), f"{other}.{part}") if part])
 
 
 def without_unused_helpers(functions):

@@ -11,8 +11,9 @@ from collections import namedtuple
 from concurrent.futures import ProcessPoolExecutor
 from functools import partial
 
-# `driver` is only in the copy that's run, and has a func Run(pick func(int) int). It may use `modes`.
-Package = namedtuple("Package", "files driver modes")
+# `driver` is only in the copy that's run, and has a func Run(pick func(int) int). It may use
+# `modes` and `newController`.
+Package = namedtuple("Package", "files driver modes layout")
 
 # An assignment that happened. `calls` has a (callee, place) for each call on the way, outermost first.
 # `answers` has a (text, answer) for each test since the driver last called trace.Enter.
@@ -66,7 +67,18 @@ import "traced/trace"
 const via = ""
 var test = trace.Test
 func init() { Flip = trace.Flip }
-func store(p *M, m M, place, via string) M { old := *p; trace.Store(old, m, place, via); *p = m; return old }
+func store[V any](p *V, value V, place, via string) V {
+  old := *p
+  trace.Store(modeOf(old), modeOf(value), place, via)
+  *p = value
+  return old
+}
+func modeOf(value any) M {
+  if t, ok := value.(T); ok { return fieldOf(t) }
+  if part, ok := value.(holder); ok { return part.mode }
+  if part, ok := value.(*holder); ok { return part.mode }
+  return value.(M)
+}
 func match(m M, cases map[string]M) M { for text, value := range cases { test(text, m == value) }; return m }
 """
 
@@ -110,8 +122,11 @@ def build(packages):
     for name, package in packages.items():
         for file, code in package.files.items():
             write(f"traced/{name}/{file}", traced(file, code))
-        constants = ", ".join(package.modes.constants)
-        write(f"traced/{name}/driver.go", f"{HOOKS}var modes = []M{{{constants}}}\n{package.driver}")
+        write(f"traced/{name}/driver.go", HOOKS + package.driver + f"""
+            var modes = []M{{{", ".join(package.modes.constants)}}}
+            func fieldOf(t T) M {{ return {package.layout.field("t")} }}
+            func newController(m M, peer *T) T {{ return {package.layout.new_controller("m", "peer")} }}
+            """)
     imports = "".join(f'import {name} "traced/{name}"\n' for name in ["trace", *packages])
     cases = "".join(f'case "{name}": trace.Run({name}.Run)\n' for name in packages)
     write("traced/go.mod", "module traced\ngo 1.23\n")
@@ -142,7 +157,7 @@ def report(name, package):
     for file, code in package.files.items():
         write(f"plain/{name}/{file}", plain(code))
     options = [f"--exclude={limit}" for limit in package.modes.limits]
-    result = subprocess.run([os.environ["PROGRAM"], f"plain/{name}", "T.mode", *options],
+    result = subprocess.run([os.environ["PROGRAM"], f"plain/{name}", package.layout.field("T"), *options],
                             capture_output=True, encoding="utf-8")
     assert result.returncode in (0, 1), f"{name}: {result.stderr}"
     sections = {text.split(":")[0]: text.strip().split("\n  ")[1:] for text in result.stdout.split("\n\n")}

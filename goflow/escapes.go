@@ -81,9 +81,11 @@ func isDecoder(name string) bool {
 	return strings.HasPrefix(name, "Unmarshal") || strings.HasPrefix(name, "Decode") || name == "Read"
 }
 
-// takesAddress is true of &c.mode, and of selecting a method that takes a pointer to the mode.
+// takesAddress is true of &c.mode, and of selecting a method that takes a pointer to the mode. It's
+// true of &c.state too, if that's a pointer in the field's chain.
 func (p *program) takesAddress(node ast.Node) bool {
-	if operand := p.addressTakenBy(node); operand != nil && (p.selectsField(operand) || p.mayBeField(operand)) {
+	operand := p.addressTakenBy(node)
+	if p.selectsField(operand) || p.mayBeField(operand) || p.namedPointerRoute(operand) != nil {
 		return true
 	}
 	selector, _ := node.(*ast.SelectorExpr)

@@ -35,7 +35,7 @@ func (p *program) importedEffects(call *ast.CallExpr, name *ast.Ident) (own effe
 		} else if signature, ok := t.Underlying().(*types.Signature); ok {
 			callees = append(callees, p.valuesOfType(signature)...)
 		}
-		if !isPrinting && p.linksToField(t) {
+		if !isPrinting && p.linksToField(t) || isPointer(t) && p.mayBePointedField(pointee(t)) {
 			own = disturbs
 		}
 		methods := types.NewMethodSet(t)

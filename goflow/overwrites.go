@@ -19,10 +19,8 @@ func (p *program) routesOverwritten(target, source ast.Expr) []path {
 	if p.mayBeField(target) {
 		return []path{{anyElement}}
 	}
-	if selector, ok := ast.Unparen(target).(*ast.SelectorExpr); ok {
-		if field, ok := p.info.Uses[selector.Sel].(*types.Var); ok && p.namedPointers[field.Origin()] != nil {
-			return []path{p.namedPointers[field.Origin()]}
-		}
+	if route := p.namedPointerRoute(target); route != nil {
+		return []path{route}
 	}
 	t := p.typeOf(target)
 	if isUnknown(t) && source != nil {
@@ -37,9 +35,25 @@ func (p *program) mayBeField(e ast.Expr) bool {
 	case *ast.SelectorExpr: // The struct came out of imported code, so its type isn't known.
 		return e.Sel.Name == p.field.Name() && p.info.Uses[e.Sel] == nil && p.packageOf(e) == ""
 	case *ast.StarExpr:
-		return p.isAddressTaken && p.isModeType(p.typeOf(e))
+		return p.mayBePointedField(p.typeOf(e))
 	}
 	return false
+}
+
+// mayBePointedField reports whether a pointer to this type may point at the field. It may have been
+// converted, or passed to generic code.
+func (p *program) mayBePointedField(t types.Type) bool {
+	return p.isAddressTaken && (isTypeParameter(t) || types.Identical(t.Underlying(), p.field.Type().Underlying()))
+}
+
+// namedPointerRoute returns nil unless an expression selects one of the pointers in the field's chain.
+func (p *program) namedPointerRoute(e ast.Expr) path {
+	if selector, ok := ast.Unparen(e).(*ast.SelectorExpr); ok {
+		if field, ok := p.info.Uses[selector.Sel].(*types.Var); ok {
+			return p.namedPointers[field.Origin()]
+		}
+	}
+	return nil
 }
 
 // sourceFor returns nil unless the statement has an expression for that target alone.

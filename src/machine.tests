@@ -436,6 +436,20 @@ test "a write through a pointer to the field cites its own line" {
   expect rows.count(row => row.site.place.line == 2) == 3
 }
 
+test "a pointer to the field may be written by imported or generic code, or after a conversion" {
+  write = each(`hw.Set(p)`, `fmt.Scan(p)`, `put(p, B)`, `*(*int)(p) = 1`)
+  head =
+    `import ("fmt"; "hw"); func put[V any](p *V, v V) { *p = v }; func F(t *T) { p := &t.mode; `
+  rows = machine_of("{head}if t.mode == A \{ {write}\nt.mode = C } }").transitions
+  expect rows.count(row => row.site.place.line == 2) == 3
+}
+
+test "taking the address of a pointer in the field's chain counts as every transition" {
+  code = `type S struct{ now *T }; func (s *S) F() { p := &s.now; *p = &T{mode: C} }`
+  expect pairs(code, "S.now.mode") == every_pair
+  expect pairs(code, "T.mode") == ""
+}
+
 test "a controller that comes out of imported code is still seen" {
   held = `import "sync/atomic"; var held atomic.Pointer[T]; `
   expect pairs(held + `func F() { held.Load().mode = B }`) == "AB BB CB"

@@ -3,7 +3,7 @@ import random
 
 import layouts
 import random_modes
-from tracing import Package, assign, call, tag, test
+from tracing import Package, assign, call, go_file, tag, test
 
 HELPERS = 4
 
@@ -136,11 +136,14 @@ class Generator:
             )(),
         )()
 
+    def locals(self):
+        return "var n M; _ = n"
+
     def function(self, name, level, result="", answer=lambda: ""):
         self.level, self.favorite = level, self.pick("t", "t", "t", "u", "s.now", "(&s.all[i])")
         body = self.block(2, [f"return {answer()}"])
         return (f"func (t *T) {name}(s *S, u *T, m M, i int«, via string») {result} {{\n"
-                f"var n M; _ = n\n{body}\nreturn {answer()}\n}}")
+                f"{self.locals()}\n{body}\nreturn {answer()}\n}}")
 
     def declarations(self):
         functions = {"Entry": self.function("Entry", -1)}
@@ -158,14 +161,14 @@ class Generator:
                 *without_unused_helpers(functions).values()]
 
     def package(self):
-        files = {name: "package p\n" for name in self.file_names}
+        files = dict.fromkeys(self.file_names, "")
         for declaration in self.declarations():
             files[self.pick(*files)] += declaration + "\n"
-        return Package(files, DRIVER, self.modes, self.layout)
+        return Package({name: go_file(code) for name, code in files.items()}, DRIVER, self.modes, self.layout)
 
 
 class VariedGenerator(Generator):
-    """Also draws the modes and the layout, uses several files, and changes the mode in less direct ways."""
+    """Also draws the modes and the layout, uses several files, and overwrites whole controllers."""
 
     def __init__(self, seed):
         super().__init__(seed)
@@ -182,11 +185,11 @@ class VariedGenerator(Generator):
             return super().statement(depth, jumps)
 
         # A change that's overlooked only shows if it comes between a guard and an assignment.
-        change, field = self.overwrite(), self.field()
+        change, field = self.indirect_change(), self.field()
         guard = test(f"{field} == {self.constant()}")
         return self.pick(change, f"if {guard} {{\n{change}\n{assign(field, self.constant())}\n}}")
 
-    def overwrite(self):
+    def indirect_change(self):
         target, other, part = self.pointer(), self.pointer(), self.layout.part
         mode = self.pick(None, self.value(), self.value(), self.value())
         return self.pick(
@@ -194,6 +197,23 @@ class VariedGenerator(Generator):
             assign(self.pick(f"*{target}", "s.one", "s.all[i]"), f"*{other}"),
             "‹*t, *u = *u, *t›«store(u, store(t, *u, @, via), @, via)»",
             *[assign(f"{target}.{part}", new) for new in (self.layout.new_part(mode), f"{other}.{part}") if part])
+
+
+class PointerGenerator(VariedGenerator):
+    """Writes the mode through pointers to the field."""
+
+    def locals(self):
+        return f"{super().locals()}\np := &{self.field()}; _ = p"
+
+    def indirect_change(self):
+        pointer, value = self.pick("p", "p", f"&{self.field()}"), self.value(False)
+        return self.pick(assign("*p", value), f"p = &{self.field()}", f"hw.Set({pointer}, {value})",
+                         *[call("", name, f"{pointer}, {value}") for name in ("set", "put")])
+
+    def declarations(self):
+        return [*super().declarations(),
+                f"func set(p *M, m M«, via string») {{ {assign('*p', 'm')} }}",
+                f"func put[V any](p *V, v V«, via string») {{ {assign('*p', 'v')} }}"]
 
 
 def without_unused_helpers(functions):

@@ -9,7 +9,7 @@ from collections import defaultdict
 
 import conditions
 import tracing
-from random_packages import Generator, VariedGenerator
+from random_packages import Generator, PointerGenerator, VariedGenerator
 
 
 def expected_via(calls):
@@ -50,15 +50,19 @@ def check_package(name, package, stores, report):
     return len({store[:3] for store in transitions}), len({row[:3] for row in report.rows})
 
 
-def check(packages):
+def check(generator, usual_count):
+    """Returns the share of the reported transitions that were seen to happen."""
+    packages = {f"{generator.__name__}{seed}": generator(seed).package() for seed in tracing.seeds(usual_count)}
     real_count, reported_count = map(sum, zip(*tracing.check_each(check_package, packages)))
-
-    # A table that listed everything would pass the checks above. Of one that ignored all guards, about
-    # a sixth would be seen. It can't be all, since these packages are full of aliases and defers.
-    print(f"{real_count} of the {reported_count} reported transitions were seen to happen")
-    assert real_count >= reported_count / 3
+    print(f"{generator.__name__}: {real_count} of the {reported_count} reported transitions were seen to happen")
+    return real_count / reported_count
 
 
 if __name__ == "__main__":
-    check({f"p{seed}": Generator(seed).package() for seed in tracing.seeds(100)})
-    check({f"varied{seed}": VariedGenerator(seed).package() for seed in tracing.seeds(150)})
+    # A table that listed everything would pass the checks above. Of one that ignored all guards, about
+    # a sixth would be seen. It can't be all, since these packages are full of aliases and defers.
+    assert check(Generator, 100) >= 1 / 3
+    assert check(VariedGenerator, 150) >= 1 / 3
+
+    # Taking the field's address is meant to count as every transition.
+    assert check(PointerGenerator, 60) > 0

@@ -82,14 +82,23 @@ func modeOf(value any) M {
 func match(m M, cases map[string]M) M { for text, value := range cases { test(text, m == value) }; return m }
 """
 
+# A package for the code to import, which $PROGRAM doesn't get to read.
+HARDWARE = """package hw
+func Set[V any](p *V, v V) { *p = v }
+"""
+
+
+def go_file(code):
+    return "package p\n" + ('import "traced/hw"\n' if "hw." in code else "") + code
+
 
 def assign(target, value):
     return f"«store(&»{target}‹ =›«,» {value}«, @, via)»"
 
 
 def call(receiver, name, arguments):
-    """Calls a method whose parameters end in «, via string»."""
-    return f'{receiver}.{name}({arguments}«, via + "{name} " + @ + ","»)'
+    """Calls a function, or a receiver's method, whose parameters end in «, via string»."""
+    return f'{receiver}{"." if receiver else ""}{name}({arguments}«, via + "{name} " + @ + ","»)'
 
 
 def test(code):
@@ -131,6 +140,7 @@ def build(packages):
     cases = "".join(f'case "{name}": trace.Run({name}.Run)\n' for name in packages)
     write("traced/go.mod", "module traced\ngo 1.23\n")
     write("traced/trace/trace.go", TRACE)
+    write("traced/hw/hw.go", HARDWARE)
     write("traced/main.go", f'package main\nimport "os"\n{imports}func main() {{ switch os.Args[1] {{\n{cases}}} }}\n')
 
     # Inlining is off because it makes these packages slow to compile.

@@ -34,7 +34,8 @@ type program struct {
 	reassigned     map[*types.Var]bool
 	shared         map[*types.Var]bool // the variables that can change through a pointer or in a closure
 
-	namedPointers map[*types.Var]path // see pointersIn
+	namedPointers map[*types.Var]path       // see pointersIn
+	contents      map[*types.Var][]ast.Expr // see examineContainers
 
 	routes                               map[types.Type][]path // a cache for routesIn
 	links                                map[types.Type]bool   // a cache for linksToField
@@ -57,6 +58,7 @@ func Describe(files []File, query Query) (Description, error) {
 		return Description{}, err
 	}
 	p.examineVariables()
+	p.examineContainers()
 	p.examineTypeArguments()
 	p.inspect(func(node ast.Node) { p.isAddressTaken = p.isAddressTaken || p.takesAddress(node) })
 	p.indexRoutines()

@@ -15,7 +15,8 @@ var (
 	methodsOfPrinting = []string{"Error", "Format", "GoString", "String", "Write"}
 )
 
-// importedEffects assumes that imported code only reaches this package through the call's arguments.
+// importedEffects assumes that imported code only reaches this package through the call's arguments, and
+// through what the package has put in those or in the receiver.
 func (p *program) importedEffects(call *ast.CallExpr, name *ast.Ident) (own effect, callees []*routine) {
 	if slices.Contains(waitingMethods, name.Name) {
 		own = disturbs
@@ -28,12 +29,14 @@ func (p *program) importedEffects(call *ast.CallExpr, name *ast.Ident) (own effe
 	}
 
 	isPrinting := slices.Contains(printingPackages, p.calledPackage(call))
-	for _, argument := range call.Args {
+	for _, argument := range slices.Concat(call.Args, p.partsOf(call.Args...), p.partsOf(call.Fun)) {
 		t := p.typeOf(argument)
 		if literal, ok := ast.Unparen(argument).(*ast.FuncLit); ok {
 			callees = append(callees, p.literals[literal])
-		} else if signature, ok := t.Underlying().(*types.Signature); ok {
-			callees = append(callees, p.valuesOfType(signature)...)
+		} else if _, isFunction := t.Underlying().(*types.Signature); isFunction || !isPrinting {
+			for _, signature := range signaturesIn(t, map[types.Type]bool{}) {
+				callees = append(callees, p.valuesOfType(signature)...)
+			}
 		}
 		if !isPrinting && p.linksToField(t) || isPointer(t) && p.mayBePointedField(pointee(t)) {
 			own = disturbs

@@ -174,7 +174,7 @@ test "a switch on a bool keeps each side of its comparison together" {
 
 // Whether a guard still holds after `middle`. The declarations may assign A, but not C.
 fn keeps_guard(middle: Str, declarations: Str = "") -> Bool {
-  imports = `import ("context"; "fmt"; "log"; "sort"; "sync"; "time"); `
+  imports = `import ("context"; "fmt"; "hw"; "log"; "sort"; "sync"; "time"); `
   head = `func (t *T) F(c chan int, mu *sync.Mutex) { if t.mode != B { return }; `
   not pairs("{imports}{head}{middle}; t.mode = C }\n{declarations}").contains("AC")
 }
@@ -219,6 +219,36 @@ test "imported code only reaches the mode through its arguments" {
   )
   expect not keeps_guard(each(`new(sync.Once).Do(t.Reset)`, `sort.Sort(t)`), sets_a)
   expect not keeps_guard(`fmt.Println(t)`, `func (t *T) String() string { t.mode = A; return "" }`)
+}
+
+test "a callback may be handed to imported code inside another value" {
+  expect not keeps_guard(
+    each(
+      `hw.Run(hw.Hooks{Tick: t.Reset})`,
+      `hw.Run(&hw.Options{Hooks: []hw.Hooks{{Tick: func() { t.mode = A }}}})`,
+      `var h hw.Hooks; h.Tick = t.Reset; hw.Run(&h)`,
+      `h := &hw.Hooks{Tick: t.Reset}; h.Fire()`,
+      `s := struct{ h hw.Hooks }{h: hw.Hooks{Tick: t.Reset}}; s.h.Tick()`,
+      `var f hw.Func = t.Reset; hw.Call(f)`,
+      `var all []hw.Func; all = append(all, t.Reset); hw.Call(all[0])`,
+      `all := []func(){t.Reset}; hw.Call(all...)`,
+      `job := struct{ Tick func() }{t.Reset}; hw.Run(job)`,
+      `x := any(t); hw.Run(x)`,
+    ),
+    sets_a,
+  )
+}
+
+test "a value that holds no such callback keeps a guard" {
+  expect keeps_guard(
+    each(
+      `hw.Run(hw.Hooks{Pin: 4, Tick: func() { t.n++ }})`,
+      `h, other := hw.Hooks{Tick: t.Reset}, hw.Hooks{}; _ = h; other.Fire(); hw.Run(other, hw.High)`,
+      `job := struct{ Tick func() }{t.Reset}; fmt.Println(job)`,
+      `timer.Stop()`,
+    ),
+    sets_a + `var timer = time.AfterFunc(1, new(T).Reset)`,
+  )
 }
 
 test "another goroutine may change the mode at a lock or a channel" {

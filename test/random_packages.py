@@ -216,6 +216,27 @@ class PointerGenerator(VariedGenerator):
                 f"func put[V any](p *V, v V«, via string») {{ {assign('*p', 'v')} }}"]
 
 
+class CallbackGenerator(VariedGenerator):
+    """Has imported code call back into the package."""
+
+    def locals(self):
+        return (f"{super().locals()}\n"
+                "var named hw.Func = t.Poke; var boxed any = t; list := []func(){t.Poke}; own := job{t.Poke}\n"
+                "hooks := hw.Hooks{Tick: t.Poke}; var later hw.Hooks; later.Tick = t.Poke\n"
+                "_ = []any{named, boxed, list, own, hooks, later}")
+
+    def indirect_change(self):
+        closure = f'func() {{ «const via = "";»{assign(self.field(), self.constant())} }}'
+        callback = self.pick(f"{self.pointer()}.Poke", f"{self.pointer()}.poke", "s.hook", closure)
+        return self.pick(f"hw.Call({callback})", f"hw.Run(hw.Hooks{{Tick: {callback}}})", f"hw.Poke({self.pointer()})",
+                         "hw.Call(named)", "hw.Poke(boxed)", "hw.Call(list...)", "hw.Run(own)",
+                         "hw.Run(hooks)", "hw.Run(later)", "hooks.Tick()", "hooks.Fire()")
+
+    def declarations(self):
+        return [*super().declarations(), "type job struct{ Tick func() }",
+                f"func (t *T) Poke() {{ {assign(self.layout.field('t'), self.constant())} }}"]
+
+
 def without_unused_helpers(functions):
     """A helper that nothing calls would be taken to start in any mode, and could hide a miss."""
     code = "".join(functions.values())

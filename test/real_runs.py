@@ -9,7 +9,7 @@ from collections import defaultdict
 
 import conditions
 import tracing
-from random_packages import Generator, PointerGenerator, VariedGenerator
+from random_packages import CallbackGenerator, Generator, PointerGenerator, VariedGenerator
 
 
 def expected_via(calls):
@@ -63,6 +63,7 @@ if __name__ == "__main__":
     # a sixth would be seen. It can't be all, since these packages are full of aliases and defers.
     assert check(Generator, 100) >= 1 / 3
     assert check(VariedGenerator, 150) >= 1 / 3
+    assert check(CallbackGenerator, 100) >= 1 / 3
 
     # Taking the field's address is meant to count as every transition.
     assert check(PointerGenerator, 60) > 0

@@ -85,6 +85,12 @@ func match(m M, cases map[string]M) M { for text, value := range cases { test(te
 # A package for the code to import, which $PROGRAM doesn't get to read.
 HARDWARE = """package hw
 func Set[V any](p *V, v V) { *p = v }
+type Func func()
+type Hooks struct{ Tick func() }
+func (h *Hooks) Fire() { h.Tick() }
+func Run[H ~struct{ Tick func() }](h H) { Hooks(h).Tick() }
+func Call(callbacks ...func()) { for _, callback := range callbacks { callback() } }
+func Poke(x any) { x.(interface{ Poke() }).Poke() }
 """
 
 

@@ -44,9 +44,20 @@ func (b *builder) assign(targets, sources []ast.Expr) {
 	for _, update := range updates {
 		update.apply(update.value)
 	}
+	if len(targets) == 1 && !isStale && b.holdsSubject(targets[0]) {
+		return // Any pointer that it set leads to the mode that was just stored.
+	}
 	if index := slices.IndexFunc(targets, b.isRelink); index >= 0 {
 		b.undergo(relinks, targets[index].Pos())
 	}
+}
+
+// holdsSubject reports whether assigning to the target sets the subject, and can't move the target.
+func (b *builder) holdsSubject(target ast.Expr) bool {
+	return slices.ContainsFunc(b.routesOverwritten(target, nil), func(route path) bool {
+		place := b.pathOf(target)
+		return !b.isFragile(place) && b.isSubject(place.then(route...))
+	})
 }
 
 // variableUpdates gives a variable a value. If the subject's path depends on the variable, it then

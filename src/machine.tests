@@ -430,6 +430,14 @@ test "replacing a pointer in the field's chain assigns the mode" {
   expect pairs(code, "T.mode") == ""
 }
 
+test "the mode is known after replacing that pointer, unless that may move its owner too" {
+  head = `type S struct{ now *T; next *S }; func (s *S) F() { `
+  code = head + each(`s.now = &T{mode: C}`, `*s = S{now: &T{mode: C}}`) + `; s.now.mode = B }`
+  expect pairs(code, "S.now.mode") == "AC BC CB CC"
+  moving = head + `*s.next = S{&T{mode: C}, &S{now: new(T)}}; s.next.now.mode = B }`
+  expect pairs(moving, "S.now.mode").contains("AB")
+}
+
 test "a new controller starts in the mode that it's made with" {
   expect pairs_in(`v := &T{mode: B}; v.mode = C`) == "BC"
   expect pairs_in(each(`v := new(T); v.mode = C`, `var v T; v.mode = C`)) == "AC"

@@ -13,7 +13,7 @@ from functools import partial
 
 # `driver` is only in the copy that's run, and has a func Run(pick func(int) int). It may use
 # `modes` and `newController`.
-Package = namedtuple("Package", "files driver modes layout")
+Package = namedtuple("Package", "files driver modes layout run_count", defaults=[2000])
 
 # An assignment that happened. `calls` has a (callee, place) for each call on the way, outermost first.
 # `answers` has a (text, answer) for each test since the driver last called trace.Enter.
@@ -48,8 +48,8 @@ func Store(from, to any, place, via string) {
   seen[store] = append(seen[store], new(big.Int).Set(made))
 }
 
-func Run(start func(func(int) int)) {
-  for range 2000 { fuel = 30; start(random.Intn) }
+func Run(count int, start func(func(int) int)) {
+  for range count { fuel = 30; start(random.Intn) }
   for store, ways := range seen {
     for _, way := range ways {
       cells := []string{store}
@@ -143,7 +143,7 @@ def build(packages):
             func newController(m M, peer *T) T {{ return {package.layout.new_controller("m", "peer")} }}
             """)
     imports = "".join(f'import {name} "traced/{name}"\n' for name in ["trace", *packages])
-    cases = "".join(f'case "{name}": trace.Run({name}.Run)\n' for name in packages)
+    cases = "".join(f'case "{name}": trace.Run({packages[name].run_count}, {name}.Run)\n' for name in packages)
     write("traced/go.mod", "module traced\ngo 1.23\n")
     write("traced/trace/trace.go", TRACE)
     write("traced/hw/hw.go", HARDWARE)

@@ -5,7 +5,9 @@
   accepted, but nothing outside the package is read. A field whose own type is imported is refused.
 - **Can code outside the package change the mode in the middle of a function,** as a listener that
   calls back into the controller would? It's assumed not to. Otherwise every call of a relay or a
-  logger would cancel the guard before it.
+  logger would cancel the guard before it. A callback does cancel it if it's in the call's arguments or
+  receiver. Inside an interface or an imported type, that's only seen if a literal or an assignment put
+  it there, and not if it came by a parameter, a result or a channel.
 - **Is assigning the current mode again a transition?** It's listed, but it's never forbidden, and it
   isn't a way out.
 - **Is a guard still known after a lock is taken or a channel is used?** No, since another goroutine
@@ -26,12 +28,14 @@
 - The field has to be an integer or a string. One with no modes is refused, and so is a declared mode
   whose value is imported.
 - Constants of equal value are one mode, which is shown by its first name.
-- A value that isn't a mode has no rows. An unnamed zero is only a mode if the code stores it or tests
-  for it.
+- A value that isn't a mode has no rows. An unnamed zero is only a mode if the code is known to store it,
+  or tests for it. A variable that may also hold an unknown value may just get a note.
+- `--exclude` doesn't leave out a constant that the code is known to store.
 - Making a controller isn't a transition, and nor is moving one by `append` or a sort. Overwriting one
   is, and so is setting a pointer that FIELD goes through, as `state` in `Thermostat.state.mode`.
-- Taking the field's address, using `copy` or `clear` on a slice of controllers, or decoding into an
-  exported field counts as every transition.
+- Taking the address of the field or of such a pointer, using `copy` or `clear` on a slice of controllers,
+  or decoding into an exported field counts as every transition.
+- Once such an address is taken, a write through any pointer that it could be converted to is an assignment.
 - An exported function, a function value, a deferred call and a goroutine may start in any mode. So may
   a recursive call, and a helper that's called again after one entry point has repeated 256 KB of source.
 - `_test.go` files aren't read. Build constraints are matched for the machine that runs the command.

@@ -52,27 +52,49 @@ transition or a mode with no way out, so read the notes at the end of the report
 
 Known guards are comparisons and switches on the field, on a local copy of it, or inside the package's
 own predicates, getters and setters. A test that goes through a lookup table, a conversion, a stored
-`bool` or a returned `error` is shown, but doesn't narrow the modes.
+`bool` or a returned `error` is shown, but doesn't narrow the modes. Nor does `<` or `>` with a constant
+that isn't a mode.
 
 Imports aren't read. It's assumed that outside code only reaches the controller through a call's
-arguments, that other goroutines only interfere at locks and channels, and that nothing writes the field
-by `reflect` or `unsafe`.
+arguments or receiver, that other goroutines only interfere at locks and channels, and that nothing writes
+the field by `reflect` or `unsafe`. NOTES.md says which callbacks that leaves unseen.
 
 ## What's proved and what's tested
 The Go code in goflow/ uses go/parser and go/types to turn the package into flow graphs. The Stet code in
 src/ tracks the modes through those graphs, and does the rest.
 
-**Proved:**
-- Tracking misses no assignment on any run through a flow graph, whatever mode the run starts in. Each is
-  found with the mode just before it, so an intermediate mode is never hidden.
-- Each one found between two listed modes gets a row, with the place that the graph gives for it.
+**Proved,** for any flow graphs and constants that the Go code gives, and for calls that return:
+- The modes are those constants, in order. One that's marked as an unnamed zero is among them exactly when
+  tracking finds that constant stored.
+- Whenever a run through a graph assigns one listed mode in another, whatever mode it started in, the
+  table has a row for it. The row has those two modes, so an intermediate one is never hidden. It has the
+  graph's line and calls for that assignment, and only conditions that the run has passed.
+- Each row is a move that tracking found, with that move's modes and assignment. Tracking may still find
+  a move that no run makes.
 - A row is forbidden exactly when it changes the mode in a way that the design doesn't allow, and a
   transition is missing exactly when the design allows it and no row has it.
 - A mode has no way out exactly when no row leads from it to another.
 - Against a design, the verdict is clean exactly when nothing is forbidden or missing, the code has all of
-  the design's modes, and each mode has a way out or is final.
+  the design's modes, and each mode has a way out or is final. With none, it's clean exactly when each
+  mode has a way out.
+- The command prints the report of those findings, and exits with 0 or 1 by that verdict. It gives no
+  verdict, and exits with 2, if reading a file fails, the package or the design is refused, or there are
+  no modes.
 
-**Only tested:** that the graphs match the Go code and cite the right lines, which modes are listed, that
-guards rule modes out, that tracking ends, reading the design, passing results between those stages, and
-the printed report. test/real_runs.py runs random Go packages, and checks that every transition that
-really happens is in the table. test/large.py checks packages of up to 30,000 assignments.
+**Checked on every run:** the search for the conditions on the way to each step isn't proved. Its answer
+is checked against the graph, and the command panics if that fails. The proof about conditions rests on
+that check.
+
+**Only tested:**
+
+| What | How |
+|-|-|
+| The graphs and constants match the Go code, with its lines, calls and conditions | test/real_runs.py runs random Go packages. Each transition that happens needs a row with its line, its calls and conditions that really held. The packages vary their modes, files and layout, and overwrite controllers, point at the field and call back through an import |
+| Known guards rule modes out | test/known_guards.py draws packages for each kind, and runs them on all their inputs. The table has to be exactly what happens. Where kinds, aliases and calls are mixed, extra rows are only bounded by a ratio |
+| No condition on the way is left out | src/guards.tests compares drawn graphs with a plain search |
+| Reading the design, and the report's text | src/main.tests takes drawn designs from their text to the report and the exit code |
+| Tracking ends, and large packages work | test/large.py checks whole tables of up to 30,000 assignments |
+| Choosing the files, refusing bad Go, the notes, and goroutines, locks, channels, type switches and generic controllers | Written examples |
+
+Give either of the first two scripts `COUNT FIRST_SEED` to search further. Run it in an empty folder, with
+the built command's path in `PROGRAM`.

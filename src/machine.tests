@@ -311,6 +311,12 @@ test "an unnamed constant is a mode if it can be stored" {
     == [`"heat"`]
 }
 
+test "excluding a constant that the code stores doesn't hide it" {
+  code = controller(`func (t *T) F() { if t.mode == A { t.mode = B; t.mode = C } }`)
+  machine = extract(Reader.describe(code, Query { field: "T.mode", excluded: ["B"] }))
+  expect machine.transitions.map(row => "{machine.name(row.change.to)}") == ["B", "C"]
+}
+
 const setter: Str = `func (t *T) set(m M) { t.mode = m }; `
 
 fn pairs_with(helpers: Str, body: Str) -> Text {

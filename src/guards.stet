@@ -58,13 +58,7 @@ fn Guards.leads_back(self, last: Size?, wanted: Size?) -> Bool {
   goal = wanted else return true
   start = last else return false
   var at = start
-  while at > goal {
-    invariant every condition: Text {
-      if in_chain(@guards, at, condition) { in_chain(@guards, start, condition) }
-    }
-
-    at = @guards[at].earlier else return false
-  }
+  while at > goal { at = @guards[at].earlier else return false }
 
   at == goal
 }

@@ -35,7 +35,8 @@
   is, and so is setting a pointer that FIELD goes through, as `state` in `Thermostat.state.mode`.
 - Taking the address of the field or of such a pointer, using `copy` or `clear` on a slice of controllers,
   or decoding into an exported field counts as every transition.
-- Once such an address is taken, a write through any pointer that it could be converted to is an assignment.
+- Once such an address is taken, any write through a pointer to the field's underlying type, or to a type
+  parameter, counts as an assignment.
 - An exported function, a function value, a deferred call and a goroutine may start in any mode. So may
   a recursive call, and a helper that's called again after one entry point has repeated 256 KB of source.
 - `_test.go` files aren't read. Build constraints are matched for the machine that runs the command.

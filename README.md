@@ -94,7 +94,7 @@ that check.
 | No condition on the way is left out | src/guards.tests compares drawn graphs with a plain search |
 | Reading the design, and the report's text | src/main.tests takes drawn designs from their text to the report and the exit code |
 | Tracking ends, and large packages work | test/large.py checks whole tables of up to 30,000 assignments |
-| Choosing the files, refusing bad Go, the notes, and goroutines, locks, channels, type switches and generic controllers | Written examples |
+| Choosing the files, passing the options on, accepting good input and refusing bad Go, the notes, and goroutines, locks, channels, type switches and generic controllers | Written examples |
 
 Give either of the first two scripts `COUNT FIRST_SEED` to search further. Run it in an empty folder, with
 the built command's path in `PROGRAM`.

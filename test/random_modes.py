@@ -34,8 +34,8 @@ def literal(value):
 
 
 def draw(random):
-    base, style = random.choice(["int", "uint8", "string", "string"]), random.choice(
-        ["own type", "own type", "own type", "untyped constants", "literals"])
+    base = random.choice(["int", "uint8", "string", "string"])
+    style = random.choice(["own type", "own type", "own type", "untyped constants", "literals"])
     limit, *values = random.sample(VALUES[base], random.randint(4, 7))
     names = [literal(value) for value in values] if style == "literals" else list("ABCDEF"[:len(values)])
 
@@ -43,13 +43,16 @@ def draw(random):
     if style == "own type":
         aliases, limits = random.choice([[], ["Alias"]]), random.choice([[], ["numModes"]])
         declarations = [f"type M {base}"]
-        declarations += [f"const {name} M = {literal(value)}" for name, value in zip(names + limits, values + [limit])]
+        declarations += [f"const {name} M = {literal(value)}"
+                         for name, value in zip(names + limits, values + [limit])]
         declarations[1] += "".join(f"; const {alias} = A" for alias in aliases)
     else:
         # A plain type's modes are the values that the field is given.
-        declarations = [f"type M = {base}", f"var starts = []holder{{{', '.join(f'{{mode: {name}}}' for name in names)}}}"]
+        starts = ", ".join(f"{{mode: {name}}}" for name in names)
+        declarations = [f"type M = {base}", f"var starts = []holder{{{starts}}}"]
         if style == "untyped constants":
-            declarations += [f"const {name} = {literal(value)}" for name, value in zip(names + ["unrelated"], values + [limit])]
+            declarations += [f"const {name} = {literal(value)}"
+                             for name, value in zip(names + ["unrelated"], values + [limit])]
 
     zero = VALUES[base][0]
     shown = {str(value): name for value, name in sorted(({zero: literal(zero)} | dict(zip(values, names))).items())}

@@ -150,7 +150,8 @@ def build(packages):
     write("traced/main.go", f'package main\nimport "os"\n{imports}func main() {{ switch os.Args[1] {{\n{cases}}} }}\n')
 
     # Inlining is off because it makes these packages slow to compile.
-    subprocess.run(["go", "build", "-buildvcs=false", "-gcflags=traced/...=-l -N", "-o", "run"], cwd="traced", check=True)
+    subprocess.run(["go", "build", "-buildvcs=false", "-gcflags=traced/...=-l -N", "-o", "run"],
+                   cwd="traced", check=True)
 
 
 def real_stores(name, package):
@@ -165,7 +166,8 @@ def real_stores(name, package):
 
 
 def read_row(line):
-    source, target, place, via, when = re.fullmatch(r"(\S+) +-> (\S+) +(\S+)((?: via \S+)*)(?: +when (.*))?", line).groups()
+    cells = re.fullmatch(r"(\S+) +-> (\S+) +(\S+)((?: via \S+)*)(?: +when (.*))?", line)
+    source, target, place, via, when = cells.groups()
     return Row(source, target, place, via.split()[1::2], when)
 
 

@@ -239,6 +239,25 @@ test "a callback may be handed to imported code inside another value" {
   )
 }
 
+test "a callback may travel through the package before it's handed over" {
+  helpers = `
+    func run(h hw.Hooks) { hw.Run(h) }
+    func (t *T) hooks() hw.Hooks { return hw.Hooks{Tick: t.Reset} }
+    func (t *T) fill(h *hw.Hooks) { h.Tick = t.Reset }
+    `
+  expect not keeps_guard(
+    each(
+      `run(hw.Hooks{Tick: t.Reset})`,
+      `hw.Run(t.hooks())`,
+      `var h hw.Hooks; t.fill(&h); h.Fire()`,
+      `for _, h := range []hw.Hooks{{Tick: t.Reset}} { hw.Run(h) }`,
+      `q := make(chan any, 1); q <- t; h := <-q; if t.mode != B { return }; hw.Run(h)`,
+      `s := struct{ H hw.Hooks }{hw.Hooks{Tick: t.Reset}}; hw.Run(s)`,
+    ),
+    sets_a + helpers,
+  )
+}
+
 test "a value that holds no such callback keeps a guard" {
   expect keeps_guard(
     each(

@@ -90,7 +90,9 @@ type Hooks struct{ Tick func() }
 func (h *Hooks) Fire() { h.Tick() }
 func Run[H ~struct{ Tick func() }](h H) { Hooks(h).Tick() }
 func Call(callbacks ...func()) { for _, callback := range callbacks { callback() } }
-func Poke(x any) { x.(interface{ Poke() }).Poke() }
+func RunAll(h struct{ All []Hooks }) { h.All[0].Tick() }
+type Poker interface{ Poke() }
+func Poke(x any) { x.(Poker).Poke() }
 """
 
 

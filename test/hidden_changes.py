@@ -1,0 +1,121 @@
+#!/usr/bin/env python3
+"""Checks that a guard is dropped when something really changes the mode after it, however indirectly.
+
+Each package has one such change between a guard and an assignment, so that no other code can make up for
+overlooking it. It's run for real, and each transition that happens needs a row. Where the change is a
+callback, a twin of the package has a harmless one, and has to keep its guard.
+Usage: hidden_changes.py [COUNT [FIRST_SEED]]
+"""
+from random import Random
+from string import Template
+
+import layouts
+import random_modes
+import tracing
+
+# Each moves a value of type $X from the variable $a to $b. What follows a | is declared in the package.
+ROUTES = [
+    "$b = $a",
+    "$b = pass$b($a) | func pass$b(v $X) $X { return v }",
+    "_, $b = pass$b($a) | func pass$b(v $X) (ok bool, out $X) { out = v; return }",
+    "$b = last$b(two$b($a)) | func two$b(v $X) (int, $X) { return 0, v }; func last$b(_ int, v $X) $X { return v }",
+    "$b = first$b(0, $a, $a) | func first$b(_ int, all ...$X) $X { return all[0] }",
+    "$b = same$b($a) | func same$b[V any](v V) V { return v }",
+    "$b = func(v $X) $X { return v }($a)",
+    "f$b := func(_, _ int, v $X) $X { return v }; $b = f$b(0, 0, $a)",
+    "$b = interface{ pass(v $X) $X }(by$b{}).pass($a) | type by$b struct{}; func (by$b) pass(v $X) $X { return v }",
+    "$b = by$b.pass(by$b{}, $a) | type by$b struct{}; func (by$b) pass(v $X) $X { return v }",
+    "$b = list$b{$a}.first() | type list$b []$X; func (l list$b) first() $X { return l[0] }",
+    "fill$b(&$b, $a) | func fill$b(p *$X, v $X) { *p = v }",
+    "p$b := &$b; *p$b = $a",
+    "c$b := make(chan $X, 1); c$b <- $a; $b = <-c$b",
+    "c$b := make(chan $X, 1); send$b(c$b, $a); select { case $b, _ = <-c$b: } | func send$b(c chan $X, v $X) { c <- v }",
+    "for _, $b = range [][]$X{{$a}}[0][:] {}",
+    "m$b := map[int][]$X{}; m$b[0] = append(m$b[0], $a); l$b, _ := m$b[0]; $b = l$b[0]",
+    "m$b := map[*$X]bool{}; m$b[&$a] = true; for k := range m$b { $b = *k }",
+    "for k := range map[*$X]bool{&$a: true} { $b = *k }",
+    "l$b := make([]$X, 1); copy(l$b, []$X{$a}); $b = l$b[0]",
+    "$b = struct{ n int; v $X }{0, $a}.v",
+    "$b = (&box$b[$X]{v: $a}).v | type box$b[V any] struct{ v V }",
+    "$b = any($a).($X)",
+    "switch v := any($a).(type) { case $X: $b = v }",
+    "kept$b = $a; $b = kept$b | var kept$b $X",
+]
+
+
+def travel(random, go_type, value):
+    """Returns the statements that take a value along some routes, their declarations, and its last variable."""
+    statements, declarations = [f"var v0 {go_type} = {value}"], []
+    for number, route in enumerate(random.sample(ROUTES, random.randint(1, 3)), 1):
+        code, _, declared = Template(route).safe_substitute(X=go_type, a=f"v{number - 1}", b=f"v{number}").partition("|")
+        statements.append(f"var v{number} {go_type}; {code}")
+        declarations.append(declared)
+    return "\n".join(statements), "\n".join(declarations), f"v{number}"
+
+
+def carried(random, carriers, declared=""):
+    """A carrier has a type, a value, and the ways to make a variable $v that holds it change the mode."""
+    go_type, value, *uses = random.choice(carriers)
+    setup, declarations, variable = travel(random, go_type, value)
+    change = Template(random.choice(uses)).safe_substitute(v=variable)
+    return f"{setup}\nGUARD\n{change}\nASSIGN", f"{declarations}\n{declared}"
+
+
+def handed_callback(random):
+    return carried(random, [
+        ("hw.Hooks", "hw.Hooks{Tick: t.$callback}", "hw.Run($v)", "$v.Tick()", "$v.Fire()",
+         "hw.RunAll(struct{ All []hw.Hooks }{[]hw.Hooks{$v}})", "w := &struct{ hw.Hooks }{$v}; w.Fire()"),
+        ("hw.Func", "t.$callback", "hw.Call($v)", "$v()"),
+        ("hw.Poker", "poker(t.$callback)", "hw.Poke($v)", "$v.Poke()"),
+        ("hw.Poker", "t", "hw.Poke($v)", "$v.Poke()"),
+        ("any", "poker(t.$callback)", "hw.Poke($v)"),
+    ], "type poker func(); func (p poker) Poke() { p() }")
+
+
+# Each returns a body that has GUARD and then ASSIGN, and its declarations. t.$callback is a method that
+# may change the mode, and $f is t's field. The number is how many to draw.
+KINDS = {handed_callback: 120}
+
+DRIVER = "func Run(func(int) int) { t := newController(B, nil); t.Entry() }"
+
+
+def package(body, declarations, layout, callback):
+    field = layout.field("t")
+    code = "\n".join([
+        *random_modes.FOUR_INTEGERS.declarations, layout.declaration(), "var Flip func(int) bool",
+        f"func (t *T) Poke() {{ {tracing.assign(field, 'A')} }}", "func (t *T) Rest() {}",
+        declarations, f"func (t *T) Entry() {{\n{body}\n}}"])
+    code = code.replace("GUARD", "if $f != B { return }").replace("ASSIGN", tracing.assign(field, "C"))
+    code = Template(code).substitute(f=field, callback=callback)
+    return tracing.Package({"p.go": tracing.go_file(code)}, DRIVER, random_modes.FOUR_INTEGERS, layout, run_count=1)
+
+
+def check_package(name, _, stores, report):
+    """Returns what's wrong, if anything."""
+    real, reported = {store[:3] for store in stores}, {row[:3] for row in report.rows}
+    is_harmless = name.endswith("Rest")
+    sources = lambda rows: {source for source, target, _ in rows if target == "C"}
+    assert sources(real) == {"B" if is_harmless else "A"}, f"{name} doesn't do what it was drawn for"
+    if not real <= reported:
+        return f"{name}: the table lacks {sorted(real - reported)}"
+    if is_harmless and sources(reported) != {"B"}:
+        return f"{name}: the guard was dropped"
+
+
+def main():
+    packages = {}
+    for kind, count in KINDS.items():
+        for seed in tracing.seeds(count):
+            random = Random(f"{kind.__name__} {seed}")
+            body, declarations = kind(random)
+            layout = random.choice(layouts.ALL)
+            for callback in ["Poke", "Rest"] if "$callback" in body + declarations else ["Poke"]:
+                packages[f"{kind.__name__}_{seed}_{callback}"] = package(body, declarations, layout, callback)
+
+    faults = list(filter(None, tracing.check_each(check_package, packages)))
+    assert not faults, f"{len(faults)} of {len(packages)} tables are wrong:\n" + "\n".join(faults[:10])
+    print(f"{len(packages)} tables have the transitions that happen")
+
+
+if __name__ == "__main__":
+    main()

@@ -5,9 +5,10 @@
   accepted, but nothing outside the package is read. A field whose own type is imported is refused.
 - **Can code outside the package change the mode in the middle of a function,** as a listener that
   calls back into the controller would? It's assumed not to. Otherwise every call of a relay or a
-  logger would cancel the guard before it. A callback does cancel it if it's in the call's arguments or
-  receiver. Inside an interface or an imported type, that's only seen if a literal or an assignment put
-  it there, and not if it came by a parameter, a result or a channel.
+  logger would cancel the guard before it. A callback does cancel it if the package has put it in the
+  call's arguments or receiver, by whatever route. One that imported code keeps or wraps, as in
+  `bus.Subscribe(t.Reset)` or `w := hw.Wrap(t.Reset)`, is a listener, so `bus.Publish()` and `w.Fire()`
+  keep a guard.
 - **Is assigning the current mode again a transition?** It's listed, but it's never forbidden, and it
   isn't a way out.
 - **Is a guard still known after a lock is taken or a channel is used?** No, since another goroutine

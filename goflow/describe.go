@@ -35,7 +35,8 @@ type program struct {
 	shared         map[*types.Var]bool // the variables that can change through a pointer or in a closure
 
 	namedPointers map[*types.Var]path       // see pointersIn
-	contents      map[*types.Var][]ast.Expr // see examineContainers
+	contents      map[*types.Var][]ast.Expr // see contents.go
+	uses          map[use]*routine
 
 	routes                               map[types.Type][]path // a cache for routesIn
 	links                                map[types.Type]bool   // a cache for linksToField
@@ -58,10 +59,11 @@ func Describe(files []File, query Query) (Description, error) {
 		return Description{}, err
 	}
 	p.examineVariables()
-	p.examineContainers()
 	p.examineTypeArguments()
 	p.inspect(func(node ast.Node) { p.isAddressTaken = p.isAddressTaken || p.takesAddress(node) })
 	p.indexRoutines()
+	p.examineContents()
+	p.indexUses()
 	p.findEffects()
 
 	flows, escapes := p.flows(), p.escapes()

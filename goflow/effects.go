@@ -4,6 +4,7 @@ import (
 	"go/ast"
 	"go/token"
 	"go/types"
+	"maps"
 	"slices"
 )
 
@@ -45,7 +46,14 @@ func (p *program) findEffects() {
 			}
 		})
 	}
-	for pending := slices.Clone(p.routines); len(pending) > 0; pending = pending[1:] {
+	for u, r := range p.uses {
+		own, callees := p.useEffects(u)
+		r.effects = own
+		for _, callee := range callees {
+			calls[callee] = append(calls[callee], call{r, ^visible})
+		}
+	}
+	for pending := slices.Collect(maps.Keys(calls)); len(pending) > 0; pending = pending[1:] {
 		for _, call := range calls[pending[0]] {
 			if added := pending[0].effects & call.passes &^ call.caller.effects; added != 0 {
 				call.caller.effects |= added
@@ -145,28 +153,21 @@ func isIterator(signature *types.Signature) bool {
 	return takesFunction
 }
 
+// isYield reports whether a function has a type that an iterator's parameter may have.
+func isYield(signature *types.Signature) bool {
+	results := signature.Results()
+	return signature.Params().Len() <= 2 && results.Len() == 1 && types.Identical(results.At(0).Type(), types.Typ[types.Bool])
+}
+
 func (p *program) callEffects(call *ast.CallExpr) (effect, []*routine) {
-	callee := ast.Unparen(call.Fun)
-	if p.info.Types[callee].IsType() {
-		return 0, nil
+	name := p.calledName(call)
+	if builtin, ok := p.info.Uses[name].(*types.Builtin); ok {
+		return p.builtinEffects(builtin.Name(), call.Args), nil
 	}
-	switch object := p.info.Uses[p.calledName(call)].(type) {
-	case *types.Builtin:
-		return p.builtinEffects(object.Name(), call.Args), nil
-	case *types.Func:
-		return 0, p.implementations(object)
-	}
-	if literal, ok := callee.(*ast.FuncLit); ok {
-		return 0, []*routine{p.literals[literal]}
-	}
-	if signature, ok := p.typeOf(callee).Underlying().(*types.Signature); ok {
-		return 0, p.valuesOfType(signature)
-	}
-	if name := p.calledName(call); name != nil && p.info.Uses[name] == nil {
+	if name != nil && p.info.Uses[name] == nil {
 		return p.importedEffects(call, name)
 	}
-	// This is a function value of an imported type, such as context.CancelFunc.
-	return 0, p.valuesWhere(func(s *types.Signature) bool { return s.Variadic() || s.Params().Len() == len(call.Args) })
+	return 0, p.calleesOf(call)
 }
 
 func (p *program) builtinEffects(name string, arguments []ast.Expr) effect {

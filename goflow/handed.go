@@ -6,96 +6,123 @@ import (
 	"go/types"
 )
 
-// A callback can be handed to imported code inside another value. An imported type or an interface
-// doesn't show what it holds, so this file looks at what the package puts in it.
+// A callback can be handed to imported code inside another value. This file finds what's inside one.
 
-func hidesContents(t types.Type) bool {
-	return isUnknown(t) || types.IsInterface(t) || isUnknown(elementType(t)) || types.IsInterface(elementType(t))
+// A bundle is what's inside some values.
+type bundle struct {
+	*program
+	parts     []ast.Expr
+	variables []*types.Var // whose contents are inside too
 }
 
-// containerOf returns the variable or field that an expression is a part of, if it hides its contents.
-func (p *program) containerOf(e ast.Expr) *types.Var {
-	switch e := ast.Unparen(e).(type) {
+// inside leaves out the values themselves.
+func (p *program) inside(values ...ast.Expr) *bundle {
+	b := &bundle{program: p}
+	for _, value := range values {
+		b.open(value)
+	}
+	return b
+}
+
+func (b *bundle) add(values ...ast.Expr) {
+	for _, value := range values {
+		b.parts = append(b.parts, value)
+		b.open(value)
+	}
+}
+
+func (b *bundle) addContents(variables ...*types.Var) {
+	for _, v := range variables {
+		if hidesContents(v.Origin().Type()) {
+			b.variables = append(b.variables, v.Origin())
+		}
+	}
+}
+
+// open adds the parts of a value, but not the value itself.
+func (b *bundle) open(value ast.Expr) {
+	b.addContents(fieldsIn(b.typeOf(value), isVisible)...)
+	switch e := ast.Unparen(value).(type) {
+	case *ast.CompositeLit:
+		b.add(e.Elts...)
+	case *ast.KeyValueExpr:
+		b.add(e.Value)
+	case *ast.UnaryExpr:
+		if e.Op == token.AND {
+			b.add(e.X)
+		} else if e.Op == token.ARROW {
+			b.openWhole(e, e.X)
+		}
+	case *ast.CallExpr:
+		if b.info.Types[e.Fun].IsType() || b.info.Uses[b.calledName(e)] == types.Universe.Lookup("append") {
+			b.add(e.Args...)
+		} else if hidesContents(b.typeOf(e)) {
+			for _, r := range b.calleesOf(e) {
+				b.addContents(resultsOf(r.signature)...)
+			}
+		}
 	case *ast.IndexExpr:
-		return p.containerOf(e.X)
+		b.openWhole(e, e.X)
+	case *ast.SliceExpr:
+		b.openWhole(e, e.X)
 	case *ast.StarExpr:
-		return p.containerOf(e.X)
+		b.openWhole(e, e.X)
+	case *ast.TypeAssertExpr:
+		b.openWhole(e, e.X)
 	case *ast.SelectorExpr:
-		if p.info.Uses[e.Sel] == nil {
-			return p.containerOf(e.X)
+		if b.info.Uses[e.Sel] != nil {
+			b.open(e.Sel)
+		} else if t := b.typeOf(e.X); hidesContents(t) {
+			b.open(e.X)
+		} else {
+			b.addContents(fieldsIn(t, (*types.Var).Embedded)...)
 		}
-		return p.containerOf(e.Sel)
+	case *ast.Ident:
+		if v := b.variableOf(e); v != nil {
+			b.addContents(v)
+		}
 	}
-	if v := p.variableOf(e); v != nil && hidesContents(v.Type()) {
-		return v
-	}
-	return nil
 }
 
-// examineContainers notes all that's put in each one, anywhere in the package.
-func (p *program) examineContainers() {
-	p.contents = map[*types.Var][]ast.Expr{}
-	put := func(targets, sources []ast.Expr) {
-		for index, target := range targets {
-			if v := p.containerOf(target); v != nil && len(sources) == len(targets) {
-				p.contents[v] = append(p.contents[v], sources[index])
-			}
-		}
+// openWhole handles a value that's taken out of another, and so may hold whatever that does.
+func (b *bundle) openWhole(part, whole ast.Expr) {
+	if hidesContents(b.typeOf(part)) {
+		b.open(whole)
 	}
-	p.inspect(func(node ast.Node) {
-		switch node := node.(type) {
-		case *ast.AssignStmt:
-			put(node.Lhs, node.Rhs)
-		case *ast.ValueSpec:
-			put(namesOf(node), node.Values)
-		case *ast.KeyValueExpr:
-			put([]ast.Expr{node.Key}, []ast.Expr{node.Value})
-		}
-	})
 }
 
-// partsOf returns the values that the package has put inside these, at any depth.
-func (p *program) partsOf(values ...ast.Expr) []ast.Expr {
-	found, seen := append([]ast.Expr{}, values...), map[*types.Var]bool{}
-	for index := 0; index < len(found); index++ {
-		switch e := ast.Unparen(found[index]).(type) {
-		case *ast.CompositeLit:
-			found = append(found, e.Elts...)
-		case *ast.KeyValueExpr:
-			found = append(found, e.Value)
-		case *ast.UnaryExpr:
-			if e.Op == token.AND {
-				found = append(found, e.X)
-			}
-		case *ast.CallExpr:
-			if p.info.Types[e.Fun].IsType() || p.info.Uses[p.calledName(e)] == types.Universe.Lookup("append") {
-				found = append(found, e.Args...)
-			}
-		default:
-			if v := p.containerOf(e); !seen[v] {
-				seen[v], found = true, append(found, p.contents[v]...)
+// isVisible reports whether another package can get at a field, or at its members.
+func isVisible(field *types.Var) bool { return field.Exported() || field.Embedded() }
+
+// fieldsIn returns the wanted fields of the struct that a type is or leads to, and theirs in turn.
+func fieldsIn(t types.Type, isWanted func(*types.Var) bool) (found []*types.Var) {
+	seen := map[types.Type]bool{}
+	for pending := []types.Type{t}; len(pending) > 0; pending = pending[1:] {
+		within := typesWithin(pending[0])
+		structure, isStruct := within[len(within)-1].Underlying().(*types.Struct)
+		if !isStruct || seen[structure] {
+			continue
+		}
+		seen[structure] = true
+		for index := range structure.NumFields() {
+			if field := structure.Field(index); isWanted(field) {
+				found, pending = append(found, field), append(pending, field.Type())
 			}
 		}
 	}
-	return found[len(values):]
+	return found
 }
 
 // signaturesIn returns the types of the functions that another package can get out of a value.
-func signaturesIn(t types.Type, seen map[types.Type]bool) (found []*types.Signature) {
-	if seen[t] {
-		return nil
+func signaturesIn(t types.Type) (found []*types.Signature) {
+	within := typesWithin(t)
+	for _, field := range fieldsIn(t, isVisible) {
+		within = append(within, typesWithin(field.Type())...)
 	}
-	seen[t] = true
-	switch shape := t.Underlying().(type) {
-	case *types.Signature:
-		return []*types.Signature{shape}
-	case *types.Struct:
-		for index := range shape.NumFields() {
-			if field := shape.Field(index); field.Exported() || field.Embedded() {
-				found = append(found, signaturesIn(field.Type(), seen)...)
-			}
+	for _, t := range within {
+		if signature, ok := t.Underlying().(*types.Signature); ok {
+			found = append(found, signature)
 		}
-		return found
 	}
-	return signaturesIn(elementType(t), seen)
+	return found
 }

@@ -25,27 +25,59 @@ func (p *program) importedEffects(call *ast.CallExpr, name *ast.Ident) (own effe
 	// It may be a method of ours after all, if its receiver comes from an import or is an interface.
 	selector, _ := ast.Unparen(call.Fun).(*ast.SelectorExpr)
 	if !name.IsExported() || selector != nil && types.IsInterface(p.typeOf(selector.X)) {
-		callees = slices.Clone(p.methods[name.Name])
+		callees = slices.Clone(p.calleesOf(call))
 	}
 
-	isPrinting := slices.Contains(printingPackages, p.calledPackage(call))
-	for _, argument := range slices.Concat(call.Args, p.partsOf(call.Args...), p.partsOf(call.Fun)) {
-		t := p.typeOf(argument)
+	given := p.inside(call.Fun)
+	given.add(call.Args...)
+	more, callbacks := given.effectsIfUsed(slices.Contains(printingPackages, p.calledPackage(call)))
+	return own | more, append(callees, callbacks...)
+}
+
+// A use stands for all that imported code may do with a variable's contents. Each has a routine with no
+// body, so that its effects are found once, along with those of the real ones.
+type use struct {
+	variable   *types.Var
+	isPrinting bool
+}
+
+func (p *program) indexUses() {
+	p.uses = map[use]*routine{}
+	for v := range p.contents {
+		p.uses[use{v, false}], p.uses[use{v, true}] = &routine{}, &routine{}
+	}
+}
+
+func (p *program) useEffects(u use) (effect, []*routine) {
+	contents := p.inside()
+	contents.add(p.contents[u.variable]...)
+	return contents.effectsIfUsed(u.isPrinting)
+}
+
+// effectsIfUsed returns what imported code may do with the bundle.
+func (b *bundle) effectsIfUsed(isPrinting bool) (own effect, callees []*routine) {
+	for _, v := range b.variables {
+		if r := b.uses[use{v, isPrinting}]; r != nil {
+			callees = append(callees, r)
+		}
+	}
+	for _, argument := range b.parts {
+		t := b.typeOf(argument)
 		if literal, ok := ast.Unparen(argument).(*ast.FuncLit); ok {
-			callees = append(callees, p.literals[literal])
+			callees = append(callees, b.literals[literal])
 		} else if _, isFunction := t.Underlying().(*types.Signature); isFunction || !isPrinting {
-			for _, signature := range signaturesIn(t, map[types.Type]bool{}) {
-				callees = append(callees, p.valuesOfType(signature)...)
+			for _, signature := range signaturesIn(t) {
+				callees = append(callees, b.valuesOfType(signature)...)
 			}
 		}
-		if !isPrinting && p.linksToField(t) || isPointer(t) && p.mayBePointedField(pointee(t)) {
+		if !isPrinting && b.linksToField(t) || isPointer(t) && b.mayBePointedField(pointee(t)) {
 			own = disturbs
 		}
 		methods := types.NewMethodSet(t)
 		for index := range methods.Len() {
 			method := methods.At(index).Obj().(*types.Func)
 			if method.Exported() && (!isPrinting || slices.Contains(methodsOfPrinting, method.Name())) {
-				callees = append(callees, p.implementations(method)...)
+				callees = append(callees, b.implementations(method)...)
 			}
 		}
 	}

@@ -155,10 +155,16 @@ func (unreadImports) Import(path string) (*types.Package, error) {
 
 // typeOf returns the invalid type for an expression whose type depends on an import.
 func (s *source) typeOf(e ast.Expr) types.Type {
-	if t := s.info.TypeOf(e); t != nil {
-		return t
+	t := s.info.TypeOf(e)
+	if t == nil {
+		return types.Typ[types.Invalid]
 	}
-	return types.Typ[types.Invalid]
+	if pair, isPair := t.(*types.Tuple); isPair {
+		if _, isCall := ast.Unparen(e).(*ast.CallExpr); !isCall {
+			return pair.At(0).Type() // This is v in v, ok := e.
+		}
+	}
+	return t
 }
 
 func isUnknown(t types.Type) bool { return t.Underlying() == types.Typ[types.Invalid] }

@@ -69,6 +69,44 @@ func (p *program) implementations(function *types.Func) []*routine {
 	return p.methods[function.Name()]
 }
 
+// methodsSelected goes by the name alone if the receiver's type isn't known.
+func (p *program) methodsSelected(selector *ast.SelectorExpr) []*routine {
+	switch object := p.info.Uses[selector.Sel].(type) {
+	case *types.Func:
+		return p.implementations(object)
+	case nil:
+		if p.packageOf(selector) == "" {
+			return p.methods[selector.Sel.Name]
+		}
+	}
+	return nil
+}
+
+// calleesOf returns the routines that a call may give its arguments to.
+func (p *program) calleesOf(call *ast.CallExpr) []*routine {
+	callee, name := ast.Unparen(call.Fun), p.calledName(call)
+	switch object := p.info.Uses[name].(type) {
+	case *types.Builtin, *types.TypeName:
+		return nil
+	case *types.Func:
+		return p.implementations(object)
+	case nil:
+		if selector, ok := callee.(*ast.SelectorExpr); ok && name != nil {
+			return p.methodsSelected(selector)
+		} else if name != nil || p.info.Types[callee].IsType() {
+			return nil
+		}
+	}
+	if literal, ok := callee.(*ast.FuncLit); ok {
+		return []*routine{p.literals[literal]}
+	}
+	if signature, ok := p.typeOf(callee).Underlying().(*types.Signature); ok {
+		return p.valuesOfType(signature)
+	}
+	// This is a function value of an imported type, such as context.CancelFunc.
+	return p.valuesWhere(func(s *types.Signature) bool { return s.Variadic() || s.Params().Len() == len(call.Args) })
+}
+
 // calledName returns f for f(), f[T]() and x.f(). It's nil for T.f(x), which counts as calling a value.
 func (s *source) calledName(call *ast.CallExpr) *ast.Ident {
 	callee := ast.Unparen(call.Fun)

@@ -49,6 +49,14 @@ func (s *source) variableOf(e ast.Expr) *types.Var {
 	return variable
 }
 
+// variableOrField is variableOf, but also returns the field that an expression selects.
+func (s *source) variableOrField(e ast.Expr) *types.Var {
+	if selector, ok := ast.Unparen(e).(*ast.SelectorExpr); ok {
+		return s.variableOf(selector.Sel)
+	}
+	return s.variableOf(e)
+}
+
 // addressTakenBy returns x for &x, and for x.f where the method f takes a pointer to x or into it.
 func (s *source) addressTakenBy(node ast.Node) ast.Expr {
 	switch node := node.(type) {

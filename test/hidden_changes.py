@@ -39,6 +39,7 @@ ROUTES = [
     "$b = (&box$b[$X]{v: $a}).v | type box$b[V any] struct{ v V }",
     "$b = any($a).($X)",
     "switch v := any($a).(type) { case $X: $b = v }",
+    "for $b = range one$b($a) {} | func one$b(v $X) func(func($X) bool) { return func(y func($X) bool) { y(v) } }",
     "kept$b = $a; $b = kept$b | var kept$b $X",
 ]
 

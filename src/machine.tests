@@ -521,6 +521,13 @@ test "a controller that comes out of imported code is still seen" {
     == "AB BB CB"
 }
 
+test "code beside an imported value is read, though go/types skips it" {
+  step = sets_a + `func step(t *T) int { t.Reset(); return 1 }`
+  expect not keeps_guard(each(`_ = hw.Buffer[:step(t)]`, `_ = hw.Table{step(t): 1}`), step)
+  expect pairs_with(`import "hw"`, `m = B; for _, m = range hw.Modes() {}; t.mode = m`)
+    == every_pair
+}
+
 test "one imported call may give a helper all of its arguments" {
   helper = "import \"hw\"; func set(t *T, m M{each("", ", rest ...int")}) \{ t.mode = m }"
   expect pairs_with(helper, `set(hw.Next())`) == every_pair

@@ -73,9 +73,24 @@ def handed_callback(random):
     ], "type poker func(); func (p poker) Poke() { p() }")
 
 
+def beside_import(random):
+    """Puts a call that returns 0 wherever a number can go beside an imported value."""
+    places = ["len(hw.List[%s:0])", "len(hw.List[:%s])", "len(hw.List[:0:%s])", "hw.List[%s]", "hw.Same(%s)",
+              "hw.Table{0: %s}[0]", "hw.Table{%s: 0}[0]", "[]hw.Table{{%s: 0}}[0][0]", "hw.List[0] * %s",
+              "int(hw.Number(%s))", "min(hw.List[0], %s)", "len(make(hw.Table, %s))", "append(hw.List, %s)[0]",
+              "hw.Same(any(%s)).(int)"]
+    code = random.choice(["step(t)", "t.step()"])
+    for place in random.sample(places, random.randint(1, 3)):
+        code = place % code
+    statement = random.choice(["_ = %s", "hw.List[%s]++", "for _, hw.List[%s] = range hw.List {}",
+                               "clear(hw.List[%s:])", "delete(hw.Table{}, %s)", "switch hw.List[0] { case %s: }"])
+    return (f"GUARD\n{statement % code}\nASSIGN",
+            "func step(t *T) int { t.$callback(); return 0 }; func (t *T) step() int { return step(t) }")
+
+
 # Each returns a body that has GUARD and then ASSIGN, and its declarations. t.$callback is a method that
 # may change the mode, and $f is t's field. The number is how many to draw.
-KINDS = {handed_callback: 120}
+KINDS = {handed_callback: 120, beside_import: 60}
 
 DRIVER = "func Run(func(int) int) { t := newController(B, nil); t.Entry() }"
 

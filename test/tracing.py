@@ -93,6 +93,10 @@ func Call(callbacks ...func()) { for _, callback := range callbacks { callback()
 func RunAll(h struct{ All []Hooks }) { h.All[0].Tick() }
 type Poker interface{ Poke() }
 func Poke(x any) { x.(Poker).Poke() }
+func Same[V any](v V) V { return v }
+type Number int
+type Table map[int]int
+var List = []int{0}
 """
 
 

@@ -79,6 +79,16 @@ func (s *source) check() error {
 	}
 	s.pkg, _ = config.Check(s.files[0].Name.Name, s.fset, s.files, s.info)
 
+	if err := s.firstRealError(problems); err != nil {
+		return err
+	}
+	if err := s.uncheckedLiteral(); err != nil {
+		return err
+	}
+	return s.firstRealError(s.checkSkipped())
+}
+
+func (s *source) firstRealError(problems []types.Error) error {
 	// go/types can't find a member that's promoted from an imported type, such as sync.Mutex's Lock.
 	mayBePromoted := map[token.Pos]bool{}
 	s.inspect(func(node ast.Node) {
@@ -92,10 +102,49 @@ func (s *source) check() error {
 			return problem
 		}
 	}
-	return s.uncheckedLiteral()
+	return nil
 }
 
-// uncheckedLiteral fails if go/types skipped a function, as it does in the key of an imported map.
+// checkSkipped checks each expression that go/types passed over because of an imported value beside it,
+// such as the bound in hw.Buffer[:t.next()].
+func (s *source) checkSkipped() (problems []types.Error) {
+	notExpressions := map[ast.Node]bool{}
+	s.inspect(func(node ast.Node) {
+		switch node := node.(type) {
+		case *ast.SelectorExpr:
+			notExpressions[node.Sel] = true
+		case *ast.KeyValueExpr: // A key that's just a name may be a field's.
+			_, notExpressions[node.Key] = node.Key.(*ast.Ident)
+			return
+		case *ast.CompositeLit:
+			notExpressions[node] = node.Type == nil
+		}
+		if e, ok := node.(ast.Expr); ok && !notExpressions[e] && s.isSkipped(e) {
+			var problem types.Error
+			if errors.As(types.CheckExpr(s.fset, s.pkg, e.Pos(), e, s.info), &problem) &&
+				!followsFromImports.MatchString(problem.Msg) {
+				problems = append(problems, problem)
+			}
+		}
+	})
+	return problems
+}
+
+// isSkipped reports whether an expression has names, and go/types has looked up none of them.
+func (s *source) isSkipped(e ast.Expr) (hasNames bool) {
+	for node := range ast.Preorder(e) {
+		if name, ok := node.(*ast.Ident); ok && name.Name != "_" {
+			if _, isDefined := s.info.Defs[name]; isDefined || s.info.Uses[name] != nil {
+				return false
+			}
+			hasNames = true
+		}
+	}
+	return hasNames
+}
+
+// uncheckedLiteral fails if go/types skipped a function, as it does in the key of an imported map. It
+// can't be checked later, since CheckExpr stops at the first error.
 func (s *source) uncheckedLiteral() (err error) {
 	s.inspect(func(node ast.Node) {
 		if literal, ok := node.(*ast.FuncLit); ok && err == nil && isUnknown(s.typeOf(literal)) {
@@ -109,6 +158,9 @@ func (s *source) uncheckedLiteral() (err error) {
 // panic(fmt.Sprint(x)) ends a function.
 var causedByImports = regexp.MustCompile(errUnread.Error() +
 	`|^missing return|have \(unknown type\)|^duplicate key unknown|^missing type in composite literal`)
+
+// go/types drops these errors itself once an import has failed, but CheckExpr starts afresh.
+var followsFromImports = regexp.MustCompile(`invalid (type|operand)`)
 
 func embedsUnknown(t types.Type, seen map[types.Type]bool) bool {
 	t = pointee(t).Underlying()

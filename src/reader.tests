@@ -74,6 +74,11 @@ test "a function that go/types skips is refused" {
     == "t.go:2:16: this function can't be checked without the imports"
 }
 
+test "an error in code that go/types skips is refused" {
+  expect refusal(`import "hw"; ` + declared + "\nvar x = hw.Buffer[:y]")
+    == "t.go:2:20: undefined: y"
+}
+
 test "build constraints choose the files" {
   sources = package(declared) + [source("x.go", "//go:build board\n\npackage p; const C M = 3")]
   expect Reader.describe(sources, Query { field: "mode" }).skipped == ["x.go"]

@@ -270,6 +270,44 @@ test "a value that holds no such callback keeps a guard" {
   )
 }
 
+test "outside code may be behind the package's own interface, or a function value" {
+  declarations = `
+    var runner interface{ Run(func()) }
+    var run func(func()) = hw.Call
+    var observe func(*T)
+    var gate interface{ Lock() }
+    `
+  expect not keeps_guard(
+    each(
+      `runner.Run(t.Reset)`,
+      `run(t.Reset)`,
+      `observe(t)`,
+      `var h interface{ Fire() } = &hw.Hooks{Tick: t.Reset}; h.Fire()`,
+      `gate.Lock()`,
+      `lock := mu.Lock; lock()`,
+    ),
+    sets_a + declarations,
+  )
+}
+
+test "a call that stays in the package, or that's given nothing of it, keeps a guard" {
+  declarations = `
+    type relay struct{ owner *T }; func (relay) Open() {}
+    var relays = []interface{ Open() }{&relay{new(T)}}
+    var checker interface{ check(*T) }
+    var changed func(from, to M)
+    `
+  expect keeps_guard(
+    each(
+      `for _, r := range relays { r.Open() }`,
+      `checker.check(t)`,
+      `changed(t.mode, C)`,
+      `count := func(u *T) { u.n++ }; count(t)`,
+    ),
+    sets_a + declarations,
+  )
+}
+
 test "another goroutine may change the mode at a lock or a channel" {
   expect not keeps_guard(
     each(`mu.Lock()`, `<-c`, `c <- 1`, `for range c {}`, `select { case c <- 1: }`)

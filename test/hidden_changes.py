@@ -73,6 +73,22 @@ def handed_callback(random):
     ], "type poker func(); func (p poker) Poke() { p() }")
 
 
+def outside_callee(random):
+    """Calls imported code through a type that the package declares. A lock lets hw.Other have its turn."""
+    body, declarations = carried(random, [
+        ("interface{ Run(func()) }", "hw.Runner{}", "$v.Run(t.$callback)", "run := $v.Run; run(t.$callback)"),
+        ("interface{ Visit(any) }", "hw.Runner{}", "$v.Visit(t)"),
+        ("interface{ Fire() }", "&hw.Hooks{Tick: t.$callback}", "$v.Fire()"),
+        ("func(...func())", "hw.Call", "$v(t.$callback)"),
+        ("func(hw.Hooks)", "hw.Run", "$v(hw.Hooks{Tick: t.$callback})"),
+        ("func(any)", "hw.Poke", "$v(t)"),
+        ("func(int)", "(&hw.Hooks{Tick: t.$callback}).Repeat", "$v(1)"),
+        ("interface{ Lock() }", "hw.Runner{}", "$v.Lock()", "lock := $v.Lock; lock()"),
+        ("func()", "hw.Runner{}.Lock", "$v()"),
+    ])
+    return f"hw.Other = t\n{body}", declarations
+
+
 def beside_import(random):
     """Puts a call that returns 0 wherever a number can go beside an imported value."""
     places = ["len(hw.List[%s:0])", "len(hw.List[:%s])", "len(hw.List[:0:%s])", "hw.List[%s]", "hw.Same(%s)",
@@ -90,7 +106,7 @@ def beside_import(random):
 
 # Each returns a body that has GUARD and then ASSIGN, and its declarations. t.$callback is a method that
 # may change the mode, and $f is t's field. The number is how many to draw.
-KINDS = {handed_callback: 120, beside_import: 60}
+KINDS = {handed_callback: 120, outside_callee: 80, beside_import: 60}
 
 DRIVER = "func Run(func(int) int) { t := newController(B, nil); t.Entry() }"
 

@@ -93,6 +93,12 @@ func Call(callbacks ...func()) { for _, callback := range callbacks { callback()
 func RunAll(h struct{ All []Hooks }) { h.All[0].Tick() }
 type Poker interface{ Poke() }
 func Poke(x any) { x.(Poker).Poke() }
+func (h *Hooks) Repeat(count int) { for range count { h.Tick() } }
+type Runner struct{}
+func (Runner) Run(callback func()) { callback() }
+func (Runner) Visit(x any) { Poke(x) }
+func (Runner) Lock() { Other.Poke() }
+var Other Poker
 func Same[V any](v V) V { return v }
 type Number int
 type Table map[int]int

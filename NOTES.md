@@ -8,7 +8,8 @@
   logger would cancel the guard before it. A callback does cancel it if the package has put it in the
   call's arguments or receiver, by whatever route. One that imported code keeps or wraps, as in
   `bus.Subscribe(t.Reset)` or `w := hw.Wrap(t.Reset)`, is a listener, so `bus.Publish()` and `w.Fire()`
-  keep a guard.
+  keep a guard. A function value or an interface's exported method may be outside code, so giving one a
+  pointer to the controller cancels a guard too.
 - **Is assigning the current mode again a transition?** It's listed, but it's never forbidden, and it
   isn't a way out.
 - **Is a guard still known after a lock is taken or a channel is used?** No, since another goroutine

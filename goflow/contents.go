@@ -7,11 +7,16 @@ import (
 	"slices"
 )
 
-// An imported type or an interface doesn't show what it holds. So this file notes all that the package
-// puts in each such variable, field, parameter and result, wherever and whenever it does so.
+// An imported type, an interface or a function doesn't show what it holds. So this file notes all that
+// the package puts in each such variable, field, parameter and result, wherever and whenever it does so.
+
+var anyType = types.Universe.Lookup("any").Type()
 
 func hidesContents(t types.Type) bool {
-	return slices.ContainsFunc(typesWithin(t), func(t types.Type) bool { return isUnknown(t) || types.IsInterface(t) })
+	return slices.ContainsFunc(typesWithin(t), func(t types.Type) bool {
+		_, isFunction := t.Underlying().(*types.Signature)
+		return isUnknown(t) || types.IsInterface(t) || isFunction
+	})
 }
 
 // typesWithin returns a type, the type of what it points to or collects, and so on.
@@ -58,7 +63,7 @@ func (f *filler) shareInsertions() {
 	share := func(whole, value ast.Expr) {
 		for _, v := range f.inside(whole).variables {
 			if collectors[v] == nil {
-				collectors[v], sharers = types.NewVar(token.NoPos, f.pkg, "", types.Typ[types.Invalid]), append(sharers, v)
+				collectors[v], sharers = types.NewVar(token.NoPos, f.pkg, "", anyType), append(sharers, v)
 			}
 			f.put(collectors[v], value)
 		}
@@ -223,7 +228,9 @@ func (f *filler) iterate(s *ast.RangeStmt) {
 			f.ranging = append(f.ranging, f.variableOrField(target))
 		}
 		if !isKey && !isFunction {
-			f.store(target, &ast.UnaryExpr{Op: token.ARROW, X: s.X}) // This stands for any element.
+			element := &ast.IndexExpr{X: s.X}
+			f.info.Types[element] = types.TypeAndValue{Type: f.typeOf(target)}
+			f.store(target, element)
 		}
 	}
 }

@@ -33,6 +33,7 @@ type program struct {
 	isAddressTaken bool // of the field, anywhere
 	reassigned     map[*types.Var]bool
 	shared         map[*types.Var]bool // the variables that can change through a pointer or in a closure
+	closures       map[*types.Var]bool // those that are declared with a function literal, and not assigned again
 
 	namedPointers map[*types.Var]path       // see pointersIn
 	contents      map[*types.Var][]ast.Expr // see contents.go

@@ -47,7 +47,7 @@ func (p *program) findEffects() {
 		})
 	}
 	for u, r := range p.uses {
-		own, callees := p.useEffects(u)
+		own, callees := p.bundleOf(p.contents[u.variable]...).effectsIf(u.manner)
 		r.effects = own
 		for _, callee := range callees {
 			calls[callee] = append(calls[callee], call{r, ^visible})
@@ -164,10 +164,15 @@ func (p *program) callEffects(call *ast.CallExpr) (effect, []*routine) {
 	if builtin, ok := p.info.Uses[name].(*types.Builtin); ok {
 		return p.builtinEffects(builtin.Name(), call.Args), nil
 	}
-	if name != nil && p.info.Uses[name] == nil {
-		return p.importedEffects(call, name)
+	var own effect
+	var callees []*routine
+	if p.mayLeavePackage(call) {
+		own, callees = p.outsideEffects(call)
 	}
-	return 0, p.calleesOf(call)
+	if name == nil || p.info.Uses[name] != nil || p.mayBeOwnMethod(call) {
+		callees = append(callees, p.calleesOf(call)...)
+	}
+	return own, callees
 }
 
 func (p *program) builtinEffects(name string, arguments []ast.Expr) effect {

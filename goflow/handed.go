@@ -15,6 +15,12 @@ type bundle struct {
 	variables []*types.Var // whose contents are inside too
 }
 
+func (p *program) bundleOf(values ...ast.Expr) *bundle {
+	b := &bundle{program: p}
+	b.add(values...)
+	return b
+}
+
 // inside leaves out the values themselves.
 func (p *program) inside(values ...ast.Expr) *bundle {
 	b := &bundle{program: p}
@@ -70,7 +76,11 @@ func (b *bundle) open(value ast.Expr) {
 	case *ast.TypeAssertExpr:
 		b.openWhole(e, e.X)
 	case *ast.SelectorExpr:
-		if b.info.Uses[e.Sel] != nil {
+		if method, ok := b.info.Uses[e.Sel].(*types.Func); ok {
+			if b.declared[method.Origin()] == nil { // It's an interface's.
+				b.open(e.X)
+			}
+		} else if b.info.Uses[e.Sel] != nil {
 			b.open(e.Sel)
 		} else if t := b.typeOf(e.X); hidesContents(t) {
 			b.open(e.X)

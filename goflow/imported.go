@@ -15,70 +15,114 @@ var (
 	methodsOfPrinting = []string{"Error", "Format", "GoString", "String", "Write"}
 )
 
-// importedEffects assumes that imported code only reaches this package through the call's arguments, and
+// outsideEffects assumes that outside code only reaches this package through the call's arguments, and
 // through what the package has put in those or in the receiver.
-func (p *program) importedEffects(call *ast.CallExpr, name *ast.Ident) (own effect, callees []*routine) {
-	if slices.Contains(waitingMethods, name.Name) {
+func (p *program) outsideEffects(call *ast.CallExpr) (own effect, callees []*routine) {
+	name := p.calledName(call)
+	ofCallee, ofArguments := handed, handed
+	if slices.Contains(printingPackages, p.calledPackage(call)) {
+		ofArguments = printed
+	} else if name == nil || p.info.Uses[name] != nil {
+		ofCallee = called
+	}
+	if name != nil && slices.Contains(waitingMethods, name.Name) {
 		own = disturbs
 	}
-
-	// It may be a method of ours after all, if its receiver comes from an import or is an interface.
-	selector, _ := ast.Unparen(call.Fun).(*ast.SelectorExpr)
-	if !name.IsExported() || selector != nil && types.IsInterface(p.typeOf(selector.X)) {
-		callees = slices.Clone(p.calleesOf(call))
-	}
-
-	given := p.inside(call.Fun)
-	given.add(call.Args...)
-	more, callbacks := given.effectsIfUsed(slices.Contains(printingPackages, p.calledPackage(call)))
-	return own | more, append(callees, callbacks...)
+	inCallee, fromCallee := p.inside(call.Fun).effectsIf(ofCallee)
+	inArguments, fromArguments := p.bundleOf(call.Args...).effectsIf(ofArguments)
+	return own | inCallee | inArguments, append(fromCallee, fromArguments...)
 }
 
-// A use stands for all that imported code may do with a variable's contents. Each has a routine with no
+// mayLeavePackage is true of an exported method of an interface, and of most function values.
+func (p *program) mayLeavePackage(call *ast.CallExpr) bool {
+	switch object := p.info.Uses[p.calledName(call)].(type) {
+	case *types.Func:
+		return p.staticCallee(call) == nil && (object.Exported() || object.Signature().Recv() == nil)
+	case *types.Var:
+		return !p.closures[object] || !p.isPrivate(object)
+	}
+	_, isLiteral := ast.Unparen(call.Fun).(*ast.FuncLit)
+	return !isLiteral && !p.info.Types[call.Fun].IsType()
+}
+
+// mayBeOwnMethod reports whether a call that go/types couldn't look up may be of a method of ours.
+func (p *program) mayBeOwnMethod(call *ast.CallExpr) bool {
+	selector, ok := ast.Unparen(call.Fun).(*ast.SelectorExpr)
+	return ok && (!selector.Sel.IsExported() || types.IsInterface(p.typeOf(selector.X)))
+}
+
+// A manner is how a value takes part in a call that may leave the package.
+type manner int
+
+const (
+	handed  manner = iota // outside code may do anything with it
+	printed               // outside code only formats it
+	called                // it's the callee, so it only leaves the package if it's an imported value
+)
+
+// A use stands for all that outside code may do with a variable's contents. Each has a routine with no
 // body, so that its effects are found once, along with those of the real ones.
 type use struct {
-	variable   *types.Var
-	isPrinting bool
+	variable *types.Var
+	manner   manner
 }
 
 func (p *program) indexUses() {
 	p.uses = map[use]*routine{}
 	for v := range p.contents {
-		p.uses[use{v, false}], p.uses[use{v, true}] = &routine{}, &routine{}
+		for _, manner := range []manner{handed, printed, called} {
+			p.uses[use{v, manner}] = &routine{}
+		}
 	}
 }
 
-func (p *program) useEffects(u use) (effect, []*routine) {
-	contents := p.inside()
-	contents.add(p.contents[u.variable]...)
-	return contents.effectsIfUsed(u.isPrinting)
-}
-
-// effectsIfUsed returns what imported code may do with the bundle.
-func (b *bundle) effectsIfUsed(isPrinting bool) (own effect, callees []*routine) {
+// effectsIf returns what outside code may do with the bundle.
+func (b *bundle) effectsIf(manner manner) (own effect, callees []*routine) {
 	for _, v := range b.variables {
-		if r := b.uses[use{v, isPrinting}]; r != nil {
+		if r := b.uses[use{v, manner}]; r != nil {
 			callees = append(callees, r)
 		}
 	}
-	for _, argument := range b.parts {
-		t := b.typeOf(argument)
-		if literal, ok := ast.Unparen(argument).(*ast.FuncLit); ok {
-			callees = append(callees, b.literals[literal])
-		} else if _, isFunction := t.Underlying().(*types.Signature); isFunction || !isPrinting {
-			for _, signature := range signaturesIn(t) {
-				callees = append(callees, b.valuesOfType(signature)...)
-			}
+	for _, part := range b.parts {
+		var more effect
+		var callbacks []*routine
+		if manner != called {
+			more, callbacks = b.effectsIfGiven(part, manner == printed)
+		} else if isUnknown(b.typeOf(part)) {
+			more, callbacks = b.inside(part).effectsIf(handed)
 		}
-		if !isPrinting && b.linksToField(t) || isPointer(t) && b.mayBePointedField(pointee(t)) {
-			own = disturbs
+		if b.isWaitingMethod(part) {
+			more |= disturbs
 		}
-		methods := types.NewMethodSet(t)
-		for index := range methods.Len() {
-			method := methods.At(index).Obj().(*types.Func)
-			if method.Exported() && (!isPrinting || slices.Contains(methodsOfPrinting, method.Name())) {
-				callees = append(callees, b.implementations(method)...)
-			}
+		own, callees = own|more, append(callees, callbacks...)
+	}
+	return own, callees
+}
+
+// isWaitingMethod is true of a method value such as mu.Lock.
+func (p *program) isWaitingMethod(e ast.Expr) bool {
+	selector, ok := ast.Unparen(e).(*ast.SelectorExpr)
+	return ok && p.variableOf(selector.Sel) == nil && slices.Contains(waitingMethods, selector.Sel.Name)
+}
+
+// effectsIfGiven returns what outside code may do with one value, going by its type.
+func (p *program) effectsIfGiven(value ast.Expr, isPrinting bool) (own effect, callees []*routine) {
+	t := p.typeOf(value)
+	if literal, ok := ast.Unparen(value).(*ast.FuncLit); ok && !isPrinting {
+		callees = append(callees, p.literals[literal])
+	} else if !isPrinting {
+		for _, signature := range signaturesIn(t) {
+			callees = append(callees, p.valuesOfType(signature)...)
+		}
+	}
+	if !isPrinting && p.linksToField(t) || isPointer(t) && p.mayBePointedField(pointee(t)) {
+		own = disturbs
+	}
+	methods := types.NewMethodSet(t)
+	for index := range methods.Len() {
+		method := methods.At(index).Obj().(*types.Func)
+		if method.Exported() && (!isPrinting || slices.Contains(methodsOfPrinting, method.Name())) {
+			callees = append(callees, p.implementations(method)...)
 		}
 	}
 	return own, callees

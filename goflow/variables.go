@@ -87,10 +87,13 @@ func hasPointerReceiver(method *types.Func) bool {
 // examineVariables notes how each variable can change.
 func (p *program) examineVariables() {
 	p.shared, p.reassigned = map[*types.Var]bool{}, map[*types.Var]bool{}
+	p.closures = map[*types.Var]bool{}
 	p.inspect(func(node ast.Node) {
 		p.shared[p.variableOf(p.addressTakenBy(node))] = true
-		for _, target := range targetsOf(node) {
-			p.reassigned[p.variableOf(target)] = true
+		for index, target := range targetsOf(node) {
+			v := p.variableOf(target)
+			_, isLiteral := sourceFor(node, index).(*ast.FuncLit)
+			p.reassigned[v], p.closures[v] = true, isLiteral && v != nil && v.Pos() == target.Pos()
 		}
 		if closure, ok := node.(*ast.FuncLit); ok {
 			for inner := range ast.Preorder(closure) {

@@ -202,6 +202,24 @@ test "an interface or a function value may be any of the package's that fits" {
   expect not keeps_guard(`hook()`, sets_a + `var hook context.CancelFunc = new(T).Reset`)
 }
 
+test "a function value may fit though its type is spelled differently" {
+  declarations = `
+    type proxy struct{}; func (proxy) fire() { new(T).Reset() }
+    func tick(time.Time, int) { new(T).Reset() }
+    func apply[V any](f func(V, int), v V) { f(v, 0) }
+    func two() (time.Time, int) { return time.Now(), 0 }
+    `
+  expect not keeps_guard(
+    each(
+      `interface{ fire() }.fire(proxy{})`,
+      `(*proxy).fire(&proxy{})`,
+      `var f hw.Func = tick; f(two())`,
+      `apply(tick, time.Now())`,
+    ),
+    sets_a + declarations,
+  )
+}
+
 test "an iterator may change the mode before and after a turn" {
   each_one = `func (t *T) each(yield func() bool) { yield(); t.mode = A }`
   expect not keeps_guard(`for range t.each {}`, each_one)

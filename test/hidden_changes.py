@@ -89,6 +89,22 @@ def outside_callee(random):
     return f"hw.Other = t\n{body}", declarations
 
 
+def function_value(random):
+    """Calls a function of the package by way of a value. Nothing that's passed leads to the controller."""
+    body, declarations = carried(random, [
+        *[(f"func({receiver})", f"({receiver}).fire", f"$v({value})") for receiver, value in [
+            ("proxy", "proxy{}"), ("*proxy", "&proxy{}"), ("outer", "outer{}"), ("interface{ fire() }", "proxy{}")]],
+        ("func()", "outer{}.fire", "$v()"),
+        ("func(hw.Number, int)", "tick", "$v(two())", "apply($v, hw.Number(0))"),
+        ("hw.Ticker", "tick", "$v(0, 0)", "$v(two())", "$v(hw.Two())"),
+    ], """type proxy struct{}; type outer struct{ proxy }; var current *T
+        func (proxy) fire() { current.$callback() }; func tick(hw.Number, int) { current.$callback() }
+        func two() (hw.Number, int) { return 0, 0 }""")
+    if "apply" in body:
+        declarations += "\nfunc apply[V any](f func(V, int), v V) { f(v, 0) }"
+    return f"current = t\n{body}", declarations
+
+
 def beside_import(random):
     """Puts a call that returns 0 wherever a number can go beside an imported value."""
     places = ["len(hw.List[%s:0])", "len(hw.List[:%s])", "len(hw.List[:0:%s])", "hw.List[%s]", "hw.Same(%s)",
@@ -106,7 +122,7 @@ def beside_import(random):
 
 # Each returns a body that has GUARD and then ASSIGN, and its declarations. t.$callback is a method that
 # may change the mode, and $f is t's field. The number is how many to draw.
-KINDS = {handed_callback: 120, outside_callee: 80, beside_import: 60}
+KINDS = {handed_callback: 120, outside_callee: 80, function_value: 50, beside_import: 60}
 
 DRIVER = "func Run(func(int) int) { t := newController(B, nil); t.Entry() }"
 

@@ -101,6 +101,8 @@ func (Runner) Lock() { Other.Poke() }
 var Other Poker
 func Same[V any](v V) V { return v }
 type Number int
+type Ticker func(Number, int)
+func Two() (Number, int) { return 0, 0 }
 type Table map[int]int
 var List = []int{0}
 """

@@ -55,8 +55,8 @@ func (p *program) findEntries() {
 			p.addEntry(r)
 		}
 	}
-	for _, r := range p.values {
-		p.addEntry(r)
+	for _, value := range p.values {
+		p.addEntry(value.routine)
 	}
 	p.inspect(func(node ast.Node) {
 		if _, callees := p.directEffects(node); !isFollowable[node] {

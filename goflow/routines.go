@@ -16,11 +16,18 @@ type routine struct {
 
 // A routineIndex finds the routines that a call may reach.
 type routineIndex struct {
-	routines []*routine // in source order
-	declared map[*types.Func]*routine
-	literals map[*ast.FuncLit]*routine
-	methods  map[string][]*routine
-	values   []*routine // those that are used other than by calling them
+	routines    []*routine // in source order
+	declared    map[*types.Func]*routine
+	literals    map[*ast.FuncLit]*routine
+	methods     map[string][]*routine
+	values      []functionValue
+	hasGenerics bool
+}
+
+// A functionValue is a routine that's used other than by calling it.
+type functionValue struct {
+	routine   *routine
+	signature *types.Signature // for T.f, it has T as its first parameter
 }
 
 func (p *program) indexRoutines() {
@@ -40,20 +47,38 @@ func (p *program) indexRoutines() {
 		case *ast.FuncLit:
 			p.literals[node] = p.addRoutine(node.Body, p.typeOf(node).Underlying().(*types.Signature))
 			if !isCalled[node] {
-				p.values = append(p.values, p.literals[node])
+				p.values = append(p.values, functionValue{p.literals[node], p.literals[node].signature})
 			}
 		case *ast.CallExpr:
 			isCalled[ast.Unparen(node.Fun)] = true
 			isCalled[p.calledName(node)] = true
+		case *ast.Ident:
+			p.hasGenerics = p.hasGenerics || isTypeParameter(p.typeOf(node))
 		}
 	})
 	p.inspect(func(node ast.Node) {
-		if name, ok := node.(*ast.Ident); ok && !isCalled[name] {
-			if function, ok := p.info.Uses[name].(*types.Func); ok {
-				p.values = append(p.values, p.implementations(function)...)
+		switch node := node.(type) {
+		case *ast.Ident:
+			if function, ok := p.info.Uses[node].(*types.Func); ok && !isCalled[node] && function.Signature().Recv() == nil {
+				p.addValues(node, p.implementations(function))
+			}
+		case *ast.SelectorExpr:
+			if !isCalled[node.Sel] && p.info.Uses[node.Sel] != nil {
+				p.addValues(node, p.methodsSelected(node))
 			}
 		}
 	})
+}
+
+// addValues notes that an expression may be any of the routines.
+func (p *program) addValues(e ast.Expr, routines []*routine) {
+	for _, r := range routines {
+		signature, isKnown := p.typeOf(e).(*types.Signature)
+		if !isKnown {
+			signature = r.signature
+		}
+		p.values = append(p.values, functionValue{r, signature})
+	}
 }
 
 func (p *program) addRoutine(body *ast.BlockStmt, signature *types.Signature) *routine {
@@ -104,7 +129,9 @@ func (p *program) calleesOf(call *ast.CallExpr) []*routine {
 		return p.valuesOfType(signature)
 	}
 	// This is a function value of an imported type, such as context.CancelFunc.
-	return p.valuesWhere(func(s *types.Signature) bool { return s.Variadic() || s.Params().Len() == len(call.Args) })
+	return p.valuesWhere(func(s *types.Signature) bool {
+		return s.Variadic() || s.Params().Len() == len(call.Args) || s.Params().Len() > 1 && p.mayGiveSeveral(call.Args)
+	})
 }
 
 // calledName returns f for f(), f[T]() and x.f(). It's nil for T.f(x), which counts as calling a value.
@@ -130,25 +157,30 @@ func (s *source) calledName(call *ast.CallExpr) *ast.Ident {
 // valuesOfType returns the routines that a function value of this type may be.
 func (p *program) valuesOfType(signature *types.Signature) []*routine {
 	return p.valuesWhere(func(other *types.Signature) bool {
-		if len(p.info.Instances) > 0 { // Either may be written with type parameters.
+		if p.hasGenerics { // Either may be written with type parameters.
 			return other.Params().Len() == signature.Params().Len() && other.Results().Len() == signature.Results().Len()
 		}
 		return types.Identical(other, signature)
 	})
 }
 
-// valuesWhere also returns the methods that match with their receiver first, as in T.f.
 func (p *program) valuesWhere(matches func(*types.Signature) bool) (found []*routine) {
-	for _, r := range p.values {
-		if matches(r.signature) || r.signature.Recv() != nil && matches(withReceiverFirst(r.signature)) {
-			found = append(found, r)
+	for _, value := range p.values {
+		if matches(value.signature) {
+			found = append(found, value.routine)
 		}
 	}
 	return found
 }
 
-func withReceiverFirst(method *types.Signature) *types.Signature {
-	return types.NewSignatureType(nil, nil, nil, types.NewTuple(parametersOf(method)...), method.Results(), method.Variadic())
+// mayGiveSeveral reports whether a call's arguments may be the results of one other call.
+func (p *program) mayGiveSeveral(arguments []ast.Expr) bool {
+	if len(arguments) != 1 {
+		return false
+	}
+	_, isCall := ast.Unparen(arguments[0]).(*ast.CallExpr)
+	_, isTuple := p.typeOf(arguments[0]).(*types.Tuple)
+	return isTuple || isCall && isUnknown(p.typeOf(arguments[0]))
 }
 
 // parametersOf starts with the receiver, if there is one.

@@ -577,6 +577,30 @@ test "a controller that comes out of imported code is still seen" {
     == "AB BB CB"
 }
 
+test "an exported method of such a controller may change the mode" {
+  expect not keeps_guard(
+    each(
+      `hw.Load().(*T).Reset()`,
+      `var held hw.Pointer[T]; held.Load().Reset()`,
+      `for _, u := range hw.Sorted([]*T{t}) { u.Reset() }`,
+      `var all [hw.Count]T; hw.Call(all[0].Reset)`,
+    ),
+    sets_a,
+  )
+}
+
+test "such a controller may be overwritten" {
+  head = `import "hw"; type S struct{ now *T }; func put[V any](p *V, v V, _ hw.Time) { *p = v }; `
+  body = each(
+    `var a, b hw.Pointer[T]; *a.Load() = *b.Load()`,
+    `var all [hw.Count]T; all[0] = all[1]`,
+    `clear(make([]T, hw.Count))`,
+    `put(t, T{}, hw.Now())`,
+  )
+  expect pairs_with(head, body) == every_pair
+  expect pairs(head + `func F() { hw.Load().(*S).now = &T{mode: B} }`, "S.now.mode") == "AB BB CB"
+}
+
 test "code beside an imported value is read, though go/types skips it" {
   step = sets_a + `func step(t *T) int { t.Reset(); return 1 }`
   expect not keeps_guard(each(`_ = hw.Buffer[:step(t)]`, `_ = hw.Table{step(t): 1}`), step)

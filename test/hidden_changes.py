@@ -105,6 +105,27 @@ def function_value(random):
     return f"current = t\n{body}", declarations
 
 
+def lost_type(random):
+    """Uses controllers whose types depend on an import. Each way makes $b from the pointer $a."""
+    ways = [
+        "$b := hw.Same($a)", "$b := hw.Same(any($a)).(*T)", "$b, _ := hw.Same(any($a)).(*T)",
+        "var b$b hw.Box[*T]; b$b.Value = $a; $b := b$b.Get()",
+        "var s$b struct{ held boxed }; s$b.held.Value = $a; $b := s$b.held.Get()",
+        "var a$b [hw.Count]*T; a$b[0] = $a; $b := a$b[0]", "l$b := make([]*T, hw.Count); l$b[0] = $a; $b := l$b[0]",
+        "$b := pack($a).Value", "$b := pick($a, hw.Number(0))", "$b := hw.Same(func() *T { return $a })()",
+    ]
+    way = Template(random.choice(ways))
+    setup = f"{way.substitute(a='t', b='u')}; {way.substitute(a='idle()', b='w')}; _ = w"
+    loop = random.choice(["for {", "for _, u := range append(hw.Same([]*T{}), u) {"])
+    change = random.choice(["u.$callback()", "u.$callback()", "hw.Call(u.$callback)", "f := u.$callback; f()",
+                            tracing.assign("*u", "*w"), tracing.call("", "put", "u, *w")])
+    declarations = ["type boxed = hw.Box[*T]; func pack(t *T) hw.Box[*T] { return hw.Box[*T]{Value: t} }",
+                    "func pick[V any](v V, _ hw.Number) V { return v }", "func idle() *T { return &$idle }"]
+    if "put" in change:
+        declarations.append(f"func put[V any](p *V, v V«, via string») {{ {tracing.assign('*p', 'v')} }}")
+    return f"{setup}\n{loop}\nGUARD\n{change}\nASSIGN\nbreak }}", "\n".join(declarations)
+
+
 def beside_import(random):
     """Puts a call that returns 0 wherever a number can go beside an imported value."""
     places = ["len(hw.List[%s:0])", "len(hw.List[:%s])", "len(hw.List[:0:%s])", "hw.List[%s]", "hw.Same(%s)",
@@ -121,8 +142,8 @@ def beside_import(random):
 
 
 # Each returns a body that has GUARD and then ASSIGN, and its declarations. t.$callback is a method that
-# may change the mode, and $f is t's field. The number is how many to draw.
-KINDS = {handed_callback: 120, outside_callee: 80, function_value: 50, beside_import: 60}
+# may change the mode, $f is t's field and $idle a controller in mode A. The number is how many to draw.
+KINDS = {handed_callback: 120, outside_callee: 80, function_value: 50, lost_type: 80, beside_import: 60}
 
 DRIVER = "func Run(func(int) int) { t := newController(B, nil); t.Entry() }"
 
@@ -134,7 +155,7 @@ def package(body, declarations, layout, callback):
         f"func (t *T) Poke() {{ {tracing.assign(field, 'A')} }}", "func (t *T) Rest() {}",
         declarations, f"func (t *T) Entry() {{\n{body}\n}}"])
     code = code.replace("GUARD", "if $f != B { return }").replace("ASSIGN", tracing.assign(field, "C"))
-    code = Template(code).substitute(f=field, callback=callback)
+    code = Template(code).substitute(f=field, idle=layout.new_controller("A", "nil"), callback=callback)
     return tracing.Package({"p.go": tracing.go_file(code)}, DRIVER, random_modes.FOUR_INTEGERS, layout, run_count=1)
 
 

@@ -101,6 +101,9 @@ func (Runner) Lock() { Other.Poke() }
 var Other Poker
 func Same[V any](v V) V { return v }
 type Number int
+type Box[V any] struct{ Value V }
+func (b Box[V]) Get() V { return b.Value }
+const Count = 1
 type Ticker func(Number, int)
 func Two() (Number, int) { return 0, 0 }
 type Table map[int]int

@@ -39,9 +39,11 @@ type program struct {
 	contents      map[*types.Var][]ast.Expr // see contents.go
 	uses          map[use]*routine
 
-	routes                               map[types.Type][]path // a cache for routesIn
-	links                                map[types.Type]bool   // a cache for linksToField
-	parametersMayHold, parametersMayLink bool                  // what type parameters may stand for
+	typedBy                              map[types.Object]ast.Node // see lost.go
+	makeups                              map[types.Object]makeup   // a cache for makeupOfName
+	routes                               map[types.Type][]path     // a cache for routesIn
+	links                                map[types.Type]bool       // a cache for linksToField
+	parametersMayHold, parametersMayLink bool                      // what type parameters may stand for
 }
 
 // Describe fails if the package doesn't compile, or has no such field.
@@ -50,6 +52,7 @@ func Describe(files []File, query Query) (Description, error) {
 	if err != nil {
 		return Description{}, err
 	}
+	source.indexFields()
 	chain, err := source.findField(query.Field)
 	if err != nil {
 		return Description{}, err
@@ -60,6 +63,7 @@ func Describe(files []File, query Query) (Description, error) {
 		return Description{}, err
 	}
 	p.examineVariables()
+	p.examineDeclarations()
 	p.examineTypeArguments()
 	p.inspect(func(node ast.Node) { p.isAddressTaken = p.isAddressTaken || p.takesAddress(node) })
 	p.indexRoutines()

@@ -127,7 +127,7 @@ func (p *program) directEffects(node ast.Node) (own effect, callees []*routine) 
 
 // isRelink reports whether assigning to the target may make a fragile path name another controller.
 func (p *program) isRelink(target ast.Expr) bool {
-	return !p.isPrivate(p.variableOf(target)) && p.linksToField(p.typeOf(target))
+	return !p.isPrivate(p.variableOf(target)) && (p.linksToField(p.typeOf(target)) || p.lostMakeup(target)&controller != 0)
 }
 
 // iterationEffects returns what may happen between two turns of a range loop.
@@ -169,7 +169,8 @@ func (p *program) callEffects(call *ast.CallExpr) (effect, []*routine) {
 	if p.mayLeavePackage(call) {
 		own, callees = p.outsideEffects(call)
 	}
-	if name == nil || p.info.Uses[name] != nil || p.mayBeOwnMethod(call) {
+	selector, isSelector := ast.Unparen(call.Fun).(*ast.SelectorExpr)
+	if !isSelector || p.info.Uses[selector.Sel] != nil || p.mayBeOwnMember(selector) {
 		callees = append(callees, p.calleesOf(call)...)
 	}
 	return own, callees
@@ -180,9 +181,9 @@ func (p *program) builtinEffects(name string, arguments []ast.Expr) effect {
 	case "recover":
 		return recovers
 	case "append", "clear", "copy", "delete":
-		if t := p.typeOf(arguments[0]); p.holdsField(elementType(t)) {
+		if t, lost := p.typeOf(arguments[0]), p.lostMakeup(arguments[0]); p.holdsField(elementType(t)) || lost&inPlace != 0 {
 			return disturbs
-		} else if p.linksToField(t) {
+		} else if p.linksToField(t) || lost&controller != 0 {
 			return relinks
 		}
 	}

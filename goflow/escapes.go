@@ -50,7 +50,8 @@ func (p *program) isEscape(node ast.Node) bool {
 	name := p.calledName(call)
 	switch object := p.info.Uses[name].(type) {
 	case *types.Builtin:
-		return (object.Name() == "copy" || object.Name() == "clear") && p.mayBeControllerSlice(first)
+		return (object.Name() == "copy" || object.Name() == "clear") &&
+			(p.mayBeControllerSlice(first) || p.lostMakeup(call.Args[0])&inPlace != 0)
 	case nil:
 		// A decoder, such as json.Unmarshal, can set an exported field.
 		return name != nil && p.field.Exported() && isDecoder(name.Name) &&

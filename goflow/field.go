@@ -49,14 +49,7 @@ func (s *source) fieldByChain(chain string) (fields []*types.Var, err error) {
 }
 
 func (s *source) fieldByName(name string) ([]*types.Var, error) {
-	var fields []*types.Var
-	s.inspect(func(node ast.Node) {
-		if ident, ok := node.(*ast.Ident); ok && ident.Name == name {
-			if field, ok := s.info.Defs[ident].(*types.Var); ok && field.IsField() {
-				fields = append(fields, field)
-			}
-		}
-	})
+	fields := s.fields[name]
 	switch len(fields) {
 	case 0:
 		return nil, fmt.Errorf("no struct has a field %s", name)
@@ -64,6 +57,17 @@ func (s *source) fieldByName(name string) ([]*types.Var, error) {
 		return fields, nil
 	}
 	return nil, fmt.Errorf("%d structs have a field %s, so name one, as in Type.%[2]s", len(fields), name)
+}
+
+func (s *source) indexFields() {
+	s.fields = map[string][]*types.Var{}
+	s.inspect(func(node ast.Node) {
+		if ident, ok := node.(*ast.Ident); ok {
+			if field, ok := s.info.Defs[ident].(*types.Var); ok && field.IsField() {
+				s.fields[ident.Name] = append(s.fields[ident.Name], field)
+			}
+		}
+	})
 }
 
 // isField reports whether an object is the mode field, in any instance of a generic struct.

@@ -1,6 +1,7 @@
 package goflow
 
 import (
+	"go/ast"
 	"go/types"
 	"slices"
 )
@@ -109,7 +110,15 @@ func (p *program) examineTypeArguments() {
 			mayLink = mayLink || p.linksToField(instance.TypeArgs.At(index))
 		}
 	}
+	p.inspect(func(node ast.Node) {
+		for _, argument := range p.lostTypeArguments(node) {
+			if p.makeupOf(argument)&controller != 0 {
+				mayHold, mayLink = true, true
+			}
+		}
+	})
 	p.parametersMayHold, p.parametersMayLink = mayHold, mayLink
 	clear(p.routes)
 	clear(p.links)
+	clear(p.makeups)
 }

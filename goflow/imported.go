@@ -45,12 +45,6 @@ func (p *program) mayLeavePackage(call *ast.CallExpr) bool {
 	return !isLiteral && !p.info.Types[call.Fun].IsType()
 }
 
-// mayBeOwnMethod reports whether a call that go/types couldn't look up may be of a method of ours.
-func (p *program) mayBeOwnMethod(call *ast.CallExpr) bool {
-	selector, ok := ast.Unparen(call.Fun).(*ast.SelectorExpr)
-	return ok && (!selector.Sel.IsExported() || types.IsInterface(p.typeOf(selector.X)))
-}
-
 // A manner is how a value takes part in a call that may leave the package.
 type manner int
 
@@ -114,6 +108,9 @@ func (p *program) effectsIfGiven(value ast.Expr, isPrinting bool) (own effect, c
 		for _, signature := range signaturesIn(t) {
 			callees = append(callees, p.valuesOfType(signature)...)
 		}
+	}
+	if method, ok := ast.Unparen(value).(*ast.SelectorExpr); ok && p.mayBeOwnMember(method) {
+		callees = append(callees, p.methodsSelected(method)...)
 	}
 	if !isPrinting && p.linksToField(t) || isPointer(t) && p.mayBePointedField(pointee(t)) {
 		own = disturbs

@@ -27,6 +27,7 @@ type source struct {
 	skipped []string // the files that build constraints leave out
 	pkg     *types.Package
 	info    *types.Info
+	fields  map[string][]*types.Var // of every struct, by name
 }
 
 func load(files []File, tags []string) (*source, error) {

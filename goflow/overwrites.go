@@ -26,7 +26,25 @@ func (p *program) routesOverwritten(target, source ast.Expr) []path {
 	if isUnknown(t) && source != nil {
 		t = p.typeOf(source)
 	}
+	if isUnknown(t) && p.mayHoldField(target) {
+		return []path{{anyElement}}
+	}
 	return p.routesIn(t)
+}
+
+// mayHoldField reports whether a target whose type is lost may be a controller, or a part with the field.
+func (p *program) mayHoldField(target ast.Expr) bool {
+	switch e := ast.Unparen(target).(type) {
+	case *ast.StarExpr:
+		return p.lostMakeup(e)&controller != 0
+	case *ast.IndexExpr:
+		return p.lostMakeup(e)&inPlace != 0
+	case *ast.SelectorExpr:
+		return p.mayBeOwnMember(e) && slices.ContainsFunc(p.fields[e.Sel.Name], func(field *types.Var) bool {
+			return p.holdsField(field.Type())
+		})
+	}
+	return false
 }
 
 // mayBeField reports whether an expression may be the field, though it doesn't plainly select it.
@@ -51,6 +69,11 @@ func (p *program) namedPointerRoute(e ast.Expr) path {
 	if selector, ok := ast.Unparen(e).(*ast.SelectorExpr); ok {
 		if field, ok := p.info.Uses[selector.Sel].(*types.Var); ok {
 			return p.namedPointers[field.Origin()]
+		}
+		for _, field := range p.fields[selector.Sel.Name] {
+			if p.namedPointers[field] != nil && p.mayBeOwnMember(selector) {
+				return p.namedPointers[field]
+			}
 		}
 	}
 	return nil

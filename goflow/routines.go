@@ -63,7 +63,7 @@ func (p *program) indexRoutines() {
 				p.addValues(node, p.implementations(function))
 			}
 		case *ast.SelectorExpr:
-			if !isCalled[node.Sel] && p.info.Uses[node.Sel] != nil {
+			if !isCalled[node.Sel] && (p.info.Uses[node.Sel] != nil || p.mayBeOwnMember(node)) {
 				p.addValues(node, p.methodsSelected(node))
 			}
 		}

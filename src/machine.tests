@@ -589,6 +589,20 @@ test "an exported method of such a controller may change the mode" {
   )
 }
 
+test "an imported value beside a controller isn't taken for one" {
+  declarations =
+    `type U struct{ T; hw.Port; log []hw.Time; timer *hw.Timer }; var all [hw.Count]U; `
+  expect keeps_guard(
+    each(
+      `all[0].timer.Reset()`,
+      `all[0].log[0] = hw.Now()`,
+      `u := new(U); u.Pins[0] = hw.High; u.Line.Reset()`,
+      `timer := hw.NewTimer(t.n, t.mode); timer.Reset()`,
+    ),
+    sets_a + declarations,
+  )
+}
+
 test "such a controller may be overwritten" {
   head = `import "hw"; type S struct{ now *T }; func put[V any](p *V, v V, _ hw.Time) { *p = v }; `
   body = each(

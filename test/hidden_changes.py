@@ -106,7 +106,10 @@ def function_value(random):
 
 
 def lost_type(random):
-    """Uses controllers whose types depend on an import. Each way makes $b from the pointer $a."""
+    """Uses controllers whose types depend on an import. Each way makes $b from the pointer $a.
+
+    There's no twin, since u could just as well be an imported value that holds t.
+    """
     ways = [
         "$b := hw.Same($a)", "$b := hw.Same(any($a)).(*T)", "$b, _ := hw.Same(any($a)).(*T)",
         "var b$b hw.Box[*T]; b$b.Value = $a; $b := b$b.Get()",
@@ -117,7 +120,7 @@ def lost_type(random):
     way = Template(random.choice(ways))
     setup = f"{way.substitute(a='t', b='u')}; {way.substitute(a='idle()', b='w')}; _ = w"
     loop = random.choice(["for {", "for _, u := range append(hw.Same([]*T{}), u) {"])
-    change = random.choice(["u.$callback()", "u.$callback()", "hw.Call(u.$callback)", "f := u.$callback; f()",
+    change = random.choice(["u.Poke()", "u.Poke()", "hw.Call(u.Poke)", "f := u.Poke; f()",
                             tracing.assign("*u", "*w"), tracing.call("", "put", "u, *w")])
     declarations = ["type boxed = hw.Box[*T]; func pack(t *T) hw.Box[*T] { return hw.Box[*T]{Value: t} }",
                     "func pick[V any](v V, _ hw.Number) V { return v }", "func idle() *T { return &$idle }"]

@@ -230,6 +230,13 @@ test "an iterator may change the mode before and after a turn" {
   expect keeps_guard(`for range t.n {}`, each_one)
 }
 
+test "a loop's body may change the mode while its iterator waits" {
+  each_one = `func (t *T) each(yield func() bool) { if t.mode == B { yield(); t.mode = C } }`
+  expect pairs_with(each_one, `for range t.each { t.mode = A }`).contains("AC")
+  looks = `func (t *T) each(yield func() bool) { yield() }`
+  expect pairs_with(looks, `if t.mode == B { for range t.each { t.n++ }; t.mode = C }`) == "BC"
+}
+
 test "imported code only reaches the mode through its arguments" {
   expect keeps_guard(
     each(`time.Sleep(1)`, `fmt.Println(t, t.mode)`, `mu.Unlock()`, `timer.Reset(1)`),

@@ -129,6 +129,22 @@ def lost_type(random):
     return f"{setup}\n{loop}\nGUARD\n{change}\nASSIGN\nbreak }}", "\n".join(declarations)
 
 
+def loop_body(random):
+    """Has the guard in an iterator, and the change in the body of the loop that ranges over it."""
+    parameters, arguments = random.choice([("", ""), ("int", "1"), ("M, hw.Number", "A, 2")])
+    go_type = f"func({parameters}) bool"
+    setup, declarations, variable = travel(random, go_type, "yield")
+    use = random.choice(["%s", "func() { %s }()", "hw.Call(func() { %s })", "for range once { %s }",
+                         "for range func(turn func() bool) { %s; turn() } {}"]) % f"{variable}({arguments})"
+    iterator = f"(yield {go_type}) {{\n{setup}\nGUARD\n{use}\nASSIGN\n}}"
+    ranged, declared = random.choice([
+        ("t.each", f"func (t *T) each{iterator}"), (f"func{iterator}", ""),
+        ("hw.Same(t.all())", f"func (t *T) all() func({go_type}) {{ return func{iterator} }}")])
+    change = random.choice(["t.Poke()", tracing.assign("$f", "A")])
+    return (f"for range {ranged} {{\n{change}\n}}",
+            f"{declarations}\n{declared}\nfunc once(yield func() bool) {{ yield() }}")
+
+
 def beside_import(random):
     """Puts a call that returns 0 wherever a number can go beside an imported value."""
     places = ["len(hw.List[%s:0])", "len(hw.List[:%s])", "len(hw.List[:0:%s])", "hw.List[%s]", "hw.Same(%s)",
@@ -146,7 +162,14 @@ def beside_import(random):
 
 # Each returns a body that has GUARD and then ASSIGN, and its declarations. t.$callback is a method that
 # may change the mode, $f is t's field and $idle a controller in mode A. The number is how many to draw.
-KINDS = {handed_callback: 120, outside_callee: 80, function_value: 50, lost_type: 80, beside_import: 60}
+KINDS = {
+    handed_callback: 120,
+    outside_callee: 80,
+    function_value: 50,
+    lost_type: 80,
+    loop_body: 60,
+    beside_import: 60,
+}
 
 DRIVER = "func Run(func(int) int) { t := newController(B, nil); t.Entry() }"
 

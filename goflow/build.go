@@ -73,7 +73,7 @@ func (b *builder) stop() { b.at = b.newNode() }
 
 // undergo forgets the mode if code that isn't followed may change it.
 func (b *builder) undergo(effects effect, pos token.Pos) {
-	if effects&changes != 0 || effects&relinks != 0 && b.isFragile(b.subject) {
+	if effects&(changes|yields) != 0 || effects&relinks != 0 && b.isFragile(b.subject) {
 		b.step(Step{Kind: Forget, Place: b.placeOf(pos)})
 	}
 }

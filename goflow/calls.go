@@ -189,7 +189,7 @@ func (p *program) canStandFor(parameter *types.Var, place path, meanwhile effect
 	}
 	switch parameter.Type().Underlying().(type) {
 	case *types.Pointer, *types.Slice, *types.Map:
-		return p.linksToField(parameter.Type()) && (meanwhile&relinks == 0 || !p.isFragile(place.then(deref{})))
+		return p.linksToField(parameter.Type()) && (meanwhile&(relinks|yields) == 0 || !p.isFragile(place.then(deref{})))
 	case *types.Struct, *types.Array:
 		return meanwhile&disturbs == 0 // It's a copy, so it's only the same until either one changes.
 	case *types.Basic:

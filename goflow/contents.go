@@ -201,14 +201,14 @@ func (f *filler) pass(call *ast.CallExpr) {
 	if f.info.Uses[f.calledName(call)] == types.Universe.Lookup("copy") {
 		f.insert(call.Args[0], call.Args[1:]...)
 	}
-	signature, isKnown := f.typeOf(call.Fun).Underlying().(*types.Signature)
-	if isKnown && f.staticCallee(call) == nil && isYield(signature) {
+	if f.staticCallee(call) == nil && isYield(f.typeOf(call.Fun)) {
 		for _, argument := range call.Args {
 			if hidesContents(f.typeOf(argument)) {
 				f.yielded = append(f.yielded, argument)
 			}
 		}
 	}
+	signature, isKnown := f.typeOf(call.Fun).Underlying().(*types.Signature)
 	for _, r := range f.calleesOf(call) {
 		parameters := parametersOf(r.signature)
 		if isReceiverFirst := isKnown && signature.Params().Len() == len(parameters); !isReceiverFirst {

@@ -67,6 +67,7 @@ func Describe(files []File, query Query) (Description, error) {
 	p.examineTypeArguments()
 	p.inspect(func(node ast.Node) { p.isAddressTaken = p.isAddressTaken || p.takesAddress(node) })
 	p.indexRoutines()
+	p.addLoopBodies()
 	p.examineContents()
 	p.indexUses()
 	p.findEffects()

@@ -14,13 +14,14 @@ type effect uint8
 const (
 	changes  effect = 1 << iota // changes a mode
 	relinks                     // points a pointer, a slice or a map at another controller
+	yields                      // runs the body of a loop that ranges over an iterator, which may do either
 	recovers                    // stops a panic
 	stores                      // has an assignment to the field
 	reads                       // mentions the field
 	halts                       // panics or exits on purpose
 
-	// Taking a lock or using a channel lets other goroutines' work show, so it may do both.
-	disturbs = changes | relinks
+	// Taking a lock or using a channel lets other goroutines' work show, so it may do all three.
+	disturbs = changes | relinks | yields
 
 	// These say whether a call is worth following, so they only pass through calls that can be.
 	visible = stores | reads | halts
@@ -41,6 +42,9 @@ func (p *program) findEffects() {
 			if node, ok := node.(*ast.CallExpr); ok && p.staticCallee(node) != nil {
 				passes |= visible
 			}
+			if node, ok := node.(*ast.RangeStmt); ok {
+				passes &= p.passedToLoop(node)
+			}
 			for _, callee := range callees {
 				calls[callee] = append(calls[callee], call{r, passes})
 			}
@@ -53,13 +57,22 @@ func (p *program) findEffects() {
 			calls[callee] = append(calls[callee], call{r, ^visible})
 		}
 	}
-	for pending := slices.Collect(maps.Keys(calls)); len(pending) > 0; pending = pending[1:] {
-		for _, call := range calls[pending[0]] {
-			if added := pending[0].effects & call.passes &^ call.caller.effects; added != 0 {
-				call.caller.effects |= added
-				pending = append(pending, call.caller)
+	passUp := func(pending []*routine) {
+		for ; len(pending) > 0; pending = pending[1:] {
+			for _, call := range calls[pending[0]] {
+				if added := pending[0].effects & call.passes &^ call.caller.effects; added != 0 {
+					call.caller.effects |= added
+					pending = append(pending, call.caller)
+				}
 			}
 		}
+	}
+	passUp(slices.Collect(maps.Keys(calls)))
+	if p.anyLoopDisturbs() {
+		for _, body := range p.loopBodies {
+			body.effects = yields
+		}
+		passUp(p.loopBodies)
 	}
 }
 
@@ -128,35 +141,6 @@ func (p *program) directEffects(node ast.Node) (own effect, callees []*routine) 
 // isRelink reports whether assigning to the target may make a fragile path name another controller.
 func (p *program) isRelink(target ast.Expr) bool {
 	return !p.isPrivate(p.variableOf(target)) && (p.linksToField(p.typeOf(target)) || p.lostMakeup(target)&controller != 0)
-}
-
-// iterationEffects returns what may happen between two turns of a range loop.
-func (p *program) iterationEffects(s *ast.RangeStmt) (own effect, callees []*routine) {
-	t := p.typeOf(s.X)
-	_, isChannel := t.Underlying().(*types.Chan)
-	_, isFunction := t.Underlying().(*types.Signature)
-	mayBeEither := isUnknown(t) || isTypeParameter(t)
-	if isChannel || mayBeEither && s.Value == nil {
-		own = disturbs
-	}
-	if isFunction || mayBeEither {
-		callees = p.valuesWhere(isIterator)
-	}
-	return own, callees
-}
-
-func isIterator(signature *types.Signature) bool {
-	if signature.Params().Len() != 1 || signature.Results().Len() != 0 {
-		return false
-	}
-	_, takesFunction := signature.Params().At(0).Type().Underlying().(*types.Signature)
-	return takesFunction
-}
-
-// isYield reports whether a function has a type that an iterator's parameter may have.
-func isYield(signature *types.Signature) bool {
-	results := signature.Results()
-	return signature.Params().Len() <= 2 && results.Len() == 1 && types.Identical(results.At(0).Type(), types.Typ[types.Bool])
 }
 
 func (p *program) callEffects(call *ast.CallExpr) (effect, []*routine) {

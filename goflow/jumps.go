@@ -95,11 +95,12 @@ func (b *builder) forStatement(s *ast.ForStmt, label string) {
 func (b *builder) rangeStatement(s *ast.RangeStmt, label string) {
 	b.evaluate(s.X)
 	head := b.newNode()
-	own, iterators := b.iterationEffects(s)
+	own, _ := b.iterationEffects(s)
+	ofIterator := b.iteratorEffects(s)
 	b.within(label, head, func(end int) {
-		b.exits[len(b.exits)-1].onLeaving = total(0, iterators)
+		b.exits[len(b.exits)-1].onLeaving = ofIterator
 		b.join(head)
-		b.undergo(total(own, iterators), s.Pos())
+		b.undergo(own|ofIterator, s.Pos())
 		b.edge(end, Step{Kind: Pass})
 		b.assign(targetsOf(s), nil)
 		b.statement(s.Body)

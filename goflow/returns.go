@@ -46,8 +46,7 @@ func (p *program) effectsAtReturn(r *routine) (all effect) {
 		case *ast.DeferStmt:
 			all |= p.effectsOf(node.Call)
 		case *ast.RangeStmt:
-			_, iterators := p.iterationEffects(node)
-			all |= total(0, iterators)
+			all |= p.iteratorEffects(node)
 		}
 	})
 	return all

@@ -21,6 +21,8 @@ type routineIndex struct {
 	literals    map[*ast.FuncLit]*routine
 	methods     map[string][]*routine
 	values      []functionValue
+	loopBodies  []*routine // see addLoopBodies
+	yielding    []*routine // those with a parameter that may be an iterator's yield
 	hasGenerics bool
 }
 

@@ -501,6 +501,13 @@ test "a function that recovers may stop partway" {
   expect pairs_with(risky, `if t.mode == A { t.risky(); t.mode = C }`).contains("BC")
 }
 
+test "deferred imported code may recover too, unless it only cleans up" {
+  risky = `import "hw"; func (t *T) risky() { DEFER; t.mode = B; t.n /= t.n; t.mode = A }`
+  body = `t.risky(); t.mode = C`
+  expect pairs_with(risky.replace("DEFER", "defer hw.HandleCrash()"), body).contains("BC")
+  expect not pairs_with(risky.replace("DEFER", "defer hw.Bus.Unlock()"), body).contains("BC")
+}
+
 test "replacing a whole controller assigns its mode" {
   expect pairs_in(`if t.mode == A { *t = T{mode: B}; t.mode = C }`) == "AB BC"
   expect pairs_in(`if t.mode == B { *t = T{n: 1} }`) == "BA"

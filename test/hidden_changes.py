@@ -145,6 +145,17 @@ def loop_body(random):
             f"{declarations}\n{declared}\nfunc once(yield func() bool) {{ yield() }}")
 
 
+def recovery(random):
+    """Has a helper stop halfway. What it defers recovers, and may be the package's or an import's."""
+    setup, declarations, variable = travel(random, "func()", random.choice(["hw.Survive", "hw.Runner{}.Rescue", "survive"]))
+    deferred = random.choice(["defer hw.Survive()", "defer hw.Runner{}.Rescue()", f"{setup}\ndefer {variable}()",
+                              "var r interface{ Rescue() } = hw.Runner{}; defer r.Rescue()"])
+    stop = random.choice(['panic("stop")', "_ = hw.List[len(hw.List)]"])
+    return (f"GUARD\nt.risky()\nASSIGN",
+            f"func (t *T) risky() {{\n{deferred}\nt.Poke()\n{stop}\n{tracing.assign('$f', 'B')}\n}}\n"
+            f"func survive() {{ recover() }}\n{declarations}")
+
+
 def beside_import(random):
     """Puts a call that returns 0 wherever a number can go beside an imported value."""
     places = ["len(hw.List[%s:0])", "len(hw.List[:%s])", "len(hw.List[:0:%s])", "hw.List[%s]", "hw.Same(%s)",
@@ -168,6 +179,7 @@ KINDS = {
     function_value: 50,
     lost_type: 80,
     loop_body: 60,
+    recovery: 40,
     beside_import: 60,
 }
 

@@ -99,6 +99,8 @@ func (Runner) Run(callback func()) { callback() }
 func (Runner) Visit(x any) { Poke(x) }
 func (Runner) Lock() { Other.Poke() }
 var Other Poker
+func Survive() { recover() }
+func (Runner) Rescue() { recover() }
 func Same[V any](v V) V { return v }
 type Number int
 type Box[V any] struct{ Value V }

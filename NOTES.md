@@ -39,6 +39,8 @@
   or decoding into an exported field counts as every transition.
 - Once such an address is taken, any write through a pointer to the field's underlying type, or to a type
   parameter, counts as an assignment.
+- A deferred call of outside code may recover from a panic, so its function may stop partway. That isn't
+  so of `fmt` and `log`, or of a name that ends in cancel, close, done, flush, release, stop or unlock.
 - An exported function, a function value, a deferred call and a goroutine may start in any mode. So may
   a recursive call, and a helper that's called again after one entry point has repeated 256 KB of source.
 - `_test.go` files aren't read. Build constraints are matched for the machine that runs the command.

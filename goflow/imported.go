@@ -3,6 +3,7 @@ package goflow
 import (
 	"go/ast"
 	"go/types"
+	"regexp"
 	"slices"
 	"strings"
 )
@@ -13,6 +14,7 @@ var (
 	waitingMethods    = []string{"Lock", "RLock", "TryLock", "TryRLock", "Wait", "Acquire"}
 	printingPackages  = []string{"errors", "fmt", "log"}
 	methodsOfPrinting = []string{"Error", "Format", "GoString", "String", "Write"}
+	cleanups          = regexp.MustCompile(`(?i)(cancel|close|done|flush|release|stop|unlock)$`)
 )
 
 // outsideEffects assumes that outside code only reaches this package through the call's arguments, and
@@ -36,6 +38,8 @@ func (p *program) outsideEffects(call *ast.CallExpr) (own effect, callees []*rou
 // mayLeavePackage is true of an exported method of an interface, and of most function values.
 func (p *program) mayLeavePackage(call *ast.CallExpr) bool {
 	switch object := p.info.Uses[p.calledName(call)].(type) {
+	case *types.Builtin:
+		return false
 	case *types.Func:
 		return p.staticCallee(call) == nil && (object.Exported() || object.Signature().Recv() == nil)
 	case *types.Var:
@@ -43,6 +47,13 @@ func (p *program) mayLeavePackage(call *ast.CallExpr) bool {
 	}
 	_, isLiteral := ast.Unparen(call.Fun).(*ast.FuncLit)
 	return !isLiteral && !p.info.Types[call.Fun].IsType()
+}
+
+// mayRecoverOutside reports whether a deferred call may be of outside code that stops a panic.
+func (p *program) mayRecoverOutside(call *ast.CallExpr) bool {
+	name := p.calledName(call)
+	isHarmless := name != nil && cleanups.MatchString(name.Name) || slices.Contains(printingPackages, p.calledPackage(call))
+	return p.mayLeavePackage(call) && !isHarmless
 }
 
 // A manner is how a value takes part in a call that may leave the package.

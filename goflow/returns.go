@@ -45,6 +45,9 @@ func (p *program) effectsAtReturn(r *routine) (all effect) {
 		switch node := node.(type) {
 		case *ast.DeferStmt:
 			all |= p.effectsOf(node.Call)
+			if p.mayRecoverOutside(node.Call) {
+				all |= recovers
+			}
 		case *ast.RangeStmt:
 			all |= p.iteratorEffects(node)
 		}

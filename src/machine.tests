@@ -96,6 +96,17 @@ test "a controller may be embedded, an element, or behind a pointer" {
   expect pairs_in_zones(`if s.now.mode == A { s.now = u; s.now.mode = B }`) == "AB BB CB"
 }
 
+test "a key or an index that changes names another controller" {
+  head = `type K struct{ n int }; func F(all map[K]*T, k K, list []T, i int) { `
+  body = each(
+    `if all[k].mode == A { k.n++; all[k].mode = B } }`,
+    `p := &k.n; if all[k].mode == A { *p = 1; all[k].mode = B } }`,
+    `if list[i].mode == A { i, list = 0, list; list[i].mode = B } }`,
+  )
+  expect pairs(head + body) == "AB BB CB"
+  expect pairs(head + `if all[k].mode == A { all[k].mode = B } }`) == "AB"
+}
+
 test "a switch narrows the modes in each clause" {
   expect pairs_in(`switch t.mode { case A: t.mode = B; case B, C: t.mode = A }`) == "AB BA CA"
   expect pairs_in(`switch t.mode { default: t.mode = A; case A, B: }`) == "CA"

@@ -140,7 +140,7 @@ def loop_body(random):
     ranged, declared = random.choice([
         ("t.each", f"func (t *T) each{iterator}"), (f"func{iterator}", ""),
         ("hw.Same(t.all())", f"func (t *T) all() func({go_type}) {{ return func{iterator} }}")])
-    change = random.choice(["t.Poke()", tracing.assign("$f", "A")])
+    change = random.choice(["t.Poke()", tracing.assign("t.$path", "A")])
     return (f"for range {ranged} {{\n{change}\n}}",
             f"{declarations}\n{declared}\nfunc once(yield func() bool) {{ yield() }}")
 
@@ -152,8 +152,27 @@ def recovery(random):
                               "var r interface{ Rescue() } = hw.Runner{}; defer r.Rescue()"])
     stop = random.choice(['panic("stop")', "_ = hw.List[len(hw.List)]"])
     return (f"GUARD\nt.risky()\nASSIGN",
-            f"func (t *T) risky() {{\n{deferred}\nt.Poke()\n{stop}\n{tracing.assign('$f', 'B')}\n}}\n"
+            f"func (t *T) risky() {{\n{deferred}\nt.Poke()\n{stop}\n{tracing.assign('t.$path', 'B')}\n}}\n"
             f"func survive() {{ recover() }}\n{declarations}")
+
+
+def moved_key(random):
+    """Changes a key from all zeros to its second value, so that all[k] is another controller."""
+    go_type, second, number = random.choice([
+        ("int", "1", "k"), ("key", "key{n: 1}", "k.n"), ("[1]int", "[1]int{1}", "k[0]"),
+        ("struct{ key }", "struct{ key }{key{1}}", "k.n"), ("[1]key", "[1]key{{1}}", "k[0].n"),
+        ("hw.Box[int]", "hw.Box[int]{Value: 1}", "k.Value")])
+    ways = [("", f"{number}++"), ("", f"({number}) = 1"), (f"p := &{number}", "*p = 1"), ("", f"hw.Set(&{number}, 1)"),
+            (f"f := func() {{ {number}++ }}", "f()"), ("", f"for {number} = range 2 {{}}"),
+            ("", f"k, all = {second}, all"), ("", f"all, k = all, {second}")]
+    if number.endswith(".n"):
+        ways.append(("", f"{number[:-2]}.bump()"))
+    if go_type == "[1]int":
+        ways += [("s := k[:]", "s[0] = 1"), ("", "copy(k[:], []int{1})")]
+    setup, change = random.choice(ways)
+    return (f"var k {go_type}; all := map[{go_type}]*T{{k: t, {second}: &$idle}}; {setup}\n"
+            f"if all[k].$path != B {{ return }}\n{change}\n{tracing.assign('all[k].$path', 'C')}",
+            "type key struct{ n int }; func (k *key) bump() { k.n++ }")
 
 
 def beside_import(random):
@@ -171,8 +190,9 @@ def beside_import(random):
             "func step(t *T) int { t.$callback(); return 0 }; func (t *T) step() int { return step(t) }")
 
 
-# Each returns a body that has GUARD and then ASSIGN, and its declarations. t.$callback is a method that
-# may change the mode, $f is t's field and $idle a controller in mode A. The number is how many to draw.
+# How many to draw of each kind. One returns a body, in which GUARD lets only B pass and ASSIGN stores C,
+# and its declarations. t.$callback is a method that may change the mode, t.$path is the field, and
+# $idle is a controller in mode A.
 KINDS = {
     handed_callback: 120,
     outside_callee: 80,
@@ -180,6 +200,7 @@ KINDS = {
     lost_type: 80,
     loop_body: 60,
     recovery: 40,
+    moved_key: 60,
     beside_import: 60,
 }
 
@@ -192,8 +213,8 @@ def package(body, declarations, layout, callback):
         *random_modes.FOUR_INTEGERS.declarations, layout.declaration(), "var Flip func(int) bool",
         f"func (t *T) Poke() {{ {tracing.assign(field, 'A')} }}", "func (t *T) Rest() {}",
         declarations, f"func (t *T) Entry() {{\n{body}\n}}"])
-    code = code.replace("GUARD", "if $f != B { return }").replace("ASSIGN", tracing.assign(field, "C"))
-    code = Template(code).substitute(f=field, idle=layout.new_controller("A", "nil"), callback=callback)
+    code = code.replace("GUARD", f"if {field} != B {{ return }}").replace("ASSIGN", tracing.assign(field, "C"))
+    code = Template(code).substitute(path=field[2:], idle=layout.new_controller("A", "nil"), callback=callback)
     return tracing.Package({"p.go": tracing.go_file(code)}, DRIVER, random_modes.FOUR_INTEGERS, layout, run_count=1)
 
 

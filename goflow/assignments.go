@@ -29,7 +29,7 @@ func (b *builder) assign(targets, sources []ast.Expr) {
 		stores = append(stores, b.storeUpdates(target, source, values[index], isStale)...)
 		if v := b.variableOf(target); v != nil {
 			var mode Operand
-			if b.subject.startsAt(v) {
+			if b.subject.startsAt(v) && !slices.ContainsFunc(targets, b.isSubjectsKey) {
 				mode = b.modeWithin(source, b.subject[1:], isStale)
 			}
 			variables = append(variables, b.variableUpdates(v, values[index], mode)...)
@@ -50,6 +50,11 @@ func (b *builder) assign(targets, sources []ast.Expr) {
 	if index := slices.IndexFunc(targets, b.isRelink); index >= 0 {
 		b.undergo(relinks, targets[index].Pos())
 	}
+}
+
+func (b *builder) isSubjectsKey(target ast.Expr) bool {
+	v := b.variableOf(target)
+	return v != nil && slices.Contains(b.subject, any(element{v}))
 }
 
 // holdsSubject reports whether assigning to the target sets the subject, and can't move the target.

@@ -33,6 +33,7 @@ type program struct {
 	isAddressTaken bool // of the field, anywhere
 	reassigned     map[*types.Var]bool
 	shared         map[*types.Var]bool // the variables that can change through a pointer or in a closure
+	changedInPart  map[*types.Var]bool // those with a field or an element that may be set
 	closures       map[*types.Var]bool // those that are declared with a function literal, and not assigned again
 
 	namedPointers map[*types.Var]path       // see pointersIn

@@ -118,5 +118,6 @@ func (b *builder) indexOf(e ast.Expr) (element, bool) {
 	}
 	place := b.pathOf(e)
 	v, _ := place[0].(*types.Var)
-	return element{v}, len(place) == 1 && b.isPrivate(v)
+	isSteady := b.isPrivate(v) && !b.changedInPart[v] && !b.changedInPart[b.variableOf(e)]
+	return element{v}, len(place) == 1 && isSteady
 }

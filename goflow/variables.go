@@ -1,6 +1,7 @@
 package goflow
 
 import (
+	"cmp"
 	"go/ast"
 	"go/token"
 	"go/types"
@@ -84,14 +85,43 @@ func hasPointerReceiver(method *types.Func) bool {
 	return receiver != nil && isPointer(receiver.Type())
 }
 
+// wholeOf returns k for k.floor, k[0] and k[:], if k may be a struct or an array.
+func (s *source) wholeOf(part ast.Expr) *types.Var {
+	var whole ast.Expr
+	switch part := ast.Unparen(part).(type) {
+	case *ast.SelectorExpr:
+		whole = part.X
+	case *ast.IndexExpr:
+		whole = part.X
+	case *ast.SliceExpr:
+		whole = part.X
+	default:
+		return nil
+	}
+	switch s.typeOf(whole).Underlying().(type) {
+	case *types.Pointer, *types.Slice, *types.Map:
+		return nil
+	case *types.Basic:
+		if !isUnknown(s.typeOf(whole)) {
+			return nil
+		}
+	}
+	return cmp.Or(s.variableOf(whole), s.wholeOf(whole))
+}
+
 // examineVariables notes how each variable can change.
 func (p *program) examineVariables() {
 	p.shared, p.reassigned = map[*types.Var]bool{}, map[*types.Var]bool{}
-	p.closures = map[*types.Var]bool{}
+	p.closures, p.changedInPart = map[*types.Var]bool{}, map[*types.Var]bool{}
 	p.inspect(func(node ast.Node) {
+		p.changedInPart[p.wholeOf(p.addressTakenBy(node))] = true
+		if slice, ok := node.(*ast.SliceExpr); ok { // Slicing an array takes its address.
+			p.changedInPart[p.wholeOf(slice)] = true
+		}
 		p.shared[p.variableOf(p.addressTakenBy(node))] = true
 		for index, target := range targetsOf(node) {
 			v := p.variableOf(target)
+			p.changedInPart[p.wholeOf(target)] = true
 			_, isLiteral := sourceFor(node, index).(*ast.FuncLit)
 			p.reassigned[v], p.closures[v] = true, isLiteral && v != nil && v.Pos() == target.Pos()
 		}
@@ -105,6 +135,7 @@ func (p *program) examineVariables() {
 			}
 		}
 	})
+	delete(p.changedInPart, nil)
 }
 
 // isPrivate reports whether a variable only changes by assignments in its own function.

@@ -105,6 +105,8 @@ test "a key or an index that changes names another controller" {
   )
   expect pairs(head + body) == "AB BB CB"
   expect pairs(head + `if all[k].mode == A { all[k].mode = B } }`) == "AB"
+  above = `; func above(all map[K]*T, k K) M { k.n++; return all[k].mode }`
+  expect pairs(head + `if above(all, k) == A { all[k].mode = B } }` + above) == "AB BB CB"
 }
 
 test "a switch narrows the modes in each clause" {

@@ -577,6 +577,15 @@ test "an exported or embedded field can be written in more ways" {
   ) == 9
 }
 
+test "a decoder may be given the controller by a helper" {
+  load = `import "hw"; type U struct{ Mode M }; func load(v any) { hw.Unmarshal(nil, v) }; `
+  expect transition_count(load + `func F(u *U) { load(u) }`, "U.Mode") == 9
+}
+
+test "an embedded field's pointer method writes it, even if it isn't called by name" {
+  expect transition_count(`type U struct{ M }; func (m *M) Halt() { *m = C }`, "U.M") == 3
+}
+
 test "a write through a pointer to the field cites its own line" {
   rows = machine_of("func F(t *T) \{ p := &t.mode\n*p = B }").transitions
   expect rows.count(row => row.site.place.line == 2) == 3

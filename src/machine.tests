@@ -582,8 +582,37 @@ test "a decoder may be given the controller by a helper" {
   expect transition_count(load + `func F(u *U) { load(u) }`, "U.Mode") == 9
 }
 
+test "any decoder can write an exported field, exactly when it's given the controller" {
+  is_given = each(true, false)
+  target = if is_given { "u" } else { "new(int)" }
+  passed =
+    each("X", "any(X)", "same(X)", "[]any\{X}[0]", "&struct\{ In any }\{X}").replace("X", target)
+  call = each(
+    "hw.Unmarshal(nil, X)",
+    "hw.Unmarshal(X, hw.Strict)",
+    "hw.NewDecoder().Decode(X)",
+    "codec.Decode(X)",
+    "Unmarshal(X)",
+  )
+  declarations = `
+    import "hw"; type U struct{ Mode M }; func same(v any) any { return v }
+    var codec interface{ Decode(any) }; var Unmarshal func(any)
+    `
+  code = "{declarations}\nfunc F(u *U) \{ {call.replace("X", passed)} }"
+  expect transition_count(code, "U.Mode") == if is_given { 9 } else { 0 }
+}
+
 test "an embedded field's pointer method writes it, even if it isn't called by name" {
-  expect transition_count(`type U struct{ M }; func (m *M) Halt() { *m = C }`, "U.M") == 3
+  method = each(`func (m *M) Halt() { *m = C }`, `func (m *M) Halt() { set(m) }`)
+  caller = each(
+    "",
+    `func F(u *U) { interface{ Halt() }(u).Halt() }`,
+    `func F(u *U) { (*U).Halt(u) }`,
+    `func F(u *U) { hw.Run(u) }`,
+  )
+  code = "import \"hw\"; type U struct\{ M }; func set(p *M) \{ *p = C }; {method}\n{caller}"
+  written = machine_of(code, "U.M").transitions.filter(row => row.site.place.line == 1)
+  expect Set.of(written.map(row => row.change)).size == 3
 }
 
 test "a write through a pointer to the field cites its own line" {

@@ -66,6 +66,7 @@ func Describe(files []File, query Query) (Description, error) {
 	p.examineVariables()
 	p.examineDeclarations()
 	p.examineTypeArguments()
+	p.isAddressTaken = p.promotesPointerMethod()
 	p.inspect(func(node ast.Node) { p.isAddressTaken = p.isAddressTaken || p.takesAddress(node) })
 	p.indexRoutines()
 	p.addLoopBodies()

@@ -48,14 +48,29 @@ func (p *program) isEscape(node ast.Node) bool {
 			p.holdsField(pointee(first)) != p.holdsField(pointee(converted.Type))
 	}
 	name := p.calledName(call)
-	switch object := p.info.Uses[name].(type) {
-	case *types.Builtin:
+	if object, ok := p.info.Uses[name].(*types.Builtin); ok {
 		return (object.Name() == "copy" || object.Name() == "clear") &&
 			(p.mayBeControllerSlice(first) || p.lostMakeup(call.Args[0])&inPlace != 0)
-	case nil:
-		// A decoder, such as json.Unmarshal, can set an exported field.
-		return name != nil && p.field.Exported() && isDecoder(name.Name) &&
-			p.linksToField(p.typeOf(call.Args[len(call.Args)-1]))
+	}
+
+	// A decoder, such as json.Unmarshal, can set an exported field.
+	return name != nil && p.field.Exported() && isDecoder(name.Name) && p.mayLeavePackage(call) &&
+		p.mayLeadToField(call.Args)
+}
+
+// mayLeadToField also looks at what the package has put inside the values.
+func (p *program) mayLeadToField(values []ast.Expr) bool {
+	seen := map[*types.Var]bool{}
+	for pending := [][]ast.Expr{values}; len(pending) > 0; pending = pending[1:] {
+		given := p.bundleOf(pending[0]...)
+		if slices.ContainsFunc(given.parts, func(part ast.Expr) bool { return p.linksToField(p.typeOf(part)) }) {
+			return true
+		}
+		for _, v := range given.variables {
+			if !seen[v] {
+				seen[v], pending = true, append(pending, p.contents[v])
+			}
+		}
 	}
 	return false
 }
@@ -97,4 +112,11 @@ func (p *program) takesAddress(node ast.Node) bool {
 	// The method is promoted, perhaps from the field itself.
 	method := selection.Obj().(*types.Func)
 	return p.field.Embedded() && hasPointerReceiver(method) && p.isModeType(pointee(method.Signature().Recv().Type()))
+}
+
+// promotesPointerMethod reports whether the field is embedded, and has a method that takes its address.
+// Other packages and interfaces can call that without the package selecting it.
+func (p *program) promotesPointerMethod() bool {
+	t := p.field.Type()
+	return p.field.Embedded() && types.NewMethodSet(types.NewPointer(t)).Len() > types.NewMethodSet(t).Len()
 }

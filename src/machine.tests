@@ -406,6 +406,19 @@ test "an unnamed constant is a mode if it can be stored" {
     == [`"heat"`]
 }
 
+test "a zero is a mode though its variable may also hold an unknown value" {
+  expect plain_modes(`var next string; if on { next = t.mode + "x" }; t.mode = next`) == [`""`]
+}
+
+test "a constant that only stands for no change isn't a mode" {
+  choice = `next := NONE; if t.on { next = B }; if next != NONE { t.mode = next }`
+  expect pairs_in(choice.replace("NONE", "M(-1)")) == "AB BB CB"
+
+  code = controller("const Stay M = -1; func (t *T) F() \{ {choice.replace("NONE", "Stay")} }")
+  expect extract(Reader.describe(code, Query { field: "T.mode", excluded: ["Stay"] })).modes.size
+    == 3
+}
+
 test "excluding a constant that the code stores doesn't hide it" {
   code = controller(`func (t *T) F() { if t.mode == A { t.mode = B; t.mode = C } }`)
   machine = extract(Reader.describe(code, Query { field: "T.mode", excluded: ["B"] }))

@@ -419,6 +419,43 @@ test "a constant that only stands for no change isn't a mode" {
     == 3
 }
 
+// Whether the constant K is a mode of a plain field, for each type, and for zero and another value.
+// The code may use `unknown`, a variable of the field's type.
+fn is_listed(code: Str, is_zero: Bool) -> Bool {
+  (go_type, zero, nonzero) = each(("string", `""`, `"eco"`), ("int", "0", "-7"))
+  literal = if is_zero { zero } else { nonzero }
+  head = "type M = {go_type}; const K = {literal}; type T struct\{ mode M; on bool }; var unknown M"
+  machine = extract(Reader.describe(package("{head}\n{code}"), Query { field: "mode" }))
+  machine.modes.any(mode => mode.names.has(literal))
+}
+
+test "a variable's constant is a mode exactly when it can get to the field" {
+  chooses = each(
+    `next = K`,
+    `if t.on { next = K }`,
+    `next = K; if t.on { next = unknown }`,
+    `next = unknown; for t.on { next = K }`,
+    `switch { case t.on: next = m; default: next = K }`,
+    `next = choose(t.on)`,
+  )
+  (checks, gets_there) = each(
+    ("", true),
+    (`if next != K { return }`, true),
+    (`if next == t.mode { return }`, true),
+    (`if next == K { return }`, false),
+    (`if next == K { next = t.mode }`, false),
+    (`if isK(next) { return }`, false),
+    (`next = m`, false),
+  )
+  stores = each(`t.mode = next`, `t.set(next)`, `*t = T{mode: next}`)
+  helpers = `
+    func (t *T) set(m M) { t.mode = m }; func isK(m M) bool { return m == K }
+    func choose(on bool) M { if on { return K }; return unknown }
+    `
+  code = "{helpers}\nfunc (t *T) F(m, next M) \{ {chooses}\n{checks}\n{stores} }"
+  expect is_listed(code, each(true, false)) == gets_there
+}
+
 test "excluding a constant that the code stores doesn't hide it" {
   code = controller(`func (t *T) F() { if t.mode == A { t.mode = B; t.mode = C } }`)
   machine = extract(Reader.describe(code, Query { field: "T.mode", excluded: ["B"] }))

@@ -30,8 +30,8 @@
 - The field has to be an integer or a string. One with no modes is refused, and so is a declared mode
   whose value is imported.
 - Constants of equal value are one mode, which is shown by its first name.
-- A value that isn't a mode has no rows. An unnamed zero is only a mode if the code is known to store it,
-  or tests for it. A variable that may also hold an unknown value may just get a note.
+- A value that isn't a mode has no rows. A variable's zero, or a marker that's put in one, is only a mode
+  if it can get past the known guards to the field.
 - `--exclude` doesn't leave out a constant that the code is known to store.
 - Making a controller isn't a transition, and nor is moving one by `append` or a sort. Overwriting one
   is, and so is setting a pointer that FIELD goes through, as `state` in `Thermostat.state.mode`.

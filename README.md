@@ -64,7 +64,7 @@ The Go code in goflow/ uses go/parser and go/types to turn the package into flow
 src/ tracks the modes through those graphs, and does the rest.
 
 **Proved,** for any flow graphs and constants that the Go code gives, and for calls that return:
-- The modes are those constants, in order. One that's marked as an unnamed zero is among them exactly when
+- The modes are those constants, in order. One that's marked as tentative is among them exactly when
   tracking finds that constant stored.
 - Whenever a run through a graph assigns one listed mode in another, whatever mode it started in, the
   table has a row for it. The row has those two modes, so an intermediate one is never hidden. It has the

@@ -36,7 +36,9 @@ func (p *program) build(entry *routine, subject path) *builder {
 	b := &builder{program: p, subject: subject, followed: map[*routine]bool{entry: true}, frame: newFrame(entry)}
 	b.at = b.newNode()
 	for _, parameter := range parametersOf(entry.signature) {
-		b.declare(parameter)
+		if b.declare(parameter); b.slots[parameter].Kind == Variable {
+			b.set(b.slots[parameter], Operand{})
+		}
 	}
 	b.body(outcome{yes: b.newNode()})
 	return b

@@ -180,11 +180,13 @@ func (p *program) storedConstants(flows []Flow) (stored []mention) {
 func (p *program) numberConstants(listed []mention, flows []Flow) []Constant {
 	constants, values := rank(slices.Concat(listed, p.storedConstants(flows)))
 
-	// A variable often starts as zero, and is given a real mode before it's stored.
-	zero := p.zeroValue()
-	isZero := func(m mention) bool { return compareValues(m.value, zero) == 0 }
-	if position, found := slices.BinarySearchFunc(values, zero, compareValues); found {
-		constants[position].IsTentative = !slices.ContainsFunc(listed, isZero)
+	// A variable may start as zero or as a marker, and be given a real mode before it's stored.
+	for index := range constants {
+		constants[index].IsTentative = true
+	}
+	for _, mode := range listed {
+		position, _ := slices.BinarySearchFunc(values, mode.value, compareValues)
+		constants[position].IsTentative = false
 	}
 
 	for _, flow := range flows {

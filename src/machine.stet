@@ -151,7 +151,7 @@ fn table_of(flows: [Flow], moves: [List<Move>], values: [Value]) -> List<Transit
 }
 
 // What tracking finds. `moves` has a list for each flow.
-data Survey { moves: List<List<Move>>, notes: Set<Note> }
+data Survey { moves: List<List<Move>>, notes: Set<Note>, losses: List<notes.Loss> }
 
 fn survey(description: Description) -> Survey {
   claim result.moves.size == description.flows.size
@@ -161,17 +161,17 @@ fn survey(description: Description) -> Survey {
   }
 
   constants = description.constants
-  certain = values_where(constants, value => not constants[value].is_tentative)
-  var moves = List<List<Move>>(), found = Set<Note>()
+  var moves = List<List<Move>>(), found = Set<Note>(), losses = List<notes.Loss>()
   for flow in description.flows {
     tracked = tracking.track(flow, constants.size)
     flow_moves = tracked.moves(flow)
     proof tracking.no_move_is_missed(flow, constants.size)
-    found.extend(notes.unknown_values(flow, flow_moves) + notes.lost_guards(flow, tracked, certain))
+    found.extend(notes.unknown_values(flow, flow_moves))
+    losses.append(notes.losses(flow, tracked))
     moves.push(flow_moves)
   }
 
-  Survey { moves, notes: found }
+  Survey { moves, notes: found, losses }
 }
 
 // Whether the modes are the constants with these values, in the same order.
@@ -217,6 +217,7 @@ pub fn extract(description: Description) -> Machine {
   transitions = table_of(description.flows, surveyed.moves, values)
 
   var found = take surveyed.notes
+  found.extend(notes.lost_guards(surveyed.losses, values))
   cited = Set.of(transitions.map(row => row.site.place))
   for flow in description.flows { found.extend(notes.idle_assignments(flow, cited)) }
   for place in description.escapes { found.add(Note { place, reason: :escape }) }

@@ -761,3 +761,12 @@ test "notes explain the surprises" {
   expect machine.notes.map(note => "{note.place.line} {note.reason.name}")
     == ["1 unchecked", "2 unknown_value", "4 forgotten", "7 never_runs", "8 escape"]
 }
+
+test "a lost guard is noted though only tracking finds the modes" {
+  sources = package(`
+    type T struct{ mode string }; func (t *T) set(m string) { t.mode = m }
+    func (t *T) F(c chan int) { t.set("heat"); <-c; t.set("idle") }
+    `)
+  machine = extract(Reader.describe(sources, Query { field: "mode" }))
+  expect machine.notes == [Note { place: flow.Place { file: "t.go", line: 2 }, reason: :forgotten }]
+}

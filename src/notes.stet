@@ -17,8 +17,10 @@ pub fn unknown_values(flow: Flow, moves: [Move]) -> List<Note> {
   unknown.map(move => Note { place: flow.site_of(move.edge).place, reason: :unknown_value })
 }
 
-// Returns the places that forget something about the mode, ahead of an assignment.
-pub fn lost_guards(flow: Flow, tracked: Tracking, modes: [Value]) -> List<Note> {
+// A place that forgets the mode ahead of an assignment, and the values that were possible there.
+pub data Loss { place: Place, possible: Set<Value> }
+
+pub fn losses(flow: Flow, tracked: Tracking) -> List<Loss> {
   var is_assigning = List.filled(flow.node_count, false)
   for edge in flow.edges {
     if edge.step is :assign(_, _) { is_assigning[edge.from] = true }
@@ -28,8 +30,14 @@ pub fn lost_guards(flow: Flow, tracked: Tracking, modes: [Value]) -> List<Note> 
   flow.edges.filter_map(edge => {
     :forget(place) = edge.step else return none
     possible = Set.of(tracked.modes_at(edge.from))
-    is_narrowed = not possible.is_empty() and modes.any(mode => not possible.has(mode))
-    if is_narrowed and may_assign[edge.to] { Note { place, reason: :forgotten } } else { none }
+    if may_assign[edge.to] and not possible.is_empty() { Loss { place, possible } } else { none }
+  })
+}
+
+pub fn lost_guards(all: [Loss], modes: [Value]) -> List<Note> {
+  all.filter_map(loss => {
+    is_narrowed = modes.any(mode => not loss.possible.has(mode))
+    if is_narrowed { Note { place: loss.place, reason: :forgotten } } else { none }
   })
 }
 

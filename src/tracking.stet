@@ -8,8 +8,12 @@ import ./runs { Hop, Memory, Reading, Run }
 // A value that an operand may have. If it came from a constant, `chosen_at` is that step's node.
 pub data Choice { value: Value, chosen_at: Size? = none }
 
-// A variable that isn't in the map may hold anything.
-type Variables = Map<Size, Set<Choice>>
+// What a variable may hold. Its choices are kept even if it may hold anything, since they say which
+// constants the code names.
+type Holding { choices: Set<Choice> = Set(), may_be_any: Bool = false }
+
+// A variable that isn't in the map is out of scope, and may hold anything.
+type Variables = Map<Size, Holding>
 
 // One mode that's possible at some point, and what the variables may hold in that mode.
 type Case { mode: Value, variables: Variables }
@@ -33,8 +37,8 @@ spec fn offers(choices: Set<Choice>, value: Value, trail: SpecSet<Size>) -> Bool
 
 spec fn allows(variables: Variables, memory: Memory) -> Bool {
   every variable: Size {
-    if variables.get(variable) is some(choices) and memory.held.get(variable) is some(value) {
-      offers(choices, value, memory.trail)
+    if variables.get(variable) is some(holding) and memory.held.get(variable) is some(value) {
+      holding.may_be_any or offers(holding.choices, value, memory.trail)
     }
   }
 }
@@ -79,7 +83,14 @@ fn Case.choices(self, operand: Operand, node: Size, constant_count: Size) -> Set
   match operand {
     :constant(value) => Set.of([Choice { value, chosen_at: node }])
     :field => Set.of([Choice { value: @mode }])
-    :variable(variable) => @variables.get(variable) else anything(constant_count)
+    :variable(variable) => {
+      holding = @variables.get(variable) else return anything(constant_count)
+      if holding.may_be_any {
+        holding.choices.union(anything(constant_count))
+      } else {
+        holding.choices
+      }
+    }
     :unknown => anything(constant_count)
   }
 }
@@ -108,20 +119,26 @@ fn Case.after(self, edge: Edge, constant_count: Size) -> List<Case> {
     :assign(_, operand) | :reset(operand) =>
       return @with_modes(@choices(operand, edge.from, constant_count))
     :forget(_) => return @with_modes(anything(constant_count))
-    :set(variable, :unknown) => _ = variables.swap_remove(variable)
-    :set(variable, operand) => variables[variable] = @choices(operand, edge.from, constant_count)
+    :set(variable, :unknown) => variables[variable] = Holding { may_be_any: true }
+    :set(variable, operand) => variables[variable] = Holding {
+      choices: @choices(operand, edge.from, constant_count),
+    }
     :test(left, relation, right) => {
       lefts = @choices(left, edge.from, constant_count)
       rights = @choices(right, edge.from, constant_count)
       passing_lefts = lefts.filter(a => rights.any(b => relation.may_hold(a.value, b.value)))
       passing_rights = rights.filter(b => lefts.any(a => relation.may_hold(a.value, b.value)))
       if passing_lefts.is_empty() { return [] }
-      if left is :variable(variable) { variables[variable] = passing_lefts }
-      if right is :variable(variable) { variables[variable] = passing_rights }
+      if left is :variable(variable) { variables[variable] = Holding { choices: passing_lefts } }
+      if right is :variable(variable) { variables[variable] = Holding { choices: passing_rights } }
     }
   }
 
   [Case { mode: @mode, variables }]
+}
+
+fn Holding.includes(self, part: Holding) -> Bool {
+  (@may_be_any or not part.may_be_any) and @choices.has_all(part.choices)
 }
 
 // Whether `cases` already allows all that `case` does.
@@ -132,7 +149,7 @@ fn includes(cases: Cases, case: Case) -> Bool {
 
   variables = cases.get(case.mode) else return false
   variables.all(
-    (variable, known) => case.variables.get(variable) is some(new) and known.has_all(new)
+    (variable, known) => case.variables.get(variable) is some(new) and known.includes(new)
   )
 }
 
@@ -148,7 +165,10 @@ fn include(edit cases: Cases, take case: Case) {
 
   variables.retain((variable, _) => case.variables.has(variable))
   for variable, new in case.variables {
-    if edit variables.get(variable) is some(known) { known.add_all(new) }
+    if edit variables.get(variable) is some(known) {
+      known.choices.add_all(new.choices)
+      known.may_be_any = known.may_be_any or new.may_be_any
+    }
   }
 }
 

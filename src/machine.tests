@@ -456,6 +456,15 @@ test "a variable's constant is a mode exactly when it can get to the field" {
   expect is_listed(code, each(true, false)) == gets_there
 }
 
+test "a plain field's modes include those that it's given or tested for indirectly" {
+  code = each(
+    `func (t *T) get() M { return t.mode }; func (t *T) F() bool { return t.get() == K }`,
+    `func newT(m M) *T { return &T{mode: m} }; var t = newT(K)`,
+    `func (t *T) Set(m M) { switch m { case K: t.mode = m } }`,
+  )
+  expect is_listed(code, false)
+}
+
 test "excluding a constant that the code stores doesn't hide it" {
   code = controller(`func (t *T) F() { if t.mode == A { t.mode = B; t.mode = C } }`)
   machine = extract(Reader.describe(code, Query { field: "T.mode", excluded: ["B"] }))

@@ -465,6 +465,52 @@ test "a plain field's modes include those that it's given or tested for indirect
   expect is_listed(code, false)
 }
 
+test "a constant is a mode exactly when what it's compared with is the field" {
+  is_field = each(true, false)
+  source = if is_field { "t.mode" } else { "unknown" }
+  reads = each(`now := S`, `now := t.get()`, `was := t.get(); var now = was`, `now, _ := t.both()`)
+  compares = each(
+    `_ = now == K`,
+    `_ = K != now`,
+    `switch now { case K: }`,
+    `_ = isK(now)`,
+    `_ = same(now, K)`,
+    `_ = t.is(K, now)`,
+  )
+  helpers = `
+    func (t *T) get() M { return S }; func (t *T) both() (M, bool) { return S, t.on }
+    func isK(m M) bool { return m == K }; func same(a, b M) bool { return a == b }
+    func (t *T) is(m, _ M) bool { return S == m }
+    `
+  code = "{helpers}\nfunc (t *T) F() \{ {reads}; {compares} }".replace("S", source)
+  expect is_listed(code, false) == is_field
+}
+
+test "a constant is a mode exactly when a constructor or a setter lets it in" {
+  (code, gets_there) = each(
+    (`func newT(m M) T { return T{m, true} }; var t = newT(K)`, true),
+    (`func newT(m M) T { if m == unknown { m = K }; return T{mode: m} }`, true),
+    (`type C struct{ start M }; var c = C{K}; var t = T{mode: c.start}`, true),
+    (`func start() M { return K }; var t = T{mode: start()}`, true),
+    (`func newT(m, name M) T { return T{mode: m} }; var t = newT(unknown, K)`, false),
+    (
+      `func or(m, n M) M { return n }; var name, t = or(unknown, K), T{mode: or(unknown, unknown)}`,
+      false,
+    ),
+    (`func (t *T) F(m M) { if m == K { t.mode = m } }`, true),
+    (`func (t *T) F(m M) { if K != m { return }; next := m; t.mode = next }`, true),
+    (`func ok(m M) bool { return m == K }; func (t *T) F(m M) { if ok(m) { t.mode = m } }`, true),
+    (`func (t *T) F(m M) { if m != K { t.mode = m } }`, false),
+    (`func (t *T) F(m, name M) { if name == K { t.mode = m } }`, false),
+  )
+  expect is_listed(code, false) == gets_there
+}
+
+test "a zero that stands for a constructor's default isn't a mode" {
+  code = `func newT(m M) T { if m == K { m = unknown }; return T{mode: m} }; var t = newT(K)`
+  expect not is_listed(code, true)
+}
+
 test "excluding a constant that the code stores doesn't hide it" {
   code = controller(`func (t *T) F() { if t.mode == A { t.mode = B; t.mode = C } }`)
   machine = extract(Reader.describe(code, Query { field: "T.mode", excluded: ["B"] }))

@@ -31,7 +31,8 @@
   whose value is imported.
 - Constants of equal value are one mode, which is shown by its first name.
 - A value that isn't a mode has no rows. A variable's zero, or a marker that's put in one, is only a mode
-  if it can get past the known guards to the field.
+  if it can get past the known guards to the field. A constant that only gets there in an unknown value,
+  as from a lookup table, isn't a mode unless it has the field's own type.
 - `--exclude` doesn't leave out a constant that the code is known to store.
 - Making a controller isn't a transition, and nor is moving one by `append` or a sort. Overwriting one
   is, and so is setting a pointer that FIELD goes through, as `state` in `Thermostat.state.mode`.

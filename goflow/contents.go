@@ -9,6 +9,7 @@ import (
 
 // An imported type, an interface or a function doesn't show what it holds. So this file notes all that
 // the package puts in each such variable, field, parameter and result, wherever and whenever it does so.
+// It does the same for those of the field's type.
 
 var anyType = types.Universe.Lookup("any").Type()
 
@@ -115,7 +116,7 @@ func (f *filler) examine(node ast.Node) {
 }
 
 func (f *filler) put(v *types.Var, values ...ast.Expr) {
-	if v != nil && hidesContents(v.Origin().Type()) {
+	if v != nil && (hidesContents(v.Origin().Type()) || f.isModeType(v.Type())) {
 		f.contents[v.Origin()] = append(f.contents[v.Origin()], values...)
 	}
 }
@@ -134,19 +135,19 @@ func (f *filler) spread(sources []ast.Expr, count int) (values [][]ast.Expr) {
 	for _, source := range sources {
 		values = append(values, []ast.Expr{source})
 	}
-	if len(sources) != 1 || count < 2 {
+	if !f.mayGiveSeveral(sources) {
 		return values
 	}
-	call, isCall := ast.Unparen(sources[0]).(*ast.CallExpr)
-	if !isCall {
-		return values
+	call := ast.Unparen(sources[0]).(*ast.CallExpr)
+	if tuple, ok := f.typeOf(call).(*types.Tuple); ok {
+		values = make([][]ast.Expr, tuple.Len())
 	}
 	for len(values) < count {
 		values = append(values, []ast.Expr{call})
 	}
 	for _, r := range f.calleesOf(call) {
 		for index, result := range resultsOf(r.signature) {
-			if index < count {
+			if index < len(values) {
 				values[index] = append(values[index], f.identFor(result))
 			}
 		}

@@ -59,10 +59,6 @@ func Describe(files []File, query Query) (Description, error) {
 		return Description{}, err
 	}
 	p := &program{source: source, field: chain[len(chain)-1], namedPointers: pointersIn(chain)}
-	listed, err := p.listedModes(query.Excluded)
-	if err != nil {
-		return Description{}, err
-	}
 	p.examineVariables()
 	p.examineDeclarations()
 	p.examineTypeArguments()
@@ -71,6 +67,10 @@ func Describe(files []File, query Query) (Description, error) {
 	p.indexRoutines()
 	p.addLoopBodies()
 	p.examineContents()
+	listed, err := p.listedModes(query.Excluded)
+	if err != nil {
+		return Description{}, err
+	}
 	p.indexUses()
 	p.findEffects()
 
@@ -79,7 +79,7 @@ func Describe(files []File, query Query) (Description, error) {
 		flows = append(flows, escapeFlow(place))
 	}
 	return Description{
-		Constants:        p.numberConstants(listed, flows),
+		Constants:        p.numberConstants(listed, p.storedConstants(flows, query.Excluded), flows),
 		Flows:            flows,
 		Escapes:          escapes,
 		UncheckedImports: source.uncheckedImports(),

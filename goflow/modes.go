@@ -83,43 +83,6 @@ func (p *program) importedModes() (names []string) {
 	return names
 }
 
-// usedModes returns the constants that the code gives the field, or tests it for.
-func (p *program) usedModes() (modes []mention) {
-	pair := func(field, value ast.Expr) {
-		if mode, ok := p.mentionIn(value); ok && p.selectsField(field) {
-			modes = append(modes, mode)
-		}
-	}
-	p.inspect(func(node ast.Node) {
-		switch node := node.(type) {
-		case *ast.AssignStmt:
-			if node.Tok == token.ASSIGN && len(node.Lhs) == len(node.Rhs) {
-				for index, target := range node.Lhs {
-					pair(target, node.Rhs[index])
-				}
-			}
-		case *ast.BinaryExpr:
-			if node.Op == token.EQL || node.Op == token.NEQ {
-				pair(node.X, node.Y)
-				pair(node.Y, node.X)
-			}
-		case *ast.SwitchStmt:
-			for _, clause := range node.Body.List {
-				for _, value := range clause.(*ast.CaseClause).List {
-					pair(node.Tag, value)
-				}
-			}
-		case *ast.CompositeLit:
-			if structure, ok := pointee(p.typeOf(node)).Underlying().(*types.Struct); ok && p.declaresField(structure) {
-				if mode, ok := p.mentionIn(elementFor(node, structure, p.field.Name())); ok {
-					modes = append(modes, mode)
-				}
-			}
-		}
-	})
-	return modes
-}
-
 // listedModes returns the declared and the used modes, apart from those with an excluded name.
 func (p *program) listedModes(excluded []string) ([]mention, error) {
 	modes, imported := append(p.declaredModes(), p.usedModes()...), p.importedModes()
@@ -152,15 +115,24 @@ func (p *program) zeroValue() constant.Value {
 }
 
 // storedConstants returns the constants that the flows' assignments may get, even through variables.
-func (p *program) storedConstants(flows []Flow) (stored []mention) {
+// That includes those that such a variable is tested for, unless they're excluded.
+func (p *program) storedConstants(flows []Flow, excluded []string) (stored []mention) {
 	var pending []Operand
 	sources := map[int][]Operand{}
+	tested := func(variable, value Operand) {
+		if variable.Kind == Variable && value.Kind == Literal && !slices.Contains(excluded, p.mentions[value.Index].name) {
+			sources[variable.serial] = append(sources[variable.serial], value)
+		}
+	}
 	for _, flow := range flows {
 		for _, edge := range flow.Edges {
 			if edge.Kind == Assign {
 				pending = append(pending, edge.Right)
 			} else if edge.Kind == Set {
 				sources[edge.Left.serial] = append(sources[edge.Left.serial], edge.Right)
+			} else if edge.Kind == Test && edge.Relation == token.EQL {
+				tested(edge.Left, edge.Right)
+				tested(edge.Right, edge.Left)
 			}
 		}
 	}
@@ -177,8 +149,8 @@ func (p *program) storedConstants(flows []Flow) (stored []mention) {
 
 // numberConstants returns the listed and the stored constants in rising order, and makes the flows
 // refer to them by their positions.
-func (p *program) numberConstants(listed []mention, flows []Flow) []Constant {
-	constants, values := rank(slices.Concat(listed, p.storedConstants(flows)))
+func (p *program) numberConstants(listed, stored []mention, flows []Flow) []Constant {
+	constants, values := rank(slices.Concat(listed, stored))
 
 	// A variable may start as zero or as a marker, and be given a real mode before it's stored.
 	for index := range constants {

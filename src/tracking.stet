@@ -2,10 +2,10 @@
 //
 // The variables are tracked apart for each mode. That keeps the link between them in code such as
 // `switch c.mode { case Idle: next = Heating … }; c.mode = next`, and the work stays polynomial.
-import ./flow { Edge, Flow, Operand, Value, other }
+import ./flow { Edge, Flow, Operand, Relation, Value, other }
 import ./runs { Hop, Memory, Reading, Run }
 
-// A value that an operand may have. If it came from a constant, `chosen_at` is that step's node.
+// A value that an operand may have. If a constant names it, `chosen_at` is that step's node.
 pub data Choice { value: Value, chosen_at: Size? = none }
 
 // What a variable may hold. Its choices are kept even if it may hold anything, since they say which
@@ -99,6 +99,20 @@ fn Case.with_modes(self, modes: Set<Choice>) -> List<Case> {
   modes.map(choice => Case { mode: choice.value, variables: @variables })
 }
 
+// A value that came from no constant is named by a test that finds it equal to one.
+fn named_by(choices: Set<Choice>, relation: Relation, operand: Operand, node: Size) -> Set<Choice> {
+  claim every value: Value, trail: SpecSet<Size> {
+    if offers(choices, value, trail) and trail.has(node) { offers(result, value, trail) }
+  }
+
+  :constant(value) = operand else return choices
+  if relation != :equal or value == other or not choices.has(Choice { value }) { return choices }
+
+  var named = choices.filter(choice => choice != Choice { value })
+  named.add(Choice { value, chosen_at: node })
+  named
+}
+
 // Returns the cases that this one can become by taking the edge.
 fn Case.after(self, edge: Edge, constant_count: Size) -> List<Case> {
   claim every memory: Memory, reading: Reading {
@@ -129,8 +143,17 @@ fn Case.after(self, edge: Edge, constant_count: Size) -> List<Case> {
       passing_lefts = lefts.filter(a => rights.any(b => relation.may_hold(a.value, b.value)))
       passing_rights = rights.filter(b => lefts.any(a => relation.may_hold(a.value, b.value)))
       if passing_lefts.is_empty() { return [] }
-      if left is :variable(variable) { variables[variable] = Holding { choices: passing_lefts } }
-      if right is :variable(variable) { variables[variable] = Holding { choices: passing_rights } }
+      if left is :variable(variable) {
+        variables[variable] = Holding {
+          choices: named_by(passing_lefts, relation, right, edge.from),
+        }
+      }
+
+      if right is :variable(variable) {
+        variables[variable] = Holding {
+          choices: named_by(passing_rights, relation, left, edge.from),
+        }
+      }
     }
   }
 

@@ -1,0 +1,106 @@
+package goflow
+
+import (
+	"go/ast"
+	"go/constant"
+	"go/token"
+	"go/types"
+	"slices"
+)
+
+// usedModes returns the constants that the code gives the field, or tests it for. Those that it only
+// assigns through variables are left to tracking.
+func (p *program) usedModes() (modes []mention) {
+	copies := map[*types.Var]bool{}
+	assigned := map[ast.Node]bool{} // the code that gives an assignment its mode
+	compare := func(field, value ast.Expr) {
+		if p.isCopyOfField(field, copies) {
+			modes = append(modes, p.constantsIn(value, func(v *types.Var) bool { return p.isFixed(v) && !v.IsField() })...)
+		}
+	}
+	p.inspect(func(node ast.Node) {
+		switch node := node.(type) {
+		case *ast.AssignStmt:
+			for index, target := range node.Lhs {
+				source := sourceFor(node, index)
+				if node.Tok != token.ASSIGN || source == nil || p.routesOverwritten(target, source) == nil {
+					continue
+				}
+				if mode, ok := p.mentionIn(source); ok && p.selectsField(target) {
+					modes = append(modes, mode)
+				}
+				walkOutsideLiterals(source, func(part ast.Node) { assigned[part] = true })
+			}
+		case *ast.BinaryExpr:
+			if node.Op == token.EQL || node.Op == token.NEQ {
+				compare(node.X, node.Y)
+				compare(node.Y, node.X)
+			}
+		case *ast.SwitchStmt:
+			for _, clause := range node.Body.List {
+				for _, value := range clause.(*ast.CaseClause).List {
+					compare(node.Tag, value)
+				}
+			}
+		case *ast.CompositeLit:
+			if structure, ok := pointee(p.typeOf(node)).Underlying().(*types.Struct); ok && p.declaresField(structure) {
+				start := elementFor(node, structure, p.field.Name())
+				modes = append(modes, p.constantsIn(start, func(v *types.Var) bool { return !assigned[node] && !p.isField(v) })...)
+			}
+		}
+	})
+	return modes
+}
+
+// isCopyOfField is true of the field, and of a local variable or a result that's never given anything
+// else. known is a cache.
+func (p *program) isCopyOfField(e ast.Expr, known map[*types.Var]bool) bool {
+	if p.selectsField(e) {
+		return true
+	}
+	v := p.variableOf(e)
+	if result := p.resultOf(e); result != nil {
+		v = result
+	}
+	if _, ok := known[v]; !ok && p.isPrivate(v) {
+		known[v] = false // It may be given itself.
+		known[v] = p.contents[v] != nil &&
+			!slices.ContainsFunc(p.contents[v], func(source ast.Expr) bool { return !p.isCopyOfField(source, known) })
+	}
+	return known[v]
+}
+
+// constantsIn returns the constant that an expression is, or those that are put in the variables that it
+// comes from. A zero that comes by a variable is left out, as it usually means that there's no value.
+func (p *program) constantsIn(e ast.Expr, isFollowed func(*types.Var) bool) (found []mention) {
+	if mode, ok := p.mentionIn(e); ok {
+		return []mention{mode}
+	}
+	add := func(source ast.Expr) {
+		if mode, ok := p.mentionIn(source); ok && constant.Compare(mode.value, token.NEQ, p.zeroValue()) {
+			found = append(found, mode)
+		}
+	}
+	seen := map[*types.Var]bool{}
+	for pending := []ast.Expr{e}; len(pending) > 0; pending = pending[1:] {
+		add(pending[0])
+		if v := p.variableOrField(pending[0]); v != nil && isFollowed(v) && !seen[v] {
+			seen[v], pending = true, append(pending, p.contents[v.Origin()]...)
+		}
+		// A function's parameters aren't followed from its result, as other callers may give it anything.
+		for _, returned := range p.contents[p.resultOf(pending[0])] {
+			add(returned)
+		}
+	}
+	return found
+}
+
+// resultOf returns nil unless an expression calls one of the package's functions that has one result.
+func (p *program) resultOf(e ast.Expr) *types.Var {
+	if call, ok := ast.Unparen(e).(*ast.CallExpr); ok {
+		if r := p.staticCallee(call); r != nil && r.signature.Results().Len() == 1 {
+			return r.signature.Results().At(0)
+		}
+	}
+	return nil
+}

@@ -1,4 +1,6 @@
 import ./flow { Place, Relation, Site, Step }
+import ./reader { Query, Reader }
+import ./samples
 
 const idle = 0
 const heating = 1
@@ -162,4 +164,24 @@ test "without variables, every move is one that some run makes" (
 ) {
   flow = flow_of(actions, variable_count: 0)
   expect moves_of(flow) == model_moves(flow)
+}
+
+// How many choices tracking keeps for a function that has this many copies of a statement.
+fn choice_count(statement: Str, count: Size) -> Int {
+  helpers = `func (t *T) set(m M) { t.mode = m }; func (t *T) is(m M) bool { return t.mode == m }`
+  code = samples.controller("{helpers}\nfunc (t *T) F() \{ t.set(A)\n{statement.repeat(count)} }")
+  [flow] = Reader.describe(code, Query { field: "T.mode" }).flows else panic("only F assigns")
+  var total = 0
+  for cases in track(flow, 3).nodes {
+    for _, variables in cases {
+      for _, holding in variables { total += holding.choices.size }
+    }
+  }
+
+  total
+}
+
+test "twice as many calls of a setter take about twice the memory" {
+  statement = "if t.on \{ t.set(B) }\n"
+  expect choice_count(statement, 200) < 3 * choice_count(statement, 100)
 }

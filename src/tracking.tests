@@ -181,7 +181,14 @@ fn choice_count(statement: Str, count: Size) -> Int {
   total
 }
 
-test "twice as many calls of a setter take about twice the memory" {
-  statement = "if t.on \{ t.set(B) }\n"
+test "twice as many statements take about twice the memory" {
+  inner = each(
+    `t.set(B)`,
+    `next := B; t.mode = next`,
+    `t.mode, t.n = B, 1; m := A; m, t.mode = t.mode, m`,
+    `if t.n > 0 && t.is(B) { t.mode = C }`,
+    `for t.on { if next := B; t.n > 0 { t.mode = next; break } }`,
+  )
+  statement = "if t.on \{ {inner} }\n"
   expect choice_count(statement, 200) < 3 * choice_count(statement, 100)
 }

@@ -109,8 +109,18 @@ func (b *builder) snapshot(value Operand) Operand {
 // newSlot returns a variable of the flow. Its number is used again once its statement has ended.
 func (b *builder) newSlot() Operand {
 	b.slotCount++
+	b.slotsTouched = max(b.slotsTouched, b.slotCount)
 	b.serials++
 	return Operand{Kind: Variable, Index: b.slotCount - 1, serial: b.serials}
+}
+
+// release ends a statement, given the counts from before it. Its variables are emptied, or else their
+// constants would pile up in all the code that follows.
+func (b *builder) release(slotCount, slotsTouched int) {
+	for index := slotCount; index < b.slotsTouched; index++ {
+		b.set(Operand{Kind: Variable, Index: index}, Operand{})
+	}
+	b.slotCount, b.slotsTouched = slotCount, max(b.slotsTouched, slotsTouched)
 }
 
 // declare gives a slot to a variable, if it can hold a mode and all of its changes can be seen.

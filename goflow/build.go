@@ -9,13 +9,14 @@ import (
 // A builder turns one entry into a flow. A flow follows one controller's field, its subject.
 type builder struct {
 	*program
-	subject   path
-	assigned  []path // every field that the entry assigns
-	flow      Flow
-	at        int // the node that the next step starts from
-	slotCount int // how many of the flow's variables are in use
-	followed  map[*routine]bool
-	repeated  int // how much of repeatBudget is spent
+	subject      path
+	assigned     []path // every field that the entry assigns
+	flow         Flow
+	at           int // the node that the next step starts from
+	slotCount    int // how many of the flow's variables are in use
+	slotsTouched int // how many have been in use at once, in the current statement
+	followed     map[*routine]bool
+	repeated     int // how much of repeatBudget is spent
 	*frame
 }
 

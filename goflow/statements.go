@@ -20,7 +20,8 @@ func (b *builder) statement(s ast.Stmt) {
 	}
 
 	b.declareAll(s)
-	defer func(count int) { b.slotCount = count }(b.slotCount)
+	defer b.release(b.slotCount, b.slotsTouched)
+	b.slotsTouched = b.slotCount
 
 	switch s := s.(type) {
 	case nil, *ast.EmptyStmt:

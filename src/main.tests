@@ -19,6 +19,7 @@ fn with_tool(scene: fn()) {
     ("p/t_test.go", "not Go"),
     ("p/_draft.go", "not Go"),
     ("p/README", "not Go"),
+    ("p/vendor.go/x.go", "not Go"),
   ]
 
   scenarios.run(main, autostart: false, files: files, scene)

@@ -40,7 +40,7 @@ fn read_package(package: cli.File) -> List<Source> {
   }
 
   io.list_names(path)
-    .filter(name => is_go_source(name))
+    .filter(name => is_go_source(name) and io.stat("{path}/{name}")?.kind != :folder)
     .map(name => Source { name, content: io.read("{path}/{name}") })
 }
 

@@ -50,9 +50,12 @@ func (b *bundle) open(value ast.Expr) {
 	b.addContents(fieldsIn(b.typeOf(value), isVisible)...)
 	switch e := ast.Unparen(value).(type) {
 	case *ast.CompositeLit:
-		b.add(e.Elts...)
-	case *ast.KeyValueExpr:
-		b.add(e.Value)
+		for _, element := range e.Elts {
+			if pair, isKeyed := element.(*ast.KeyValueExpr); isKeyed {
+				element = pair.Value
+			}
+			b.add(element)
+		}
 	case *ast.UnaryExpr:
 		if e.Op == token.AND {
 			b.add(e.X)

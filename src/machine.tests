@@ -331,7 +331,7 @@ test "outside code may be behind the package's own interface, or a function valu
 test "a call that stays in the package, or that's given nothing of it, keeps a guard" {
   declarations = `
     type relay struct{ owner *T }; func (relay) Open() {}
-    var relays = []interface{ Open() }{&relay{new(T)}}
+    var relays = []interface{ Open() }{&relay{new(T)}, relay{owner: new(T)}}
     var checker interface{ check(*T) }
     var changed func(from, to M)
     `

@@ -773,6 +773,17 @@ test "an imported value beside a controller isn't taken for one" {
   )
 }
 
+test "such a controller may be given an untyped constant" {
+  (go_type, literal) = each(("string", `"eco"`), ("int", "7"))
+  target = each("held.Load()", "all[0]", "hw.Load().(*T)")
+  sources = package("""
+    import "hw"; type T struct\{ mode {go_type} }; var held hw.Pointer[T]; var all [hw.Count]T
+    func F() \{ {target}.mode = {literal} }
+    """)
+  machine = extract(Reader.describe(sources, Query { field: "mode" }))
+  expect machine.modes.map(mode => mode.names[0]) == [literal] and machine.notes == []
+}
+
 test "such a controller may be overwritten" {
   head = `import "hw"; type S struct{ now *T }; func put[V any](p *V, v V, _ hw.Time) { *p = v }; `
   body = each(

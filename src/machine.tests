@@ -784,6 +784,21 @@ test "such a controller may be given an untyped constant" {
   expect machine.modes.map(mode => mode.names[0]) == [literal] and machine.notes == []
 }
 
+test "an untyped constant is a mode exactly when it meets such a controller's field" {
+  (target, is_field) = each(("held.Load()", true), ("all[0]", true), ("hw.Port", false))
+  use = each(
+    `X.Mode = "eco"`,
+    `_ = X.Mode == "eco"`,
+    `_ = "eco" != X.Mode`,
+    `switch X.Mode { case "eco": }`,
+  )
+  sources = package("""
+    import "hw"; type T struct\{ Mode string }; var held hw.Pointer[T]; var all [hw.Count]T
+    func F() \{ {use.replace("X", target)} }
+    """)
+  expect extract(Reader.describe(sources, Query { field: "Mode" })).modes.is_empty() != is_field
+}
+
 test "such a controller may be overwritten" {
   head = `import "hw"; type S struct{ now *T }; func put[V any](p *V, v V, _ hw.Time) { *p = v }; `
   body = each(

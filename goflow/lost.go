@@ -206,3 +206,20 @@ func (p *program) mayBeOwnMember(selector *ast.SelectorExpr) bool {
 	return p.info.Uses[selector.Sel] == nil &&
 		(!selector.Sel.IsExported() || types.IsInterface(p.typeOf(selector.X)) || p.lostMakeup(selector.X) != 0)
 }
+
+// selectsLostField reports whether an expression may select the field from a controller of lost type.
+func (p *program) selectsLostField(e ast.Expr) bool {
+	selector, ok := ast.Unparen(e).(*ast.SelectorExpr)
+	return ok && selector.Sel.Name == p.field.Name() && p.mayBeOwnMember(selector)
+}
+
+// typeForLostField gives the field's type to an untyped constant that meets it, as go/types would have.
+func (p *program) typeForLostField(field, value ast.Expr) {
+	known := p.info.Types[value]
+	basic, isBasic := known.Type.(*types.Basic)
+	isUntyped := isBasic && basic.Info()&types.IsUntyped != 0 && known.Value != nil
+	if isUntyped && known.Value.Kind() == p.zeroValue().Kind() && p.selectsLostField(field) {
+		known.Type = p.field.Type()
+		p.info.Types[value] = known
+	}
+}

@@ -14,7 +14,7 @@ func (p *program) usedModes() (modes []mention) {
 	copies := map[*types.Var]bool{}
 	assigned := map[ast.Node]bool{} // the code that gives an assignment its mode
 	compare := func(field, value ast.Expr) {
-		if p.isCopyOfField(field, copies) {
+		if p.typeForLostField(field, value); p.isCopyOfField(field, copies) {
 			modes = append(modes, p.constantsIn(value, func(v *types.Var) bool { return p.isFixed(v) && !v.IsField() })...)
 		}
 	}
@@ -26,7 +26,8 @@ func (p *program) usedModes() (modes []mention) {
 				if node.Tok != token.ASSIGN || source == nil || p.routesOverwritten(target, source) == nil {
 					continue
 				}
-				if mode, ok := p.mentionIn(source); ok && p.selectsField(target) {
+				p.typeForLostField(target, source)
+				if mode, ok := p.mentionIn(source); ok && (p.selectsField(target) || p.selectsLostField(target)) {
 					modes = append(modes, mode)
 				}
 				walkOutsideLiterals(source, func(part ast.Node) { assigned[part] = true })
@@ -55,7 +56,7 @@ func (p *program) usedModes() (modes []mention) {
 // isCopyOfField is true of the field, and of a local variable or a result that's never given anything
 // else. known is a cache.
 func (p *program) isCopyOfField(e ast.Expr, known map[*types.Var]bool) bool {
-	if p.selectsField(e) {
+	if p.selectsField(e) || p.selectsLostField(e) {
 		return true
 	}
 	v := p.variableOf(e)

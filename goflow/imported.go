@@ -52,8 +52,8 @@ func (p *program) mayLeavePackage(call *ast.CallExpr) bool {
 // mayRecoverOutside reports whether a deferred call may be of outside code that stops a panic.
 func (p *program) mayRecoverOutside(call *ast.CallExpr) bool {
 	name := p.calledName(call)
-	isHarmless := name != nil && cleanups.MatchString(name.Name) || slices.Contains(printingPackages, p.calledPackage(call))
-	return p.mayLeavePackage(call) && !isHarmless
+	isCleanup := name != nil && cleanups.MatchString(name.Name)
+	return p.mayLeavePackage(call) && !isCleanup && !slices.Contains(printingPackages, p.calledPackage(call))
 }
 
 // A manner is how a value takes part in a call that may leave the package.

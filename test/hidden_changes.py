@@ -29,7 +29,8 @@ ROUTES = [
     "fill$b(&$b, $a) | func fill$b(p *$X, v $X) { *p = v }",
     "p$b := &$b; *p$b = $a",
     "c$b := make(chan $X, 1); c$b <- $a; $b = <-c$b",
-    "c$b := make(chan $X, 1); send$b(c$b, $a); select { case $b, _ = <-c$b: } | func send$b(c chan $X, v $X) { c <- v }",
+    "c$b := make(chan $X, 1); send$b(c$b, $a); select { case $b, _ = <-c$b: }"
+    " | func send$b(c chan $X, v $X) { c <- v }",
     "for _, $b = range [][]$X{{$a}}[0][:] {}",
     "m$b := map[int][]$X{}; m$b[0] = append(m$b[0], $a); l$b, _ := m$b[0]; $b = l$b[0]",
     "m$b := map[*$X]bool{}; m$b[&$a] = true; for k := range m$b { $b = *k }",
@@ -48,7 +49,8 @@ def travel(random, go_type, value):
     """Returns the statements that take a value along some routes, their declarations, and its last variable."""
     statements, declarations = [f"var v0 {go_type} = {value}"], []
     for number, route in enumerate(random.sample(ROUTES, random.randint(1, 3)), 1):
-        code, _, declared = Template(route).safe_substitute(X=go_type, a=f"v{number - 1}", b=f"v{number}").partition("|")
+        filled = Template(route).safe_substitute(X=go_type, a=f"v{number - 1}", b=f"v{number}")
+        code, _, declared = filled.partition("|")
         statements.append(f"var v{number} {go_type}; {code}")
         declarations.append(declared)
     return "\n".join(statements), "\n".join(declarations), f"v{number}"
@@ -147,11 +149,12 @@ def loop_body(random):
 
 def recovery(random):
     """Has a helper stop halfway. What it defers recovers, and may be the package's or an import's."""
-    setup, declarations, variable = travel(random, "func()", random.choice(["hw.Survive", "hw.Runner{}.Rescue", "survive"]))
+    function = random.choice(["hw.Survive", "hw.Runner{}.Rescue", "survive"])
+    setup, declarations, variable = travel(random, "func()", function)
     deferred = random.choice(["defer hw.Survive()", "defer hw.Runner{}.Rescue()", f"{setup}\ndefer {variable}()",
                               "var r interface{ Rescue() } = hw.Runner{}; defer r.Rescue()"])
     stop = random.choice(['panic("stop")', "_ = hw.List[len(hw.List)]"])
-    return (f"GUARD\nt.risky()\nASSIGN",
+    return ("GUARD\nt.risky()\nASSIGN",
             f"func (t *T) risky() {{\n{deferred}\nt.Poke()\n{stop}\n{tracing.assign('t.$path', 'B')}\n}}\n"
             f"func survive() {{ recover() }}\n{declarations}")
 

@@ -10,6 +10,12 @@
   `bus.Subscribe(t.Reset)` or `w := hw.Wrap(t.Reset)`, is a listener, so `bus.Publish()` and `w.Fire()`
   keep a guard. A function value or an interface's exported method may be outside code, so giving one a
   pointer to the controller cancels a guard too.
+- **Should `Plant.heater.mode` leave out `Plant.fan.mode`,** if both are the same field of one struct type?
+  It doesn't, since a method of that type may be given either. The table has both machines, so one's
+  transition can show as forbidden for the other, or hide one that it lacks.
+- **Can imported code overwrite a controller,** as `maps.Copy` or a generic `hw.Set(t, T{})` would? Such a
+  call cancels a guard, but has no row. The alternative is to count every call that's given a pointer to
+  the controller as every transition.
 - **Is assigning the current mode again a transition?** It's listed, but it's never forbidden, and it
   isn't a way out.
 - **Is a guard still known after a lock is taken or a channel is used?** No, since another goroutine
@@ -31,8 +37,9 @@
   whose value is imported.
 - Constants of equal value are one mode, which is shown by its first name.
 - A value that isn't a mode has no rows. A variable's zero, or a marker that's put in one, is only a mode
-  if it can get past the known guards to the field. A constant that only gets there in an unknown value,
-  as from a lookup table, isn't a mode unless it has the field's own type.
+  if it can get past the known guards to an assignment. A constant that only gets there in an unknown
+  value, as from a lookup table, isn't a mode unless it's declared with the field's own type. Each
+  constant but zero that's passed to a constructor for the field is a mode.
 - `--exclude` doesn't leave out a constant that the code is known to store.
 - Making a controller isn't a transition, and nor is moving one by `append` or a sort. Overwriting one
   is, and so is setting a pointer that FIELD goes through, as `state` in `Thermostat.state.mode`.
@@ -45,5 +52,6 @@
 - An exported function, a function value, a deferred call and a goroutine may start in any mode. So may
   a recursive call, and a helper that's called again after one entry point has repeated 256 KB of source.
 - `_test.go` files aren't read. Build constraints are matched for the machine that runs the command.
+- A Go file that's a link to somewhere outside the package's folder is refused.
 - A package that can't be type-checked without its imports, as with a dot import, is refused.
 - A mode that only the design has is a fault.

@@ -56,16 +56,17 @@ own predicates, getters and setters. A test that goes through a lookup table, a 
 that isn't a mode.
 
 Imports aren't read. It's assumed that outside code only reaches the controller through a call's
-arguments or receiver, that other goroutines only interfere at locks and channels, and that nothing writes
-the field by `reflect` or `unsafe`. NOTES.md says which callbacks that leaves unseen.
+arguments or receiver, that it doesn't overwrite a controller, that other goroutines only interfere at
+locks and channels, and that nothing writes the field by `reflect` or `unsafe`. NOTES.md says which
+callbacks that leaves unseen.
 
 ## What's proved and what's tested
 The Go code in goflow/ uses go/parser and go/types to turn the package into flow graphs. The Stet code in
 src/ tracks the modes through those graphs, and does the rest.
 
 **Proved,** for any flow graphs and constants that the Go code gives, and for calls that return:
-- The modes are those constants, in order. One that's marked as tentative is among them exactly when
-  tracking finds that constant stored.
+- The modes are those constants, in order. One that's marked as only coming by a variable is among them
+  exactly when tracking finds it stored by name. That it finds each such constant is only tested.
 - Whenever a run through a graph assigns one listed mode in another, whatever mode it started in, the
   table has a row for it. The row has those two modes, so an intermediate one is never hidden. It has the
   graph's line and calls for that assignment, and only conditions that the run has passed.
@@ -91,10 +92,12 @@ that check.
 |-|-|
 | The graphs and constants match the Go code, with its lines, calls and conditions | test/real_runs.py runs random Go packages. Each transition that happens needs a row with its line, its calls and conditions that really held. The packages vary their modes, files and layout, and overwrite controllers, point at the field and call back through an import |
 | Known guards rule modes out | test/known_guards.py draws packages for each kind, and runs them on all their inputs. The table has to be exactly what happens. Where kinds, aliases and calls are mixed, extra rows are only bounded by a ratio |
+| A guard is dropped when the mode may have changed | test/hidden_changes.py runs packages with one indirect change each: by a callback that has travelled, an interface, a function value, a type that depends on an import, a loop's body, a recovered panic or a changed key. A harmless callback has to keep the guard |
+| Which constants are modes | src/machine.tests crosses the ways to choose, check, compare and store one |
 | No condition on the way is left out | src/guards.tests compares drawn graphs with a plain search |
 | Reading the design, and the report's text | src/main.tests takes drawn designs from their text to the report and the exit code |
 | Tracking ends, and large packages work | test/large.py checks whole tables of up to 30,000 assignments |
 | Choosing the files, passing the options on, accepting good input and refusing bad Go, the notes, and goroutines, locks, channels, type switches and generic controllers | Written examples |
 
-Give either of the first two scripts `COUNT FIRST_SEED` to search further. Run it in an empty folder, with
+Give any of the first three scripts `COUNT FIRST_SEED` to search further. Run it in an empty folder, with
 the built command's path in `PROGRAM`.

@@ -6,10 +6,10 @@
 - **Can code outside the package change the mode in the middle of a function,** as a listener that
   calls back into the controller would? It's assumed not to. Otherwise every call of a relay or a
   logger would cancel the guard before it. A callback does cancel it if the package has put it in the
-  call's arguments or receiver, by whatever route. One that imported code keeps or wraps, as in
-  `bus.Subscribe(t.Reset)` or `w := hw.Wrap(t.Reset)`, is a listener, so `bus.Publish()` and `w.Fire()`
-  keep a guard. A function value or an interface's exported method may be outside code, so giving one a
-  pointer to the controller cancels a guard too.
+  call's arguments or receiver, even by way of parameters, results and channels, but not as a map's key.
+  One that imported code keeps or wraps, as in `bus.Subscribe(t.Reset)` or `w := hw.Wrap(t.Reset)`, is a
+  listener, so `bus.Publish()` and `w.Fire()` keep a guard. A function value or an interface's exported
+  method may be outside code, so giving one a pointer to the controller cancels a guard too.
 - **Should `Plant.heater.mode` leave out `Plant.fan.mode`,** if both are the same field of one struct type?
   It doesn't, since a method of that type may be given either. The table has both machines, so one's
   transition can show as forbidden for the other, or hide one that it lacks.

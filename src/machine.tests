@@ -670,6 +670,51 @@ test "a write that can't be followed counts as every transition" {
   expect pairs(`import "encoding/json"; func F(t *T) { json.Unmarshal(nil, t) }`) == ""
 }
 
+test "filling a map in one call is every transition, exactly when a loop that does it has rows" {
+  map_type = each("map[int]E", "map[hw.Key]E", "Named", "G")
+  element = each("T", "[1]T", "struct\{ T }", "*T", "[]T", "map[int]T", "M", "hw.Value")
+  fill = each(
+    "maps.Copy(to, from)",
+    "maps.Insert(to, maps.All(from))",
+    "defer std.Copy(to, from)",
+    "(maps.Copy[X, X])(to, from)",
+    "maps.Copy(func() (X, X) \{ return to, from }())",
+    "fill := maps.Copy[X, X]; fill(to, from)",
+    "var fill func(X, X) = maps.Copy; fill(to, from)",
+  )
+  head = `
+    import ("hw"; "maps"; std "maps"); type Named map[int]E
+    func F[G ~map[int]E](to, from X) { BODY }
+    `
+  code = "{head}\ntype E = {element}"
+  looped =
+    machine_of(code.replace("BODY", `for k, v := range from { to[k] = v }`).replace("X", map_type))
+  filled = machine_of(code.replace("BODY", fill).replace("X", map_type))
+  is_overwritten = not looped.transitions.is_empty()
+  expect filled.transitions.size == if is_overwritten { 9 } else { 0 }
+  expect filled.notes.any(note => note.reason == :escape) == is_overwritten
+}
+
+test "a map of controllers may be filled by generic code, or after its type is lost" {
+  head = `import "maps"; func fill[V any](to, from map[int]V) { maps.Copy(to, from) }; `
+  body = each(`fill(m, m)`, `maps.Copy(maps.Clone(m), m)`)
+  expect pairs("{head}func F(m map[int]T) \{ {body} }") == every_pair
+}
+
+test "reading a map of controllers, or removing them from it, is no transition" {
+  body = each(
+    `_ = maps.Clone(m)`,
+    `_ = maps.Equal(m, m)`,
+    `_ = maps.Collect(maps.All(m))`,
+    `maps.DeleteFunc(m, nil)`,
+    `clear(m)`,
+    `other.Copy(m, m)`,
+    `_ = maps.Copy[map[int]int, map[int]int]; size(m); other.Copy(m, m)`,
+  )
+  head = `import ("maps"; other "hw/maps"); func size(m map[int]T) int { return len(m) }; `
+  expect pairs("{head}func F(m map[int]T) \{ {body} }") == ""
+}
+
 fn transition_count(code: Str, field: Str) -> Size { machine_of(code, field).transitions.size }
 
 test "an exported or embedded field can be written in more ways" {

@@ -44,7 +44,8 @@
 - Making a controller isn't a transition, and nor is moving one by `append` or a sort. Overwriting one
   is, and so is setting a pointer that FIELD goes through, as `state` in `Thermostat.state.mode`.
 - Taking the address of the field or of such a pointer, using `copy` or `clear` on a slice of controllers,
-  or decoding into an exported field counts as every transition.
+  using the standard `maps.Copy` or `maps.Insert` on a map that holds them by value, or decoding into an
+  exported field counts as every transition.
 - Once such an address is taken, any write through a pointer to the field's underlying type, or to a type
   parameter, counts as an assignment.
 - A deferred call of outside code may recover from a panic, so its function may stop partway. That isn't

@@ -40,6 +40,9 @@ type program struct {
 	contents      map[*types.Var][]ast.Expr // see contents.go
 	uses          map[use]*routine
 
+	mapFillers     map[*ast.Ident]bool // see examineMapFillers
+	hasFillerValue bool                // whether one of those is used other than by calling it
+
 	typedBy                              map[types.Object]ast.Node // see lost.go
 	makeups                              map[types.Object]makeup   // a cache for makeupOfName
 	routes                               map[types.Type][]path     // a cache for routesIn
@@ -62,6 +65,7 @@ func Describe(files []File, query Query) (Description, error) {
 	p.examineVariables()
 	p.examineDeclarations()
 	p.examineTypeArguments()
+	p.examineMapFillers()
 	p.isAddressTaken = p.promotesPointerMethod()
 	p.inspect(func(node ast.Node) { p.isAddressTaken = p.isAddressTaken || p.takesAddress(node) })
 	p.indexRoutines()

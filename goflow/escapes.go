@@ -47,15 +47,33 @@ func (p *program) isEscape(node ast.Node) bool {
 		return isPointer(first) && isPointer(converted.Type) &&
 			p.holdsField(pointee(first)) != p.holdsField(pointee(converted.Type))
 	}
-	name := p.calledName(call)
-	if object, ok := p.info.Uses[name].(*types.Builtin); ok {
-		return (object.Name() == "copy" || object.Name() == "clear") &&
-			(p.mayBeControllerSlice(first) || p.lostMakeup(call.Args[0])&inPlace != 0)
+	if p.overwritesElements(call) {
+		return true
 	}
 
 	// A decoder, such as json.Unmarshal, can set an exported field.
+	name := p.calledName(call)
 	return name != nil && p.field.Exported() && isDecoder(name.Name) && p.mayLeavePackage(call) &&
 		p.mayLeadToField(call.Args)
+}
+
+// overwritesElements reports whether a call may overwrite controllers in its first argument, which is a
+// slice or a map.
+func (p *program) overwritesElements(call *ast.CallExpr) bool {
+	builtin, isBuiltin := p.info.Uses[p.calledName(call)].(*types.Builtin)
+	fillsSlice := isBuiltin && (builtin.Name() == "copy" || builtin.Name() == "clear")
+	if !fillsSlice && !p.mayFillMap(call) {
+		return false
+	}
+	first := p.typeOf(call.Args[0])
+	if results, ok := first.(*types.Tuple); ok {
+		first = results.At(0).Type()
+	}
+	return p.lostMakeup(call.Args[0])&inPlace != 0 || slices.ContainsFunc(choicesOf(first), func(t types.Type) bool {
+		_, isSlice := t.Underlying().(*types.Slice)
+		_, isMap := t.Underlying().(*types.Map)
+		return (fillsSlice && isSlice || !fillsSlice && isMap) && p.holdsField(elementType(t))
+	})
 }
 
 // mayLeadToField also looks at what the package has put inside the values.
@@ -75,22 +93,21 @@ func (p *program) mayLeadToField(values []ast.Expr) bool {
 	return false
 }
 
-// mayBeControllerSlice also looks through a type parameter's constraint.
-func (p *program) mayBeControllerSlice(t types.Type) bool {
-	var choices []types.Type
+// choicesOf returns the types that a type parameter's constraint lists, and any other type as it is.
+func choicesOf(t types.Type) (choices []types.Type) {
 	switch shape := t.Underlying().(type) {
-	case *types.Slice:
-		return p.holdsField(shape.Elem())
 	case *types.Interface:
 		for index := range shape.NumEmbeddeds() {
-			choices = append(choices, shape.EmbeddedType(index))
+			choices = append(choices, choicesOf(shape.EmbeddedType(index))...)
 		}
 	case *types.Union:
 		for index := range shape.Len() {
-			choices = append(choices, shape.Term(index).Type())
+			choices = append(choices, choicesOf(shape.Term(index).Type())...)
 		}
+	default:
+		return []types.Type{t}
 	}
-	return slices.ContainsFunc(choices, p.mayBeControllerSlice)
+	return choices
 }
 
 func isDecoder(name string) bool {

@@ -56,6 +56,32 @@ func (p *program) mayRecoverOutside(call *ast.CallExpr) bool {
 	return p.mayLeavePackage(call) && !isCleanup && !slices.Contains(printingPackages, p.calledPackage(call))
 }
 
+// examineMapFillers finds each mention of maps.Copy and maps.Insert. Other imported functions are assumed
+// not to overwrite a controller.
+func (p *program) examineMapFillers() {
+	p.mapFillers = map[*ast.Ident]bool{}
+	isCalled := map[*ast.Ident]bool{}
+	p.inspect(func(node ast.Node) {
+		switch node := node.(type) {
+		case *ast.CallExpr:
+			isCalled[p.calledName(node)] = true
+		case *ast.SelectorExpr:
+			if p.packageOf(node) == "maps" && (node.Sel.Name == "Copy" || node.Sel.Name == "Insert") {
+				p.mapFillers[node.Sel] = true
+				p.hasFillerValue = p.hasFillerValue || !isCalled[node.Sel]
+			}
+		}
+	})
+}
+
+// mayFillMap is true of a call of one of those, or of a function value that may be one.
+func (p *program) mayFillMap(call *ast.CallExpr) bool {
+	name := p.calledName(call)
+	isValue := (name == nil || p.variableOf(name) != nil) && p.mayLeavePackage(call)
+	takesTwo := len(call.Args) == 2 || p.mayGiveSeveral(call.Args)
+	return takesTwo && (p.mapFillers[name] || p.hasFillerValue && isValue)
+}
+
 // A manner is how a value takes part in a call that may leave the package.
 type manner int
 

@@ -144,11 +144,19 @@ func (b *builder) declareAll(s ast.Stmt) {
 }
 
 // store gives a value to the mode field of some controller.
-func (b *builder) store(place path, value Operand, pos token.Pos) {
-	if !slices.ContainsFunc(b.assigned, func(seen path) bool { return slices.Equal(seen, place) }) {
-		b.assigned = append(b.assigned, place)
+func (b *builder) store(place path, owner owner, value Operand, pos token.Pos) {
+	if index := slices.IndexFunc(b.assigned, func(seen subject) bool { return slices.Equal(seen.place, place) }); index >= 0 {
+		b.assigned[index].owner |= owner
+	} else {
+		b.assigned = append(b.assigned, subject{place, owner})
+	}
+	if owner == either && b.subject == nil {
+		b.unattributed = append(b.unattributed, b.placeOf(pos))
 	}
 	switch {
+	case owner == other && b.owner == named: // It can't be the subject, however alike their paths are.
+	case owner == other && slices.Equal(place, b.subject):
+		b.reset(value)
 	case slices.Equal(place, b.subject):
 		if place.isOpaque() {
 			b.reset(Operand{}) // It may be another controller than last time.

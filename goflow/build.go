@@ -10,7 +10,8 @@ import (
 type builder struct {
 	*program
 	subject      path
-	assigned     []path // every field that the entry assigns
+	owner        owner     // the subject's
+	assigned     []subject // every field that the entry assigns
 	flow         Flow
 	at           int // the node that the next step starts from
 	slotCount    int // how many of the flow's variables are in use
@@ -20,6 +21,12 @@ type builder struct {
 	*frame
 }
 
+// A subject has the union of its assignments' owners.
+type subject struct {
+	place path
+	owner owner
+}
+
 // A frame is the builder's state for one call of a routine.
 type frame struct {
 	routine    *routine
@@ -27,14 +34,16 @@ type frame struct {
 	calls      []Place
 	outcome    outcome
 	slots      map[*types.Var]Operand
-	bound      map[*types.Var]path // the parameters that stand for a caller's place
+	bound      map[*types.Var]path  // the parameters that stand for a caller's place
+	given      map[*types.Var]trail // the trails of the parameters' arguments
 	exits      []exit
 	labels     map[string]int
 	nextClause int // where fallthrough leads
 }
 
-func (p *program) build(entry *routine, subject path) *builder {
-	b := &builder{program: p, subject: subject, followed: map[*routine]bool{entry: true}, frame: newFrame(entry)}
+func (p *program) build(entry *routine, s subject) *builder {
+	b := &builder{program: p, subject: s.place, owner: s.owner, frame: newFrame(entry)}
+	b.followed = map[*routine]bool{entry: true}
 	b.at = b.newNode()
 	for _, parameter := range parametersOf(entry.signature) {
 		if b.declare(parameter); b.slots[parameter].Kind == Variable {
@@ -46,7 +55,13 @@ func (p *program) build(entry *routine, subject path) *builder {
 }
 
 func newFrame(r *routine) *frame {
-	return &frame{routine: r, slots: map[*types.Var]Operand{}, bound: map[*types.Var]path{}, labels: map[string]int{}}
+	return &frame{
+		routine: r,
+		slots:   map[*types.Var]Operand{},
+		bound:   map[*types.Var]path{},
+		given:   map[*types.Var]trail{},
+		labels:  map[string]int{},
+	}
 }
 
 func (b *builder) newNode() int {

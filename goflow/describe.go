@@ -17,6 +17,7 @@ type Description struct {
 	Constants        []Constant
 	Flows            []Flow
 	Escapes          []Place
+	Unattributed     []Place
 	UncheckedImports []Place
 	Skipped          []string
 }
@@ -39,6 +40,12 @@ type program struct {
 	namedPointers map[*types.Var]path       // see pointersIn
 	contents      map[*types.Var][]ast.Expr // see contents.go
 	uses          map[use]*routine
+
+	way          path                // each field on the way to the mode, and a deref after each pointer
+	hasOthers    bool                // whether a field off that way holds a controller too
+	converted    map[*types.Var]bool // the fields of the structs that a pointer is converted to
+	unnamed      map[*types.Var]bool // those of the structs with no name, which may be declared again
+	unattributed []Place             // the assignments that may be to either controller
 
 	mapFillers     map[*ast.Ident]bool // see examineMapFillers
 	hasFillerValue bool                // whether one of those is used other than by calling it
@@ -66,6 +73,7 @@ func Describe(files []File, query Query) (Description, error) {
 	p.examineDeclarations()
 	p.examineTypeArguments()
 	p.examineMapFillers()
+	p.examineChain(chain)
 	p.isAddressTaken = p.promotesPointerMethod()
 	p.inspect(func(node ast.Node) { p.isAddressTaken = p.isAddressTaken || p.takesAddress(node) })
 	p.indexRoutines()
@@ -86,6 +94,7 @@ func Describe(files []File, query Query) (Description, error) {
 		Constants:        p.numberConstants(listed, p.storedConstants(flows, query.Excluded), flows),
 		Flows:            flows,
 		Escapes:          escapes,
+		Unattributed:     p.unattributed,
 		UncheckedImports: source.uncheckedImports(),
 		Skipped:          source.skipped,
 	}, nil

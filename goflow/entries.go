@@ -5,18 +5,20 @@ import "go/ast"
 // An entry is a routine that may start in any mode, with any arguments. The others are only built
 // as part of their callers.
 
-// flows returns a flow for each field that each entry assigns.
+// flows returns a flow for each field that each entry assigns, unless it's another controller's.
 func (p *program) flows() (flows []Flow) {
 	p.findEntries()
 	isBuilt := map[*routine]bool{}
 	buildPending := func() {
 		for ; len(p.pending) > 0; p.pending = p.pending[1:] {
-			survey := p.build(p.pending[0], nil)
+			survey := p.build(p.pending[0], subject{})
 			for r := range survey.followed {
 				isBuilt[r] = true
 			}
 			for _, subject := range survey.assigned {
-				flows = append(flows, p.build(p.pending[0], subject).flow)
+				if subject.owner != other {
+					flows = append(flows, p.build(p.pending[0], subject).flow)
+				}
 			}
 		}
 	}

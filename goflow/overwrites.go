@@ -99,7 +99,8 @@ func (b *builder) storeUpdates(target, source ast.Expr, value Operand, isStale b
 		if !b.selectsField(target) && !b.mayBeField(target) {
 			stored = b.modeWithin(source, route, isStale)
 		}
-		updates = append(updates, update{stored, func(value Operand) { b.store(place, value, target.Pos()) }})
+		owner := b.ownerOfStore(target, route, b.given)
+		updates = append(updates, update{stored, func(value Operand) { b.store(place, owner, value, target.Pos()) }})
 	}
 	return updates
 }

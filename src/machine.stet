@@ -221,6 +221,7 @@ pub fn extract(description: Description) -> Machine {
   cited = Set.of(transitions.map(row => row.site.place))
   for flow in description.flows { found.extend(notes.idle_assignments(flow, cited)) }
   for place in description.escapes { found.add(Note { place, reason: :escape }) }
+  for place in description.unattributed { found.add(Note { place, reason: :unattributed }) }
   for place in description.unchecked_imports { found.add(Note { place, reason: :unchecked }) }
 
   Machine {

@@ -17,6 +17,7 @@ func Describe(sources []Source, query Query) (Description, error) {
 		Constants:        convert(found.Constants, func(c goflow.Constant) Constant { return Constant(c) }),
 		Flows:            convert(found.Flows, flowOf),
 		Escapes:          convert(found.Escapes, placeOf),
+		Unattributed:     convert(found.Unattributed, placeOf),
 		UncheckedImports: convert(found.UncheckedImports, placeOf),
 		Skipped:          found.Skipped,
 	}, nil

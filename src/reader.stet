@@ -17,6 +17,7 @@ pub data Description {
   constants: List<Constant>,  // in rising order of value
   flows: List<Flow>,
   escapes: List<Place>,            // where the field can be written in ways that aren't followed
+  unattributed: List<Place>,       // the assignments that may be to another controller
   unchecked_imports: List<Place>,  // of reflect and unsafe
   skipped: List<Text>,             // the files that build constraints leave out
 }

@@ -1,0 +1,177 @@
+package goflow
+
+import (
+	"go/ast"
+	"go/types"
+	"slices"
+)
+
+// A field such as Plant.heater.mode names one of the controllers that have the same struct. This file tells
+// it from the others, by comparing the end of a trail with the way to the field.
+
+// An owner says whose mode some code changes. Code that stands for several cases has their union.
+type owner uint8
+
+const (
+	other  owner = 1 << iota // not the named controller's
+	named                    // the named controller's
+	either = other | named
+)
+
+// examineChain takes each field on the way to the mode.
+func (p *program) examineChain(chain []*types.Var) {
+	for _, field := range chain {
+		if p.way = append(p.way, field); isPointer(field.Type()) {
+			p.way = append(p.way, deref{})
+		}
+	}
+	for _, fields := range p.fields {
+		for _, field := range fields {
+			p.hasOthers = p.hasOthers || !slices.Contains(chain, field) && p.mentionsPart(field, chain, nil)
+		}
+	}
+	p.examineStructs()
+}
+
+// mentionsPart reports whether a field or a type holds, in any form, what one of the chain's fields does.
+// It doesn't look into other structs, since their fields are asked about in turn.
+func (p *program) mentionsPart(object types.Object, chain []*types.Var, seen []types.Object) (found bool) {
+	if p.typedBy[object] == nil || slices.Contains(seen, object) {
+		return false
+	}
+	ast.Inspect(p.typedBy[object], func(node ast.Node) bool {
+		switch node := node.(type) {
+		case *ast.FuncType, *ast.InterfaceType:
+			return false
+		case *ast.StructType:
+			found = found || slices.ContainsFunc(chain[1:], func(field *types.Var) bool {
+				return slices.Contains(fieldsOf(p.typeOf(node)), field)
+			})
+			return false
+		case *ast.Ident:
+			name, isType := p.info.Uses[node].(*types.TypeName)
+			isLinked := func(field *types.Var) bool { return pointee(field.Type()) == name.Type() }
+			found = found || isType && (slices.ContainsFunc(chain[:len(chain)-1], isLinked) ||
+				p.mentionsPart(name, chain, append(seen, object)))
+		}
+		return !found
+	})
+	return found
+}
+
+// fieldsOf returns nil unless the type is a struct.
+func fieldsOf(t types.Type) (fields []*types.Var) {
+	if structure, ok := t.Underlying().(*types.Struct); ok {
+		for index := range structure.NumFields() {
+			fields = append(fields, structure.Field(index).Origin())
+		}
+	}
+	return fields
+}
+
+// examineStructs finds the fields that a pointer may confuse with those of another struct.
+func (p *program) examineStructs() {
+	p.converted, p.unnamed = map[*types.Var]bool{}, map[*types.Var]bool{}
+	hasName := map[ast.Node]bool{}
+	p.inspect(func(node ast.Node) {
+		switch node := node.(type) {
+		case *ast.TypeSpec:
+			hasName[node.Type] = !node.Assign.IsValid()
+		case *ast.StructType:
+			for _, field := range fieldsOf(p.typeOf(node)) {
+				p.unnamed[field] = !hasName[node]
+			}
+		case *ast.CallExpr:
+			if !p.info.Types[node.Fun].IsType() || len(node.Args) != 1 || p.info.Types[node.Args[0]].IsNil() {
+				return
+			}
+			for _, to := range choicesOf(p.typeOf(node.Fun)) {
+				if isPointer(to) && pointee(to).Underlying() != pointee(p.typeOf(node.Args[0])).Underlying() {
+					for _, field := range fieldsOf(pointee(to)) {
+						p.converted[field] = true
+					}
+				}
+			}
+		}
+	})
+}
+
+// mayBeSameField is true of a field and itself, and of those that (*Fan)(heater) would confuse.
+func (p *program) mayBeSameField(step, wanted any) bool {
+	a, _ := step.(*types.Var)
+	b, _ := wanted.(*types.Var)
+	return a != nil && b != nil && a.Name() == b.Name() &&
+		(a == b || p.converted[a] || p.converted[b] || p.unnamed[a] && p.unnamed[b])
+}
+
+// ownerOfStore says whose mode is at the end of one of an assignment's routes.
+func (p *program) ownerOfStore(target ast.Expr, route path, given map[*types.Var]trail) owner {
+	if !p.hasOthers {
+		return named
+	}
+	if len(route) > 0 && route[0] == anyElement { // It may stand for any route.
+		route = nil
+	}
+	return p.ownerOf(p.trailOf(target, given).along(route))
+}
+
+// ownerOf says whose modes are set by overwriting a place. It's only other if all of them are.
+func (p *program) ownerOf(place trail) (found owner) {
+	for _, route := range p.routesIn(place.valueType) {
+		found = max(found, p.ownerOfPart(place.along(route)))
+	}
+	if found == 0 {
+		return p.ownerOfPart(place)
+	}
+	return found
+}
+
+// ownerOfPart takes the trail of a mode, or of a pointer on the way to one.
+func (p *program) ownerOfPart(part trail) (found owner) {
+	if isVague(part.valueType) {
+		return either
+	}
+	for index, wanted := range p.way {
+		if p.mayBeSameField(part.steps[len(part.steps)-1], wanted) {
+			found |= p.compareWithWay(part, comparison{left: index + 1})
+		}
+	}
+	if found == 0 {
+		return p.compareWithWay(part, comparison{left: len(p.way)})
+	}
+	return found
+}
+
+// A comparison goes backwards along a trail and the way to the field.
+type comparison struct {
+	left       int  // how many of the way's steps are still to be matched
+	isIndirect bool // both have passed a pointer, so what comes before can't tell them apart
+	isElement  bool // the trail has an element where the way has none, so any field before is another
+	isConfused bool // they only match if a pointer has confused two structs
+}
+
+func (p *program) compareWithWay(t trail, c comparison) owner {
+	for _, step := range slices.Backward(t.steps[1:]) {
+		_, isField := step.(*types.Var)
+		switch wanted := p.way[c.left-1]; {
+		case c.isElement:
+			if isField {
+				return other
+			}
+		case step == wanted || p.mayBeSameField(step, wanted):
+			c.isIndirect, c.isConfused = c.isIndirect || !isField, c.isConfused || step != wanted
+			if c.left--; c.left == 0 && c.isConfused {
+				return either
+			} else if c.left == 0 {
+				return named
+			}
+		case c.isIndirect, step == deref{}, wanted == deref{} && step != mapElement{}:
+			return either
+		case isField:
+			return other
+		default:
+			c.isElement = true
+		}
+	}
+	return either
+}

@@ -1,0 +1,118 @@
+// These tests tell the named controller from others of its struct, where test/other_controllers.py
+// doesn't.
+import ./machine
+import ./reader { Query, Reader }
+import ./samples { controller }
+
+// Says how the first line of `code` shows in the report.
+fn treatment(code: Str, field: Str = "P.heater.mode") -> Text {
+  found = machine.extract(Reader.describe(controller(code), Query { field }))
+  notes = found.notes.filter(note => note.place.line == 1)
+  if not found.transitions.any(row => row.site.place.line == 1) {
+    return if notes.is_empty() { "left out" } else { "only noted" }
+  }
+
+  if notes.any(note => note.reason == :unattributed) { "noted" } else { "counts" }
+}
+
+// The same for the body of a method of P, which has these fields.
+fn in_plant(fields: Str, body: Str, field: Str = "P.heater.mode") -> Text {
+  head = `import ("hw"; "maps"); func (p *P) F(u *T) {`
+  types = `type Side struct{ T }; type Link struct{ unit *T }; type Box[V any] struct{ a, b V }`
+  treatment("{head} {body} }\ntype P struct\{ {fields} }; {types}", field)
+}
+
+test "each field of a longer chain tells controllers apart" {
+  code = `; type P struct{ heater, fan T }; type Site struct{ north, south P; spare *P }`
+  in_site = [
+    ("s.north.heater.mode = B", "counts"),
+    ("s.north = P\{}", "counts"),
+    ("s.north.fan.mode = B", "left out"),
+    ("s.south.heater.mode = B", "left out"),
+    ("s.south = P\{}", "left out"),
+    ("s.spare.fan.mode = B", "left out"),
+    ("s.spare.heater.mode = B", "noted"),
+  ]
+  for (body, expected) in in_site {
+    expect treatment("func (s *Site) F() \{ {body} }{code}", "Site.north.heater.mode") == expected
+  }
+}
+
+test "overwriting a struct only sets the heater to its own part of the value" {
+  code = `
+    type P struct{ heater, fan T; more [2]T }
+    func (p *P) F() { *p = P{heater: T{mode: B}, fan: T{mode: C}} }
+    `
+  found = machine.extract(Reader.describe(controller(code), Query { field: "P.heater.mode" }))
+  expect found.transitions.map(row => row.change.to) == [1, 1, 1] and found.notes.is_empty()
+  expect in_plant("heater, fan T", "var all [2]P; all = [2]P\{*p}; _ = all") == "counts"
+}
+
+test "setting the fan's own pointer is left out, though its unit may be the heater's" {
+  field = "P.heater.unit.mode"
+  expect in_plant("heater, fan Link", each("p.fan = Link\{u}", "p.fan.unit = u"), field)
+    == "left out"
+  expect in_plant("heater, fan Link", each("p.heater = Link\{u}", "p.heater.unit = u"), field)
+    == "counts"
+  expect in_plant("heater, fan Link", "p.fan.unit.mode = B", field) == "noted"
+  expect in_plant("heater, fan *Link", "p.fan.unit = u", field) == "noted"
+}
+
+test "no pointer can make the heater a map's element, but it can a copy of one" {
+  expect in_plant("heater *T; saved map[int]T", "p.saved[0] = *p.heater") == "left out"
+  expect treatment(`
+    func (t T) adopt(p *P) { defer func() { p.heater.n++ }(); use(p, &t); t.mode = B }
+    func use(p *P, t *T) { p.heater = t }
+    type P struct{ heater *T; saved map[int]T }; func (p *P) F() { p.saved[0].adopt(p) }
+    `)
+    == "noted"
+}
+
+test "a converted pointer may make one struct's field another's" {
+  code = `func (f *Fan) Stop() { f.mode = A }; type Heater struct{ T }; type Fan struct{ T }; `
+  converting = each(
+    `func F(h *Heater) { (*Fan)(h).Stop() }`,
+    `func F(f *Fan) *Heater { return (*Heater)(f) }`,
+    `func F[H *Heater, X *Fan](h H) X { return X(h) }`,
+  )
+  expect treatment(code + converting, "Heater.mode") == "noted"
+  harmless =
+    `var _ any = (*Fan)(nil); type plain Fan; func F(f *Fan) { _ = (*plain)(f); _ = Heater(*f) }`
+  expect treatment(code + harmless, "Heater.mode") == "left out"
+}
+
+test "a struct with no name may be declared again" {
+  code = `; type P struct{ zone struct{ heater, fan T } }`
+  head = `func F(z *struct{ heater, fan T }) `
+  expect treatment(head + `{ z.heater.mode = B }` + code, "P.zone.heater.mode") == "noted"
+  expect treatment(head + `{ z.fan.mode = B }` + code, "P.zone.heater.mode") == "left out"
+  expect in_plant("heater struct\{ T }; fan struct\{ T }", "p.fan.mode = B") == "left out"
+}
+
+test "a field is known though its struct is generic, or came out of imported code" {
+  expect in_plant("units Box[T]", "p.units.a.mode = B", "P.units.a.mode") == "counts"
+  expect in_plant("units Box[T]", "p.units.b.mode = B", "P.units.a.mode") == "left out"
+  expect in_plant("heater, fan Side", "hw.Same(p).heater.mode = B") == "counts"
+  expect in_plant("heater, fan Side", "hw.Same(p).fan.mode = B") == "left out"
+  expect in_plant("heater, fan T", "hw.Same(u).mode = B") == "noted"
+}
+
+test "one helper may be called on both, where neither has a path" {
+  code = `
+    type P struct{ heater, fan T }; func get() *P; func (t *T) set(m M) { t.mode = m }
+    func F() { get().heater.set(B); get().fan.set(C) }
+    `
+  found = machine.extract(Reader.describe(controller(code), Query { field: "P.heater.mode" }))
+  expect found.transitions.map(row => row.change.to) == [1, 1, 1] and found.notes.is_empty()
+}
+
+test "the note is given exactly when another field holds the struct, in any form" {
+  body = each("u.mode = B", "*u = T\{}", "var v T; v.mode = B", "p := &u.mode; *p = B")
+  holding = ["T", "*T", "[2]T", "map[*T]bool", "chan T", "Box[T]", "hw.Pointer[T]", "Units"]
+  for form in holding[..] + ["int", "*P", "func(*T)", "any"] {
+    code = "import \"hw\"; func F(u *T) \{ {body} }\ntype P struct\{ heater T; x {form} }"
+    types = `; type Box[V any] struct{ v V }; type Units []*T`
+    expect treatment(code + types) == if holding.has(form) { "noted" } else { "counts" }
+    expect treatment(code + types, "T.mode") == "counts"
+  }
+}

@@ -55,13 +55,7 @@ func (p *program) build(entry *routine, s subject) *builder {
 }
 
 func newFrame(r *routine) *frame {
-	return &frame{
-		routine: r,
-		slots:   map[*types.Var]Operand{},
-		bound:   map[*types.Var]path{},
-		given:   map[*types.Var]trail{},
-		labels:  map[string]int{},
-	}
+	return &frame{routine: r, slots: map[*types.Var]Operand{}, bound: map[*types.Var]path{}, labels: map[string]int{}}
 }
 
 func (b *builder) newNode() int {

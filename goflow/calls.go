@@ -202,7 +202,7 @@ func (b *builder) enter(call *ast.CallExpr, r *routine, arguments []argument, wa
 	callee := newFrame(r)
 	callee.caller, callee.calls = b.frame, append(slices.Clone(b.calls), b.placeOf(call.Lparen))
 	if b.hasOthers {
-		b.passTrails(call, r, callee.given)
+		callee.given = b.trailsGiven(call, r, b.given)
 	}
 	b.frame = callee
 	for index, parameter := range parametersOf(r.signature) {
@@ -210,33 +210,6 @@ func (b *builder) enter(call *ast.CallExpr, r *routine, arguments []argument, wa
 	}
 	b.body(want)
 	b.frame = callee.caller
-}
-
-// passTrails tells a callee which fields its arguments came through.
-func (b *builder) passTrails(call *ast.CallExpr, r *routine, given map[*types.Var]trail) {
-	pass := func(parameter *types.Var, argument trail) {
-		if b.keepsTrail(parameter, argument) {
-			given[parameter] = argument
-		}
-	}
-	if receiver := r.signature.Recv(); receiver != nil {
-		pass(receiver, b.receiverTrail(ast.Unparen(call.Fun).(*ast.SelectorExpr), b.given))
-	}
-	for index, argument := range plainArguments(call, r.signature) {
-		pass(r.signature.Params().At(index), b.trailOf(argument, b.given))
-	}
-}
-
-// plainArguments returns the first of a call's arguments, for as long as each has a parameter to itself.
-func plainArguments(call *ast.CallExpr, signature *types.Signature) []ast.Expr {
-	count := signature.Params().Len()
-	if signature.Variadic() {
-		count--
-	}
-	if len(call.Args) < count {
-		return nil // They're the results of another call.
-	}
-	return call.Args[:count]
 }
 
 func (b *builder) bind(parameter *types.Var, given argument) {

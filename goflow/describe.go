@@ -41,11 +41,13 @@ type program struct {
 	contents      map[*types.Var][]ast.Expr // see contents.go
 	uses          map[use]*routine
 
-	way          path                // each field on the way to the mode, and a deref after each pointer
-	hasOthers    bool                // whether a field off that way holds a controller too
-	converted    map[*types.Var]bool // the fields of the structs that a pointer is converted to
-	unnamed      map[*types.Var]bool // those of the structs with no name, which may be declared again
-	unattributed []Place             // the assignments that may be to either controller
+	way          path                   // each field on the way to the mode, and a deref after each pointer
+	hasOthers    bool                   // whether a field off that way holds a controller too
+	converted    map[*types.Var]bool    // the fields of the structs that a pointer is converted to
+	unnamed      map[*types.Var]bool    // those of the structs with no name, which may be declared again
+	passed       map[*types.Var][]trail // see examineArguments
+	answers      map[comparison]owner   // a cache for compareWithWay
+	unattributed []Place                // the assignments that may be to either controller
 
 	mapFillers     map[*ast.Ident]bool // see examineMapFillers
 	hasFillerValue bool                // whether one of those is used other than by calling it
@@ -73,10 +75,10 @@ func Describe(files []File, query Query) (Description, error) {
 	p.examineDeclarations()
 	p.examineTypeArguments()
 	p.examineMapFillers()
-	p.examineChain(chain)
 	p.isAddressTaken = p.promotesPointerMethod()
 	p.inspect(func(node ast.Node) { p.isAddressTaken = p.isAddressTaken || p.takesAddress(node) })
 	p.indexRoutines()
+	p.examineChain(chain)
 	p.addLoopBodies()
 	p.examineContents()
 	listed, err := p.listedModes(query.Excluded)

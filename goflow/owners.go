@@ -1,6 +1,7 @@
 package goflow
 
 import (
+	"cmp"
 	"go/ast"
 	"go/types"
 	"slices"
@@ -30,7 +31,11 @@ func (p *program) examineChain(chain []*types.Var) {
 			p.hasOthers = p.hasOthers || !slices.Contains(chain, field) && p.mentionsPart(field, chain, nil)
 		}
 	}
-	p.examineStructs()
+	if p.hasOthers {
+		p.answers = map[comparison]owner{}
+		p.examineStructs()
+		p.examineArguments()
+	}
 }
 
 // mentionsPart reports whether a field or a type holds, in any form, what one of the chain's fields does.
@@ -144,34 +149,59 @@ func (p *program) ownerOfPart(part trail) (found owner) {
 
 // A comparison goes backwards along a trail and the way to the field.
 type comparison struct {
-	left       int  // how many of the way's steps are still to be matched
-	isIndirect bool // both have passed a pointer, so what comes before can't tell them apart
-	isElement  bool // the trail has an element where the way has none, so any field before is another
-	isConfused bool // they only match if a pointer has confused two structs
+	reached    *types.Var // the variable that the trail starts with, once its steps have run out
+	left       int        // how many of the way's steps are still to be matched
+	isIndirect bool       // both have passed a pointer, so what comes before can't tell them apart
+	isElement  bool       // the trail has an element where the way has none, so any field before is another
+	isConfused bool       // they only match if a pointer has confused two structs
 }
 
-func (p *program) compareWithWay(t trail, c comparison) owner {
+// compareWithWay goes on from a parameter to each argument that it's ever given.
+func (p *program) compareWithWay(t trail, start comparison) owner {
+	found, first := p.compareSteps(t, start)
+	if found = cmp.Or(found, p.answers[first]); found != 0 {
+		return found
+	}
+	seen := map[comparison]bool{first: true}
+	for pending := []comparison{first}; len(pending) > 0; pending = pending[1:] {
+		for _, argument := range p.passed[pending[0].reached] {
+			if owner, next := p.compareSteps(argument, pending[0]); owner != 0 {
+				found |= owner
+			} else if !seen[next] {
+				seen[next], pending = true, append(pending, next)
+			}
+		}
+	}
+	p.answers[first] = cmp.Or(found, either) // Routines that only call each other are given nothing.
+	return p.answers[first]
+}
+
+// compareSteps returns no owner if that depends on the parameter that it has reached.
+func (p *program) compareSteps(t trail, c comparison) (owner, comparison) {
 	for _, step := range slices.Backward(t.steps[1:]) {
 		_, isField := step.(*types.Var)
 		switch wanted := p.way[c.left-1]; {
 		case c.isElement:
 			if isField {
-				return other
+				return other, c
 			}
 		case step == wanted || p.mayBeSameField(step, wanted):
 			c.isIndirect, c.isConfused = c.isIndirect || !isField, c.isConfused || step != wanted
 			if c.left--; c.left == 0 && c.isConfused {
-				return either
+				return either, c
 			} else if c.left == 0 {
-				return named
+				return named, c
 			}
 		case c.isIndirect, step == deref{}, wanted == deref{} && step != mapElement{}:
-			return either
+			return either, c
 		case isField:
-			return other
+			return other, c
 		default:
 			c.isElement = true
 		}
 	}
-	return either
+	if c.reached, _ = t.steps[0].(*types.Var); p.passed[c.reached] == nil {
+		return either, c
+	}
+	return 0, c
 }

@@ -9,8 +9,9 @@ import (
 
 // A trail says which fields lead to a value. A path has to name one place, but a trail doesn't, so it's
 // still known for all()[i+1].fan, or after a pointer on the way may have been set.
+// It starts with nil, or with a variable, which if it's a pointer stands for what it points to.
 type trail struct {
-	steps     path // starts with a variable or nil, and has a *types.Var for each field
+	steps     path // has a *types.Var for each field
 	valueType types.Type
 }
 
@@ -72,8 +73,10 @@ func (p *program) trailOf(e ast.Expr, given map[*types.Var]trail) trail {
 	t := unknownTrail(p.typeOf(e))
 	switch e := ast.Unparen(e).(type) {
 	case *ast.Ident:
-		if argument, ok := given[p.variableOf(e)]; ok {
-			t = argument
+		if v := p.variableOf(e); given[v].steps != nil {
+			t = given[v]
+		} else if t.steps = (path{v}); isPointer(t.valueType) {
+			t.steps = t.steps.then(address{})
 		}
 	case *ast.StarExpr:
 		if pointer := p.trailOf(e.X, given); isPointer(pointer.valueType) {
@@ -124,9 +127,74 @@ func (p *program) receiverTrail(method *ast.SelectorExpr, given map[*types.Var]t
 	return t
 }
 
-// keepsTrail reports whether a parameter stands for its argument throughout the call. A struct is a copy,
-// and stays one whatever it's given. But unlike a map's element, it may be pointed at.
-func (p *program) keepsTrail(parameter *types.Var, argument trail) bool {
+// trailsGiven returns a trail for each of the parameters of a call's static callee.
+func (p *program) trailsGiven(call *ast.CallExpr, r *routine, given map[*types.Var]trail) map[*types.Var]trail {
+	trails, parameters := map[*types.Var]trail{}, r.signature.Params()
+	if receiver := r.signature.Recv(); receiver != nil {
+		trails[receiver] = p.keptBy(receiver, p.receiverTrail(ast.Unparen(call.Fun).(*ast.SelectorExpr), given))
+	}
+	for index := range parameters.Len() {
+		v, isRest := parameters.At(index), r.signature.Variadic() && index == parameters.Len()-1
+		if trails[v] = unknownTrail(v.Type()); !isRest && index < len(call.Args) {
+			trails[v] = p.keptBy(v, p.trailOf(call.Args[index], given))
+		}
+	}
+	return trails
+}
+
+// keptBy returns an argument's trail if its parameter stands for it throughout the call. A struct is a
+// copy, and stays one whatever it's given. But unlike a map's element, it may be pointed at.
+func (p *program) keptBy(parameter *types.Var, argument trail) trail {
 	_, isStruct := parameter.Type().Underlying().(*types.Struct)
-	return p.isFixed(parameter) || isStruct && !slices.Contains(argument.steps, any(mapElement{}))
+	if isStruct && !slices.Contains(argument.steps, any(mapElement{})) || !isStruct && p.isFixed(parameter) {
+		return argument
+	}
+	return unknownTrail(parameter.Type())
+}
+
+// examineArguments notes all that each parameter is given. That's for the code which isn't built as part
+// of one call, such as a closure in a helper.
+func (p *program) examineArguments() {
+	p.passed = map[*types.Var][]trail{}
+	pass := func(parameter *types.Var, argument trail) {
+		if isPointer(parameter.Type()) {
+			argument.steps = argument.steps.then(deref{})
+		}
+		p.passed[parameter] = append(p.passed[parameter], argument)
+	}
+	passAnything := func(parameters []*types.Var) {
+		for _, parameter := range parameters {
+			pass(parameter, unknownTrail(parameter.Type()))
+		}
+	}
+	for _, r := range p.routines {
+		if r.isPublic {
+			passAnything(parametersOf(r.signature))
+		}
+	}
+	for _, value := range p.values { // A method value's receiver is given by its selector.
+		parameters := parametersOf(value.routine.signature)
+		passAnything(parameters[len(parameters)-value.routine.signature.Params().Len():])
+	}
+	p.inspect(func(node ast.Node) {
+		switch node := node.(type) {
+		case *ast.CallExpr:
+			if r := p.staticCallee(node); r != nil {
+				for parameter, argument := range p.trailsGiven(node, r, nil) {
+					pass(parameter, argument)
+				}
+			}
+		case *ast.SelectorExpr:
+			selection := p.info.Selections[node]
+			for _, r := range p.methodsSelected(node) {
+				receiver := r.signature.Recv()
+				if selection != nil && selection.Kind() == types.MethodVal &&
+					p.declared[selection.Obj().(*types.Func).Origin()] == r {
+					pass(receiver, p.keptBy(receiver, p.receiverTrail(node, nil)))
+				} else {
+					passAnything(parametersOf(r.signature))
+				}
+			}
+		}
+	})
 }

@@ -116,3 +116,31 @@ test "the note is given exactly when another field holds the struct, in any form
     expect treatment(code + types, "T.mode") == "counts"
   }
 }
+
+test "a closure, a recursive call or a method value changes the controller that its helper is given" {
+  helper = each(
+    `func (t *T) h() { hw.After(func() { t.mode = B }) }`,
+    `func (t *T) h() { t.mode = B; if t.on { t.h() } }`,
+    `func (t *T) set() { t.mode = B }; func (t *T) h() { hw.After(t.set) }`,
+  )
+  uses = [
+    ("p.heater.h()", "counts"),
+    ("p.fan.h()", "left out"),
+    ("hw.After(p.fan.h)", "left out"),
+    ("p.fan.h(); u.h()", "noted"),
+    ("p.fan.h(); (*T).h(u)", "noted"),
+    ("p.fan.h(); hw.Same(u).h()", "noted"),
+    ("p.fan.h(); p.heater.h()", "noted"),
+    ("", "noted"),
+  ]
+  for (body, expected) in uses {
+    caller = "type P struct\{ heater, fan T }; func (p *P) F(u *T) \{ {body} }"
+    expect treatment("import \"hw\"; {helper}\n{caller}") == expected
+  }
+}
+
+test "a field whose type is imported may be a pointer to the heater" {
+  helper = "import \"hw\"; func h(t *T) \{ {each("t.mode = B", "func() \{ t.mode = B }()")} }"
+  caller = `type P struct{ heater T; fan hw.Pointer[T] }; func (p *P) F() { h(p.fan) }`
+  expect treatment("{helper}\n{caller}") == "noted"
+}

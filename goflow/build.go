@@ -85,7 +85,8 @@ func (b *builder) stop() { b.at = b.newNode() }
 
 // undergo forgets the mode if code that isn't followed may change it.
 func (b *builder) undergo(effects effect, pos token.Pos) {
-	if effects&(changes|yields) != 0 || effects&relinks != 0 && b.isFragile(b.subject) {
+	mayChange := effects&(changes|yields) != 0 || effects&changesOther != 0 && b.owner != named
+	if mayChange || effects&relinks != 0 && b.isFragile(b.subject) {
 		b.step(Step{Kind: Forget, Place: b.placeOf(pos)})
 	}
 }

@@ -31,11 +31,11 @@ type program struct {
 	pending  []*routine // the entries that are still to be built
 	routineIndex
 
-	isAddressTaken bool // of the field, anywhere
-	reassigned     map[*types.Var]bool
-	shared         map[*types.Var]bool // the variables that can change through a pointer or in a closure
-	changedInPart  map[*types.Var]bool // those with a field or an element that may be set
-	closures       map[*types.Var]bool // those that are declared with a function literal, and not assigned again
+	addressed     owner // of the modes whose addresses are taken, if any are
+	reassigned    map[*types.Var]bool
+	shared        map[*types.Var]bool // the variables that can change through a pointer or in a closure
+	changedInPart map[*types.Var]bool // those with a field or an element that may be set
+	closures      map[*types.Var]bool // those that are declared with a function literal, and not assigned again
 
 	namedPointers map[*types.Var]path       // see pointersIn
 	contents      map[*types.Var][]ast.Expr // see contents.go
@@ -75,10 +75,9 @@ func Describe(files []File, query Query) (Description, error) {
 	p.examineDeclarations()
 	p.examineTypeArguments()
 	p.examineMapFillers()
-	p.isAddressTaken = p.promotesPointerMethod()
-	p.inspect(func(node ast.Node) { p.isAddressTaken = p.isAddressTaken || p.takesAddress(node) })
 	p.indexRoutines()
 	p.examineChain(chain)
+	p.examineAddresses()
 	p.addLoopBodies()
 	p.examineContents()
 	listed, err := p.listedModes(query.Excluded)

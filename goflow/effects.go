@@ -12,20 +12,28 @@ import (
 type effect uint8
 
 const (
-	changes  effect = 1 << iota // changes a mode
-	relinks                     // points a pointer, a slice or a map at another controller
-	yields                      // runs the body of a loop that ranges over an iterator, which may do either
-	recovers                    // stops a panic
-	stores                      // has an assignment to the field
-	reads                       // mentions the field
-	halts                       // panics or exits on purpose
+	changes      effect = 1 << iota // changes a mode, unless that's known to be another controller's
+	changesOther                    // changes the mode of another controller than the one named
+	relinks                         // points a pointer, a slice or a map at another controller
+	yields                          // runs the body of a loop that ranges over an iterator, which may do either
+	recovers                        // stops a panic
+	stores                          // has an assignment to the field
+	reads                           // mentions the field
+	halts                           // panics or exits on purpose
 
-	// Taking a lock or using a channel lets other goroutines' work show, so it may do all three.
-	disturbs = changes | relinks | yields
+	// Taking a lock or using a channel lets other goroutines' work show, so it may do all of these.
+	disturbs = changes | changesOther | relinks | yields
 
 	// These say whether a call is worth following, so they only pass through calls that can be.
 	visible = stores | reads | halts
 )
+
+func changeOf(owner owner) effect {
+	if owner == other {
+		return changesOther
+	}
+	return changes
+}
 
 // findEffects gives each routine its own effects, and passes them up to all of its callers.
 func (p *program) findEffects() {
@@ -111,6 +119,9 @@ func (p *program) directEffects(node ast.Node) (own effect, callees []*routine) 
 		if p.neverReturns(node) {
 			own |= halts
 		}
+		if p.overwritesElements(node) && p.ownerOfEscape(node) == other {
+			own &^= changes | yields
+		}
 	case *ast.SelectorExpr:
 		if p.selectsField(node) {
 			own = reads
@@ -125,11 +136,11 @@ func (p *program) directEffects(node ast.Node) (own effect, callees []*routine) 
 		own, callees = p.iterationEffects(node)
 	}
 	if p.isEscape(node) {
-		own |= changes
+		own |= changeOf(p.ownerOfEscape(node))
 	}
 	for index, target := range targetsOf(node) {
-		if p.routesOverwritten(target, sourceFor(node, index)) != nil {
-			own |= changes | stores
+		for _, route := range p.routesOverwritten(target, sourceFor(node, index)) {
+			own |= changeOf(p.ownerOfStore(target, route, nil)) | stores
 		}
 		if p.isRelink(target) {
 			own |= relinks

@@ -10,10 +10,10 @@ import (
 // An escape lets the field be written in a way that can't be followed. It counts as an assignment of
 // any mode in any mode, so that no transition is missed.
 
-// escapes also covers the code that's outside every function.
+// escapes also covers the code that's outside every function. It leaves out those of other controllers.
 func (p *program) escapes() (places []Place) {
 	p.inspect(func(node ast.Node) {
-		if p.isEscape(node) {
+		if p.isEscape(node) && p.ownerOfEscape(node) != other {
 			places = append(places, p.placeOf(node.Pos()))
 		}
 	})
@@ -55,6 +55,47 @@ func (p *program) isEscape(node ast.Node) bool {
 	name := p.calledName(call)
 	return name != nil && p.field.Exported() && isDecoder(name.Name) && p.mayLeavePackage(call) &&
 		p.mayLeadToField(call.Args)
+}
+
+// ownerOfEscape says whose mode an escape lets be written.
+func (p *program) ownerOfEscape(escape ast.Node) (found owner) {
+	if !p.hasOthers {
+		return named
+	}
+	switch e := escape.(type) {
+	case *ast.UnaryExpr:
+		return p.ownerOf(p.trailOf(e.X, nil))
+	case *ast.SelectorExpr:
+		return p.ownerOf(p.receiverTrail(e, nil).pointee())
+	}
+	call := escape.(*ast.CallExpr)
+	if p.info.Types[call.Fun].IsType() {
+		return p.ownerOf(p.trailOf(call.Args[0], nil).pointee())
+	} else if p.overwritesElements(call) {
+		return p.ownerOf(p.trailOf(call.Args[0], nil).element())
+	}
+	for _, argument := range call.Args { // A decoder may follow any pointer in what it's given.
+		if !p.mayLeadToField([]ast.Expr{argument}) {
+			continue
+		}
+		if p.linksToField(pointee(p.typeOf(argument))) || p.inside(argument).variables != nil {
+			return either
+		}
+		found |= p.ownerOf(p.trailOf(argument, nil).pointee())
+	}
+	return found
+}
+
+// examineAddresses notes whose modes a pointer may point at.
+func (p *program) examineAddresses() {
+	if p.promotesPointerMethod() {
+		p.addressed = either
+	}
+	p.inspect(func(node ast.Node) {
+		if p.takesAddress(node) {
+			p.addressed |= p.ownerOfEscape(node)
+		}
+	})
 }
 
 // overwritesElements reports whether a call may overwrite controllers in its first argument, which is a

@@ -77,9 +77,8 @@ func (p *program) examineMapFillers() {
 // mayFillMap is true of a call of one of those, or of a function value that may be one.
 func (p *program) mayFillMap(call *ast.CallExpr) bool {
 	name := p.calledName(call)
-	isValue := (name == nil || p.variableOf(name) != nil) && p.mayLeavePackage(call)
-	takesTwo := len(call.Args) == 2 || p.mayGiveSeveral(call.Args)
-	return takesTwo && (p.mapFillers[name] || p.hasFillerValue && isValue)
+	mayBeValue := p.hasFillerValue && (name == nil || p.variableOf(name) != nil) && p.mayLeavePackage(call)
+	return (p.mapFillers[name] || mayBeValue) && (len(call.Args) == 2 || p.mayGiveSeveral(call.Args))
 }
 
 // A manner is how a value takes part in a call that may leave the package.

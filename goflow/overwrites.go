@@ -61,7 +61,7 @@ func (p *program) mayBeField(e ast.Expr) bool {
 // mayBePointedField reports whether a pointer to this type may point at the field. It may have been
 // converted, or passed to generic code.
 func (p *program) mayBePointedField(t types.Type) bool {
-	return p.isAddressTaken && (isTypeParameter(t) || types.Identical(t.Underlying(), p.field.Type().Underlying()))
+	return p.addressed != 0 && (isTypeParameter(t) || types.Identical(t.Underlying(), p.field.Type().Underlying()))
 }
 
 // namedPointerRoute returns nil unless an expression selects one of the pointers in the field's chain.

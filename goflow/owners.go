@@ -114,6 +114,11 @@ func (p *program) ownerOfStore(target ast.Expr, route path, given map[*types.Var
 	if !p.hasOthers {
 		return named
 	}
+	if _, isPointed := ast.Unparen(target).(*ast.StarExpr); isPointed && p.addressed == other {
+		if t := p.typeOf(target); !isVague(t) && p.mayBePointedField(t) {
+			return other
+		}
+	}
 	if len(route) > 0 && route[0] == anyElement { // It may stand for any route.
 		route = nil
 	}

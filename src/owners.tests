@@ -144,3 +144,66 @@ test "a field whose type is imported may be a pointer to the heater" {
   caller = `type P struct{ heater T; fan hw.Pointer[T] }; func (p *P) F() { h(p.fan) }`
   expect treatment("{helper}\n{caller}") == "noted"
 }
+
+test "a write that can't be followed is left out if it can only reach the fan" {
+  write = each(
+    "_ = &p.fan.one.mode",
+    "_ = (*struct\{ mode M; on bool; n int })(&p.fan.one)",
+    "clear(p.fan.list)",
+    "copy(p.fan.row[:], p.fan.list)",
+    "maps.Copy(p.fan.byKey, nil)",
+    "maps.Insert(p.fan.byKey, hw.All)",
+  )
+  fields = "fan struct\{ one T; list []T; row [2]T; byKey map[int]T }; heater "
+  expect in_plant(fields + "T", write) == "left out"
+  may_be_pointed_at = not write.starts_with("maps")
+  expect in_plant(fields + "*T", write) == if may_be_pointed_at { "counts" } else { "left out" }
+}
+
+test "overwriting the structs that hold the heater still counts" {
+  body = each("copy(all, all)", "maps.Copy(map[int]P\{}, nil)", "_ = &p.heater.mode", "_ = &u.mode")
+  expect in_plant("heater, fan T", "var all []P; {body}") == "counts"
+}
+
+test "a decoder is left out if nothing that it's given leads to the heater" {
+  decodings = [
+    ("", "&p.fan", "left out"),
+    ("", "&p.heater", "counts"),
+    ("", "&p.fan, p", "counts"),
+    ("Peer *U", "&p.fan", "counts"),
+    ("Any any", "&p.fan", "counts"),
+  ]
+  for (field, arguments, expected) in decodings {
+    types = "type U struct\{ Mode M; {field} }; type P struct\{ heater, fan U }"
+    code = "import \"hw\"; func (p *P) F() \{ hw.Unmarshal(nil, {arguments}) }\n{types}"
+    expect treatment(code, "P.heater.Mode") == expected
+  }
+}
+
+test "a write through a pointer to a mode is left out if only the fan's address is taken" {
+  code = "func (m *M) Next() \{ *m++ }\ntype P struct\{ heater, fan T }; func (p *P) F() "
+  expect treatment(code + `{ p.fan.mode.Next() }`) == "left out"
+  expect treatment(code + `{ p.fan.mode.Next(); p.heater.mode.Next() }`) == "noted"
+}
+
+test "changing the fan keeps the heater's guard, but not that of a unit which may be the fan" {
+  change = each(
+    "p.fans[p.n].mode = A",
+    "func() \{ p.fans[0] = T\{} }()",
+    "clear(p.fans)",
+    "maps.Copy(p.saved, nil)",
+  )
+  for unit in ["p.heater", "u"] {
+    code = `
+      import "maps"; type P struct{ heater T; fans []T; saved map[int]T; n int }
+      func (p *P) F(u *T) { if UNIT.mode == B { CHANGE; UNIT.mode = C } }
+      `
+    sources = controller(code.replace("UNIT", unit).replace("CHANGE", change))
+    found = machine.extract(Reader.describe(sources, Query { field: "P.heater.mode" }))
+    expect if unit == "u" {
+      found.transitions.any(row => row.change.from == 0)
+    } else {
+      found.transitions.size == 1 and found.notes.is_empty()
+    }
+  }
+}

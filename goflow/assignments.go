@@ -145,17 +145,18 @@ func (b *builder) declareAll(s ast.Stmt) {
 
 // store gives a value to the mode field of some controller.
 func (b *builder) store(place path, owner owner, value Operand, pos token.Pos) {
-	if index := slices.IndexFunc(b.assigned, func(seen subject) bool { return slices.Equal(seen.place, place) }); index >= 0 {
-		b.assigned[index].owner |= owner
-	} else {
-		b.assigned = append(b.assigned, subject{place, owner})
+	index := slices.IndexFunc(b.assigned, func(seen subject) bool { return slices.Equal(seen.place, place) })
+	if index < 0 {
+		index, b.assigned = len(b.assigned), append(b.assigned, subject{place: place})
 	}
+	seen := &b.assigned[index]
+	seen.owner, seen.includesOther = seen.owner|owner, seen.includesOther || owner == other
 	if owner == either && b.subject == nil {
 		b.unattributed = append(b.unattributed, b.placeOf(pos))
 	}
 	switch {
 	case owner == other && b.owner == named: // It can't be the subject, however alike their paths are.
-	case owner == other && slices.Equal(place, b.subject):
+	case owner == other && b.owner == either && slices.Equal(place, b.subject):
 		b.reset(value)
 	case slices.Equal(place, b.subject):
 		if place.isOpaque() {

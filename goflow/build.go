@@ -21,10 +21,10 @@ type builder struct {
 	*frame
 }
 
-// A subject has the union of its assignments' owners.
 type subject struct {
-	place path
-	owner owner
+	place         path
+	owner         owner // the union of its assignments' owners
+	includesOther bool  // one of those is known to be to another controller
 }
 
 // A frame is the builder's state for one call of a routine.

@@ -16,6 +16,7 @@ type Query struct {
 type Description struct {
 	Constants        []Constant
 	Flows            []Flow
+	OtherFlows       []Flow
 	Escapes          []Place
 	Unattributed     []Place
 	UncheckedImports []Place
@@ -47,6 +48,7 @@ type program struct {
 	unnamed      map[*types.Var]bool    // those of the structs with no name, which may be declared again
 	passed       map[*types.Var][]trail // see examineArguments
 	answers      map[comparison]owner   // a cache for compareWithWay
+	isForOther   map[ast.Node]bool      // see markOthersValues
 	unattributed []Place                // the assignments that may be to either controller
 
 	mapFillers     map[*ast.Ident]bool // see examineMapFillers
@@ -80,6 +82,9 @@ func Describe(files []File, query Query) (Description, error) {
 	p.examineAddresses()
 	p.addLoopBodies()
 	p.examineContents()
+	if p.hasOthers {
+		p.markOthersValues()
+	}
 	listed, err := p.listedModes(query.Excluded)
 	if err != nil {
 		return Description{}, err
@@ -87,13 +92,16 @@ func Describe(files []File, query Query) (Description, error) {
 	p.indexUses()
 	p.findEffects()
 
-	flows, escapes := p.flows(), p.escapes()
+	flows, others := p.flows()
+	escapes := p.escapes()
 	for _, place := range escapes {
 		flows = append(flows, escapeFlow(place))
 	}
+	constants, others := p.chooseConstants(listed, flows, others, query.Excluded)
 	return Description{
-		Constants:        p.numberConstants(listed, p.storedConstants(flows, query.Excluded), flows),
+		Constants:        constants,
 		Flows:            flows,
+		OtherFlows:       others,
 		Escapes:          escapes,
 		Unattributed:     p.unattributed,
 		UncheckedImports: source.uncheckedImports(),

@@ -5,8 +5,8 @@ import "go/ast"
 // An entry is a routine that may start in any mode, with any arguments. The others are only built
 // as part of their callers.
 
-// flows returns a flow for each field that each entry assigns, unless it's another controller's.
-func (p *program) flows() (flows []Flow) {
+// flows returns a flow for each field that each entry assigns. Those of other controllers are apart.
+func (p *program) flows() (flows, others []Flow) {
 	p.findEntries()
 	isBuilt := map[*routine]bool{}
 	buildPending := func() {
@@ -18,6 +18,9 @@ func (p *program) flows() (flows []Flow) {
 			for _, subject := range survey.assigned {
 				if subject.owner != other {
 					flows = append(flows, p.build(p.pending[0], subject).flow)
+				}
+				if subject.owner = other; subject.includesOther {
+					others = append(others, p.build(p.pending[0], subject).flow)
 				}
 			}
 		}
@@ -31,7 +34,7 @@ func (p *program) flows() (flows []Flow) {
 			buildPending()
 		}
 	}
-	return flows
+	return flows, others
 }
 
 func (p *program) addEntry(r *routine) {

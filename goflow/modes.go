@@ -18,12 +18,13 @@ type Constant struct {
 
 // A mention is a constant as the code spells it in one place.
 type mention struct {
-	value constant.Value
-	name  string // empty for a literal or an expression
+	value      constant.Value
+	name       string // empty for a literal or an expression
+	isForOther bool   // only another controller uses it here
 }
 
 func (p *program) mentionIn(e ast.Expr) (mention, bool) {
-	found := mention{value: p.info.Types[e].Value}
+	found := mention{value: p.info.Types[e].Value, isForOther: p.isForOther[e]}
 	if ident, ok := ast.Unparen(e).(*ast.Ident); ok {
 		found.name = ident.Name
 	}
@@ -52,7 +53,7 @@ func (p *program) declaredModes() []mention {
 	slices.SortFunc(declared, func(a, b *types.Const) int { return cmp.Compare(a.Pos(), b.Pos()) })
 	var modes []mention
 	for _, c := range declared {
-		modes = append(modes, mention{c.Val(), c.Name()})
+		modes = append(modes, mention{value: c.Val(), name: c.Name()})
 	}
 	return modes
 }
@@ -115,8 +116,9 @@ func (p *program) zeroValue() constant.Value {
 }
 
 // storedConstants returns the constants that the flows' assignments may get, even through variables.
-// That includes those that such a variable is tested for, unless they're excluded.
-func (p *program) storedConstants(flows []Flow, excluded []string) (stored []mention) {
+// That includes those that such a variable is tested for, unless they're excluded. storesAny says that
+// one may get a value that isn't a constant.
+func (p *program) storedConstants(flows []Flow, excluded []string) (stored []mention, storesAny bool) {
 	var pending []Operand
 	sources := map[int][]Operand{}
 	tested := func(variable, value Operand) {
@@ -142,9 +144,11 @@ func (p *program) storedConstants(flows []Flow, excluded []string) (stored []men
 		} else if operand.Kind == Variable {
 			pending = append(pending, sources[operand.serial]...)
 			delete(sources, operand.serial)
+		} else {
+			storesAny = true
 		}
 	}
-	return stored
+	return stored, storesAny
 }
 
 // numberConstants returns the listed and the stored constants in rising order, and makes the flows

@@ -37,28 +37,41 @@ fn values_where(constants: [Constant], is_wanted: fn(Value) -> Bool) -> List<Val
   values
 }
 
+spec fn is_stored_by_name(value: Int, moves: [List<Move>]) -> Bool {
+  any of_flow in moves {
+    any move in of_flow { move.to.value == value and move.to.chosen_at is not none }
+  }
+}
+
 // Whether `values` has each constant that's a mode, in rising order, and nothing else.
-spec fn are_the_modes(values: [Value], constants: [Constant], moves: [List<Move>]) -> Bool {
+spec fn are_the_modes(
+  values: [Value],
+  constants: [Constant],
+  moves: [List<Move>],
+  others: [List<Move>],
+) -> Bool {
   every value in values { 0 <= value < constants.size }
     and every later in 0..values.size {
       every earlier in 0..later { values[earlier] < values[later] }
     }
     and every value, constant in constants {
       values.has(value)
-        == (not constant.is_tentative or any of_flow in moves {
-          any move in of_flow { move.to.value == value and move.to.chosen_at is not none }
-        })
+        == (not constant.is_tentative
+          or is_stored_by_name(value, moves)
+          or is_stored_by_name(value, others))
     }
 }
 
-// Returns the value of each mode. `moves` has a list for each flow.
-fn mode_values(constants: [Constant], moves: [List<Move>]) -> List<Value> {
-  claim are_the_modes(result, constants, moves)
+// Returns the value of each mode. `moves` has a list for each flow, and `others` for each flow
+// of another controller.
+fn mode_values(constants: [Constant], moves: [List<Move>], others: [List<Move>]) -> List<Value> {
+  claim are_the_modes(result, constants, moves, others)
 
   values_where(
     constants,
     value => not constants[value].is_tentative
-      or moves.any(of_flow => stores_by_name(of_flow, value)),
+      or moves.any(of_flow => stores_by_name(of_flow, value))
+      or others.any(of_flow => stores_by_name(of_flow, value)),
   )
 }
 
@@ -174,6 +187,15 @@ fn survey(description: Description) -> Survey {
   Survey { moves, notes: found, losses }
 }
 
+fn moves_of_others(description: Description) -> List<List<Move>> {
+  claim result.size == description.other_flows.size
+  claim every index, flow in description.other_flows {
+    result[index] == tracking.track(flow, description.constants.size).moves(flow)
+  }
+
+  description.other_flows.map(flow => tracking.track(flow, description.constants.size).moves(flow))
+}
+
 // Whether the modes are the constants with these values, in the same order.
 spec fn Machine.lists(self, values: [Value], constants: [Constant]) -> Bool {
   @modes.size == values.size
@@ -197,7 +219,7 @@ spec fn Machine.records(self, run: Run, flow: Flow, constants: [Constant]) -> Bo
 
 pub fn extract(description: Description) -> Machine {
   spec tracked = survey(description).moves
-  spec listed = mode_values(description.constants, tracked)
+  spec listed = mode_values(description.constants, tracked, moves_of_others(description))
   claim result.lists(listed, description.constants)
   claim is_table(result.transitions, description.flows, tracked, listed)
   claim every index, flow in description.flows {
@@ -213,7 +235,7 @@ pub fn extract(description: Description) -> Machine {
   }
 
   var surveyed = survey(description)
-  values = mode_values(description.constants, surveyed.moves)
+  values = mode_values(description.constants, surveyed.moves, moves_of_others(description))
   transitions = table_of(description.flows, surveyed.moves, values)
 
   var found = take surveyed.notes

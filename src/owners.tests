@@ -2,7 +2,7 @@
 // doesn't.
 import ./machine
 import ./reader { Query, Reader }
-import ./samples { controller }
+import ./samples { controller, package }
 
 // Says how the first line of `code` shows in the report.
 fn treatment(code: Str, field: Str = "P.heater.mode") -> Text {
@@ -206,4 +206,55 @@ test "changing the fan keeps the heater's guard, but not that of a unit which ma
       found.transitions.size == 1 and found.notes.is_empty()
     }
   }
+}
+
+fn modes_of(sources: [reader.Source]) -> Text {
+  found = machine.extract(Reader.describe(sources, Query { field: "P.heater.mode" }))
+  found.modes.map(mode => mode.names[0]).join(" ")
+}
+
+test "a constant of the field's own type is a mode whichever controller uses it" {
+  head = `type P struct{ heater, fan T }; func (t *T) set(m M) { t.mode = m }; func (p *P) F() `
+  use = each("p.fan.mode = D", "p.fan.set(D)", "_ = p.fan.mode == D")
+  expect modes_of(controller("{head}\{ const D M = 7; {use} }")) == "A B C D"
+}
+
+test "the zero that overwrites the fan isn't one of the heater's modes" {
+  code = `
+    type M int; const A M = 1; type T struct{ mode M }; type P struct{ heater, fan T }
+    func (p *P) F() { p.UNIT = T{} }
+    `
+  expect modes_of(package(code.replace("UNIT", "fan"))) == "A"
+  expect modes_of(package(code.replace("UNIT", "heater"))) == "0 A"
+}
+
+test "a plain constant of the fan's is a mode exactly when the heater may get it" {
+  use = each(
+    `p.UNIT.mode = "x"`,
+    `p.UNIT = T{"x"}`,
+    `_ = P{UNIT: T{"x"}}`,
+    `_ = "x" == p.UNIT.mode`,
+    `switch now := p.UNIT.mode; now { case "x": }`,
+    `_ = p.UNIT.get() == "x"`,
+    `p.UNIT.move("a", "x")`,
+    `p.UNIT.move("x", "a")`,
+    `next := ""; if p.UNIT.mode == "a" { next = "x" }; if next != "" { p.UNIT.mode = next }`,
+  )
+  unit = each("heater", "fan")
+  passing = each(
+    "",
+    "p.heater = p.fan",
+    "p.heater.mode = p.fan.get()",
+    "_ = &P\{heater: p.fan}",
+    "_ = P(struct\{ heater, fan T }\{heater: p.fan})",
+  )
+  code = `
+    type T struct{ mode string }; type P struct{ heater, fan T }
+    func (t *T) get() string { return t.mode }
+    func (t *T) move(from, to string) { if t.mode == from { t.mode = to } }
+    func (p *P) Start() { p.heater.move("a", "b") }
+    `
+  functions = "func (p *P) F() \{ {use.replace("UNIT", unit)} }; func (p *P) G() \{ {passing} }"
+  is_mode = unit == "heater" or passing != ""
+  expect modes_of(package("{code}\n{functions}")) == if is_mode { `"a" "b" "x"` } else { `"a" "b"` }
 }

@@ -16,6 +16,7 @@ func Describe(sources []Source, query Query) (Description, error) {
 	return Description{
 		Constants:        convert(found.Constants, func(c goflow.Constant) Constant { return Constant(c) }),
 		Flows:            convert(found.Flows, flowOf),
+		OtherFlows:       convert(found.OtherFlows, flowOf),
 		Escapes:          convert(found.Escapes, placeOf),
 		Unattributed:     convert(found.Unattributed, placeOf),
 		UncheckedImports: convert(found.UncheckedImports, placeOf),

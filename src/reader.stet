@@ -16,6 +16,7 @@ pub data Constant {
 pub data Description {
   constants: List<Constant>,  // in rising order of value
   flows: List<Flow>,
+  other_flows: List<Flow>,         // of other controllers, which make no rows but may store a mode
   escapes: List<Place>,            // where the field can be written in ways that aren't followed
   unattributed: List<Place>,       // the assignments that may be to another controller
   unchecked_imports: List<Place>,  // of reflect and unsafe

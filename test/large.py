@@ -9,12 +9,12 @@ MODES = [f"M{number}" for number in range(30)]
 HEAD = [f"package p; type M int; const (M0 M = iota; {'; '.join(MODES[1:])}); type T struct{{ mode M }}"]
 
 
-def check(name, lines, expected):
+def check(name, lines, expected, field="T.mode"):
     """`expected` has a (from, to, line) for each transition."""
     with open("p.go", "w") as file:
         file.write("\n".join(lines))
     start = time.monotonic()
-    result = subprocess.run([os.environ["PROGRAM"], "p.go", "T.mode"], capture_output=True, text=True)
+    result = subprocess.run([os.environ["PROGRAM"], "p.go", field], capture_output=True, text=True)
     assert result.stderr == "", f"{name}: {result.stderr}"
     rows = re.findall(r"^  (\w+) +-> (\w+) +p\.go:(\d+)", result.stdout, re.M)
     assert {(a, b, int(line)) for a, b, line in rows} == expected, f"{name}: the table is wrong"
@@ -37,8 +37,18 @@ def doubling_calls(depth):
     check("doubling calls", lines, {("M0", "M1", 2)})
 
 
+def fan_calls(count):
+    """The fan's calls of a helper, and a long chain of its own helpers, leave the heater's one row."""
+    lines = HEAD + ["func (t *T) move(from, to M) { if t.mode == from { t.mode = to } }",
+                    "type P struct{ heater, fan T }; func (p *P) Start() { p.heater.move(M0, M1); p.fan.f0() }"]
+    lines += [f"func (p *P) F{n}() {{ p.fan.move(M1, {MODES[n % 30]}) }}" for n in range(count)]
+    lines += [f"func (t *T) f{n}() {{ go func() {{ t.mode = M2 }}(); t.f{n + 1}() }}" for n in range(count // 10)]
+    check("calls on the fan", lines + [f"func (t *T) f{count // 10}() {{}}"], {("M0", "M1", 2)}, "P.heater.mode")
+
+
 guarded_assignments("many methods", 30_000, "",
                     "func (t *T) F{n}() {{ if t.mode == {source} {{ t.mode = {target} }} }}", "")
 guarded_assignments("one long loop", 3_000, "func (t *T) F(events []int) { for _, e := range events {",
                     "if e == {n} && t.mode == {source} {{ t.mode = {target} }}", "} }")
 doubling_calls(40)
+fan_calls(10_000)

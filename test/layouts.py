@@ -5,12 +5,14 @@ from typing import NamedTuple
 class Layout(NamedTuple):
     part: str = ""  # T's field that holds the mode's own struct, which is embedded if it's "holder"
     is_pointer: bool = False
+    has_fan: bool = False  # another field of the part's type
 
     def declaration(self):
         if not self.part:
             return "type T struct{ mode M; peer *T }; type holder = T"
         name, star = "" if self.part == "holder" else self.part, "*" if self.is_pointer else ""
-        return f"type T struct{{ {name} {star}holder; peer *T }}; type holder struct{{ mode M }}"
+        fan = "; fan holder" if self.has_fan else ""
+        return f"type T struct{{ {name} {star}holder; peer *T{fan} }}; type holder struct{{ mode M }}"
 
     def field(self, controller):
         return f"{controller}.mode" if self.part in ("", "holder") else f"{controller}.{self.part}.mode"

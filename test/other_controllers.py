@@ -155,7 +155,8 @@ def draw_package(heater, fan, random):
     code = "\n".join([
         *random_modes.FOUR_INTEGERS.declarations, PRELUDE,
         f"type T struct{{ heater {heater.fill(heater.form.go_type)}; fan {fan.fill(fan.form.go_type)} }}",
-        f"func (u *holder) move(from, to M) {{ if u.mode == from {{ u.mode = to«; watch(@)»{fan_marks} }} }}", *lines])
+        f"func (u *holder) move(from, to M) {{ if u.mode == from {{ u.mode = to«; watch(@)»{fan_marks} }} }}",
+        *lines])
     driver = Template(DRIVER).substitute(
         methods=", ".join(methods), alias=alias or "continue", heater=heater.unit(), fan=fan.unit(),
         new_heater=heater.fill(heater.form.new), new_fan=fan.fill(fan.form.new))

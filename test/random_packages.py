@@ -237,6 +237,32 @@ class CallbackGenerator(VariedGenerator):
                 f"func (t *T) Poke() {{ {assign(self.layout.field('t'), self.constant())} }}"]
 
 
+class FanGenerator(VariedGenerator):
+    """Has a second field that holds the mode's struct. What's stored there isn't traced."""
+
+    def __init__(self, seed):
+        super().__init__(seed)
+        self.layout = self.pick(*layouts.ALL[1:])._replace(has_fan=True)
+
+    def fan(self):
+        return f"{self.pointer()}.fan"
+
+    def value(self, may_call=True):
+        return f"{self.fan()}.mode" if self.random.random() < 0.1 else super().value(may_call)
+
+    def indirect_change(self):
+        fan, part = self.fan(), f"{self.pointer()}.{self.layout.part}"
+        either = f"{'' if self.layout.is_pointer else '&'}{part}"
+        return self.pick(
+            f"{fan}.mode = {self.value()}", f"{fan} = holder{{{self.constant()}}}",
+            f"{fan}.put({self.value()})", f"func() {{ {fan}.mode = {self.constant()} }}()",
+            assign(f"*({either})", fan), call(part, "set", self.value(False)), super().indirect_change())
+
+    def declarations(self):
+        return [*super().declarations(), "func (h *holder) put(m M) { h.mode = m }",
+                f"func (h *holder) set(m M«, via string») {{ {assign('h.mode', 'm')} }}"]
+
+
 def without_unused_helpers(functions):
     """A helper that nothing calls would be taken to start in any mode, and could hide a miss."""
     code = "".join(functions.values())

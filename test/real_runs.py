@@ -9,7 +9,7 @@ from collections import defaultdict
 
 import conditions
 import tracing
-from random_packages import CallbackGenerator, Generator, PointerGenerator, VariedGenerator
+from random_packages import CallbackGenerator, FanGenerator, Generator, PointerGenerator, VariedGenerator
 
 
 def expected_via(calls):
@@ -64,6 +64,9 @@ if __name__ == "__main__":
     assert check(Generator, 100) >= 1 / 3
     assert check(VariedGenerator, 150) >= 1 / 3
     assert check(CallbackGenerator, 100) >= 1 / 3
+
+    # These often store the fan's mode, which isn't known, and a pointer may make the fan's stores count.
+    assert check(FanGenerator, 40) >= 1 / 5
 
     # Taking the field's address is meant to count as every transition.
     assert check(PointerGenerator, 60) > 0

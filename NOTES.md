@@ -1,29 +1,11 @@
 # Notes
 
 ## Open questions
-- **Does "self-contained" forbid imports?** Real controllers import `sync` and `fmt`, so imports are
-  accepted, but nothing outside the package is read. A field whose own type is imported is refused.
-- **Can code outside the package change the mode in the middle of a function,** as a listener that
-  calls back into the controller would? It's assumed not to. Otherwise every call of a relay or a
-  logger would cancel the guard before it. A callback does cancel it if the package has put it in the
-  call's arguments or receiver, even by way of parameters, results and channels, but not as a map's key.
-  One that imported code keeps or wraps, as in `bus.Subscribe(t.Reset)` or `w := hw.Wrap(t.Reset)`, is a
-  listener, so `bus.Publish()` and `w.Fire()` keep a guard. A function value or an interface's exported
-  method may be outside code, so giving one a pointer to the controller cancels a guard too.
-- **Should `Plant.heater.mode` leave out `Plant.fan.mode`,** if both are the same field of one struct type?
-  It doesn't, since a method of that type may be given either. The table has both machines, so one's
-  transition can show as forbidden for the other, or hide one that it lacks.
-- **Can imported code overwrite a controller,** as `maps.Copy` or a generic `hw.Set(t, T{})` would? Such a
-  call cancels a guard, but has no row. The alternative is to count every call that's given a pointer to
-  the controller as every transition.
-- **Is assigning the current mode again a transition?** It's listed, but it's never forbidden, and it
-  isn't a way out.
-- **Is a guard still known after a lock is taken or a channel is used?** No, since another goroutine
-  may have changed the mode. Anywhere else, other goroutines are assumed to leave it alone.
-- The spec gives no format for the design, so README.md defines one.
+None.
 
 ## Rules that must always hold
-1. No transition that the code can make is left out of the table, given what README.md assumes.
+1. No transition that the named controller can make is left out of the table, however it's reached, given
+   what README.md assumes.
 2. An assignment with no known guard counts as possible from every mode.
 3. Two assignments in a row are two transitions, so an intermediate mode is never hidden.
 4. Each transition cites the line that makes it.
@@ -31,8 +13,24 @@
    when the design allows it and the table lacks it.
 6. A mode is said to have no way out exactly when no transition leads from it to another mode.
 7. A package or a design that can't be understood is refused, and never reported as clean.
+8. An assignment that's known to change only another controller never makes a row, so it can't be called
+   forbidden, hide a missing transition or give a mode a way out.
 
 ## Other rules
+- Imports are accepted, but nothing outside the package is read. A field whose own type is imported is
+  refused.
+- Imported code is assumed not to overwrite a controller, apart from `maps.Copy`, `maps.Insert` and
+  decoders. A call such as `hw.Set(t, T{})` cancels a guard, but has no row.
+- A callback cancels a guard if the package has put it in the call's arguments or receiver, even by way of
+  parameters, results and channels. One that's handed over as a map's key, or that imported code keeps or
+  wraps, as in `bus.Subscribe(t.Reset)` or `w := hw.Wrap(t.Reset)`, is assumed not to run in the middle of
+  a function. So `bus.Publish()` and `w.Fire()` keep a guard.
+- A function value or an interface's exported method may be outside code, so giving one a pointer to the
+  controller cancels a guard.
+- Taking a lock or using a channel cancels a guard. Anywhere else, other goroutines are assumed to leave
+  the mode alone.
+- Assigning the current mode again is listed, but it's never forbidden, and it isn't a way out.
+- The design's format is the one in README.md.
 - The field has to be an integer or a string. One with no modes is refused, and so is a declared mode
   whose value is imported.
 - Constants of equal value are one mode, which is shown by its first name.
@@ -47,7 +45,16 @@
   using the standard `maps.Copy` or `maps.Insert` on a map that holds them by value, or decoding into an
   exported field counts as every transition.
 - Once such an address is taken, any write through a pointer to the field's underlying type, or to a type
-  parameter, counts as an assignment.
+  parameter, counts as an assignment. The first doesn't if only another controller's address is taken.
+- An element of another field's array, slice or map is another controller. A variable isn't a field, so
+  `spare.mode = On` counts, and so does `u := &p.fan; u.mode = On`.
+- A write that counts as every transition is left out if it can only reach another controller. Otherwise
+  it has just its own note.
+- A closure, a recursive call, a method value and a write that counts as every transition go by all of
+  their helper's callers together. They're only left out if each of those gives it another controller.
+- Converting a pointer, as in `(*Fan)(heater)`, may make two structs' fields of the same name one.
+- A constant that only another controller uses, and that hasn't the field's own type, is only a mode if the
+  named controller is ever given, or made with, a value that isn't a known constant.
 - A deferred call of outside code may recover from a panic, so its function may stop partway. That isn't
   so of `fmt` and `log`, or of a name that ends in cancel, close, done, flush, release, stop or unlock.
 - An exported function, a function value, a deferred call and a goroutine may start in any mode. So may

@@ -50,15 +50,33 @@ It errs toward too many rows. An assignment with no known guard counts as possib
 a value that isn't known counts as every mode. An extra row can show as forbidden, and can hide a missing
 transition or a mode with no way out, so read the notes at the end of the report.
 
+A run may start in a value that is no mode, such as a zero that has no name. No row starts from that value,
+but it explains some others: the `default` of a switch on every mode can still run, and so can what follows
+it.
+
 Known guards are comparisons and switches on the field, on a local copy of it, or inside the package's
 own predicates, getters and setters. A test that goes through a lookup table, a conversion, a stored
 `bool` or a returned `error` is shown, but doesn't narrow the modes. Nor does `<` or `>` with a constant
 that isn't a mode.
 
 Imports aren't read. It's assumed that outside code only reaches the controller through a call's
-arguments or receiver, that it doesn't overwrite a controller, that other goroutines only interfere at
-locks and channels, and that nothing writes the field by `reflect` or `unsafe`. NOTES.md says which
-callbacks that leaves unseen.
+arguments or receiver, that other goroutines only interfere at locks and channels, and that nothing writes
+the field by `reflect` or `unsafe`. Apart from `maps.Copy`, `maps.Insert` and decoders, it's assumed not to
+overwrite a controller. NOTES.md says which callbacks that leaves unseen.
+
+## Several controllers
+If a `Plant` has `heater, fan Unit`, then `Unit.mode` and `mode` mean every unit, and `Plant.heater.mode`
+means the heater. Its table leaves out what's written through `fan`, or in a helper that's called on `fan`,
+and overwriting only the fan. Embedded fields work the same way, as in `Heater.mode`. A constant of the
+field's own type is a mode whichever controller uses it.
+
+**The limit:** where the code doesn't show which controller is meant, the assignment counts. That's so in an
+exported method of `Unit`, and of `heater, fan *Unit`, which may point to one unit. Such a row may really be
+the fan's, and so may be called forbidden or hide a fault of the heater's. If another field holds a `Unit`
+in any form, its line gets this note, which doesn't change the exit code:
+```text
+plant.go:27: this may change another controller than the one named, but it counts
+```
 
 ## What's proved and what's tested
 The Go code in goflow/ uses go/parser and go/types to turn the package into flow graphs. The Stet code in
@@ -66,12 +84,14 @@ src/ tracks the modes through those graphs, and does the rest.
 
 **Proved,** for any flow graphs and constants that the Go code gives, and for calls that return:
 - The modes are those constants, in order. One that's marked as only coming by a variable is among them
-  exactly when tracking finds it stored by name. That it finds each such constant is only tested.
-- Whenever a run through a graph assigns one listed mode in another, whatever mode it started in, the
-  table has a row for it. The row has those two modes, so an intermediate one is never hidden. It has the
-  graph's line and calls for that assignment, and only conditions that the run has passed.
-- Each row is a move that tracking found, with that move's modes and assignment. Tracking may still find
-  a move that no run makes.
+  exactly when tracking finds it stored by name, in the named controller's graphs or in those that are
+  given for others. That it finds each such constant is only tested.
+- Whenever a run through one of the named controller's graphs assigns one listed mode in another, whatever
+  mode it started in, the table has a row for it. The row has those two modes, so an intermediate one is
+  never hidden. It has the graph's line and calls for that assignment, and only conditions that the run has
+  passed.
+- Each row is a move that tracking found in one of those graphs, with that move's modes and assignment.
+  Tracking may still find a move that no run makes. Telling the controllers apart is only tested.
 - A row is forbidden exactly when it changes the mode in a way that the design doesn't allow, and a
   transition is missing exactly when the design allows it and no row has it.
 - A mode has no way out exactly when no row leads from it to another.
@@ -93,11 +113,13 @@ that check.
 | The graphs and constants match the Go code, with its lines, calls and conditions | test/real_runs.py runs random Go packages. Each transition that happens needs a row with its line, its calls and conditions that really held. The packages vary their modes, files and layout, and overwrite controllers, point at the field and call back through an import |
 | Known guards rule modes out | test/known_guards.py draws packages for each kind, and runs them on all their inputs. The table has to be exactly what happens. Where kinds, aliases and calls are mixed, extra rows are only bounded by a ratio |
 | A guard is dropped when the mode may have changed | test/hidden_changes.py runs packages with one indirect change each: by a callback that has travelled, an interface, a function value, a type that depends on an import, a loop's body, a recovered panic or a changed key. A harmless callback has to keep the guard |
-| Which constants are modes | src/machine.tests crosses the ways to choose, check, compare and store one |
+| The named controller is told from others, and the note says where it can't be | test/other_controllers.py runs packages that hold a heater and a fan in each pair of forms. Each real change of the heater needs a row. Where no pointer can join the two, deleting the fan's code mustn't change the report. src/owners.tests has the rarer cases |
+| Filling a map of controllers is seen | src/machine.tests crosses the calls with the types of map and element, and compares each with a loop |
+| Which constants are modes | src/machine.tests and src/owners.tests cross the ways to choose, check, compare and store one |
 | No condition on the way is left out | src/guards.tests compares drawn graphs with a plain search |
 | Reading the design, and the report's text | src/main.tests takes drawn designs from their text to the report and the exit code |
 | Tracking ends, and large packages work | test/large.py checks whole tables of up to 30,000 assignments |
 | Choosing the files, passing the options on, accepting good input and refusing bad Go, the notes, and goroutines, locks, channels, type switches and generic controllers | Written examples |
 
-Give any of the first three scripts `COUNT FIRST_SEED` to search further. Run it in an empty folder, with
+Give any of the first four scripts `COUNT FIRST_SEED` to search further. Run it in an empty folder, with
 the built command's path in `PROGRAM`.

@@ -15,6 +15,10 @@ None.
 7. A package or a design that can't be understood is refused, and never reported as clean.
 8. An assignment that's known to change only another controller never makes a row, so it can't be called
    forbidden, hide a missing transition or give a mode a way out.
+9. No transition that the controller can make loses its row to a lookup table, an error or a stored test.
+10. A lookup table that may be changed never rules out a transition.
+11. A transition that a fixed table, a returned error or a stored test rules out has no row, so it's never
+    called forbidden, and hides no fault. README.md gives the forms.
 
 ## Other rules
 - Imports are accepted, but nothing outside the package is read. A field whose own type is imported is
@@ -36,8 +40,13 @@ None.
 - Constants of equal value are one mode, which is shown by its first name.
 - A value that isn't a mode has no rows. A variable's zero, or a marker that's put in one, is only a mode
   if it can get past the known guards to an assignment. A constant that only gets there in an unknown
-  value, as from a lookup table, isn't a mode unless it's declared with the field's own type. Each
-  constant but zero that's passed to a constructor for the field is a mode.
+  value, as from a table that may be changed, isn't a mode unless it's declared with the field's own type.
+  Each constant but zero that's passed to a constructor for the field is a mode.
+- A constant that a fixed table can store in the field is a mode, and so is the zero that a map gives for
+  a key that it lacks. A constant that's only a key which the mode is looked up by isn't one.
+- A value that a fixed table narrows to constants has no "isn't known" note.
+- A stored test, error or entry only tells of the mode when it was made. Later assignments still count, and
+  whatever cancels a guard cancels these.
 - `--exclude` doesn't leave out a constant that the code is known to store.
 - Making a controller isn't a transition, and nor is moving one by `append` or a sort. Overwriting one
   is, and so is setting a pointer that FIELD goes through, as `state` in `Thermostat.state.mode`.

@@ -3,6 +3,7 @@
 import graph { Graph }
 
 // The position of a constant among the package's constants, which are in rising order, or `other`.
+// A variable that stands for something else, such as a bool, numbers its own values from 0.
 pub type Value = Int where it >= -1
 
 // Stands for every value that isn't one of those constants.
@@ -21,6 +22,7 @@ pub type Step =
   | pass
   | guard(condition: Text)  // does nothing, but says in the source's words why a run came this way
   | test(left: Operand, relation: Relation, right: Operand)
+  | among(operand: Operand, values: Set<Value>)  // a test that it has one of these values
   | set(variable: Size, operand: Operand)
   | assign(site: Site, operand: Operand)  // the only step that makes a transition
   | reset(operand: Operand)               // the mode is now this, as in a controller that's new
@@ -28,7 +30,9 @@ pub type Step =
 
 pub data Edge { from: Size, to: Size, step: Step }
 
-pub data Flow { node_count: Size, edges: List<Edge> }
+// `linked` has the variables whose values go together, as `next` and `ok` do after a lookup. That
+// has no effect on the runs, but only on how closely they're tracked.
+pub data Flow { node_count: Size, edges: List<Edge>, linked: Set<Size> = Set() }
   where node_count > 0, edges.all(edge => edge.from < node_count and edge.to < node_count)
 
 pub fn Flow.graph(self) -> Graph {

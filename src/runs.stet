@@ -19,7 +19,11 @@ pub spec fn Memory.may_read(self, operand: Operand, value: Value, constant_count
 
 pub spec fn Memory.may_take(self, step: Step, reading: Reading, constant_count: Int) -> Bool {
   match step {
-    :pass | :guard(_) => true
+    :pass | :guard(_) | :set(_, :unknown) => true
+    :among(:variable(variable), values) =>
+      @held.get(variable) == reading.first and values.has(reading.first)
+    :among(operand, values) =>
+      @may_read(operand, reading.first, constant_count) and values.has(reading.first)
     :forget(_) => reading.first < constant_count
     :set(_, operand) | :assign(_, operand) | :reset(operand) =>
       @may_read(operand, reading.first, constant_count)
@@ -32,7 +36,7 @@ pub spec fn Memory.may_take(self, step: Step, reading: Reading, constant_count: 
 pub spec fn Memory.after(self, edge: Edge, reading: Reading) -> Memory {
   moved = Memory { ..self, trail: @trail.with_key(edge.from) }
   match edge.step {
-    :pass | :guard(_) | :test(_, _, _) => moved
+    :pass | :guard(_) | :test(_, _, _) | :among(_, _) => moved
     :set(variable, _) => Memory { ..moved, held: @held.with_entry(variable, reading.first) }
     :assign(_, _) | :reset(_) | :forget(_) => Memory { ..moved, mode: reading.first }
   }

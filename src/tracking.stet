@@ -2,7 +2,9 @@
 //
 // The variables are tracked apart for each mode. That keeps the link between them in code such as
 // `switch c.mode { case Idle: next = Heating … }; c.mode = next`, and the work stays polynomial.
+// They're also tracked apart for each way that the flow's linked variables may be set.
 import ./flow { Edge, Flow, Operand, Relation, Value, other }
+import ./liveness
 import ./runs { Hop, Memory, Reading, Run }
 
 // A value that an operand may have. If a constant names it, `chosen_at` is that step's node.
@@ -18,13 +20,21 @@ type Variables = Map<Size, Holding>
 // One mode that's possible at some point, and what the variables may hold in that mode.
 type Case { mode: Value, variables: Variables }
 
-// The cases at one node, by their modes.
-type Cases = Map<Value, Variables>
+// What keeps a case apart from the others at its node. `values` has those of each linked variable
+// that's live there.
+type CaseKey { mode: Value, values: List<List<Value>> = [] }
+
+type Cases = Map<CaseKey, Case>
 
 // A change that the assignment on the edge numbered `edge` can make.
 pub data Move { edge: Size, from: Value, to: Choice }
 
-pub type Tracking { constant_count: Size, nodes: List<Cases> }
+pub type Tracking {
+  constant_count: Size,
+  nodes: List<Cases>,
+  linked: Set<Size>,
+  live: Map<Size, Set<Size>>,  // the linked variables that still matter at each node
+}
 
 // Whether the choice is of this value, and names no node that's off the trail.
 spec fn Choice.explains(self, value: Value, trail: SpecSet<Size>) -> Bool {
@@ -48,7 +58,7 @@ spec fn Case.covers(self, memory: Memory) -> Bool {
 }
 
 spec fn cover(cases: Cases, memory: Memory) -> Bool {
-  cases.get(memory.mode) is some(variables) and allows(variables, memory)
+  any _, case in cases { case.covers(memory) }
 }
 
 // Whether the edge, if it's taken from a memory that's covered, leads to one that's covered.
@@ -113,6 +123,35 @@ fn named_by(choices: Set<Choice>, relation: Relation, operand: Operand, node: Si
   named
 }
 
+// Returns what's left of this case after a test that the operand has one of the values.
+fn Case.within(self, operand: Operand, values: Set<Value>) -> Case? {
+  claim every memory: Memory, reading: Reading, constant_count: Size {
+    if @covers(memory) and memory.may_take(:among(operand, values), reading, constant_count) {
+      result is some(left) and left.covers(memory)
+    }
+  }
+
+  match operand {
+    :constant(value) => if values.has(value) { self } else { none }
+    :field => if values.has(@mode) { self } else { none }
+    :unknown => if values.is_empty() { none } else { self }
+    :variable(variable) => {
+      var choices = Set<Choice>(), may_be_any = true
+      if @variables.get(variable) is some(holding) {
+        choices = holding.choices.filter(choice => values.has(choice.value))
+        may_be_any = holding.may_be_any
+      }
+
+      if may_be_any { choices.extend(values.map(value => Choice { value })) }
+      if choices.is_empty() { return none }
+
+      var left = copy self
+      left.variables[variable] = Holding { choices }
+      left
+    }
+  }
+}
+
 // Returns the cases that this one can become by taking the edge.
 fn Case.after(self, edge: Edge, constant_count: Size) -> List<Case> {
   claim every memory: Memory, reading: Reading {
@@ -127,9 +166,14 @@ fn Case.after(self, edge: Edge, constant_count: Size) -> List<Case> {
     }
   }
 
+  // Most cases fail a lookup's test, so this comes before the copy.
+  if edge.step is :among(operand, values) {
+    return if @within(operand, values) is some(left) { [left] } else { [] }
+  }
+
   var variables = copy @variables
   match edge.step {
-    :pass | :guard(_) => {}
+    :pass | :guard(_) | :among(_, _) => {}
     :assign(_, operand) | :reset(operand) =>
       return @with_modes(@choices(operand, edge.from, constant_count))
     :forget(_) => return @with_modes(anything(constant_count))
@@ -164,56 +208,88 @@ fn Holding.includes(self, part: Holding) -> Bool {
   (@may_be_any or not part.may_be_any) and @choices.has_all(part.choices)
 }
 
-// Whether `cases` already allows all that `case` does.
-fn includes(cases: Cases, case: Case) -> Bool {
+// Whether the case under this key already allows all that `case` does.
+fn includes(cases: Cases, key: CaseKey, case: Case) -> Bool {
   claim every memory: Memory {
     if result and case.covers(memory) { cover(cases, memory) }
   }
 
-  variables = cases.get(case.mode) else return false
-  variables.all(
-    (variable, known) => case.variables.get(variable) is some(new) and known.includes(new)
-  )
+  whole = cases.get(key) else return false
+  whole.mode == case.mode
+    and whole.variables.all(
+      (variable, known) => case.variables.get(variable) is some(new) and known.includes(new)
+    )
 }
 
-fn include(edit cases: Cases, take case: Case) {
+fn include(edit cases: Cases, key: CaseKey, take case: Case) {
   claim every memory: Memory {
     if cover(old cases, memory) { cover(cases, memory) }
   }
 
-  edit variables = cases.get(case.mode) else {
-    cases[case.mode] = take case.variables
+  edit whole = cases.get(key) else {
+    cases[key] = case
     return
   }
 
-  variables.retain((variable, _) => case.variables.has(variable))
+  whole.variables.retain((variable, _) => case.variables.has(variable))
   for variable, new in case.variables {
-    if edit variables.get(variable) is some(known) {
+    if edit whole.variables.get(variable) is some(known) {
       known.choices.add_all(new.choices)
       known.may_be_any = known.may_be_any or new.may_be_any
     }
   }
 }
 
-fn Tracking.cases_at(self, node: Size) -> List<Case> {
-  require node < @nodes.size
-  claim every memory: Memory {
-    if cover(@nodes[node], memory) {
-      any case in result { case.covers(memory) }
-    }
-  }
+// Each linked variable could double a node's cases, so a node only has room for about this many for
+// each mode, divided by the square of the number of those variables.
+const room_for_cases = 8192
 
-  @nodes[node].map((mode, variables) => Case { mode, variables })
+// Once a node is full, any other case is merged with those of its mode.
+fn Tracking.key_of(self, case: Case, node: Size) -> CaseKey {
+  merged = CaseKey { mode: case.mode }
+  live = @live.get(node) else return merged
+  values = live.map(variable => {
+    holding = case.variables.get(variable) else return List<Value>()
+    holding.choices.map(choice => choice.value).sorted()
+  })
+
+  own = CaseKey { mode: case.mode, values }
+  has_room = @nodes[node].size / (@constant_count + 1) * live.size * live.size < room_for_cases
+  if has_room or @nodes[node].has(own) { own } else { merged }
 }
 
-// Returns the cases that the edge leads to, and that its end doesn't have yet.
+// Returns the cases that the edge leads to from this one, and that its end doesn't have yet.
+fn Tracking.new_cases_from(self, case: Case, edge: Edge) -> List<Case> {
+  require edge.to < @nodes.size
+
+  var found = case.after(edge, @constant_count)
+  if not @linked.is_empty() {
+    for edit next in found { @drop_dead_variables(edit next, edge.to) }
+  }
+
+  found.retain(next => not includes(@nodes[edge.to], @key_of(next, edge.to), next))
+  found
+}
+
+fn Tracking.drop_dead_variables(self, edit case: Case, node: Size) {
+  claim every memory: Memory {
+    if (old case).covers(memory) { case.covers(memory) }
+  }
+
+  case.variables.retain(
+    (variable, _) => not @linked.has(variable)
+      or @live.get(node) is some(live) and live.has(variable)
+  )
+}
+
+// The same, from each case at the edge's start.
 fn Tracking.new_cases(self, edge: Edge) -> List<Case> {
   require edge.from < @nodes.size, edge.to < @nodes.size
   claim if result.is_empty() { @is_closed_under(edge) }
 
-  @cases_at(edge.from).flat_map(
-    case => case.after(edge, @constant_count).filter(next => not includes(@nodes[edge.to], next))
-  )
+  var found = List<Case>()
+  for _, case in @nodes[edge.from] { found.append(@new_cases_from(case, edge)) }
+  found
 }
 
 // A run may start in any mode, so an assignment with no guard is possible from every one.
@@ -225,8 +301,11 @@ pub fn track(flow: Flow, constant_count: Size) -> Tracking {
 
   claim every edge in flow.edges { result.is_closed_under(edge) }
 
-  var tracking = Tracking { constant_count, nodes: List.filled(flow.node_count, Cases()) }
-  for mode in other..constant_count { tracking.nodes[0][mode] = Variables() }
+  nodes = List.filled(flow.node_count, Cases())
+  var tracking = Tracking { constant_count, nodes, linked: flow.linked, live: liveness.of(flow) }
+  for mode in other..constant_count {
+    tracking.nodes[0][CaseKey { mode }] = Case { mode, variables: Variables() }
+  }
 
   // The edges come in the source's order, so one pass settles all but the loops.
   loop {
@@ -238,7 +317,11 @@ pub fn track(flow: Flow, constant_count: Size) -> Tracking {
 
       new = tracking.new_cases(edge)
       if new.is_empty() { continue }
-      for case in take new { include(edit tracking.nodes[edge.to], case) }
+      for case in take new {
+        key = tracking.key_of(case, edge.to)
+        include(edit tracking.nodes[edge.to], key, case)
+      }
+
       is_settled = false
     }
 
@@ -246,7 +329,9 @@ pub fn track(flow: Flow, constant_count: Size) -> Tracking {
   }
 }
 
-pub fn Tracking.modes_at(self, node: Size) -> List<Value> { @nodes[node].keys() }
+pub fn Tracking.modes_at(self, node: Size) -> List<Value> {
+  @nodes[node].map((_, case) => case.mode)
+}
 
 spec fn has_move(moves: [Move], edge: Int, from: Value, to: Value, trail: SpecSet<Size>) -> Bool {
   any move in moves {
@@ -274,7 +359,7 @@ fn Tracking.moves_on(self, index: Size, edge: Edge) -> List<Move> {
   claim @lists_moves(result, index, edge)
 
   :assign(_, operand) = edge.step else return []
-  @cases_at(edge.from).flat_map(case => {
+  @nodes[edge.from].values().flat_map(case => {
     choices = case.choices(operand, edge.from, @constant_count)
     choices.map(choice => Move { edge: index, from: case.mode, to: choice })
   })

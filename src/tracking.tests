@@ -42,11 +42,13 @@ test "a copy of the mode stands for it until the mode changes" {
 
 // The generated flows are small, so that their edges meet and form loops.
 type Node = Int where 0 <= it <= 3
+type Listed = Int where -1 <= it <= 2
 type Term = low | middle | high | stray | first | second | field | unknown
 
 type Action =
   | pass
   | test(Term, Relation, Term)
+  | among(Term, List<Listed>)
   | set_first(Term)
   | set_second(Term)
   | assign(Term)
@@ -71,6 +73,8 @@ fn flow_of(actions: [(Node, Node, Action)], variable_count: Size) -> Flow {
     step: Step = match action {
       :pass => :pass
       :test(a, relation, b) => :test(a.operand(variable_count), relation, b.operand(variable_count))
+      :among(term, values) =>
+        :among(term.operand(variable_count), Set.of(values.map(value => Value(value))))
       :set_first(term) => :set(0, term.operand(variable_count))
       :set_second(term) => :set(1, term.operand(variable_count))
       :assign(term) => assign(term.operand(variable_count))
@@ -122,6 +126,11 @@ fn State.after(self, edge: Edge) -> List<State> {
     } else {
       []
     }
+    :among(operand, values) => if @values(operand).any(value => values.has(value)) {
+      [moved]
+    } else {
+      []
+    }
     :set(variable, operand) => @values(operand).map(value => {
       var next = copy moved
       next.variables[variable] = value
@@ -155,7 +164,8 @@ fn model_moves(flow: Flow) -> Set<(Int, Int, Int)> {
 }
 
 test "no move of any run is missed" (actions: List<(Node, Node, Action)>) {
-  flow = flow_of(actions, variable_count: 2)
+  linked: List<Size> = each([], [1], [0, 1])
+  flow = Flow { ..flow_of(actions, variable_count: 2), linked: Set.of(linked) }
   expect moves_of(flow).has_all(model_moves(flow))
 }
 
@@ -166,6 +176,41 @@ test "without variables, every move is one that some run makes" (
   expect moves_of(flow) == model_moves(flow)
 }
 
+// These are the steps that a stored test is made of.
+type FlagAction = check(Term, Listed) | raise(is_first: Bool) | assign(Listed) | forget
+
+test "with linked variables that are only set and checked, every move is one that some run makes" (
+  drawn: List<(Node, Node, FlagAction)>,
+) {
+  edges = drawn.map(((from, to, action)) => {
+    step: Step = match action {
+      :check(term, value) => :among(term.operand(2), Set.of([Value(value)]))
+      :raise(is_first) => :set(if is_first { 0 } else { 1 }, :unknown)
+      :assign(value) => assign(:constant(value))
+      :forget => :forget(place)
+    }
+
+    Edge { from, to, step }
+  })
+
+  flow = Flow { node_count: 4, edges, linked: Set.of([0, 1]) }
+  expect moves_of(flow) == model_moves(flow)
+}
+
+test "a linked variable stays with the value that was chosen beside it" {
+  is_one = Step.among(:variable(1), Set.of([1]))
+  edges: List<Edge> = [
+    Edge { from: 0, to: 1, step: is_one },
+    Edge { from: 1, to: 3, step: :set(0, :constant(heating)) },
+    Edge { from: 0, to: 2, step: :among(:variable(1), Set.of([7])) },
+    Edge { from: 2, to: 3, step: :set(0, :constant(cooling)) },
+    Edge { from: 3, to: 4, step: is_one },
+    Edge { from: 4, to: 5, step: assign(:variable(0)) },
+  ]
+  moves = moves_of(Flow { node_count: 6, edges, linked: Set.of([1]) })
+  expect Set.of(moves.map(move => move.2)) == Set.of([heating])
+}
+
 // How many choices tracking keeps for a function that has this many copies of a statement.
 fn choice_count(statement: Str, count: Size) -> Int {
   helpers = `func (t *T) set(m M) { t.mode = m }; func (t *T) is(m M) bool { return t.mode == m }`
@@ -173,8 +218,8 @@ fn choice_count(statement: Str, count: Size) -> Int {
   [flow] = Reader.describe(code, Query { field: "T.mode" }).flows else panic("only F assigns")
   var total = 0
   for cases in track(flow, 3).nodes {
-    for _, variables in cases {
-      for _, holding in variables { total += holding.choices.size }
+    for _, case in cases {
+      for _, holding in case.variables { total += holding.choices.size }
     }
   }
 

@@ -17,7 +17,8 @@ type update struct {
 func (b *builder) assign(targets, sources []ast.Expr) {
 	isStale := b.mayDisturb(targets...) || b.mayDisturb(sources...)
 	b.evaluate(targets...)
-	values := b.operands(sources, len(targets), isStale)
+	isKept := slices.ContainsFunc(targets, func(target ast.Expr) bool { return b.keepsFacts(b.variableOf(target)) })
+	values := b.operands(sources, len(targets), isStale, isKept)
 
 	// Go finds every target before it assigns any, so what the paths depend on changes last.
 	var stores, variables []update
@@ -68,8 +69,8 @@ func (b *builder) holdsSubject(target ast.Expr) bool {
 // variableUpdates gives a variable a value. If the subject's path depends on the variable, it then
 // names another controller, which is in the given mode.
 func (b *builder) variableUpdates(v *types.Var, value, mode Operand) (updates []update) {
-	if slot, ok := b.slots[v]; ok {
-		updates = append(updates, update{value, func(value Operand) { b.set(slot, value) }})
+	if b.isPrivate(v) {
+		updates = append(updates, update{value, func(value Operand) { b.give(v, value) }})
 	}
 	if b.subject.dependsOn(v) {
 		updates = append(updates, update{mode, b.reset})
@@ -89,7 +90,17 @@ func (b *builder) defineZero(v *types.Var) {
 	if b.subject.startsAt(v) {
 		mode = b.zeroWithin(b.subject[1:])
 	}
-	b.define(v, b.zero(), mode)
+	zero := b.zero()
+	zero.fact = only(b.zeroOf(v.Type()))
+	b.define(v, zero, mode)
+}
+
+// give sets all that's followed of a variable.
+func (b *builder) give(v *types.Var, value Operand) {
+	if slot := b.slots[v]; slot.Kind == Variable {
+		b.set(slot, value)
+	}
+	b.keep(v, value)
 }
 
 func (b *builder) set(slot, value Operand) { b.step(Step{Kind: Set, Left: slot, Right: value}) }
@@ -98,11 +109,12 @@ func (b *builder) reset(mode Operand) { b.step(Step{Kind: Reset, Right: mode}) }
 
 // snapshot returns an operand that keeps the current value, whatever is assigned next.
 func (b *builder) snapshot(value Operand) Operand {
-	if value.Kind != Field && value.Kind != Variable {
+	if value.fact = b.lasting(value.fact); value.Kind != Field && value.Kind != Variable {
 		return value
 	}
 	slot := b.newSlot()
 	b.set(slot, value)
+	slot.fact = value.fact
 	return slot
 }
 
@@ -123,11 +135,22 @@ func (b *builder) release(slotCount, slotsTouched int) {
 	b.slotCount, b.slotsTouched = slotCount, max(b.slotsTouched, slotsTouched)
 }
 
-// declare gives a slot to a variable, if it can hold a mode and all of its changes can be seen.
+// declare gives a slot to a variable, if it can hold a mode and all of its changes can be seen. It may
+// give it a flag too.
 func (b *builder) declare(v *types.Var) {
-	if b.isPrivate(v) && b.isModeType(v.Type()) {
-		b.slots[v] = b.newSlot()
+	if !b.isPrivate(v) {
+		return
 	}
+	var slot Operand
+	if b.isModeType(v.Type()) {
+		slot = b.newSlot()
+	}
+	if b.rewritten[v] && b.keepsFacts(v) {
+		if slot.fact = b.newFact(b.formsFor(v)...); slot.fact != nil {
+			slot.fact.isMutable = true
+		}
+	}
+	b.slots[v] = slot
 }
 
 // declareAll declares the variables that a statement introduces.
@@ -163,6 +186,9 @@ func (b *builder) store(place path, owner owner, value Operand, pos token.Pos) {
 			b.reset(Operand{}) // It may be another controller than last time.
 		}
 		b.step(Step{Kind: Assign, Place: b.placeOf(pos), Calls: b.calls, Right: value})
+		if value.Kind == Variable && b.flow.Linked != nil { // A fact may stand for several of its values.
+			b.step(test(Operand{Kind: Field}, token.EQL, value))
+		}
 	case mayBeSame(place, b.subject):
 		// That controller's own flow has the transition. Here it's only a change that may happen.
 		next := b.newNode()

@@ -1,6 +1,8 @@
 package goflow
 
 import (
+	"cmp"
+	"go/ast"
 	"go/token"
 	"go/types"
 	"slices"
@@ -16,8 +18,8 @@ type builder struct {
 	at           int // the node that the next step starts from
 	slotCount    int // how many of the flow's variables are in use
 	slotsTouched int // how many have been in use at once, in the current statement
-	followed     map[*routine]bool
-	repeated     int // how much of repeatBudget is spent
+	followed     spending
+	asked        spending // is apart, so that asking never uses up what a setter needs
 	*frame
 }
 
@@ -32,10 +34,13 @@ type frame struct {
 	routine    *routine
 	caller     *frame
 	calls      []Place
+	isAsked    bool      // this call is, or one that it's inside
+	blamed     token.Pos // the call that a lost guard is noted at, inside a helper that doesn't see the mode
 	outcome    outcome
 	slots      map[*types.Var]Operand
-	bound      map[*types.Var]path  // the parameters that stand for a caller's place
-	given      map[*types.Var]trail // the trails of the parameters' arguments
+	bound      map[*types.Var]path    // the parameters that stand for a caller's place
+	given      map[*types.Var]trail   // the trails of the parameters' arguments
+	results    map[ast.Expr][]Operand // see prepare
 	exits      []exit
 	labels     map[string]int
 	nextClause int // where fallthrough leads
@@ -43,19 +48,24 @@ type frame struct {
 
 func (p *program) build(entry *routine, s subject) *builder {
 	b := &builder{program: p, subject: s.place, owner: s.owner, frame: newFrame(entry)}
-	b.followed = map[*routine]bool{entry: true}
+	b.followed.built, b.asked.built = map[*routine]bool{entry: true}, map[*routine]bool{}
 	b.at = b.newNode()
 	for _, parameter := range parametersOf(entry.signature) {
-		if b.declare(parameter); b.slots[parameter].Kind == Variable {
-			b.set(b.slots[parameter], Operand{})
-		}
+		b.declare(parameter)
+		b.give(parameter, Operand{})
 	}
 	b.body(outcome{yes: b.newNode()})
 	return b
 }
 
 func newFrame(r *routine) *frame {
-	return &frame{routine: r, slots: map[*types.Var]Operand{}, bound: map[*types.Var]path{}, labels: map[string]int{}}
+	return &frame{
+		routine: r,
+		slots:   map[*types.Var]Operand{},
+		bound:   map[*types.Var]path{},
+		results: map[ast.Expr][]Operand{},
+		labels:  map[string]int{},
+	}
 }
 
 func (b *builder) newNode() int {
@@ -87,7 +97,7 @@ func (b *builder) stop() { b.at = b.newNode() }
 func (b *builder) undergo(effects effect, pos token.Pos) {
 	mayChange := effects&(changes|yields) != 0 || effects&changesOther != 0 && b.owner != named
 	if mayChange || effects&relinks != 0 && b.isFragile(b.subject) {
-		b.step(Step{Kind: Forget, Place: b.placeOf(pos)})
+		b.step(Step{Kind: Forget, Place: b.placeOf(cmp.Or(b.blamed, pos))})
 	}
 }
 

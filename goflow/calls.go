@@ -1,6 +1,7 @@
 package goflow
 
 import (
+	"cmp"
 	"go/ast"
 	"go/types"
 	"slices"
@@ -13,9 +14,16 @@ import (
 // that each call the next one twice would make a flow of exponential size.
 const repeatBudget = 256 << 10
 
+// A spending is how much of repeatBudget a flow has used.
+type spending struct {
+	built    map[*routine]bool
+	repeated int
+}
+
 // An outcome says what a caller wants of a call's results.
 type outcome struct {
-	slots       []Operand // a variable for each result that's a mode
+	slots       []Operand // a variable for each result that's a mode, and a flag for each whose fact is wanted
+	isAsked     bool
 	isCondition bool
 	yes, no     int // where a condition leads. Any other call goes on at yes.
 }
@@ -41,46 +49,61 @@ func (b *builder) calleeToFollow(e ast.Expr, isResultWanted bool) (*ast.CallExpr
 		return nil, nil
 	}
 	r := b.staticCallee(call)
-	if r == nil || !b.isWorthFollowing(r, isResultWanted) {
+	if r == nil || !b.isWorthFollowing(r, isResultWanted) || !b.mayEnter(r, &b.followed) {
 		return nil, nil
 	}
+	return call, r
+}
+
+// mayEnter is false if the routine is being built already, or has been repeated too often.
+func (b *builder) mayEnter(r *routine, spent *spending) bool {
 	for frame := b.frame; frame != nil; frame = frame.caller {
 		if frame.routine == r {
-			return nil, nil
+			return false
 		}
 	}
-	if b.followed[r] {
+	if b.isAsked {
+		spent = &b.asked
+	}
+	if spent.built[r] {
 		size := int(r.body.End() - r.body.Pos())
-		if b.repeated+size > repeatBudget {
-			return nil, nil
+		if spent.repeated+size > repeatBudget {
+			return false
 		}
-		b.repeated += size
+		spent.repeated += size
 	}
-	b.followed[r] = true
-	return call, r
+	spent.built[r] = true
+	return true
 }
 
 // isWorthFollowing is true of a callee that assigns the mode, and of one that looks at a mode and
 // then answers or panics.
 func (p *program) isWorthFollowing(r *routine, isResultWanted bool) bool {
-	seesMode := r.effects&reads != 0 || p.anyIsMode(parametersOf(r.signature)) || p.anyIsMode(resultsOf(r.signature))
-	return r.effects&stores != 0 || seesMode && (isResultWanted || r.effects&halts != 0)
+	return r.effects&stores != 0 || p.seesMode(r) && (isResultWanted || r.effects&halts != 0)
+}
+
+func (p *program) seesMode(r *routine) bool {
+	return r.effects&reads != 0 || p.anyIsMode(parametersOf(r.signature)) || p.anyIsMode(resultsOf(r.signature))
 }
 
 func (p *program) anyIsMode(variables []*types.Var) bool {
 	return slices.ContainsFunc(variables, func(v *types.Var) bool { return p.isModeType(v.Type()) })
 }
 
-func (b *builder) call(call *ast.CallExpr) {
+// call returns no results if it doesn't follow the callee.
+func (b *builder) call(call *ast.CallExpr, wantsFacts bool) []Operand {
 	if _, r := b.calleeToFollow(call, false); r != nil {
-		b.followForResults(call, r)
-		return
+		return b.followForResults(call, r, wantsFacts, outcome{})
+	}
+	if r := b.helperToAsk(call, wantsFacts); r != nil {
+		return b.followForResults(call, r, wantsFacts, outcome{isAsked: true})
 	}
 	b.skip(call)
 	b.undergo(b.effectsOf(call), call.Pos())
 	if b.neverReturns(call) {
 		b.stop()
 	}
+	return nil
 }
 
 // skip evaluates the operands of a call that isn't followed. The callee gets flows of its own.
@@ -107,12 +130,15 @@ func (b *builder) postpone(call *ast.CallExpr) {
 	b.at = now
 }
 
-func (b *builder) followForResults(call *ast.CallExpr, r *routine) []Operand {
-	want := outcome{yes: b.newNode()}
+func (b *builder) followForResults(call *ast.CallExpr, r *routine, wantsFacts bool, want outcome) []Operand {
+	want.yes = b.newNode()
 	for _, result := range resultsOf(r.signature) {
 		var slot Operand
 		if b.isModeType(result.Type()) {
 			slot = b.newSlot()
+		}
+		if wantsFacts {
+			slot.fact = b.newFact(b.formsFor(result)...)
 		}
 		want.slots = append(want.slots, slot)
 	}
@@ -145,7 +171,7 @@ func (b *builder) arguments(call *ast.CallExpr, r *routine, meanwhile effect) []
 	if r.signature.Recv() != nil {
 		arguments = append(arguments, b.receiver(ast.Unparen(call.Fun).(*ast.SelectorExpr), r, isStale))
 	}
-	for index, value := range b.operands(expressions, count, isStale) {
+	for index, value := range b.operands(expressions, count, isStale, true) {
 		arguments = append(arguments, argument{value: value})
 		if count == len(expressions) {
 			arguments[len(arguments)-1].place = b.pathOf(expressions[index])
@@ -168,7 +194,7 @@ func (b *builder) arguments(call *ast.CallExpr, r *routine, meanwhile effect) []
 }
 
 func (b *builder) receiver(method *ast.SelectorExpr, r *routine, isStale bool) argument {
-	value := b.operands([]ast.Expr{method.X}, 1, isStale)[0]
+	value := b.operands([]ast.Expr{method.X}, 1, isStale, true)[0]
 	embedding := b.info.Selections[method].Index()
 	place, t := b.pathThrough(method.X, embedding[:len(embedding)-1])
 	if wantsPointer := isPointer(r.signature.Recv().Type()); wantsPointer && !isPointer(t) {
@@ -201,6 +227,10 @@ func (p *program) canStandFor(parameter *types.Var, place path, meanwhile effect
 func (b *builder) enter(call *ast.CallExpr, r *routine, arguments []argument, want outcome) {
 	callee := newFrame(r)
 	callee.caller, callee.calls = b.frame, append(slices.Clone(b.calls), b.placeOf(call.Lparen))
+	callee.isAsked, callee.blamed = b.isAsked || want.isAsked, b.blamed
+	if want.isAsked && !b.seesMode(r) {
+		callee.blamed = cmp.Or(b.blamed, call.Pos())
+	}
 	if b.hasOthers {
 		callee.given = b.trailsGiven(call, r, b.given)
 	}
@@ -213,11 +243,16 @@ func (b *builder) enter(call *ast.CallExpr, r *routine, arguments []argument, wa
 }
 
 func (b *builder) bind(parameter *types.Var, given argument) {
+	if given.value.fact != nil { // The caller can't assign its variables until the call returns.
+		steady := *given.value.fact
+		steady.isMutable, given.value.fact = false, &steady
+	}
 	if given.value.Kind == Variable && b.isFixed(parameter) && b.isModeType(parameter.Type()) {
 		// Sharing the caller's variable lets the callee's tests narrow that too.
 		b.slots[parameter] = given.value
-	} else if b.declare(parameter); b.slots[parameter].Kind == Variable {
-		b.set(b.slots[parameter], given.value)
+	} else {
+		b.declare(parameter)
+		b.give(parameter, given.value)
 	}
 	if given.place != nil {
 		b.bound[parameter] = given.place

@@ -37,6 +37,12 @@ type program struct {
 	shared        map[*types.Var]bool // the variables that can change through a pointer or in a closure
 	changedInPart map[*types.Var]bool // those with a field or an element that may be set
 	closures      map[*types.Var]bool // those that are declared with a function literal, and not assigned again
+	rewritten     map[*types.Var]bool // those that are assigned after their declarations
+	hasMembers    map[*types.Var]bool // those that a field or a method is selected from, other than Error
+	meetsNil      map[*types.Var]bool // those that are compared with nil
+
+	sentinels map[*types.Var]bool // see examineErrors
+	guesses   map[*routine]guess  // a cache for guessErrors
 
 	namedPointers map[*types.Var]path       // see pointersIn
 	contents      map[*types.Var][]ast.Expr // see contents.go
@@ -75,6 +81,8 @@ func Describe(files []File, query Query) (Description, error) {
 	p := &program{source: source, field: chain[len(chain)-1], namedPointers: pointersIn(chain)}
 	p.examineVariables()
 	p.examineDeclarations()
+	p.examineKeepers()
+	p.examineErrors()
 	p.examineTypeArguments()
 	p.examineMapFillers()
 	p.indexRoutines()

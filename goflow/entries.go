@@ -12,7 +12,7 @@ func (p *program) flows() (flows, others []Flow) {
 	buildPending := func() {
 		for ; len(p.pending) > 0; p.pending = p.pending[1:] {
 			survey := p.build(p.pending[0], subject{})
-			for r := range survey.followed {
+			for r := range survey.followed.built {
 				isBuilt[r] = true
 			}
 			for _, subject := range survey.assigned {

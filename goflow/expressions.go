@@ -24,14 +24,14 @@ func (b *builder) evaluateNode(node ast.Node) bool {
 	case *ast.FuncLit:
 		return false
 	case *ast.CallExpr:
-		b.call(e)
+		b.call(e, false)
 		return false
 	case *ast.UnaryExpr:
 		b.evaluate(e.X)
 		b.undergo(b.effectsOf(e), e.Pos())
 		return false
 	case *ast.BinaryExpr:
-		if e.Op == token.LAND || e.Op == token.LOR {
+		if isLogical(e.Op) {
 			end := b.newNode()
 			b.branch(e, end, end)
 			b.at = end
@@ -41,15 +41,28 @@ func (b *builder) evaluateNode(node ast.Node) bool {
 	return true
 }
 
-// operands evaluates expressions that give count values between them.
-func (b *builder) operands(expressions []ast.Expr, count int, isStale bool) []Operand {
-	values := make([]Operand, count)
+// operands evaluates expressions that give count values between them. Unless facts are wanted, it only
+// finds those that are modes.
+func (b *builder) operands(expressions []ast.Expr, count int, isStale, wantsFacts bool) []Operand {
+	var unread []int
 	for index, e := range expressions {
 		isWanted := len(expressions) < count || b.isModeType(b.typeOf(e))
 		if call, r := b.calleeToFollow(e, isWanted); r != nil {
-			copy(values[index:], b.followForResults(call, r))
-		} else if b.evaluate(e); len(expressions) == count {
-			values[index] = b.peek(e, isStale)
+			b.results[call] = b.followForResults(call, r, wantsFacts, outcome{})
+		} else if isWanted || wantsFacts {
+			b.prepare(e)
+		} else {
+			b.evaluate(e)
+			continue
+		}
+		unread = append(unread, index)
+	}
+	values := make([]Operand, count)
+	for _, index := range unread {
+		if len(expressions) == count {
+			values[index] = b.peek(expressions[index], isStale)
+		} else {
+			copy(values, b.results[ast.Unparen(expressions[index])])
 		}
 	}
 	return values
@@ -67,7 +80,7 @@ func (b *builder) peek(e ast.Expr, isStale bool) Operand {
 	if !isStale && b.isSubject(b.pathOf(e)) {
 		return Operand{Kind: Field}
 	}
-	return Operand{}
+	return b.read(e, isStale)
 }
 
 // branch leads from the current node to yes where a condition may be true, and to no where it may
@@ -88,7 +101,7 @@ func (b *builder) branch(condition ast.Expr, yes, no int) {
 			return
 		}
 	case *ast.BinaryExpr:
-		if e.Op == token.LAND || e.Op == token.LOR {
+		if isLogical(e.Op) {
 			second := b.newNode()
 			if e.Op == token.LAND {
 				b.branch(e.X, second, no)
@@ -100,8 +113,14 @@ func (b *builder) branch(condition ast.Expr, yes, no int) {
 			return
 		}
 		if b.isModeType(b.typeOf(e.X)) && b.isModeType(b.typeOf(e.Y)) {
-			sides := b.operands([]ast.Expr{e.X, e.Y}, 2, b.mayDisturb(e))
+			sides := b.operands([]ast.Expr{e.X, e.Y}, 2, b.mayDisturb(e), true)
 			b.compare(sides[0], e.Op, sides[1], yes, no)
+			return
+		}
+		if isComparison(e.Op) {
+			b.prepare(e)
+			left, right := b.sidesOf(e, b.mayDisturb(e))
+			b.compare(left, e.Op, right, yes, no)
 			return
 		}
 	}
@@ -109,28 +128,6 @@ func (b *builder) branch(condition ast.Expr, yes, no int) {
 		b.follow(call, r, outcome{isCondition: true, yes: yes, no: no})
 		return
 	}
-	b.evaluate(condition)
-	b.edge(yes, Step{Kind: Pass})
-	b.edge(no, Step{Kind: Pass})
-}
-
-var opposite = map[token.Token]token.Token{
-	token.EQL: token.NEQ, token.NEQ: token.EQL,
-	token.LSS: token.GEQ, token.GEQ: token.LSS,
-	token.GTR: token.LEQ, token.LEQ: token.GTR,
-}
-
-func (b *builder) compare(left Operand, op token.Token, right Operand, yes, no int) {
-	b.edge(yes, test(left, op, right))
-	b.edge(no, test(left, opposite[op], right))
-}
-
-func test(left Operand, op token.Token, right Operand) Step {
-	switch op {
-	case token.GTR:
-		return test(right, token.LSS, left)
-	case token.GEQ:
-		return test(right, token.LEQ, left)
-	}
-	return Step{Kind: Test, Left: left, Relation: op, Right: right}
+	b.prepare(condition)
+	b.branchOn(b.peek(condition, b.mayDisturb(condition)).fact, yes, no)
 }

@@ -7,6 +7,7 @@ import "go/token"
 type Flow struct {
 	NodeCount int
 	Edges     []Edge
+	Linked    []int
 }
 
 type Edge struct {
@@ -20,6 +21,7 @@ const (
 	Pass   StepKind = iota
 	Guard           // Condition
 	Test            // Left, Relation, Right
+	Among           // Left, Values
 	Set             // Left is the variable, and Right its value
 	Assign          // Place, Calls, Right
 	Reset           // Right
@@ -32,6 +34,7 @@ type Step struct {
 	Condition   string
 	Left, Right Operand
 	Relation    token.Token // EQL, NEQ, LSS or LEQ
+	Values      []int
 	Place       Place
 	Calls       []Place
 }
@@ -50,7 +53,8 @@ const (
 type Operand struct {
 	Kind   OperandKind
 	Index  int
-	serial int // tells apart the variables that use the same Index in turn
+	serial int   // tells apart the variables that use the same Index in turn
+	fact   *fact // what's known of the value apart from which mode it is
 }
 
 // Other is the index of every constant that the field is never given.

@@ -8,7 +8,11 @@ import (
 )
 
 // guard labels the current node with a condition, worded so that it can be joined to others by &&.
-func (b *builder) guard(condition string) { b.step(Step{Kind: Guard, Condition: condition}) }
+func (b *builder) guard(condition string) {
+	if !b.isAsked {
+		b.step(Step{Kind: Guard, Condition: condition})
+	}
+}
 
 func affirmed(condition ast.Expr) string {
 	condition = ast.Unparen(condition)

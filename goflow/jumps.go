@@ -168,7 +168,7 @@ func (b *builder) switchTag(s *ast.SwitchStmt) Operand {
 	for _, clause := range s.Body.List {
 		isStale = isStale || b.mayDisturb(clause.(*ast.CaseClause).List...)
 	}
-	return b.operands([]ast.Expr{s.Tag}, 1, isStale)[0]
+	return b.operands([]ast.Expr{s.Tag}, 1, isStale, true)[0]
 }
 
 func (b *builder) matchCase(s *ast.SwitchStmt, tag Operand, value ast.Expr, yes, no int) {
@@ -176,7 +176,7 @@ func (b *builder) matchCase(s *ast.SwitchStmt, tag Operand, value ast.Expr, yes,
 		b.branch(value, yes, no)
 		return
 	}
-	b.compare(tag, token.EQL, b.operands([]ast.Expr{value}, 1, b.mayDisturb(value))[0], yes, no)
+	b.compare(tag, token.EQL, b.operands([]ast.Expr{value}, 1, b.mayDisturb(value), true)[0], yes, no)
 }
 
 func (b *builder) typeSwitch(s *ast.TypeSwitchStmt, label string) {

@@ -65,7 +65,8 @@ func (b *builder) returnStatement(s *ast.ReturnStmt) {
 	case b.outcome.isCondition && s.Results != nil:
 		b.branch(s.Results[0], b.outcome.yes, b.outcome.no)
 	case s.Results != nil:
-		b.deliver(b.operands(s.Results, len(results), b.mayDisturb(s.Results...)))
+		wantsFacts := slices.ContainsFunc(b.outcome.slots, func(slot Operand) bool { return slot.fact != nil })
+		b.deliver(b.operands(s.Results, len(results), b.mayDisturb(s.Results...), wantsFacts))
 	default:
 		var values []Operand
 		for _, result := range results {
@@ -79,15 +80,19 @@ func (b *builder) returnStatement(s *ast.ReturnStmt) {
 // deliver hands the results to the caller. It takes nil if they aren't known.
 func (b *builder) deliver(values []Operand) {
 	if values == nil {
-		values = make([]Operand, len(b.outcome.slots))
+		values = make([]Operand, b.routine.signature.Results().Len())
 	}
 	for index, slot := range b.outcome.slots {
 		if slot.Kind == Variable {
 			b.set(slot, values[index])
 		}
+		if slot.fact != nil {
+			b.record(slot.fact, b.convert(values[index].fact, b.routine.signature.Results().At(index)))
+		}
 	}
 	if b.outcome.isCondition {
-		b.edge(b.outcome.no, Step{Kind: Pass})
+		b.branchOn(values[0].fact, b.outcome.yes, b.outcome.no)
+	} else {
+		b.join(b.outcome.yes)
 	}
-	b.join(b.outcome.yes)
 }

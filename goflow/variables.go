@@ -5,6 +5,7 @@ import (
 	"go/ast"
 	"go/token"
 	"go/types"
+	"iter"
 )
 
 // targetsOf returns what a statement assigns to, or declares with :=.
@@ -31,6 +32,26 @@ func variableSpecs(s ast.Stmt) (specs []*ast.ValueSpec) {
 		}
 	}
 	return specs
+}
+
+// globals yields each of the package's variables that's declared with a value of its own.
+func (s *source) globals() iter.Seq2[*types.Var, ast.Expr] {
+	return func(yield func(*types.Var, ast.Expr) bool) {
+		for _, file := range s.files {
+			for _, declaration := range file.Decls {
+				if _, isFunction := declaration.(*ast.FuncDecl); isFunction {
+					continue
+				}
+				for _, spec := range variableSpecs(&ast.DeclStmt{Decl: declaration}) {
+					for index, name := range spec.Names {
+						if len(spec.Values) == len(spec.Names) && !yield(s.variableOf(name), spec.Values[index]) {
+							return
+						}
+					}
+				}
+			}
+		}
+	}
 }
 
 func namesOf(spec *ast.ValueSpec) (names []ast.Expr) {

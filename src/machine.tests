@@ -1,6 +1,6 @@
 // These tests take Go code through the real reader to the table.
 import ./reader { Query, Reader }
-import ./samples { controller, package }
+import ./samples { controller, package, pairs_with }
 
 fn machine_of(code: Str, field: Str = "T.mode") -> Machine {
   extract(Reader.describe(controller(code), Query { field }))
@@ -518,10 +518,6 @@ test "excluding a constant that the code stores doesn't hide it" {
 }
 
 const setter: Str = `func (t *T) set(m M) { t.mode = m }; `
-
-fn pairs_with(helpers: Str, body: Str) -> Text {
-  pairs("{helpers}\nfunc (t *T) F(u *T, m M) \{ {body} }")
-}
 
 test "a helper's assignment has its callers' guards and arguments" {
   expect pairs_with(setter, `if t.mode == A { t.set(B); t.set(C) }`) == "AB BC"

@@ -25,9 +25,18 @@ func Describe(sources []Source, query Query) (Description, error) {
 }
 
 func flowOf(flow goflow.Flow) Flow {
-	return Flow{NodeCount: flow.NodeCount, Edges: convert(flow.Edges, func(edge goflow.Edge) Edge {
+	edges := convert(flow.Edges, func(edge goflow.Edge) Edge {
 		return Edge{From: edge.From, To: edge.To, Step: stepOf(edge.Step)}
-	})}
+	})
+	return Flow{NodeCount: flow.NodeCount, Edges: edges, Linked: setOf(flow.Linked)}
+}
+
+func setOf(numbers []int) map[int]struct{} {
+	set := make(map[int]struct{}, len(numbers))
+	for _, number := range numbers {
+		set[number] = struct{}{}
+	}
+	return set
 }
 
 var relations = map[token.Token]Relation{
@@ -46,6 +55,8 @@ func stepOf(step goflow.Step) Step {
 		return StepGuard{step.Condition}
 	case goflow.Test:
 		return StepTest{left, relations[step.Relation], right}
+	case goflow.Among:
+		return StepAmong{left, setOf(step.Values)}
 	case goflow.Set:
 		return StepSet{step.Left.Index, right}
 	case goflow.Assign:

@@ -30,6 +30,9 @@ def branch(condition, helper="", **more):
     return Kind(f"if {condition} {{ BLOCK }} else {{ BLOCK }}", helper, **more)
 
 
+NEED = """var errMode = errors.New("wrong mode")
+    func (t *T) need(m M) error { if $f $op m { return errMode }; return nil }"""
+
 KINDS = {
     **{f"field {op} constant": branch(f"$f {op} $a") for op in OPERATORS},
     **{f"constant {op} field": branch(f"$a {op} $f") for op in OPERATORS},
@@ -68,6 +71,18 @@ KINDS = {
     "cleared controller": Kind(f"if $f != $a {{ {tracing.assign('*t', '$cleared')}; BLOCK }}", stores_zero=True),
     "variable left at zero": Kind("{ var next M; if $f == $a { next = $b }; SET next; }", stores_zero=True),
     "variable that's always set": Kind("{ var next M; if $f $op $a { next = $b } else { next = $c }; SET next; }"),
+    "stored test": Kind("{ is := $f $op $a; either := is || $f == $b; if either { BLOCK }; if !is { BLOCK } }"),
+    "stored predicate": Kind("{ ok := t.can(m); if $f == $a { BLOCK }; if ok { SET m; } }",
+                             "func (t *T) can(m M) bool { return $f == $a && m == $b || $f == $b && m == $c }"),
+    "bool that's set in a branch": Kind("{ var ok bool; if $f $op $a { ok = true; BLOCK }; if ok { BLOCK } }"),
+    "returned error": branch("t.need($a) == nil", NEED),
+    "stored error": Kind("{ err := t.need($a); if $f == $b { BLOCK }; if err != nil { BLOCK } }", NEED),
+    "wrapped error": branch("err := t.check(); err == nil", NEED + """
+        func wrap(err error) error { if err == nil { return nil }; return fmt.Errorf("no: %w", err) }
+        func (t *T) check() (err error) { if err = t.need($b); err != nil { return }; return wrap(t.need($c)) }"""),
+    "mode beside an error": Kind("if next, err := t.plan(m); err == nil { SET next; }", """
+        type refusal struct{}; func (*refusal) Error() string { return "" }
+        func (t *T) plan(m M) (M, error) { if m == $a || $f == $b { return $c, &refusal{} }; return $a, nil }"""),
 }
 
 DRIVER = """

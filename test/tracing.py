@@ -114,7 +114,8 @@ var List = []int{0}
 
 
 def go_file(code):
-    return "package p\n" + ('import "traced/hw"\n' if "hw." in code else "") + code
+    used = [path for path in ("errors", "fmt", "slices", "traced/hw") if f"{path.split('/')[-1]}." in code]
+    return "package p\n" + "".join(f'import "{path}"\n' for path in used) + code
 
 
 def assign(target, value):

@@ -1,0 +1,112 @@
+package goflow
+
+import (
+	"go/ast"
+	"go/token"
+	"go/types"
+	"slices"
+)
+
+// These are the forms of an error.
+var (
+	someError = &form{}
+	noError   = &form{isNil: true} // a nil interface
+	typedNil  = &form{isNil: true} // one that may be a pointer, and so may not be nil in an interface
+	bareNil   = &form{isNil: true} // the word nil, which has no type until it's stored
+)
+
+var errorType = types.Universe.Lookup("error").Type()
+
+func isInterface(t types.Type) bool { return types.IsInterface(t) && !isTypeParameter(t) }
+
+// isErrorType is true of the interfaces and the pointers that have an Error method.
+func isErrorType(t types.Type) bool {
+	if !isInterface(t) && !isPointer(t) {
+		return false
+	}
+	method, _, _ := types.LookupFieldOrMethod(t, false, nil, "Error")
+	return method != nil
+}
+
+func (s *source) isNil(e ast.Expr) bool {
+	name, _ := ast.Unparen(e).(*ast.Ident)
+	_, isNil := s.info.Uses[name].(*types.Nil)
+	return isNil
+}
+
+// callsImported reports whether an expression is a call of that package's function.
+func (s *source) callsImported(e ast.Expr, path, name string) bool {
+	call, ok := ast.Unparen(e).(*ast.CallExpr)
+	return ok && s.calledPackage(call) == path && s.calledName(call).Name == name
+}
+
+// typeOfNewError returns nil unless the expression makes an error that's never nil. A literal of an imported
+// type may be one.
+func (s *source) typeOfNewError(e ast.Expr) types.Type {
+	if s.callsImported(e, "errors", "New") || s.callsImported(e, "fmt", "Errorf") {
+		return errorType
+	}
+	t := s.typeOf(e)
+	if address, ok := ast.Unparen(e).(*ast.UnaryExpr); ok && address.Op == token.AND {
+		e, t = address.X, types.NewPointer(s.typeOf(address.X))
+	}
+	if _, isLiteral := ast.Unparen(e).(*ast.CompositeLit); !isLiteral {
+		return nil
+	}
+	_, isStruct := s.typeOf(e).Underlying().(*types.Struct)
+	method, _, _ := types.LookupFieldOrMethod(t, false, nil, "Error")
+	if isStruct && method != nil || embedsUnknown(t, map[types.Type]bool{}) {
+		return t
+	}
+	return nil
+}
+
+// examineErrors finds the package's variables that always hold an error.
+func (p *program) examineErrors() {
+	p.sentinels, p.guesses = map[*types.Var]bool{}, map[*routine]guess{}
+	for v, value := range p.globals() {
+		p.sentinels[v] = p.typeOfNewError(value) != nil && !p.reassigned[v] && !p.shared[v] && !p.mayChangeItself(v)
+	}
+}
+
+func (p *program) isNeverNil(e ast.Expr) bool {
+	return p.sentinels[p.variableOf(e)] || p.typeOfNewError(e) != nil
+}
+
+// A guess says what a routine's errors look like. It only decides whether the routine is asked.
+type guess uint8
+
+const (
+	succeeds guess = 1 << iota
+	fails
+)
+
+// isOneSided is true of a routine that seems to always fail, or to never fail.
+func (p *program) isOneSided(r *routine) bool {
+	return p.guessErrors(r) == succeeds || p.guessErrors(r) == fails
+}
+
+func (p *program) guessErrors(r *routine) guess {
+	if known, ok := p.guesses[r]; ok {
+		return known
+	}
+	p.guesses[r] = 0 // It may call itself.
+	index := slices.IndexFunc(resultsOf(r.signature), func(v *types.Var) bool { return isErrorType(v.Type()) })
+	walkOutsideLiterals(r.body, func(node ast.Node) {
+		if s, ok := node.(*ast.ReturnStmt); ok && index >= 0 && s.Results != nil {
+			p.guesses[r] |= p.guessError(s.Results[min(index, len(s.Results)-1)])
+		}
+	})
+	return p.guesses[r]
+}
+
+func (p *program) guessError(e ast.Expr) guess {
+	if call, ok := ast.Unparen(e).(*ast.CallExpr); ok && p.staticCallee(call) != nil {
+		return p.guessErrors(p.staticCallee(call))
+	} else if p.isNil(e) {
+		return succeeds
+	} else if p.isNeverNil(e) || p.isPrivate(p.variableOf(e)) {
+		return fails
+	}
+	return succeeds | fails
+}

@@ -1,0 +1,129 @@
+package goflow
+
+import (
+	"go/ast"
+	"go/types"
+	"slices"
+)
+
+// This file keeps facts in variables, parameters and results. A variable that's only set once stands for the
+// fact that it's given. Any other has a flag of its own.
+
+// examineKeepers finds the variables that can't simply stand for their first value.
+func (p *program) examineKeepers() {
+	p.rewritten, p.hasMembers = map[*types.Var]bool{}, map[*types.Var]bool{}
+	p.meetsNil = map[*types.Var]bool{}
+	p.inspect(func(node ast.Node) {
+		for _, target := range targetsOf(node) {
+			if v := p.variableOf(target); v != nil && v.Pos() != target.Pos() {
+				p.rewritten[v] = true
+			}
+		}
+		switch node := node.(type) {
+		case *ast.SelectorExpr:
+			if node.Sel.Name != "Error" {
+				p.hasMembers[p.variableOf(node.X)] = true
+			}
+		case *ast.BinaryExpr:
+			if p.isNil(node.X) || p.isNil(node.Y) {
+				p.meetsNil[p.variableOf(node.X)], p.meetsNil[p.variableOf(node.Y)] = true, true
+			}
+		}
+	})
+}
+
+// keepsFacts is true if all of a variable's changes can be seen.
+func (p *program) keepsFacts(v *types.Var) bool {
+	return p.isPrivate(v) && !p.changedInPart[v] && !p.mayChangeItself(v)
+}
+
+// mayChangeItself is true if a method of an imported type may take the variable's address.
+func (p *program) mayChangeItself(v *types.Var) bool {
+	return p.hasMembers[v] && isUnknown(p.keptType(v))
+}
+
+// keptType is a variable's type, even if go/types lost it in err := errors.New("") or err := ErrBusy.
+func (p *program) keptType(v *types.Var) types.Type {
+	if value, ok := p.typedBy[v].(ast.Expr); ok && isUnknown(v.Type()) {
+		if sentinel := p.variableOf(value); p.sentinels[sentinel] {
+			return p.keptType(sentinel)
+		} else if t := p.typeOfNewError(value); t != nil {
+			return t
+		}
+	}
+	return v.Type()
+}
+
+func isBool(t types.Type) bool {
+	basic, ok := t.Underlying().(*types.Basic)
+	return ok && basic.Info()&types.IsBoolean != 0
+}
+
+// zeroOf returns the form of a type's zero value.
+func (p *program) zeroOf(t types.Type) *form {
+	switch {
+	case isBool(t):
+		return isFalse
+	case isInterface(t):
+		return noError
+	case isPointer(t):
+		return typedNil
+	}
+	return nil
+}
+
+// formsFor returns the forms for the flag of a variable or a result, or nil if it needs no flag.
+func (p *program) formsFor(v *types.Var) []*form {
+	switch t := p.keptType(v); {
+	case isBool(t):
+		return []*form{nil, isFalse, isTrue}
+	case isErrorType(t):
+		return []*form{p.zeroOf(t), someError}
+	case isUnknown(t) && p.meetsNil[v]:
+		return []*form{typedNil, noError, someError}
+	case isUnknown(t):
+		return []*form{nil, isFalse, isTrue, noError, someError}
+	}
+	return nil
+}
+
+// learns is true of a variable whose tests are worth following though its value isn't known. That makes the
+// error in `if err != nil { return err }` one that isn't nil.
+func (p *program) learns(v *types.Var) bool {
+	return p.meetsNil[v] && (isErrorType(v.Type()) || isUnknown(v.Type()))
+}
+
+// convert returns what's still known of a value once it has a variable's type.
+func (p *program) convert(value *fact, v *types.Var) *fact {
+	t := p.keptType(v)
+	mayBeInterface := types.IsInterface(t) || isUnknown(t)
+	return value.mapped(func(f *form) *form {
+		switch {
+		case f == bareNil && isUnknown(t):
+			return typedNil
+		case f == bareNil:
+			return p.zeroOf(t)
+		case !mayBeInterface, f == noError, f == someError, isUnknown(t) && negated(f) != nil:
+			return f
+		}
+		return nil
+	})
+}
+
+// keep gives a variable the fact about its new value.
+func (b *builder) keep(v *types.Var, value Operand) {
+	if !b.keepsFacts(v) {
+		return
+	}
+	slot, known := b.slots[v], b.convert(value.fact, v)
+	switch {
+	case b.rewritten[v]:
+		b.record(slot.fact, known)
+	case b.learns(v) && (known == nil || slices.Contains(known.forms, nil)):
+		slot.fact = b.newFact(b.formsFor(v)...)
+		b.record(slot.fact, known)
+	default:
+		slot.fact = b.lasting(known)
+	}
+	b.slots[v] = slot
+}

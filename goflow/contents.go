@@ -9,7 +9,7 @@ import (
 
 // An imported type, an interface or a function doesn't show what it holds. So this file notes all that
 // the package puts in each such variable, field, parameter and result, wherever and whenever it does so.
-// It does the same for those of the field's type.
+// It does the same for those of the field's type. A variable's sources are the same, whatever its type.
 
 var anyType = types.Universe.Lookup("any").Type()
 
@@ -40,7 +40,7 @@ type filler struct {
 type insertion struct{ whole, value ast.Expr }
 
 func (p *program) examineContents() {
-	p.contents = map[*types.Var][]ast.Expr{}
+	p.contents, p.sources = map[*types.Var][]ast.Expr{}, map[*types.Var][]ast.Expr{}
 	f := &filler{program: p}
 	p.inspect(f.examine)
 	for _, r := range p.routines {
@@ -116,7 +116,11 @@ func (f *filler) examine(node ast.Node) {
 }
 
 func (f *filler) put(v *types.Var, values ...ast.Expr) {
-	if v != nil && (hidesContents(v.Origin().Type()) || f.isModeType(v.Type())) {
+	if v == nil {
+		return
+	}
+	f.sources[v.Origin()] = append(f.sources[v.Origin()], values...)
+	if hidesContents(v.Origin().Type()) || f.isModeType(v.Type()) {
 		f.contents[v.Origin()] = append(f.contents[v.Origin()], values...)
 	}
 }
@@ -227,6 +231,9 @@ func (f *filler) iterate(s *ast.RangeStmt) {
 		isKey := isMap && target == s.Key
 		if isKey || isFunction || isUnknown(t) {
 			f.ranging = append(f.ranging, f.variableOrField(target))
+		}
+		if v := f.variableOrField(target); v != nil && target == s.Key {
+			f.sources[v.Origin()] = append(f.sources[v.Origin()], &ast.UnaryExpr{Op: token.RANGE, X: s.X})
 		}
 		if !isKey && !isFunction {
 			element := &ast.IndexExpr{X: s.X}

@@ -19,6 +19,7 @@ type Description struct {
 	OtherFlows       []Flow
 	Escapes          []Place
 	Unattributed     []Place
+	ChangeableTables []Place
 	UncheckedImports []Place
 	Skipped          []string
 }
@@ -41,11 +42,13 @@ type program struct {
 	hasMembers    map[*types.Var]bool // those that a field or a method is selected from, other than Error
 	meetsNil      map[*types.Var]bool // those that are compared with nil
 
+	tables    []*table
 	sentinels map[*types.Var]bool // see examineErrors
 	guesses   map[*routine]guess  // a cache for guessErrors
 
 	namedPointers map[*types.Var]path       // see pointersIn
 	contents      map[*types.Var][]ast.Expr // see contents.go
+	sources       map[*types.Var][]ast.Expr
 	uses          map[use]*routine
 
 	way          path                   // each field on the way to the mode, and a deref after each pointer
@@ -90,6 +93,7 @@ func Describe(files []File, query Query) (Description, error) {
 	p.examineAddresses()
 	p.addLoopBodies()
 	p.examineContents()
+	p.examineTables()
 	if p.hasOthers {
 		p.markOthersValues()
 	}
@@ -112,6 +116,7 @@ func Describe(files []File, query Query) (Description, error) {
 		OtherFlows:       others,
 		Escapes:          escapes,
 		Unattributed:     p.unattributed,
+		ChangeableTables: p.changeableTables(),
 		UncheckedImports: source.uncheckedImports(),
 		Skipped:          source.skipped,
 	}, nil

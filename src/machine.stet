@@ -244,6 +244,7 @@ pub fn extract(description: Description) -> Machine {
   for flow in description.flows { found.extend(notes.idle_assignments(flow, cited)) }
   for place in description.escapes { found.add(Note { place, reason: :escape }) }
   for place in description.unattributed { found.add(Note { place, reason: :unattributed }) }
+  for place in description.changeable_tables { found.add(Note { place, reason: :changeable }) }
   for place in description.unchecked_imports { found.add(Note { place, reason: :unchecked }) }
 
   Machine {

@@ -8,6 +8,7 @@ pub table Reason | message: Str {
   never_runs     | "this assignment makes no transition, as it never runs in any of the modes"
   escape         | "the field can be written unseen through this, so it counts as every transition"
   unattributed   | "this may change another controller than the one named, but it counts"
+  changeable     | "this table may be changed, so it doesn't narrow the modes"
   unchecked      | "writes that use this import aren't seen"
 }
 
@@ -53,7 +54,8 @@ pub fn idle_assignments(flow: Flow, cited: Set<Place>) -> List<Note> {
 // Puts the notes in order, and drops those that add nothing.
 pub fn tidy(notes: Set<Note>) -> List<Note> {
   var kept = notes.keys().filter(note => {
-    note.reason is :escape | :unattributed or not notes.has(Note { ..note, reason: :escape })
+    note.reason is :escape | :unattributed | :changeable
+      or not notes.has(Note { ..note, reason: :escape })
   })
 
   kept.sort_by(note => (note.place.file[..], note.place.line))

@@ -19,6 +19,7 @@ func Describe(sources []Source, query Query) (Description, error) {
 		OtherFlows:       convert(found.OtherFlows, flowOf),
 		Escapes:          convert(found.Escapes, placeOf),
 		Unattributed:     convert(found.Unattributed, placeOf),
+		ChangeableTables: convert(found.ChangeableTables, placeOf),
 		UncheckedImports: convert(found.UncheckedImports, placeOf),
 		Skipped:          found.Skipped,
 	}, nil

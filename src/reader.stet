@@ -19,6 +19,7 @@ pub data Description {
   other_flows: List<Flow>,         // of other controllers, which make no rows but may store a mode
   escapes: List<Place>,            // where the field can be written in ways that aren't followed
   unattributed: List<Place>,       // the assignments that may be to another controller
+  changeable_tables: List<Place>,  // the lookup tables that meet the mode, and aren't fixed
   unchecked_imports: List<Place>,  // of reflect and unsafe
   skipped: List<Text>,             // the files that build constraints leave out
 }

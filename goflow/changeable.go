@@ -1,0 +1,153 @@
+package goflow
+
+import (
+	"go/ast"
+	"go/types"
+	"slices"
+)
+
+// A table that may be changed gets a note if it meets the mode. That may happen in code that has no flow, so
+// this file goes by all that each variable is ever given.
+
+// changeableTables returns the declarations of those that are looked up by the mode, and of those whose
+// entries the mode is compared with or given.
+func (p *program) changeableTables() (places []Place) {
+	if !slices.ContainsFunc(p.tables, func(t *table) bool { return t.mayChange }) {
+		return nil
+	}
+	met := slices.DeleteFunc(slices.Clone(p.sources[p.field]), func(e ast.Expr) bool { return p.isForOther[e] })
+	carriers := p.modeCarriers(met)
+	meet := func(a, b ast.Expr) {
+		if p.hasMode(a, carriers) {
+			met = append(met, b)
+		}
+	}
+	compare := func(a, b ast.Expr) {
+		meet(a, b)
+		meet(b, a)
+	}
+	p.inspect(func(node ast.Node) {
+		switch node := node.(type) {
+		case *ast.IndexExpr:
+			meet(node.Index, node.X)
+		case *ast.BinaryExpr:
+			if isComparison(node.Op) {
+				compare(node.X, node.Y)
+			}
+		case *ast.SwitchStmt:
+			for _, clause := range node.Body.List {
+				for _, value := range clause.(*ast.CaseClause).List {
+					compare(node.Tag, value)
+				}
+			}
+		case *ast.CallExpr:
+			if p.calledPackage(node) == "slices" && len(node.Args) == 2 {
+				meet(node.Args[1], node.Args[0])
+			}
+		}
+	})
+	origins := p.originsOf(met, p.wholesOf)
+	for _, t := range p.tables {
+		if t.mayChange && origins[t.variable] {
+			places = append(places, p.placeOf(t.variable.Pos()))
+		}
+	}
+	return places
+}
+
+// keeperOf returns the variable, the field or the result that an expression reads, or nil.
+func (p *program) keeperOf(e ast.Expr) *types.Var {
+	v := p.variableOrField(e)
+	if call, ok := ast.Unparen(e).(*ast.CallExpr); ok {
+		v = p.resultOf(call)
+	}
+	if v == nil || p.isField(v) {
+		return nil
+	}
+	return v.Origin()
+}
+
+// originsOf follows values back through variables, and through the expressions that inner picks out.
+func (p *program) originsOf(values []ast.Expr, inner func(ast.Expr) []ast.Expr) map[*types.Var]bool {
+	seen := map[*types.Var]bool{}
+	for pending := slices.Clone(values); len(pending) > 0; pending = pending[1:] {
+		if v := p.keeperOf(pending[0]); v != nil && !seen[v] {
+			seen[v], pending = true, append(pending, p.sources[v]...)
+		}
+		pending = append(pending, inner(pending[0])...)
+	}
+	return seen
+}
+
+// wholesOf returns what a value is taken out of, unless that's a controller.
+func (p *program) wholesOf(e ast.Expr) []ast.Expr {
+	switch e := ast.Unparen(e).(type) {
+	case *ast.IndexExpr:
+		return []ast.Expr{e.X}
+	case *ast.SliceExpr:
+		return []ast.Expr{e.X}
+	case *ast.StarExpr:
+		return []ast.Expr{e.X}
+	case *ast.UnaryExpr:
+		return []ast.Expr{e.X}
+	case *ast.SelectorExpr:
+		if !p.holdsField(pointee(p.typeOf(e.X))) {
+			return []ast.Expr{e.X}
+		}
+	}
+	return p.ingredientsOf(e)
+}
+
+// ingredientsOf returns the operands of a literal, a conversion or some arithmetic.
+func (p *program) ingredientsOf(e ast.Expr) []ast.Expr {
+	switch e := ast.Unparen(e).(type) {
+	case *ast.CompositeLit:
+		return e.Elts
+	case *ast.KeyValueExpr:
+		return []ast.Expr{e.Value}
+	case *ast.BinaryExpr:
+		if !isComparison(e.Op) {
+			return []ast.Expr{e.X, e.Y}
+		}
+	case *ast.CallExpr:
+		if p.info.Types[e.Fun].IsType() {
+			return e.Args
+		}
+	}
+	return nil
+}
+
+// modeCarriers returns the variables that may be given the mode, or whose values it may be given.
+func (p *program) modeCarriers(stored []ast.Expr) map[*types.Var]bool {
+	var pending []*types.Var
+	givenTo := map[*types.Var][]*types.Var{}
+	for v, sources := range p.sources {
+		for parts := slices.Clone(sources); len(parts) > 0 && !v.IsField(); parts = parts[1:] {
+			if p.readsNamedMode(parts[0]) {
+				pending = append(pending, v)
+			} else if giver := p.keeperOf(parts[0]); giver != nil {
+				givenTo[giver] = append(givenTo[giver], v)
+			}
+			parts = append(parts, p.ingredientsOf(parts[0])...)
+		}
+	}
+	carriers := map[*types.Var]bool{}
+	for ; len(pending) > 0; pending = pending[1:] {
+		if v := pending[0]; !carriers[v] {
+			carriers[v], pending = true, append(pending, givenTo[v]...)
+		}
+	}
+	for v := range p.originsOf(stored, func(ast.Expr) []ast.Expr { return nil }) {
+		carriers[v] = true
+	}
+	return carriers
+}
+
+func (p *program) readsNamedMode(e ast.Expr) bool {
+	return (p.selectsField(e) || p.selectsLostField(e)) && (!p.hasOthers || p.ownerOfValue(e) != other)
+}
+
+func (p *program) hasMode(e ast.Expr, carriers map[*types.Var]bool) bool {
+	return p.readsNamedMode(e) || carriers[p.keeperOf(e)] ||
+		slices.ContainsFunc(p.ingredientsOf(e), func(part ast.Expr) bool { return p.hasMode(part, carriers) })
+}

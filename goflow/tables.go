@@ -1,0 +1,180 @@
+package goflow
+
+import (
+	"go/ast"
+	"go/types"
+	"slices"
+)
+
+// A table is one of the package's variables that's declared with a map, an array or a slice literal.
+type table struct {
+	variable    *types.Var
+	literal     *ast.CompositeLit
+	hasPointers bool // to literals of its own
+	mayChange   bool
+}
+
+// A holder is a table's variable, or a local one that may share memory with it.
+type holder struct {
+	variable *types.Var
+	table    *table
+	held     types.Type // that of the table's part, which needn't be the variable's own
+}
+
+// A tableSearch looks at each use of each holder.
+type tableSearch struct {
+	*program
+	parents map[ast.Node]ast.Node
+	named   map[types.Object][]*ast.Ident
+	seen    map[holder]bool
+}
+
+// examineTables finds the tables, and which of them may be changed.
+func (p *program) examineTables() {
+	for v, value := range p.globals() {
+		if literal, ok := ast.Unparen(value).(*ast.CompositeLit); ok && isCollection(p.typeOf(literal)) {
+			p.tables = append(p.tables, &table{variable: v, literal: literal, mayChange: v.Exported() || p.mayChangeItself(v)})
+		}
+	}
+	if p.tables == nil {
+		return
+	}
+	s := p.newTableSearch()
+	for _, t := range p.tables {
+		walkOutsideLiterals(t.literal, func(node ast.Node) {
+			if literal, ok := node.(*ast.CompositeLit); ok {
+				t.hasPointers = t.hasPointers || isPointer(p.typeOf(literal)) || p.addressTakenBy(s.parentOf(literal)) != nil
+			}
+		})
+		s.examine(holder{t.variable, t, p.typeOf(t.literal)})
+	}
+}
+
+func isCollection(t types.Type) bool {
+	switch t.Underlying().(type) {
+	case *types.Map, *types.Array, *types.Slice:
+		return true
+	}
+	return false
+}
+
+func (p *program) newTableSearch() *tableSearch {
+	s := &tableSearch{p, map[ast.Node]ast.Node{}, map[types.Object][]*ast.Ident{}, map[holder]bool{}}
+	for _, file := range p.files {
+		stack := []ast.Node{nil}
+		ast.Inspect(file, func(node ast.Node) bool {
+			if node == nil {
+				stack = stack[:len(stack)-1]
+				return true
+			}
+			if name, ok := node.(*ast.Ident); ok {
+				s.named[p.info.Uses[name]] = append(s.named[p.info.Uses[name]], name)
+			}
+			s.parents[node], stack = stack[len(stack)-1], append(stack, node)
+			return true
+		})
+	}
+	return s
+}
+
+// parentOf passes over parentheses.
+func (s *tableSearch) parentOf(e ast.Expr) ast.Node {
+	if parentheses, ok := s.parents[e].(*ast.ParenExpr); ok {
+		return s.parentOf(parentheses)
+	}
+	return s.parents[e]
+}
+
+func (s *tableSearch) examine(h holder) {
+	if s.seen[h] {
+		return
+	}
+	s.seen[h] = true
+	for _, name := range s.named[h.variable] {
+		if !s.onlyReads(h.table, name, h.held, h.variable == h.table.variable) {
+			h.table.mayChange = true
+		}
+	}
+}
+
+// onlyReads judges the code around a part of a table. isOwn is false of a local variable's copy.
+func (s *tableSearch) onlyReads(of *table, part ast.Expr, t types.Type, isOwn bool) bool {
+	parent := s.parentOf(part)
+	isPart := func(e ast.Expr) bool { return ast.Unparen(e) == part }
+	if slices.ContainsFunc(targetsOf(parent), isPart) {
+		return !isOwn
+	}
+	slice, isSlice := parent.(*ast.SliceExpr)
+	if isOwn && (s.addressTakenBy(parent) != nil || isSlice && isPart(slice.X) && isCollection(t)) {
+		return false
+	}
+	switch parent := parent.(type) {
+	case *ast.IndexExpr:
+		if _, isArray := t.Underlying().(*types.Array); isPart(parent.X) && isCollection(t) {
+			return s.onlyReads(of, parent, elementType(t), isOwn || !isArray)
+		}
+	case *ast.SelectorExpr:
+		found, _, isIndirect := types.LookupFieldOrMethod(t, true, s.pkg, parent.Sel.Name)
+		if field, ok := found.(*types.Var); ok && (of.hasPointers || !isIndirect) {
+			return s.onlyReads(of, parent, field.Type(), isOwn || isIndirect)
+		}
+	}
+	if of.isPlain(t) {
+		return true
+	}
+	switch parent := parent.(type) {
+	case *ast.AssignStmt:
+		return s.staysLocal(of, parent.Lhs[slices.IndexFunc(parent.Rhs, isPart)], t)
+	case *ast.ValueSpec:
+		return s.staysLocal(of, parent.Names[slices.IndexFunc(parent.Values, isPart)], t)
+	case *ast.RangeStmt:
+		return parent.Value == nil || of.isPlain(elementType(t)) || s.staysLocal(of, parent.Value, elementType(t))
+	case *ast.BinaryExpr:
+		return s.isNil(parent.X) || s.isNil(parent.Y)
+	case *ast.CallExpr:
+		return s.callsLen(parent) || s.callsImported(parent, "slices", "Contains")
+	}
+	return false
+}
+
+func (s *source) callsLen(call *ast.CallExpr) bool {
+	return s.info.Uses[s.calledName(call)] == types.Universe.Lookup("len")
+}
+
+// staysLocal goes on to examine the variable that a part is put in. A named result hands it to the caller.
+func (s *tableSearch) staysLocal(of *table, target ast.Expr, t types.Type) bool {
+	if name, ok := ast.Unparen(target).(*ast.Ident); ok && name.Name == "_" {
+		return true
+	}
+	v := s.variableOf(target)
+	if v == nil || v.Parent() == s.pkg.Scope() || s.isResult(v) {
+		return false
+	}
+	s.examine(holder{v, of, t})
+	return true
+}
+
+func (s *tableSearch) isResult(v *types.Var) bool {
+	list := s.parents[s.parents[s.typedBy[v]]]
+	function, ok := s.parents[list].(*ast.FuncType)
+	return ok && list == function.Results
+}
+
+// isPlain reports whether a copy of a part of this type shares no memory with the table.
+func (of *table) isPlain(t types.Type) bool {
+	switch shape := t.Underlying().(type) {
+	case *types.Map, *types.Slice:
+		return false
+	case *types.Pointer:
+		return !of.hasPointers
+	case *types.Array:
+		return of.isPlain(shape.Elem())
+	case *types.Struct:
+		for index := range shape.NumFields() {
+			if !of.isPlain(shape.Field(index).Type()) {
+				return false
+			}
+		}
+	}
+	return true
+}

@@ -19,7 +19,7 @@ func (b *builder) helperToAsk(call *ast.CallExpr, isAnswerWanted bool) *routine 
 	if !answers && r.effects&halts == 0 {
 		return nil
 	}
-	mayTell := b.seesMode(r) || answers && b.isOneSided(r) || b.isGivenFact(call, r)
+	mayTell := b.seesMode(r) || answers && (b.isOneSided(r) || b.returnsEntry(r)) || b.isGivenFact(call, r)
 	if !mayTell || !b.mayEnter(r, &b.asked) {
 		return nil
 	}
@@ -29,6 +29,10 @@ func (b *builder) helperToAsk(call *ast.CallExpr, isAnswerWanted bool) *routine 
 // isAnswer reports whether the caller may learn something from a result.
 func (p *program) isAnswer(result *types.Var) bool {
 	return p.isModeType(result.Type()) || !isUnknown(result.Type()) && p.formsFor(result) != nil
+}
+
+func (p *program) returnsEntry(r *routine) bool {
+	return slices.ContainsFunc(resultsOf(r.signature), func(v *types.Var) bool { return p.formsIn(v) != nil })
 }
 
 func (b *builder) isGivenFact(call *ast.CallExpr, r *routine) bool {

@@ -91,7 +91,9 @@ func (b *builder) defineZero(v *types.Var) {
 		mode = b.zeroWithin(b.subject[1:])
 	}
 	zero := b.zero()
-	zero.fact = only(b.zeroOf(v.Type()))
+	if b.formsFor(v) != nil {
+		zero.fact = only(b.zeroOf(v.Type()))
+	}
 	b.define(v, zero, mode)
 }
 
@@ -103,7 +105,13 @@ func (b *builder) give(v *types.Var, value Operand) {
 	b.keep(v, value)
 }
 
-func (b *builder) set(slot, value Operand) { b.step(Step{Kind: Set, Left: slot, Right: value}) }
+// set links a copy of a linked variable too, so that an entry's modes stay together wherever they're kept.
+func (b *builder) set(slot, value Operand) {
+	if _, isLinked := b.flow.Linked[value.Index]; isLinked && value.Kind == Variable {
+		b.link(slot)
+	}
+	b.step(Step{Kind: Set, Left: slot, Right: value})
+}
 
 func (b *builder) reset(mode Operand) { b.step(Step{Kind: Reset, Right: mode}) }
 

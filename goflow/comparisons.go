@@ -24,7 +24,9 @@ func (b *builder) comparison(e *ast.BinaryExpr, isStale bool) *fact {
 	return b.decide(func(yes, no int) { b.compare(left, e.Op, right, yes, no) })
 }
 
-func canCompare(left, right *fact) bool { return left != nil && right != nil }
+func canCompare(left, right *fact) bool {
+	return left != nil && right != nil && !(left.isWritten && right.isWritten)
+}
 
 var opposite = map[token.Token]token.Token{
 	token.EQL: token.NEQ, token.NEQ: token.EQL,
@@ -32,14 +34,39 @@ var opposite = map[token.Token]token.Token{
 	token.GTR: token.LEQ, token.LEQ: token.GTR,
 }
 
-// compare tests the facts about two values, and then the values as modes.
 func (b *builder) compare(left Operand, op token.Token, right Operand, yes, no int) {
 	start := b.at
-	b.requireForms(left.fact, op, right.fact)
-	b.edge(yes, test(left, op, right))
+	b.require(left, op, right, yes)
 	b.at = start
-	b.requireForms(left.fact, opposite[op], right.fact)
-	b.edge(no, test(left, opposite[op], right))
+	b.require(left, opposite[op], right, no)
+}
+
+// require tests the facts about two values, and then the values as modes.
+func (b *builder) require(left Operand, op token.Token, right Operand, next int) {
+	b.requireForms(left.fact, op, right.fact)
+	if op == token.EQL && left.Kind == Variable && right.Kind == Variable {
+		b.name(left, right.fact)
+		b.name(right, left.fact)
+	}
+	b.edge(next, test(left, op, right))
+}
+
+// name tests a variable for the constant in an entry that it's equal to. See needsNaming.
+func (b *builder) name(variable Operand, entry *fact) {
+	if entry == nil || entry.isWritten {
+		return
+	}
+	unlisted := entry.mapped(func(f *form) *form {
+		if b.needsNaming(variable, f) {
+			return f
+		}
+		return nil
+	})
+	b.forEachForm(unlisted, func(f *form) {
+		if f != nil {
+			b.step(test(variable, token.EQL, b.literal(f.mention)))
+		}
+	})
 }
 
 // requireForms only lets a run go on if the values' forms may be related in this way.

@@ -42,7 +42,12 @@ type program struct {
 	hasMembers    map[*types.Var]bool // those that a field or a method is selected from, other than Error
 	meetsNil      map[*types.Var]bool // those that are compared with nil
 
-	tables    []*table
+	tables        []*table
+	hasFixedTable bool
+	forms         map[*types.Var][]*form // each fixed table's, and a cache for formsIn
+	zeros         map[types.Type]*form   // a cache for zeroOf
+	isListed      map[any]bool           // the identities of the modes that tracking needn't find
+
 	sentinels map[*types.Var]bool // see examineErrors
 	guesses   map[*routine]guess  // a cache for guessErrors
 
@@ -100,6 +105,10 @@ func Describe(files []File, query Query) (Description, error) {
 	listed, err := p.listedModes(query.Excluded)
 	if err != nil {
 		return Description{}, err
+	}
+	p.isListed = map[any]bool{}
+	for _, mode := range listed {
+		p.isListed[constantForm(mode).identity()] = true
 	}
 	p.indexUses()
 	p.findEffects()

@@ -59,10 +59,13 @@ func (b *builder) operands(expressions []ast.Expr, count int, isStale, wantsFact
 	}
 	values := make([]Operand, count)
 	for _, index := range unread {
+		e := ast.Unparen(expressions[index])
 		if len(expressions) == count {
 			values[index] = b.peek(expressions[index], isStale)
+		} else if lookup, ok := e.(*ast.IndexExpr); ok && count == 2 {
+			values[0], values[1] = b.index(lookup, isStale)
 		} else {
-			copy(values, b.results[ast.Unparen(expressions[index])])
+			copy(values, b.results[e])
 		}
 	}
 	return values
@@ -72,7 +75,9 @@ func (b *builder) operands(expressions []ast.Expr, count int, isStale, wantsFact
 // is read before or after the calls beside it, so isStale says that those may change the mode.
 func (b *builder) peek(e ast.Expr, isStale bool) Operand {
 	if mode, ok := b.mentionIn(e); ok {
-		return b.literal(mode)
+		value := b.literal(mode)
+		value.fact = b.writtenFact(mode)
+		return value
 	}
 	if slot, ok := b.slots[b.variableOf(e)]; ok {
 		return slot

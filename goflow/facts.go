@@ -1,39 +1,16 @@
 package goflow
 
-import (
-	"go/constant"
-	"slices"
-)
+import "slices"
 
 // A flow's values are modes. But a guard may also pass through a bool, an error or a part of a lookup table.
 // A fact follows such a value by a flag, which is a variable of the flow that says which form it has.
-
-// A form is a value that's known. Where a value isn't, its form is nil.
-type form struct {
-	mention // if it's a constant
-	isNil   bool
-}
-
-var (
-	isFalse = &form{mention: mention{value: constant.MakeBool(false)}}
-	isTrue  = &form{mention: mention{value: constant.MakeBool(true)}}
-)
-
-func (f *form) isConstant() bool { return f != nil && f.value != nil }
-
-// identity is the same for constants of equal value.
-func (f *form) identity() any {
-	if f.isConstant() {
-		return f.value.ExactString()
-	}
-	return f
-}
 
 // A fact says which forms a value may have. A nil one says nothing.
 type fact struct {
 	flag      Operand // there's none if the value only has one form
 	forms     []*form // for each value of the flag
 	isMutable bool    // the flag is that of a variable which may be assigned again
+	isWritten bool    // it's a number or a string that comes from no table
 }
 
 func only(f *form) *fact {
@@ -48,15 +25,19 @@ func (f *fact) mapped(derive func(*form) *form) *fact {
 	if f == nil {
 		return nil
 	}
-	derived := *f
-	derived.forms = make([]*form, len(f.forms))
+	derived := make([]*form, len(f.forms))
 	for index, form := range f.forms {
-		derived.forms[index] = derive(form)
+		derived[index] = derive(form)
 	}
-	if !slices.ContainsFunc(derived.forms, func(f *form) bool { return f != nil }) {
+	return f.with(derived)
+}
+
+func (f fact) with(forms []*form) *fact {
+	if !slices.ContainsFunc(forms, func(f *form) bool { return f != nil }) {
 		return nil
 	}
-	return &derived
+	f.forms = forms
+	return &f
 }
 
 // A group is the values of a flag that stand for the same form.
@@ -89,6 +70,10 @@ func (f *fact) among(values ...int) Step {
 	return Step{Kind: Among, Left: f.flag, Values: values}
 }
 
+func (f *fact) isTestedBy(step Step) bool {
+	return f.flag.Kind == Variable && step.Left.serial == f.flag.serial
+}
+
 func (f *fact) where(passes func(*form) bool) Step {
 	var values []int
 	for value, form := range f.forms {
@@ -106,8 +91,19 @@ const firstLinked = 1 << 32
 // outlasts its statement, and tracking drops it after its last use.
 func (b *builder) newLinked() Operand {
 	b.serials++
-	b.flow.Linked = append(b.flow.Linked, firstLinked+b.serials)
-	return Operand{Kind: Variable, Index: firstLinked + b.serials, serial: b.serials}
+	variable := Operand{Kind: Variable, Index: firstLinked + b.serials, serial: b.serials}
+	b.link(variable)
+	return variable
+}
+
+func (b *builder) link(value Operand) {
+	if value.Kind != Variable {
+		return
+	}
+	if b.flow.Linked == nil {
+		b.flow.Linked = map[int]struct{}{}
+	}
+	b.flow.Linked[value.Index] = struct{}{}
 }
 
 func (b *builder) newFact(forms ...*form) *fact {

@@ -7,7 +7,7 @@ import "go/token"
 type Flow struct {
 	NodeCount int
 	Edges     []Edge
-	Linked    []int
+	Linked    map[int]struct{}
 }
 
 type Edge struct {
@@ -35,6 +35,7 @@ type Step struct {
 	Left, Right Operand
 	Relation    token.Token // EQL, NEQ, LSS or LEQ
 	Values      []int
+	keys        *keySet // stands for the Values of a mode until the constants are numbered
 	Place       Place
 	Calls       []Place
 }
@@ -51,10 +52,11 @@ const (
 // An Operand's Index numbers a variable or a constant. While flows are being built, a constant's is
 // its position in program.mentions.
 type Operand struct {
-	Kind   OperandKind
-	Index  int
-	serial int   // tells apart the variables that use the same Index in turn
-	fact   *fact // what's known of the value apart from which mode it is
+	Kind    OperandKind
+	Index   int
+	IsEntry bool  // it's a Literal that was chosen earlier, with an entry of a table
+	serial  int   // tells apart the variables that use the same Index in turn
+	fact    *fact // what's known of the value apart from which mode it is
 }
 
 // Other is the index of every constant that the field is never given.

@@ -59,19 +59,6 @@ func isBool(t types.Type) bool {
 	return ok && basic.Info()&types.IsBoolean != 0
 }
 
-// zeroOf returns the form of a type's zero value.
-func (p *program) zeroOf(t types.Type) *form {
-	switch {
-	case isBool(t):
-		return isFalse
-	case isInterface(t):
-		return noError
-	case isPointer(t):
-		return typedNil
-	}
-	return nil
-}
-
 // formsFor returns the forms for the flag of a variable or a result, or nil if it needs no flag.
 func (p *program) formsFor(v *types.Var) []*form {
 	switch t := p.keptType(v); {
@@ -83,6 +70,8 @@ func (p *program) formsFor(v *types.Var) []*form {
 		return []*form{typedNil, noError, someError}
 	case isUnknown(t):
 		return []*form{nil, isFalse, isTrue, noError, someError}
+	case p.formsIn(v) != nil:
+		return append([]*form{nil}, distinct(append([]*form{p.zeroOf(t)}, p.formsIn(v)...))...)
 	}
 	return nil
 }

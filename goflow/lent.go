@@ -46,7 +46,7 @@ func (p *program) mayStartWithAny() (found bool) {
 	p.inspect(func(node ast.Node) {
 		switch e := node.(type) {
 		case *ast.CompositeLit:
-			found = found || makesIt(e) && b.modeWithin(e, route, false).Kind == Unknown
+			found = found || makesIt(e) && b.modeWithin(e, route, false).Kind != Literal
 		case *ast.CallExpr:
 			found = found || p.info.Types[e.Fun].IsType() && makesIt(e) && !p.info.Types[e.Args[0]].IsNil()
 		}

@@ -165,8 +165,15 @@ func (p *program) numberConstants(listed, stored []mention, flows []Flow) []Cons
 		constants[position].IsTentative = false
 	}
 
+	var forms []*form
+	for _, value := range values {
+		forms = append(forms, constantForm(mention{value: value}))
+	}
 	for _, flow := range flows {
 		for index := range flow.Edges {
+			if keys := flow.Edges[index].keys; keys != nil {
+				flow.Edges[index].Values = keys.positionsIn(forms)
+			}
 			for _, operand := range []*Operand{&flow.Edges[index].Left, &flow.Edges[index].Right} {
 				if operand.Kind != Literal {
 					continue

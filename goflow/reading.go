@@ -4,6 +4,7 @@ import (
 	"go/ast"
 	"go/constant"
 	"go/token"
+	"go/types"
 )
 
 // The fact about an expression is found in two passes. Go makes its calls in order, but may read the rest
@@ -21,8 +22,23 @@ func (b *builder) prepare(e ast.Expr) {
 	}
 	switch e := ast.Unparen(e).(type) {
 	case *ast.CallExpr:
-		b.results[e] = b.call(e, true)
+		if b.callsLen(e) {
+			b.prepare(e.Args[0])
+		} else {
+			b.results[e] = b.call(e, true)
+		}
 		return
+	case *ast.IndexExpr:
+		if b.formsAt(e.X) != nil {
+			b.prepare(e.X)
+			b.prepare(e.Index)
+			return
+		}
+	case *ast.SelectorExpr:
+		if b.formsAt(e.X) != nil {
+			b.prepare(e.X)
+			return
+		}
 	case *ast.UnaryExpr:
 		if e.Op == token.NOT {
 			b.prepare(e.X)
@@ -49,10 +65,11 @@ func (b *builder) mayTell(e ast.Expr) (found bool) {
 			return false
 		case *ast.Ident:
 			v := b.variableOf(node)
-			found = found || b.slots[v].Kind == Variable || b.slots[v].fact != nil || v != nil && b.isField(v)
+			isFollowed := b.slots[v].Kind == Variable || b.slots[v].fact != nil || b.formsIn(v) != nil
+			found = found || isFollowed || v != nil && b.isField(v)
 		case *ast.CallExpr:
 			r := b.staticCallee(node)
-			found = found || r != nil && (b.seesMode(r) || b.isOneSided(r))
+			found = found || r != nil && (b.seesMode(r) || b.isOneSided(r) || b.returnsEntry(r))
 		}
 		if e, ok := node.(ast.Expr); ok {
 			found = found || b.isNeverNil(e)
@@ -65,7 +82,7 @@ func (b *builder) mayTell(e ast.Expr) (found bool) {
 // read is peek for an expression that's neither the subject, a mode's constant nor a local variable.
 func (b *builder) read(e ast.Expr, isStale bool) Operand {
 	if value := b.info.Types[e].Value; value != nil {
-		return Operand{fact: only(constantForm(mention{value: value}))}
+		return Operand{fact: b.writtenFact(mention{value: value})}
 	}
 	if b.isNil(e) {
 		return Operand{fact: only(bareNil)}
@@ -81,6 +98,21 @@ func (b *builder) read(e ast.Expr, isStale bool) Operand {
 		if isComparison(e.Op) {
 			return Operand{fact: b.comparison(e, isStale)}
 		}
+	case *ast.Ident:
+		if v := b.variableOf(e); !b.isPrivate(v) && b.forms[v] != nil {
+			return Operand{fact: only(b.forms[v][0])}
+		}
+	case *ast.IndexExpr:
+		value, _ := b.index(e, isStale)
+		return value
+	case *ast.SelectorExpr:
+		if b.hasFixedTable {
+			return b.entryValue(e, b.peek(e.X, isStale).fact.mapped(func(f *form) *form { return b.selected(f, e) }))
+		}
+	case *ast.CallExpr:
+		if b.callsLen(e) {
+			return b.entryValue(e, b.peek(e.Args[0], isStale).fact.mapped((*form).size))
+		}
 	}
 	if results := b.results[ast.Unparen(e)]; len(results) == 1 {
 		return results[0]
@@ -88,22 +120,20 @@ func (b *builder) read(e ast.Expr, isStale bool) Operand {
 	return Operand{}
 }
 
-func constantForm(m mention) *form {
-	switch {
-	case m.value.Kind() != constant.Bool:
+// writtenFact returns the fact about a constant. A number or a string is only of use to a fixed table.
+func (p *program) writtenFact(m mention) *fact {
+	if m.value.Kind() == constant.Bool {
+		return only(constantForm(m))
+	} else if !p.hasFixedTable {
 		return nil
-	case constant.BoolVal(m.value):
-		return isTrue
 	}
-	return isFalse
+	return fact{isWritten: true}.with([]*form{constantForm(m)})
 }
 
-func negated(f *form) *form {
-	switch f {
-	case isTrue:
-		return isFalse
-	case isFalse:
-		return isTrue
+// selected returns the field that a selector takes from a struct.
+func (s *source) selected(whole *form, selector *ast.SelectorExpr) *form {
+	if selection := s.info.Selections[selector]; selection != nil && selection.Kind() == types.FieldVal {
+		return whole.member(selection.Index()...)
 	}
 	return nil
 }

@@ -9,7 +9,8 @@ import (
 // A table is one of the package's variables that's declared with a map, an array or a slice literal.
 type table struct {
 	variable    *types.Var
-	literal     *ast.CompositeLit
+	content     *form // nil if its indexes are imported
+	shape       types.Type
 	hasPointers bool // to literals of its own
 	mayChange   bool
 }
@@ -31,9 +32,11 @@ type tableSearch struct {
 
 // examineTables finds the tables, and which of them may be changed.
 func (p *program) examineTables() {
+	p.forms, p.zeros = map[*types.Var][]*form{}, map[types.Type]*form{}
 	for v, value := range p.globals() {
 		if literal, ok := ast.Unparen(value).(*ast.CompositeLit); ok && isCollection(p.typeOf(literal)) {
-			p.tables = append(p.tables, &table{variable: v, literal: literal, mayChange: v.Exported() || p.mayChangeItself(v)})
+			t := &table{variable: v, shape: p.typeOf(literal), mayChange: v.Exported() || p.mayChangeItself(v)}
+			t.content, p.tables = p.formOf(t, literal, t.shape), append(p.tables, t)
 		}
 	}
 	if p.tables == nil {
@@ -41,12 +44,9 @@ func (p *program) examineTables() {
 	}
 	s := p.newTableSearch()
 	for _, t := range p.tables {
-		walkOutsideLiterals(t.literal, func(node ast.Node) {
-			if literal, ok := node.(*ast.CompositeLit); ok {
-				t.hasPointers = t.hasPointers || isPointer(p.typeOf(literal)) || p.addressTakenBy(s.parentOf(literal)) != nil
-			}
-		})
-		s.examine(holder{t.variable, t, p.typeOf(t.literal)})
+		if s.examine(holder{t.variable, t, t.shape}); !t.mayChange && t.content != nil {
+			p.forms[t.variable], p.hasFixedTable = []*form{t.content}, true
+		}
 	}
 }
 

@@ -9,7 +9,12 @@ pub type Value = Int where it >= -1
 // Stands for every value that isn't one of those constants.
 pub const other: Value = -1
 
-pub type Operand = constant(Value) | variable(Size) | field | unknown
+pub type Operand =
+  | constant(Value)
+  | entry(Value)  // a constant in a lookup table's entry, which isn't chosen where it's read
+  | variable(Size)
+  | field
+  | unknown
 
 pub type Relation = equal | unequal | less | at_most
 

@@ -185,3 +185,284 @@ test "an error narrows each branch to the modes that can give it" with scenarios
     `
   expect_report("stat.go", "Stat.mode", code, design, 1, report)
 }
+
+test "a heat pump's three kinds of guard leave no false row" with scenarios {
+  code = `
+    package hp
+
+    import (
+      "context"
+      "errors"
+      "fmt"
+      "log"
+      "sync"
+      "time"
+    )
+
+    type Mode int
+
+    const (
+      Off Mode = iota
+      Idle
+      Heating
+      Cooling
+      Defrost
+      Lockout
+    )
+
+    func (m Mode) String() string { return [...]string{"off", "idle", "heat", "cool", "defrost", "lockout"}[m] }
+
+    var allowed = map[Mode]map[Mode]bool{
+      Off:     {Idle: true},
+      Idle:    {Off: true, Heating: true, Cooling: true},
+      Heating: {Idle: true},
+      Cooling: {Idle: true},
+    }
+
+    type Relay interface{ Set(on bool) error }
+
+    type Pump struct {
+      mu    sync.Mutex
+      mode  Mode
+      relay Relay
+      set   float64
+    }
+
+    func New(r Relay) *Pump { return &Pump{mode: Off, relay: r} }
+
+    func (p *Pump) enter(m Mode) {
+      log.Printf("%v -> %v", p.mode, m)
+      p.mode = m
+    }
+
+    func (p *Pump) Request(m Mode) error {
+      p.mu.Lock()
+      defer p.mu.Unlock()
+      if !allowed[p.mode][m] {
+        return fmt.Errorf("can't go from %v to %v", p.mode, m)
+      }
+      p.enter(m)
+      return nil
+    }
+
+    func (p *Pump) need(m Mode) error {
+      if p.mode != m {
+        return errors.New("wrong mode")
+      }
+      return nil
+    }
+
+    func (p *Pump) StartDefrost() error {
+      p.mu.Lock()
+      defer p.mu.Unlock()
+      if err := p.need(Heating); err != nil {
+        return err
+      }
+      p.enter(Defrost)
+      time.AfterFunc(time.Minute, func() {
+        p.mu.Lock()
+        defer p.mu.Unlock()
+        if p.mode == Defrost {
+          p.enter(Heating)
+        }
+      })
+      return nil
+    }
+
+    func (p *Pump) step(temp float64) {
+      p.mu.Lock()
+      defer p.mu.Unlock()
+      running := p.mode == Heating || p.mode == Cooling
+      if running && temp > 70 {
+        p.enter(Lockout)
+        return
+      }
+      switch p.mode {
+      case Idle:
+        if temp < p.set-1 {
+          if err := p.relay.Set(true); err != nil {
+            return
+          }
+          p.enter(Heating)
+        }
+      case Heating:
+        if temp > p.set {
+          p.enter(Idle)
+        }
+      }
+    }
+
+    func (p *Pump) Run(ctx context.Context, temps <-chan float64) {
+      for {
+        select {
+        case <-ctx.Done():
+          return
+        case t := <-temps:
+          p.step(t)
+        }
+      }
+    }
+    `
+  design = `
+    Off -> Idle
+    Idle -> Off, Heating, Cooling
+    Heating, Cooling -> Idle, Lockout
+    Heating -> Defrost
+    Defrost -> Heating
+    Lockout -> Off
+    `
+  report = `
+    Modes: 6
+      Off
+      Idle
+      Heating
+      Cooling
+      Defrost
+      Lockout
+
+    Transitions: 12
+      Off      -> Idle     hp.go:45 via hp.go:54                 when allowed[p.mode][m]
+      Idle     -> Off      hp.go:45 via hp.go:54                 when allowed[p.mode][m]
+      Idle     -> Heating  hp.go:45 via hp.go:54                 when allowed[p.mode][m]
+      Idle     -> Heating  hp.go:45 via hp.go:96 via hp.go:111   when <-temps && !(running && temp > 70) && p.mode == Idle && temp < p.set - 1 && err == nil
+      Idle     -> Cooling  hp.go:45 via hp.go:54                 when allowed[p.mode][m]
+      Heating  -> Idle     hp.go:45 via hp.go:54                 when allowed[p.mode][m]
+      Heating  -> Idle     hp.go:45 via hp.go:100 via hp.go:111  when <-temps && !(running && temp > 70) && p.mode == Heating && temp > p.set
+      Heating  -> Defrost  hp.go:45 via hp.go:71                 when err == nil
+      Heating  -> Lockout  hp.go:45 via hp.go:87 via hp.go:111   when <-temps && running && temp > 70
+      Cooling  -> Idle     hp.go:45 via hp.go:54                 when allowed[p.mode][m]
+      Cooling  -> Lockout  hp.go:45 via hp.go:87 via hp.go:111   when <-temps && running && temp > 70
+      Defrost  -> Heating  hp.go:45 via hp.go:76                 when p.mode == Defrost
+
+    Forbidden transitions: none
+
+    Missing transitions: 1
+      Lockout -> Off
+
+    Modes with no way out: 1
+      Lockout
+    `
+  expect_report("hp.go", "Pump.mode", code, design, 1, report)
+}
+
+test "a table gives the value, or zero for a key that it lacks" with scenarios {
+  code = `
+    package stat
+
+    type Mode int
+
+    const (
+      Off Mode = iota
+      Idle
+      Heating
+      Fault
+    )
+
+    type Event int
+
+    const (
+      Power Event = iota
+      Cold
+      Trip
+    )
+
+    var on = map[Mode]map[Event]Mode{
+      Off:     {Power: Idle},
+      Idle:    {Power: Off, Cold: Heating},
+      Heating: {Trip: Fault},
+    }
+
+    var rest = map[Mode]Mode{Idle: Idle, Heating: Idle}
+
+    type Stat struct{ mode Mode }
+
+    func (t *Stat) Handle(e Event) {
+      if next, ok := on[t.mode][e]; ok {
+        t.mode = next
+      }
+    }
+
+    func (t *Stat) Rest() {
+      t.mode = rest[t.mode]
+    }
+    `
+  design = `
+    Off -> Idle
+    Idle -> Off, Heating
+    Heating -> Idle, Fault
+    final Fault
+    `
+  report = `
+    Modes: 4
+      Off
+      Idle
+      Heating
+      Fault
+
+    Transitions: 8
+      Off      -> Off      stat.go:37
+      Off      -> Idle     stat.go:32  when ok
+      Idle     -> Off      stat.go:32  when ok
+      Idle     -> Idle     stat.go:37
+      Idle     -> Heating  stat.go:32  when ok
+      Heating  -> Idle     stat.go:37
+      Heating  -> Fault    stat.go:32  when ok
+      Fault    -> Off      stat.go:37
+
+    Forbidden transitions: 1
+      Fault  -> Off  stat.go:37
+
+    Missing transitions: none
+
+    Modes with no way out: none
+    `
+  expect_report("stat.go", "Stat.mode", code, design, 1, report)
+}
+
+test "a constant that a fixed table can store is a mode" with scenarios {
+  code = `
+    package stat
+
+    var next = map[string]string{"off": "idle", "idle": "heat", "heat": "lockout"}
+
+    type Stat struct{ mode string }
+
+    func (t *Stat) Advance() {
+      if to, ok := next[t.mode]; ok {
+        t.mode = to
+      }
+    }
+
+    func (t *Stat) Stop() {
+      if t.mode == "idle" {
+        t.mode = "off"
+      }
+    }
+    `
+  design = `
+    off -> idle
+    idle -> off, heat
+    heat -> lockout
+    `
+  report = `
+    Modes: 4
+      "heat"
+      "idle"
+      "lockout"
+      "off"
+
+    Transitions: 4
+      "heat"  -> "lockout"  stat.go:9   when ok
+      "idle"  -> "heat"     stat.go:9   when ok
+      "idle"  -> "off"      stat.go:15  when t.mode == "idle"
+      "off"   -> "idle"     stat.go:9   when ok
+
+    Forbidden transitions: none
+
+    Missing transitions: none
+
+    Modes with no way out: 1
+      "lockout"
+    `
+  expect_report("stat.go", "Stat.mode", code, design, 1, report)
+}

@@ -29,7 +29,7 @@ func flowOf(flow goflow.Flow) Flow {
 	edges := convert(flow.Edges, func(edge goflow.Edge) Edge {
 		return Edge{From: edge.From, To: edge.To, Step: stepOf(edge.Step)}
 	})
-	return Flow{NodeCount: flow.NodeCount, Edges: edges, Linked: setOf(flow.Linked)}
+	return Flow{NodeCount: flow.NodeCount, Edges: edges, Linked: flow.Linked}
 }
 
 func setOf(numbers []int) map[int]struct{} {
@@ -75,6 +75,9 @@ func operandOf(operand goflow.Operand) Operand {
 	case goflow.Unknown:
 		return OperandUnknown{}
 	case goflow.Literal:
+		if operand.IsEntry {
+			return OperandEntry{operand.Index}
+		}
 		return OperandConstant{operand.Index}
 	case goflow.Variable:
 		return OperandVariable{operand.Index}

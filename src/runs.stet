@@ -10,7 +10,7 @@ pub data Reading { first: Value, second: Value }
 
 pub spec fn Memory.may_read(self, operand: Operand, value: Value, constant_count: Int) -> Bool {
   value < constant_count and match operand {
-    :constant(constant) => value == constant
+    :constant(constant) | :entry(constant) => value == constant
     :variable(variable) => @held.get(variable) == value
     :field => value == @mode
     :unknown => true

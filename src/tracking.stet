@@ -36,9 +36,9 @@ pub type Tracking {
   live: Map<Size, Set<Size>>,  // the linked variables that still matter at each node
 }
 
-// Whether the choice is of this value, and names no node that's off the trail.
+// Whether the choice is of this value, and names no node but the start that's off the trail.
 spec fn Choice.explains(self, value: Value, trail: SpecSet<Size>) -> Bool {
-  @value == value and if @chosen_at is some(node) { trail.has(node) }
+  @value == value and if @chosen_at is some(node) { node == 0 or trail.has(node) }
 }
 
 spec fn offers(choices: Set<Choice>, value: Value, trail: SpecSet<Size>) -> Bool {
@@ -92,6 +92,7 @@ fn Case.choices(self, operand: Operand, node: Size, constant_count: Size) -> Set
 
   match operand {
     :constant(value) => Set.of([Choice { value, chosen_at: node }])
+    :entry(value) => Set.of([Choice { value, chosen_at: 0 }])
     :field => Set.of([Choice { value: @mode }])
     :variable(variable) => {
       holding = @variables.get(variable) else return anything(constant_count)
@@ -132,7 +133,7 @@ fn Case.within(self, operand: Operand, values: Set<Value>) -> Case? {
   }
 
   match operand {
-    :constant(value) => if values.has(value) { self } else { none }
+    :constant(value) | :entry(value) => if values.has(value) { self } else { none }
     :field => if values.has(@mode) { self } else { none }
     :unknown => if values.is_empty() { none } else { self }
     :variable(variable) => {
@@ -410,6 +411,7 @@ proof fn runs_stay_covered(tracking: Tracking, flow: Flow, start: Memory, hops: 
   require every edge in flow.edges { tracking.is_closed_under(edge) }
   claim tracking.nodes.get(runs.node_after(hops)) is some(cases)
     and cover(cases, start.after_all(hops))
+  claim runs.visits(hops, 0)
 
   if hops.last() is some(last) {
     earlier = hops[..hops.size - 1]

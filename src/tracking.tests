@@ -43,7 +43,7 @@ test "a copy of the mode stands for it until the mode changes" {
 // The generated flows are small, so that their edges meet and form loops.
 type Node = Int where 0 <= it <= 3
 type Listed = Int where -1 <= it <= 2
-type Term = low | middle | high | stray | first | second | field | unknown
+type Term = low | middle | high | listed | stray | first | second | field | unknown
 
 type Action =
   | pass
@@ -60,6 +60,7 @@ fn Term.operand(self, variable_count: Size) -> Operand {
     :low => :constant(0)
     :middle => :constant(1)
     :high => :constant(2)
+    :listed => :entry(1)
     :stray => :constant(other)
     :first => if variable_count > 0 { :variable(0) } else { :unknown }
     :second => if variable_count > 1 { :variable(1) } else { :field }
@@ -95,7 +96,7 @@ const all_values: List<Int> = [-1, 0, 1, 2]
 
 fn State.values(self, operand: Operand) -> List<Int> {
   match operand {
-    :constant(value) => [value]
+    :constant(value) | :entry(value) => [value]
     :variable(variable) => [@variables[variable]]
     :field => [@mode]
     :unknown => all_values

@@ -32,6 +32,7 @@ def branch(condition, helper="", **more):
 
 NEED = """var errMode = errors.New("wrong mode")
     func (t *T) need(m M) error { if $f $op m { return errMode }; return nil }"""
+NEXT = "var next = map[M]M{$a: $b, $b: $c}"
 
 KINDS = {
     **{f"field {op} constant": branch(f"$f {op} $a") for op in OPERATORS},
@@ -83,6 +84,17 @@ KINDS = {
     "mode beside an error": Kind("if next, err := t.plan(m); err == nil { SET next; }", """
         type refusal struct{}; func (*refusal) Error() string { return "" }
         func (t *T) plan(m M) (M, error) { if m == $a || $f == $b { return $c, &refusal{} }; return $a, nil }"""),
+    "table as a test": Kind("if allowed[$f][m] { SET m; } else { BLOCK }",
+                            "var allowed = map[M]map[M]bool{$a: {$b: true, $c: true}, $b: {$a: true, $c: false}}"),
+    "table as a value": Kind("SET next[$f]; BLOCK", NEXT, stores_zero=True),
+    "stored entry": Kind("{ to, ok := next[$f]; if $f $op $a { BLOCK }; if ok { SET to; } }", NEXT),
+    "entry that's compared": Kind("if from, ok := next[m]; ok && from == $f { SET m; } else { BLOCK }", NEXT),
+    "struct from a table": Kind("if r := t.rule(); r.on { BLOCK; SET r.to; }", """
+        type rule struct{ on bool; to M }; var rules = map[M]rule{$a: {true, $b}, $b: {to: $a}, $c: {true, $a}}
+        func (t *T) rule() rule { return rules[$f] }"""),
+    "table behind an error": Kind("if t.check(m) == nil { SET m; BLOCK }", """
+        var allowed = map[M]map[M]struct{}{$a: {$b: {}, $c: {}}, $c: {$a: {}}}
+        func (t *T) check(m M) error { row := allowed[$f]; if _, ok := row[m]; ok { return nil }; return errors.New("") }"""),
 }
 
 DRIVER = """

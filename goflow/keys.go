@@ -1,0 +1,82 @@
+package goflow
+
+import (
+	"go/constant"
+	"go/token"
+	"math"
+)
+
+// A keySet is some constants, or all the rest of a collection's keys.
+type keySet struct {
+	identities map[any]bool
+	restOf     *form
+}
+
+func keySetOf(keys []*form, restOf *form) *keySet {
+	set := &keySet{map[any]bool{}, restOf}
+	for _, key := range keys {
+		set.identities[key.identity()] = true
+	}
+	return set
+}
+
+func (s *keySet) has(key *form) bool {
+	if s.restOf == nil {
+		return s.identities[key.identity()]
+	} else if s.restOf.isMap() {
+		return !s.identities[key.identity()]
+	}
+	index, fits := constant.Int64Val(key.value)
+	return fits && 0 <= index && index < s.restOf.length && !s.identities[key.identity()]
+}
+
+func (s *keySet) size() int64 {
+	if s.restOf == nil {
+		return int64(len(s.identities))
+	} else if s.restOf.isMap() {
+		return math.MaxInt64
+	}
+	return s.restOf.length - int64(len(s.identities))
+}
+
+// positionsIn returns the values that stand for the set's keys in a flow.
+func (s *keySet) positionsIn(constants []*form) (positions []int) {
+	for position, key := range constants {
+		if s.has(key) {
+			positions = append(positions, position)
+		}
+	}
+	if int64(len(positions)) < s.size() {
+		positions = append(positions, Other)
+	}
+	return positions
+}
+
+func isTestable(key Operand) bool {
+	return key.Kind == Field || key.Kind == Variable || key.fact != nil
+}
+
+// needsNaming is true if a constant only becomes a mode once a variable is found equal to it, and stored.
+func (p *program) needsNaming(variable Operand, f *form) bool {
+	return variable.Kind == Variable && f.isConstant() && !p.isListed[f.identity()]
+}
+
+// keyTests returns the steps that a key passes if it's one of these, or with restOf, if it's none of them.
+func (b *builder) keyTests(key Operand, keys []*form, restOf *form) (steps []Step, mayPass bool) {
+	set := keySetOf(keys, restOf)
+	if key.fact != nil {
+		step := key.fact.where(func(f *form) bool { return !f.isConstant() || set.has(f) })
+		if step.Values == nil {
+			return nil, false
+		} else if len(key.fact.forms) == 1 {
+			return nil, true
+		}
+		steps = append(steps, step)
+	}
+	if b.link(key); restOf == nil && len(keys) == 1 && b.needsNaming(key, keys[0]) {
+		steps = append(steps, test(key, token.EQL, b.literal(keys[0].mention)))
+	} else if key.Kind == Field || key.Kind == Variable {
+		steps = append(steps, Step{Kind: Among, Left: key, keys: set})
+	}
+	return steps, set.size() > 0
+}

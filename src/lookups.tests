@@ -1,0 +1,123 @@
+// These tests take guards in fixed lookup tables from Go code to the table of transitions.
+import ./machine
+import ./reader { Query, Reader }
+import ./samples { conditions_with, machine_with, package, pairs_with }
+
+test "a key that isn't known may pick any entry, or none" {
+  helpers =
+    `import "hw"; var byName = map[string]M{"x": B}; var byIndex = []M{B, C}; var gaps = [3]M{1: C}`
+  expect pairs_with(helpers, `if t.mode == C { t.mode = byName[hw.Name] }`) == "CA CB"
+  expect pairs_with(helpers, `if t.mode == C { t.mode = byName["x"] }`) == "CB"
+  expect pairs_with(helpers, `if t.mode == C { t.mode = byIndex[u.mode] }`) == "CB CC"
+  expect pairs_with(helpers, `if t.mode == C { t.mode = gaps[t.n] }`) == "CA CC"
+}
+
+test "an index out of range panics" {
+  helpers = `var next = []M{B, C}; var live = [2]bool{B: true}; var rows = map[M][]M{A: {C}}`
+  expect pairs_with(helpers, `t.mode = next[t.mode]`) == "AB BC"
+  expect pairs_with(helpers, `if !live[t.mode] { t.mode = C }`) == "AC"
+  expect pairs_with(helpers, `t.mode = rows[t.mode][0]`) == "AC"
+}
+
+test "a call beside a lookup may run before it panics, or change its key" {
+  helpers = `var next = []M{B, C}; func (t *T) set(m M) int { t.mode = m; return 0 }`
+  expect pairs_with(helpers, `if t.mode == A { n, _ := next[m], t.set(m); print(n) }`) == "AA AB AC"
+  expect pairs_with(helpers, `if t.mode == A { n, _ := next[t.mode], t.set(B); t.mode = n }`)
+    == "AB BB BC"
+}
+
+test "a part of a table that isn't a constant or a literal is unknown" {
+  head = `import "hw"; var some M; var row map[M]bool; `
+  expect pairs_with(head + `var next = []M{B, some, B}`, `t.mode = next[t.mode]`)
+    == "AB BA BB BC CB"
+  expect pairs_with(head + `var ok = map[M]map[M]bool{A: row}`, `if ok[t.mode][m] { t.mode = m }`)
+    == "AA AB AC"
+
+  lookup = `if to, ok := next[t.mode]; ok { t.mode = to }`
+  expect pairs_with(head + "var next = map[M]M\{A: B, {each("some", "hw.Key")}: C}", lookup)
+    == "AB AC BC CC"
+  expect pairs_with(head + `var live = []bool{hw.Key: true}`, `if live[t.mode] { t.mode = A }`)
+    == "AA BA CA"
+}
+
+test "a table's known parts narrow, though its other types are imported" {
+  helpers = `
+    import "hw"; type rule struct{ wait hw.Duration; to M }
+    var on = map[M]map[hw.Event]rule{A: {hw.Cold: {hw.Second, B}}, B: {hw.Hot: {to: C}}}
+    `
+  expect pairs_with(
+    helpers,
+    `if r, ok := on[t.mode][hw.Next()]; ok { hw.Sleep(r.wait); t.mode = r.to }`,
+  ) == "AB BC"
+}
+
+test "an entry may be kept in variables, and pass through helpers" {
+  helpers = `
+    type rule struct{ to M }; var rules = map[M]rule{A: {B}, B: {C}}
+    var pointers = map[M]*rule{A: {B}, B: &rule{C}}; var lists = map[M][]M{A: {B}, B: {C}, C: {}}
+    func find(m M) (rule, bool) { r, ok := rules[m]; return r, ok }; func (t *T) get() M { return t.mode }
+    func target(r rule) M { return r.to }; func (r rule) target() M { return r.to }
+    `
+  body = each(
+    `if r, ok := find(t.mode); ok { t.mode = target(r) }`,
+    `var r rule; var ok bool; if t.on { r, ok = rules[t.get()] }; if ok { t.mode = r.target() }`,
+    `if _, ok := rules[t.mode]; ok { *t = T{mode: rules[t.mode].to} }`,
+    `if r := pointers[t.mode]; r != nil { t.mode = r.to }`,
+    `if row := lists[t.mode]; len(row) > 0 { t.mode = row[0] }`,
+    `switch to := rules[t.mode].to; to { case B, C: t.mode = to }`,
+  )
+  expect pairs_with(helpers, body) == "AB BC" and machine_with(helpers, body).notes == []
+}
+
+test "a copy of an entry that's changed is unknown" {
+  helpers = `type rule struct{ to M }; var rules = []rule{{B}}; func (r *rule) turn() { r.to = C }`
+  change = each(`r.to = C`, `r.turn()`, `func() { r = rule{C} }()`, `r = rule{m}`)
+  expect pairs_with(helpers, "r := rules[0]; {change}; if t.mode == A \{ t.mode = r.to }")
+    == "AA AB AC"
+}
+
+test "a table that may be changed rules nothing out" {
+  (name, more) = each(("Next", ""), ("next", `func init() { next[B] = A }`))
+  expect pairs_with("var {name} = map[M]M\{A: B}; {more}", "t.mode = {name}[t.mode]")
+    == "AA AB AC BA BB BC CA CB CC"
+}
+
+test "both keys of a lookup stay together" {
+  helpers = `var ok = map[M]map[M]bool{A: {B: true}, B: {C: true}}; func can(a, b M) bool { return ok[a][b] }`
+  expect pairs_with(helpers, `from := u.mode; if can(from, m) && t.mode == from { t.mode = m }`)
+    == "AB BC"
+}
+
+test "a value has the conditions of its lookup, and not those of a later use of its entry" {
+  helpers = `
+    type rule struct{ to M; on bool }; var rules = []rule{{B, true}}
+    func plan(m M) (M, bool) { if r := rules[m]; r.on { return r.to, true }; return A, false }
+    `
+  expect conditions_with(helpers, `if to, ok := plan(t.mode); ok { t.mode = to }`) == ["ok"]
+  expect conditions_with(helpers, `m = A; if t.on { m = rules[0].to }; if m != A { t.mode = m }`)
+    == ["t.on && m != A"]
+}
+
+// The modes of a field that's a plain string.
+fn plain_modes(code: Str) -> Text {
+  sources = package("import \"slices\"; type T struct\{ mode string }\n{code}")
+  found = machine.extract(Reader.describe(sources, Query { field: "mode" }))
+  expect found.notes == []
+  found.modes.map(mode => mode.names[0]).join(" ")
+}
+
+test "a table's constant is a mode exactly when it can get to the field" {
+  head = `
+    const hot = "h"; var next = map[string]string{"a": hot, "k": "b"}
+    var ok = map[string]bool{"b": true, hot: true, "no": false}; var start = T{"a"}
+    `
+  (body, expected) = each(
+    (`t.mode = next[t.mode]`, `"" "a" "b" hot`),
+    (`t.mode = next["a"]`, `"a" hot`),
+    (`if to := next[m]; to != "" && to != "b" { t.mode = to }`, `"a" hot`),
+    (`if ok[m] { t.mode = m }`, `"a" "b" hot`),
+    (`if to, found := next[t.mode]; found && m == to { t.mode = m }`, `"a" "b" hot`),
+    (`if ok[next[m]] { t.mode = "a" }`, `"a"`),
+  )
+  expect plain_modes("{head}\nfunc (t *T) F(m string) \{ {body} }") == expected
+}

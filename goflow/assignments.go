@@ -117,7 +117,8 @@ func (b *builder) reset(mode Operand) { b.step(Step{Kind: Reset, Right: mode}) }
 
 // snapshot returns an operand that keeps the current value, whatever is assigned next.
 func (b *builder) snapshot(value Operand) Operand {
-	if value.fact = b.lasting(value.fact); value.Kind != Field && value.Kind != Variable {
+	value.fact, value.tuple = b.lasting(value.fact), b.lastingTuple(value.tuple)
+	if value.Kind != Field && value.Kind != Variable {
 		return value
 	}
 	slot := b.newSlot()

@@ -1,6 +1,7 @@
 package goflow
 
 import (
+	"cmp"
 	"go/ast"
 	"go/constant"
 	"go/token"
@@ -18,7 +19,8 @@ func (b *builder) sidesOf(e *ast.BinaryExpr, isStale bool) (left, right Operand)
 // comparison returns the fact about the answer of a comparison that has been prepared.
 func (b *builder) comparison(e *ast.BinaryExpr, isStale bool) *fact {
 	left, right := b.sidesOf(e, isStale)
-	if (left.Kind == Unknown || right.Kind == Unknown) && !canCompare(left.fact, right.fact) {
+	areModes := left.Kind != Unknown && right.Kind != Unknown
+	if !areModes && !canCompare(left.fact, right.fact) && cmp.Or(left.tuple, right.tuple) == nil {
 		return nil
 	}
 	return b.decide(func(yes, no int) { b.compare(left, e.Op, right, yes, no) })
@@ -35,6 +37,13 @@ var opposite = map[token.Token]token.Token{
 }
 
 func (b *builder) compare(left Operand, op token.Token, right Operand, yes, no int) {
+	if written := cmp.Or(left.tuple, right.tuple); written != nil {
+		if op == token.NEQ {
+			yes, no = no, yes
+		}
+		b.compareItems(left, right, written.shape, yes, no)
+		return
+	}
 	start := b.at
 	b.require(left, op, right, yes)
 	b.at = start
@@ -86,6 +95,9 @@ func mayHold(left *form, op token.Token, right *form) bool {
 	}
 	if right == bareNil && left != nil && !left.isConstant() {
 		return left.isNil == (op == token.EQL)
+	}
+	if op == token.EQL && (left.excludes(right) || right.excludes(left)) {
+		return false
 	}
 	if left.isConstant() && right.isConstant() && left.value.Kind() == right.value.Kind() {
 		isOrdered := op != token.EQL && op != token.NEQ

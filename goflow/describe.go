@@ -46,6 +46,9 @@ type program struct {
 	hasFixedTable bool
 	forms         map[*types.Var][]*form // each fixed table's, and a cache for formsIn
 	zeros         map[types.Type]*form   // a cache for zeroOf
+	tupleTypes    []types.Type           // the structs and the short arrays that are tables' keys or entries
+	keys          map[*types.Var][]*form // the collections that each variable is a key of
+	keyForms      map[*types.Var][]*form // a cache for formsForKey
 	isListed      map[any]bool           // the identities of the modes that tracking needn't find
 
 	sentinels map[*types.Var]bool // see examineErrors
@@ -98,7 +101,9 @@ func Describe(files []File, query Query) (Description, error) {
 	p.examineAddresses()
 	p.addLoopBodies()
 	p.examineContents()
-	p.examineTables()
+	if p.examineTables(); p.hasFixedTable {
+		p.examineKeys()
+	}
 	if p.hasOthers {
 		p.markOthersValues()
 	}

@@ -159,6 +159,9 @@ func (p *program) callEffects(call *ast.CallExpr) (effect, []*routine) {
 	if builtin, ok := p.info.Uses[name].(*types.Builtin); ok {
 		return p.builtinEffects(builtin.Name(), call.Args), nil
 	}
+	if p.searchesTable(call) { // It only compares values, so it calls none of their methods.
+		return 0, nil
+	}
 	var own effect
 	var callees []*routine
 	if p.mayLeavePackage(call) {

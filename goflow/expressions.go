@@ -80,6 +80,7 @@ func (b *builder) peek(e ast.Expr, isStale bool) Operand {
 		return value
 	}
 	if slot, ok := b.slots[b.variableOf(e)]; ok {
+		slot.isSteady = !b.rewritten[b.variableOf(e)]
 		return slot
 	}
 	if !isStale && b.isSubject(b.pathOf(e)) {

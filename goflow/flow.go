@@ -52,11 +52,13 @@ const (
 // An Operand's Index numbers a variable or a constant. While flows are being built, a constant's is
 // its position in program.mentions.
 type Operand struct {
-	Kind    OperandKind
-	Index   int
-	IsEntry bool  // it's a Literal that was chosen earlier, with an entry of a table
-	serial  int   // tells apart the variables that use the same Index in turn
-	fact    *fact // what's known of the value apart from which mode it is
+	Kind     OperandKind
+	Index    int
+	IsEntry  bool  // it's a Literal that was chosen earlier, with an entry of a table
+	serial   int   // tells apart the variables that use the same Index in turn
+	fact     *fact // what's known of the value apart from which mode it is
+	tuple    *tuple
+	isSteady bool // it's a variable of the code's that's never assigned again
 }
 
 // Other is the index of every constant that the field is never given.

@@ -18,6 +18,7 @@ type form struct {
 	fields  []*form
 	entries []entry // those that are written out
 	length  int64   // of an array or a slice
+	noneOf  *keySet // if all that's known of it is that it's none of these constants
 }
 
 type entry struct{ key, value *form }
@@ -52,6 +53,10 @@ func negated(f *form) *form {
 }
 
 func (f *form) isConstant() bool { return f != nil && f.value != nil }
+
+func (f *form) excludes(other *form) bool {
+	return f != nil && f.noneOf != nil && other.isConstant() && f.noneOf.has(other)
+}
 
 func (f *form) isCollection() bool { return f != nil && f.shape != nil && isCollection(f.shape) }
 
@@ -186,6 +191,11 @@ func (p *program) structForm(of *table, literal *ast.CompositeLit, structure *ty
 
 func (p *program) collectionForm(of *table, literal *ast.CompositeLit, t types.Type) *form {
 	whole := &form{shape: t.Underlying(), length: p.zeroOf(t).length}
+	for _, inner := range []types.Type{keyType(t), elementType(t)} {
+		if itemTypes(inner) != nil && !slices.Contains(p.tupleTypes, inner) {
+			p.tupleTypes = append(p.tupleTypes, inner)
+		}
+	}
 	var index int64
 	for _, element := range literal.Elts {
 		key := numberForm(index)

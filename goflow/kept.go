@@ -70,6 +70,8 @@ func (p *program) formsFor(v *types.Var) []*form {
 		return []*form{typedNil, noError, someError}
 	case isUnknown(t):
 		return []*form{nil, isFalse, isTrue, noError, someError}
+	case p.keys[v] != nil:
+		return p.formsForKey(v)
 	case p.formsIn(v) != nil:
 		return append([]*form{nil}, distinct(append([]*form{p.zeroOf(t)}, p.formsIn(v)...))...)
 	}
@@ -77,9 +79,9 @@ func (p *program) formsFor(v *types.Var) []*form {
 }
 
 // learns is true of a variable whose tests are worth following though its value isn't known. That makes the
-// error in `if err != nil { return err }` one that isn't nil.
+// error in `if err != nil { return err }` one that isn't nil, and makes a key pick the same entry twice.
 func (p *program) learns(v *types.Var) bool {
-	return p.meetsNil[v] && (isErrorType(v.Type()) || isUnknown(v.Type()))
+	return p.keys[v] != nil || p.meetsNil[v] && (isErrorType(v.Type()) || isUnknown(v.Type()))
 }
 
 // convert returns what's still known of a value once it has a variable's type.
@@ -113,6 +115,9 @@ func (b *builder) keep(v *types.Var, value Operand) {
 		b.record(slot.fact, known)
 	default:
 		slot.fact = b.lasting(known)
+	}
+	if !b.rewritten[v] && itemTypes(v.Type()) != nil {
+		slot.tuple = b.lastingTuple(value.tuple)
 	}
 	b.slots[v] = slot
 }

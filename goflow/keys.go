@@ -1,9 +1,12 @@
 package goflow
 
 import (
+	"go/ast"
 	"go/constant"
 	"go/token"
+	"go/types"
 	"math"
+	"slices"
 )
 
 // A keySet is some constants, or all the rest of a collection's keys.
@@ -26,7 +29,7 @@ func (s *keySet) has(key *form) bool {
 	} else if s.restOf.isMap() {
 		return !s.identities[key.identity()]
 	}
-	index, fits := constant.Int64Val(key.value)
+	index, fits := constant.Int64Val(constant.ToInt(key.value))
 	return fits && 0 <= index && index < s.restOf.length && !s.identities[key.identity()]
 }
 
@@ -65,10 +68,15 @@ func (p *program) needsNaming(variable Operand, f *form) bool {
 func (b *builder) keyTests(key Operand, keys []*form, restOf *form) (steps []Step, mayPass bool) {
 	set := keySetOf(keys, restOf)
 	if key.fact != nil {
-		step := key.fact.where(func(f *form) bool { return !f.isConstant() || set.has(f) })
+		step := key.fact.where(func(f *form) bool {
+			if f.isConstant() {
+				return set.has(f)
+			}
+			return restOf != nil || slices.ContainsFunc(keys, func(key *form) bool { return !f.excludes(key) })
+		})
 		if step.Values == nil {
 			return nil, false
-		} else if len(key.fact.forms) == 1 {
+		} else if len(key.fact.forms) == 1 && key.fact.forms[0].isConstant() {
 			return nil, true
 		}
 		steps = append(steps, step)
@@ -79,4 +87,45 @@ func (b *builder) keyTests(key Operand, keys []*form, restOf *form) (steps []Ste
 		steps = append(steps, Step{Kind: Among, Left: key, keys: set})
 	}
 	return steps, set.size() > 0
+}
+
+// examineKeys finds the variables that a fixed table is looked up by, and those that they get their values
+// from. One of the field's own type needs no flag, as it's tracked as a mode.
+func (p *program) examineKeys() {
+	p.keys, p.keyForms = map[*types.Var][]*form{}, map[*types.Var][]*form{}
+	var add func(key ast.Expr, whole *form)
+	add = func(key ast.Expr, whole *form) {
+		v := p.variableOf(key)
+		if !p.isPrivate(v) || !p.zeroOf(v.Type()).isConstant() || p.isModeType(v.Type()) && p.hasOwnType() {
+			return
+		}
+		if !isBool(v.Type()) && !slices.Contains(p.keys[v], whole) {
+			p.keys[v] = append(p.keys[v], whole)
+			for _, source := range p.sources[v] {
+				add(source, whole)
+			}
+		}
+	}
+	p.inspect(func(node ast.Node) {
+		if lookup, ok := node.(*ast.IndexExpr); ok {
+			for _, whole := range p.collectionsAt(lookup.X) {
+				add(lookup.Index, whole)
+			}
+		}
+	})
+}
+
+// formsForKey returns each constant that such a variable is known to meet, and a form for all the others.
+func (p *program) formsForKey(v *types.Var) []*form {
+	if p.keyForms[v] == nil {
+		met := slices.Clone(p.formsIn(v))
+		for _, whole := range p.keys[v] {
+			for _, entry := range whole.entries {
+				met = append(met, entry.key)
+			}
+		}
+		met = slices.DeleteFunc(distinct(met), func(f *form) bool { return !f.isConstant() })
+		p.keyForms[v] = append(met, &form{noneOf: keySetOf(met, nil)})
+	}
+	return p.keyForms[v]
 }

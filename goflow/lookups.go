@@ -2,6 +2,7 @@ package goflow
 
 import (
 	"go/ast"
+	"go/types"
 	"slices"
 )
 
@@ -48,60 +49,112 @@ func (b *builder) lookUp(whole *fact, key Operand) (value, isFound *fact) {
 	return b.takeWays(ways)
 }
 
-// waysInto returns the ways to look a key up in one collection. They all start with the steps.
-func (b *builder) waysInto(whole *form, key Operand, steps []Step) (ways []way) {
-	add := func(more []Step, entries []entry, mayMiss bool) {
-		var findings []finding
-		for _, entry := range entries {
-			findings = append(findings, finding{entry.value, isTrue})
-		}
-		if mayMiss && whole.hasGaps() {
-			findings = append(findings, finding{b.zeroOf(elementType(whole.shape)), isFalse})
-		}
-		if findings != nil {
-			ways = append(ways, way{slices.Concat(steps, more), findings})
-		}
-	}
-	if !isTestable(key) {
-		add(nil, whole.entries, true)
-		return ways
-	}
+// A candidate is an entry, with the leaves of its key that are still to be matched.
+type candidate struct {
+	leaves    []*form
+	value     *form
+	isCertain bool // the others are known to have matched
+}
 
-	// Keys that have the same value share a way.
+// waysInto returns the ways to look a key up in one collection. They all start with the steps.
+func (b *builder) waysInto(whole *form, key Operand, steps []Step) []way {
+	t := keyType(whole.shape)
+	candidates := make([]candidate, len(whole.entries))
+	for index, entry := range whole.entries {
+		candidates[index] = candidate{leavesOf(entry.key, t, b.item), entry.value, true}
+	}
+	return b.match(whole, leavesOf(key, t, b.itemOf), candidates, steps)
+}
+
+// match goes through a key one leaf at a time.
+func (b *builder) match(whole *form, leaves []Operand, candidates []candidate, steps []Step) (ways []way) {
+	if len(leaves) == 0 {
+		return b.conclude(whole, candidates, steps)
+	}
 	var all []*form
-	var vague []entry
-	var choices []choice
-	positions := map[any]int{}
-	for _, one := range whole.entries {
-		if !one.key.isConstant() {
-			vague = append(vague, one)
-			continue
-		}
-		identity := one.value.identity()
-		if b.needsNaming(key, one.key) {
-			identity = one.key
-		}
-		if _, ok := positions[identity]; !ok {
-			positions[identity], choices = len(choices), append(choices, choice{entries: []entry{one}})
-		}
-		chosen := &choices[positions[identity]]
-		all, chosen.keys = append(all, one.key), append(chosen.keys, one.key)
-	}
+	choices, vague := b.choicesAmong(candidates, leaves[0])
 	for _, choice := range choices {
-		if more, mayPass := b.keyTests(key, choice.keys, nil); mayPass {
-			add(more, slices.Concat(choice.entries, vague), false)
+		all = append(all, choice.keys...)
+		if more, mayPass := b.keyTests(leaves[0], choice.keys, nil); mayPass {
+			left := slices.Concat(choice.candidates, vague)
+			ways = append(ways, b.match(whole, leaves[1:], left, slices.Concat(steps, more))...)
 		}
 	}
-	if more, mayPass := b.keyTests(key, all, whole); mayPass {
-		add(more, vague, true)
+	if more, mayPass := b.keyTests(leaves[0], all, whole); mayPass {
+		ways = append(ways, b.match(whole, leaves[1:], vague, slices.Concat(steps, more))...)
 	}
 	return ways
 }
 
-// A choice is some keys, and the entries that any of them leads to.
+// A choice is some values of a leaf, and the candidates that are left by any of them.
 type choice struct {
-	keys    []*form
-	entries []entry
+	keys       []*form
+	candidates []candidate
+}
+
+// choicesAmong sorts the candidates by their next leaves. The vague ones may be left by any value.
+func (b *builder) choicesAmong(candidates []candidate, leaf Operand) (choices []choice, vague []candidate) {
+	type byValue struct{ identity any }
+	positions := map[any]int{}
+	for _, one := range candidates {
+		key := one.leaves[0]
+		one.leaves = one.leaves[1:]
+		if !key.isConstant() || !isTestable(leaf) {
+			one.isCertain = false
+			vague = append(vague, one)
+			continue
+		}
+		identity := key.identity()
+		if len(one.leaves) == 0 && one.isCertain && !b.needsNaming(leaf, key) {
+			identity = byValue{one.value.identity()}
+		}
+		if _, ok := positions[identity]; !ok {
+			positions[identity], choices = len(choices), append(choices, choice{})
+		}
+		chosen := &choices[positions[identity]]
+		chosen.keys, chosen.candidates = append(chosen.keys, key), append(chosen.candidates, one)
+	}
+	return choices, vague
+}
+
+// conclude returns no way if the lookup panics.
+func (b *builder) conclude(whole *form, candidates []candidate, steps []Step) []way {
+	var findings []finding
+	mayMiss := whole.hasGaps()
+	for _, one := range candidates {
+		findings, mayMiss = append(findings, finding{one.value, isTrue}), mayMiss && !one.isCertain
+	}
+	if mayMiss {
+		findings = append(findings, finding{b.zeroOf(elementType(whole.shape)), isFalse})
+	}
+	if findings == nil {
+		return nil
+	}
+	return []way{{steps, findings}}
+}
+
+// contains returns the fact about a call of slices.Contains that has been prepared.
+func (b *builder) contains(call *ast.CallExpr, isStale bool) *fact {
+	sets := b.peek(call.Args[0], isStale).fact.mapped(func(list *form) *form {
+		if !list.isCollection() {
+			return nil
+		}
+		t := elementType(list.shape)
+		set := &form{shape: types.NewMap(t, types.Typ[types.Bool])}
+		for _, element := range list.entries {
+			set.entries = append(set.entries, entry{element.value, isTrue})
+		}
+		if list.hasGaps() {
+			set.entries = append(set.entries, entry{b.zeroOf(t), isTrue})
+		}
+		return set
+	})
+	_, isFound := b.lookUp(sets, b.peek(call.Args[1], isStale))
+	return isFound
+}
+
+func (p *program) searchesTable(call *ast.CallExpr) bool {
+	return p.callsImported(call, "slices", "Contains") && len(call.Args) == 2 && p.formsAt(call.Args[0]) != nil
 }
 
 // findingsBy returns the finding for each value of a flag, or nil unless that flag alone settles it.
@@ -178,7 +231,11 @@ func split(by fact, findings []finding) (value, isFound *fact) {
 
 // entryValue returns the operand for a part of a table, which may be a mode.
 func (b *builder) entryValue(e ast.Expr, known *fact) Operand {
-	if known == nil || !b.isModeType(b.typeOf(e)) {
+	return b.entryOfType(b.typeOf(e), known, b.isInKeptEntry(e))
+}
+
+func (b *builder) entryOfType(t types.Type, known *fact, isKept bool) Operand {
+	if known == nil || !b.isModeType(t) {
 		return Operand{fact: known}
 	}
 	mode := b.newLinked()
@@ -186,7 +243,7 @@ func (b *builder) entryValue(e ast.Expr, known *fact) Operand {
 		var value Operand
 		if f.isConstant() {
 			value = b.literal(f.mention)
-			value.IsEntry = b.isInKeptEntry(e)
+			value.IsEntry = isKept
 		}
 		b.set(mode, value)
 	})

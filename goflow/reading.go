@@ -24,9 +24,23 @@ func (b *builder) prepare(e ast.Expr) {
 	case *ast.CallExpr:
 		if b.callsLen(e) {
 			b.prepare(e.Args[0])
+		} else if b.searchesTable(e) {
+			b.prepare(e.Args[0])
+			b.prepare(e.Args[1])
+			b.results[e] = []Operand{{fact: b.contains(e, b.mayDisturb(e.Args...))}}
 		} else {
 			b.results[e] = b.call(e, true)
 		}
+		return
+	case *ast.CompositeLit:
+		if b.tupleItems(e) != nil {
+			for _, element := range e.Elts {
+				b.prepare(element)
+			}
+			return
+		}
+	case *ast.KeyValueExpr:
+		b.prepare(e.Value)
 		return
 	case *ast.IndexExpr:
 		if b.formsAt(e.X) != nil {
@@ -65,7 +79,7 @@ func (b *builder) mayTell(e ast.Expr) (found bool) {
 			return false
 		case *ast.Ident:
 			v := b.variableOf(node)
-			isFollowed := b.slots[v].Kind == Variable || b.slots[v].fact != nil || b.formsIn(v) != nil
+			isFollowed := b.slots[v] != Operand{} || b.formsIn(v) != nil
 			found = found || isFollowed || v != nil && b.isField(v)
 		case *ast.CallExpr:
 			r := b.staticCallee(node)
@@ -102,6 +116,8 @@ func (b *builder) read(e ast.Expr, isStale bool) Operand {
 		if v := b.variableOf(e); !b.isPrivate(v) && b.forms[v] != nil {
 			return Operand{fact: only(b.forms[v][0])}
 		}
+	case *ast.CompositeLit:
+		return Operand{tuple: b.tupleOf(e, isStale)}
 	case *ast.IndexExpr:
 		value, _ := b.index(e, isStale)
 		return value

@@ -88,6 +88,48 @@ test "both keys of a lookup stay together" {
     == "AB BC"
 }
 
+test "a key may be a struct or an array, however it's made" {
+  helpers = `
+    import "slices"; type edge struct{ from, to M }; type deep struct{ e edge; on bool }
+    var edges = map[edge]bool{{to: B}: true, {B, C}: true, {C, A}: false}; var list = []edge{{A, B}, {B, C}}
+    var pairs = map[[2]M]bool{{1: B}: true, {B, C}: true}
+    var deeps = map[deep]bool{{e: edge{A, B}}: true, {e: edge{B, C}}: true, {edge{C, A}, true}: true}
+    func has(e edge) bool { return edges[e] }; func (t *T) get() M { return t.mode }
+    `
+  guard = each(
+    `edges[edge{to: m, from: t.get()}]`,
+    `key := (edge{t.mode, m}); edges[key]`,
+    `has(edge{t.mode, m})`,
+    `pairs[[2]M{t.mode, m}]`,
+    `deeps[deep{e: edge{t.mode, m}}]`,
+    `slices.Contains(list, edge{t.mode, m})`,
+    `list[t.n] == (edge{t.mode, m})`,
+  )
+  expect pairs_with(helpers, "if {guard} \{ t.mode = m }") == "AB BC"
+}
+
+test "a key that's kept has the values that it was made with" {
+  helpers = `type edge struct{ from, to M }; var edges = map[edge]bool{{A, B}: true}`
+  body = `key := edge{t.mode, m}; t.mode, m = C, A; if edges[key] { t.mode = m }`
+  expect pairs_with(helpers, body) == "AC BC CA CC"
+}
+
+test "a key of interface type only matches one of its own type" {
+  helpers = `var byAny = map[any]bool{0: true, B: true}`
+  expect pairs_with(helpers, `if !byAny[t.mode] { t.mode = C }`).contains("AC")
+}
+
+test "a variable picks the same entry until it's changed" {
+  helpers =
+    `var next = map[int]M{1: B, 2: C}; func known(n int) bool { _, ok := next[n]; return ok }`
+  start = `if t.mode != C { return }; n := t.n; `
+  expect pairs_with(helpers, start + `if known(n) { t.mode = next[n] }`) == "CB CC"
+  expect pairs_with(helpers, start + `if n == 1 { t.mode = next[n] }`) == "CB"
+  expect pairs_with(helpers, start + `n = 1; if t.on { n = 2 }; t.mode = next[n]`) == "CB CC"
+  change = each(`n++`, `func() { n = 0 }()`, `n = u.n`)
+  expect pairs_with(helpers, "{start}if known(n) \{ {change}; t.mode = next[n] }") == "CA CB CC"
+}
+
 test "a value has the conditions of its lookup, and not those of a later use of its entry" {
   helpers = `
     type rule struct{ to M; on bool }; var rules = []rule{{B, true}}
@@ -108,7 +150,7 @@ fn plain_modes(code: Str) -> Text {
 
 test "a table's constant is a mode exactly when it can get to the field" {
   head = `
-    const hot = "h"; var next = map[string]string{"a": hot, "k": "b"}
+    const hot = "h"; var next = map[string]string{"a": hot, "k": "b"}; var list = []string{"c", hot}
     var ok = map[string]bool{"b": true, hot: true, "no": false}; var start = T{"a"}
     `
   (body, expected) = each(
@@ -117,6 +159,7 @@ test "a table's constant is a mode exactly when it can get to the field" {
     (`if to := next[m]; to != "" && to != "b" { t.mode = to }`, `"a" hot`),
     (`if ok[m] { t.mode = m }`, `"a" "b" hot`),
     (`if to, found := next[t.mode]; found && m == to { t.mode = m }`, `"a" "b" hot`),
+    (`if slices.Contains(list, m) { t.mode = m }`, `"a" "c" hot`),
     (`if ok[next[m]] { t.mode = "a" }`, `"a"`),
   )
   expect plain_modes("{head}\nfunc (t *T) F(m string) \{ {body} }") == expected

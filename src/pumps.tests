@@ -466,3 +466,103 @@ test "a constant that a fixed table can store is a mode" with scenarios {
     `
   expect_report("stat.go", "Stat.mode", code, design, 1, report)
 }
+
+test "a table that may be changed narrows nothing, and is noted" with scenarios {
+  code = `
+    package stat
+
+    type Mode int
+
+    const (
+      Off Mode = iota
+      Idle
+      Heating
+      Fault
+    )
+
+    type edge struct{ from, to Mode }
+
+    var edges = map[edge]struct{}{
+      {Off, Idle}:     {},
+      {Idle, Heating}: {},
+    }
+
+    var live = [4]bool{Idle: true, Heating: true}
+
+    var Stoppable = map[Mode]bool{Idle: true}
+
+    var allowed = map[Mode]map[Mode]bool{Heating: {Idle: true}, Fault: {}}
+
+    type Stat struct{ mode Mode }
+
+    func (t *Stat) Request(m Mode) {
+      if _, ok := edges[edge{t.mode, m}]; ok {
+        t.mode = m
+      }
+    }
+
+    func (t *Stat) Trip() {
+      if live[t.mode] {
+        t.mode = Fault
+      }
+    }
+
+    func (t *Stat) Stop() {
+      if Stoppable[t.mode] {
+        t.mode = Off
+      }
+    }
+
+    func (t *Stat) Rest() {
+      if allowed[t.mode][Idle] {
+        t.mode = Idle
+      }
+    }
+
+    func Service() {
+      row := allowed[Fault]
+      row[Idle] = true
+    }
+    `
+  design = `
+    Off -> Idle
+    Idle -> Off, Heating, Fault
+    Heating -> Idle, Fault
+    final Fault
+    `
+  report = `
+    Modes: 4
+      Off
+      Idle
+      Heating
+      Fault
+
+    Transitions: 12
+      Off      -> Off      stat.go:41  when Stoppable[t.mode]
+      Off      -> Idle     stat.go:29  when ok
+      Off      -> Idle     stat.go:47  when allowed[t.mode][Idle]
+      Idle     -> Off      stat.go:41  when Stoppable[t.mode]
+      Idle     -> Idle     stat.go:47  when allowed[t.mode][Idle]
+      Idle     -> Heating  stat.go:29  when ok
+      Idle     -> Fault    stat.go:35  when live[t.mode]
+      Heating  -> Off      stat.go:41  when Stoppable[t.mode]
+      Heating  -> Idle     stat.go:47  when allowed[t.mode][Idle]
+      Heating  -> Fault    stat.go:35  when live[t.mode]
+      Fault    -> Off      stat.go:41  when Stoppable[t.mode]
+      Fault    -> Idle     stat.go:47  when allowed[t.mode][Idle]
+
+    Forbidden transitions: 3
+      Heating  -> Off   stat.go:41  when Stoppable[t.mode]
+      Fault    -> Off   stat.go:41  when Stoppable[t.mode]
+      Fault    -> Idle  stat.go:47  when allowed[t.mode][Idle]
+
+    Missing transitions: none
+
+    Modes with no way out: none
+
+    Notes: 2
+      stat.go:21: this table may be changed, so it doesn't narrow the modes
+      stat.go:23: this table may be changed, so it doesn't narrow the modes
+    `
+  expect_report("stat.go", "Stat.mode", code, design, 1, report)
+}

@@ -33,6 +33,7 @@ def branch(condition, helper="", **more):
 NEED = """var errMode = errors.New("wrong mode")
     func (t *T) need(m M) error { if $f $op m { return errMode }; return nil }"""
 NEXT = "var next = map[M]M{$a: $b, $b: $c}"
+LISTS = "var lists = map[M][]M{$a: {$b, $c}, $b: {$a}, $c: nil}"
 
 KINDS = {
     **{f"field {op} constant": branch(f"$f {op} $a") for op in OPERATORS},
@@ -95,6 +96,12 @@ KINDS = {
     "table behind an error": Kind("if t.check(m) == nil { SET m; BLOCK }", """
         var allowed = map[M]map[M]struct{}{$a: {$b: {}, $c: {}}, $c: {$a: {}}}
         func (t *T) check(m M) error { row := allowed[$f]; if _, ok := row[m]; ok { return nil }; return errors.New("") }"""),
+    "struct as a key": Kind("if _, ok := edges[edge{$f, m}]; ok { SET m; } else { BLOCK }", """
+        type edge struct{ from, to M }; var edges = map[edge]struct{}{{$a, $b}: {}, {$a, $c}: {}, {to: $a, from: $b}: {}}"""),
+    "list that's searched": Kind("{ ok := slices.Contains(lists[$f], m); if $f == $a { BLOCK }; if ok { SET m; } }", LISTS),
+    "event that's passed on": Kind(f"{tracing.call('t', 'fire', '1')}\nBLOCK\n{tracing.call('t', 'fire', '2')}", """
+        type event int; var on = map[M]map[event]M{$a: {1: $b, 2: $c}, $b: {2: $a}}
+        func (t *T) fire(e event«, via string») { if _, ok := on[$f][e]; ok { SET on[$f][e]; } }"""),
 }
 
 DRIVER = """

@@ -18,8 +18,11 @@ func (b *builder) assign(targets, sources []ast.Expr) {
 	isStale := b.mayDisturb(targets...) || b.mayDisturb(sources...)
 	b.evaluate(targets...)
 	isKept := slices.ContainsFunc(targets, func(target ast.Expr) bool { return b.keepsFacts(b.variableOf(target)) })
-	values := b.operands(sources, len(targets), isStale, isKept)
+	b.assignValues(targets, sources, b.operands(sources, len(targets), isStale, isKept), isStale)
+}
 
+// assignValues takes targets and sources that have been evaluated.
+func (b *builder) assignValues(targets, sources []ast.Expr, values []Operand, isStale bool) {
 	// Go finds every target before it assigns any, so what the paths depend on changes last.
 	var stores, variables []update
 	for index, target := range targets {

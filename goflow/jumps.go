@@ -93,18 +93,22 @@ func (b *builder) forStatement(s *ast.ForStmt, label string) {
 }
 
 func (b *builder) rangeStatement(s *ast.RangeStmt, label string) {
-	b.evaluate(s.X)
-	head := b.newNode()
+	cursor := b.startLoop(s.X)
+	head, post := b.newNode(), b.newNode()
 	own, _ := b.iterationEffects(s)
 	ofIterator := b.iteratorEffects(s)
-	b.within(label, head, func(end int) {
+	b.within(label, post, func(end int) {
 		b.exits[len(b.exits)-1].onLeaving = ofIterator
 		b.join(head)
 		b.undergo(own|ofIterator, s.Pos())
-		b.edge(end, Step{Kind: Pass})
-		b.assign(targetsOf(s), nil)
+		b.leaveOrStay(cursor, end)
+		edgeCount := len(b.flow.Edges)
+		isStale := b.mayDisturb(targetsOf(s)...)
+		b.evaluate(targetsOf(s)...)
+		b.assignValues(targetsOf(s), nil, b.turnValues(cursor, s), isStale)
 		b.statement(s.Body)
-		b.join(head)
+		b.join(post)
+		b.advance(cursor, b.flow.Edges[edgeCount:], head)
 	})
 }
 

@@ -130,6 +130,39 @@ test "a variable picks the same entry until it's changed" {
   expect pairs_with(helpers, "{start}if known(n) \{ {change}; t.mode = next[n] }") == "CA CB CC"
 }
 
+test "each entry's from stays with its own to, in any loop over a table" {
+  long = `{A, B}, `.repeat(200)
+  helpers = """
+    type rule struct\{ from, to M }; var rules = []rule\{\{A, B}, \{B, C}}
+    var long = [...]rule\{{long}\{B, C}}; var next = map[M]M\{A: B, B: C}
+    var lists = map[M][]M\{A: \{B}, B: \{C}}
+    """
+  body = each(
+    `for from, to := range next { if from == t.mode { t.mode = to; break } }`,
+    `for from, row := range lists { for _, to := range row { if t.mode == from { t.mode = to } } }`,
+    `for i := 0; i < len(rules); i++ { if rules[i].from == t.mode { t.mode = rules[i].to } }`,
+    `for _, r := range long { if r.from != t.mode { continue }; t.mode = r.to }`,
+    `for _, r := range rules { if r == (rule{t.mode, m}) { t.mode = m } }`,
+    `
+      var best rule; ok := false
+      for _, r := range rules { if r.from == t.mode && t.on { best, ok = r, true } }
+      if ok { t.mode = best.to }
+      `,
+  )
+  expect pairs_with(helpers, body) == "AB BC" and machine_with(helpers, body).notes == []
+}
+
+test "a loop gets the zeros between an array's entries, and anything from a row that's unknown" {
+  helpers =
+    `var short = [3]M{1: B}; var long = [1 << 30]M{1: B}; var row []M; var rows = [][]M{row}`
+  expect pairs_with(
+    helpers,
+    "for _, to := range {each("short", "long")} \{ if t.on && t.mode == C \{ t.mode = to } }",
+  ) == "CA CB"
+  expect pairs_with(helpers, `for _, to := range rows[0] { if t.mode == C { t.mode = to } }`)
+    == "CA CB CC"
+}
+
 test "a value has the conditions of its lookup, and not those of a later use of its entry" {
   helpers = `
     type rule struct{ to M; on bool }; var rules = []rule{{B, true}}
@@ -160,6 +193,7 @@ test "a table's constant is a mode exactly when it can get to the field" {
     (`if ok[m] { t.mode = m }`, `"a" "b" hot`),
     (`if to, found := next[t.mode]; found && m == to { t.mode = m }`, `"a" "b" hot`),
     (`if slices.Contains(list, m) { t.mode = m }`, `"a" "c" hot`),
+    (`for _, to := range list { if m == to { t.mode = m } }`, `"a" "c" hot`),
     (`if ok[next[m]] { t.mode = "a" }`, `"a"`),
   )
   expect plain_modes("{head}\nfunc (t *T) F(m string) \{ {body} }") == expected

@@ -566,3 +566,81 @@ test "a table that may be changed narrows nothing, and is noted" with scenarios 
     `
   expect_report("stat.go", "Stat.mode", code, design, 1, report)
 }
+
+test "a list is searched, and a loop keeps each rule together" with scenarios {
+  code = `
+    package stat
+
+    import (
+      "slices"
+    )
+
+    type Mode int
+
+    const (
+      Off Mode = iota
+      Idle
+      Heating
+      Fault
+    )
+
+    var next = map[Mode][]Mode{
+      Off:  {Idle},
+      Idle: {Off, Heating},
+    }
+
+    var rules = []struct {
+      from  Mode
+      event string
+      to    Mode
+    }{
+      {Heating, "warm", Idle},
+      {Heating, "trip", Fault},
+    }
+
+    type Stat struct{ mode Mode }
+
+    func (t *Stat) Request(m Mode) {
+      if slices.Contains(next[t.mode], m) {
+        t.mode = m
+      }
+    }
+
+    func (t *Stat) Handle(event string) {
+      for _, r := range rules {
+        if r.from == t.mode && r.event == event {
+          t.mode = r.to
+          return
+        }
+      }
+    }
+    `
+  design = `
+    Off -> Idle
+    Idle -> Off, Heating
+    Heating -> Idle, Fault
+    final Fault
+    `
+  report = `
+    Modes: 4
+      Off
+      Idle
+      Heating
+      Fault
+
+    Transitions: 5
+      Off      -> Idle     stat.go:34  when slices.Contains(next[t.mode], m)
+      Idle     -> Off      stat.go:34  when slices.Contains(next[t.mode], m)
+      Idle     -> Heating  stat.go:34  when slices.Contains(next[t.mode], m)
+      Heating  -> Idle     stat.go:41  when r.from == t.mode && r.event == event
+      Heating  -> Fault    stat.go:41  when r.from == t.mode && r.event == event
+
+    Forbidden transitions: none
+
+    Missing transitions: none
+
+    Modes with no way out: 1
+      Fault (final in the design)
+    `
+  expect_report("stat.go", "Stat.mode", code, design, 0, report)
+}

@@ -293,6 +293,54 @@ fn Tracking.new_cases(self, edge: Edge) -> List<Case> {
   found
 }
 
+// A loop over a table takes a turn for each entry, and a pass over the whole flow for each would be
+// too slow. So this finishes each loop before it goes on, and only follows the cases that have
+// changed. It needn't find them all.
+fn Tracking.run_ahead(edit self, flow: Flow) {
+  require @nodes.size == flow.node_count
+  claim @constant_count == old @constant_count and @nodes.size == flow.node_count
+  claim every memory: Memory {
+    if cover((old @nodes)[0], memory) { cover(@nodes[0], memory) }
+  }
+
+  var first_leaving = List.filled(flow.node_count, flow.edges.size)
+  var last_arriving = List.filled(flow.node_count, 0)
+  for index, edge in flow.edges {
+    first_leaving[edge.from] = min(first_leaving[edge.from], index)
+    last_arriving[edge.to] = index
+  }
+
+  // Each node has a log of the positions of its changed cases, and each edge has read some of one.
+  var logs = @nodes.map(cases => List.filled_by(cases.size, position => position))
+  var read_counts = List.filled(flow.edges.size, 0), index = 0
+  while flow.edges.get(index) is some(edge) {
+    changed = Set.of(logs[edge.from][read_counts[index]..])
+    read_counts[index] = logs[edge.from].size
+    for position in changed {
+      new = @new_cases_from(@nodes[edge.from].value_at(position), edge)
+      for case in take new { logs[edge.to].push(@add(case, edge.to)) }
+    }
+
+    head = first_leaving[edge.to]
+    goes_round =
+      index == last_arriving[edge.to] and head <= index and read_counts[head] < logs[edge.to].size
+    index = if goes_round { head } else { index + 1 }
+  }
+}
+
+// Returns the position of the case that now includes this one.
+fn Tracking.add(edit self, take case: Case, node: Size) -> ignorable Int {
+  require node < @nodes.size
+  claim @constant_count == old @constant_count and @nodes.size == old @nodes.size
+  claim every memory: Memory {
+    if cover((old @nodes)[0], memory) { cover(@nodes[0], memory) }
+  }
+
+  key = @key_of(case, node)
+  include(edit @nodes[node], key, case)
+  @nodes[node].position(key) else panic("the case was just included")
+}
+
 // A run may start in any mode, so an assignment with no guard is possible from every one.
 pub fn track(flow: Flow, constant_count: Size) -> Tracking {
   claim result.constant_count == constant_count and result.nodes.size == flow.node_count
@@ -308,6 +356,8 @@ pub fn track(flow: Flow, constant_count: Size) -> Tracking {
     tracking.nodes[0][CaseKey { mode }] = Case { mode, variables: Variables() }
   }
 
+  if not flow.linked.is_empty() { tracking.run_ahead(flow) }
+
   // The edges come in the source's order, so one pass settles all but the loops.
   loop {
     var is_settled = true
@@ -318,11 +368,7 @@ pub fn track(flow: Flow, constant_count: Size) -> Tracking {
 
       new = tracking.new_cases(edge)
       if new.is_empty() { continue }
-      for case in take new {
-        key = tracking.key_of(case, edge.to)
-        include(edit tracking.nodes[edge.to], key, case)
-      }
-
+      for case in take new { tracking.add(case, edge.to) }
       is_settled = false
     }
 

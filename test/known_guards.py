@@ -34,6 +34,7 @@ NEED = """var errMode = errors.New("wrong mode")
     func (t *T) need(m M) error { if $f $op m { return errMode }; return nil }"""
 NEXT = "var next = map[M]M{$a: $b, $b: $c}"
 LISTS = "var lists = map[M][]M{$a: {$b, $c}, $b: {$a}, $c: nil}"
+RULES = "var rules = []struct{ from, to M }{{$b, $c}, {$a, $b}, {$b, $a}}"
 
 KINDS = {
     **{f"field {op} constant": branch(f"$f {op} $a") for op in OPERATORS},
@@ -102,6 +103,15 @@ KINDS = {
     "event that's passed on": Kind(f"{tracing.call('t', 'fire', '1')}\nBLOCK\n{tracing.call('t', 'fire', '2')}", """
         type event int; var on = map[M]map[event]M{$a: {1: $b, 2: $c}, $b: {2: $a}}
         func (t *T) fire(e event«, via string») { if _, ok := on[$f][e]; ok { SET on[$f][e]; } }"""),
+    "loop over rules": Kind("for _, r := range rules { if r.from == $f { SET r.to; } }; BLOCK", RULES),
+    "first rule that fits": Kind("for i := range rules { if rules[i].from $op $f { SET rules[i].to; return } }; BLOCK", RULES),
+    "rule that's found": Kind("if from, to, ok := find(m); ok && from == $f { SET to; } else { BLOCK }", RULES + """
+        func find(m M) (from, to M, ok bool) {
+          for _, r := range rules { if r.to == m { from, to, ok = r.from, r.to, true } }
+          return
+        }"""),
+    "loop over a row": Kind("if t.can(m) { SET m; } else { BLOCK }", LISTS + """
+        func (t *T) can(m M) bool { for _, to := range lists[$f] { if to == m { return true } }; return false }"""),
 }
 
 DRIVER = """

@@ -145,12 +145,15 @@ class Generator:
         return (f"func (t *T) {name}(s *S, u *T, m M, i int«, via string») {result} {{\n"
                 f"{self.locals()}\n{body}\nreturn {answer()}\n}}")
 
+    def helpers(self, level):
+        return {f"act{level}": self.function(f"act{level}", level),
+                f"ask{level}": self.function(f"ask{level}", level, "bool", self.condition),
+                f"choose{level}": self.function(f"choose{level}", level, "M", self.value)}
+
     def declarations(self):
         functions = {"Entry": self.function("Entry", -1)}
         for level in range(HELPERS):
-            functions[f"act{level}"] = self.function(f"act{level}", level)
-            functions[f"ask{level}"] = self.function(f"ask{level}", level, "bool", self.condition)
-            functions[f"choose{level}"] = self.function(f"choose{level}", level, "M", self.value)
+            functions |= self.helpers(level)
         high = "(m M) high()" if self.modes.has_own_type else "high(m M)"
         own = self.layout.field("t")
         return [*self.modes.declarations, self.layout.declaration(), *PRELUDE.split("\n"),

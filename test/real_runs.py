@@ -9,6 +9,7 @@ from collections import defaultdict
 
 import conditions
 import tracing
+from random_guards import GuardGenerator
 from random_packages import CallbackGenerator, FanGenerator, Generator, PointerGenerator, VariedGenerator
 
 
@@ -64,6 +65,7 @@ if __name__ == "__main__":
     assert check(Generator, 100) >= 1 / 3
     assert check(VariedGenerator, 150) >= 1 / 3
     assert check(CallbackGenerator, 100) >= 1 / 3
+    assert check(GuardGenerator, 60) >= 1 / 4
 
     # These often store the fan's mode, which isn't known, and a pointer may make the fan's stores count.
     assert check(FanGenerator, 40) >= 1 / 5

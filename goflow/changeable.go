@@ -3,6 +3,7 @@ package goflow
 import (
 	"go/ast"
 	"go/types"
+	"maps"
 	"slices"
 )
 
@@ -15,8 +16,33 @@ func (p *program) changeableTables() (places []Place) {
 	if !slices.ContainsFunc(p.tables, func(t *table) bool { return t.mayChange }) {
 		return nil
 	}
-	met := slices.DeleteFunc(slices.Clone(p.sources[p.field]), func(e ast.Expr) bool { return p.isForOther[e] })
-	carriers := p.modeCarriers(met)
+	met := p.metBy(nil)
+	for _, t := range p.tables {
+		if t.mayChange && met[t.variable] {
+			places = append(places, p.placeOf(t.variable.Pos()))
+		}
+	}
+	return places
+}
+
+func (p *program) givenToMode() []ast.Expr {
+	return slices.DeleteFunc(slices.Clone(p.sources[p.field]), func(e ast.Expr) bool { return p.isForOther[e] })
+}
+
+// otherModes returns the variables whose values the mode may be given, and all that have its own type.
+func (p *program) otherModes() map[*types.Var]bool {
+	found := p.originsOf(p.givenToMode(), nil)
+	for v := range p.sources {
+		if p.hasOwnType() && p.isModeType(v.Type()) {
+			found[v] = true
+		}
+	}
+	return found
+}
+
+// metBy returns the variables that meet the mode in those ways, or that meet these other variables.
+func (p *program) metBy(others map[*types.Var]bool) map[*types.Var]bool {
+	met, carriers := p.givenToMode(), p.modeCarriers(others)
 	meet := func(a, b ast.Expr) {
 		if p.hasMode(a, carriers) {
 			met = append(met, b)
@@ -46,13 +72,7 @@ func (p *program) changeableTables() (places []Place) {
 			}
 		}
 	})
-	origins := p.originsOf(met, p.wholesOf)
-	for _, t := range p.tables {
-		if t.mayChange && origins[t.variable] {
-			places = append(places, p.placeOf(t.variable.Pos()))
-		}
-	}
-	return places
+	return p.originsOf(met, p.wholesOf)
 }
 
 // keeperOf returns the variable, the field or the result that an expression reads, or nil.
@@ -74,7 +94,9 @@ func (p *program) originsOf(values []ast.Expr, inner func(ast.Expr) []ast.Expr) 
 		if v := p.keeperOf(pending[0]); v != nil && !seen[v] {
 			seen[v], pending = true, append(pending, p.sources[v]...)
 		}
-		pending = append(pending, inner(pending[0])...)
+		if inner != nil {
+			pending = append(pending, inner(pending[0])...)
+		}
 	}
 	return seen
 }
@@ -117,9 +139,9 @@ func (p *program) ingredientsOf(e ast.Expr) []ast.Expr {
 	return nil
 }
 
-// modeCarriers returns the variables that may be given the mode, or whose values it may be given.
-func (p *program) modeCarriers(stored []ast.Expr) map[*types.Var]bool {
-	var pending []*types.Var
+// modeCarriers returns the variables that may be given the mode, or one of the others.
+func (p *program) modeCarriers(others map[*types.Var]bool) map[*types.Var]bool {
+	pending := slices.Collect(maps.Keys(others))
 	givenTo := map[*types.Var][]*types.Var{}
 	for v, sources := range p.sources {
 		for parts := slices.Clone(sources); len(parts) > 0 && !v.IsField(); parts = parts[1:] {
@@ -136,9 +158,6 @@ func (p *program) modeCarriers(stored []ast.Expr) map[*types.Var]bool {
 		if v := pending[0]; !carriers[v] {
 			carriers[v], pending = true, append(pending, givenTo[v]...)
 		}
-	}
-	for v := range p.originsOf(stored, func(ast.Expr) []ast.Expr { return nil }) {
-		carriers[v] = true
 	}
 	return carriers
 }

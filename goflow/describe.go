@@ -101,11 +101,11 @@ func Describe(files []File, query Query) (Description, error) {
 	p.examineAddresses()
 	p.addLoopBodies()
 	p.examineContents()
-	if p.examineTables(); p.hasFixedTable {
-		p.examineKeys()
-	}
 	if p.hasOthers {
 		p.markOthersValues()
+	}
+	if p.examineTables(); p.hasFixedTable {
+		p.examineKeys()
 	}
 	listed, err := p.listedModes(query.Excluded)
 	if err != nil {

@@ -12,7 +12,8 @@ import (
 // A form is a value that's known: a constant, an error, or a part of a fixed table. Where a value isn't
 // known, its form is nil. A pointer to a struct has the form of the struct.
 type form struct {
-	mention // if it's a constant
+	mention     // if it's a constant
+	text    any // a constant's exact text
 	isNil   bool
 	shape   types.Type // the underlying type of a struct, a map, an array or a slice
 	fields  []*form
@@ -31,7 +32,7 @@ var (
 func constantForm(m mention) *form {
 	switch {
 	case m.value.Kind() == constant.Int || m.value.Kind() == constant.String:
-		return &form{mention: m}
+		return &form{mention: m, text: m.value.ExactString()}
 	case m.value.Kind() != constant.Bool:
 		return nil
 	case constant.BoolVal(m.value):
@@ -70,8 +71,8 @@ func (f *form) hasGaps() bool { return f.isMap() || f.length > int64(len(f.entri
 
 // identity is the same for constants of equal value.
 func (f *form) identity() any {
-	if f.isConstant() {
-		return f.value.ExactString()
+	if f != nil && f.text != nil {
+		return f.text
 	}
 	return f
 }
@@ -138,6 +139,7 @@ func (p *program) zeroOf(t types.Type) *form {
 // formOf reads a part of a table's literal. It goes by the type that's expected there, since go/types passes
 // over an entry whose key is imported.
 func (p *program) formOf(of *table, e ast.Expr, t types.Type) *form {
+	of.size++
 	e, zero := ast.Unparen(e), p.zeroOf(t)
 	if zero.isConstant() {
 		return p.constantOfKind(e, zero.value.Kind())

@@ -55,8 +55,40 @@ func (s *keySet) positionsIn(constants []*form) (positions []int) {
 	return positions
 }
 
-func isTestable(key Operand) bool {
-	return key.Kind == Field || key.Kind == Variable || key.fact != nil
+// A leaf is a key that isn't a struct, or an item of one that is. It has its flag's values by their forms.
+type leaf struct {
+	Operand
+	ofConstant map[any][]int
+	ofOthers   []group
+}
+
+func newLeaf(key Operand) leaf {
+	made := leaf{Operand: key, ofConstant: map[any][]int{}}
+	for _, group := range key.fact.groups() {
+		if group.form.isConstant() {
+			made.ofConstant[group.form.identity()] = group.values
+		} else {
+			made.ofOthers = append(made.ofOthers, group)
+		}
+	}
+	return made
+}
+
+func (l leaf) isMode() bool { return l.Kind == Field || l.Kind == Variable }
+
+func (l leaf) isTestable() bool { return l.isMode() || l.fact != nil }
+
+// valuesFor returns those of the flag's values in which the leaf may be one of the keys.
+func (l leaf) valuesFor(keys []*form) (values []int) {
+	for _, key := range distinct(keys) {
+		values = append(values, l.ofConstant[key.identity()]...)
+	}
+	for _, group := range l.ofOthers {
+		if slices.ContainsFunc(keys, func(key *form) bool { return !group.form.excludes(key) }) {
+			values = append(values, group.values...)
+		}
+	}
+	return values
 }
 
 // needsNaming is true if a constant only becomes a mode once a variable is found equal to it, and stored.
@@ -65,26 +97,23 @@ func (p *program) needsNaming(variable Operand, f *form) bool {
 }
 
 // keyTests returns the steps that a key passes if it's one of these, or with restOf, if it's none of them.
-func (b *builder) keyTests(key Operand, keys []*form, restOf *form) (steps []Step, mayPass bool) {
+// A constant that needs naming has to come alone.
+func (b *builder) keyTests(key leaf, keys []*form, restOf *form) (steps []Step, mayPass bool) {
 	set := keySetOf(keys, restOf)
 	if key.fact != nil {
-		step := key.fact.where(func(f *form) bool {
-			if f.isConstant() {
-				return set.has(f)
-			}
-			return restOf != nil || slices.ContainsFunc(keys, func(key *form) bool { return !f.excludes(key) })
-		})
-		if step.Values == nil {
-			return nil, false
-		} else if len(key.fact.forms) == 1 && key.fact.forms[0].isConstant() {
-			return nil, true
+		step := key.fact.among(key.valuesFor(keys)...)
+		if restOf != nil {
+			step = key.fact.where(func(f *form) bool { return !f.isConstant() || set.has(f) })
+		}
+		if isConstant := len(key.fact.forms) == 1 && key.ofOthers == nil; isConstant || step.Values == nil {
+			return nil, step.Values != nil
 		}
 		steps = append(steps, step)
 	}
-	if b.link(key); restOf == nil && len(keys) == 1 && b.needsNaming(key, keys[0]) {
-		steps = append(steps, test(key, token.EQL, b.literal(keys[0].mention)))
-	} else if key.Kind == Field || key.Kind == Variable {
-		steps = append(steps, Step{Kind: Among, Left: key, keys: set})
+	if b.link(key.Operand); restOf == nil && b.needsNaming(key.Operand, keys[0]) {
+		steps = append(steps, test(key.Operand, token.EQL, b.literal(keys[0].mention)))
+	} else if key.isMode() {
+		steps = append(steps, Step{Kind: Among, Left: key.Operand, keys: set})
 	}
 	return steps, set.size() > 0
 }

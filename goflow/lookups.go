@@ -63,11 +63,15 @@ func (b *builder) waysInto(whole *form, key Operand, steps []Step) []way {
 	for index, entry := range whole.entries {
 		candidates[index] = candidate{leavesOf(entry.key, t, b.item), entry.value, true}
 	}
-	return b.match(whole, leavesOf(key, t, b.itemOf), candidates, steps)
+	var leaves []leaf
+	for _, item := range leavesOf(key, t, b.itemOf) {
+		leaves = append(leaves, newLeaf(item))
+	}
+	return b.match(whole, leaves, candidates, steps)
 }
 
 // match goes through a key one leaf at a time.
-func (b *builder) match(whole *form, leaves []Operand, candidates []candidate, steps []Step) (ways []way) {
+func (b *builder) match(whole *form, leaves []leaf, candidates []candidate, steps []Step) (ways []way) {
 	if len(leaves) == 0 {
 		return b.conclude(whole, candidates, steps)
 	}
@@ -93,19 +97,19 @@ type choice struct {
 }
 
 // choicesAmong sorts the candidates by their next leaves. The vague ones may be left by any value.
-func (b *builder) choicesAmong(candidates []candidate, leaf Operand) (choices []choice, vague []candidate) {
+func (b *builder) choicesAmong(candidates []candidate, leaf leaf) (choices []choice, vague []candidate) {
 	type byValue struct{ identity any }
 	positions := map[any]int{}
 	for _, one := range candidates {
 		key := one.leaves[0]
 		one.leaves = one.leaves[1:]
-		if !key.isConstant() || !isTestable(leaf) {
+		if !key.isConstant() || !leaf.isTestable() {
 			one.isCertain = false
 			vague = append(vague, one)
 			continue
 		}
 		identity := key.identity()
-		if len(one.leaves) == 0 && one.isCertain && !b.needsNaming(leaf, key) {
+		if len(one.leaves) == 0 && one.isCertain && !b.needsNaming(leaf.Operand, key) {
 			identity = byValue{one.value.identity()}
 		}
 		if _, ok := positions[identity]; !ok {

@@ -4,6 +4,7 @@ import (
 	"go/ast"
 	"go/types"
 	"slices"
+	"sync"
 )
 
 // A table is one of the package's variables that's declared with a map, an array or a slice literal.
@@ -11,6 +12,7 @@ type table struct {
 	variable    *types.Var
 	content     *form // nil if its indexes are imported
 	shape       types.Type
+	size        int  // how many keys, entries and fields are written
 	hasPointers bool // to literals of its own
 	mayChange   bool
 }
@@ -44,11 +46,18 @@ func (p *program) examineTables() {
 	}
 	s := p.newTableSearch()
 	for _, t := range p.tables {
-		if s.examine(holder{t.variable, t, t.shape}); !t.mayChange && t.content != nil {
+		s.examine(holder{t.variable, t, t.shape})
+	}
+	nearMode := sync.OnceValue(func() map[*types.Var]bool { return p.metBy(p.otherModes()) })
+	for _, t := range p.tables {
+		if !t.mayChange && t.content != nil && (t.size <= smallTable || nearMode()[t.variable]) {
 			p.forms[t.variable], p.hasFixedTable = []*form{t.content}, true
 		}
 	}
 }
+
+// A table of more than this size, such as one of messages, is only worth following if it meets a mode.
+const smallTable = 64
 
 func isCollection(t types.Type) bool {
 	switch t.Underlying().(type) {

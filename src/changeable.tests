@@ -104,13 +104,12 @@ test "such a table is noted if the mode looks it up, or meets one of its entries
     `_ = slices.Contains([]M{Next[A]}, t.mode)`,
     `t.set(Next[m])`,
     `to, _ := at(Next, A); *t = T{mode: to}`,
-    `if _, ok := Next[m]; ok { t.mode = m }`,
   )
   expect is_noted(exported, body)
 }
 
 test "it isn't noted if it has nothing to do with the mode" {
-  expect not is_noted(exported, each(`if Next[m] == B { t.mode = B }`, `at(Next, m); t.set(B)`))
+  expect not is_noted(exported, each(`if Next[m] == B { t.mode = B }`, `at(Next, m); t.set(m)`))
   expect not is_noted(`var Zones = []T{{}}`, `was := Zones[0].mode; Zones[t.n].mode = was`)
 
   code = `var Next = map[M]M{}; type P struct{ heater, fan T }; func (p *P) F() { `

@@ -14,8 +14,9 @@ pub data Choice { value: Value, chosen_at: Size? = none }
 // constants the code names.
 type Holding { choices: Set<Choice> = Set(), may_be_any: Bool = false }
 
-// A variable that isn't in the map is out of scope, and may hold anything.
-type Variables = Map<Size, Holding>
+// A variable that isn't in the map is out of scope, and may hold anything. Most steps change
+// few of the holdings, so cases share them.
+type Variables = Map<Size, Frozen<Holding>>
 
 // One mode that's possible at some point, and what the variables may hold in that mode.
 type Case { mode: Value, variables: Variables }
@@ -147,7 +148,7 @@ fn Case.within(self, operand: Operand, values: Set<Value>) -> Case? {
       if choices.is_empty() { return none }
 
       var left = copy self
-      left.variables[variable] = Holding { choices }
+      left.variables[variable] = Frozen.of(Holding { choices })
       left
     }
   }
@@ -178,10 +179,9 @@ fn Case.after(self, edge: Edge, constant_count: Size) -> List<Case> {
     :assign(_, operand) | :reset(operand) =>
       return @with_modes(@choices(operand, edge.from, constant_count))
     :forget(_) => return @with_modes(anything(constant_count))
-    :set(variable, :unknown) => variables[variable] = Holding { may_be_any: true }
-    :set(variable, operand) => variables[variable] = Holding {
-      choices: @choices(operand, edge.from, constant_count),
-    }
+    :set(variable, :unknown) => variables[variable] = Frozen.of(Holding { may_be_any: true })
+    :set(variable, operand) => variables[variable] =
+      Frozen.of(Holding { choices: @choices(operand, edge.from, constant_count) })
     :test(left, relation, right) => {
       lefts = @choices(left, edge.from, constant_count)
       rights = @choices(right, edge.from, constant_count)
@@ -189,15 +189,13 @@ fn Case.after(self, edge: Edge, constant_count: Size) -> List<Case> {
       passing_rights = rights.filter(b => lefts.any(a => relation.may_hold(a.value, b.value)))
       if passing_lefts.is_empty() { return [] }
       if left is :variable(variable) {
-        variables[variable] = Holding {
-          choices: named_by(passing_lefts, relation, right, edge.from),
-        }
+        variables[variable] =
+          Frozen.of(Holding { choices: named_by(passing_lefts, relation, right, edge.from) })
       }
 
       if right is :variable(variable) {
-        variables[variable] = Holding {
-          choices: named_by(passing_rights, relation, left, edge.from),
-        }
+        variables[variable] =
+          Frozen.of(Holding { choices: named_by(passing_rights, relation, left, edge.from) })
       }
     }
   }
@@ -234,9 +232,11 @@ fn include(edit cases: Cases, key: CaseKey, take case: Case) {
 
   whole.variables.retain((variable, _) => case.variables.has(variable))
   for variable, new in case.variables {
-    if edit whole.variables.get(variable) is some(known) {
-      known.choices.add_all(new.choices)
-      known.may_be_any = known.may_be_any or new.may_be_any
+    if edit whole.variables.get(variable) is some(known) and not known.includes(new) {
+      known.edit_value(holding => {
+        holding.choices.add_all(new.choices)
+        holding.may_be_any = holding.may_be_any or new.may_be_any
+      })
     }
   }
 }

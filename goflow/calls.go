@@ -234,6 +234,9 @@ func (b *builder) enter(call *ast.CallExpr, r *routine, arguments []argument, wa
 	if b.hasOthers {
 		callee.given = b.trailsGiven(call, r, b.given)
 	}
+	if want.isAsked { // No run takes this edge, but it leaves the caller's conditions as if it hadn't asked.
+		b.edge(want.yes, Step{Kind: Among})
+	}
 	b.frame = callee
 	for index, parameter := range parametersOf(r.signature) {
 		b.bind(parameter, arguments[index])

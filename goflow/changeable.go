@@ -112,6 +112,10 @@ func (p *program) wholesOf(e ast.Expr) []ast.Expr {
 		return []ast.Expr{e.X}
 	case *ast.UnaryExpr:
 		return []ast.Expr{e.X}
+	case *ast.CompositeLit:
+		if !isCollection(p.typeOf(e)) { // Each field of a struct has sources of its own.
+			return nil
+		}
 	case *ast.SelectorExpr:
 		if !p.holdsField(pointee(p.typeOf(e.X))) {
 			return []ast.Expr{e.X}

@@ -110,6 +110,7 @@ test "such a table is noted if the mode looks it up, or meets one of its entries
 
 test "it isn't noted if it has nothing to do with the mode" {
   expect not is_noted(exported, each(`if Next[m] == B { t.mode = B }`, `at(Next, m); t.set(m)`))
+  expect not is_noted(exported, `job := struct{ to, spare M }{B, Next[m]}; t.mode = job.to`)
   expect not is_noted(`var Zones = []T{{}}`, `was := Zones[0].mode; Zones[t.n].mode = was`)
 
   code = `var Next = map[M]M{}; type P struct{ heater, fan T }; func (p *P) F() { `

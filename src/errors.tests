@@ -111,6 +111,10 @@ test "an error adds no conditions of its own" {
     `
   expect conditions_with("{head}\n{helpers}", `if t.check(m) == nil { t.mode = m }`)
     == ["t.check(m) == nil"]
+
+  fatal = `func fatal(err error) { panic(err) }`
+  body = `if err := t.need(A); err != nil { fatal(err) }; t.mode = B`
+  expect conditions_with("{head}\n{fatal}", body) == [""]
 }
 
 test "a guard that's lost in a helper which doesn't see the mode is noted at the call" {

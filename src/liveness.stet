@@ -17,6 +17,7 @@ pub fn of(flow: Flow) -> Map<Size, Set<Size>> {
 
   var arriving = List.filled(flow.node_count, List<Size>()), pending = List<(Size, Size)>()
   for index, edge in flow.edges {
+    if edge.step is :among(_, values) and values.is_empty() { continue }
     arriving[edge.to].push(index)
     for operand in operands_of(edge.step) {
       if operand is :variable(variable) and flow.linked.has(variable) {

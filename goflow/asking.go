@@ -12,7 +12,7 @@ import (
 // helperToAsk returns nil if asking the callee is of no use, or can't be done.
 func (b *builder) helperToAsk(call *ast.CallExpr, isAnswerWanted bool) *routine {
 	r := b.staticCallee(call)
-	if r == nil || r.effects&stores != 0 {
+	if r == nil || r.effects&stores != 0 || b.subject == nil { // With no subject, only assignments are wanted.
 		return nil
 	}
 	answers := isAnswerWanted && slices.ContainsFunc(resultsOf(r.signature), b.isAnswer)

@@ -17,10 +17,10 @@ func (p *program) flows() (flows, others []Flow) {
 			}
 			for _, subject := range survey.assigned {
 				if subject.owner != other {
-					flows = append(flows, p.build(p.pending[0], subject).flow)
+					flows = append(flows, p.build(p.pending[0], subject).flow.shortened())
 				}
 				if subject.owner = other; subject.includesOther {
-					others = append(others, p.build(p.pending[0], subject).flow)
+					others = append(others, p.build(p.pending[0], subject).flow.shortened())
 				}
 			}
 		}

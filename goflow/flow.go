@@ -1,6 +1,9 @@
 package goflow
 
-import "go/token"
+import (
+	"go/token"
+	"slices"
+)
 
 // These types mirror those of src/flow.stet, which says what they mean.
 
@@ -8,6 +11,38 @@ type Flow struct {
 	NodeCount int
 	Edges     []Edge
 	Linked    map[int]struct{}
+}
+
+// shortened leaves out each step that does nothing, if it's the only way to its node or no way at all.
+func (f Flow) shortened() Flow {
+	arrivals, ways := make([]int, f.NodeCount), make([]int, f.NodeCount)
+	for _, edge := range f.Edges {
+		arrivals[edge.To]++
+	}
+	isDead := func(edge Edge) bool { return edge.Kind == Pass && edge.From != 0 && arrivals[edge.From] == 0 }
+	f.Edges = slices.DeleteFunc(f.Edges, isDead)
+	for _, edge := range f.Edges {
+		ways[edge.To]++
+	}
+
+	short, numbers := Flow{Edges: f.Edges[:0], Linked: f.Linked}, slices.Repeat([]int{none}, f.NodeCount)
+	number := func(node int) int {
+		if numbers[node] == none {
+			numbers[node] = short.NodeCount
+			short.NodeCount++
+		}
+		return numbers[node]
+	}
+	number(0)
+	for _, edge := range f.Edges {
+		if edge.From = number(edge.From); edge.Kind == Pass && ways[edge.To] == 1 && numbers[edge.To] == none {
+			numbers[edge.To] = edge.From
+		} else {
+			edge.To = number(edge.To)
+			short.Edges = append(short.Edges, edge)
+		}
+	}
+	return short
 }
 
 type Edge struct {
@@ -40,7 +75,7 @@ type Step struct {
 	Calls       []Place
 }
 
-type OperandKind int
+type OperandKind uint8
 
 const (
 	Unknown OperandKind = iota
@@ -53,12 +88,12 @@ const (
 // its position in program.mentions.
 type Operand struct {
 	Kind     OperandKind
+	IsEntry  bool // it's a Literal that was chosen earlier, with an entry of a table
+	isSteady bool // it's a variable of the code's that's never assigned again
 	Index    int
-	IsEntry  bool  // it's a Literal that was chosen earlier, with an entry of a table
 	serial   int   // tells apart the variables that use the same Index in turn
 	fact     *fact // what's known of the value apart from which mode it is
 	tuple    *tuple
-	isSteady bool // it's a variable of the code's that's never assigned again
 }
 
 // Other is the index of every constant that the field is never given.

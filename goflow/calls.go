@@ -204,6 +204,8 @@ func (b *builder) receiver(method *ast.SelectorExpr, r *routine, isStale bool) a
 	}
 	if !isStale && b.isSubject(place) {
 		value = Operand{Kind: Field}
+	} else if fields := embedding[:len(embedding)-1]; len(fields) > 0 {
+		value = b.entryOfType(t, value.fact.mapped(func(f *form) *form { return f.member(fields...) }), true)
 	}
 	return argument{value, place}
 }

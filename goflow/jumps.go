@@ -93,7 +93,7 @@ func (b *builder) forStatement(s *ast.ForStmt, label string) {
 }
 
 func (b *builder) rangeStatement(s *ast.RangeStmt, label string) {
-	cursor := b.startLoop(s.X)
+	cursor := b.startLoop(s)
 	head, post := b.newNode(), b.newNode()
 	own, _ := b.iterationEffects(s)
 	ofIterator := b.iteratorEffects(s)

@@ -90,6 +90,7 @@ func (p *program) convert(value *fact, v *types.Var) *fact {
 	mayBeInterface := types.IsInterface(t) || isUnknown(t)
 	return value.mapped(func(f *form) *form {
 		switch {
+		case f == bareNil && p.formsFor(v) == nil:
 		case f == bareNil && isUnknown(t):
 			return typedNil
 		case f == bareNil:

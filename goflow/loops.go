@@ -3,6 +3,7 @@ package goflow
 import (
 	"go/ast"
 	"go/constant"
+	"go/types"
 	"slices"
 )
 
@@ -62,13 +63,16 @@ func (p *program) turnsOver(whole *form) (turns []entry, isOrdered bool) {
 }
 
 // startLoop evaluates what a loop ranges over.
-func (b *builder) startLoop(e ast.Expr) *cursor {
-	if len(b.collectionsAt(e)) == 0 {
-		b.evaluate(e)
+func (b *builder) startLoop(s *ast.RangeStmt) *cursor {
+	if len(b.collectionsAt(s.X)) == 0 {
+		b.evaluate(s.X)
 		return nil
 	}
-	b.prepare(e)
-	whole := b.peek(e, b.mayDisturb(e)).fact
+	b.prepare(s.X)
+	whole := only(b.zeroOf(b.typeOf(s.X))) // Go needn't read an array to count its indexes.
+	if _, isArray := b.typeOf(s.X).Underlying().(*types.Array); !isArray || !isBlank(s.Value) {
+		whole = b.peek(s.X, b.mayDisturb(s.X)).fact
+	}
 	c, passOver := &cursor{turns: []entry{ended: {}}}, map[*form]pass{}
 	for _, group := range whole.groups() {
 		turns, isOrdered := b.turnsOver(group.form)
@@ -99,8 +103,9 @@ func (b *builder) leaveOrStay(c *cursor, end int) {
 
 // turnValues returns the values of a loop's two variables.
 func (b *builder) turnValues(c *cursor, s *ast.RangeStmt) []Operand {
+	given := make([]Operand, 2)
 	if c == nil {
-		return make([]Operand, 2)
+		return given
 	}
 	var keys, values []*form
 	for _, turn := range c.turns {
@@ -108,9 +113,11 @@ func (b *builder) turnValues(c *cursor, s *ast.RangeStmt) []Operand {
 	}
 	keys[ended], values[ended] = keys[len(keys)-1], values[len(values)-1] // No run has that value here.
 	t := b.typeOf(s.X)
-	given := []Operand{{}, b.entryOfType(elementType(t), c.with(values), false)}
-	if v := b.variableOrField(s.Key); v != nil && v.Name() != "_" {
+	if !isBlank(s.Key) {
 		given[0] = b.entryOfType(keyType(t), c.with(keys), false)
+	}
+	if !isBlank(s.Value) {
+		given[1] = b.entryOfType(elementType(t), c.with(values), false)
 	}
 	return given
 }

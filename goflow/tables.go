@@ -127,6 +127,9 @@ func (s *tableSearch) onlyReads(of *table, part ast.Expr, t types.Type, isOwn bo
 		if field, ok := found.(*types.Var); ok && (of.hasPointers || !isIndirect) {
 			return s.onlyReads(of, parent, field.Type(), isOwn || isIndirect)
 		}
+		if method, ok := found.(*types.Func); ok && isOwn && hasPointerReceiver(method) && !isPointer(t) {
+			return false // go/types misses this if a holder's type is imported.
+		}
 	}
 	if of.isPlain(t) {
 		return true
@@ -152,7 +155,7 @@ func (s *source) callsLen(call *ast.CallExpr) bool {
 
 // staysLocal goes on to examine the variable that a part is put in. A named result hands it to the caller.
 func (s *tableSearch) staysLocal(of *table, target ast.Expr, t types.Type) bool {
-	if name, ok := ast.Unparen(target).(*ast.Ident); ok && name.Name == "_" {
+	if isBlank(target) {
 		return true
 	}
 	v := s.variableOf(target)

@@ -47,6 +47,9 @@ func (p *program) usedModes() (modes []mention) {
 			if structure, ok := pointee(p.typeOf(node)).Underlying().(*types.Struct); ok && p.declaresField(structure) {
 				start := elementFor(node, structure, p.field.Name())
 				modes = append(modes, p.constantsIn(start, func(v *types.Var) bool { return !assigned[node] && !p.isField(v) })...)
+				if !assigned[node] {
+					modes = append(modes, p.entriesIn(start)...)
+				}
 			}
 		}
 	})
@@ -91,6 +94,16 @@ func (p *program) constantsIn(e ast.Expr, isFollowed func(*types.Var) bool) (fou
 		// A function's parameters aren't followed from its result, as other callers may give it anything.
 		for _, returned := range p.contents[p.resultOf(pending[0])] {
 			add(returned)
+		}
+	}
+	return found
+}
+
+// entriesIn returns the constants other than zero that an expression may take from fixed tables.
+func (p *program) entriesIn(e ast.Expr) (found []mention) {
+	for _, f := range p.formsAt(e) {
+		if f.isConstant() && f.value.Kind() == p.zeroValue().Kind() && compareValues(f.value, p.zeroValue()) != 0 {
+			found = append(found, mention{f.value, f.name, p.isForOther[e]})
 		}
 	}
 	return found

@@ -54,6 +54,12 @@ func (s *source) globals() iter.Seq2[*types.Var, ast.Expr] {
 	}
 }
 
+// isBlank is true of _, and of a target that's left out.
+func isBlank(target ast.Expr) bool {
+	name, isName := ast.Unparen(target).(*ast.Ident)
+	return target == nil || isName && name.Name == "_"
+}
+
 func namesOf(spec *ast.ValueSpec) (names []ast.Expr) {
 	for _, name := range spec.Names {
 		names = append(names, name)

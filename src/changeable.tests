@@ -43,6 +43,7 @@ test "a table may be changed if it's written, pointed at or handed on, even in p
     `_ = [][]M{X}`,
     `var boxed any = X; hw.Fill(boxed)`,
     `var l list = X; l.fill()`,
+    `var l hw.List[M] = X; l[0].bump()`,
   )
   (before, some(rest)) = part.cut_text("USE(") else panic("each part is used")
   (name, some(after)) = rest.cut(')') else panic("the use ends")

@@ -163,6 +163,20 @@ test "a loop gets the zeros between an array's entries, and anything from a row 
     == "CA CB CC"
 }
 
+test "a loop over an array's indexes doesn't read the array, so it can't panic" {
+  body = "for i{each("", ", _")} := range grid[t.mode] \{ print(i); t.mode = A; break }"
+  expect pairs_with(`var grid = [][2]M{{B, C}}`, body) == "AA BA CA"
+}
+
+test "a promoted method gets the part of the entry that it's declared on" {
+  helpers = `
+    type edge struct{ to M }; func (e edge) target() M { return e.to }; func (m M) same() M { return m }
+    var rules = []struct{ from M; edge; M }{{A, edge{B}, C}}
+    `
+  expect pairs_with(helpers, `t.mode = rules[t.mode].target()`) == "AB"
+  expect pairs_with(helpers, `t.mode = rules[t.mode].same()`) == "AC"
+}
+
 test "a value has the conditions of its lookup, and not those of a later use of its entry" {
   helpers = `
     type rule struct{ to M; on bool }; var rules = []rule{{B, true}}
@@ -194,6 +208,7 @@ test "a table's constant is a mode exactly when it can get to the field" {
     (`if to, found := next[t.mode]; found && m == to { t.mode = m }`, `"a" "b" hot`),
     (`if slices.Contains(list, m) { t.mode = m }`, `"a" "c" hot`),
     (`for _, to := range list { if m == to { t.mode = m } }`, `"a" "c" hot`),
+    (`first := next[m]; _ = &T{mode: first}`, `"a" "b" hot`),
     (`if ok[next[m]] { t.mode = "a" }`, `"a"`),
   )
   expect plain_modes("{head}\nfunc (t *T) F(m string) \{ {body} }") == expected

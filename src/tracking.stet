@@ -72,6 +72,14 @@ spec fn Tracking.follows(self, edge: Edge, memory: Memory, reading: Reading) -> 
         }
 }
 
+spec fn Tracking.follows_case(self, case: Case, edge: Edge) -> Bool {
+  edge.to < @nodes.size and every memory: Memory, reading: Reading {
+    if case.covers(memory) and memory.may_take(edge.step, reading, @constant_count) {
+      cover(@nodes[edge.to], memory.after(edge, reading))
+    }
+  }
+}
+
 spec fn Tracking.is_closed_under(self, edge: Edge) -> Bool {
   every memory: Memory, reading: Reading { @follows(edge, memory, reading) }
 }
@@ -262,6 +270,7 @@ fn Tracking.key_of(self, case: Case, node: Size) -> CaseKey {
 // Returns the cases that the edge leads to from this one, and that its end doesn't have yet.
 fn Tracking.new_cases_from(self, case: Case, edge: Edge) -> List<Case> {
   require edge.to < @nodes.size
+  claim if result.is_empty() { @follows_case(case, edge) }
 
   var found = case.after(edge, @constant_count)
   if not @linked.is_empty() {
@@ -341,6 +350,23 @@ fn Tracking.add(edit self, take case: Case, node: Size) -> ignorable Int {
   @nodes[node].position(key) else panic("the case was just included")
 }
 
+fn starting_cases(constant_count: Size) -> Cases {
+  claim every memory: Memory {
+    if memory.mode < constant_count { cover(result, memory) }
+  } by {
+    prove result.get(CaseKey { mode: memory.mode }) is some(case) and case.covers(memory)
+  }
+
+  var cases = Cases()
+  for mode in other..constant_count {
+    invariant every key, case in cases { case.mode == key.mode and case.variables.is_empty() }
+
+    cases[CaseKey { mode }] = Case { mode, variables: Variables() }
+  }
+
+  cases
+}
+
 // A run may start in any mode, so an assignment with no guard is possible from every one.
 pub fn track(flow: Flow, constant_count: Size) -> Tracking {
   claim result.constant_count == constant_count and result.nodes.size == flow.node_count
@@ -352,10 +378,7 @@ pub fn track(flow: Flow, constant_count: Size) -> Tracking {
 
   nodes = List.filled(flow.node_count, Cases())
   var tracking = Tracking { constant_count, nodes, linked: flow.linked, live: liveness.of(flow) }
-  for mode in other..constant_count {
-    tracking.nodes[0][CaseKey { mode }] = Case { mode, variables: Variables() }
-  }
-
+  tracking.nodes[0] = starting_cases(constant_count)
   if not flow.linked.is_empty() { tracking.run_ahead(flow) }
 
   // The edges come in the source's order, so one pass settles all but the loops.
@@ -440,14 +463,46 @@ pub spec fn explain_all(moves: [Move], flow: Flow, constant_count: Int) -> Bool 
 
 // Whatever mode and variables a run starts with, each assignment that it makes is among the moves.
 pub proof fn no_move_is_missed(flow: Flow, constant_count: Size) {
-  claim explain_all(track(flow, constant_count).moves(flow), flow, constant_count)
+  claim if track(flow, constant_count) returns tracking and tracking.moves(flow) returns moves {
+    explain_all(moves, flow, constant_count)
+  }
 
-  prove every run: Run {
-    if run.is_possible(flow, constant_count) {
-      any move in track(flow, constant_count).moves(flow) { move.explains(run) }
+  if track(flow, constant_count) returns tracking and tracking.moves(flow) returns moves {
+    runs_are_explained(tracking, flow, moves)
+    prove explain_all(moves, flow, constant_count)
+  }
+}
+
+proof fn runs_are_explained(tracking: Tracking, flow: Flow, moves: [Move]) {
+  require tracking.nodes.size == flow.node_count
+  require every memory: Memory {
+    if memory.mode < tracking.constant_count { cover(tracking.nodes[0], memory) }
+  }
+
+  require every edge in flow.edges { tracking.is_closed_under(edge) }
+  require every index, edge in flow.edges { tracking.lists_moves(moves, index, edge) }
+  claim every run: Run {
+    if run.is_possible(flow, tracking.constant_count) {
+      any move in moves { move.explains(run) }
     }
   } by {
-    runs_stay_covered(track(flow, constant_count), flow, run.start, run.hops)
+    runs_stay_covered(tracking, flow, run.start, run.hops)
+    last_move_is_listed(tracking, flow, moves, run)
+  }
+}
+
+proof fn last_move_is_listed(tracking: Tracking, flow: Flow, moves: [Move], run: Run) {
+  require flow.edges.get(run.edge) is some(edge)
+    and edge.from == runs.node_after(run.hops)
+    and tracking.may_assign(edge, run.start.after_all(run.hops), run.to)
+    and tracking.lists_moves(moves, run.edge, edge)
+  require run.start.trail.is_empty(), runs.visits(run.hops, 0)
+  claim any move in moves { move.explains(run) }
+
+  trail = run.start.after_all(run.hops).trail.with_key(flow.edges[run.edge].from)
+  prove has_move(moves, run.edge, run.from(), run.to, trail)
+  prove every node: Size {
+    if trail.has(node) { runs.visits(run.hops, node) }
   }
 }
 

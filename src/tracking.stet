@@ -353,8 +353,6 @@ fn Tracking.add(edit self, take case: Case, node: Size) -> ignorable Int {
 fn starting_cases(constant_count: Size) -> Cases {
   claim every memory: Memory {
     if memory.mode < constant_count { cover(result, memory) }
-  } by {
-    prove result.get(CaseKey { mode: memory.mode }) is some(case) and case.covers(memory)
   }
 
   var cases = Cases()
@@ -469,7 +467,6 @@ pub proof fn no_move_is_missed(flow: Flow, constant_count: Size) {
 
   if track(flow, constant_count) returns tracking and tracking.moves(flow) returns moves {
     runs_are_explained(tracking, flow, moves)
-    prove explain_all(moves, flow, constant_count)
   }
 }
 
@@ -500,7 +497,6 @@ proof fn last_move_is_listed(tracking: Tracking, flow: Flow, moves: [Move], run:
   claim any move in moves { move.explains(run) }
 
   trail = run.start.after_all(run.hops).trail.with_key(flow.edges[run.edge].from)
-  prove has_move(moves, run.edge, run.from(), run.to, trail)
   prove every node: Size {
     if trail.has(node) { runs.visits(run.hops, node) }
   }

@@ -93,8 +93,16 @@ func (p *program) guessErrors(r *routine) guess {
 	p.guesses[r] = 0 // It may call itself.
 	index := slices.IndexFunc(resultsOf(r.signature), func(v *types.Var) bool { return isErrorType(v.Type()) })
 	walkOutsideLiterals(r.body, func(node ast.Node) {
-		if s, ok := node.(*ast.ReturnStmt); ok && index >= 0 && s.Results != nil {
-			p.guesses[r] |= p.guessError(s.Results[min(index, len(s.Results)-1)])
+		s, isReturn := node.(*ast.ReturnStmt)
+		if !isReturn || index < 0 {
+			return
+		}
+		returned := p.sources[r.signature.Results().At(index)]
+		if s.Results != nil {
+			returned = []ast.Expr{s.Results[min(index, len(s.Results)-1)]}
+		}
+		for _, e := range returned {
+			p.guesses[r] |= p.guessError(e)
 		}
 	})
 	return p.guesses[r]

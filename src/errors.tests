@@ -22,6 +22,7 @@ test "some errors are never nil, however they get to the caller" {
     == "AB"
   expect behind_check("return Err", "var Err {each("", "error")} = {made}") == "AB"
   expect behind_check("return refuse()", "func refuse() error \{ return {made} }") == "AB"
+  expect behind_check("return refuse()", "func refuse() (e error) \{ e = {made}; return }") == "AB"
 }
 
 test "an error that has been found not to be nil is passed on" {

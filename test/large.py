@@ -6,7 +6,8 @@ import subprocess
 import time
 
 MODES = [f"M{number}" for number in range(30)]
-HEAD = [f"package p; type M int; const (M0 M = iota; {'; '.join(MODES[1:])}); type T struct{{ mode M }}"]
+HEAD = [f"package p; import `errors`; type M int; const (M0 M = iota; {'; '.join(MODES[1:])}); type T struct{{ mode M }}"]
+NEED = 'func (t *T) need(m M) error { if t.mode != m { return errors.New("") }; return nil }'
 
 
 def check(name, lines, expected, field="T.mode"):
@@ -46,9 +47,45 @@ def fan_calls(count):
     check("calls on the fan", lines + [f"func (t *T) f{count // 10}() {{}}"], {("M0", "M1", 2)}, "P.heater.mode")
 
 
+def doubling_checks(depth):
+    """There are 2 ** depth ways to make the error."""
+    lines = HEAD + ["func (t *T) F() { if t.f0() == nil { t.mode = M1 } }", NEED]
+    lines += [f"func (t *T) f{n}() error {{ if e := t.f{n + 1}(); e != nil {{ return e }}; return t.f{n + 1}() }}"
+              for n in range(depth)]
+    check("doubling checks", lines + [f"func (t *T) f{depth}() error {{ return t.need(M0) }}"], {("M0", "M1", 2)})
+
+
+def live_tests(count):
+    """There are 2 ** count ways for the bools to be set at once."""
+    stores = "; ".join(f"b{n} := on[{n}] && t.mode == M0" for n in range(count))
+    uses = [f"if b{n} {{ t.mode = M1; return }}" for n in range(count)]
+    check("live tests", HEAD + [f"func (t *T) F(on []bool) {{ {stores}", *uses, "}"],
+          {("M0", "M1", 3 + n) for n in range(count)})
+
+
+def large_tables(count):
+    """Looks the same rules up in a map, and loops over them. No rule leads to the last ten modes."""
+    rules = [(MODES[n % 30], n, MODES[(n + n // 30) % 20]) for n in range(count)]
+    rows = {mode: ", ".join(f"{e}: {b}" for a, e, b in rules if a == mode) for mode in MODES}
+    check(f"tables of {count} rules", HEAD + [
+        "func (t *T) F(e int) { if to, ok := on[t.mode][e]; ok { t.mode = to } }",
+        "func (t *T) G(e int) { for _, r := range rules { if r.a == t.mode && r.e == e { t.mode = r.b } } }",
+        "var on = map[M]map[int]M{%s}" % ", ".join(f"{mode}: {{{row}}}" for mode, row in rows.items()),
+        "var rules = []struct{ a M; e int; b M }{%s}" % ", ".join("{%s, %d, %s}" % rule for rule in rules),
+    ], {(a, b, line) for a, _, b in rules for line in (2, 3)})
+
+
 guarded_assignments("many methods", 30_000, "",
                     "func (t *T) F{n}() {{ if t.mode == {source} {{ t.mode = {target} }} }}", "")
 guarded_assignments("one long loop", 3_000, "func (t *T) F(events []int) { for _, e := range events {",
                     "if e == {n} && t.mode == {source} {{ t.mode = {target} }}", "} }")
 doubling_calls(40)
 fan_calls(10_000)
+guarded_assignments("many stored tests", 3_000, "func (t *T) F(e int) {",
+                    "b{n} := e == {n} && t.mode == {source}; if b{n} {{ t.mode = {target} }}", "}")
+guarded_assignments("many errors", 3_000, NEED + "; func (t *T) F(e int) {",
+                    "if e == {n} && t.need({source}) == nil {{ t.mode = {target} }}", "}")
+doubling_checks(40)
+live_tests(40)
+large_tables(128)
+large_tables(3_000)

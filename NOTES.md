@@ -1,7 +1,10 @@
 # Notes
 
 ## Open questions
-None.
+- Should a plain string or number be a mode if it's only a key that the mode is looked up by? The ticket only
+  makes a mode of a constant that a table can store, so for now it isn't one, and no row starts from it.
+- Should a table stay fixed if it's sliced, as in `slices.Contains(live[:], m)`, or handed to one of the
+  package's own helpers that only reads it? The ticket's list of reads has neither, so for now it doesn't.
 
 ## Rules that must always hold
 1. No transition that the named controller can make is left out of the table, however it's reached, given
@@ -43,10 +46,24 @@ None.
   value, as from a table that may be changed, isn't a mode unless it's declared with the field's own type.
   Each constant but zero that's passed to a constructor for the field is a mode.
 - A constant that a fixed table can store in the field is a mode, and so is the zero that a map gives for
-  a key that it lacks. A constant that's only a key which the mode is looked up by isn't one.
+  a key that it lacks.
 - A value that a fixed table narrows to constants has no "isn't known" note.
 - A stored test, error or entry only tells of the mode when it was made. Later assignments still count, and
   whatever cancels a guard cancels these.
+- A table's entry may be a pointer to a struct literal. Handing that pointer on counts as changing the table.
+- A table that may be changed gets no note for being looked up by another controller's mode, or by a value
+  that's only stored in the field later.
+- A key that isn't a mode is known if it's a constant, even one that's passed to a helper. A local variable
+  picks the same entry until it's changed.
+- A fixed table of more than 64 keys, entries and fields is only followed if it meets a mode.
+- A table or an error variable is assumed to have its declared value before any code reads it.
+- A `bool` parameter is a local `bool`, and `true` and `false` are known guards. So `t.power(true)` only has
+  the rows of that branch.
+- Once an error has been compared with `nil`, it keeps that answer, whoever made it. A nil pointer that's
+  returned as an `error` may be nil or not.
+- The conditions inside a helper that's only followed for its error or for a stored test aren't shown. A
+  value from a table has the conditions on the way to its lookup.
+- A guard that's lost inside such a helper is noted there if the helper sees a mode, and otherwise at the call.
 - `--exclude` doesn't leave out a constant that the code is known to store.
 - Making a controller isn't a transition, and nor is moving one by `append` or a sort. Overwriting one
   is, and so is setting a pointer that FIELD goes through, as `state` in `Thermostat.state.mode`.
@@ -68,6 +85,8 @@ None.
   so of `fmt` and `log`, or of a name that ends in cancel, close, done, flush, release, stop or unlock.
 - An exported function, a function value, a deferred call and a goroutine may start in any mode. So may
   a recursive call, and a helper that's called again after one entry point has repeated 256 KB of source.
+  The helpers that are only followed for an error or a stored test have 256 KB of their own, and after that
+  their answers aren't known.
 - `_test.go` files aren't read. Build constraints are matched for the machine that runs the command.
 - A Go file that's a link to somewhere outside the package's folder is refused.
 - A package that can't be type-checked without its imports, as with a dot import, is refused.

@@ -55,14 +55,62 @@ but it explains some others: the `default` of a switch on every mode can still r
 it.
 
 Known guards are comparisons and switches on the field, on a local copy of it, or inside the package's
-own predicates, getters and setters. A test that goes through a lookup table, a conversion, a stored
-`bool` or a returned `error` is shown, but doesn't narrow the modes. Nor does `<` or `>` with a constant
-that isn't a mode.
+own predicates, getters and setters. So are the lookup tables, returned errors and stored tests below. A
+test that goes through a conversion is shown, but doesn't narrow the modes. Nor does `<` or `>` with a
+constant that isn't a mode.
 
 Imports aren't read. It's assumed that outside code only reaches the controller through a call's
 arguments or receiver, that other goroutines only interfere at locks and channels, and that nothing writes
 the field by `reflect` or `unsafe`. Apart from `maps.Copy`, `maps.Insert` and decoders, it's assumed not to
-overwrite a controller. NOTES.md says which callbacks that leaves unseen.
+overwrite a controller. NOTES.md says which callbacks that leaves unseen. Outside code is also assumed to
+leave the package's error variables alone, even if they're exported.
+
+## Lookup tables, returned errors and stored tests
+These may be combined, and may pass through the package's helpers. Each only tells of the mode when it was
+made. Later assignments still count, and whatever cancels a guard cancels these. A test of another
+controller tells nothing about the named one.
+
+**A table** is a package-level variable that's declared with a map, array or slice literal. Its constants
+and nested literals are known, and any other part isn't. It's *fixed* if it's unexported and only read, by
+indexing, `len`, `range`, `slices.Contains` or a comparison with `nil`, also through local variables.
+```go
+if allowed[t.mode][m] { t.mode = m }
+if _, ok := edges[edge{t.mode, m}]; ok { t.mode = m }
+if slices.Contains(next[t.mode], m) { t.mode = m }
+t.mode = on[t.mode][event]
+for _, r := range rules { if r.from == t.mode { t.mode = r.to } }
+```
+A key that isn't known may pick any entry, or none. A key that a map lacks gives zero, which may be a mode,
+and an index out of range panics. A constant that a fixed table can store in the field is a mode.
+
+No other table narrows. That includes one that's exported, written, sliced or pointed at, and one that's
+handed to other code, even in part and even to your own helper, unless that part is a plain copy. If the
+mode looks it up, or is compared with or given one of its entries, it gets this note, which doesn't change
+the exit code:
+```text
+stat.go:21: this table may be changed, so it doesn't narrow the modes
+```
+
+**An error** from one of the package's helpers narrows where it's compared with `nil`, also after it's been
+kept in a local variable, passed on or wrapped. A mode that's returned beside it stays with it.
+```go
+if err := t.need(Idle); err != nil { return err }
+if next, err := t.plan(); err == nil { t.mode = next }
+```
+These are never nil: a result of the standard `errors.New` or `fmt.Errorf`, a struct literal or its address,
+and a package-level variable that's declared as one of those, if the package never assigns it or takes its
+address. Any other error may be nil or not. `errors.Is` and `err == ErrBusy` don't narrow.
+
+**A stored test** is a local `bool` that holds a known guard, as in `running := idle || t.mode == Heating`.
+A `bool` or an error doesn't narrow if it's kept in a field, or if a closure or a pointer may change it.
+
+**Where extra rows are still left:**
+- A closure knows nothing of the tests, errors and entries that it captures.
+- A loop over a map, or over more than 128 entries, is taken to visit any of them and to stop after any. So
+  is a loop that counts its own index. The code after it isn't narrowed by the entries that didn't match.
+- If more than about eight stored tests, errors and entries are in use at once, and they vary apart from the
+  mode, each still narrows by itself, but what they say together may be lost.
+- Testing a copy of a value that isn't known, as after `next := m`, doesn't narrow the original.
 
 ## Several controllers
 If a `Plant` has `heater, fan Unit`, then `Unit.mode` and `mode` mean every unit, and `Plant.heater.mode`
@@ -91,7 +139,8 @@ src/ tracks the modes through those graphs, and does the rest.
   never hidden. It has the graph's line and calls for that assignment, and only conditions that the run has
   passed.
 - Each row is a move that tracking found in one of those graphs, with that move's modes and assignment.
-  Tracking may still find a move that no run makes. Telling the controllers apart is only tested.
+  Tracking may still find a move that no run makes. Telling the controllers apart is only tested, and so
+  is turning lookup tables, errors and stored tests into a graph's steps.
 - A row is forbidden exactly when it changes the mode in a way that the design doesn't allow, and a
   transition is missing exactly when the design allows it and no row has it.
 - A mode has no way out exactly when no row leads from it to another.
@@ -111,14 +160,16 @@ that check.
 | What | How |
 |-|-|
 | The graphs and constants match the Go code, with its lines, calls and conditions | test/real_runs.py runs random Go packages. Each transition that happens needs a row with its line, its calls and conditions that really held. The packages vary their modes, files and layout, and overwrite controllers, point at the field and call back through an import |
-| Known guards rule modes out | test/known_guards.py draws packages for each kind, and runs them on all their inputs. The table has to be exactly what happens. Where kinds, aliases and calls are mixed, extra rows are only bounded by a ratio |
+| Known guards rule modes out | test/known_guards.py draws packages for each kind, with tables, errors and stored tests among them, and runs them on all their inputs. The table has to be exactly what happens. Where kinds, aliases and calls are mixed, extra rows are only bounded by a ratio |
+| No real transition loses its row to a table, an error or a stored test | test/real_runs.py also runs random packages that mix the three, and that change a table or clear an error as they run |
+| Which tables are fixed, and which errors and bools narrow | src/changeable.tests crosses the ways to reach a table's part with the ways to change it. src/lookups.tests, src/errors.tests and src/stored.tests have the other forms |
 | A guard is dropped when the mode may have changed | test/hidden_changes.py runs packages with one indirect change each: by a callback that has travelled, an interface, a function value, a type that depends on an import, a loop's body, a recovered panic or a changed key. A harmless callback has to keep the guard |
 | The named controller is told from others, and the note says where it can't be | test/other_controllers.py runs packages that hold a heater and a fan in each pair of forms. Each real change of the heater needs a row. Where no pointer can join the two, deleting the fan's code mustn't change the report. src/owners.tests has the rarer cases |
 | Filling a map of controllers is seen | src/machine.tests crosses the calls with the types of map and element, and compares each with a loop |
 | Which constants are modes | src/machine.tests and src/owners.tests cross the ways to choose, check, compare and store one |
 | No condition on the way is left out | src/guards.tests compares drawn graphs with a plain search |
 | Reading the design, and the report's text | src/main.tests takes drawn designs from their text to the report and the exit code |
-| Tracking ends, and large packages work | test/large.py checks whole tables of up to 30,000 assignments |
+| Tracking ends, and large packages work | test/large.py checks whole tables of up to 30,000 assignments, and lookup tables of 3,000 rules |
 | Choosing the files, passing the options on, accepting good input and refusing bad Go, the notes, and goroutines, locks, channels, type switches and generic controllers | Written examples |
 
 Give any of the first four scripts `COUNT FIRST_SEED` to search further. Run it in an empty folder, with

@@ -108,7 +108,7 @@ A `bool` or an error doesn't narrow if it's kept in a field, or if a closure or 
 - A closure knows nothing of the tests, errors and entries that it captures.
 - A loop over a map, or over more than 128 entries, is taken to visit any of them and to stop after any. So
   is a loop that counts its own index. The code after it isn't narrowed by the entries that didn't match.
-- If more than about eight stored tests, errors and entries are in use at once, and they vary apart from the
+- If more than about seven stored tests, errors and entries are in use at once, and they vary apart from the
   mode, each still narrows by itself, but what they say together may be lost.
 - Testing a copy of a value that isn't known, as after `next := m`, doesn't narrow the original.
 

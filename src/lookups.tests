@@ -55,7 +55,8 @@ test "an entry may be kept in variables, and pass through helpers" {
   helpers = `
     type rule struct{ to M }; var rules = map[M]rule{A: {B}, B: {C}}
     var pointers = map[M]*rule{A: {B}, B: &rule{C}}; var lists = map[M][]M{A: {B}, B: {C}, C: {}}
-    func find(m M) (rule, bool) { r, ok := rules[m]; return r, ok }; func (t *T) get() M { return t.mode }
+    func find(m M) (rule, bool) { r, ok := rules[m]; return r, ok }
+    func (t *T) get() M { return t.mode }
     func target(r rule) M { return r.to }; func (r rule) target() M { return r.to }
     `
   body = each(
@@ -83,7 +84,10 @@ test "a table that may be changed rules nothing out" {
 }
 
 test "both keys of a lookup stay together" {
-  helpers = `var ok = map[M]map[M]bool{A: {B: true}, B: {C: true}}; func can(a, b M) bool { return ok[a][b] }`
+  helpers = `
+    var ok = map[M]map[M]bool{A: {B: true}, B: {C: true}}
+    func can(a, b M) bool { return ok[a][b] }
+    `
   expect pairs_with(helpers, `from := u.mode; if can(from, m) && t.mode == from { t.mode = m }`)
     == "AB BC"
 }
@@ -91,7 +95,8 @@ test "both keys of a lookup stay together" {
 test "a key may be a struct or an array, however it's made" {
   helpers = `
     import "slices"; type edge struct{ from, to M }; type deep struct{ e edge; on bool }
-    var edges = map[edge]bool{{to: B}: true, {B, C}: true, {C, A}: false}; var list = []edge{{A, B}, {B, C}}
+    var edges = map[edge]bool{{to: B}: true, {B, C}: true, {C, A}: false}
+    var list = []edge{{A, B}, {B, C}}
     var pairs = map[[2]M]bool{{1: B}: true, {B, C}: true}
     var deeps = map[deep]bool{{e: edge{A, B}}: true, {e: edge{B, C}}: true, {edge{C, A}, true}: true}
     func has(e edge) bool { return edges[e] }; func (t *T) get() M { return t.mode }
@@ -170,7 +175,8 @@ test "a loop over an array's indexes doesn't read the array, so it can't panic" 
 
 test "a promoted method gets the part of the entry that it's declared on" {
   helpers = `
-    type edge struct{ to M }; func (e edge) target() M { return e.to }; func (m M) same() M { return m }
+    type edge struct{ to M }; func (e edge) target() M { return e.to }
+    func (m M) same() M { return m }
     var rules = []struct{ from M; edge; M }{{A, edge{B}, C}}
     `
   expect pairs_with(helpers, `t.mode = rules[t.mode].target()`) == "AB"

@@ -96,15 +96,20 @@ KINDS = {
         func (t *T) rule() rule { return rules[$f] }"""),
     "table behind an error": Kind("if t.check(m) == nil { SET m; BLOCK }", """
         var allowed = map[M]map[M]struct{}{$a: {$b: {}, $c: {}}, $c: {$a: {}}}
-        func (t *T) check(m M) error { row := allowed[$f]; if _, ok := row[m]; ok { return nil }; return errors.New("") }"""),
+        func (t *T) check(m M) error {
+          row := allowed[$f]; if _, ok := row[m]; ok { return nil }; return errors.New("")
+        }"""),
     "struct as a key": Kind("if _, ok := edges[edge{$f, m}]; ok { SET m; } else { BLOCK }", """
-        type edge struct{ from, to M }; var edges = map[edge]struct{}{{$a, $b}: {}, {$a, $c}: {}, {to: $a, from: $b}: {}}"""),
-    "list that's searched": Kind("{ ok := slices.Contains(lists[$f], m); if $f == $a { BLOCK }; if ok { SET m; } }", LISTS),
+        type edge struct{ from, to M }
+        var edges = map[edge]struct{}{{$a, $b}: {}, {$a, $c}: {}, {to: $a, from: $b}: {}}"""),
+    "list that's searched": Kind("{ ok := slices.Contains(lists[$f], m); if $f == $a { BLOCK }; if ok { SET m; } }",
+                                 LISTS),
     "event that's passed on": Kind(f"{tracing.call('t', 'fire', '1')}\nBLOCK\n{tracing.call('t', 'fire', '2')}", """
         type event int; var on = map[M]map[event]M{$a: {1: $b, 2: $c}, $b: {2: $a}}
         func (t *T) fire(e event«, via string») { if _, ok := on[$f][e]; ok { SET on[$f][e]; } }"""),
     "loop over rules": Kind("for _, r := range rules { if r.from == $f { SET r.to; } }; BLOCK", RULES),
-    "first rule that fits": Kind("for i := range rules { if rules[i].from $op $f { SET rules[i].to; return } }; BLOCK", RULES),
+    "first rule that fits": Kind("for i := range rules { if rules[i].from $op $f { SET rules[i].to; return } }; BLOCK",
+                                 RULES),
     "rule that's found": Kind("if from, to, ok := find(m); ok && from == $f { SET to; } else { BLOCK }", RULES + """
         func find(m M) (from, to M, ok bool) {
           for _, r := range rules { if r.to == m { from, to, ok = r.from, r.to, true } }

@@ -6,7 +6,8 @@ import subprocess
 import time
 
 MODES = [f"M{number}" for number in range(30)]
-HEAD = [f"package p; import `errors`; type M int; const (M0 M = iota; {'; '.join(MODES[1:])}); type T struct{{ mode M }}"]
+HEAD = [f"package p; import `errors`; type M int; const (M0 M = iota; {'; '.join(MODES[1:])}); "
+        "type T struct{ mode M }"]
 NEED = 'func (t *T) need(m M) error { if t.mode != m { return errors.New("") }; return nil }'
 
 

@@ -106,4 +106,5 @@ class GuardGenerator(VariedGenerator):
         own = self.layout.field("t")
         return [*super().declarations(), *self.tables(), HELPING,
                 f"func (t *T) need(m M) error {{ if {own} != m {{ return errQuiet }}; return nil }}",
-                f"func (t *T) exact() *refusal {{ if {own} == {self.constant()} {{ return nil }}; return &refusal{{}} }}"]
+                f"func (t *T) exact() *refusal {{\n"
+                f"if {own} == {self.constant()} {{ return nil }}; return &refusal{{}} }}"]

@@ -1,10 +1,10 @@
 # Notes
 
 ## Open questions
-- Should a plain string or number be a mode if it's only a key that the mode is looked up by? The ticket only
-  makes a mode of a constant that a table can store, so for now it isn't one, and no row starts from it.
-- Should a table stay fixed if it's sliced, as in `slices.Contains(live[:], m)`, or handed to one of the
-  package's own helpers that only reads it? The ticket's list of reads has neither, so for now it doesn't.
+- Should `--brief` fold rows that have the same two modes, but whose assignments are on different lines? The
+  ticket folds by the modes alone, and has the row cite "the assignment". Citing one line for both would break
+  rule 4, and could make two assignments in a row one transition, against rule 3. So for now each line keeps a
+  row of its own, and such a change of mode is shown more than once. The other way is one row that lists them all.
 
 ## Rules that must always hold
 1. No transition that the named controller can make is left out of the table, however it's reached, given
@@ -22,6 +22,8 @@
 10. A lookup table that may be changed never rules out a transition.
 11. A transition that a fixed table, a returned error or a stored test rules out has no row, so it's never
     called forbidden, and hides no fault. README.md gives the forms.
+12. `--brief` never changes the findings, the notes or the exit code.
+13. A folded row never shows a condition that one of its ways lacks.
 
 ## Other rules
 - Imports are accepted, but nothing outside the package is read. A field whose own type is imported is
@@ -37,6 +39,8 @@
 - Taking a lock or using a channel cancels a guard. Anywhere else, other goroutines are assumed to leave
   the mode alone.
 - Assigning the current mode again is listed, but it's never forbidden, and it isn't a way out.
+- A folded row shows a shared condition once, even if its first way has it twice.
+- The send in a `select`, as in `ch <- a && b`, is one condition, since `a` and `b` needn't hold.
 - The design's format is the one in README.md.
 - The field has to be an integer or a string. One with no modes is refused, and so is a declared mode
   whose value is imported.

@@ -81,12 +81,14 @@ t.mode = on[t.mode][event]
 for _, r := range rules { if r.from == t.mode { t.mode = r.to } }
 ```
 A key that isn't known may pick any entry, or none. A key that a map lacks gives zero, which may be a mode,
-and an index out of range panics. A constant that a fixed table can store in the field is a mode.
+and an index out of range panics. A constant that a fixed table can store in the field is a mode. A plain
+string or number that's only a table's key isn't a mode, so no row starts from it.
 
-No other table narrows. That includes one that's exported, written, sliced or pointed at, and one that's
-handed to other code, even in part and even to your own helper, unless that part is a plain copy. If the
-mode looks it up, or is compared with or given one of its entries, it gets this note, which doesn't change
-the exit code:
+A table that's sliced, as in `slices.Contains(live[:], m)`, or handed to a helper, even one of your own that
+only reads it, isn't fixed. Nor is one that's exported, written, pointed at or handed to other code, even in
+part. Handing on a plain copy, such as an array of modes, does no harm. A table that isn't fixed doesn't
+narrow. If the mode looks it up, or is compared with or given one of its entries, it gets this note, which
+doesn't change the exit code:
 ```text
 stat.go:21: this table may be changed, so it doesn't narrow the modes
 ```

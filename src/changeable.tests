@@ -73,6 +73,12 @@ test "an array is changed through a slice of it, but not through a copy" {
   expect not is_noted(`var live = [3]bool{}`, guard + `own := live; hw.Fill(own[:], live)`)
 }
 
+test "a table isn't fixed if it's sliced or handed to a helper, even to be read" {
+  expect is_noted(`var live = [1]M{A}`, `if slices.Contains(live[:], t.mode) { t.mode = B }`)
+  helper = `var live = map[M]bool{A: true}; func has(set map[M]bool, m M) bool { return set[m] }`
+  expect is_noted(helper, `if has(live, t.mode) { t.mode = B }`)
+}
+
 test "a table is fixed if it's only read, or only a plain copy is handed on" {
   expect not may_change(
     each(

@@ -38,6 +38,19 @@ the modes with no way out.
 
 It exits with 0 if it finds no fault, 1 if it finds any, and 2 if it can't understand its input.
 
+## A brief table
+Each chain of calls gets a row of its own. With `--brief`, the rows under "Transitions" that have the same
+two modes and assignment fold into one, which stands where the first of them stood:
+```text
+  Idle  -> Heating  stat.go:13 (2 ways)  when s.mode == Idle
+```
+It says how many rows it stands for, and has the conditions that all of them have, in the first one's
+order. Conditions are compared by their text, between one `&&` and the next, and one in parentheses counts
+as a whole. A row with no repeat keeps its calls and conditions, and the heading counts the rows shown.
+
+Assignments on different lines don't fold together, so each line that makes a change is still cited. The
+other sections and the exit code stay as they are, and "Forbidden transitions" has every row in full.
+
 ## The design
 ```text
 Idle -> Heating, Cooling   # either side may be a list

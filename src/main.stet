@@ -1,4 +1,4 @@
-// statemap PACKAGE FIELD [--design FILE]
+// statemap PACKAGE FIELD [--design FILE] [--brief]
 //
 // Prints the transitions of a Go package's mode field, and how they differ from the design's.
 import cli
@@ -17,6 +17,7 @@ data Options {
   design: cli.File?,          // the transitions that are allowed
   tags: List<Text> = [],      // a build tag to set
   excluded: List<Text> = [],  // a constant that isn't a mode, such as numModes
+  brief: Bool,                // fold the rows that have the same two modes and assignment
 }
 
 Options is cli.Cli {
@@ -74,7 +75,7 @@ fn run(options: Options) -> Bool {
           any design.parse(_, modes) returned parsed { modes == table.modes and plan == parsed }
         }
         and result == differences.is_clean(plan)
-        and io.printed() == report.text(table, plan, differences).bytes
+        and io.printed() == report.text(table, plan, differences, options.brief).bytes
     }
   }
 
@@ -86,7 +87,7 @@ fn run(options: Options) -> Bool {
 
   intended: Design? = if options.design is some(file) { read_design(file, code) } else { none }
   found = findings.compare(code, intended)
-  io.write_stdout(report.text(code, intended, found))
+  io.write_stdout(report.text(code, intended, found, options.brief))
   found.is_clean(intended)
 }
 

@@ -4,6 +4,7 @@ import unicode
 import ./design { Design }
 import ./findings { Findings }
 import ./flow { Place, Site }
+import ./folding
 import ./machine { Machine, Mode, Transition }
 
 fn cite(place: Place) -> Text { "{place.file}:{place.line}" }
@@ -12,19 +13,24 @@ fn cite_with_calls(site: Site) -> Text {
   ([site.place] + site.calls.reversed()).map(place => cite(place)).join(" via ")
 }
 
-fn transition_lines(transitions: [Transition], names: [Text]) -> List<Text> {
-  rows = transitions.map(row => {
-    when = if row.conditions.is_empty() { "" } else { "when {row.conditions.join(" && ")}" }
-    cells: List<Text> = [
-      names[row.change.from],
-      "-> {names[row.change.to]}",
-      cite_with_calls(row.site),
-      when,
-    ]
-    cells
-  })
+fn cells(row: Transition, citation: Str, names: [Text]) -> List<Text> {
+  when = if row.conditions.is_empty() { "" } else { "when {row.conditions.join(" && ")}" }
+  [names[row.change.from], "-> {names[row.change.to]}", citation, when]
+}
 
+fn lined_up(rows: [List<Text>]) -> List<Text> {
   unicode.format_table(rows, []).lines().map(line => copy line.trim_end())
+}
+
+fn transition_lines(transitions: [Transition], names: [Text]) -> List<Text> {
+  lined_up(transitions.map(row => cells(row, cite_with_calls(row.site), names)))
+}
+
+fn brief_lines(transitions: [Transition], names: [Text]) -> List<Text> {
+  lined_up(folding.fold(transitions).map(folded => {
+    ways = if folded.way_count > 1 { " ({folded.way_count} ways)" } else { "" }
+    cells(folded.row, cite_with_calls(folded.row.site) + ways, names)
+  }))
 }
 
 // Every line passes through here, since names and conditions come from files that may be hostile.
@@ -44,14 +50,17 @@ fn dead_end_line(name: Str, mode: Mode, design: Design?) -> Text {
   }
 }
 
-pub fn text(machine: Machine, design: Design?, findings: Findings) -> Text {
+pub fn text(machine: Machine, design: Design?, findings: Findings, is_brief: Bool) -> Text {
   modes = machine.modes.map(mode => mode.names[0])
   absent = design?.absent else []
   names = modes + absent
-  var sections: List<Text> = [
-    section("Modes", modes),
-    section("Transitions", transition_lines(machine.transitions, names)),
-  ]
+  rows = if is_brief {
+    brief_lines(machine.transitions, names)
+  } else {
+    transition_lines(machine.transitions, names)
+  }
+
+  var sections: List<Text> = [section("Modes", modes), section("Transitions", rows)]
 
   if design is not none {
     missing = findings.missing.map(change => "{names[change.from]} -> {names[change.to]}")

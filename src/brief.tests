@@ -265,3 +265,224 @@ test "the notes stay" with scenarios {
     """
   expect_run(". Stat.mode --brief", [("stat.go", code)], CommandResult { stdout })
 }
+
+test "a furnace's 38 rows fold into its 13 changes of mode" with scenarios {
+  code = `
+    package furnace
+
+    import (
+      "context"
+      "errors"
+      "fmt"
+      "log"
+      "sync"
+      "time"
+    )
+
+    type State uint8
+
+    const (
+      StateOff State = iota
+      StateIdle
+      StatePurge
+      StateIgnite
+      StateBurn
+      StateLockout
+    )
+
+    var names = [...]string{"off", "idle", "purge", "ignite", "burn", "lockout"}
+
+    func (s State) String() string { return names[s] }
+
+    var legal = map[State][]State{
+      StateOff:     {StateIdle},
+      StateIdle:    {StateOff, StatePurge, StateLockout},
+      StatePurge:   {StateIgnite, StateIdle, StateLockout},
+      StateIgnite:  {StateBurn, StatePurge, StateLockout},
+      StateBurn:    {StatePurge, StateLockout},
+      StateLockout: {StateOff},
+    }
+
+    var ErrIllegal = errors.New("illegal transition")
+
+    type Sensors struct {
+      Call, Flame, Limit, Draft bool
+      CO                        int
+    }
+
+    type Furnace struct {
+      mu    sync.Mutex
+      state State
+      since time.Time
+      tries int
+    }
+
+    func (f *Furnace) check(to State) error {
+      for _, s := range legal[f.state] {
+        if s == to {
+          return nil
+        }
+      }
+      return fmt.Errorf("%v to %v: %w", f.state, to, ErrIllegal)
+    }
+
+    func (f *Furnace) enter(to State) error {
+      if err := f.check(to); err != nil {
+        return err
+      }
+      log.Printf("%v -> %v", f.state, to)
+      f.state = to
+      f.since = time.Now()
+      return nil
+    }
+
+    func (f *Furnace) trip(why string) {
+      log.Print(why)
+      _ = f.enter(StateLockout)
+    }
+
+    func (f *Furnace) safety(s Sensors) bool {
+      firing := f.state == StateIgnite || f.state == StateBurn
+      switch {
+      case s.Limit:
+        f.trip("limit")
+      case s.CO > 50:
+        f.trip("co")
+      case firing && !s.Draft:
+        f.trip("draft")
+      default:
+        return true
+      }
+      return false
+    }
+
+    func (f *Furnace) step(s Sensors) {
+      f.mu.Lock()
+      defer f.mu.Unlock()
+      if !f.safety(s) {
+        return
+      }
+      switch f.state {
+      case StateIdle:
+        if s.Call {
+          f.enter(StatePurge)
+        }
+      case StatePurge:
+        if time.Since(f.since) < 30*time.Second {
+          return
+        }
+        if s.Call {
+          f.enter(StateIgnite)
+        } else {
+          f.enter(StateIdle)
+        }
+      case StateIgnite:
+        if s.Flame {
+          f.enter(StateBurn)
+        } else if f.tries++; f.tries > 3 {
+          f.trip("no flame")
+        } else {
+          f.enter(StatePurge)
+        }
+      case StateBurn:
+        if !s.Call || !s.Flame {
+          f.enter(StatePurge)
+        }
+      }
+    }
+
+    func (f *Furnace) Poll(s Sensors) { f.step(s) }
+
+    func (f *Furnace) Run(ctx context.Context, in <-chan Sensors) {
+      for {
+        select {
+        case <-ctx.Done():
+          return
+        case s := <-in:
+          f.step(s)
+        }
+      }
+    }
+
+    func (f *Furnace) Power(on bool) error {
+      f.mu.Lock()
+      defer f.mu.Unlock()
+      if on {
+        return f.enter(StateIdle)
+      }
+      return f.enter(StateOff)
+    }
+    `
+  allowed = `
+    StateOff -> StateIdle
+    StateIdle -> StateOff, StatePurge
+    StatePurge -> StateIgnite, StateIdle
+    StateIgnite -> StateBurn, StatePurge
+    StateBurn -> StatePurge
+    StateIdle, StatePurge, StateIgnite, StateBurn -> StateLockout
+    StateLockout -> StateOff
+    `
+  stdout = """
+    Modes: 6
+      StateOff
+      StateIdle
+      StatePurge
+      StateIgnite
+      StateBurn
+      StateLockout
+
+    Transitions: 13
+      StateOff      -> StateIdle     f.go:64 via f.go:141  when on && err == nil
+      StateIdle     -> StateOff      f.go:64 via f.go:143  when !on && err == nil
+      StateIdle     -> StatePurge    f.go:64 (2 ways)      when !s.Limit && !(s.CO > 50) && !(firing && !s.Draft) && f.safety(s) && f.state == StateIdle && s.Call && err == nil
+      StateIdle     -> StateLockout  f.go:64 (4 ways)      when err == nil
+      StatePurge    -> StateIdle     f.go:64 (3 ways)      when err == nil
+      StatePurge    -> StateIgnite   f.go:64 (2 ways)      when !s.Limit && !(s.CO > 50) && !(firing && !s.Draft) && f.safety(s) && f.state == StatePurge && !(time.Since(f.since) < 30 * time.Second) && s.Call && err == nil
+      StatePurge    -> StateLockout  f.go:64 (4 ways)      when err == nil
+      StateIgnite   -> StatePurge    f.go:64 (2 ways)      when !s.Limit && !(s.CO > 50) && !(firing && !s.Draft) && f.safety(s) && f.state == StateIgnite && !s.Flame && !(f.tries > 3) && err == nil
+      StateIgnite   -> StateBurn     f.go:64 (2 ways)      when !s.Limit && !(s.CO > 50) && !(firing && !s.Draft) && f.safety(s) && f.state == StateIgnite && s.Flame && err == nil
+      StateIgnite   -> StateLockout  f.go:64 (8 ways)      when err == nil
+      StateBurn     -> StatePurge    f.go:64 (2 ways)      when !s.Limit && !(s.CO > 50) && !(firing && !s.Draft) && f.safety(s) && f.state == StateBurn && (!s.Call || !s.Flame) && err == nil
+      StateBurn     -> StateLockout  f.go:64 (6 ways)      when err == nil
+      StateLockout  -> StateOff      f.go:64 via f.go:143  when !on && err == nil
+
+    Forbidden transitions: none
+
+    Missing transitions: none
+
+    Modes with no way out: none
+
+    """
+  files: [(Str, [u8])] = [("f.go", code), ("design.txt", allowed)]
+  expect_run(". Furnace.state --design design.txt --brief", files, CommandResult { stdout })
+}
+
+test "each line that makes a change is still cited" with scenarios {
+  code = `
+    package p; type M int; const (A M = iota; B); type T struct{ mode M }
+    func (t *T) on() { if t.mode == A { t.mode = B } }
+    func (t *T) F() { t.on() }
+    func (t *T) G() { t.on() }
+    func (t *T) H() {
+      t.mode = A
+      t.mode = A
+      t.mode = B
+    }
+    `
+  stdout = """
+    Modes: 2
+      A
+      B
+
+    Transitions: 5
+      A  -> A  t.go:6
+      A  -> A  t.go:7
+      A  -> B  t.go:2 (2 ways)  when t.mode == A
+      A  -> B  t.go:8
+      B  -> A  t.go:6
+
+    Modes with no way out: none
+
+    """
+  expect_run(". T.mode --brief", [("t.go", code)], CommandResult { stdout })
+}

@@ -41,6 +41,11 @@ def follows(test, answer, facts):
     return False
 
 
+def parts(condition):
+    """Returns what a printed condition joins by &&. The added part keeps a lone (a && b) whole."""
+    return {ast.dump(part) for part in parse(f"{condition} && true").values[:-1]} if condition else set()
+
+
 def held(condition, answers):
     """`answers` has a (text, answer) for each test that the run made."""
     return follows(parse(condition or "true"), True, {fact(parse(text), answer) for text, answer in answers})

@@ -11,16 +11,17 @@ HEAD = [f"package p; import `errors`; type M int; const (M0 M = iota; {'; '.join
 NEED = 'func (t *T) need(m M) error { if t.mode != m { return errors.New("") }; return nil }'
 
 
-def check(name, lines, expected, field="T.mode"):
-    """`expected` has a (from, to, line) for each transition."""
+def check(name, lines, expected, field="T.mode", options=()):
+    """`expected` has a (from, to, line) for each transition. Returns the report."""
     with open("p.go", "w") as file:
         file.write("\n".join(lines))
     start = time.monotonic()
-    result = subprocess.run([os.environ["PROGRAM"], "p.go", field], capture_output=True, text=True)
+    result = subprocess.run([os.environ["PROGRAM"], "p.go", field, *options], capture_output=True, text=True)
     assert result.stderr == "", f"{name}: {result.stderr}"
     rows = re.findall(r"^  (\w+) +-> (\w+) +p\.go:(\d+)", result.stdout, re.M)
     assert {(a, b, int(line)) for a, b, line in rows} == expected, f"{name}: the table is wrong"
     print(f"{name}: {len(rows)} rows in {time.monotonic() - start:.1f} s")
+    return result.stdout
 
 
 def guarded_assignments(name, count, first, each, last):
@@ -76,6 +77,16 @@ def large_tables(count):
     ], {(a, b, line) for a, _, b in rules for line in (2, 3)})
 
 
+def many_ways(count, width):
+    """One assignment has `count` ways, which share `width` conditions and have one of their own."""
+    shared = " && ".join(f"on[{n}]" for n in range(width))
+    lines = HEAD + ["func (t *T) set() { t.mode = M1 }"]
+    lines += [f"func (t *T) F{n}(on []bool, e int) {{ if t.mode == M0 && e == {n} && {shared} {{ t.set() }} }}"
+              for n in range(count)]
+    report = check(f"{count} ways with {width} conditions", lines, {("M0", "M1", 2)}, options=["--brief"])
+    assert f"Transitions: 1\n  M0  -> M1  p.go:2 ({count} ways)  when t.mode == M0 && {shared}\n\n" in report
+
+
 guarded_assignments("many methods", 30_000, "",
                     "func (t *T) F{n}() {{ if t.mode == {source} {{ t.mode = {target} }} }}", "")
 guarded_assignments("one long loop", 3_000, "func (t *T) F(events []int) { for _, e := range events {",
@@ -90,3 +101,5 @@ doubling_checks(40)
 live_tests(40)
 large_tables(128)
 large_tables(3_000)
+many_ways(30_000, 3)
+many_ways(10, 1_000)

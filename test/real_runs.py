@@ -3,7 +3,8 @@
 
 Makes up random packages, and runs a traced copy of each that logs every assignment to the mode. Each
 one that really happens has to have a row, with its line, the calls that led to it, and only conditions
-that held on the way. Usage: real_runs.py [COUNT [FIRST_SEED]]
+that held on the way. With --brief it needs its line and such conditions too.
+Usage: real_runs.py [COUNT [FIRST_SEED]]
 """
 from collections import defaultdict
 
@@ -43,11 +44,29 @@ def check_rows(name, stores, rows):
         assert any(conditions.held(when, store.answers) for when in printed), f"{name}: {store} breaks {printed}"
 
 
+def check_brief(name, package, stores):
+    (full_code, full), (brief_code, brief) = tracing.run(name, package), tracing.run(name, package, "--brief")
+    ways = defaultdict(list)
+    for row in map(tracing.read_row, full.pop("Transitions")):
+        ways[row[:3]].append(row)
+    rows = [tracing.read_row(line) for line in brief.pop("Transitions")]
+    assert (brief_code, brief) == (full_code, full), f"{name}: --brief changes more than the table"
+    assert [(row[:3], row.way_count) for row in rows] == [(key, len(ways[key])) for key in ways], f"{name}: {rows}"
+    for row in rows:
+        assert ways[row[:3]] == [row] or row.way_count > 1 and row.via == [], f"{name}: {row} has the wrong calls"
+        for way in ways[row[:3]]:
+            assert conditions.parts(row.when) <= conditions.parts(way.when), f"{name}: {row} says more than {way}"
+    printed = {row[:3]: row.when for row in rows}
+    for store in stores:
+        assert conditions.held(printed[store[:3]], store.answers), f"{name}: {store} breaks {printed[store[:3]]}"
+
+
 def check_package(name, package, stores, report):
     """Returns how many transitions were seen to happen, and how many were reported."""
     check_modes(name, package.modes, stores, report)
     transitions = [store for store in stores if store.source in report.modes and store.target in report.modes]
     check_rows(name, transitions, report.rows)
+    check_brief(name, package, transitions)
     return len({store[:3] for store in transitions}), len({row[:3] for row in report.rows})
 
 

@@ -19,7 +19,7 @@ Package = namedtuple("Package", "files driver modes layout run_count", defaults=
 # `answers` has a (text, answer) for each test since the driver last called trace.Enter.
 Store = namedtuple("Store", "source target place calls answers")
 
-Row = namedtuple("Row", "source target place via when")
+Row = namedtuple("Row", "source target place via when way_count")
 Report = namedtuple("Report", "modes rows notes")
 
 TRACE = r"""package trace
@@ -186,19 +186,25 @@ def real_stores(name, package):
 
 
 def read_row(line):
-    cells = re.fullmatch(r"(\S+) +-> (\S+) +(\S+)((?: via \S+)*)(?: +when (.*))?", line)
-    source, target, place, via, when = cells.groups()
-    return Row(source, target, place, via.split()[1::2], when)
+    cells = re.fullmatch(r"(\S+) +-> (\S+) +(\S+)((?: via \S+)*)(?: \((\d+) ways\))?(?: +when (.*))?", line)
+    source, target, place, via, way_count, when = cells.groups()
+    return Row(source, target, place, via.split()[1::2], when, int(way_count or 1))
 
 
-def report(name, package):
+def run(name, package, *options):
+    """Returns the exit code, and each section's lines by its title."""
     for file, code in package.files.items():
         write(f"plain/{name}/{file}", plain(code))
-    options = [f"--exclude={limit}" for limit in package.modes.limits]
+    options += tuple(f"--exclude={limit}" for limit in package.modes.limits)
     result = subprocess.run([os.environ["PROGRAM"], f"plain/{name}", package.layout.field("T"), *options],
                             capture_output=True, encoding="utf-8")
     assert result.returncode in (0, 1), f"{name}: {result.stderr}"
     sections = {text.split(":")[0]: text.strip().split("\n  ")[1:] for text in result.stdout.split("\n\n")}
+    return result.returncode, sections
+
+
+def report(name, package):
+    _, sections = run(name, package)
     return Report(sections["Modes"], [read_row(line) for line in sections["Transitions"]], sections.get("Notes", []))
 
 

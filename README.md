@@ -165,6 +165,12 @@ src/ tracks the modes through those graphs, and does the rest.
 - The command prints the report of those findings, and exits with 0 or 1 by that verdict. It gives no
   verdict, and exits with 2, if reading a file fails, the package or the design is refused, or there are
   no modes.
+- Whether or not it's brief, the report of that table ends with the same findings and notes, and the exit
+  code goes by the same verdict.
+- Folding keeps a row for each change of mode and each line that makes it. A row with no repeat is unchanged.
+  A folded one has the number of its ways, and exactly the conditions that all of them have. Splitting a
+  guard's text into conditions is only tested. So are the order of rows and conditions, that neither is
+  shown twice, and how the folded rows are printed.
 
 **Checked on every run:** the search for the conditions on the way to each step isn't proved. Its answer
 is checked against the graph, and the command panics if that fails. The proof about conditions rests on
@@ -184,6 +190,7 @@ that check.
 | Which constants are modes | src/machine.tests and src/owners.tests cross the ways to choose, check, compare and store one |
 | No condition on the way is left out | src/guards.tests compares drawn graphs with a plain search |
 | Reading the design, and the report's text | src/main.tests takes drawn designs from their text to the report and the exit code |
+| The brief table | src/folding.tests compares drawn rows with a plain model, src/conditions.tests splits guards with brackets, quotes and sends, and src/brief.tests has whole reports. test/real_runs.py checks that a folded row's conditions really held, and that nothing else in the report changes |
 | Tracking ends, and large packages work | test/large.py checks whole tables of up to 30,000 assignments, and lookup tables of 3,000 rules |
 | Choosing the files, passing the options on, accepting good input and refusing bad Go, the notes, and goroutines, locks, channels, type switches and generic controllers | Written examples |
 

@@ -50,18 +50,16 @@ fn dead_end_line(name: Str, mode: Mode, design: Design?) -> Text {
   }
 }
 
-pub fn text(machine: Machine, design: Design?, findings: Findings, is_brief: Bool) -> Text {
-  modes = machine.modes.map(mode => mode.names[0])
+// The code's modes come first, and then those that only the design has.
+fn names_of(machine: Machine, design: Design?) -> List<Text> {
+  machine.modes.map(mode => mode.names[0]) + (design?.absent else [])
+}
+
+// All the sections after the table of transitions.
+fn findings_and_notes(machine: Machine, design: Design?, findings: Findings) -> Text {
+  names = names_of(machine, design)
   absent = design?.absent else []
-  names = modes + absent
-  rows = if is_brief {
-    brief_lines(machine.transitions, names)
-  } else {
-    transition_lines(machine.transitions, names)
-  }
-
-  var sections: List<Text> = [section("Modes", modes), section("Transitions", rows)]
-
+  var sections = List<Text>()
   if design is not none {
     missing = findings.missing.map(change => "{names[change.from]} -> {names[change.to]}")
     sections.push(section("Forbidden transitions", transition_lines(findings.forbidden, names)))
@@ -80,4 +78,19 @@ pub fn text(machine: Machine, design: Design?, findings: Findings, is_brief: Boo
   if not notes.is_empty() { sections.push(section("Notes", notes)) }
 
   sections.join("\n")
+}
+
+pub fn text(machine: Machine, design: Design?, findings: Findings, is_brief: Bool) -> Text {
+  // A brief report ends with the same findings and notes as a full one.
+  claim result.ends_with(findings_and_notes(machine, design, findings))
+
+  names = names_of(machine, design)
+  rows = if is_brief {
+    brief_lines(machine.transitions, names)
+  } else {
+    transition_lines(machine.transitions, names)
+  }
+
+  modes = section("Modes", names[..machine.modes.size])
+  "{modes}\n{section("Transitions", rows)}\n" + findings_and_notes(machine, design, findings)
 }

@@ -4,7 +4,7 @@ import unicode
 import ./design { Design }
 import ./findings { Findings }
 import ./flow { Place, Site }
-import ./folding
+import ./folding { Folded }
 import ./machine { Machine, Mode, Transition }
 
 fn cite(place: Place) -> Text { "{place.file}:{place.line}" }
@@ -13,24 +13,28 @@ fn cite_with_calls(site: Site) -> Text {
   ([site.place] + site.calls.reversed()).map(place => cite(place)).join(" via ")
 }
 
+fn cite_with_ways(folded: Folded) -> Text {
+  ways = if folded.way_count > 1 { " ({folded.way_count} ways)" } else { "" }
+  cite_with_calls(folded.row.site) + ways
+}
+
 fn cells(row: Transition, citation: Str, names: [Text]) -> List<Text> {
   when = if row.conditions.is_empty() { "" } else { "when {row.conditions.join(" && ")}" }
   [names[row.change.from], "-> {names[row.change.to]}", citation, when]
 }
 
-fn lined_up(rows: [List<Text>]) -> List<Text> {
+fn transition_lines(
+  transitions: [Transition],
+  names: [Text],
+  is_brief: Bool = false,
+) -> List<Text> {
+  rows = if is_brief {
+    folding.fold(transitions).map(folded => cells(folded.row, cite_with_ways(folded), names))
+  } else {
+    transitions.map(row => cells(row, cite_with_calls(row.site), names))
+  }
+
   unicode.format_table(rows, []).lines().map(line => copy line.trim_end())
-}
-
-fn transition_lines(transitions: [Transition], names: [Text]) -> List<Text> {
-  lined_up(transitions.map(row => cells(row, cite_with_calls(row.site), names)))
-}
-
-fn brief_lines(transitions: [Transition], names: [Text]) -> List<Text> {
-  lined_up(folding.fold(transitions).map(folded => {
-    ways = if folded.way_count > 1 { " ({folded.way_count} ways)" } else { "" }
-    cells(folded.row, cite_with_calls(folded.row.site) + ways, names)
-  }))
 }
 
 // Every line passes through here, since names and conditions come from files that may be hostile.
@@ -85,12 +89,7 @@ pub fn text(machine: Machine, design: Design?, findings: Findings, is_brief: Boo
   claim result.ends_with(findings_and_notes(machine, design, findings))
 
   names = names_of(machine, design)
-  rows = if is_brief {
-    brief_lines(machine.transitions, names)
-  } else {
-    transition_lines(machine.transitions, names)
-  }
-
   modes = section("Modes", names[..machine.modes.size])
-  "{modes}\n{section("Transitions", rows)}\n" + findings_and_notes(machine, design, findings)
+  transitions = section("Transitions", transition_lines(machine.transitions, names, is_brief))
+  "{modes}\n{transitions}\n{findings_and_notes(machine, design, findings)}"
 }

@@ -142,35 +142,36 @@ plant.go:27: this may change another controller than the one named, but it count
 ```
 
 ## What's proved and what's tested
-The Go code in goflow/ uses go/parser and go/types to turn the package into flow graphs. The Stet code in
-src/ tracks the modes through those graphs, and does the rest.
+The Go code in goflow/ uses go/parser and go/types to turn the package into flow graphs, which hold its tests
+and assignments of the mode. The Stet code in src/ tracks the modes through those graphs, and does the rest.
 
-**Proved,** for any flow graphs and constants that the Go code gives, and for calls that return:
-- The modes are those constants, in order. One that's marked as only coming by a variable is among them
-  exactly when tracking finds it stored by name, in the named controller's graphs or in those that are
-  given for others. That it finds each such constant is only tested.
-- Whenever a run through one of the named controller's graphs assigns one listed mode in another, whatever
-  mode it started in, the table has a row for it. The row has those two modes, so an intermediate one is
-  never hidden. It has the graph's line and calls for that assignment, and only conditions that the run has
-  passed.
-- Each row is a move that tracking found in one of those graphs, with that move's modes and assignment.
-  Tracking may still find a move that no run makes. Telling the controllers apart is only tested, and so
-  is turning lookup tables, errors and stored tests into a graph's steps.
+The proofs start from the graphs and the design as they were read. Reading them is only tested, and that
+includes finding the assignments and guards, following tables, errors and stored tests, and telling controllers
+apart. So a clean verdict doesn't prove that the Go code meets the design, and REVIEWS.md has cases where it
+doesn't. That the printed report shows each row and finding is only tested too.
+
+**Proved,** whenever the command finishes:
+- Each assignment that a run through the graphs can make, from one listed mode to another, has a row with those
+  two modes, its line and its calls. So a listed mode is never hidden between two assignments. The row only
+  has conditions that the run has passed.
+- Each row cites an assignment in the graphs, with two modes that tracking found there. It isn't proved that
+  any run makes that transition, so the table may have extra rows.
+- The listed modes are the constants that the Go code found, in order. One that only reaches the field through
+  a variable is listed exactly when tracking finds it stored in a controller. That tracking finds each of
+  those is only tested.
 - A row is forbidden exactly when it changes the mode in a way that the design doesn't allow, and a
   transition is missing exactly when the design allows it and no row has it.
 - A mode has no way out exactly when no row leads from it to another.
 - Against a design, the verdict is clean exactly when nothing is forbidden or missing, the code has all of
-  the design's modes, and each mode has a way out or is final. With none, it's clean exactly when each
+  the design's modes, and each mode has a way out or is final. With no design, it's clean exactly when each
   mode has a way out.
-- The command prints the report of those findings, and exits with 0 or 1 by that verdict. It gives no
-  verdict, and exits with 2, if reading a file fails, the package or the design is refused, or there are
-  no modes.
-- Whether or not it's brief, the report of that table ends with the same findings and notes, and the exit
-  code goes by the same verdict.
+- The command exits with 0 if the verdict is clean, and with 1 if it isn't. It gives no verdict, and exits with
+  2, if reading a file fails, the package or the design is refused, or there are no modes.
+- Given the same graphs and design, `--brief` doesn't change the findings, the notes or the exit code.
 - Folding keeps a row for each change of mode and each line that makes it. A row with no repeat is unchanged.
-  A folded one has the number of its ways, and exactly the conditions that all of them have. Splitting a
-  guard's text into conditions is only tested. So are the order of rows and conditions, that neither is
-  shown twice, and how the folded rows are printed.
+  A folded one has the number of its ways, and exactly the conditions whose printed text all of them share.
+  Different conditions can print alike, since a literal is shortened, as in `[]int{…}`. Splitting a guard at
+  `&&` is only tested, and so is showing rows and conditions in order and once each.
 
 **Checked on every run:** the search for the conditions on the way to each step isn't proved. Its answer
 is checked against the graph, and the command panics if that fails. The proof about conditions rests on

@@ -106,3 +106,129 @@ These give rows that mislead:
   `t.mode != m && !t.is(Heating) && t.mode == m && t.is(Idle)`.
 - `--brief` doesn't fold assignments on different lines, though the ticket asks for each change of mode once. So it
   does little for SPEC.md's controller, which assigns the mode in thirty places. This is NOTES.md's open question.
+
+## 2027-01-08, a second review, at fd05eda
+I read the code, and ran the built command on about 120 small packages that Go compiles. They had setters,
+aliases, overwrites, callbacks, generics, plain `int` and `string` fields, converted constants, `--exclude`, and odd
+names in the design. I also ran it on about 800 fields of Go's own library and tools, looking only for panics,
+refusals and slowness. Nothing panicked. The first review's bugs aren't repeated here.
+
+The command, the design, `Mode` and `T` are as above. Each case but 6 also has `Start`, and cases 1, 4, 5, 7 and 8
+have `Stop`:
+```go
+func (t *T) Start(hot bool) { if t.mode != Idle { return }; if hot { t.mode = Cooling } else { t.mode = Heating } }
+func (t *T) Stop() { t.mode = Idle }
+```
+
+### Bugs, worst first
+**1. Overwriting an array of controllers has no row and no note, if its length uses an imported constant.**
+```go
+type Plant struct{ zones [time.Saturday + 1]T }
+func (p *Plant) Restore(saved *Plant) { *p = *saved }
+```
+- Right: `Heating -> Cooling` and `Cooling -> Heating` are forbidden, and it exits with 1, as it does for `[7]T`
+  (rule 1). Or else the package is refused (rule 7). A real run took a zone from Heating to Cooling.
+- Got: nothing about `Restore`, and exit 0. So it is for `p.zones = saved.zones`, and for `json.Unmarshal(b, p)`
+  where both fields are exported.
+
+**2. A send that comes after a setter's assignment cancels the caller's guard, with no note.**
+```go
+type Plant struct{ heater *T }
+var events = make(chan Mode, 8)
+func (t *T) set(m Mode) { t.mode = m; events <- m }
+func (p *Plant) Stop() { if p.heater.mode == Heating { p.heater.set(Idle) } }
+```
+- Right: `Cooling -> Idle` is missing, Cooling has no way out, and it exits with 1, as it does without the send, or
+  with `h := p.heater`. Nothing runs between this known guard and its assignment.
+- Got: the row `Cooling -> Idle  when p.heater.mode == Heating`, no finding, no note, and exit 0.
+- It also fails correct code. `if p.heater.mode == Idle { p.heater.set(Cooling) }` gets a forbidden
+  `Heating -> Cooling`.
+- The guard is lost on a package's `var stat = &T{}` too, whether the setter ends with a send or with a hook such
+  as `t.on(t)`.
+
+**3. A guard is lost with no note when a wrapper that points to the controller is passed by value.**
+```go
+type Panel struct{ t *T }
+func (p Panel) set(m Mode) { p.t.mode = m }
+func (p Panel) Stop() { if p.t.mode == Heating { p.set(Idle) } }
+```
+- Right: as in bug 2, which is what it gives with `*Panel` receivers.
+- Got: the row `Cooling -> Idle  when p.t.mode == Heating`, no finding, no note, and exit 0.
+- So does `h := &p.h; if h.mode == Heating { p.h.mode = Idle }`, where the field `h` is a `T`.
+
+**4. Setting the pointer that FIELD starts with has no row and no note.** Here FIELD is `stat.mode`.
+```go
+var stat = &T{}
+func Cool() { stat = &T{mode: Cooling} }
+```
+- Right: `Heating -> Cooling` is forbidden, and it exits with 1, as it does for `Plant.stat.mode`, and for
+  `stat.mode` with `var stat = T{}`. NOTES.md says that setting a pointer that FIELD goes through is a transition.
+  Or else that FIELD is refused. In a real run, `stat.mode` went from Heating to Cooling.
+- Got: nothing about `Cool`, and exit 0.
+
+**5. An assignment has no row and no note if the field's struct has no name, and its type is written out again.**
+Here FIELD is `T.state.mode`, and `Start` and `Stop` use `t.state.mode`.
+```go
+type T struct{ state struct{ mode Mode } }
+func cool(s *struct{ mode Mode }) { s.mode = Cooling }
+func (t *T) Cool() { cool(&t.state) }
+```
+- Right: `Heating -> Cooling` is forbidden, and it exits with 1, as it does once the struct has a name (rule 1). A
+  real run made that transition.
+- Got: nothing about `cool`, and exit 0.
+
+**6. A constant that's passed to a setter isn't a mode, if the controller came from an imported call.** Here `mode`
+is a `string`, and the design is `idle -> heating` and `heating -> idle`.
+```go
+func (t *T) Tick() { if t.mode == "idle" { t.mode = "heating" } else { t.mode = "idle" } }
+func (t *T) set(m string) { t.mode = m }
+func Trip(all map[string]*T) { for t := range maps.Values(all) { t.set("fault") } }
+```
+- Right: `"fault"` is a mode, three transitions are forbidden, and it exits with 1, as it does for
+  `for _, t := range all`. README.md says that a constant that the field is given is a mode. A real run went from
+  heating to fault.
+- Got: two modes, no finding, and exit 0. The one note says that the value counts as every mode.
+
+**7. A guard outlasts a call of `fmt` that's given the controller, and changes its mode.**
+```go
+func (t *T) Scan(s fmt.ScanState, r rune) error { if t.mode == Idle { t.mode = Heating }; return nil }
+func (t *T) Cool(s string) { if t.mode == Idle { fmt.Sscan(s, t); t.mode = Cooling } }
+```
+- Right: `Heating -> Cooling` is forbidden, and it exits with 1 (rule 1). README.md lets outside code reach the
+  controller through a call's arguments. A real run made that transition.
+- Got: only `Idle -> Cooling` for that line, no note, and exit 0.
+
+**8. A constant loses its name in a conversion, so correct code fails.** Here `mode` is an `int32`, and `Start` and
+`Stop` have `int32(Idle)`, `int32(Heating)` and `int32(Cooling)`.
+- Right: the modes are Idle, Heating and Cooling, and it exits with 0, since the code makes just the design's changes.
+- Got: the modes `0`, `1` and `2`, four forbidden transitions, five missing ones, all three names under "Modes that
+  only the design has", and exit 1.
+- The name is also lost in `string(Heating)`, and in `Mode(Heating)` where `Heating` is untyped. With an `int` field,
+  `const target = Heating` in one function and `const target = Cooling` in another give two modes named `target`.
+
+### For the owner to decide
+I saw each of these. They may be deliberate, but each could hurt a user.
+
+These exit with 0 on faulty code:
+- Bug 6's `"fault"` is also lost if the setter assigns inside a closure, as in `t.locked(func() { t.mode = m })`, if
+  it calls itself with `t.set("fault")`, or in `t.mode = cmp.Or(m, "fault")`. There's only the "isn't known" note.
+- With an `int` field, `if m >= Idle && m <= Fault { t.mode = m }` and `t.mode >= Fault` don't make `Fault` a mode.
+  Nor is `Cooling` one in `const ( Idle Mode = "idle"; Heating = "heating"; Cooling = "cooling" )`, if it only
+  arrives through an exported setter.
+- In `if t.mode == Heating { t.mode = Idle }`, each of these in the guard's place gives Cooling a way out, with no
+  note: `slices.Contains([]Mode{Heating}, t.mode)`, `t.mode&Heating != 0`, a generic `is(t.mode, Heating)`, a local
+  closure `heating()`, and an earlier test that ends in a `*log.Logger`'s `Fatalf`.
+- Adding `defer slog.Debug("checked")` to README.md's `t.need` stops its error from narrowing, with no note.
+- An unexported `stop` that nothing calls counts as every mode's way out, with no note. So does
+  `for _, z := range p.zones { z.mode = Idle }`, which only changes copies.
+- `p.zones = append(p.zones[:0], T{mode: Cooling})` overwrites a controller, with no row and no note.
+
+These stop or fail correct code:
+- One unrelated helper such as `func clamp[N cmp.Ordered](v, lo, hi N) N` has the whole package refused, with
+  "invalid operation: v < lo (type parameter N cannot use operator <)". So does `Delay(5)` for
+  `type Delay time.Duration`. NOTES.md allows that, but the message reads as if the Go were wrong.
+- If `String` has a `*Mode` receiver, `t.mode.String()` counts as every transition, with a note.
+- The design line `Idle, Heating -> Heating, Idle` makes `Heating -> Heating` a missing transition.
+- A plain `int` field can be slow. Thirty methods that read a 60-entry sensor table through helpers took 3.4 s,
+  against under 0.1 s with a `Mode` field. `decimal.nd` in Go's internal/strconv, which is 134 KB, took 92 s and
+  3.9 GB, though that field isn't a real mode.

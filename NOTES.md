@@ -1,10 +1,7 @@
 # Notes
 
 ## Open questions
-- Should `--brief` fold rows that have the same two modes, but whose assignments are on different lines? The
-  ticket folds by the modes alone, and has the row cite "the assignment". Citing one line for both would break
-  rule 4, and could make two assignments in a row one transition, against rule 3. So for now each line keeps a
-  row of its own, and such a change of mode is shown more than once. The other way is one row that lists them all.
+None.
 
 ## Rules that must always hold
 1. No transition that the named controller can make is left out of the table, however it's reached, given
@@ -39,6 +36,7 @@
 - Taking a lock or using a channel cancels a guard. Anywhere else, other goroutines are assumed to leave
   the mode alone.
 - Assigning the current mode again is listed, but it's never forbidden, and it isn't a way out.
+- With `--brief`, each line that makes a change keeps its own row.
 - A folded row shows a shared condition once, even if its first way has it twice.
 - The send in a `select`, as in `ch <- a && b`, is one condition, since `a` and `b` needn't hold.
 - The design's format is the one in README.md.

@@ -104,6 +104,26 @@ test "what can't be understood is refused" with scenarios {
   })
 }
 
+const boost: Str = `package p; func (t *T) Boost() { t.mode = Cooling }`
+
+test "one file of a larger package is refused" with scenarios {
+  with_tool(() => {
+    write_file("p/boost.go", boost)
+    expect run_command("p/t.go T.mode")
+      == refusal("boost.go is in the same package as t.go, so give their folder")
+  })
+}
+
+test "a test, or a file that isn't built, doesn't get the named file refused" with scenarios {
+  with_tool(() => {
+    write_file("design", "Idle -> Heating\nHeating -> Cooling\nfinal Cooling\n")
+    alone = run_command("p/t.go T.mode --design design")
+    write_file("p/t_test.go", boost)
+    write_file("p/bench.go", "//go:build bench\n\n{boost}")
+    expect alone.exit_code == 0 and run_command("p/t.go T.mode --design design") == alone
+  })
+}
+
 test "control characters in the code don't reach the terminal" with scenarios {
   with_tool(() => {
     write_file(

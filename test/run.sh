@@ -22,6 +22,13 @@ echo 'package p; type M int; const Idle M = 0; type T struct{ mode M }' > t.go
 expect_exit 1 "$PROGRAM" . T.mode
 expect_text out 'Modes with no way out: 1'
 
+# The limits have to let it look beside a file, wherever that is.
+mkdir below
+echo 'package p; func (t *T) Stop() { t.mode = Idle }' > stop.go
+expect_exit 2 "$PROGRAM" t.go T.mode
+expect_text err 'stop.go is in the same package'
+(cd below && expect_exit 2 "$PROGRAM" ../t.go T.mode && expect_text err 'stop.go is in the same package')
+
 example=$(dirname "$0")/../example
 expect_exit 1 "$PROGRAM" "$example" Thermostat.mode --design "$example/design.txt"
 sed -n '/^Forbidden/,$p' out > findings

@@ -124,6 +124,33 @@ test "a test, or a file that isn't built, doesn't get the named file refused" wi
   })
 }
 
+// Leaves out the notes, since only a folder gets one for a file that isn't built.
+fn verdict_of(command: Str) -> (Int, Text) {
+  outcome = run_command(command)
+  (outcome.exit_code, outcome.stdout.cut_text("\nNotes:").0)
+}
+
+test "a file gets its package's verdict, or none if that needs another file" with scenarios {
+  names = ["a.go", "z.go", "a_test.go", "_a.go", ".a.go", "a_plan9.go", "a.go.txt"]
+  heads = ["", "// package q\n", "//go:build board\n\n", "//go:build !board\n\n"]
+  (name, options) = (each(names), each("", " --tag board"))
+  with_tool(() => {
+    alone = verdict_of("p T.mode")
+    for head in heads {
+      write_file("p/{name}", head + boost)
+      is_whole = verdict_of("p T.mode{options}") == alone
+      expect verdict_of("p/t.go T.mode{options}") == if is_whole { alone } else { (2, "") }
+
+      write_file("p/{name}", head + "package main; import (")
+      expect verdict_of("p/t.go T.mode{options}") == alone
+
+      // There's no telling which package this is in.
+      write_file("p/{name}", head + "pack")
+      expect verdict_of("p/t.go T.mode{options}") == verdict_of("p T.mode{options}")
+    }
+  })
+}
+
 test "control characters in the code don't reach the terminal" with scenarios {
   with_tool(() => {
     write_file(

@@ -21,6 +21,7 @@ None.
     called forbidden, and hides no fault. README.md gives the forms.
 12. `--brief` never changes the findings, the notes or the exit code.
 13. A folded row never shows a condition that one of its ways lacks.
+14. A package that was only read in part never gets a verdict.
 
 ## Other rules
 - Imports are accepted, but nothing outside the package is read. A field whose own type is imported is
@@ -90,6 +91,7 @@ None.
   The helpers that are only followed for an error or a stored test have 256 KB of their own, and after that
   their answers aren't known.
 - `_test.go` files aren't read. Build constraints are matched for the machine that runs the command.
+- A named file is also refused if its folder, or the package clause of a Go file in it, can't be read.
 - A Go file that's a link to somewhere outside the package's folder is refused.
 - A package that can't be type-checked without its imports, as with a dot import, is refused.
 - A mode that only the design has is a fault.

@@ -36,6 +36,9 @@ the field's own type, and any others that it's given or tested for. `--exclude n
 constant that isn't a mode, and `--tag TAG` sets a build tag. Without `--design` you get the table and
 the modes with no way out.
 
+A file is refused if naming its folder would read another file of the same package. Tests, other packages'
+files and those that build constraints leave out don't count.
+
 It exits with 0 if it finds no fault, 1 if it finds any, and 2 if it can't understand its input.
 
 ## A brief table

@@ -53,6 +53,33 @@ func load(files []File, tags []string) (*source, error) {
 	return s, s.check()
 }
 
+// CheckAlone fails if one of the files beside a file is built, unless it's known to be in another package.
+func CheckAlone(file File, beside []File, tags []string) error {
+	own, err := packageNameIn(file)
+	if err != nil {
+		return err
+	}
+	for _, other := range beside {
+		name, nameErr := packageNameIn(other)
+		if isBuilt, err := matchesConstraints(other, tags); err == nil && !isBuilt {
+			continue
+		} else if nameErr != nil {
+			return fmt.Errorf("%s may be in the same package as %s, so give their folder", other.Name, file.Name)
+		} else if name == own {
+			return fmt.Errorf("%s is in the same package as %s, so give their folder", other.Name, file.Name)
+		}
+	}
+	return nil
+}
+
+func packageNameIn(file File) (string, error) {
+	parsed, err := parser.ParseFile(token.NewFileSet(), file.Name, file.Content, parser.PackageClauseOnly)
+	if err != nil {
+		return "", err
+	}
+	return parsed.Name.Name, nil
+}
+
 func matchesConstraints(file File, tags []string) (bool, error) {
 	context := build.Default
 	context.BuildTags = tags

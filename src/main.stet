@@ -33,16 +33,22 @@ fn is_go_source(name: Str) -> Bool {
   name.ends_with(".go") and not name.ends_with("_test.go") and name[0] is not '.' | '_'
 }
 
-fn read_package(package: cli.File) -> List<Source> {
-  path = package.path()
-  if io.stat(path)?.kind != :folder {
-    (whole, last) = package.text().cut_last('/')
-    return [Source { name: last else whole, content: io.read(path) }]
-  }
+fn read_folder(folder: Path, apart_from: Str = "") -> List<Source> {
+  io.list_names(folder)
+    .filter(name => name != apart_from)
+    .filter(name => is_go_source(name) and io.stat("{folder}/{name}")?.kind != :folder)
+    .map(name => Source { name, content: io.read("{folder}/{name}") })
+}
 
-  io.list_names(path)
-    .filter(name => is_go_source(name) and io.stat("{path}/{name}")?.kind != :folder)
-    .map(name => Source { name, content: io.read("{path}/{name}") })
+fn read_package(package: cli.File, tags: [Text]) -> List<Source> {
+  path = package.path()
+  if io.stat(path)?.kind == :folder { return read_folder(path) }
+
+  (whole, last) = package.text().cut_last('/')
+  file = Source { name: last else whole, content: io.read(path) }
+  beside = read_folder("{package.setting().parent_folder()}", apart_from: file.name)
+  Reader.check_alone(file, beside, tags)
+  [file]
 }
 
 type InvalidDesign { message: Text }
@@ -60,6 +66,7 @@ fn run(options: Options) -> Bool {
     io.list_names never failed
       and io.read never failed
       and io.read_text never failed
+      and Reader.check_alone never failed
       and Reader.describe never failed
       and design.parse never failed
   }
@@ -80,7 +87,7 @@ fn run(options: Options) -> Bool {
   }
 
   query = Query { field: options.field, tags: options.tags, excluded: options.excluded }
-  code = machine.extract(Reader.describe(read_package(options.package), query))
+  code = machine.extract(Reader.describe(read_package(options.package, options.tags), query))
   if code.modes.is_empty() {
     fail reader.Refused { message: "{query.field} has no modes, as no constant is a value of it" }
   }

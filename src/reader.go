@@ -8,10 +8,9 @@ import (
 )
 
 func Describe(sources []Source, query Query) (Description, error) {
-	files := convert(sources, func(s Source) goflow.File { return goflow.File(s) })
-	found, err := goflow.Describe(files, goflow.Query(query))
+	found, err := goflow.Describe(convert(sources, fileOf), goflow.Query(query))
 	if err != nil {
-		return Description{}, Refused{Message: strings.ToValidUTF8(err.Error(), "\uFFFD")}
+		return Description{}, refusalOf(err)
 	}
 	return Description{
 		Constants:        convert(found.Constants, func(c goflow.Constant) Constant { return Constant(c) }),
@@ -23,6 +22,19 @@ func Describe(sources []Source, query Query) (Description, error) {
 		UncheckedImports: convert(found.UncheckedImports, placeOf),
 		Skipped:          found.Skipped,
 	}, nil
+}
+
+func CheckAlone(file Source, beside []Source, tags []string) error {
+	if err := goflow.CheckAlone(fileOf(file), convert(beside, fileOf), tags); err != nil {
+		return refusalOf(err)
+	}
+	return nil
+}
+
+func fileOf(source Source) goflow.File { return goflow.File(source) }
+
+func refusalOf(err error) Refused {
+	return Refused{Message: strings.ToValidUTF8(err.Error(), "\uFFFD")}
 }
 
 func flowOf(flow goflow.Flow) Flow {

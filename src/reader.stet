@@ -28,4 +28,7 @@ pub data Refused { message: Text }
 
 pub port Reader {
   describe(sources: [Source], query: Query) readonly -> Description fails Refused
+
+  // Fails if the file's package may also have one of the files beside it.
+  check_alone(file: Source, beside: [Source], tags: [Text]) readonly fails Refused
 }

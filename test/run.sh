@@ -29,6 +29,10 @@ expect_exit 2 "$PROGRAM" t.go T.mode
 expect_text err 'stop.go is in the same package'
 (cd below && expect_exit 2 "$PROGRAM" ../t.go T.mode && expect_text err 'stop.go is in the same package')
 
+ln -s ../t.go below/t.go
+expect_exit 2 "$PROGRAM" below T.mode
+expect_text err 'access is denied'
+
 example=$(dirname "$0")/../example
 expect_exit 1 "$PROGRAM" "$example" Thermostat.mode --design "$example/design.txt"
 sed -n '/^Forbidden/,$p' out > findings

@@ -48,6 +48,7 @@ None.
   if it can get past the known guards to an assignment. A constant that only gets there in an unknown
   value, as from a table that may be changed, isn't a mode unless it's declared with the field's own type.
   Each constant but zero that's passed to a constructor for the field is a mode.
+- A variable whose value gets to the field has the field's type, even if it's declared from an imported call.
 - A constant that a fixed table can store in the field is a mode, and so is the zero that a map gives for
   a key that it lacks.
 - A value that a fixed table narrows to constants has no "isn't known" note.

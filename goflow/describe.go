@@ -84,7 +84,7 @@ func Describe(files []File, query Query) (Description, error) {
 	if err != nil {
 		return Description{}, err
 	}
-	source.indexFields()
+	source = source.withTypesRecovered(query.Field)
 	chain, err := source.findField(query.Field)
 	if err != nil {
 		return Description{}, err

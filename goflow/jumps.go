@@ -195,6 +195,7 @@ func (b *builder) typeSwitch(s *ast.TypeSwitchStmt, label string) {
 			b.at = start
 			b.guardTypeClause(s, clause)
 			if v, ok := b.info.Implicits[clause].(*types.Var); ok {
+				b.declare(v)
 				b.define(v, Operand{}, Operand{})
 			}
 			b.statements(clause.Body)

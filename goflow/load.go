@@ -12,6 +12,7 @@ import (
 	"go/types"
 	"io"
 	"regexp"
+	"slices"
 )
 
 // A File is one source file of the package.
@@ -50,7 +51,7 @@ func load(files []File, tags []string) (*source, error) {
 	if len(s.files) == 0 {
 		return nil, errors.New("there are no Go files to build")
 	}
-	return s, s.check()
+	return s, s.check(nil)
 }
 
 // CheckAlone fails if one of the files beside a file is built, unless it's known to be in another package.
@@ -91,7 +92,7 @@ func matchesConstraints(file File, tags []string) (bool, error) {
 }
 
 // check returns the first type error that isn't just a result of leaving the imports unread.
-func (s *source) check() error {
+func (s *source) check(standIns standIns, more ...*ast.File) error {
 	s.info = &types.Info{
 		Types:      map[ast.Expr]types.TypeAndValue{},
 		Instances:  map[*ast.Ident]types.Instance{},
@@ -105,7 +106,10 @@ func (s *source) check() error {
 		Importer: unreadImports{},
 		Error:    func(err error) { problems = append(problems, err.(types.Error)) },
 	}
-	s.pkg, _ = config.Check(s.files[0].Name.Name, s.fset, s.files, s.info)
+	standIns.swap()
+	s.pkg, _ = config.Check(s.files[0].Name.Name, s.fset, slices.Concat(s.files, more), s.info)
+	standIns.swap()
+	s.indexFields()
 
 	if err := s.firstRealError(problems); err != nil {
 		return err
@@ -248,6 +252,8 @@ func (s *source) typeOf(e ast.Expr) types.Type {
 }
 
 func isUnknown(t types.Type) bool { return t.Underlying() == types.Typ[types.Invalid] }
+
+func (s *source) isLost(e ast.Expr) bool { return isUnknown(s.typeOf(e)) }
 
 // inspect visits every node of the package in source order.
 func (s *source) inspect(visit func(ast.Node)) {

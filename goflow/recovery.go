@@ -1,0 +1,193 @@
+package goflow
+
+import (
+	"fmt"
+	"go/ast"
+	"go/parser"
+	"go/token"
+	"go/types"
+	"maps"
+	"slices"
+)
+
+// The code often shows what a lost type has to be. This file checks the package again, with a stand-in of that
+// type for the lost expression, so that go/types works out all that follows from it. Nothing is guessed.
+
+// standIns has what go/types is to see at some places in the syntax.
+type standIns map[*ast.Expr]ast.Expr
+
+// swap puts them in, or takes them out again.
+func (s standIns) swap() {
+	for place, e := range s {
+		*place, s[place] = e, *place
+	}
+}
+
+func (s standIns) hasPlacesOf(other standIns) bool {
+	return maps.EqualFunc(s, other, func(_, _ ast.Expr) bool { return true })
+}
+
+// modeAlias is a name for the field's type that no variable hides.
+const modeAlias = "_statemapMode"
+
+// withTypesRecovered leaves the types lost if the package can't be checked with them.
+func (s *source) withTypesRecovered(fieldName string) *source {
+	tried, isMode := standIns{}, map[token.Pos]bool{}
+	for {
+		chain, err := s.findField(fieldName)
+		if err != nil {
+			return s
+		}
+		field, modeCount, found := chain[len(chain)-1], len(isMode), standIns{}
+		for _, v := range s.lostVariablesStoredIn(field) {
+			isMode[v.Pos()] = true
+		}
+		s.inspect(func(node ast.Node) { s.typeModes(node, isMode, found) })
+		if len(isMode) == modeCount && found.hasPlacesOf(tried) {
+			return s
+		}
+
+		name := types.TypeString(field.Type(), types.RelativeTo(s.pkg))
+		alias, err := parser.ParseFile(s.fset, "", fmt.Sprintf("package %s; type %s = %s", s.pkg.Name(), modeAlias, name), 0)
+		again := &source{fset: s.fset, files: s.files, skipped: s.skipped}
+		if err != nil || again.check(found, alias) != nil {
+			return s
+		}
+		s, tried = again, found
+	}
+}
+
+// typedAs returns (func(...any) T)(nil)(e), which has the results' types whatever e's is.
+func typedAs(e ast.Expr, results ...ast.Expr) ast.Expr {
+	anything := &ast.Field{Type: &ast.Ellipsis{Elt: emptyInterface()}}
+	signature := &ast.FuncType{Func: e.Pos(), Params: &ast.FieldList{List: []*ast.Field{anything}}, Results: &ast.FieldList{}}
+	for _, t := range results {
+		signature.Results.List = append(signature.Results.List, &ast.Field{Type: t})
+	}
+	function := &ast.CallExpr{Fun: signature, Args: []ast.Expr{ast.NewIdent("nil")}}
+	return &ast.CallExpr{Fun: function, Args: []ast.Expr{e}, Rparen: e.End() - 1}
+}
+
+func emptyInterface() ast.Expr { return &ast.InterfaceType{Methods: &ast.FieldList{}} }
+
+// typeModes adds a stand-in for what the variables at these positions are declared from.
+func (s *source) typeModes(node ast.Node, isMode map[token.Pos]bool, found standIns) {
+	isWanted := func(name ast.Expr) bool { return name != nil && isMode[name.Pos()] }
+	typeFor := func(name ast.Expr) ast.Expr {
+		if isWanted(name) {
+			return ast.NewIdent(modeAlias)
+		}
+		return &ast.BadExpr{} // It stays lost.
+	}
+	if loop, ok := node.(*ast.RangeStmt); ok && (isWanted(loop.Key) || isWanted(loop.Value)) && s.isLost(loop.X) {
+		found[&loop.X] = typedAs(loop.X, &ast.MapType{Key: typeFor(loop.Key), Value: typeFor(loop.Value)})
+	}
+	names, values := targetsAndValues(node)
+	for index, value := range values {
+		declared := names
+		if len(values) > 1 {
+			declared = names[index:][:1]
+		}
+		if !slices.ContainsFunc(declared, isWanted) {
+			continue
+		}
+		var results []ast.Expr
+		for _, name := range declared {
+			results = append(results, typeFor(name))
+		}
+		if receive, ok := ast.Unparen(value).(*ast.UnaryExpr); ok && receive.Op == token.ARROW && s.isLost(receive.X) {
+			found[&receive.X] = typedAs(receive.X, &ast.ChanType{Dir: ast.RECV, Value: results[0]}) // A select needs the <-.
+		} else if s.isLost(value) {
+			found[&values[index]] = typedAs(value, results...)
+		}
+	}
+}
+
+// targetsAndValues returns nothing unless the node is an assignment or a declaration.
+func targetsAndValues(node ast.Node) (targets, values []ast.Expr) {
+	switch node := node.(type) {
+	case *ast.ValueSpec:
+		return namesOf(node), node.Values
+	case *ast.AssignStmt:
+		if node.Tok == token.ASSIGN || node.Tok == token.DEFINE {
+			return node.Lhs, node.Rhs
+		}
+	}
+	return nil, nil
+}
+
+// lostVariablesStoredIn returns those whose values get to the field with no conversion. Go only allows that if
+// they have the field's type.
+func (s *source) lostVariablesStoredIn(field *types.Var) (lost []*types.Var) {
+	givers := s.givers()
+	for pending := []*types.Var{field}; len(pending) > 0; pending = pending[1:] {
+		v := pending[0]
+		if isUnknown(v.Type()) {
+			lost = append(lost, v)
+		} else if !types.Identical(v.Type(), field.Type()) {
+			continue
+		}
+		pending = append(pending, givers[v]...)
+		delete(givers, v)
+	}
+	return lost
+}
+
+// givers returns the variables, fields and results that are copied to each one. Unlike a variable's sources, it
+// has none that only may be.
+func (s *source) givers() map[*types.Var][]*types.Var {
+	givers := map[*types.Var][]*types.Var{}
+	give := func(takers []*types.Var, values ...ast.Expr) {
+		for index, giver := range s.variablesIn(values) {
+			if index < len(takers) && takers[index] != nil && giver != nil {
+				givers[takers[index].Origin()] = append(givers[takers[index].Origin()], giver.Origin())
+			}
+		}
+	}
+	s.inspect(func(node ast.Node) {
+		targets, values := targetsAndValues(node)
+		give(s.variablesIn(targets), values...)
+		switch node := node.(type) {
+		case *ast.CallExpr:
+			if signature, ok := s.typeOf(node.Fun).(*types.Signature); ok {
+				parameters := parametersOf(signature)
+				give(parameters[len(parameters)-signature.Params().Len():], node.Args...)
+			}
+		case *ast.CompositeLit:
+			if structure, ok := pointee(s.typeOf(node)).Underlying().(*types.Struct); ok {
+				for _, field := range fieldsOf(structure) {
+					give([]*types.Var{field}, elementFor(node, structure, field.Name()))
+				}
+			}
+		case *ast.FuncDecl:
+			if signature, ok := s.typeOf(node.Name).(*types.Signature); ok && signature.Results() != nil {
+				walkOutsideLiterals(node, func(inner ast.Node) {
+					if statement, ok := inner.(*ast.ReturnStmt); ok {
+						give(resultsOf(signature), statement.Results...)
+					}
+				})
+			}
+		}
+	})
+	return givers
+}
+
+// variablesIn returns the variable, the field or the results that each expression is, or nil in its place.
+func (s *source) variablesIn(values []ast.Expr) (found []*types.Var) {
+	for _, value := range values {
+		switch e := ast.Unparen(value).(type) {
+		case *ast.CallExpr:
+			if signature, ok := s.typeOf(e.Fun).(*types.Signature); ok && !s.info.Types[e.Fun].IsType() {
+				found = append(found, resultsOf(signature)...)
+				continue
+			}
+		case *ast.SelectorExpr:
+			if fields := s.fields[e.Sel.Name]; s.info.Uses[e.Sel] == nil && !e.Sel.IsExported() && len(fields) == 1 {
+				found = append(found, fields[0])
+				continue
+			}
+		}
+		found = append(found, s.variableOrField(value))
+	}
+	return found
+}

@@ -66,3 +66,160 @@ test "a string that an imported call's result is tested for is a mode" with scen
     """
   expect_faults(code, report, design: "idle -> heating\nheating -> idle\n")
 }
+
+test "the decoder that UnmarshalYAML is given counts as every transition" with scenarios {
+  code = `
+    package stat
+
+    type Mode int
+
+    const (
+      Idle Mode = iota
+      Heating
+      Cooling
+    )
+
+    type T struct{ Mode Mode }
+
+    func (t *T) Stop() { t.Mode = Idle }
+
+    func (t *T) UnmarshalYAML(unmarshal func(any) error) error {
+      type plain T
+      return unmarshal((*plain)(t))
+    }
+    `
+  report = """
+    Modes: 3
+      Idle
+      Heating
+      Cooling
+
+    Transitions: 12
+      Idle     -> Idle     stat.go:13
+      Idle     -> Idle     stat.go:17
+      Idle     -> Heating  stat.go:17
+      Idle     -> Cooling  stat.go:17
+      Heating  -> Idle     stat.go:13
+      Heating  -> Idle     stat.go:17
+      Heating  -> Heating  stat.go:17
+      Heating  -> Cooling  stat.go:17
+      Cooling  -> Idle     stat.go:13
+      Cooling  -> Idle     stat.go:17
+      Cooling  -> Heating  stat.go:17
+      Cooling  -> Cooling  stat.go:17
+
+    Forbidden transitions: 2
+      Heating  -> Cooling  stat.go:17
+      Cooling  -> Heating  stat.go:17
+
+    Missing transitions: none
+
+    Modes with no way out: none
+
+    Notes: 1
+      stat.go:17: the field can be written unseen through this, so it counts as every transition
+    """
+  expect_faults(code, report, "T.Mode")
+}
+
+test "so does a decoder in a variable, or decoding into what an import hands back" with scenarios {
+  code = `
+    package stat
+
+    import (
+      "context"
+      "encoding/json"
+      "sync/atomic"
+    )
+
+    type Mode int
+
+    const (
+      Idle Mode = iota
+      Heating
+      Cooling
+    )
+
+    type T struct{ Mode Mode }
+
+    func (t *T) Stop() { t.Mode = Idle }
+
+    func (t *T) Load(b []byte) error {
+      parse := json.Unmarshal
+      return parse(b, t)
+    }
+
+    func Put(ctx context.Context, b []byte) error {
+      t := ctx.Value("stat").(*T)
+      return json.Unmarshal(b, t)
+    }
+
+    var live atomic.Pointer[T]
+
+    func Reload(b []byte) error { return json.Unmarshal(b, live.Load()) }
+
+    func Save() ([]byte, error) { return json.Marshal(live.Load()) }
+
+    func Limit(b []byte) (n int, err error) {
+      parse := json.Unmarshal
+      err = parse(b, &n)
+      return
+    }
+    `
+  report = """
+    Modes: 3
+      Idle
+      Heating
+      Cooling
+
+    Transitions: 30
+      Idle     -> Idle     stat.go:19
+      Idle     -> Idle     stat.go:23
+      Idle     -> Idle     stat.go:28
+      Idle     -> Idle     stat.go:33
+      Idle     -> Heating  stat.go:23
+      Idle     -> Heating  stat.go:28
+      Idle     -> Heating  stat.go:33
+      Idle     -> Cooling  stat.go:23
+      Idle     -> Cooling  stat.go:28
+      Idle     -> Cooling  stat.go:33
+      Heating  -> Idle     stat.go:19
+      Heating  -> Idle     stat.go:23
+      Heating  -> Idle     stat.go:28
+      Heating  -> Idle     stat.go:33
+      Heating  -> Heating  stat.go:23
+      Heating  -> Heating  stat.go:28
+      Heating  -> Heating  stat.go:33
+      Heating  -> Cooling  stat.go:23
+      Heating  -> Cooling  stat.go:28
+      Heating  -> Cooling  stat.go:33
+      Cooling  -> Idle     stat.go:19
+      Cooling  -> Idle     stat.go:23
+      Cooling  -> Idle     stat.go:28
+      Cooling  -> Idle     stat.go:33
+      Cooling  -> Heating  stat.go:23
+      Cooling  -> Heating  stat.go:28
+      Cooling  -> Heating  stat.go:33
+      Cooling  -> Cooling  stat.go:23
+      Cooling  -> Cooling  stat.go:28
+      Cooling  -> Cooling  stat.go:33
+
+    Forbidden transitions: 6
+      Heating  -> Cooling  stat.go:23
+      Heating  -> Cooling  stat.go:28
+      Heating  -> Cooling  stat.go:33
+      Cooling  -> Heating  stat.go:23
+      Cooling  -> Heating  stat.go:28
+      Cooling  -> Heating  stat.go:33
+
+    Missing transitions: none
+
+    Modes with no way out: none
+
+    Notes: 3
+      stat.go:23: the field can be written unseen through this, so it counts as every transition
+      stat.go:28: the field can be written unseen through this, so it counts as every transition
+      stat.go:33: the field can be written unseen through this, so it counts as every transition
+    """
+  expect_faults(code, report, "T.Mode")
+}

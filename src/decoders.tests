@@ -1,0 +1,111 @@
+// These tests cross the ways to come by a function with the ways to come by what it's given.
+import ./machine
+import ./reader { Query, Reader }
+import ./samples { controller }
+
+const head: Str = `
+  import ("cmp"; "context"; "encoding/json"; "fmt"; "hw"; "maps"; "slices"; "sync/atomic")
+  type U struct{ Mode M; Limit int; Raw []byte; Limits *Config }; type plain U
+  type Config struct{ Low int }; type Fill = func([]byte, any) error
+  type Plant struct{ live atomic.Pointer[U]; config atomic.Pointer[Config]; in, out Fill }
+  var (ctx context.Context; live atomic.Pointer[U]; p Plant; all []*U; box hw.Box[*U])
+  `
+
+// Whether the code counts as every transition, with its note. If it doesn't, it has to have no row.
+fn counts(body: Str, helpers: Str = "") -> Bool {
+  code = controller("{head}\n{helpers}\nfunc F(u *U, b []byte) \{ {body} }")
+  found = machine.extract(Reader.describe(code, Query { field: "U.Mode" }))
+  is_noted = found.notes.any(note => note.reason == :escape)
+  expect found.transitions.size == if is_noted { 9 } else { 0 }
+  is_noted
+}
+
+test "a function decodes by way of a value exactly when it does by its own name" {
+  (function, decodes) = each(
+    ("json.Unmarshal", true),
+    ("hw.NewCodec().Decode", true),
+    ("hw.Codec\{Back: json.Unmarshal}.Encode", false),
+    ("hw.Send", false),
+    ("func([]byte, any) error \{ return nil }", false),
+  )
+  (call, helpers) = each(
+    (`FN(b, X)`, ""),
+    (`f := FN; f(b, X)`, ""),
+    (`var f Fill = FN; g := f; defer g(b, X)`, ""),
+    (`kept(b, X)`, `var kept = FN`),
+    (`p.in = FN; p.out = json.Unmarshal; p.in(b, X)`, ""),
+    (`p.in = FN; hw.Same(&p).in(b, X)`, ""),
+    (`byName["json"](b, X)`, `var byName = map[string]Fill{"json": FN}`),
+    (`for _, f := range []Fill{FN} { f(b, X) }`, ""),
+    (`pick()(b, X)`, `func pick() Fill { return FN }`),
+    (`apply(FN, X)`, `func apply(f Fill, v any) { f(nil, v) }`),
+  )
+  (body, declared) = (call.replace("FN", function), helpers.replace("FN", function))
+  expect counts(body.replace("X", "u"), declared) == decodes
+  expect not counts(body.replace("X", "&u.Limit"), declared)
+}
+
+test "a function that another package supplies goes by its variable's name, or else its type" {
+  (name, go_type, decodes) = each(
+    ("unmarshal", "func(any) error", true),
+    ("fill", "func(interface\{}) error", true),
+    ("decode", "func(*plain)", true),
+    ("unmarshal", "hw.Func", true),
+    ("encode", "func(any) error", false),
+    ("save", "func(any) ([]byte, error)", false),
+    ("publish", "func(any)", false),
+    ("log", "func(...any) error", false),
+    ("check", "func(*plain) error", false),
+  )
+  code = each(
+    `func (u *U) Load(NAME TYPE) { NAME(X) }`,
+    `func (u *U) Load(NAME TYPE) { NAME(X) }; func init() { new(U).Load(nil) }`,
+    `func (u *U) Load(NAME TYPE) { u.load(NAME) }; func (u *U) load(f TYPE) { f(X) }`,
+    `var kept TYPE; func Use(NAME TYPE) { kept = NAME }; func (u *U) Load() { kept(X) }`,
+    `func (u *U) Offer() { hw.Register(func(NAME TYPE) { NAME(X) }) }`,
+    `var UPPER TYPE; func (u *U) Load() { UPPER(X) }`,
+    `type Options struct{ UPPER TYPE }; func (u *U) Load(o Options) { o.UPPER(X) }`,
+  )
+  filled = code.replace("NAME", name).replace("UPPER", name.upper_ascii()).replace("TYPE", go_type)
+  expect counts("", filled.replace("X", "(*plain)(u)")) == decodes
+  expect not counts("", filled.replace("X", "nil"))
+}
+
+test "wherever a controller comes from, only decoding into it counts" {
+  source = each(
+    `v := u; USE`,
+    `v := ctx.Value(0).(*U); USE`,
+    `if v, ok := ctx.Value(0).(*U); ok { USE }`,
+    `switch v := ctx.Value(0).(type) { case *U: USE }`,
+    `v := live.Load(); USE`,
+    `v := p.live.Swap(nil); USE`,
+    `v := ctx.Value(0).(*Plant).live.Load(); USE`,
+    `for _, v := range slices.Backward(all) { USE }`,
+    `for v := range maps.Values(map[int]*U{}) { USE }`,
+  )
+  into_it = [
+    `json.Unmarshal(b, v)`,
+    `json.Unmarshal(b, &v)`,
+    `parse := json.Unmarshal; parse(b, (*plain)(v))`,
+    `var x any = v; json.NewDecoder(nil).Decode(x)`,
+    `hw.Decode(v, hw.Form)`,
+  ]
+  others = [
+    `json.NewEncoder(nil).Encode(v)`,
+    `json.Unmarshal(b, &v.Limit)`,
+    `json.Unmarshal(v.Raw, v.Limits)`,
+    `text, _ := json.Marshal(v); hw.Unmarshal(text, &Config{})`,
+    `hw.Unmarshal([]byte(fmt.Sprint(v)), p.config.Load())`,
+    `hw.Unmarshal(hw.Client.Fetch(v), ctx.Value(v).(*Config))`,
+    `hw.Unmarshal(hw.Fetch(context.WithValue(ctx, 0, v)), &Config{})`,
+    `json.Unmarshal(hw.Fetch(v), &Config{})`,
+  ]
+  expect into_it.filter(use => not counts(source.replace("USE", use))) == []
+  expect others.filter(use => counts(source.replace("USE", use))) == []
+}
+
+test "what other imported code makes of a controller may be that controller" {
+  target = each("live.Load()", "box.Get()", "hw.Same(u)", "cmp.Or(u, nil)", "slices.Clone(all)[0]")
+  use = each(`json.Unmarshal(b, X)`, `v := X; hw.Decode(v, hw.Form)`, `load(X)`)
+  expect counts(use.replace("X", target), `func load(v any) { json.Unmarshal(nil, v) }`)
+}

@@ -104,7 +104,10 @@ func isTypeParameter(t types.Type) bool {
 func (p *program) examineTypeArguments() {
 	p.routes, p.links = map[types.Type][]path{}, map[types.Type]bool{}
 	var mayHold, mayLink bool
-	for _, instance := range p.info.Instances {
+	for name, instance := range p.info.Instances {
+		if p.isImported(p.info.Uses[name]) {
+			continue
+		}
 		for index := range instance.TypeArgs.Len() {
 			mayHold = mayHold || p.holdsField(instance.TypeArgs.At(index))
 			mayLink = mayLink || p.linksToField(instance.TypeArgs.At(index))

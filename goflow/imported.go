@@ -161,6 +161,11 @@ func (p *program) effectsIfGiven(value ast.Expr, isPrinting bool) (own effect, c
 	return own, callees
 }
 
+// isImported is true of the parts of atomicPointer. go/types finds no object for other imported names.
+func (s *source) isImported(object types.Object) bool {
+	return object != nil && object.Pkg() != nil && object.Pkg() != s.pkg
+}
+
 // calledPackage returns the import path for a call such as fmt.Println(), or else "".
 func (s *source) calledPackage(call *ast.CallExpr) string {
 	if selector, ok := ast.Unparen(call.Fun).(*ast.SelectorExpr); ok {

@@ -42,7 +42,10 @@ func (s *source) withTypesRecovered(fieldName string) *source {
 		for _, v := range s.lostVariablesStoredIn(field) {
 			isMode[v.Pos()] = true
 		}
-		s.inspect(func(node ast.Node) { s.typeModes(node, isMode, found) })
+		s.inspect(func(node ast.Node) {
+			s.typeModes(node, isMode, found)
+			s.typeResults(node, found)
+		})
 		if len(isMode) == modeCount && found.hasPlacesOf(tried) {
 			return s
 		}
@@ -69,6 +72,32 @@ func typedAs(e ast.Expr, results ...ast.Expr) ast.Expr {
 }
 
 func emptyInterface() ast.Expr { return &ast.InterfaceType{Methods: &ast.FieldList{}} }
+
+// typeResults adds the stand-ins for what comes out of an assertion, an atomic.Pointer or a standard iterator.
+func (s *source) typeResults(node ast.Node, found standIns) {
+	switch node := node.(type) {
+	case *ast.TypeAssertExpr:
+		if node.Type != nil && !s.isLost(node.Type) && s.isLost(node.X) {
+			found[&node.X] = typedAs(node.X, emptyInterface())
+		}
+	case *ast.SelectorExpr:
+		if s.packageOf(node) == "sync/atomic" && node.Sel.Name == "Pointer" {
+			found[&node.X] = node.X // Any stand-in has the package checked with atomicPointer.
+		}
+	case *ast.RangeStmt:
+		call, ok := ast.Unparen(node.X).(*ast.CallExpr)
+		if !ok || node.Tok != token.DEFINE || len(call.Args) != 1 || !isCollection(s.typeOf(call.Args[0])) {
+			return
+		}
+		switch path := s.calledPackage(call); {
+		case path != "slices" && path != "maps":
+		case slices.Contains([]string{"All", "Backward", "Keys"}, s.calledName(call).Name):
+			found[&node.X] = call.Args[0]
+		case s.calledName(call).Name == "Values":
+			found[&node.Key], found[&node.Value], found[&node.X] = ast.NewIdent("_"), node.Key, call.Args[0]
+		}
+	}
+}
 
 // typeModes adds a stand-in for what the variables at these positions are declared from.
 func (s *source) typeModes(node ast.Node, isMode map[token.Pos]bool, found standIns) {

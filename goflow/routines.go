@@ -92,6 +92,8 @@ func (p *program) addRoutine(body *ast.BlockStmt, signature *types.Signature) *r
 func (p *program) implementations(function *types.Func) []*routine {
 	if r := p.declared[function.Origin()]; r != nil {
 		return []*routine{r}
+	} else if p.isImported(function) {
+		return nil
 	}
 	return p.methods[function.Name()]
 }

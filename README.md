@@ -81,6 +81,19 @@ the field by `reflect` or `unsafe`. Apart from `maps.Copy`, `maps.Insert` and de
 overwrite a controller. NOTES.md says which callbacks that leaves unseen. Outside code is also assumed to
 leave the package's error variables alone, even if they're exported.
 
+## Decoders
+If the field is exported, giving the controller to a decoder counts as every transition, with a note. **A decoder
+is outside code that goes by a decoder's name:** `Read`, or one that starts with `unmarshal` or `decode` in either
+case. That may be its own name, however far it has been passed, or the one that it's called by.
+
+A function that another package passes in, sets or returns has no name here but its variable's. It's also a decoder
+if its type is `func(…, any) error`, unless it arrives under a name that starts with `marshal` or `encode`. So
+`parse := json.Unmarshal` and the parameter of `UnmarshalYAML` are decoders, but `conn.ReadJSON` and a hook of type
+`func(*T)` aren't.
+
+What an import hands back is taken for the controller if the code gives it that type, as `ctx.Value(k).(*T)` and
+`atomic.Pointer[T]` do, or if a function may have made it from one, as in `cmp.Or(t, spare)`.
+
 ## Lookup tables, returned errors and stored tests
 These may be combined, and may pass through the package's helpers. Each only tells of the mode when it was
 made. Later assignments still count, and whatever cancels a guard cancels these. A test of another

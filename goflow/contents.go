@@ -236,7 +236,7 @@ func (f *filler) iterate(s *ast.RangeStmt) {
 			f.sources[v.Origin()] = append(f.sources[v.Origin()], &ast.UnaryExpr{Op: token.RANGE, X: s.X})
 		}
 		if !isKey && !isFunction {
-			element := &ast.IndexExpr{X: s.X}
+			element := &ast.IndexExpr{X: s.X, Index: &ast.BadExpr{}}
 			f.info.Types[element] = types.TypeAndValue{Type: f.typeOf(target)}
 			f.store(target, element)
 		}

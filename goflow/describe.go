@@ -68,6 +68,7 @@ type program struct {
 	isForOther   map[ast.Node]bool      // see markOthersValues
 	unattributed []Place                // the assignments that may be to either controller
 
+	openParameters map[*types.Var]bool // see examineOpenParameters
 	mapFillers     map[*ast.Ident]bool // see examineMapFillers
 	hasFillerValue bool                // whether one of those is used other than by calling it
 
@@ -97,6 +98,7 @@ func Describe(files []File, query Query) (Description, error) {
 	p.examineTypeArguments()
 	p.examineMapFillers()
 	p.indexRoutines()
+	p.examineOpenParameters()
 	p.examineChain(chain)
 	p.examineAddresses()
 	p.addLoopBodies()

@@ -47,14 +47,7 @@ func (p *program) isEscape(node ast.Node) bool {
 		return isPointer(first) && isPointer(converted.Type) &&
 			p.holdsField(pointee(first)) != p.holdsField(pointee(converted.Type))
 	}
-	if p.overwritesElements(call) {
-		return true
-	}
-
-	// A decoder, such as json.Unmarshal, can set an exported field.
-	name := p.calledName(call)
-	return name != nil && p.field.Exported() && isDecoder(name.Name) && p.mayLeavePackage(call) &&
-		p.mayLeadToField(call.Args)
+	return p.overwritesElements(call) || len(p.decodedBy(call)) > 0
 }
 
 // ownerOfEscape says whose mode an escape lets be written.
@@ -74,10 +67,7 @@ func (p *program) ownerOfEscape(escape ast.Node) (found owner) {
 	} else if p.overwritesElements(call) {
 		return p.ownerOf(p.trailOf(call.Args[0], nil).element())
 	}
-	for _, argument := range call.Args { // A decoder may follow any pointer in what it's given.
-		if !p.mayLeadToField([]ast.Expr{argument}) {
-			continue
-		}
+	for _, argument := range p.decodedBy(call) { // A decoder may follow any pointer in what it's given.
 		if p.linksToField(pointee(p.typeOf(argument))) || p.inside(argument).variables != nil {
 			return either
 		}
@@ -117,23 +107,6 @@ func (p *program) overwritesElements(call *ast.CallExpr) bool {
 	})
 }
 
-// mayLeadToField also looks at what the package has put inside the values.
-func (p *program) mayLeadToField(values []ast.Expr) bool {
-	seen := map[*types.Var]bool{}
-	for pending := [][]ast.Expr{values}; len(pending) > 0; pending = pending[1:] {
-		given := p.bundleOf(pending[0]...)
-		if slices.ContainsFunc(given.parts, func(part ast.Expr) bool { return p.linksToField(p.typeOf(part)) }) {
-			return true
-		}
-		for _, v := range given.variables {
-			if !seen[v] {
-				seen[v], pending = true, append(pending, p.contents[v])
-			}
-		}
-	}
-	return false
-}
-
 // choicesOf returns the types that a type parameter's constraint lists, and any other type as it is.
 func choicesOf(t types.Type) (choices []types.Type) {
 	switch shape := t.Underlying().(type) {
@@ -149,10 +122,6 @@ func choicesOf(t types.Type) (choices []types.Type) {
 		return []types.Type{t}
 	}
 	return choices
-}
-
-func isDecoder(name string) bool {
-	return strings.HasPrefix(name, "Unmarshal") || strings.HasPrefix(name, "Decode") || name == "Read"
 }
 
 // takesAddress is true of &c.mode, and of selecting a method that takes a pointer to the mode. It's

@@ -13,6 +13,7 @@ type bundle struct {
 	*program
 	parts     []ast.Expr
 	variables []*types.Var // whose contents are inside too
+	isCallee  bool         // only the functions that it may be are wanted, and not what their receivers hold
 }
 
 func (p *program) bundleOf(values ...ast.Expr) *bundle {
@@ -41,6 +42,17 @@ func (b *bundle) addContents(variables ...*types.Var) {
 	for _, v := range variables {
 		if hidesContents(v.Origin().Type()) {
 			b.variables = append(b.variables, v.Origin())
+		}
+	}
+}
+
+// unpack adds the contents of its variables, and theirs in turn.
+func (b *bundle) unpack() {
+	seen := map[*types.Var]bool{}
+	for index := 0; index < len(b.variables); index++ {
+		if v := b.variables[index]; !seen[v] {
+			seen[v] = true
+			b.add(b.contents[v]...)
 		}
 	}
 }
@@ -79,7 +91,11 @@ func (b *bundle) open(value ast.Expr) {
 	case *ast.TypeAssertExpr:
 		b.openWhole(e, e.X)
 	case *ast.SelectorExpr:
-		if method, ok := b.info.Uses[e.Sel].(*types.Func); ok {
+		if b.isCallee && b.variableOf(e.Sel) == nil {
+			if b.mayBeOwnMember(e) {
+				b.addContents(b.fields[e.Sel.Name]...)
+			}
+		} else if method, ok := b.info.Uses[e.Sel].(*types.Func); ok {
 			if b.declared[method.Origin()] == nil { // It's an interface's.
 				b.open(e.X)
 			}

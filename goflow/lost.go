@@ -16,6 +16,7 @@ const (
 	ownType    makeup = 1 << iota // one that the package declares, and that isn't a number or a string
 	controller                    // one that holds the field, or leads to it
 	inPlace                       // one that holds the field, and isn't behind a pointer
+	decodable                     // as controller, but not by way of a call that only looks at it, such as json.Marshal
 )
 
 // examineDeclarations notes the code that each name gets its type from.
@@ -99,6 +100,14 @@ func (p *program) makeupOf(root ast.Node) (all makeup) {
 			}
 		case *ast.FuncLit:
 			all |= p.makeupOf(e.Type)
+		case *ast.CallExpr:
+			for _, argument := range e.Args {
+				found |= p.makeupOf(argument)
+			}
+			if !p.mayReturnArgument(e) {
+				found &^= decodable
+			}
+			all |= found | p.makeupOf(e.Fun)
 		default:
 			return true
 		}
@@ -150,9 +159,9 @@ func (p *program) makeupOfType(t types.Type, seen map[types.Type]bool) (found ma
 		found |= ownType
 	}
 	if p.holdsField(t) {
-		found |= controller | inPlace
+		found |= controller | decodable | inPlace
 	} else if p.linksToField(t) {
-		found |= controller
+		found |= controller | decodable
 	}
 
 	var inner []types.Type

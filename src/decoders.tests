@@ -63,6 +63,7 @@ test "a function that another package supplies goes by its variable's name, or e
     `func (u *U) Load(NAME TYPE) { u.load(NAME) }; func (u *U) load(f TYPE) { f(X) }`,
     `var kept TYPE; func Use(NAME TYPE) { kept = NAME }; func (u *U) Load() { kept(X) }`,
     `func (u *U) Offer() { hw.Register(func(NAME TYPE) { NAME(X) }) }`,
+    `func (u *U) Load() { var NAME TYPE = hw.Pick(); NAME(X) }`,
     `var UPPER TYPE; func (u *U) Load() { UPPER(X) }`,
     `type Options struct{ UPPER TYPE }; func (u *U) Load(o Options) { o.UPPER(X) }`,
   )

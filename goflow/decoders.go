@@ -1,0 +1,117 @@
+package goflow
+
+import (
+	"go/ast"
+	"go/types"
+	"regexp"
+	"slices"
+)
+
+// A decoder, such as json.Unmarshal, can set an exported field. README.md says what's taken for one.
+
+var (
+	decoderName = regexp.MustCompile(`^(?i:unmarshal|decode)|^Read$`)
+	encoderName = regexp.MustCompile(`^(?i:marshal|encode)`)
+)
+
+// decodedBy returns the arguments through which a call may decode into a controller.
+func (p *program) decodedBy(call *ast.CallExpr) []ast.Expr {
+	if !p.field.Exported() || !p.mayLeavePackage(call) || !p.callsDecoder(call) {
+		return nil
+	}
+	targets := slices.Clone(call.Args)
+	if standardCodec.MatchString(p.calledPackage(call)) {
+		targets = targets[len(targets)-1:]
+	}
+	return slices.DeleteFunc(targets, func(target ast.Expr) bool { return !p.mayLeadToField(target) })
+}
+
+// These packages only decode into a function's last argument.
+var standardCodec = regexp.MustCompile(`^encoding/(json|xml|binary)$`)
+
+func (p *program) callsDecoder(call *ast.CallExpr) bool {
+	name := p.calledName(call)
+	isNamedSo := name != nil && decoderName.MatchString(name.Name)
+	if isNamedSo && name.IsExported() {
+		return true
+	}
+	held := &bundle{program: p, isCallee: true}
+	held.add(call.Fun)
+	held.unpack()
+	looksSo := isNamedSo || isDecoderType(p.typeOf(call.Fun)) && (name == nil || !encoderName.MatchString(name.Name))
+	for _, part := range held.parts {
+		if own := p.outsideName(part); own != "" {
+			if isNamedSo || decoderName.MatchString(own) {
+				return true
+			}
+		} else if looksSo && part != call.Fun && p.isLost(part) && p.variableOrField(part) == nil {
+			return true // An import has returned it.
+		}
+	}
+	return slices.ContainsFunc(held.variables, p.isSuppliedDecoder)
+}
+
+// outsideName returns "" unless an expression names an imported function, or a method that may be imported.
+func (p *program) outsideName(e ast.Expr) string {
+	if instance, ok := ast.Unparen(e).(*ast.IndexExpr); ok {
+		e = instance.X
+	}
+	selector, ok := ast.Unparen(e).(*ast.SelectorExpr)
+	if !ok || !selector.Sel.IsExported() || p.variableOf(selector.Sel) != nil {
+		return ""
+	}
+	method, isMethod := p.info.Uses[selector.Sel].(*types.Func)
+	if isMethod && p.declared[method.Origin()] != nil || p.mayBeOwnMember(selector) && p.fields[selector.Sel.Name] != nil {
+		return ""
+	}
+	return selector.Sel.Name
+}
+
+// isSuppliedDecoder reports whether another package may put a function in a variable that looks like a decoder.
+func (p *program) isSuppliedDecoder(v *types.Var) bool {
+	isSupplied := p.openParameters[v] || p.contents[v] == nil || v.Exported() && (v.IsField() || v.Parent() == p.pkg.Scope())
+	return isSupplied && !encoderName.MatchString(v.Name()) &&
+		(decoderName.MatchString(v.Name()) || slices.ContainsFunc(typesWithin(v.Type()), isDecoderType))
+}
+
+// isDecoderType is true of func(…, any) error.
+func isDecoderType(t types.Type) bool {
+	signature, ok := t.Underlying().(*types.Signature)
+	if !ok || signature.Params().Len() == 0 || signature.Results().Len() != 1 {
+		return false
+	}
+	last := signature.Params().At(signature.Params().Len() - 1)
+	return types.Identical(last.Type(), anyType) && types.Identical(signature.Results().At(0).Type(), errorType)
+}
+
+// examineOpenParameters finds those of the routines that other packages may call.
+func (p *program) examineOpenParameters() {
+	p.openParameters = map[*types.Var]bool{}
+	open := slices.DeleteFunc(slices.Clone(p.routines), func(r *routine) bool { return !r.isPublic })
+	for _, value := range p.values {
+		open = append(open, value.routine)
+	}
+	for _, r := range open {
+		for _, parameter := range parametersOf(r.signature) {
+			p.openParameters[parameter] = true
+		}
+	}
+}
+
+// mayLeadToField also looks at what the package has put inside the value.
+func (p *program) mayLeadToField(value ast.Expr) bool {
+	given := p.bundleOf(value)
+	given.unpack()
+	return slices.ContainsFunc(given.parts, func(part ast.Expr) bool {
+		return p.linksToField(p.typeOf(part)) || p.lostMakeup(part)&decodable != 0
+	})
+}
+
+// mayReturnArgument is false of an imported call whose result is known not to be a controller that it's given.
+// A method's can't have its argument's type, as only functions are generic.
+func (p *program) mayReturnArgument(call *ast.CallExpr) bool {
+	name, path := p.outsideName(call.Fun), p.calledPackage(call)
+	_, isSelector := ast.Unparen(call.Fun).(*ast.SelectorExpr)
+	isMethod := name != "" && isSelector && path == ""
+	return !isMethod && !encoderName.MatchString(name) && path != "context" && !slices.Contains(printingPackages, path)
+}

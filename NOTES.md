@@ -22,6 +22,7 @@ None.
 12. `--brief` never changes the findings, the notes or the exit code.
 13. A folded row never shows a condition that one of its ways lacks.
 14. A package that was only read in part never gets a verdict.
+15. A guard is only cancelled by what may run between its test and the assignment.
 
 ## Other rules
 - Imports are accepted, but nothing outside the package is read. A field whose own type is imported is
@@ -36,6 +37,8 @@ None.
   controller cancels a guard.
 - Taking a lock or using a channel cancels a guard. Anywhere else, other goroutines are assumed to leave
   the mode alone.
+- A caller's guard that's cancelled before a setter's assignment gets no note if the controller is behind a pointer
+  field, a slice, a map or a global pointer, and the setter may point that elsewhere, as it may by a send or a lock.
 - Assigning the current mode again is listed, but it's never forbidden, and it isn't a way out.
 - With `--brief`, each line that makes a change keeps its own row.
 - A folded row shows a shared condition once, even if its first way has it twice.

@@ -23,6 +23,11 @@ func (b *builder) assign(targets, sources []ast.Expr) {
 
 // assignValues takes targets and sources that have been evaluated.
 func (b *builder) assignValues(targets, sources []ast.Expr, values []Operand, isStale bool) {
+	relink := slices.IndexFunc(targets, b.isRelink)
+	if relink >= 0 {
+		b.part(relinks)
+	}
+
 	// Go finds every target before it assigns any, so what the paths depend on changes last.
 	var stores, variables []update
 	for index, target := range targets {
@@ -51,8 +56,8 @@ func (b *builder) assignValues(targets, sources []ast.Expr, values []Operand, is
 	if len(targets) == 1 && !isStale && b.holdsSubject(targets[0]) {
 		return // Any pointer that it set leads to the mode that was just stored.
 	}
-	if index := slices.IndexFunc(targets, b.isRelink); index >= 0 {
-		b.undergo(relinks, targets[index].Pos())
+	if relink >= 0 {
+		b.undergo(relinks, targets[relink].Pos())
 	}
 }
 
@@ -191,9 +196,10 @@ func (b *builder) store(place path, owner owner, value Operand, pos token.Pos) {
 	}
 	switch {
 	case owner == other && b.owner == named: // It can't be the subject, however alike their paths are.
-	case owner == other && b.owner == either && slices.Equal(place, b.subject):
+	case owner == other && b.owner == either && slices.Equal(place, b.goal),
+		!slices.Equal(place, b.goal) && b.isSubject(place): // Its transition is in another flow.
 		b.reset(value)
-	case slices.Equal(place, b.subject):
+	case slices.Equal(place, b.goal):
 		if place.isOpaque() {
 			b.reset(Operand{}) // It may be another controller than last time.
 		}
@@ -201,7 +207,7 @@ func (b *builder) store(place path, owner owner, value Operand, pos token.Pos) {
 		if value.Kind == Variable && b.flow.Linked != nil { // A fact may stand for several of its values.
 			b.step(test(Operand{Kind: Field}, token.EQL, value))
 		}
-	case mayBeSame(place, b.subject):
+	case mayBeSame(b.now(place), b.subject):
 		// That controller's own flow has the transition. Here it's only a change that may happen.
 		next := b.newNode()
 		b.edge(next, Step{Kind: Reset, Right: value})

@@ -11,7 +11,8 @@ import (
 // A builder turns one entry into a flow. A flow follows one controller's field, its subject.
 type builder struct {
 	*program
-	subject      path
+	goal         path      // the subject as its assignments name it, which may be through pins
+	subject      path      // the same at the current node
 	owner        owner     // the subject's
 	assigned     []subject // every field that the entry assigns
 	flow         Flow
@@ -31,23 +32,29 @@ type subject struct {
 
 // A frame is the builder's state for one call of a routine.
 type frame struct {
-	routine    *routine
-	caller     *frame
-	calls      []Place
-	isAsked    bool      // this call is, or one that it's inside
-	blamed     token.Pos // the call that a lost guard is noted at, inside a helper that doesn't see the mode
-	outcome    outcome
-	slots      map[*types.Var]Operand
-	bound      map[*types.Var]path    // the parameters that stand for a caller's place
-	given      map[*types.Var]trail   // the trails of the parameters' arguments
-	results    map[ast.Expr][]Operand // see prepare
-	exits      []exit
-	labels     map[string]int
-	nextClause int // where fallthrough leads
+	routine     *routine
+	caller      *frame
+	calls       []Place
+	isAsked     bool      // this call is, or one that it's inside
+	blamed      token.Pos // the call that a lost guard is noted at, inside a helper that doesn't see the mode
+	outcome     outcome
+	slots       map[*types.Var]Operand
+	bound       map[*types.Var]path    // the parameters that stand for a caller's place
+	partedBy    map[*types.Var]effect  // what parts each pinned one from its place, or 0 once something has
+	notesLosses *bool                  // see undergo. The calls inside a call share its flag.
+	given       map[*types.Var]trail   // the trails of the parameters' arguments
+	results     map[ast.Expr][]Operand // see prepare
+	exits       []exit
+	labels      map[string]int
+	nextClause  int // where fallthrough leads
 }
 
 func (p *program) build(entry *routine, s subject) *builder {
-	b := &builder{program: p, subject: s.place, owner: s.owner, frame: newFrame(entry)}
+	b := &builder{program: p, goal: s.place, owner: s.owner, frame: newFrame(entry)}
+	if b.subject = b.now(b.goal); slices.Equal(b.subject, b.goal) {
+		always := true
+		b.notesLosses = &always
+	}
 	b.followed.built, b.asked.built = map[*routine]bool{entry: true}, map[*routine]bool{}
 	b.at = b.newNode()
 	for _, parameter := range parametersOf(entry.signature) {
@@ -60,11 +67,12 @@ func (p *program) build(entry *routine, s subject) *builder {
 
 func newFrame(r *routine) *frame {
 	return &frame{
-		routine: r,
-		slots:   map[*types.Var]Operand{},
-		bound:   map[*types.Var]path{},
-		results: map[ast.Expr][]Operand{},
-		labels:  map[string]int{},
+		routine:  r,
+		slots:    map[*types.Var]Operand{},
+		bound:    map[*types.Var]path{},
+		partedBy: map[*types.Var]effect{},
+		results:  map[ast.Expr][]Operand{},
+		labels:   map[string]int{},
 	}
 }
 
@@ -76,6 +84,9 @@ func (b *builder) newNode() int {
 // edge leaves the current node as it is, so that several edges can start there.
 func (b *builder) edge(to int, step Step) {
 	b.flow.Edges = append(b.flow.Edges, Edge{From: b.at, To: to, Step: step})
+	if b.notesLosses != nil && (step.Kind == Assign || step.Left.Kind == Field || step.Right.Kind == Field) {
+		*b.notesLosses = true
+	}
 }
 
 func (b *builder) step(step Step) {
@@ -93,14 +104,20 @@ func (b *builder) join(node int) {
 // stop makes the code that follows unreachable, up to the next join.
 func (b *builder) stop() { b.at = b.newNode() }
 
-// undergo forgets the mode if code that isn't followed may change it.
+// undergo forgets the mode if code that isn't followed may change it. Of a pinned subject, that's only noted inside
+// its call, once that has used the mode. The caller's guards are noted if the caller has assignments of its own.
 func (b *builder) undergo(effects effect, pos token.Pos) {
+	b.part(effects)
 	mayChange := effects&(changes|yields) != 0 || effects&changesOther != 0 && b.owner != named
-	if mayChange || effects&relinks != 0 && b.isFragile(b.subject) {
+	switch {
+	case !mayChange && effects&b.movesOf(b.subject) == 0:
+	case b.notesLosses == nil || !*b.notesLosses:
+		b.reset(Operand{})
+	default:
 		b.step(Step{Kind: Forget, Place: b.placeOf(cmp.Or(b.blamed, pos))})
 	}
 }
 
 func (b *builder) isSubject(place path) bool {
-	return !place.isOpaque() && slices.Equal(place, b.subject)
+	return !place.isOpaque() && slices.Equal(b.now(place), b.subject)
 }

@@ -30,8 +30,9 @@ type outcome struct {
 
 // An argument has been evaluated, and is ready for its parameter.
 type argument struct {
-	value Operand
-	place path // nil if it isn't known
+	value    Operand
+	place    path   // nil if it isn't known
+	partedBy effect // what the callee may do that parts the parameter from that place
 }
 
 // staticCallee returns nil unless the call names one of the package's functions or methods.
@@ -123,7 +124,8 @@ func (b *builder) postpone(call *ast.CallExpr) {
 		b.skip(call)
 		return
 	}
-	arguments := b.arguments(call, r, disturbs)
+	arguments := b.arguments(call, r, anything)
+	b.part(anything)
 	now := b.at
 	b.reset(Operand{})
 	b.enter(call, r, arguments, outcome{yes: b.newNode()})
@@ -150,11 +152,11 @@ func (b *builder) followForResults(call *ast.CallExpr, r *routine, wantsFacts bo
 // follow leaves it to its caller to set the current node afterwards.
 func (b *builder) follow(call *ast.CallExpr, r *routine, want outcome) {
 	slotCount := b.slotCount
-	b.enter(call, r, b.arguments(call, r, r.effects), want)
+	b.enter(call, r, b.arguments(call, r, 0), want)
 	b.slotCount = slotCount
 }
 
-// arguments returns one for each parameter. meanwhile is what may happen until the callee returns.
+// arguments returns one for each parameter. meanwhile is what may happen until the callee starts.
 func (b *builder) arguments(call *ast.CallExpr, r *routine, meanwhile effect) []argument {
 	expressions, count := call.Args, len(call.Args)
 	if count == 1 { // It may be a call with several results.
@@ -186,7 +188,9 @@ func (b *builder) arguments(call *ast.CallExpr, r *routine, meanwhile effect) []
 		if arguments[index].value.Kind == Field {
 			arguments[index].value = b.snapshot(arguments[index].value)
 		}
-		if !b.canStandFor(parameter, arguments[index].place, own|meanwhile) {
+		if until, ok := b.standsFor(parameter, arguments[index].place); ok && (own|meanwhile)&until == 0 {
+			arguments[index].partedBy = until & r.effects
+		} else {
 			arguments[index].place = nil
 		}
 	}
@@ -207,29 +211,33 @@ func (b *builder) receiver(method *ast.SelectorExpr, r *routine, isStale bool) a
 	} else if fields := embedding[:len(embedding)-1]; len(fields) > 0 {
 		value = b.entryOfType(t, value.fact.mapped(func(f *form) *form { return f.member(fields...) }), true)
 	}
-	return argument{value, place}
+	return argument{value: value, place: place}
 }
 
-// canStandFor reports whether a parameter has the value at that place for as long as the call lasts.
-func (p *program) canStandFor(parameter *types.Var, place path, meanwhile effect) bool {
+// standsFor reports whether a parameter has the value at that place, until there's one of these effects.
+func (p *program) standsFor(parameter *types.Var, place path) (until effect, ok bool) {
 	if place == nil || place.isOpaque() || !p.isFixed(parameter) {
-		return false
+		return 0, false
 	}
-	switch parameter.Type().Underlying().(type) {
+	switch t := parameter.Type(); t.Underlying().(type) {
 	case *types.Pointer, *types.Slice, *types.Map:
-		return p.linksToField(parameter.Type()) && (meanwhile&(relinks|yields) == 0 || !p.isFragile(place.then(deref{})))
-	case *types.Struct, *types.Array:
-		return meanwhile&disturbs == 0 // It's a copy, so it's only the same until either one changes.
-	case *types.Basic:
-		return len(place) == 1 && p.isPrivate(place[0].(*types.Var)) // It may be used as an index.
+		return p.movesOf(place.then(deref{})), p.linksToField(t)
+	case *types.Struct, *types.Array: // It's a copy, so it's only the same until either one changes.
+		if p.holdsField(t) {
+			return disturbs, true
+		}
+		return relinks | yields, true
+	case *types.Basic: // It may be used as an index.
+		return 0, len(place) == 1 && p.isPrivate(place[0].(*types.Var))
 	}
-	return false
+	return 0, false
 }
 
 func (b *builder) enter(call *ast.CallExpr, r *routine, arguments []argument, want outcome) {
 	callee := newFrame(r)
 	callee.caller, callee.calls = b.frame, append(slices.Clone(b.calls), b.placeOf(call.Lparen))
 	callee.isAsked, callee.blamed = b.isAsked || want.isAsked, b.blamed
+	callee.notesLosses = b.notesLosses
 	if want.isAsked && !b.seesMode(r) {
 		callee.blamed = cmp.Or(b.blamed, call.Pos())
 	}
@@ -259,9 +267,17 @@ func (b *builder) bind(parameter *types.Var, given argument) {
 		b.declare(parameter)
 		b.give(parameter, given.value)
 	}
-	if given.place != nil {
+	if given.place != nil && given.partedBy == 0 {
 		b.bound[parameter] = given.place
-	} else if b.subject.dependsOn(parameter) {
+		return
+	}
+	if b.subject.dependsOn(parameter) {
 		b.reset(Operand{})
+	}
+	if given.place != nil && given.partedBy&(changes|changesOther) == 0 { // A copy with its own mode is never the same.
+		b.bound[parameter], b.partedBy[parameter] = given.place.then(pin{parameter}), given.partedBy
+		if b.goal.parted().dependsOn(parameter) {
+			b.notesLosses = new(bool)
+		}
 	}
 }

@@ -24,6 +24,8 @@ const (
 	// Taking a lock or using a channel lets other goroutines' work show, so it may do all of these.
 	disturbs = changes | changesOther | relinks | yields
 
+	anything = ^effect(0)
+
 	// These say whether a call is worth following, so they only pass through calls that can be.
 	visible = stores | reads | halts
 )

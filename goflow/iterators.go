@@ -32,7 +32,7 @@ func (p *program) iteratorEffects(s *ast.RangeStmt) effect {
 // another iterator, it may run the body of that one's loop.
 func (p *program) passedToLoop(s *ast.RangeStmt) effect {
 	if slices.ContainsFunc(p.yielding, func(r *routine) bool { return r.body.Pos() < s.Pos() && s.Pos() < r.body.End() }) {
-		return ^effect(0)
+		return anything
 	}
 	return ^yields
 }

@@ -69,6 +69,7 @@ func (b *builder) destination(s *ast.BranchStmt) int {
 
 func (b *builder) forStatement(s *ast.ForStmt, label string) {
 	b.statement(s.Init)
+	b.part(anything)
 	head, body, post := b.newNode(), b.newNode(), b.newNode()
 	b.within(label, post, func(end int) {
 		b.join(head)
@@ -94,6 +95,7 @@ func (b *builder) forStatement(s *ast.ForStmt, label string) {
 
 func (b *builder) rangeStatement(s *ast.RangeStmt, label string) {
 	cursor := b.startLoop(s)
+	b.part(anything)
 	head, post := b.newNode(), b.newNode()
 	own, _ := b.iterationEffects(s)
 	ofIterator := b.iteratorEffects(s)

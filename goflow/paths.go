@@ -9,7 +9,7 @@ import (
 
 // A path names a place in memory, such as s.zones[i].mode, so that a test of one controller isn't
 // taken as a guard for another. It starts with a *types.Var, or with an ast.Node if it's opaque,
-// which means that nothing is known of the place. The rest are of the four types below.
+// which means that nothing is known of the place. The rest are pins, or of the four types below.
 type path []any
 
 type (
@@ -62,11 +62,19 @@ func mayBeSame(a, b path) bool {
 
 // isFragile reports whether a path follows a pointer that other code could point elsewhere.
 func (p *program) isFragile(place path) bool {
-	if len(place) < 2 {
+	if place = place.parted(); len(place) < 2 {
 		return false
 	}
 	root, _ := place[0].(*types.Var)
 	return place[1] == (deref{}) && !p.isPrivate(root) || slices.Contains(place[2:], any(deref{}))
+}
+
+// movesOf returns the effects that may make a path name another place.
+func (p *program) movesOf(place path) effect {
+	if p.isFragile(place) {
+		return relinks | yields
+	}
+	return 0
 }
 
 func (b *builder) pathOf(e ast.Expr) path {

@@ -31,6 +31,7 @@ func (b *builder) body(want outcome) {
 	finish := func(from, to int) {
 		b.at = from
 		b.undergo(atEnd, b.routine.body.Rbrace)
+		b.unpin()
 		b.join(to)
 	}
 	finish(b.outcome.yes, want.yes)

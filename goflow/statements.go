@@ -16,6 +16,7 @@ func (b *builder) statement(s ast.Stmt) {
 	label := ""
 	for labeled, ok := s.(*ast.LabeledStmt); ok; labeled, ok = s.(*ast.LabeledStmt) {
 		label, s = labeled.Label.Name, labeled.Stmt
+		b.part(anything)
 		b.join(b.labelNode(label))
 	}
 

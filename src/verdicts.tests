@@ -388,3 +388,92 @@ test "a send or a change of index before the assignment cancels the guard" with 
     """
   expect_faults(code, report)
 }
+
+test "a comparison narrows through an index that's a field, or an import's result" with scenarios {
+  code = `
+    package stat
+
+    import (
+      "context"
+      "slices"
+    )
+
+    type Mode int
+
+    const (
+      Idle Mode = iota
+      Heating
+      Cooling
+    )
+
+    type T struct{ mode Mode }
+
+    func (t *T) Start(hot bool) {
+      if t.mode != Idle {
+        return
+      }
+      if hot {
+        t.mode = Cooling
+      } else {
+        t.mode = Heating
+      }
+    }
+
+    type Plant struct {
+      zones []T
+      cur   int
+    }
+
+    type Event struct{ Zone int }
+
+    func (p *Plant) Stop() {
+      if p.zones[p.cur].mode == Heating {
+        p.zones[p.cur].mode = Idle
+      }
+    }
+
+    func (p *Plant) Warm(e Event) {
+      if p.zones[e.Zone].mode == Heating {
+        p.zones[e.Zone].mode = Idle
+      }
+    }
+
+    func Halt(ctx context.Context) {
+      t := ctx.Value("stat").(*T)
+      if t.mode == Heating {
+        t.mode = Idle
+      }
+    }
+
+    func HaltAll(all []*T) {
+      for _, t := range slices.Backward(all) {
+        if t.mode == Heating {
+          t.mode = Idle
+        }
+      }
+    }
+    `
+  report = """
+    Modes: 3
+      Idle
+      Heating
+      Cooling
+
+    Transitions: 6
+      Idle     -> Heating  stat.go:25  when t.mode == Idle && !hot
+      Idle     -> Cooling  stat.go:23  when t.mode == Idle && hot
+      Heating  -> Idle     stat.go:38  when p.zones[p.cur].mode == Heating
+      Heating  -> Idle     stat.go:44  when p.zones[e.Zone].mode == Heating
+      Heating  -> Idle     stat.go:51  when t.mode == Heating
+      Heating  -> Idle     stat.go:58  when t.mode == Heating
+
+    Forbidden transitions: none
+
+    Missing transitions: 1
+      Cooling -> Idle
+
+    Modes with no way out: 1
+      Cooling
+    """
+  expect_faults(code, report)
+}

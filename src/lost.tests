@@ -64,3 +64,43 @@ test "one that never gets to the field lets no mode in" {
   code = "type T struct\{ mode string }; func (t *T) F(m string) \{ v := hw.Get(); {use} }"
   expect machine_of(code).modes == []
 }
+
+// The modes that the rows to C start from, where USE in the source stands for the body.
+fn sources_with(source: Str, body: Str) -> Text {
+  declarations = `
+    type M int; const (A M = iota; B; C); type T struct{ mode M; n int }; type Zone struct{ *T }
+    var (ctx context.Context; live atomic.Pointer[T]; all []*T; events chan M)
+    func (t *T) Reset() { t.mode = A }; func (t *T) String() string { t.Reset(); return "" }
+    func (t *T) set(m M) { t.mode = m }; func init() { new(T).set(A) }
+    `
+  found = machine_of("{declarations}\nfunc F() \{ {source.replace("USE", body)} }")
+  rows = found.transitions.filter(row => row.change.to == 2)
+  rows.map(row => found.modes[row.change.from].names[0]).join("")
+}
+
+const recovered: List<Text> = [
+  `t := ctx.Value(0).(*T); USE`,
+  `if t, ok := ctx.Value(0).(Zone); ok { USE }`,
+  `t := live.Load(); USE`,
+  `for _, t := range slices.Backward(all) { USE }`,
+  `for t := range slices.Values([]Zone{}) { USE }`,
+  `for t := range maps.Keys(map[*T]int{}) { USE }`,
+  `for _, t := range maps.All(map[hw.Key]*T{}) { USE }`,
+]
+
+test "a guard holds until the mode may change, wherever its controller came from" {
+  others: List<Text> = [`t := hw.First(all); USE`, `for _, t := range slices.Clone(all) { USE }`]
+  source = each(recovered + others)
+  kept = [
+    `if t.mode == B { t.n++; fmt.Println(1); t.mode = C }`,
+    `switch t.mode { case B: t.mode = C }`,
+  ]
+  for body in kept { expect sources_with(source, body) == "B" }
+  for change in ["t.Reset()", "all[0].mode = A", "hw.Poke(t)", "fmt.Println(t)", "events <- A"] {
+    expect sources_with(source, "if t.mode == B \{ {change}; t.mode = C }").has('A')
+  }
+}
+
+test "where its type is recovered, a guard also outlasts outside code and reaches a setter" {
+  expect sources_with(each(recovered), `if t.mode == B { hw.Off(t.n); t.set(C) }`) == "B"
+}

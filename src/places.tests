@@ -56,3 +56,78 @@ test "a copy of a struct points to the same controller" {
   expect pairs_with(globals + helpers.replace("MOVE", ""), body) == "AB"
   expect pairs_with(globals + helpers.replace("MOVE", "p.t = fan"), body) == "AB BB CB"
 }
+
+const zones: Str = `
+  import ("fmt"; "hw")
+  type Event struct{ Zone int }; type P struct{ zones []T; cur, next int; last Event }
+  func (p *P) set(i int) { p.zones[i].mode = B; p.cur++ }
+  func (p *P) on(e Event) { p.zones[e.Zone].mode = B }
+  func (p *P) was(i int) bool { p.cur++; return p.zones[i].mode == A }
+  func (p *P) above(e Event) bool { e.Zone++; return p.zones[e.Zone].mode == A }
+  func (p *P) after(e hw.Event) bool { e.Next(); return p.zones[e.Zone].mode == A }
+  func (p P) ahead() bool { p.cur++; return p.zones[p.cur].mode == A }
+  func (p P) idle() bool { return p.zones[p.cur].mode == A }
+  func (p *P) step(m M) M { p.cur++; return m }
+  `
+
+// The modes that the rows of G, which has this body, start from.
+fn sources_in(body: Str) -> Text {
+  found = machine_with("{zones}\nfunc (p *P) G(e Event, h hw.Event, i int) \{ {body} }", "")
+  line = zones.count("\n") + 2
+  rows = found.transitions.filter(row => (row.site.calls.first() else row.site.place).line == line)
+  rows.map(row => found.modes[row.change.from].names[0]).join("")
+}
+
+test "an index narrows while other things change" {
+  index = each("p.cur", "e.Zone", "h.Zone", "i+1", "len(p.zones)-1", "hw.Hall")
+  between = each("", "p.next = p.cur", "p.last = e", "fmt.Println(p, e, h)", "j := i; j++")
+  expect sources_in("if p.zones[{index}].mode == A \{ {between}; p.zones[{index}].mode = B }")
+    == "A"
+}
+
+test "outside code leaves an index alone if it can't reach it" {
+  zone = "p.zones[{each("p.cur", "e.Zone")}]"
+  expect sources_in("if {zone}.mode == A \{ hw.Log(e, p.cur); {zone}.mode = B }") == "A"
+}
+
+test "an index that's made of a local variable changes with it" {
+  (index, change) = each(
+    ("i+1", "i++"),
+    ("i+1", "func() \{ i++ }()"),
+    ("e.Zone", "e.Zone++"),
+    ("e.Zone", "e = p.last"),
+    ("e.Zone", "hw.Fill(&e)"),
+    ("h.Zone", "h = hw.Next()"),
+    ("h.Zone", "h.Next()"),
+    ("hw.Current", "hw.Next()"),
+    ("hw.Current", "hw.Current++"),
+    ("hw.Next()", ""),
+  )
+  expect sources_in("if p.zones[{index}].mode == A \{ {change}; p.zones[{index}].mode = B }")
+    == "ABC"
+}
+
+test "an index may be passed to a helper" {
+  body = each(
+    `if p.zones[p.cur].mode == A { p.set(p.cur) }`,
+    `if p.zones[e.Zone].mode == A { p.set(e.Zone) }`,
+    `if p.zones[e.Zone].mode == A { p.on(e) }`,
+    `if p.idle() { p.zones[p.cur].mode = B }`,
+  )
+  expect sources_in(body) == "A"
+}
+
+test "a test by another index, or by an old or a changed copy of it, is no guard" {
+  body = each(
+    `if p.zones[p.next].mode == A { p.zones[p.cur].mode = B }`,
+    `if p.zones[p.cur+1].mode == A { p.zones[p.cur-1].mode = B }`,
+    `if p.was(p.cur) { p.zones[p.cur].mode = B }`,
+    `if p.above(e) { p.zones[e.Zone].mode = B }`,
+    `if p.after(h) { p.zones[h.Zone].mode = B }`,
+    `if p.ahead() { p.zones[p.cur].mode = B }`,
+    `if p.zones[p.cur].mode == p.step(A) { p.zones[p.cur].mode = B }`,
+    `for range func(y func() bool) { if p.zones[i+1].mode == A { y(); p.zones[i+1].mode = B } } { i++ }`,
+    `for range func(y func() bool) { if p.idle() { y(); p.zones[p.cur].mode = B } } { p.cur++ }`,
+  )
+  expect sources_in(body) == "ABC"
+}

@@ -20,6 +20,20 @@ PLACES = [
     ("p.zones[0]", "", "p.zones = p.zones[1:]"),
     ('p.named["a"]', "", 'p.named["a"] = &p.zones[1]'),
     ("p.panel.t", "p.panel.t = p.heater", "p.panel = Panel{&p.zones[1]}"),
+    ("p.zones[p.cur]", "", "p.cur = 1", "q := p; q.cur = 1", "*p = Plant{zones: p.zones, cur: 1}",
+     "for p.cur = range 2 {}"),
+    ("p.zones[p.cur]", "at = &p.cur", "*at = 1", "hw.Set(at, 1)", 'fmt.Sscan("1", at)', "put(at, 1)"),
+    ("p.zones[*at]", "at = &p.cur", "*at = 1", "p.cur = 1", "at = &p.order[1]"),
+    ("p.zones[cur]", "", "cur = 1", "cur += 1", "hw.Set(&cur, 1)"),
+    ("p.zones[(cur+2)%len(p.order)]", "", "cur = 1", "cur, p.order = 2, make([]int, 3)"),
+    ("p.zones[p.order[cur]]", "", "p.order[0] = 1", "cur = 1", "copy(p.order, []int{1})", "p.order = []int{1}",
+     "_ = append(p.order[:0], 1)", "slices.Replace(p.order, 0, 1, 1)"),
+    ("p.zones[e.Zone]", "e = &p.last", "e.Zone = 1", "p.last = Event{1}", "*e = Event{1}", "e = &Event{1}",
+     "p.last.next()", "hw.Set(e, Event{1})", "put(e, Event{1})", "hw.Same(e).Zone = 1"),
+    ("p.zones[int(p.dial)]", "", "p.dial = 1", "p.dial.turn()"),
+    ("p.zones[p.box.Value]", "", "p.box.Value = 1", "p.box = hw.Box[int]{Value: 1}", "p.box.Put(1)"),
+    ("p.named[p.name]", 'p.name = "a"', 'p.name = "b"'),
+    ("p.by[p.last]", "p.by = map[Event]*T{{0}: p.heater, {1}: &p.zones[1]}", "p.last.Zone = 1", "p.last.next()"),
 ]
 
 # Each assigns the controller $c, whose address is $a. What follows a | is declared in the package.
@@ -46,7 +60,12 @@ ANNOUNCEMENTS = ["", "events <- 1", "hook(p)", "hw.Set(p, *p)"]
 
 DECLARATIONS = """
 type Panel struct{ t *T }
-type Plant struct { zones []T; heater *T; named map[string]*T; panel Panel; count int }
+type Plant struct { zones []T; heater *T; named map[string]*T; panel Panel; count int
+  cur int; order []int; last Event; dial Dial; box hw.Box[int]; name string; by map[Event]*T }
+type Event struct{ Zone int }; func (e *Event) next() { e.Zone = 1 }
+type Dial uint8; func (d *Dial) turn() { *d = 1 }
+func put[V any](to *V, v V) { *to = v }
+var (cur int; at *int; e *Event)
 var (p *Plant; stat *T; never bool; events chan int; hook = func(*Plant) {}; Flip func(int) bool)
 """
 
@@ -54,7 +73,7 @@ DRIVER = """func Run(func(int) int) {
   for _, a := range modes { for _, b := range modes {
     zones := []T{{mode: a}, {mode: b}}
     p = &Plant{zones: zones, heater: &zones[0], named: map[string]*T{"a": &zones[0], "b": &zones[1]}}
-    events = make(chan int, 9)
+    cur, p.order, events = 0, []int{0, 1}, make(chan int, 9)
     Entry()
   } }
 }"""

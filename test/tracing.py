@@ -105,6 +105,7 @@ func Same[V any](v V) V { return v }
 type Number int
 type Box[V any] struct{ Value V }
 func (b Box[V]) Get() V { return b.Value }
+func (b *Box[V]) Put(v V) { b.Value = v }
 const Count = 1
 type Ticker func(Number, int)
 func Two() (Number, int) { return 0, 0 }

@@ -39,6 +39,10 @@ None.
   the mode alone.
 - A caller's guard that's cancelled before a setter's assignment gets no note if the controller is behind a pointer
   field, a slice, a map or a global pointer, and the setter may point that elsewhere, as it may by a send or a lock.
+- A guard that's cancelled because its index may change gets no note. Fields of one name count as one for that.
+  If the index is an element, is imported or has its address taken, so do all such values, and any outside call
+  but printing may change it.
+- `fmt.Scan` and its like may change what they're given, as other outside code may.
 - Assigning the current mode again is listed, but it's never forbidden, and it isn't a way out.
 - With `--brief`, each line that makes a change keeps its own row.
 - A folded row shows a shared condition once, even if its first way has it twice.

@@ -75,7 +75,15 @@ own predicates, getters and setters. So are the lookup tables, returned errors a
 test that goes through a conversion is shown, but doesn't narrow the modes. Nor does `<` or `>` with a
 constant that isn't a mode.
 
-Imports aren't read. It's assumed that outside code only reaches the controller through a call's
+The controller may be an element. Its index may be made of variables, fields, elements, arithmetic, conversions and
+`len`, as in `p.zones[p.cur]`, but of no other call. The guard holds until the index may change.
+
+Imports aren't read, so the type of what they return is only known from an assertion, an `atomic.Pointer`, or a loop
+over `All`, `Backward`, `Keys` or `Values` of `slices` or `maps`. A comparison also narrows any other controller that
+they put in a variable. But that guard doesn't reach a setter, and an outside call or a write to an element may
+cancel it, with no note.
+
+It's assumed that outside code only reaches the controller through a call's
 arguments or receiver, that other goroutines only interfere at locks and channels, and that nothing writes
 the field by `reflect` or `unsafe`. Apart from `maps.Copy`, `maps.Insert` and decoders, it's assumed not to
 overwrite a controller. NOTES.md says which callbacks that leaves unseen. Outside code is also assumed to

@@ -15,17 +15,17 @@ type update struct {
 
 // assign takes no sources if the values aren't known.
 func (b *builder) assign(targets, sources []ast.Expr) {
-	isStale := b.mayDisturb(targets...) || b.mayDisturb(sources...)
+	meanwhile := b.effectsIn(targets...) | b.effectsIn(sources...)
 	b.evaluate(targets...)
 	isKept := slices.ContainsFunc(targets, func(target ast.Expr) bool { return b.keepsFacts(b.variableOf(target)) })
-	b.assignValues(targets, sources, b.operands(sources, len(targets), isStale, isKept), isStale)
+	b.assignValues(targets, sources, b.operands(sources, len(targets), b.isDisturbedBy(meanwhile), isKept), meanwhile)
 }
 
-// assignValues takes targets and sources that have been evaluated.
-func (b *builder) assignValues(targets, sources []ast.Expr, values []Operand, isStale bool) {
-	relink := slices.IndexFunc(targets, b.isRelink)
-	if relink >= 0 {
-		b.part(relinks)
+// assignValues takes targets and sources that have been evaluated, with these effects.
+func (b *builder) assignValues(targets, sources []ast.Expr, values []Operand, meanwhile effect) {
+	isStale := b.isDisturbedBy(meanwhile)
+	for _, target := range targets {
+		b.part(b.movesBy(target))
 	}
 
 	// Go finds every target before it assigns any, so what the paths depend on changes last.
@@ -35,7 +35,7 @@ func (b *builder) assignValues(targets, sources []ast.Expr, values []Operand, is
 		if len(sources) == len(targets) {
 			source = sources[index]
 		}
-		stores = append(stores, b.storeUpdates(target, source, values[index], isStale)...)
+		stores = append(stores, b.storeUpdates(target, source, values[index], meanwhile)...)
 		if v := b.variableOf(target); v != nil {
 			var mode Operand
 			if b.subject.startsAt(v) && !slices.ContainsFunc(targets, b.isSubjectsKey) {
@@ -56,21 +56,21 @@ func (b *builder) assignValues(targets, sources []ast.Expr, values []Operand, is
 	if len(targets) == 1 && !isStale && b.holdsSubject(targets[0]) {
 		return // Any pointer that it set leads to the mode that was just stored.
 	}
-	if relink >= 0 {
-		b.undergo(relinks, targets[relink].Pos())
+	for _, target := range targets {
+		b.undergo(b.movesBy(target), target.Pos())
 	}
 }
 
 func (b *builder) isSubjectsKey(target ast.Expr) bool {
 	v := b.variableOf(target)
-	return v != nil && slices.Contains(b.subject, any(element{v}))
+	return v != nil && b.subject.isIndexedBy(v)
 }
 
 // holdsSubject reports whether assigning to the target sets the subject, and can't move the target.
 func (b *builder) holdsSubject(target ast.Expr) bool {
 	return slices.ContainsFunc(b.routesOverwritten(target, nil), func(route path) bool {
 		place := b.pathOf(target)
-		return !b.isFragile(place) && b.isSubject(place.then(route...))
+		return !b.isFragile(place) && b.movesOf(place)&b.cellsWritten(target) == 0 && b.isSubject(place.then(route...))
 	})
 }
 

@@ -109,9 +109,10 @@ func (b *builder) stop() { b.at = b.newNode() }
 func (b *builder) undergo(effects effect, pos token.Pos) {
 	b.part(effects)
 	mayChange := effects&(changes|yields) != 0 || effects&changesOther != 0 && b.owner != named
-	switch {
-	case !mayChange && effects&b.movesOf(b.subject) == 0:
-	case b.notesLosses == nil || !*b.notesLosses:
+	switch moves := effects & b.movesOf(b.subject); {
+	case !mayChange && moves == 0:
+	case !mayChange && moves&relinks == 0, // It has another index, as it would after i++.
+		b.notesLosses == nil || !*b.notesLosses:
 		b.reset(Operand{})
 	default:
 		b.step(Step{Kind: Forget, Place: b.placeOf(cmp.Or(b.blamed, pos))})

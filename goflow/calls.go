@@ -167,7 +167,7 @@ func (b *builder) arguments(call *ast.CallExpr, r *routine, meanwhile effect) []
 		}
 	}
 	own := b.effectsIn(call.Fun) | b.effectsIn(expressions...)
-	isStale := own&disturbs != 0
+	isStale := b.isDisturbedBy(own)
 
 	var arguments []argument
 	if r.signature.Recv() != nil {
@@ -223,12 +223,19 @@ func (p *program) standsFor(parameter *types.Var, place path) (until effect, ok 
 	case *types.Pointer, *types.Slice, *types.Map:
 		return p.movesOf(place.then(deref{})), p.linksToField(t)
 	case *types.Struct, *types.Array: // It's a copy, so it's only the same until either one changes.
-		if p.holdsField(t) {
-			return disturbs, true
+		if until = relinks | yields | p.movesOf(place); p.isInIndex[parameter] {
+			until |= pointed | p.cellsIn(t) | p.cellsRead(place.parted())
 		}
-		return relinks | yields, true
-	case *types.Basic: // It may be used as an index.
-		return 0, len(place) == 1 && p.isPrivate(place[0].(*types.Var))
+		if p.holdsField(t) {
+			until |= disturbs
+		}
+		return until, true
+	case *types.Basic:
+		if until = p.cellsRead(place.parted()); until != 0 {
+			until |= yields
+		}
+		mayBeMode := len(place) > 1 && (place[len(place)-1] == member(p.field.Name()) || p.mayBePointedField(t))
+		return until, p.isInIndex[parameter] && !p.changedInPart[parameter] && !mayBeMode
 	}
 	return 0, false
 }

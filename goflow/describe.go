@@ -59,6 +59,10 @@ type program struct {
 	sources       map[*types.Var][]ast.Expr
 	uses          map[use]*routine
 
+	cells       map[any]effect        // see cells.go
+	cellsOfType map[types.Type]effect // a cache for cellsIn
+	isInIndex   map[*types.Var]bool   // the variables that a controller's index may come from
+
 	way          path                   // each field on the way to the mode, and a deref after each pointer
 	hasOthers    bool                   // whether a field off that way holds a controller too
 	converted    map[*types.Var]bool    // the fields of the structs that a pointer is converted to
@@ -96,6 +100,7 @@ func Describe(files []File, query Query) (Description, error) {
 	p.examineKeepers()
 	p.examineErrors()
 	p.examineTypeArguments()
+	p.typeLostFields()
 	p.examineMapFillers()
 	p.indexRoutines()
 	p.examineOpenParameters()
@@ -117,6 +122,7 @@ func Describe(files []File, query Query) (Description, error) {
 	for _, mode := range listed {
 		p.isListed[constantForm(mode).identity()] = true
 	}
+	p.examineCells()
 	p.indexUses()
 	p.findEffects()
 

@@ -9,7 +9,7 @@ import (
 )
 
 // An effect is a set of things that some code may do.
-type effect uint8
+type effect uint64
 
 const (
 	changes      effect = 1 << iota // changes a mode, unless that's known to be another controller's
@@ -20,6 +20,12 @@ const (
 	stores                          // has an assignment to the field
 	reads                           // mentions the field
 	halts                           // panics or exits on purpose
+
+	// These write to cells. See cells.go.
+	pointed  // elements, imported values, and all but structs that may be pointed at
+	unlisted // the variables and the fields that have no other
+	firstCell
+	allCells = ^(pointed - 1)
 
 	// Taking a lock or using a channel lets other goroutines' work show, so it may do all of these.
 	disturbs = changes | changesOther | relinks | yields
@@ -77,10 +83,13 @@ func (p *program) findEffects() {
 			}
 		}
 	}
+	for _, body := range p.loopBodies {
+		body.effects = allCells
+	}
 	passUp(slices.Collect(maps.Keys(calls)))
 	if p.anyLoopDisturbs() {
 		for _, body := range p.loopBodies {
-			body.effects = yields
+			body.effects |= yields
 		}
 		passUp(p.loopBodies)
 	}
@@ -144,11 +153,17 @@ func (p *program) directEffects(node ast.Node) (own effect, callees []*routine) 
 		for _, route := range p.routesOverwritten(target, sourceFor(node, index)) {
 			own |= changeOf(p.ownerOfStore(target, route, nil)) | stores
 		}
-		if p.isRelink(target) {
-			own |= relinks
-		}
+		own |= p.movesBy(target)
 	}
 	return own, callees
+}
+
+// movesBy returns the effects of assigning to the target on where paths lead.
+func (p *program) movesBy(target ast.Expr) effect {
+	if p.isRelink(target) {
+		return relinks | p.cellsWritten(target)
+	}
+	return p.cellsWritten(target)
 }
 
 // isRelink reports whether assigning to the target may make a fragile path name another controller.
@@ -181,11 +196,14 @@ func (p *program) builtinEffects(name string, arguments []ast.Expr) effect {
 	case "recover":
 		return recovers
 	case "append", "clear", "copy", "delete":
-		if t, lost := p.typeOf(arguments[0]), p.lostMakeup(arguments[0]); p.holdsField(elementType(t)) || lost&inPlace != 0 {
-			return disturbs
+		t, lost := p.typeOf(arguments[0]), p.lostMakeup(arguments[0])
+		cells := pointed | p.cellsIn(elementType(t)) | p.lostCells(arguments[0])
+		if p.holdsField(elementType(t)) || lost&inPlace != 0 {
+			return cells | disturbs
 		} else if p.linksToField(t) || lost&controller != 0 {
-			return relinks
+			return cells | relinks
 		}
+		return cells
 	}
 	return 0
 }

@@ -8,7 +8,11 @@ import (
 
 // mayDisturb reports whether evaluating the expressions may change a mode, or where a path leads.
 func (b *builder) mayDisturb(expressions ...ast.Expr) bool {
-	return b.effectsIn(expressions...)&disturbs != 0
+	return b.isDisturbedBy(b.effectsIn(expressions...))
+}
+
+func (b *builder) isDisturbedBy(effects effect) bool {
+	return effects&(disturbs|b.movesOf(b.subject)) != 0
 }
 
 // evaluate adds the steps for the expressions' side effects, in the order that Go runs them.

@@ -14,6 +14,7 @@ var (
 	waitingMethods    = []string{"Lock", "RLock", "TryLock", "TryRLock", "Wait", "Acquire"}
 	printingPackages  = []string{"errors", "fmt", "log"}
 	methodsOfPrinting = []string{"Error", "Format", "GoString", "String", "Write"}
+	scanners          = regexp.MustCompile(`^(S|Fs|Ss)can`)
 	cleanups          = regexp.MustCompile(`(?i)(cancel|close|done|flush|release|stop|unlock)$`)
 )
 
@@ -22,10 +23,13 @@ var (
 func (p *program) outsideEffects(call *ast.CallExpr) (own effect, callees []*routine) {
 	name := p.calledName(call)
 	ofCallee, ofArguments := handed, handed
-	if slices.Contains(printingPackages, p.calledPackage(call)) {
+	if slices.Contains(printingPackages, p.calledPackage(call)) && !scanners.MatchString(name.Name) {
 		ofArguments = printed
 	} else if name == nil || p.info.Uses[name] != nil {
 		ofCallee = called
+	}
+	if ofArguments == handed || p.callsImported(call, "errors", "As") {
+		own = pointed
 	}
 	if name != nil && slices.Contains(waitingMethods, name.Name) {
 		own = disturbs
@@ -150,6 +154,9 @@ func (p *program) effectsIfGiven(value ast.Expr, isPrinting bool) (own effect, c
 	}
 	if !isPrinting && p.linksToField(t) || isPointer(t) && p.mayBePointedField(pointee(t)) {
 		own = disturbs
+	}
+	if own |= p.lostCells(value); !isPrinting { // Printing a lost value may call methods that aren't known.
+		own |= p.cellsBehind(value)
 	}
 	methods := types.NewMethodSet(t)
 	for index := range methods.Len() {

@@ -53,8 +53,8 @@ func (p *program) addLoopBodies() {
 	}
 }
 
-// anyLoopDisturbs reports whether a loop over an iterator may change a mode, or a pointer that the
-// iterator can see.
+// anyLoopDisturbs reports whether a loop over an iterator may change a mode, or a pointer or an index
+// that the iterator can see.
 func (p *program) anyLoopDisturbs() (found bool) {
 	p.inspect(func(node ast.Node) {
 		loop, ok := node.(*ast.RangeStmt)
@@ -68,7 +68,7 @@ func (p *program) anyLoopDisturbs() (found bool) {
 			found = found || (node != loop || loop.Tok == token.ASSIGN) && p.effectsOf(node)&disturbs != 0
 			for _, target := range targetsOf(node) {
 				v := p.variableOf(target)
-				found = found || v != nil && v.Pos() < loop.Pos() && p.linksToField(v.Type())
+				found = found || v != nil && v.Pos() < loop.Pos() && (p.linksToField(v.Type()) || p.isInIndex[v])
 			}
 		})
 	})

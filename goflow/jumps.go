@@ -105,9 +105,9 @@ func (b *builder) rangeStatement(s *ast.RangeStmt, label string) {
 		b.undergo(own|ofIterator, s.Pos())
 		b.leaveOrStay(cursor, end)
 		edgeCount := len(b.flow.Edges)
-		isStale := b.mayDisturb(targetsOf(s)...)
+		meanwhile := b.effectsIn(targetsOf(s)...)
 		b.evaluate(targetsOf(s)...)
-		b.assignValues(targetsOf(s), nil, b.turnValues(cursor, s), isStale)
+		b.assignValues(targetsOf(s), nil, b.turnValues(cursor, s), meanwhile)
 		b.statement(s.Body)
 		b.join(post)
 		b.advance(cursor, b.flow.Edges[edgeCount:], head)

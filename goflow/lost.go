@@ -222,6 +222,15 @@ func (p *program) selectsLostField(e ast.Expr) bool {
 	return ok && selector.Sel.Name == p.field.Name() && p.mayBeOwnMember(selector)
 }
 
+// typeLostFields gives the field's type to each such expression.
+func (p *program) typeLostFields() {
+	p.inspect(func(node ast.Node) {
+		if e, ok := node.(ast.Expr); ok && p.selectsLostField(e) {
+			p.info.Types[e] = types.TypeAndValue{Type: p.field.Type()}
+		}
+	})
+}
+
 // typeForLostField gives the field's type to an untyped constant that meets it, as go/types would have.
 func (p *program) typeForLostField(field, value ast.Expr) {
 	known := p.info.Types[value]

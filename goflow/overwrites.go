@@ -13,7 +13,7 @@ func (p *program) routesOverwritten(target, source ast.Expr) []path {
 	if ident, ok := ast.Unparen(target).(*ast.Ident); ok && p.info.Uses[ident] == nil {
 		return nil // It's a new variable, or _.
 	}
-	if p.selectsField(target) {
+	if p.selectsField(target) || p.selectsLostField(target) {
 		return []path{{}}
 	}
 	if p.mayBeField(target) {
@@ -88,16 +88,17 @@ func sourceFor(node ast.Node, index int) ast.Expr {
 }
 
 // storeUpdates returns an update for each mode field that's set by assigning to the target.
-func (b *builder) storeUpdates(target, source ast.Expr, value Operand, isStale bool) (updates []update) {
+func (b *builder) storeUpdates(target, source ast.Expr, value Operand, meanwhile effect) (updates []update) {
 	for _, route := range b.routesOverwritten(target, source) {
 		place := b.pathOf(target).then(route...)
 		// Go doesn't say whether a target's pointers are followed before or after the calls.
-		if slices.Contains(route, any(anyElement)) || isStale && b.isFragile(place) {
+		if slices.Contains(route, any(anyElement)) || meanwhile&disturbs != 0 && b.isFragile(place) ||
+			meanwhile&b.movesOf(place) != 0 {
 			place = path{target}
 		}
 		stored := value
 		if !b.selectsField(target) && !b.mayBeField(target) {
-			stored = b.modeWithin(source, route, isStale)
+			stored = b.modeWithin(source, route, b.isDisturbedBy(meanwhile))
 		}
 		owner := b.ownerOfStore(target, route, b.given)
 		updates = append(updates, update{stored, func(value Operand) { b.store(place, owner, value, target.Pos()) }})

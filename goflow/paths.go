@@ -9,14 +9,15 @@ import (
 
 // A path names a place in memory, such as s.zones[i].mode, so that a test of one controller isn't
 // taken as a guard for another. It starts with a *types.Var, or with an ast.Node if it's opaque,
-// which means that nothing is known of the place. The rest are pins, or of the four types below.
+// which means that nothing is known of the place. The rest are pins, or of the types below.
 type path []any
 
 type (
 	member  string
-	element struct{ index any } // a private *types.Var, or a constant's text
+	element struct{ index any } // see indexes.go
 	deref   struct{}
 	address struct{}
+	unseen  struct{ name string } // a part of a value whose type is lost, which outside code may change
 )
 
 func (p path) then(steps ...any) path {
@@ -40,7 +41,7 @@ func (p path) startsAt(v *types.Var) bool { return len(p) > 0 && p[0] == v }
 
 // dependsOn reports whether the path names another place once the variable is set.
 func (p path) dependsOn(v *types.Var) bool {
-	return slices.ContainsFunc(p, func(step any) bool { return step == v || step == element{v} })
+	return p.startsAt(v) || p.isIndexedBy(v)
 }
 
 // mayBeSame is false only if the paths end in different variables, or in different fields.
@@ -71,8 +72,11 @@ func (p *program) isFragile(place path) bool {
 
 // movesOf returns the effects that may make a path name another place.
 func (p *program) movesOf(place path) effect {
+	cells := p.cellsOnWay(place.parted())
 	if p.isFragile(place) {
-		return relinks | yields
+		return cells | relinks | yields
+	} else if cells != 0 {
+		return cells | yields
 	}
 	return 0
 }
@@ -95,13 +99,15 @@ func (b *builder) pathOf(e ast.Expr) path {
 		if selection := b.info.Selections[e]; selection != nil && selection.Kind() == types.FieldVal {
 			place, _ := b.pathThrough(e.X, selection.Index())
 			return place
+		} else if b.info.Uses[e.Sel] == nil {
+			return b.lostPathOf(e)
 		}
 	case *ast.IndexExpr:
 		if index, ok := b.indexOf(e.Index); ok {
 			if _, isArray := b.typeOf(e.X).Underlying().(*types.Array); isArray {
-				return b.pathOf(e.X).then(index)
+				return b.pathOf(e.X).then(element{index})
 			}
-			return b.pathOf(e.X).then(deref{}, index)
+			return b.pathOf(e.X).then(deref{}, element{index})
 		}
 	}
 	return path{e}
@@ -120,12 +126,14 @@ func (b *builder) pathThrough(base ast.Expr, fields []int) (path, types.Type) {
 	return place, t
 }
 
-func (b *builder) indexOf(e ast.Expr) (element, bool) {
-	if value := b.info.Types[e].Value; value != nil {
-		return element{value.ExactString()}, true
+// lostPathOf takes a selector that go/types couldn't look up. It may go through any embedded pointer.
+func (b *builder) lostPathOf(e *ast.SelectorExpr) path {
+	whole := b.pathOf(e.X)
+	if v := b.variableOf(e.X); v != nil && b.isLost(e.X) {
+		whole = path{v} // A parameter may be a copy that its own methods have changed.
 	}
-	place := b.pathOf(e)
-	v, _ := place[0].(*types.Var)
-	isSteady := b.isPrivate(v) && !b.changedInPart[v] && !b.changedInPart[b.variableOf(e)]
-	return element{v}, len(place) == 1 && isSteady
+	if b.mayBeOwnMember(e) {
+		return whole.then(deref{}, unseen{}, deref{}, member(e.Sel.Name))
+	}
+	return whole.then(deref{}, unseen{e.Sel.Name})
 }

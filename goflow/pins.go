@@ -13,18 +13,26 @@ type pin struct{ parameter *types.Var }
 
 // unpinned starts a path afresh at each pin that's parted from its place, and passes over the others.
 func (p path) unpinned(isParted func(pinned path, parameter *types.Var) bool) path {
-	if !slices.ContainsFunc(p, func(step any) bool { _, ok := step.(pin); return ok }) {
+	if !slices.ContainsFunc(p, mayHavePin) {
 		return p
 	}
 	var plain path
 	for index, step := range p {
 		if pin, ok := step.(pin); !ok {
-			plain = plain.then(step)
+			plain = plain.then(mapReadings(step, func(place path) path { return place.unpinned(isParted) }))
 		} else if isParted(p[:index+1], pin.parameter) {
 			plain = path{pin.parameter}
 		}
 	}
 	return plain
+}
+
+func mayHavePin(step any) bool {
+	switch step.(type) {
+	case pin, element:
+		return true
+	}
+	return false
 }
 
 // parted returns the path that a place has for as long as its calls last.

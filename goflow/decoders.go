@@ -30,6 +30,17 @@ func (p *program) decodedBy(call *ast.CallExpr) []ast.Expr {
 var standardCodec = regexp.MustCompile(`^encoding/(json|xml|binary)$`)
 
 func (p *program) callsDecoder(call *ast.CallExpr) bool {
+	var callee any = call
+	if v := p.variableOrField(call.Fun); v != nil {
+		callee = v
+	}
+	if _, ok := p.decodes[callee]; !ok {
+		p.decodes[callee] = p.searchDecoders(call)
+	}
+	return p.decodes[callee]
+}
+
+func (p *program) searchDecoders(call *ast.CallExpr) bool {
 	name := p.calledName(call)
 	isNamedSo := name != nil && decoderName.MatchString(name.Name)
 	if isNamedSo && name.IsExported() {
@@ -86,7 +97,7 @@ func isDecoderType(t types.Type) bool {
 
 // examineOpenParameters finds those of the routines that other packages may call.
 func (p *program) examineOpenParameters() {
-	p.openParameters = map[*types.Var]bool{}
+	p.openParameters, p.decodes = map[*types.Var]bool{}, map[any]bool{}
 	open := slices.DeleteFunc(slices.Clone(p.routines), func(r *routine) bool { return !r.isPublic })
 	for _, value := range p.values {
 		open = append(open, value.routine)

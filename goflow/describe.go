@@ -73,6 +73,7 @@ type program struct {
 	unattributed []Place                // the assignments that may be to either controller
 
 	openParameters map[*types.Var]bool // see examineOpenParameters
+	decodes        map[any]bool        // a cache for callsDecoder
 	mapFillers     map[*ast.Ident]bool // see examineMapFillers
 	hasFillerValue bool                // whether one of those is used other than by calling it
 

@@ -260,6 +260,7 @@ func (b *builder) enter(call *ast.CallExpr, r *routine, arguments []argument, wa
 	}
 	b.body(want)
 	b.frame = callee.caller
+	b.subject = b.now(b.goal)
 }
 
 func (b *builder) bind(parameter *types.Var, given argument) {

@@ -13,7 +13,7 @@ type pin struct{ parameter *types.Var }
 
 // unpinned starts a path afresh at each pin that's parted from its place, and passes over the others.
 func (p path) unpinned(isParted func(pinned path, parameter *types.Var) bool) path {
-	if !slices.ContainsFunc(p, mayHavePin) {
+	if !slices.ContainsFunc(p, hasPin) {
 		return p
 	}
 	var plain path
@@ -27,10 +27,16 @@ func (p path) unpinned(isParted func(pinned path, parameter *types.Var) bool) pa
 	return plain
 }
 
-func mayHavePin(step any) bool {
-	switch step.(type) {
-	case pin, element:
+func hasPin(step any) bool {
+	switch step := step.(type) {
+	case pin:
 		return true
+	case element:
+		return hasPin(step.index)
+	case operation:
+		return hasPin(step.left) || hasPin(step.right)
+	case reading:
+		return hasPin(step.before) || hasPin(step.last)
 	}
 	return false
 }

@@ -45,6 +45,11 @@ test "a setter's own send cancels the guard only if it comes first" {
   expect pairs_with_setter(`events <- B; t.mode = B`, body) == "AB BB CB"
 }
 
+test "each call of a setter has its own guard" {
+  body = `if heater.mode == A { heater.set() }; if heater.mode == C { heater.set() }`
+  expect pairs_with_setter(`t.mode = B`, each(body, "for t.on \{ {body} }")) == "AB CB"
+}
+
 test "a setter's own guard that's cancelled is noted" {
   helpers = globals + `func (t *T) set() { if t.mode == A { events <- B; t.mode = B } }`
   expect machine_with(helpers, "heater.set()").notes.map(note => note.reason.name) == ["forgotten"]

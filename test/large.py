@@ -24,13 +24,13 @@ def check(name, lines, expected, field="T.mode", options=()):
     return result.stdout
 
 
-def guarded_assignments(name, count, first, each, last):
+def guarded_assignments(name, count, first, each, last, setter_line=None):
     lines, expected = HEAD + [first], set()
     for number in range(count):
         source, target = MODES[number % 30], MODES[number // 30 % 30]
         lines.append(each.format(n=number, source=source, target=target))
-        expected.add((source, target, len(lines)))
-    check(name, lines + [last], expected)
+        expected.add((source, target, setter_line or len(lines)))
+    assert f"Transitions: {count}\n" in check(name, lines + [last], expected)
 
 
 def doubling_calls(depth):
@@ -97,6 +97,12 @@ guarded_assignments("many stored tests", 3_000, "func (t *T) F(e int) {",
                     "b{n} := e == {n} && t.mode == {source}; if b{n} {{ t.mode = {target} }}", "}")
 guarded_assignments("many errors", 3_000, NEED + "; func (t *T) F(e int) {",
                     "if e == {n} && t.need({source}) == nil {{ t.mode = {target} }}", "}")
+guarded_assignments("many announcing setters", 3_000,
+                    "var (all []T; cur int; events chan M); func (t *T) set(m M) { t.mode = m; events <- m }; "
+                    "func F(e int) {", "if e == {n} && all[cur].mode == {source} {{ all[cur].set({target}) }}", "}", 2)
+guarded_assignments("many lost types", 3_000, "",
+                    "func F{n}(e error) {{ t, m := errors.Unwrap(e).(any).(*T), M(len(errors.Join(e).Error())); "
+                    "if t.mode == {source} && m == {target} {{ t.mode = m }} }}", "")
 doubling_checks(40)
 live_tests(40)
 large_tables(128)

@@ -87,7 +87,8 @@ def draw_package(random):
         move = random.choice(moves)
     move, _, mover = (random.choice(DETOURS) % move).partition("|")
     bodies, _, helpers = zip(guard.partition(" | "), setter.partition(" | "))
-    code = "\n".join([*helpers, mover, f"func Entry() {{ {setup}; FIRST", *bodies, "}"])
+    earlier = random.choice(["", "if never { %s; %s; return }" % bodies]) if helpers[1] else ""
+    code = "\n".join([*helpers, mover, f"func Entry() {{ {setup}; {earlier}; FIRST", *bodies, "}"])
     code = Template(code).substitute(c=place, a=f"&{place}" if "zones" in place else place)
     for target in ("t", place):
         code = code.replace(f"SET({target})", tracing.assign(f"{target}.mode", "C"))

@@ -82,7 +82,8 @@ None.
   using the standard `maps.Copy` or `maps.Insert` on a map that holds them by value, or decoding into an
   exported field counts as every transition.
 - An `any` that only outside code fills, as in `json.Unmarshal(b, ctx.Value(k))`, isn't taken for a controller.
-  Nor is the result of an encoder, an imported method, `context`, `errors`, `fmt` or `log`, just for being given one.
+  Nor is the result of an encoder, an imported method, a function value, `context`, `errors`, `fmt` or `log`, just
+  for being given one.
 - Once such an address is taken, any write through a pointer to the field's underlying type, or to a type
   parameter, counts as an assignment. The first doesn't if only another controller's address is taken.
 - An element of another field's array, slice or map is another controller. A variable isn't a field, so

@@ -119,10 +119,12 @@ func (p *program) mayLeadToField(value ast.Expr) bool {
 }
 
 // mayReturnArgument is false of an imported call whose result is known not to be a controller that it's given.
-// A method's can't have its argument's type, as only functions are generic.
+// That of a method or a function value can't have its argument's type, as those aren't generic.
 func (p *program) mayReturnArgument(call *ast.CallExpr) bool {
 	name, path := p.outsideName(call.Fun), p.calledPackage(call)
 	_, isSelector := ast.Unparen(call.Fun).(*ast.SelectorExpr)
-	isMethod := name != "" && isSelector && path == ""
-	return !isMethod && !encoderName.MatchString(name) && path != "context" && !slices.Contains(printingPackages, path)
+	if name != "" && isSelector && path == "" || p.variableOrField(call.Fun) != nil {
+		return false
+	}
+	return !encoderName.MatchString(name) && path != "context" && !slices.Contains(printingPackages, path)
 }

@@ -96,6 +96,7 @@ test "wherever a controller comes from, only decoding into it counts" {
     `json.Unmarshal(b, &v.Limit)`,
     `json.Unmarshal(v.Raw, v.Limits)`,
     `text, _ := json.Marshal(v); hw.Unmarshal(text, &Config{})`,
+    `save := json.Marshal; text, _ := save(v); hw.Unmarshal(text, &Config{})`,
     `hw.Unmarshal([]byte(fmt.Sprint(v)), p.config.Load())`,
     `hw.Unmarshal(hw.Client.Fetch(v), ctx.Value(v).(*Config))`,
     `hw.Unmarshal(hw.Fetch(context.WithValue(ctx, 0, v)), &Config{})`,

@@ -133,7 +133,7 @@ func (p *program) cellsWritten(target ast.Expr) effect {
 	case *ast.IndexExpr:
 		return cells | pointed
 	case *ast.SelectorExpr:
-		if p.info.Uses[e.Sel] == nil && e.Sel.IsExported() {
+		if p.info.Uses[e.Sel] == nil && e.Sel.IsExported() && !p.selectsLostField(e) {
 			cells |= pointed
 		}
 	}

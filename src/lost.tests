@@ -104,3 +104,14 @@ test "a guard holds until the mode may change, wherever its controller came from
 test "where its type is recovered, a guard also outlasts outside code and reaches a setter" {
   expect sources_with(each(recovered), `if t.mode == B { hw.Off(t.n); t.set(C) }`) == "B"
 }
+
+test "two assignments in a row are two transitions, though the controller's type stays lost" {
+  found = machine_of(
+    `
+      type T struct{ Mode int }
+      func F(all []*T) { if t := hw.First(all); t.Mode == 1 { t.Mode = 2; t.Mode = 3 } }
+      `,
+    "T.Mode",
+  )
+  expect found.transitions.map(row => (row.change.from, row.change.to)) == [(0, 1), (1, 2)]
+}

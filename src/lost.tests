@@ -115,3 +115,20 @@ test "two assignments in a row are two transitions, though the controller's type
   )
   expect found.transitions.map(row => (row.change.from, row.change.to)) == [(0, 1), (1, 2)]
 }
+
+test "a fixed table narrows a variable that's converted from an import's result" {
+  found = machine_of(`
+    type M int; const (A M = iota; B); type T struct{ mode M }
+    var allowed = map[M]map[M]bool{A: {B: true}}
+    func (t *T) F() { n, _ := hw.Get(); m := M(n); if allowed[t.mode][m] { t.mode = m } }
+    `)
+  expect found.transitions.map(row => (row.change.from, row.change.to)) == [(0, 1)]
+}
+
+test "a constant that's passed to the setter of a controller from an iterator is a mode" {
+  found = machine_of(`
+    type T struct{ mode string }; func (t *T) set(m string) { t.mode = m }
+    func F(all map[int]*T) { for t := range maps.Values(all) { t.set("fault") } }
+    `)
+  expect found.modes.map(mode => mode.names[0]) == [`"fault"`]
+}

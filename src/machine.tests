@@ -255,7 +255,10 @@ test "imported code only reaches the mode through its arguments" {
     each(`time.Sleep(1)`, `fmt.Println(t, t.mode)`, `mu.Unlock()`, `timer.Reset(1)`),
     sets_a + `var timer time.Timer`,
   )
-  expect not keeps_guard(each(`new(sync.Once).Do(t.Reset)`, `sort.Sort(t)`), sets_a)
+  expect not keeps_guard(
+    each(`new(sync.Once).Do(t.Reset)`, `sort.Sort(t)`, `fmt.Sscan("", t)`),
+    sets_a,
+  )
   expect not keeps_guard(`fmt.Println(t)`, `func (t *T) String() string { t.mode = A; return "" }`)
 }
 

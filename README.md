@@ -210,6 +210,10 @@ that check.
 | No real transition loses its row to a table, an error or a stored test | test/real_runs.py also runs random packages that mix the three, and that change a table or clear an error as they run |
 | Which tables are fixed, and which errors and bools narrow | src/changeable.tests crosses the ways to reach a table's part with the ways to change it. src/lookups.tests, src/errors.tests and src/stored.tests have the other forms |
 | A guard is dropped when the mode may have changed | test/hidden_changes.py runs packages with one indirect change each: by a callback that has travelled, an interface, a function value, a type that depends on an import, a loop's body, a recovered panic or a changed key. A harmless callback has to keep the guard |
+| A guard is only cancelled by what runs before its assignment | test/moved_controllers.py runs packages that change a pointer or an index before, inside or after a setter. The table has to be exactly what happens. src/places.tests has loops, copies and local indexes |
+| Which calls decode into the controller | src/decoders.tests crosses the ways to come by a function with the ways to come by a controller |
+| Modes and guards survive a type that depends on an import | src/lost.tests crosses the ways to declare such a variable with its uses |
+| A file is refused if its package has another | src/main.tests compares its verdict with its folder's, for each kind of file beside it |
 | The named controller is told from others, and the note says where it can't be | test/other_controllers.py runs packages that hold a heater and a fan in each pair of forms. Each real change of the heater needs a row. Where no pointer can join the two, deleting the fan's code mustn't change the report. src/owners.tests has the rarer cases |
 | Filling a map of controllers is seen | src/machine.tests crosses the calls with the types of map and element, and compares each with a loop |
 | Which constants are modes | src/machine.tests and src/owners.tests cross the ways to choose, check, compare and store one |
@@ -219,5 +223,5 @@ that check.
 | Tracking ends, and large packages work | test/large.py checks whole tables of up to 30,000 assignments, and lookup tables of 3,000 rules |
 | Choosing the files, passing the options on, accepting good input and refusing bad Go, the notes, and goroutines, locks, channels, type switches and generic controllers | Written examples |
 
-Give any of the first four scripts `COUNT FIRST_SEED` to search further. Run it in an empty folder, with
+Give any of the first five scripts `COUNT FIRST_SEED` to search further. Run it in an empty folder, with
 the built command's path in `PROGRAM`.

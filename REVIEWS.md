@@ -1,4 +1,5 @@
 # Reviews
+Still open: bugs 5 and 6 of the first review, and bugs 1, 4, 5 and 8 of the second, with the local alias in its bug 3.
 
 ## 2027-01-08, at 66745eb
 I read the code, and ran the built command on about 50 small packages that Go compiles. They had tables,

@@ -80,12 +80,12 @@ The controller may be an element. Its index may be made of variables, fields, el
 
 Imports aren't read, so the type of what they return is only known from an assertion, an `atomic.Pointer`, or a loop
 over `All`, `Backward`, `Keys` or `Values` of `slices` or `maps`. A comparison also narrows any other controller that
-they put in a variable. But that guard doesn't reach a setter, and an outside call or a write to an element may
-cancel it, with no note.
+they put in a variable. But that guard doesn't pass through a helper or a local copy, and an outside call or a write
+to an element may cancel it, with no note.
 
-It's assumed that outside code only reaches the controller through a call's
-arguments or receiver, that other goroutines only interfere at locks and channels, and that nothing writes
-the field by `reflect` or `unsafe`. Apart from `maps.Copy`, `maps.Insert` and decoders, it's assumed not to
+It's assumed that outside code only reaches the controller, or an index, through a call's arguments or
+receiver, that other goroutines only interfere at locks and channels, and that nothing writes the field
+by `reflect` or `unsafe`. Apart from `maps.Copy`, `maps.Insert` and decoders, it's assumed not to
 overwrite a controller. NOTES.md says which callbacks that leaves unseen. Outside code is also assumed to
 leave the package's error variables alone, even if they're exported.
 

@@ -1,13 +1,7 @@
 // These tests run the real main with --brief, and check whole reports.
-import server/scenarios { CommandResult, run_command }
+import server/scenarios { CommandResult }
 import ./design
-import ./main
-
-fn expect_run(arguments: Str, files: [(Str, [u8])], expected: CommandResult) {
-  scenarios.run(main.main, autostart: false, files: files, () => {
-    expect run_command(arguments) == expected
-  })
-}
+import ./reports { expect_report, expect_run, through_idle }
 
 const stat: Str = `
   package stat
@@ -47,10 +41,8 @@ const stat: Str = `
   func (s *Stat) Stop() { s.set(Idle) }
   `
 
-const stat_design = "Idle -> Heating, Cooling\n* -> Idle\n"
-
 test "forbidden rows stay in full" with scenarios {
-  stdout = """
+  report = """
     Modes: 3
       Idle
       Heating
@@ -71,17 +63,12 @@ test "forbidden rows stay in full" with scenarios {
     Missing transitions: none
 
     Modes with no way out: none
-
     """
-  files: [(Str, [u8])] = [("stat.go", stat), ("design.txt", stat_design)]
-  expect_run(". Stat.mode --design design.txt --brief", files, CommandResult {
-    exit_code: 1,
-    stdout,
-  })
+  expect_report("stat.go", stat, "Stat.mode --brief", 1, report, through_idle)
 }
 
 test "without the option, no row is folded" with scenarios {
-  stdout = """
+  report = """
     Modes: 3
       Idle
       Heating
@@ -104,10 +91,8 @@ test "without the option, no row is folded" with scenarios {
     Missing transitions: none
 
     Modes with no way out: none
-
     """
-  files: [(Str, [u8])] = [("stat.go", stat), ("design.txt", stat_design)]
-  expect_run(". Stat.mode --design design.txt", files, CommandResult { exit_code: 1, stdout })
+  expect_report("stat.go", stat, "Stat.mode", 1, report, through_idle)
 }
 
 test "a bad design is still refused" with scenarios {
@@ -205,7 +190,7 @@ test "rows that differ only in their conditions fold" with scenarios {
       s.mode = next
     }
     `
-  stdout = """
+  report = """
     Modes: 3
       Idle
       Heating
@@ -218,9 +203,8 @@ test "rows that differ only in their conditions fold" with scenarios {
     Modes with no way out: 2
       Heating
       Cooling
-
     """
-  expect_run(". Stat.mode --brief", [("stat.go", code)], CommandResult { exit_code: 1, stdout })
+  expect_report("stat.go", code, "Stat.mode --brief", 1, report)
 }
 
 test "the notes stay" with scenarios {
@@ -246,7 +230,7 @@ test "the notes stay" with scenarios {
       }
     }
     `
-  stdout = """
+  report = """
     Modes: 2
       Off
       On
@@ -261,9 +245,8 @@ test "the notes stay" with scenarios {
 
     Notes: 1
       stat.go:12: the value isn't known, so it counts as every mode that the tests before it allow
-
     """
-  expect_run(". Stat.mode --brief", [("stat.go", code)], CommandResult { stdout })
+  expect_report("stat.go", code, "Stat.mode --brief", 0, report)
 }
 
 test "a furnace's 38 rows fold into its 13 changes of mode" with scenarios {
@@ -422,7 +405,7 @@ test "a furnace's 38 rows fold into its 13 changes of mode" with scenarios {
     StateIdle, StatePurge, StateIgnite, StateBurn -> StateLockout
     StateLockout -> StateOff
     `
-  stdout = """
+  report = """
     Modes: 6
       StateOff
       StateIdle
@@ -451,10 +434,8 @@ test "a furnace's 38 rows fold into its 13 changes of mode" with scenarios {
     Missing transitions: none
 
     Modes with no way out: none
-
     """
-  files: [(Str, [u8])] = [("f.go", code), ("design.txt", allowed)]
-  expect_run(". Furnace.state --design design.txt --brief", files, CommandResult { stdout })
+  expect_report("f.go", code, "Furnace.state --brief", 0, report, allowed)
 }
 
 test "each line that makes a change is still cited" with scenarios {
@@ -469,7 +450,7 @@ test "each line that makes a change is still cited" with scenarios {
       t.mode = B
     }
     `
-  stdout = """
+  report = """
     Modes: 2
       A
       B
@@ -482,7 +463,6 @@ test "each line that makes a change is still cited" with scenarios {
       B  -> A  t.go:6
 
     Modes with no way out: none
-
     """
-  expect_run(". T.mode --brief", [("t.go", code)], CommandResult { stdout })
+  expect_report("t.go", code, "T.mode --brief", 0, report)
 }

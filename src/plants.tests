@@ -1,15 +1,6 @@
 // These tests run the real main on packages that have several controllers, and check whole reports.
-import server/scenarios { CommandResult, run_command }
-import ./main
-
-fn expect_report(code: Str, field: Str, exit_code: u8, report: Str, design: Str? = none) {
-  files: [(Str, [u8])] = [("plant/plant.go", code), ("design.txt", design else "")]
-  options = if design is none { "" } else { " --design design.txt" }
-  scenarios.run(main.main, autostart: false, files: files, () => {
-    expect run_command("plant {field}{options}")
-      == CommandResult { exit_code, stdout: "{report}\n" }
-  })
-}
+import server/scenarios
+import ./reports { expect_report }
 
 const head: Str = `
   package plant
@@ -74,7 +65,7 @@ test "the fan's assignments are left out of the heater's table" with scenarios {
     Modes with no way out: 1
       Fault
     """
-  expect_report("{head}\n\n{code}", "Plant.heater.mode", 1, report, cycle)
+  expect_report("plant.go", "{head}\n\n{code}", "Plant.heater.mode", 1, report, cycle)
 }
 
 test "the unit's own field means every unit" with scenarios {
@@ -98,7 +89,7 @@ test "the unit's own field means every unit" with scenarios {
 
     Modes with no way out: none
     """
-  expect_report("{head}\n\n{code}", each("Unit.mode", "mode"), 0, report, cycle)
+  expect_report("plant.go", "{head}\n\n{code}", each("Unit.mode", "mode"), 0, report, cycle)
 }
 
 test "a helper counts where it's called on the heater, and an exported method has a note"
@@ -142,7 +133,7 @@ test "a helper counts where it's called on the heater, and an exported method ha
     Notes: 1
       plant.go:27: this may change another controller than the one named, but it counts
     """
-  expect_report("{head}\n\n{code}", "Plant.heater.mode", 0, report, cycle)
+  expect_report("plant.go", "{head}\n\n{code}", "Plant.heater.mode", 0, report, cycle)
 }
 
 test "two pointers may be one unit, so the fan's assignments count with a note" with scenarios {
@@ -171,7 +162,7 @@ test "two pointers may be one unit, so the fan's assignments count with a note" 
       plant.go:29: this may change another controller than the one named, but it counts
       plant.go:35: this may change another controller than the one named, but it counts
     """
-  expect_report("{head}\n\n{code}", "Plant.heater.mode", 0, report, cycle)
+  expect_report("plant.go", "{head}\n\n{code}", "Plant.heater.mode", 0, report, cycle)
 }
 
 test "a struct that embeds the unit is told from another that does" with scenarios {
@@ -203,7 +194,7 @@ test "a struct that embeds the unit is told from another that does" with scenari
     Modes with no way out: 1
       Fault
     """
-  expect_report("{head}\n\n{code}", "Heater.mode", 1, report)
+  expect_report("plant.go", "{head}\n\n{code}", "Heater.mode", 1, report)
 }
 
 test "overwriting only the fan is left out" with scenarios {
@@ -230,7 +221,7 @@ test "overwriting only the fan is left out" with scenarios {
 
     Modes with no way out: none
     """
-  expect_report("{head}\n\n{code}", "Plant.heater.mode", 0, report)
+  expect_report("plant.go", "{head}\n\n{code}", "Plant.heater.mode", 0, report)
 }
 
 test "restoring a map of controllers counts as every transition" with scenarios {
@@ -280,5 +271,5 @@ test "restoring a map of controllers counts as every transition" with scenarios 
     Notes: 1
       plant.go:22: the field can be written unseen through this, so it counts as every transition
     """
-  expect_report(code, "Unit.mode", 1, report, "Off -> On\nfinal On\n")
+  expect_report("plant.go", code, "Unit.mode", 1, report, "Off -> On\nfinal On\n")
 }

@@ -1,16 +1,7 @@
 // These tests run the real main on packages that are guarded by lookup tables, returned errors and
 // stored tests, and check whole reports.
-import server/scenarios { CommandResult, run_command }
-import ./main
-
-fn expect_report(file: Str, field: Str, code: Str, design: Str, exit_code: u8, report: Str) {
-  path = "p/{file}"
-  files: [(Str, [u8])] = [(path, code), ("design.txt", design)]
-  scenarios.run(main.main, autostart: false, files: files, () => {
-    expect run_command("p {field} --design design.txt")
-      == CommandResult { exit_code, stdout: "{report}\n" }
-  })
-}
+import server/scenarios
+import ./reports { expect_report }
 
 test "a stored test tells of the mode when it was made" with scenarios {
   code = `
@@ -85,7 +76,7 @@ test "a stored test tells of the mode when it was made" with scenarios {
 
     Modes with no way out: none
     `
-  expect_report("stat.go", "Stat.mode", code, design, 1, report)
+  expect_report("stat.go", code, "Stat.mode", 1, report, design)
 }
 
 test "an error narrows each branch to the modes that can give it" with scenarios {
@@ -183,7 +174,7 @@ test "an error narrows each branch to the modes that can give it" with scenarios
 
     Modes with no way out: none
     `
-  expect_report("stat.go", "Stat.mode", code, design, 1, report)
+  expect_report("stat.go", code, "Stat.mode", 1, report, design)
 }
 
 test "a heat pump's three kinds of guard leave no false row" with scenarios {
@@ -342,7 +333,7 @@ test "a heat pump's three kinds of guard leave no false row" with scenarios {
     Modes with no way out: 1
       Lockout
     `
-  expect_report("hp.go", "Pump.mode", code, design, 1, report)
+  expect_report("hp.go", code, "Pump.mode", 1, report, design)
 }
 
 test "a table gives the value, or zero for a key that it lacks" with scenarios {
@@ -416,7 +407,7 @@ test "a table gives the value, or zero for a key that it lacks" with scenarios {
 
     Modes with no way out: none
     `
-  expect_report("stat.go", "Stat.mode", code, design, 1, report)
+  expect_report("stat.go", code, "Stat.mode", 1, report, design)
 }
 
 test "a constant that a fixed table can store is a mode" with scenarios {
@@ -464,7 +455,7 @@ test "a constant that a fixed table can store is a mode" with scenarios {
     Modes with no way out: 1
       "lockout"
     `
-  expect_report("stat.go", "Stat.mode", code, design, 1, report)
+  expect_report("stat.go", code, "Stat.mode", 1, report, design)
 }
 
 test "a table that may be changed narrows nothing, and is noted" with scenarios {
@@ -564,7 +555,7 @@ test "a table that may be changed narrows nothing, and is noted" with scenarios 
       stat.go:21: this table may be changed, so it doesn't narrow the modes
       stat.go:23: this table may be changed, so it doesn't narrow the modes
     `
-  expect_report("stat.go", "Stat.mode", code, design, 1, report)
+  expect_report("stat.go", code, "Stat.mode", 1, report, design)
 }
 
 test "a list is searched, and a loop keeps each rule together" with scenarios {
@@ -642,5 +633,5 @@ test "a list is searched, and a loop keeps each rule together" with scenarios {
     Modes with no way out: 1
       Fault (final in the design)
     `
-  expect_report("stat.go", "Stat.mode", code, design, 0, report)
+  expect_report("stat.go", code, "Stat.mode", 0, report, design)
 }

@@ -1,20 +1,7 @@
 // These tests run the real main on faulty packages that could pass for clean, and check whole
 // reports.
-import server/scenarios { CommandResult, run_command }
-import ./main
-
-fn expect_faults(
-  code: Str,
-  report: Str,
-  field: Str = "T.mode",
-  design: Str = "Idle -> Heating, Cooling\n* -> Idle\n",
-) {
-  files: [(Str, [u8])] = [("p/stat.go", code), ("design.txt", design)]
-  scenarios.run(main.main, autostart: false, files: files, () => {
-    expect run_command("p {field} --design design.txt")
-      == CommandResult { exit_code: 1, stdout: "{report}\n" }
-  })
-}
+import server/scenarios
+import ./reports { expect_report, through_idle }
 
 test "a string that an imported call's result is tested for is a mode" with scenarios {
   code = `
@@ -64,7 +51,7 @@ test "a string that an imported call's result is tested for is a mode" with scen
 
     Modes with no way out: none
     """
-  expect_faults(code, report, design: "idle -> heating\nheating -> idle\n")
+  expect_report("stat.go", code, "T.mode", 1, report, "idle -> heating\nheating -> idle\n")
 }
 
 test "the decoder that UnmarshalYAML is given counts as every transition" with scenarios {
@@ -119,7 +106,7 @@ test "the decoder that UnmarshalYAML is given counts as every transition" with s
     Notes: 1
       stat.go:17: the field can be written unseen through this, so it counts as every transition
     """
-  expect_faults(code, report, "T.Mode")
+  expect_report("stat.go", code, "T.Mode", 1, report, through_idle)
 }
 
 test "so does a decoder in a variable, or decoding into what an import hands back" with scenarios {
@@ -221,7 +208,7 @@ test "so does a decoder in a variable, or decoding into what an import hands bac
       stat.go:28: the field can be written unseen through this, so it counts as every transition
       stat.go:33: the field can be written unseen through this, so it counts as every transition
     """
-  expect_faults(code, report, "T.Mode")
+  expect_report("stat.go", code, "T.Mode", 1, report, through_idle)
 }
 
 test "a setter that announces its change keeps its caller's guard" with scenarios {
@@ -298,7 +285,7 @@ test "a setter that announces its change keeps its caller's guard" with scenario
     Modes with no way out: 1
       Cooling
     """
-  expect_faults(code, report)
+  expect_report("stat.go", code, "T.mode", 1, report, through_idle)
 }
 
 test "a send or a change of index before the assignment cancels the guard" with scenarios {
@@ -386,7 +373,7 @@ test "a send or a change of index before the assignment cancels the guard" with 
 
     Modes with no way out: none
     """
-  expect_faults(code, report)
+  expect_report("stat.go", code, "T.mode", 1, report, through_idle)
 }
 
 test "a comparison narrows through an index that's a field, or an import's result" with scenarios {
@@ -475,5 +462,5 @@ test "a comparison narrows through an index that's a field, or an import's resul
     Modes with no way out: 1
       Cooling
     """
-  expect_faults(code, report)
+  expect_report("stat.go", code, "T.mode", 1, report, through_idle)
 }

@@ -28,7 +28,7 @@ func (b *builder) helperToAsk(call *ast.CallExpr, isAnswerWanted bool) *routine 
 
 // isAnswer reports whether the caller may learn something from a result.
 func (p *program) isAnswer(result *types.Var) bool {
-	return p.isModeType(result.Type()) || !isUnknown(result.Type()) && p.formsFor(result) != nil
+	return p.isModeType(result.Type()) || !isLostType(result.Type()) && p.formsFor(result) != nil
 }
 
 func (p *program) returnsEntry(r *routine) bool {

@@ -162,7 +162,7 @@ func (b *builder) arguments(call *ast.CallExpr, r *routine, meanwhile effect) []
 	if count == 1 { // It may be a call with several results.
 		if tuple, ok := b.typeOf(call.Args[0]).(*types.Tuple); ok {
 			count = tuple.Len()
-		} else if isUnknown(b.typeOf(call.Args[0])) {
+		} else if b.isLost(call.Args[0]) {
 			count = r.signature.Params().Len()
 		}
 	}

@@ -166,7 +166,7 @@ func (p *program) cellsRead(place path) effect {
 			}
 		}
 	}
-	if _, isArray := t.Underlying().(*types.Array); isArray || fieldsOf(t) != nil || isVague(t) {
+	if isArray(t) || fieldsOf(t) != nil || isVague(t) {
 		cells |= pointed | p.cellsIn(t) // It may have imported parts.
 	}
 	return cells

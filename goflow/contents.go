@@ -4,29 +4,11 @@ import (
 	"go/ast"
 	"go/token"
 	"go/types"
-	"slices"
 )
 
 // An imported type, an interface or a function doesn't show what it holds. So this file notes all that
 // the package puts in each such variable, field, parameter and result, wherever and whenever it does so.
 // It does the same for those of the field's type. A variable's sources are the same, whatever its type.
-
-var anyType = types.Universe.Lookup("any").Type()
-
-func hidesContents(t types.Type) bool {
-	return slices.ContainsFunc(typesWithin(t), func(t types.Type) bool {
-		_, isFunction := t.Underlying().(*types.Signature)
-		return isUnknown(t) || types.IsInterface(t) || isFunction
-	})
-}
-
-// typesWithin returns a type, the type of what it points to or collects, and so on.
-func typesWithin(t types.Type) (found []types.Type) {
-	for ; !slices.Contains(found, t); t = elementType(t) {
-		found = append(found, t)
-	}
-	return found
-}
 
 // A filler collects a program's contents.
 type filler struct {
@@ -225,25 +207,18 @@ func (f *filler) pass(call *ast.CallExpr) {
 
 func (f *filler) iterate(s *ast.RangeStmt) {
 	t := f.typeOf(s.X)
-	_, isMap := t.Underlying().(*types.Map)
-	_, isFunction := t.Underlying().(*types.Signature)
 	for _, target := range targetsOf(s) {
-		isKey := isMap && target == s.Key
-		if isKey || isFunction || isUnknown(t) {
+		isKey := isMap(t) && target == s.Key
+		if isKey || isFunction(t) || isLostType(t) {
 			f.ranging = append(f.ranging, f.variableOrField(target))
 		}
 		if v := f.variableOrField(target); v != nil && target == s.Key {
 			f.sources[v.Origin()] = append(f.sources[v.Origin()], &ast.UnaryExpr{Op: token.RANGE, X: s.X})
 		}
-		if !isKey && !isFunction {
+		if !isKey && !isFunction(t) {
 			element := &ast.IndexExpr{X: s.X, Index: &ast.BadExpr{}}
 			f.info.Types[element] = types.TypeAndValue{Type: f.typeOf(target)}
 			f.store(target, element)
 		}
 	}
-}
-
-func hasHiddenKeys(t types.Type) bool {
-	shape, isMap := t.Underlying().(*types.Map)
-	return isMap && hidesContents(shape.Key())
 }

@@ -15,19 +15,6 @@ var (
 	bareNil   = &form{isNil: true} // the word nil, which has no type until it's stored
 )
 
-var errorType = types.Universe.Lookup("error").Type()
-
-func isInterface(t types.Type) bool { return types.IsInterface(t) && !isTypeParameter(t) }
-
-// isErrorType is true of the interfaces and the pointers that have an Error method.
-func isErrorType(t types.Type) bool {
-	if !isInterface(t) && !isPointer(t) {
-		return false
-	}
-	method, _, _ := types.LookupFieldOrMethod(t, false, nil, "Error")
-	return method != nil
-}
-
 func (s *source) isNil(e ast.Expr) bool {
 	name, _ := ast.Unparen(e).(*ast.Ident)
 	_, isNil := s.info.Uses[name].(*types.Nil)
@@ -53,9 +40,8 @@ func (s *source) typeOfNewError(e ast.Expr) types.Type {
 	if _, isLiteral := ast.Unparen(e).(*ast.CompositeLit); !isLiteral {
 		return nil
 	}
-	_, isStruct := s.typeOf(e).Underlying().(*types.Struct)
 	method, _, _ := types.LookupFieldOrMethod(t, false, nil, "Error")
-	if isStruct && method != nil || embedsUnknown(t, map[types.Type]bool{}) {
+	if isStruct(s.typeOf(e)) && method != nil || embedsLost(t, map[types.Type]bool{}) {
 		return t
 	}
 	return nil

@@ -101,27 +101,8 @@ func (p *program) overwritesElements(call *ast.CallExpr) bool {
 		first = results.At(0).Type()
 	}
 	return p.lostMakeup(call.Args[0])&inPlace != 0 || slices.ContainsFunc(choicesOf(first), func(t types.Type) bool {
-		_, isSlice := t.Underlying().(*types.Slice)
-		_, isMap := t.Underlying().(*types.Map)
-		return (fillsSlice && isSlice || !fillsSlice && isMap) && p.holdsField(elementType(t))
+		return (fillsSlice && isSlice(t) || !fillsSlice && isMap(t)) && p.holdsField(elementType(t))
 	})
-}
-
-// choicesOf returns the types that a type parameter's constraint lists, and any other type as it is.
-func choicesOf(t types.Type) (choices []types.Type) {
-	switch shape := t.Underlying().(type) {
-	case *types.Interface:
-		for index := range shape.NumEmbeddeds() {
-			choices = append(choices, choicesOf(shape.EmbeddedType(index))...)
-		}
-	case *types.Union:
-		for index := range shape.Len() {
-			choices = append(choices, choicesOf(shape.Term(index).Type())...)
-		}
-	default:
-		return []types.Type{t}
-	}
-	return choices
 }
 
 // takesAddress is true of &c.mode, and of selecting a method that takes a pointer to the mode. It's

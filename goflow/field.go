@@ -19,7 +19,7 @@ func (s *source) findField(name string) ([]*types.Var, error) {
 		return nil, err
 	}
 	field := chain[len(chain)-1]
-	if isUnknown(field.Type()) {
+	if isLostType(field.Type()) {
 		return nil, fmt.Errorf("the type of %s is imported, so the package isn't self-contained", name)
 	}
 	basic, isBasic := field.Type().Underlying().(*types.Basic)
@@ -104,12 +104,4 @@ func elementFor(literal *ast.CompositeLit, structure *types.Struct, name string)
 		}
 	}
 	return nil
-}
-
-// pointee returns what a pointer type points to, and any other type as it is.
-func pointee(t types.Type) types.Type {
-	if pointer, ok := t.Underlying().(*types.Pointer); ok {
-		return pointer.Elem()
-	}
-	return t
 }

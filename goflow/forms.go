@@ -61,10 +61,7 @@ func (f *form) excludes(other *form) bool {
 
 func (f *form) isCollection() bool { return f != nil && f.shape != nil && isCollection(f.shape) }
 
-func (f *form) isMap() bool {
-	_, ok := f.shape.(*types.Map)
-	return ok
-}
+func (f *form) isMap() bool { return f.shape != nil && isMap(f.shape) }
 
 // hasGaps reports whether some key gives a zero that isn't written out.
 func (f *form) hasGaps() bool { return f.isMap() || f.length > int64(len(f.entries)) }
@@ -215,13 +212,6 @@ func (p *program) collectionForm(of *table, literal *ast.CompositeLit, t types.T
 		whole.entries = append(whole.entries, entry{key, p.formOf(of, element, elementType(t))})
 	}
 	return whole
-}
-
-func keyType(collection types.Type) types.Type {
-	if shape, isMap := collection.Underlying().(*types.Map); isMap {
-		return shape.Key()
-	}
-	return types.Typ[types.Int]
 }
 
 // formsAt returns the parts of fixed tables that an expression may be, anywhere and at any time. One that

@@ -119,39 +119,3 @@ func (b *bundle) openWhole(part, whole ast.Expr) {
 		b.open(whole)
 	}
 }
-
-// isVisible reports whether another package can get at a field, or at its members.
-func isVisible(field *types.Var) bool { return field.Exported() || field.Embedded() }
-
-// fieldsIn returns the wanted fields of the struct that a type is or leads to, and theirs in turn.
-func fieldsIn(t types.Type, isWanted func(*types.Var) bool) (found []*types.Var) {
-	seen := map[types.Type]bool{}
-	for pending := []types.Type{t}; len(pending) > 0; pending = pending[1:] {
-		within := typesWithin(pending[0])
-		structure, isStruct := within[len(within)-1].Underlying().(*types.Struct)
-		if !isStruct || seen[structure] {
-			continue
-		}
-		seen[structure] = true
-		for index := range structure.NumFields() {
-			if field := structure.Field(index); isWanted(field) {
-				found, pending = append(found, field), append(pending, field.Type())
-			}
-		}
-	}
-	return found
-}
-
-// signaturesIn returns the types of the functions that another package can get out of a value.
-func signaturesIn(t types.Type) (found []*types.Signature) {
-	within := typesWithin(t)
-	for _, field := range fieldsIn(t, isVisible) {
-		within = append(within, typesWithin(field.Type())...)
-	}
-	for _, t := range within {
-		if signature, ok := t.Underlying().(*types.Signature); ok {
-			found = append(found, signature)
-		}
-	}
-	return found
-}

@@ -86,19 +86,6 @@ func (p *program) searchLinks(t types.Type, seen map[types.Type]bool) bool {
 	return isTypeParameter(t) && p.parametersMayLink
 }
 
-// elementType returns the type of what a pointer or a collection holds, and any other type as it is.
-func elementType(t types.Type) types.Type {
-	if container, ok := t.Underlying().(interface{ Elem() types.Type }); ok {
-		return container.Elem()
-	}
-	return t
-}
-
-func isTypeParameter(t types.Type) bool {
-	_, ok := types.Unalias(t).(*types.TypeParam)
-	return ok
-}
-
 // examineTypeArguments notes whether generic code is ever given a controller. If so, any type
 // parameter may stand for one.
 func (p *program) examineTypeArguments() {

@@ -122,7 +122,7 @@ func (b *bundle) effectsIf(manner manner) (own effect, callees []*routine) {
 		var callbacks []*routine
 		if manner != called {
 			more, callbacks = b.effectsIfGiven(part, manner == printed)
-		} else if isUnknown(b.typeOf(part)) {
+		} else if b.isLost(part) {
 			more, callbacks = b.inside(part).effectsIf(handed)
 		}
 		if b.isWaitingMethod(part) {

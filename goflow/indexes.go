@@ -85,8 +85,3 @@ func (b *builder) indexOf(e ast.Expr) (index any, ok bool) {
 	mayBeOwnStruct := b.lostMakeup(e)&ownType != 0 && b.cellsRead(place) != 0
 	return readingOf(place), !place.isOpaque() && !mayBeOwnStruct
 }
-
-func isSlice(t types.Type) bool {
-	_, ok := t.Underlying().(*types.Slice)
-	return ok
-}

@@ -10,13 +10,10 @@ import (
 // iterationEffects returns what may happen between two turns of a range loop.
 func (p *program) iterationEffects(s *ast.RangeStmt) (own effect, callees []*routine) {
 	t := p.typeOf(s.X)
-	_, isChannel := t.Underlying().(*types.Chan)
-	_, isFunction := t.Underlying().(*types.Signature)
-	mayBeEither := isUnknown(t) || isTypeParameter(t)
-	if isChannel || mayBeEither && s.Value == nil {
+	if isChannel(t) || isVague(t) && s.Value == nil {
 		own = disturbs
 	}
-	if isFunction || mayBeEither {
+	if isFunction(t) || isVague(t) {
 		callees = p.valuesWhere(isIterator)
 	}
 	return own, callees
@@ -76,11 +73,7 @@ func (p *program) anyLoopDisturbs() (found bool) {
 }
 
 func isIterator(signature *types.Signature) bool {
-	if signature.Params().Len() != 1 || signature.Results().Len() != 0 {
-		return false
-	}
-	_, takesFunction := signature.Params().At(0).Type().Underlying().(*types.Signature)
-	return takesFunction
+	return signature.Params().Len() == 1 && signature.Results().Len() == 0 && isFunction(signature.Params().At(0).Type())
 }
 
 // isYield reports whether an iterator's parameter may have this type.

@@ -39,12 +39,12 @@ func (p *program) keepsFacts(v *types.Var) bool {
 
 // mayChangeItself is true if a method of an imported type may take the variable's address.
 func (p *program) mayChangeItself(v *types.Var) bool {
-	return p.hasMembers[v] && isUnknown(p.keptType(v))
+	return p.hasMembers[v] && isLostType(p.keptType(v))
 }
 
 // keptType is a variable's type, even if go/types lost it in err := errors.New("") or err := ErrBusy.
 func (p *program) keptType(v *types.Var) types.Type {
-	if value, ok := p.typedBy[v].(ast.Expr); ok && isUnknown(v.Type()) {
+	if value, ok := p.typedBy[v].(ast.Expr); ok && isLostType(v.Type()) {
 		if sentinel := p.variableOf(value); p.sentinels[sentinel] {
 			return p.keptType(sentinel)
 		} else if t := p.typeOfNewError(value); t != nil {
@@ -54,11 +54,6 @@ func (p *program) keptType(v *types.Var) types.Type {
 	return v.Type()
 }
 
-func isBool(t types.Type) bool {
-	basic, ok := t.Underlying().(*types.Basic)
-	return ok && basic.Info()&types.IsBoolean != 0
-}
-
 // formsFor returns the forms for the flag of a variable or a result, or nil if it needs no flag.
 func (p *program) formsFor(v *types.Var) []*form {
 	switch t := p.keptType(v); {
@@ -66,9 +61,9 @@ func (p *program) formsFor(v *types.Var) []*form {
 		return []*form{nil, isFalse, isTrue}
 	case isErrorType(t):
 		return []*form{p.zeroOf(t), someError}
-	case isUnknown(t) && p.meetsNil[v]:
+	case isLostType(t) && p.meetsNil[v]:
 		return []*form{typedNil, noError, someError}
-	case isUnknown(t):
+	case isLostType(t):
 		return []*form{nil, isFalse, isTrue, noError, someError}
 	case p.keys[v] != nil:
 		return p.formsForKey(v)
@@ -81,21 +76,21 @@ func (p *program) formsFor(v *types.Var) []*form {
 // learns is true of a variable whose tests are worth following though its value isn't known. That makes the
 // error in `if err != nil { return err }` one that isn't nil, and makes a key pick the same entry twice.
 func (p *program) learns(v *types.Var) bool {
-	return p.keys[v] != nil || p.meetsNil[v] && (isErrorType(v.Type()) || isUnknown(v.Type()))
+	return p.keys[v] != nil || p.meetsNil[v] && (isErrorType(v.Type()) || isLostType(v.Type()))
 }
 
 // convert returns what's still known of a value once it has a variable's type.
 func (p *program) convert(value *fact, v *types.Var) *fact {
 	t := p.keptType(v)
-	mayBeInterface := types.IsInterface(t) || isUnknown(t)
+	mayBeInterface := types.IsInterface(t) || isLostType(t)
 	return value.mapped(func(f *form) *form {
 		switch {
 		case f == bareNil && p.formsFor(v) == nil:
-		case f == bareNil && isUnknown(t):
+		case f == bareNil && isLostType(t):
 			return typedNil
 		case f == bareNil:
 			return p.zeroOf(t)
-		case !mayBeInterface, f == noError, f == someError, isUnknown(t) && negated(f) != nil:
+		case !mayBeInterface, f == noError, f == someError, isLostType(t) && negated(f) != nil:
 			return f
 		}
 		return nil

@@ -126,7 +126,7 @@ func (s *source) firstRealError(problems []types.Error) error {
 	s.inspect(func(node ast.Node) {
 		if selector, ok := node.(*ast.SelectorExpr); ok && s.info.Uses[selector.Sel] == nil {
 			mayBePromoted[selector.Sel.Pos()] = selector.Sel.IsExported() &&
-				embedsUnknown(s.typeOf(selector.X), map[types.Type]bool{})
+				embedsLost(s.typeOf(selector.X), map[types.Type]bool{})
 		}
 	})
 	for _, problem := range problems {
@@ -179,7 +179,7 @@ func (s *source) isSkipped(e ast.Expr) (hasNames bool) {
 // can't be checked later, since CheckExpr stops at the first error.
 func (s *source) uncheckedLiteral() (err error) {
 	s.inspect(func(node ast.Node) {
-		if literal, ok := node.(*ast.FuncLit); ok && err == nil && isUnknown(s.typeOf(literal)) {
+		if literal, ok := node.(*ast.FuncLit); ok && err == nil && s.isLost(literal) {
 			err = fmt.Errorf("%s: this function can't be checked without the imports", s.fset.Position(node.Pos()))
 		}
 	})
@@ -193,29 +193,6 @@ var causedByImports = regexp.MustCompile(errUnread.Error() +
 
 // go/types drops these errors itself once an import has failed, but CheckExpr starts afresh.
 var followsFromImports = regexp.MustCompile(`invalid (type|operand)`)
-
-func embedsUnknown(t types.Type, seen map[types.Type]bool) bool {
-	t = pointee(t).Underlying()
-	if seen[t] {
-		return false
-	}
-	seen[t] = true
-	switch t := t.(type) {
-	case *types.Struct:
-		for index := range t.NumFields() {
-			if field := t.Field(index); field.Embedded() && embedsUnknown(field.Type(), seen) {
-				return true
-			}
-		}
-	case *types.Interface:
-		for index := range t.NumEmbeddeds() {
-			if embedsUnknown(t.EmbeddedType(index), seen) {
-				return true
-			}
-		}
-	}
-	return isUnknown(t)
-}
 
 // unreadImports gives go/types an empty package along with an error. It then accepts any name from
 // that package, and gives it the invalid type.
@@ -266,9 +243,7 @@ func (s *source) typeOf(e ast.Expr) types.Type {
 	return t
 }
 
-func isUnknown(t types.Type) bool { return t.Underlying() == types.Typ[types.Invalid] }
-
-func (s *source) isLost(e ast.Expr) bool { return isUnknown(s.typeOf(e)) }
+func (s *source) isLost(e ast.Expr) bool { return isLostType(s.typeOf(e)) }
 
 // inspect visits every node of the package in source order.
 func (s *source) inspect(visit func(ast.Node)) {

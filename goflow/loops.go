@@ -3,7 +3,6 @@ package goflow
 import (
 	"go/ast"
 	"go/constant"
-	"go/types"
 	"slices"
 )
 
@@ -70,7 +69,7 @@ func (b *builder) startLoop(s *ast.RangeStmt) *cursor {
 	}
 	b.prepare(s.X)
 	whole := only(b.zeroOf(b.typeOf(s.X))) // Go needn't read an array to count its indexes.
-	if _, isArray := b.typeOf(s.X).Underlying().(*types.Array); !isArray || !isBlank(s.Value) {
+	if !isArray(b.typeOf(s.X)) || !isBlank(s.Value) {
 		whole = b.peek(s.X, b.mayDisturb(s.X)).fact
 	}
 	c, passOver := &cursor{turns: []entry{ended: {}}}, map[*form]pass{}

@@ -69,7 +69,7 @@ func (p *program) examineDeclarations() {
 
 // lostMakeup is 0 for an expression whose type is known.
 func (p *program) lostMakeup(e ast.Expr) makeup {
-	if !isUnknown(p.typeOf(e)) {
+	if !p.isLost(e) {
 		return 0
 	}
 	return p.makeupOf(e)
@@ -123,7 +123,7 @@ func (p *program) makeupOfMember(selector *ast.SelectorExpr) (all makeup) {
 		return p.makeupOf(selector.Sel)
 	case !hidesContents(t): // It's promoted from an imported type.
 		fields = fieldsIn(t, (*types.Var).Embedded)
-		fields = slices.DeleteFunc(fields, func(field *types.Var) bool { return !isUnknown(field.Type()) })
+		fields = slices.DeleteFunc(fields, func(field *types.Var) bool { return !isLostType(field.Type()) })
 	case selector.Sel.IsExported() || fields == nil:
 		return p.makeupOf(selector.X)
 	}
@@ -148,8 +148,8 @@ func (p *program) makeupOfName(object types.Object) makeup {
 }
 
 func (p *program) makeupOfType(t types.Type, seen map[types.Type]bool) (found makeup, isPartlyLost bool) {
-	if isUnknown(t) || seen[t] {
-		return 0, isUnknown(t)
+	if isLostType(t) || seen[t] {
+		return 0, isLostType(t)
 	}
 	seen[t] = true
 	if _, isBasic := t.Underlying().(*types.Basic); isBasic {

@@ -23,10 +23,10 @@ func (p *program) routesOverwritten(target, source ast.Expr) []path {
 		return []path{route}
 	}
 	t := p.typeOf(target)
-	if isUnknown(t) && source != nil {
+	if isLostType(t) && source != nil {
 		t = p.typeOf(source)
 	}
-	if isUnknown(t) && p.mayHoldField(target) {
+	if isLostType(t) && p.mayHoldField(target) {
 		return []path{{anyElement}}
 	}
 	return p.routesIn(t)

@@ -64,16 +64,6 @@ func (p *program) mentionsPart(object types.Object, chain []*types.Var, seen []t
 	return found
 }
 
-// fieldsOf returns nil unless the type is a struct.
-func fieldsOf(t types.Type) (fields []*types.Var) {
-	if structure, ok := t.Underlying().(*types.Struct); ok {
-		for index := range structure.NumFields() {
-			fields = append(fields, structure.Field(index).Origin())
-		}
-	}
-	return fields
-}
-
 // examineStructs finds the fields that a pointer may confuse with those of another struct.
 func (p *program) examineStructs() {
 	p.converted, p.unnamed = map[*types.Var]bool{}, map[*types.Var]bool{}

@@ -104,7 +104,7 @@ func (b *builder) pathOf(e ast.Expr) path {
 		}
 	case *ast.IndexExpr:
 		if index, ok := b.indexOf(e.Index); ok {
-			if _, isArray := b.typeOf(e.X).Underlying().(*types.Array); isArray {
+			if isArray(b.typeOf(e.X)) {
 				return b.pathOf(e.X).then(element{index})
 			}
 			return b.pathOf(e.X).then(deref{}, element{index})

@@ -151,7 +151,7 @@ func (s *source) lostVariablesStoredIn(field *types.Var) (lost []*types.Var) {
 	givers := s.givers()
 	for pending := []*types.Var{field}; len(pending) > 0; pending = pending[1:] {
 		v := pending[0]
-		if isUnknown(v.Type()) {
+		if isLostType(v.Type()) {
 			lost = append(lost, v)
 		} else if !types.Identical(v.Type(), field.Type()) {
 			continue

@@ -184,23 +184,5 @@ func (p *program) mayGiveSeveral(arguments []ast.Expr) bool {
 	}
 	_, isCall := ast.Unparen(arguments[0]).(*ast.CallExpr)
 	_, isTuple := p.typeOf(arguments[0]).(*types.Tuple)
-	return isTuple || isCall && isUnknown(p.typeOf(arguments[0]))
-}
-
-// parametersOf starts with the receiver, if there is one.
-func parametersOf(signature *types.Signature) (parameters []*types.Var) {
-	if signature.Recv() != nil {
-		parameters = append(parameters, signature.Recv())
-	}
-	for index := range signature.Params().Len() {
-		parameters = append(parameters, signature.Params().At(index))
-	}
-	return parameters
-}
-
-func resultsOf(signature *types.Signature) (results []*types.Var) {
-	for index := range signature.Results().Len() {
-		results = append(results, signature.Results().At(index))
-	}
-	return results
+	return isTuple || isCall && p.isLost(arguments[0])
 }

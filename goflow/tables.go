@@ -59,14 +59,6 @@ func (p *program) examineTables() {
 // A table of more than this size, such as one of messages, is only worth following if it meets a mode.
 const smallTable = 64
 
-func isCollection(t types.Type) bool {
-	switch t.Underlying().(type) {
-	case *types.Map, *types.Array, *types.Slice:
-		return true
-	}
-	return false
-}
-
 func (p *program) newTableSearch() *tableSearch {
 	s := &tableSearch{p, map[ast.Node]ast.Node{}, map[types.Object][]*ast.Ident{}, map[holder]bool{}}
 	for _, file := range p.files {
@@ -113,14 +105,14 @@ func (s *tableSearch) onlyReads(of *table, part ast.Expr, t types.Type, isOwn bo
 	if slices.ContainsFunc(targetsOf(parent), isPart) {
 		return !isOwn
 	}
-	slice, isSlice := parent.(*ast.SliceExpr)
-	if isOwn && (s.addressTakenBy(parent) != nil || isSlice && isPart(slice.X) && isCollection(t)) {
+	slice, isSliced := parent.(*ast.SliceExpr)
+	if isOwn && (s.addressTakenBy(parent) != nil || isSliced && isPart(slice.X) && isCollection(t)) {
 		return false
 	}
 	switch parent := parent.(type) {
 	case *ast.IndexExpr:
-		if _, isArray := t.Underlying().(*types.Array); isPart(parent.X) && isCollection(t) {
-			return s.onlyReads(of, parent, elementType(t), isOwn || !isArray)
+		if isPart(parent.X) && isCollection(t) {
+			return s.onlyReads(of, parent, elementType(t), isOwn || !isArray(t))
 		}
 	case *ast.SelectorExpr:
 		found, _, isIndirect := types.LookupFieldOrMethod(t, true, s.pkg, parent.Sel.Name)

@@ -20,9 +20,6 @@ type mapElement struct{}
 
 func unknownTrail(t types.Type) trail { return trail{path{nil}, t} }
 
-// isVague is true of a type that may stand for any other.
-func isVague(t types.Type) bool { return isUnknown(t) || isTypeParameter(t) }
-
 func (t trail) address() trail { return trail{t.steps.then(address{}), types.NewPointer(t.valueType)} }
 
 // pointee returns the trail of what a pointer points to, and any other as it is.
@@ -34,7 +31,7 @@ func (t trail) pointee() trail {
 }
 
 func (t trail) element() trail {
-	if _, isMap := t.valueType.Underlying().(*types.Map); isMap {
+	if isMap(t.valueType) {
 		return trail{t.steps.then(mapElement{}), elementType(t.valueType)}
 	}
 	return trail{t.steps.then(anyElement), elementType(pointee(t.valueType))}
@@ -145,8 +142,8 @@ func (p *program) trailsGiven(call *ast.CallExpr, r *routine, given map[*types.V
 // keptBy returns an argument's trail if its parameter stands for it throughout the call. A struct is a
 // copy, and stays one whatever it's given. But unlike a map's element, it may be pointed at.
 func (p *program) keptBy(parameter *types.Var, argument trail) trail {
-	_, isStruct := parameter.Type().Underlying().(*types.Struct)
-	if isStruct && !slices.Contains(argument.steps, any(mapElement{})) || !isStruct && p.isFixed(parameter) {
+	isCopy := isStruct(parameter.Type())
+	if isCopy && !slices.Contains(argument.steps, any(mapElement{})) || !isCopy && p.isFixed(parameter) {
 		return argument
 	}
 	return unknownTrail(parameter.Type())

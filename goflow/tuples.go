@@ -13,21 +13,6 @@ type tuple struct {
 	items []Operand
 }
 
-// itemTypes returns nil unless a type is a struct, or an array that's short enough to serve as one.
-func itemTypes(t types.Type) (items []types.Type) {
-	switch shape := t.Underlying().(type) {
-	case *types.Struct:
-		for index := range shape.NumFields() {
-			items = append(items, shape.Field(index).Type())
-		}
-	case *types.Array:
-		if 0 < shape.Len() && shape.Len() <= 16 {
-			items = slices.Repeat([]types.Type{shape.Elem()}, int(shape.Len()))
-		}
-	}
-	return items
-}
-
 // tupleItems returns nil unless a literal has the type of some table's keys or entries. An item that's left
 // out is nil.
 func (p *program) tupleItems(literal *ast.CompositeLit) []ast.Expr {

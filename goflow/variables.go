@@ -102,16 +102,6 @@ func (s *source) addressTakenBy(node ast.Node) ast.Expr {
 	return nil
 }
 
-func isPointer(t types.Type) bool {
-	_, ok := t.Underlying().(*types.Pointer)
-	return ok
-}
-
-func hasPointerReceiver(method *types.Func) bool {
-	receiver := method.Signature().Recv()
-	return receiver != nil && isPointer(receiver.Type())
-}
-
 // wholeOf returns k for k.floor, k[0] and k[:], if k may be a struct or an array.
 func (s *source) wholeOf(part ast.Expr) *types.Var {
 	var whole ast.Expr
@@ -129,7 +119,7 @@ func (s *source) wholeOf(part ast.Expr) *types.Var {
 	case *types.Pointer, *types.Slice, *types.Map:
 		return nil
 	case *types.Basic:
-		if !isUnknown(s.typeOf(whole)) {
+		if !s.isLost(whole) {
 			return nil
 		}
 	}

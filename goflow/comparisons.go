@@ -30,12 +30,6 @@ func canCompare(left, right *fact) bool {
 	return left != nil && right != nil && !(left.isWritten && right.isWritten)
 }
 
-var opposite = map[token.Token]token.Token{
-	token.EQL: token.NEQ, token.NEQ: token.EQL,
-	token.LSS: token.GEQ, token.GEQ: token.LSS,
-	token.GTR: token.LEQ, token.LEQ: token.GTR,
-}
-
 func (b *builder) compare(left Operand, op token.Token, right Operand, yes, no int) {
 	if written := cmp.Or(left.tuple, right.tuple); written != nil {
 		if op == token.NEQ {

@@ -185,7 +185,7 @@ func (f *filler) construct(literal *ast.CompositeLit) {
 }
 
 func (f *filler) pass(call *ast.CallExpr) {
-	if f.info.Uses[f.calledName(call)] == types.Universe.Lookup("copy") {
+	if f.callsBuiltin(call, "copy") {
 		f.insert(call.Args[0], call.Args[1:]...)
 	}
 	if f.staticCallee(call) == nil && isYield(f.typeOf(call.Fun)) {

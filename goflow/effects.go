@@ -95,16 +95,6 @@ func (p *program) findEffects() {
 	}
 }
 
-func walkOutsideLiterals(root ast.Node, visit func(ast.Node)) {
-	ast.Inspect(root, func(node ast.Node) bool {
-		_, isLiteral := node.(*ast.FuncLit)
-		if node != nil && !isLiteral {
-			visit(node)
-		}
-		return !isLiteral
-	})
-}
-
 // effectsOf returns what one node may do, including what it calls, but not its children.
 func (p *program) effectsOf(node ast.Node) effect { return total(p.directEffects(node)) }
 

@@ -15,12 +15,6 @@ var (
 	bareNil   = &form{isNil: true} // the word nil, which has no type until it's stored
 )
 
-func (s *source) isNil(e ast.Expr) bool {
-	name, _ := ast.Unparen(e).(*ast.Ident)
-	_, isNil := s.info.Uses[name].(*types.Nil)
-	return isNil
-}
-
 // callsImported reports whether an expression is a call of that package's function.
 func (s *source) callsImported(e ast.Expr, path, name string) bool {
 	call, ok := ast.Unparen(e).(*ast.CallExpr)

@@ -91,17 +91,3 @@ func (p *program) selectsField(e ast.Expr) bool {
 }
 
 func (p *program) isModeType(t types.Type) bool { return types.Identical(t, p.field.Type()) }
-
-// elementFor returns what a struct literal gives one of its fields, or nil if it leaves that zero.
-func elementFor(literal *ast.CompositeLit, structure *types.Struct, name string) ast.Expr {
-	for index, element := range literal.Elts {
-		if pair, isKeyed := element.(*ast.KeyValueExpr); isKeyed {
-			if pair.Key.(*ast.Ident).Name == name {
-				return pair.Value
-			}
-		} else if structure.Field(index).Name() == name {
-			return element
-		}
-	}
-	return nil
-}

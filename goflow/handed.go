@@ -75,7 +75,7 @@ func (b *bundle) open(value ast.Expr) {
 			b.openWhole(e, e.X)
 		}
 	case *ast.CallExpr:
-		if b.info.Types[e.Fun].IsType() || b.info.Uses[b.calledName(e)] == types.Universe.Lookup("append") {
+		if b.info.Types[e.Fun].IsType() || b.callsBuiltin(e, "append") {
 			b.add(e.Args...)
 		} else if hidesContents(b.typeOf(e)) {
 			for _, r := range b.calleesOf(e) {

@@ -210,13 +210,6 @@ func (b *builder) typeSwitch(s *ast.TypeSwitchStmt, label string) {
 	})
 }
 
-func switchedValue(s *ast.TypeSwitchStmt) ast.Expr {
-	if assignment, ok := s.Assign.(*ast.AssignStmt); ok {
-		return ast.Unparen(assignment.Rhs[0]).(*ast.TypeAssertExpr).X
-	}
-	return ast.Unparen(s.Assign.(*ast.ExprStmt).X).(*ast.TypeAssertExpr).X
-}
-
 func (b *builder) selectStatement(s *ast.SelectStmt, label string) {
 	// Go evaluates every clause's channel and sent value before it chooses a clause.
 	for _, clause := range s.Body.List {

@@ -229,27 +229,4 @@ func (u unreadImports) Import(path string) (*types.Package, error) {
 	return types.NewPackage(path, name), errUnread
 }
 
-// typeOf returns the invalid type for an expression whose type depends on an import.
-func (s *source) typeOf(e ast.Expr) types.Type {
-	t := s.info.TypeOf(e)
-	if t == nil {
-		return types.Typ[types.Invalid]
-	}
-	if pair, isPair := t.(*types.Tuple); isPair {
-		if _, isCall := ast.Unparen(e).(*ast.CallExpr); !isCall {
-			return pair.At(0).Type() // This is v in v, ok := e.
-		}
-	}
-	return t
-}
-
 func (s *source) isLost(e ast.Expr) bool { return isLostType(s.typeOf(e)) }
-
-// inspect visits every node of the package in source order.
-func (s *source) inspect(visit func(ast.Node)) {
-	for _, file := range s.files {
-		for node := range ast.Preorder(file) {
-			visit(node)
-		}
-	}
-}

@@ -79,14 +79,6 @@ func (p *program) namedPointerRoute(e ast.Expr) path {
 	return nil
 }
 
-// sourceFor returns nil unless the statement has an expression for that target alone.
-func sourceFor(node ast.Node, index int) ast.Expr {
-	if s, ok := node.(*ast.AssignStmt); ok && len(s.Lhs) == len(s.Rhs) {
-		return s.Rhs[index]
-	}
-	return nil
-}
-
 // storeUpdates returns an update for each mode field that's set by assigning to the target.
 func (b *builder) storeUpdates(target, source ast.Expr, value Operand, meanwhile effect) (updates []update) {
 	for _, route := range b.routesOverwritten(target, source) {
@@ -120,8 +112,7 @@ func (b *builder) modeWithin(e ast.Expr, route path, isStale bool) Operand {
 			return b.modeWithin(e.X, route[1:], isStale)
 		}
 	case *ast.CallExpr:
-		isNew := b.info.Uses[b.calledName(e)] == types.Universe.Lookup("new")
-		if isNew && b.info.Types[e.Args[0]].IsType() && route[0] == (deref{}) {
+		if b.callsBuiltin(e, "new") && b.info.Types[e.Args[0]].IsType() && route[0] == (deref{}) {
 			return b.zeroWithin(route[1:])
 		}
 	case *ast.CompositeLit:

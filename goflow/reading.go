@@ -10,10 +10,6 @@ import (
 // The fact about an expression is found in two passes. Go makes its calls in order, but may read the rest
 // before or after them.
 
-func isLogical(op token.Token) bool { return op == token.LAND || op == token.LOR }
-
-func isComparison(op token.Token) bool { return opposite[op] != token.ILLEGAL }
-
 // prepare is evaluate, but it keeps the answers of the calls and the logical operators for peek.
 func (b *builder) prepare(e ast.Expr) {
 	if b.info.Types[e].Value != nil {

@@ -132,19 +132,6 @@ func (s *source) typeModes(node ast.Node, isMode map[token.Pos]bool, found stand
 	}
 }
 
-// targetsAndValues returns nothing unless the node is an assignment or a declaration.
-func targetsAndValues(node ast.Node) (targets, values []ast.Expr) {
-	switch node := node.(type) {
-	case *ast.ValueSpec:
-		return namesOf(node), node.Values
-	case *ast.AssignStmt:
-		if node.Tok == token.ASSIGN || node.Tok == token.DEFINE {
-			return node.Lhs, node.Rhs
-		}
-	}
-	return nil, nil
-}
-
 // lostVariablesStoredIn returns those whose values get to the field with no conversion. Go only allows that if
 // they have the field's type.
 func (s *source) lostVariablesStoredIn(field *types.Var) (lost []*types.Var) {

@@ -138,26 +138,6 @@ func (p *program) calleesOf(call *ast.CallExpr) []*routine {
 	})
 }
 
-// calledName returns f for f(), f[T]() and x.f(). It's nil for T.f(x), which counts as calling a value.
-func (s *source) calledName(call *ast.CallExpr) *ast.Ident {
-	callee := ast.Unparen(call.Fun)
-	switch instance := callee.(type) {
-	case *ast.IndexExpr:
-		callee = instance.X
-	case *ast.IndexListExpr:
-		callee = instance.X
-	}
-	switch callee := callee.(type) {
-	case *ast.Ident:
-		return callee
-	case *ast.SelectorExpr:
-		if !s.info.Types[callee.X].IsType() {
-			return callee.Sel
-		}
-	}
-	return nil
-}
-
 // valuesOfType returns the routines that a function value of this type may be.
 func (p *program) valuesOfType(signature *types.Signature) []*routine {
 	return p.valuesWhere(func(other *types.Signature) bool {
@@ -175,14 +155,4 @@ func (p *program) valuesWhere(matches func(*types.Signature) bool) (found []*rou
 		}
 	}
 	return found
-}
-
-// mayGiveSeveral reports whether a call's arguments may be the results of one other call.
-func (p *program) mayGiveSeveral(arguments []ast.Expr) bool {
-	if len(arguments) != 1 {
-		return false
-	}
-	_, isCall := ast.Unparen(arguments[0]).(*ast.CallExpr)
-	_, isTuple := p.typeOf(arguments[0]).(*types.Tuple)
-	return isTuple || isCall && p.isLost(arguments[0])
 }

@@ -141,10 +141,6 @@ func (s *tableSearch) onlyReads(of *table, part ast.Expr, t types.Type, isOwn bo
 	return false
 }
 
-func (s *source) callsLen(call *ast.CallExpr) bool {
-	return s.info.Uses[s.calledName(call)] == types.Universe.Lookup("len")
-}
-
 // staysLocal goes on to examine the variable that a part is put in. A named result hands it to the caller.
 func (s *tableSearch) staysLocal(of *table, target ast.Expr, t types.Type) bool {
 	if isBlank(target) {

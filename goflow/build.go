@@ -8,13 +8,13 @@ import (
 	"slices"
 )
 
-// A builder turns one entry into a flow. A flow follows one controller's field, its subject.
+// A builder turns one starter into a flow. A flow follows one controller's field, its subject.
 type builder struct {
 	*program
 	goal         path      // the subject as its assignments name it, which may be through pins
 	subject      path      // the same at the current node
 	owner        owner     // the subject's
-	assigned     []subject // every field that the entry assigns
+	assigned     []subject // every field that the starter assigns
 	flow         Flow
 	at           int // the node that the next step starts from
 	slotCount    int // how many of the flow's variables are in use
@@ -49,15 +49,15 @@ type frame struct {
 	nextClause  int // where fallthrough leads
 }
 
-func (p *program) build(entry *routine, s subject) *builder {
-	b := &builder{program: p, goal: s.place, owner: s.owner, frame: newFrame(entry)}
+func (p *program) build(starter *routine, s subject) *builder {
+	b := &builder{program: p, goal: s.place, owner: s.owner, frame: newFrame(starter)}
 	if b.subject = b.now(b.goal); slices.Equal(b.subject, b.goal) {
 		always := true
 		b.notesLosses = &always
 	}
-	b.followed.built, b.asked.built = map[*routine]bool{entry: true}, map[*routine]bool{}
+	b.followed.built, b.asked.built = map[*routine]bool{starter: true}, map[*routine]bool{}
 	b.at = b.newNode()
-	for _, parameter := range parametersOf(entry.signature) {
+	for _, parameter := range parametersOf(starter.signature) {
 		b.declare(parameter)
 		b.give(parameter, Operand{})
 	}

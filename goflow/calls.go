@@ -112,7 +112,7 @@ func (b *builder) skip(call *ast.CallExpr) {
 	b.evaluate(call.Fun)
 	b.evaluate(call.Args...)
 	if r := b.staticCallee(call); r != nil {
-		b.addEntry(r)
+		b.addStarter(r)
 	}
 }
 

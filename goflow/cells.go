@@ -143,7 +143,7 @@ func (p *program) cellsWritten(target ast.Expr) effect {
 // cellsRead returns those that the value at a place depends on.
 func (p *program) cellsRead(place path) effect {
 	root, isVariable := place[0].(*types.Var)
-	cells := p.cellsOnWay(place)
+	cells := p.cellsDeciding(place)
 	if !isVariable || p.isSteady(root) && !slices.Contains(place, any(deref{})) {
 		return cells
 	}
@@ -172,8 +172,8 @@ func (p *program) cellsRead(place path) effect {
 	return cells
 }
 
-// cellsOnWay returns those that decide which place a path names, apart from its pointers.
-func (p *program) cellsOnWay(place path) (cells effect) {
+// cellsDeciding returns those that decide which place a path names, apart from its pointers.
+func (p *program) cellsDeciding(place path) (cells effect) {
 	var add func(steps ...any)
 	add = func(steps ...any) {
 		for _, step := range steps {

@@ -30,7 +30,7 @@ type program struct {
 	field    *types.Var
 	mentions []mention  // the constants that the flows refer to
 	serials  int        // how many variables the flows have
-	pending  []*routine // the entries that are still to be built
+	pending  []*routine // the starters that are still to be built
 	routineIndex
 
 	addressed     owner // of the modes whose addresses are taken, if any are
@@ -63,12 +63,12 @@ type program struct {
 	cellsOfType map[types.Type]effect // a cache for cellsIn
 	isInIndex   map[*types.Var]bool   // the variables that a controller's index may come from
 
-	way          path                   // each field on the way to the mode, and a deref after each pointer
-	hasOthers    bool                   // whether a field off that way holds a controller too
+	chainSteps   path                   // each field of the chain, and a deref after each pointer
+	hasOthers    bool                   // whether a field outside the chain holds a controller too
 	converted    map[*types.Var]bool    // the fields of the structs that a pointer is converted to
 	unnamed      map[*types.Var]bool    // those of the structs with no name, which may be declared again
 	passed       map[*types.Var][]trail // see examineArguments
-	answers      map[comparison]owner   // a cache for compareWithWay
+	answers      map[comparison]owner   // a cache for compareWithChain
 	isForOther   map[ast.Node]bool      // see markOthersValues
 	unattributed []Place                // the assignments that may be to either controller
 
@@ -90,7 +90,7 @@ func Describe(files []File, query Query) (Description, error) {
 	if err != nil {
 		return Description{}, err
 	}
-	source = source.withTypesRecovered(query.Field)
+	source = source.withTypesRestored(query.Field)
 	chain, err := source.findField(query.Field)
 	if err != nil {
 		return Description{}, err

@@ -8,7 +8,7 @@ import (
 )
 
 // findField accepts Type.field, a longer chain such as Type.state.mode, or the bare name of a field
-// that only one struct has. It returns each field on the way, and the last one holds the mode.
+// that only one struct has. It returns each field of that chain, and the last one holds the mode.
 func (s *source) findField(name string) ([]*types.Var, error) {
 	find := s.fieldByChain
 	if !strings.Contains(name, ".") {

@@ -13,16 +13,16 @@ type Flow struct {
 	Linked    map[int]struct{}
 }
 
-// shortened leaves out each step that does nothing, if it's the only way to its node or no way at all.
+// shortened leaves out each step that does nothing, if no other edge leads to its node, or none to its start.
 func (f Flow) shortened() Flow {
-	arrivals, ways := make([]int, f.NodeCount), make([]int, f.NodeCount)
+	arrivals, liveArrivals := make([]int, f.NodeCount), make([]int, f.NodeCount)
 	for _, edge := range f.Edges {
 		arrivals[edge.To]++
 	}
 	isDead := func(edge Edge) bool { return edge.Kind == Pass && edge.From != 0 && arrivals[edge.From] == 0 }
 	f.Edges = slices.DeleteFunc(f.Edges, isDead)
 	for _, edge := range f.Edges {
-		ways[edge.To]++
+		liveArrivals[edge.To]++
 	}
 
 	short, numbers := Flow{Edges: f.Edges[:0], Linked: f.Linked}, slices.Repeat([]int{none}, f.NodeCount)
@@ -35,7 +35,8 @@ func (f Flow) shortened() Flow {
 	}
 	number(0)
 	for _, edge := range f.Edges {
-		if edge.From = number(edge.From); edge.Kind == Pass && ways[edge.To] == 1 && numbers[edge.To] == none {
+		edge.From = number(edge.From)
+		if edge.Kind == Pass && liveArrivals[edge.To] == 1 && numbers[edge.To] == none {
 			numbers[edge.To] = edge.From
 		} else {
 			edge.To = number(edge.To)

@@ -33,7 +33,7 @@ func (p *program) chooseConstants(listed []mention, flows, others []Flow, exclud
 
 // mayStartWithAny reports whether the named controller is ever made with a mode that isn't written out.
 func (p *program) mayStartWithAny() (found bool) {
-	route := slices.Clone(p.way)
+	route := slices.Clone(p.chainSteps)
 	for index, step := range route {
 		if field, ok := step.(*types.Var); ok {
 			route[index] = member(field.Name())
@@ -41,7 +41,7 @@ func (p *program) mayStartWithAny() (found bool) {
 	}
 	b := &builder{program: p, frame: newFrame(nil)}
 	makesIt := func(e ast.Expr) bool {
-		return slices.Contains(fieldsOf(pointee(p.typeOf(e))), p.way[0].(*types.Var))
+		return slices.Contains(fieldsOf(pointee(p.typeOf(e))), p.chainSteps[0].(*types.Var))
 	}
 	p.inspect(func(node ast.Node) {
 		switch e := node.(type) {

@@ -9,8 +9,8 @@ import (
 // A finding is one answer that a lookup may give.
 type finding struct{ value, isFound *form }
 
-// A way is the steps that a run passes to get any of these findings.
-type way struct {
+// An alternative is the steps that a run passes to get any of these findings.
+type alternative struct {
 	steps    []Step
 	findings []finding
 }
@@ -29,24 +29,24 @@ func (b *builder) lookUp(whole *fact, key Operand) (value, isFound *fact) {
 	if whole == nil {
 		return nil, nil
 	}
-	var ways []way
+	var alternatives []alternative
 	for _, group := range whole.groups() {
 		var steps []Step
 		if len(group.values) < len(whole.forms) {
 			steps = append(steps, whole.among(group.values...))
 		}
 		if group.form.isCollection() {
-			ways = append(ways, b.waysInto(group.form, key, steps)...)
+			alternatives = append(alternatives, b.alternativesIn(group.form, key, steps)...)
 		} else {
-			ways = append(ways, way{steps, []finding{{}}})
+			alternatives = append(alternatives, alternative{steps, []finding{{}}})
 		}
 	}
 	for _, known := range []*fact{whole, key.fact} {
-		if findings := b.findingsBy(known, ways); findings != nil {
+		if findings := b.findingsBy(known, alternatives); findings != nil {
 			return split(*known, findings)
 		}
 	}
-	return b.takeWays(ways)
+	return b.takeAlternatives(alternatives)
 }
 
 // A candidate is an entry, with the leaves of its key that are still to be matched.
@@ -56,8 +56,8 @@ type candidate struct {
 	isCertain bool // the others are known to have matched
 }
 
-// waysInto returns the ways to look a key up in one collection. They all start with the steps.
-func (b *builder) waysInto(whole *form, key Operand, steps []Step) []way {
+// alternativesIn returns those for looking a key up in one collection. They all start with the steps.
+func (b *builder) alternativesIn(whole *form, key Operand, steps []Step) []alternative {
 	t := keyType(whole.shape)
 	candidates := make([]candidate, len(whole.entries))
 	for index, entry := range whole.entries {
@@ -71,7 +71,7 @@ func (b *builder) waysInto(whole *form, key Operand, steps []Step) []way {
 }
 
 // match goes through a key one leaf at a time.
-func (b *builder) match(whole *form, leaves []leaf, candidates []candidate, steps []Step) (ways []way) {
+func (b *builder) match(whole *form, leaves []leaf, candidates []candidate, steps []Step) (found []alternative) {
 	if len(leaves) == 0 {
 		return b.conclude(whole, candidates, steps)
 	}
@@ -81,13 +81,13 @@ func (b *builder) match(whole *form, leaves []leaf, candidates []candidate, step
 		all = append(all, choice.keys...)
 		if more, mayPass := b.keyTests(leaves[0], choice.keys, nil); mayPass {
 			left := slices.Concat(choice.candidates, vague)
-			ways = append(ways, b.match(whole, leaves[1:], left, slices.Concat(steps, more))...)
+			found = append(found, b.match(whole, leaves[1:], left, slices.Concat(steps, more))...)
 		}
 	}
 	if more, mayPass := b.keyTests(leaves[0], all, whole); mayPass {
-		ways = append(ways, b.match(whole, leaves[1:], vague, slices.Concat(steps, more))...)
+		found = append(found, b.match(whole, leaves[1:], vague, slices.Concat(steps, more))...)
 	}
-	return ways
+	return found
 }
 
 // A choice is some values of a leaf, and the candidates that are left by any of them.
@@ -121,8 +121,8 @@ func (b *builder) choicesAmong(candidates []candidate, leaf leaf) (choices []cho
 	return choices, vague
 }
 
-// conclude returns no way if the lookup panics.
-func (b *builder) conclude(whole *form, candidates []candidate, steps []Step) []way {
+// conclude returns no alternative if the lookup panics.
+func (b *builder) conclude(whole *form, candidates []candidate, steps []Step) []alternative {
 	var findings []finding
 	mayMiss := whole.hasGaps()
 	for _, one := range candidates {
@@ -134,7 +134,7 @@ func (b *builder) conclude(whole *form, candidates []candidate, steps []Step) []
 	if findings == nil {
 		return nil
 	}
-	return []way{{steps, findings}}
+	return []alternative{{steps, findings}}
 }
 
 // contains returns the fact about a call of slices.Contains that has been prepared.
@@ -162,21 +162,21 @@ func (p *program) searchesTable(call *ast.CallExpr) bool {
 }
 
 // findingsBy returns the finding for each value of a flag, or nil unless that flag alone settles it.
-func (b *builder) findingsBy(known *fact, ways []way) []finding {
-	if known == nil || ways == nil {
+func (b *builder) findingsBy(known *fact, alternatives []alternative) []finding {
+	if known == nil || alternatives == nil {
 		return nil
 	}
 	findings, isSettled := make([]finding, len(known.forms)), make([]bool, len(known.forms))
 	var inRange []int
-	for _, way := range ways {
-		if len(way.steps) != 1 || len(way.findings) != 1 || !known.isTestedBy(way.steps[0]) {
+	for _, one := range alternatives {
+		if len(one.steps) != 1 || len(one.findings) != 1 || !known.isTestedBy(one.steps[0]) {
 			return nil
 		}
-		for _, value := range way.steps[0].Values {
+		for _, value := range one.steps[0].Values {
 			if isSettled[value] {
 				return nil
 			}
-			findings[value], isSettled[value], inRange = way.findings[0], true, append(inRange, value)
+			findings[value], isSettled[value], inRange = one.findings[0], true, append(inRange, value)
 		}
 	}
 	if len(inRange) < len(findings) {
@@ -184,18 +184,18 @@ func (b *builder) findingsBy(known *fact, ways []way) []finding {
 	}
 	for value := range findings {
 		if !isSettled[value] { // No run has this value any more.
-			findings[value] = ways[0].findings[0]
+			findings[value] = alternatives[0].findings[0]
 		}
 	}
 	return findings
 }
 
-// takeWays branches, and keeps the finding in a new flag.
-func (b *builder) takeWays(ways []way) (value, isFound *fact) {
+// takeAlternatives branches, and keeps the finding in a new flag.
+func (b *builder) takeAlternatives(alternatives []alternative) (value, isFound *fact) {
 	var findings []finding
-	numbers, marks := map[[2]any]int{}, make([][]int, len(ways))
-	for index, way := range ways {
-		for _, finding := range way.findings {
+	numbers, marks := map[[2]any]int{}, make([][]int, len(alternatives))
+	for index, alternative := range alternatives {
+		for _, finding := range alternative.findings {
 			identity := [2]any{finding.value.identity(), finding.isFound}
 			if _, ok := numbers[identity]; !ok {
 				numbers[identity], findings = len(findings), append(findings, finding)
@@ -209,9 +209,9 @@ func (b *builder) takeWays(ways []way) (value, isFound *fact) {
 		found.flag = b.newLinked()
 	}
 	start, end := b.at, b.newNode()
-	for index, way := range ways {
+	for index, alternative := range alternatives {
 		b.at = start
-		for _, step := range way.steps {
+		for _, step := range alternative.steps {
 			b.step(step)
 		}
 		if len(findings) > 1 {

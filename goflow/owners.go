@@ -8,7 +8,7 @@ import (
 )
 
 // A field such as Plant.heater.mode names one of the controllers that have the same struct. This file tells
-// it from the others, by comparing the end of a trail with the way to the field.
+// it from the others, by comparing the end of a trail with the chain of fields that FIELD names.
 
 // An owner says whose mode some code changes. Code that stands for several cases has their union.
 type owner uint8
@@ -19,11 +19,11 @@ const (
 	either = other | named
 )
 
-// examineChain takes each field on the way to the mode.
+// examineChain takes the fields that lead to the mode.
 func (p *program) examineChain(chain []*types.Var) {
 	for _, field := range chain {
-		if p.way = append(p.way, field); isPointer(field.Type()) {
-			p.way = append(p.way, deref{})
+		if p.chainSteps = append(p.chainSteps, field); isPointer(field.Type()) {
+			p.chainSteps = append(p.chainSteps, deref{})
 		}
 	}
 	for _, fields := range p.fields {
@@ -131,28 +131,28 @@ func (p *program) ownerOfPart(part trail) (found owner) {
 	if isVague(part.valueType) {
 		return either
 	}
-	for index, wanted := range p.way {
+	for index, wanted := range p.chainSteps {
 		if p.mayBeSameField(part.steps[len(part.steps)-1], wanted) {
-			found |= p.compareWithWay(part, comparison{left: index + 1})
+			found |= p.compareWithChain(part, comparison{left: index + 1})
 		}
 	}
 	if found == 0 {
-		return p.compareWithWay(part, comparison{left: len(p.way)})
+		return p.compareWithChain(part, comparison{left: len(p.chainSteps)})
 	}
 	return found
 }
 
-// A comparison goes backwards along a trail and the way to the field.
+// A comparison goes backwards along a trail and the chain.
 type comparison struct {
 	reached    *types.Var // the variable that the trail starts with, once its steps have run out
-	left       int        // how many of the way's steps are still to be matched
+	left       int        // how many of the chain's steps are still to be matched
 	isIndirect bool       // both have passed a pointer, so what comes before can't tell them apart
-	isElement  bool       // the trail has an element where the way has none, so any field before is another
+	isElement  bool       // the trail has an element where the chain has none, so any field before is another
 	isConfused bool       // they only match if a pointer has confused two structs
 }
 
-// compareWithWay goes on from a parameter to each argument that it's ever given.
-func (p *program) compareWithWay(t trail, start comparison) owner {
+// compareWithChain goes on from a parameter to each argument that it's ever given.
+func (p *program) compareWithChain(t trail, start comparison) owner {
 	found, first := p.compareSteps(t, start)
 	if found = cmp.Or(found, p.answers[first]); found != 0 {
 		return found
@@ -175,7 +175,7 @@ func (p *program) compareWithWay(t trail, start comparison) owner {
 func (p *program) compareSteps(t trail, c comparison) (owner, comparison) {
 	for _, step := range slices.Backward(t.steps[1:]) {
 		_, isField := step.(*types.Var)
-		switch wanted := p.way[c.left-1]; {
+		switch wanted := p.chainSteps[c.left-1]; {
 		case c.isElement:
 			if isField {
 				return other, c

@@ -72,7 +72,7 @@ func (p *program) isFragile(place path) bool {
 
 // movesOf returns the effects that may make a path name another place.
 func (p *program) movesOf(place path) effect {
-	cells := p.cellsOnWay(place.parted())
+	cells := p.cellsDeciding(place.parted())
 	if p.isFragile(place) {
 		return cells | relinks | yields
 	} else if cells != 0 {

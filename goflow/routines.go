@@ -11,7 +11,7 @@ type routine struct {
 	signature *types.Signature
 	effects   effect // its own, and those of all that it may call
 	isPublic  bool   // it can be called from outside the package
-	isEntry   bool
+	isStarter bool
 }
 
 // A routineIndex finds the routines that a call may reach.

@@ -17,19 +17,19 @@ type table struct {
 	mayChange   bool
 }
 
-// A holder is a table's variable, or a local one that may share memory with it.
-type holder struct {
+// An alias is a table's variable, or a local one that may share memory with it.
+type alias struct {
 	variable *types.Var
 	table    *table
 	held     types.Type // that of the table's part, which needn't be the variable's own
 }
 
-// A tableSearch looks at each use of each holder.
+// A tableSearch looks at each use of each alias.
 type tableSearch struct {
 	*program
 	parents map[ast.Node]ast.Node
 	named   map[types.Object][]*ast.Ident
-	seen    map[holder]bool
+	seen    map[alias]bool
 }
 
 // examineTables finds the tables, and which of them may be changed.
@@ -46,7 +46,7 @@ func (p *program) examineTables() {
 	}
 	s := p.newTableSearch()
 	for _, t := range p.tables {
-		s.examine(holder{t.variable, t, t.shape})
+		s.examine(alias{t.variable, t, t.shape})
 	}
 	nearMode := sync.OnceValue(func() map[*types.Var]bool { return p.metBy(p.otherModes()) })
 	for _, t := range p.tables {
@@ -60,7 +60,7 @@ func (p *program) examineTables() {
 const smallTable = 64
 
 func (p *program) newTableSearch() *tableSearch {
-	s := &tableSearch{p, map[ast.Node]ast.Node{}, map[types.Object][]*ast.Ident{}, map[holder]bool{}}
+	s := &tableSearch{p, map[ast.Node]ast.Node{}, map[types.Object][]*ast.Ident{}, map[alias]bool{}}
 	for _, file := range p.files {
 		stack := []ast.Node{nil}
 		ast.Inspect(file, func(node ast.Node) bool {
@@ -86,14 +86,14 @@ func (s *tableSearch) parentOf(e ast.Expr) ast.Node {
 	return s.parents[e]
 }
 
-func (s *tableSearch) examine(h holder) {
-	if s.seen[h] {
+func (s *tableSearch) examine(a alias) {
+	if s.seen[a] {
 		return
 	}
-	s.seen[h] = true
-	for _, name := range s.named[h.variable] {
-		if !s.onlyReads(h.table, name, h.held, h.variable == h.table.variable) {
-			h.table.mayChange = true
+	s.seen[a] = true
+	for _, name := range s.named[a.variable] {
+		if !s.onlyReads(a.table, name, a.held, a.variable == a.table.variable) {
+			a.table.mayChange = true
 		}
 	}
 }
@@ -120,7 +120,7 @@ func (s *tableSearch) onlyReads(of *table, part ast.Expr, t types.Type, isOwn bo
 			return s.onlyReads(of, parent, field.Type(), isOwn || isIndirect)
 		}
 		if method, ok := found.(*types.Func); ok && isOwn && hasPointerReceiver(method) && !isPointer(t) {
-			return false // go/types misses this if a holder's type is imported.
+			return false // go/types misses this if an alias's type is imported.
 		}
 	}
 	if of.isPlain(t) {
@@ -150,7 +150,7 @@ func (s *tableSearch) staysLocal(of *table, target ast.Expr, t types.Type) bool 
 	if v == nil || v.Parent() == s.pkg.Scope() || s.isResult(v) {
 		return false
 	}
-	s.examine(holder{v, of, t})
+	s.examine(alias{v, of, t})
 	return true
 }
 

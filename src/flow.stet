@@ -1,5 +1,6 @@
-// A flow is what one entry point of a package does to one controller's mode. It's a graph whose
-// edges are steps, and a run is any path from node 0 whose tests pass.
+// A flow is what one starter does to one controller's mode, where a starter is a function that may
+// be called in any mode. It's a graph whose edges are steps, and a run is any path from node 0
+// whose tests pass.
 import graph { Graph }
 
 // The position of a constant among the package's constants, which are in rising order, or `other`.
@@ -20,7 +21,7 @@ pub type Relation = equal | unequal | less | at_most
 
 pub data Place { file: Text, line: Size }
 
-// `calls` are the calls that lead from the entry point to the assignment, outermost first.
+// `calls` are the calls that lead from the starter to the assignment, outermost first.
 pub data Site { place: Place, calls: List<Place> = [] }
 
 pub type Step =

@@ -78,7 +78,7 @@ fn sources_with(source: Str, body: Str) -> Text {
   rows.map(row => found.modes[row.change.from].names[0]).join("")
 }
 
-const recovered: List<Text> = [
+const restored: List<Text> = [
   `t := ctx.Value(0).(*T); USE`,
   `if t, ok := ctx.Value(0).(Zone); ok { USE }`,
   `t := live.Load(); USE`,
@@ -90,7 +90,7 @@ const recovered: List<Text> = [
 
 test "a guard holds until the mode may change, wherever its controller came from" {
   others: List<Text> = [`t := hw.First(all); USE`, `for _, t := range slices.Clone(all) { USE }`]
-  source = each(recovered + others)
+  source = each(restored + others)
   kept = [
     `if t.mode == B { t.n++; fmt.Println(1); t.mode = C }`,
     `switch t.mode { case B: t.mode = C }`,
@@ -101,8 +101,8 @@ test "a guard holds until the mode may change, wherever its controller came from
   }
 }
 
-test "where its type is recovered, a guard also outlasts outside code and reaches a setter" {
-  expect sources_with(each(recovered), `if t.mode == B { hw.Off(t.n); t.set(C) }`) == "B"
+test "where its type is restored, a guard also outlasts outside code and reaches a setter" {
+  expect sources_with(each(restored), `if t.mode == B { hw.Off(t.n); t.set(C) }`) == "B"
 }
 
 test "two assignments in a row are two transitions, though the controller's type stays lost" {

@@ -2,12 +2,12 @@ package goflow
 
 import "go/ast"
 
-// An entry is a routine that may start in any mode, with any arguments. The others are only built
-// as part of their callers.
+// A starter is a routine that a flow starts from, in any mode and with any arguments. The others are only built as
+// part of their callers.
 
-// flows returns a flow for each field that each entry assigns. Those of other controllers are apart.
+// flows returns a flow for each field that each starter assigns. Those of other controllers are apart.
 func (p *program) flows() (flows, others []Flow) {
-	p.findEntries()
+	p.findStarters()
 	isBuilt := map[*routine]bool{}
 	buildPending := func() {
 		for ; len(p.pending) > 0; p.pending = p.pending[1:] {
@@ -30,22 +30,22 @@ func (p *program) flows() (flows, others []Flow) {
 	// What's left are routines that only call each other, and what they call.
 	for _, r := range p.routines {
 		if !isBuilt[r] {
-			p.addEntry(r)
+			p.addStarter(r)
 			buildPending()
 		}
 	}
 	return flows, others
 }
 
-func (p *program) addEntry(r *routine) {
-	if !r.isEntry && r.effects&stores != 0 {
-		r.isEntry = true
+func (p *program) addStarter(r *routine) {
+	if !r.isStarter && r.effects&stores != 0 {
+		r.isStarter = true
 		p.pending = append(p.pending, r)
 	}
 }
 
-// findEntries adds every routine but the unexported ones that are only ever called by name.
-func (p *program) findEntries() {
+// findStarters adds every routine but the unexported ones that are only ever called by name.
+func (p *program) findStarters() {
 	isFollowable := map[ast.Node]bool{}
 	hasCaller := map[*routine]bool{}
 	for _, r := range p.routines {
@@ -57,16 +57,16 @@ func (p *program) findEntries() {
 	}
 	for _, r := range p.routines {
 		if r.isPublic || !hasCaller[r] {
-			p.addEntry(r)
+			p.addStarter(r)
 		}
 	}
 	for _, value := range p.values {
-		p.addEntry(value.routine)
+		p.addStarter(value.routine)
 	}
 	p.inspect(func(node ast.Node) {
 		if _, callees := p.directEffects(node); !isFollowable[node] {
 			for _, r := range callees {
-				p.addEntry(r)
+				p.addStarter(r)
 			}
 		}
 	})

@@ -30,8 +30,8 @@ func (s standIns) hasPlacesOf(other standIns) bool {
 // modeAlias is a name for the field's type that no variable hides.
 const modeAlias = "_statemapMode"
 
-// withTypesRecovered leaves the types lost if the package can't be checked with them.
-func (s *source) withTypesRecovered(fieldName string) *source {
+// withTypesRestored leaves the types lost if the package can't be checked with them.
+func (s *source) withTypesRestored(fieldName string) *source {
 	tried, isMode := standIns{}, map[token.Pos]bool{}
 	for {
 		chain, err := s.findField(fieldName)

@@ -67,7 +67,7 @@ func (p *program) metBy(others map[*types.Var]bool) map[*types.Var]bool {
 				}
 			}
 		case *ast.CallExpr:
-			if p.calledPackage(node) == "slices" && len(node.Args) == 2 {
+			if p.maySearchSlice(node) {
 				meet(node.Args[1], node.Args[0])
 			}
 		}

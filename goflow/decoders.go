@@ -3,16 +3,10 @@ package goflow
 import (
 	"go/ast"
 	"go/types"
-	"regexp"
 	"slices"
 )
 
 // A decoder, such as json.Unmarshal, can set an exported field. README.md says what's taken for one.
-
-var (
-	decoderName = regexp.MustCompile(`^(?i:unmarshal|decode)|^Read$`)
-	encoderName = regexp.MustCompile(`^(?i:marshal|encode)`)
-)
 
 // decodedBy returns the arguments through which a call may decode into a controller.
 func (p *program) decodedBy(call *ast.CallExpr) []ast.Expr {
@@ -20,14 +14,11 @@ func (p *program) decodedBy(call *ast.CallExpr) []ast.Expr {
 		return nil
 	}
 	targets := slices.Clone(call.Args)
-	if standardCodec.MatchString(p.calledPackage(call)) {
+	if p.onlyDecodesIntoLast(call) {
 		targets = targets[len(targets)-1:]
 	}
 	return slices.DeleteFunc(targets, func(target ast.Expr) bool { return !p.mayLeadToField(target) })
 }
-
-// These packages only decode into a function's last argument.
-var standardCodec = regexp.MustCompile(`^encoding/(json|xml|binary)$`)
 
 func (p *program) callsDecoder(call *ast.CallExpr) bool {
 	var callee any = call
@@ -42,17 +33,17 @@ func (p *program) callsDecoder(call *ast.CallExpr) bool {
 
 func (p *program) searchDecoders(call *ast.CallExpr) bool {
 	name := p.calledName(call)
-	isNamedSo := name != nil && decoderName.MatchString(name.Name)
+	isNamedSo := name != nil && isDecoderName(name.Name)
 	if isNamedSo && name.IsExported() {
 		return true
 	}
 	held := &bundle{program: p, isCallee: true}
 	held.add(call.Fun)
 	held.unpack()
-	looksSo := isNamedSo || isDecoderType(p.typeOf(call.Fun)) && (name == nil || !encoderName.MatchString(name.Name))
+	looksSo := isNamedSo || isDecoderType(p.typeOf(call.Fun)) && (name == nil || !isEncoderName(name.Name))
 	for _, part := range held.parts {
 		if own := p.outsideName(part); own != "" {
-			if isNamedSo || decoderName.MatchString(own) {
+			if isNamedSo || isDecoderName(own) {
 				return true
 			}
 		} else if looksSo && part != call.Fun && p.isLost(part) && p.variableOrField(part) == nil {
@@ -81,18 +72,8 @@ func (p *program) outsideName(e ast.Expr) string {
 // isSuppliedDecoder reports whether another package may put a function in a variable that looks like a decoder.
 func (p *program) isSuppliedDecoder(v *types.Var) bool {
 	isSupplied := p.openParameters[v] || p.contents[v] == nil || v.Exported() && (v.IsField() || v.Parent() == p.pkg.Scope())
-	return isSupplied && !encoderName.MatchString(v.Name()) &&
-		(decoderName.MatchString(v.Name()) || slices.ContainsFunc(typesWithin(v.Type()), isDecoderType))
-}
-
-// isDecoderType is true of func(…, any) error.
-func isDecoderType(t types.Type) bool {
-	signature, ok := t.Underlying().(*types.Signature)
-	if !ok || signature.Params().Len() == 0 || signature.Results().Len() != 1 {
-		return false
-	}
-	last := signature.Params().At(signature.Params().Len() - 1)
-	return types.Identical(last.Type(), anyType) && types.Identical(signature.Results().At(0).Type(), errorType)
+	return isSupplied && !isEncoderName(v.Name()) &&
+		(isDecoderName(v.Name()) || slices.ContainsFunc(typesWithin(v.Type()), isDecoderType))
 }
 
 // examineOpenParameters finds those of the routines that other packages may call.
@@ -116,15 +97,4 @@ func (p *program) mayLeadToField(value ast.Expr) bool {
 	return slices.ContainsFunc(given.parts, func(part ast.Expr) bool {
 		return p.linksToField(p.typeOf(part)) || p.lostMakeup(part)&decodable != 0
 	})
-}
-
-// mayReturnArgument is false of an imported call whose result is known not to be a controller that it's given.
-// That of a method or a function value can't have its argument's type, as those aren't generic.
-func (p *program) mayReturnArgument(call *ast.CallExpr) bool {
-	name, path := p.outsideName(call.Fun), p.calledPackage(call)
-	_, isSelector := ast.Unparen(call.Fun).(*ast.SelectorExpr)
-	if name != "" && isSelector && path == "" || p.variableOrField(call.Fun) != nil {
-		return false
-	}
-	return !encoderName.MatchString(name) && path != "context" && !slices.Contains(printingPackages, path)
 }

@@ -15,16 +15,10 @@ var (
 	bareNil   = &form{isNil: true} // the word nil, which has no type until it's stored
 )
 
-// callsImported reports whether an expression is a call of that package's function.
-func (s *source) callsImported(e ast.Expr, path, name string) bool {
-	call, ok := ast.Unparen(e).(*ast.CallExpr)
-	return ok && s.calledPackage(call) == path && s.calledName(call).Name == name
-}
-
 // typeOfNewError returns nil unless the expression makes an error that's never nil. A literal of an imported
 // type may be one.
 func (s *source) typeOfNewError(e ast.Expr) types.Type {
-	if s.callsImported(e, "errors", "New") || s.callsImported(e, "fmt", "Errorf") {
+	if s.callsErrorMaker(e) {
 		return errorType
 	}
 	t := s.typeOf(e)

@@ -24,11 +24,11 @@ func escapeFlow(place Place) Flow {
 	return Flow{NodeCount: 2, Edges: []Edge{{From: 0, To: 1, Step: Step{Kind: Assign, Place: place}}}}
 }
 
-// uncheckedImports returns the imports that let code write to a field without naming its type.
+// uncheckedImports returns those whose writes to the field are never seen.
 func (s *source) uncheckedImports() (places []Place) {
 	for _, file := range s.files {
 		for _, spec := range file.Imports {
-			if path := strings.Trim(spec.Path.Value, "\"`"); path == "reflect" || path == "unsafe" {
+			if isUnchecked(strings.Trim(spec.Path.Value, "\"`")) {
 				places = append(places, s.placeOf(spec.Pos()))
 			}
 		}
@@ -127,4 +127,28 @@ func (p *program) takesAddress(node ast.Node) bool {
 func (p *program) promotesPointerMethod() bool {
 	t := p.field.Type()
 	return p.field.Embedded() && types.NewMethodSet(types.NewPointer(t)).Len() > types.NewMethodSet(t).Len()
+}
+
+// examineMapFillers finds each mention of an imported function that fills a map.
+func (p *program) examineMapFillers() {
+	p.mapFillers = map[*ast.Ident]bool{}
+	isCalled := map[*ast.Ident]bool{}
+	p.inspect(func(node ast.Node) {
+		switch node := node.(type) {
+		case *ast.CallExpr:
+			isCalled[p.calledName(node)] = true
+		case *ast.SelectorExpr:
+			if p.namesMapFiller(node) {
+				p.mapFillers[node.Sel] = true
+				p.hasFillerValue = p.hasFillerValue || !isCalled[node.Sel]
+			}
+		}
+	})
+}
+
+// mayFillMap is true of a call of one of those, or of a function value that may be one.
+func (p *program) mayFillMap(call *ast.CallExpr) bool {
+	name := p.calledName(call)
+	mayBeValue := p.hasFillerValue && (name == nil || p.variableOf(name) != nil) && p.mayLeavePackage(call)
+	return (p.mapFillers[name] || mayBeValue) && (len(call.Args) == 2 || p.mayGiveSeveral(call.Args))
 }

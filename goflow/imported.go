@@ -1,171 +1,46 @@
 package goflow
 
 import (
+	"errors"
 	"go/ast"
+	"go/parser"
+	"go/token"
 	"go/types"
 	"regexp"
 	"slices"
 	"strings"
 )
 
-// Imports aren't read, so this file holds all that's assumed of them.
+// Imports aren't read, so all that's known of one is the names that the code uses. This file holds all that's assumed
+// from those names, and no other file tests for one. Any other import has no known type (see lost.go), and may do
+// anything with what it's given (see outside.go) but overwrite a controller.
 
-var (
-	waitingMethods    = []string{"Lock", "RLock", "TryLock", "TryRLock", "Wait", "Acquire"}
-	printingPackages  = []string{"errors", "fmt", "log"}
-	methodsOfPrinting = []string{"Error", "Format", "GoString", "String", "Write"}
-	scanners          = regexp.MustCompile(`^(S|Fs|Ss)can`)
-	cleanups          = regexp.MustCompile(`(?i)(cancel|close|done|flush|release|stop|unlock)$`)
-)
-
-// outsideEffects assumes that outside code only reaches this package through the call's arguments, and
-// through what the package has put in those or in the receiver.
-func (p *program) outsideEffects(call *ast.CallExpr) (own effect, callees []*routine) {
-	name := p.calledName(call)
-	ofCallee, ofArguments := handed, handed
-	if slices.Contains(printingPackages, p.calledPackage(call)) && !scanners.MatchString(name.Name) {
-		ofArguments = printed
-	} else if name == nil || p.info.Uses[name] != nil {
-		ofCallee = called
-	}
-	if ofArguments == handed || p.callsImported(call, "errors", "As") {
-		own = pointed
-	}
-	if name != nil && slices.Contains(waitingMethods, name.Name) {
-		own = disturbs
-	}
-	inCallee, fromCallee := p.inside(call.Fun).effectsIf(ofCallee)
-	inArguments, fromArguments := p.bundleOf(call.Args...).effectsIf(ofArguments)
-	return own | inCallee | inArguments, append(fromCallee, fromArguments...)
+// unreadImports gives go/types an empty package along with an error. It then accepts any name from
+// that package, and gives it the invalid type.
+type unreadImports struct {
+	fset             *token.FileSet
+	hasAtomicPointer bool
 }
 
-// mayLeavePackage is true of an exported method of an interface, and of most function values.
-func (p *program) mayLeavePackage(call *ast.CallExpr) bool {
-	switch object := p.info.Uses[p.calledName(call)].(type) {
-	case *types.Builtin:
-		return false
-	case *types.Func:
-		return p.staticCallee(call) == nil && (object.Exported() || object.Signature().Recv() == nil)
-	case *types.Var:
-		return !p.closures[object] || !p.isPrivate(object)
+var errUnread = errors.New("imports aren't read")
+
+// This finds the usual name in paths such as math/rand/v2, gopkg.in/yaml.v3 and x/go-gpio.
+var packageName = regexp.MustCompile(`(\w+?)(?:[./]v\d+|[.-]go)?$`)
+
+func (u unreadImports) Import(path string) (*types.Package, error) {
+	if path == "unsafe" {
+		return types.Unsafe, nil
 	}
-	_, isLiteral := ast.Unparen(call.Fun).(*ast.FuncLit)
-	return !isLiteral && !p.info.Types[call.Fun].IsType()
-}
-
-// mayRecoverOutside reports whether a deferred call may be of outside code that stops a panic.
-func (p *program) mayRecoverOutside(call *ast.CallExpr) bool {
-	name := p.calledName(call)
-	isCleanup := name != nil && cleanups.MatchString(name.Name)
-	return p.mayLeavePackage(call) && !isCleanup && !slices.Contains(printingPackages, p.calledPackage(call))
-}
-
-// examineMapFillers finds each mention of maps.Copy and maps.Insert. Other imported functions are assumed
-// not to overwrite a controller.
-func (p *program) examineMapFillers() {
-	p.mapFillers = map[*ast.Ident]bool{}
-	isCalled := map[*ast.Ident]bool{}
-	p.inspect(func(node ast.Node) {
-		switch node := node.(type) {
-		case *ast.CallExpr:
-			isCalled[p.calledName(node)] = true
-		case *ast.SelectorExpr:
-			if p.packageOf(node) == "maps" && (node.Sel.Name == "Copy" || node.Sel.Name == "Insert") {
-				p.mapFillers[node.Sel] = true
-				p.hasFillerValue = p.hasFillerValue || !isCalled[node.Sel]
-			}
-		}
-	})
-}
-
-// mayFillMap is true of a call of one of those, or of a function value that may be one.
-func (p *program) mayFillMap(call *ast.CallExpr) bool {
-	name := p.calledName(call)
-	mayBeValue := p.hasFillerValue && (name == nil || p.variableOf(name) != nil) && p.mayLeavePackage(call)
-	return (p.mapFillers[name] || mayBeValue) && (len(call.Args) == 2 || p.mayGiveSeveral(call.Args))
-}
-
-// A manner is how a value takes part in a call that may leave the package.
-type manner int
-
-const (
-	handed  manner = iota // outside code may do anything with it
-	printed               // outside code only formats it
-	called                // it's the callee, so it only leaves the package if it's an imported value
-)
-
-// A use stands for all that outside code may do with a variable's contents. Each has a routine with no
-// body, so that its effects are found once, along with those of the real ones.
-type use struct {
-	variable *types.Var
-	manner   manner
-}
-
-func (p *program) indexUses() {
-	p.uses = map[use]*routine{}
-	for v := range p.contents {
-		for _, manner := range []manner{handed, printed, called} {
-			p.uses[use{v, manner}] = &routine{}
-		}
+	if path == "sync/atomic" && u.hasAtomicPointer {
+		file, _ := parser.ParseFile(u.fset, "", atomicPointer, 0)
+		known, _ := new(types.Config).Check(path, u.fset, []*ast.File{file}, nil)
+		return known, errUnread
 	}
-}
-
-// effectsIf returns what outside code may do with the bundle.
-func (b *bundle) effectsIf(manner manner) (own effect, callees []*routine) {
-	for _, v := range b.variables {
-		if r := b.uses[use{v, manner}]; r != nil {
-			callees = append(callees, r)
-		}
+	name := path
+	if match := packageName.FindStringSubmatch(path); match != nil {
+		name = match[1]
 	}
-	for _, part := range b.parts {
-		var more effect
-		var callbacks []*routine
-		if manner != called {
-			more, callbacks = b.effectsIfGiven(part, manner == printed)
-		} else if b.isLost(part) {
-			more, callbacks = b.inside(part).effectsIf(handed)
-		}
-		if b.isWaitingMethod(part) {
-			more |= disturbs
-		}
-		own, callees = own|more, append(callees, callbacks...)
-	}
-	return own, callees
-}
-
-// isWaitingMethod is true of a method value such as mu.Lock.
-func (p *program) isWaitingMethod(e ast.Expr) bool {
-	selector, ok := ast.Unparen(e).(*ast.SelectorExpr)
-	return ok && p.variableOf(selector.Sel) == nil && slices.Contains(waitingMethods, selector.Sel.Name)
-}
-
-// effectsIfGiven returns what outside code may do with one value, going by its type.
-func (p *program) effectsIfGiven(value ast.Expr, isPrinting bool) (own effect, callees []*routine) {
-	t := p.typeOf(value)
-	if literal, ok := ast.Unparen(value).(*ast.FuncLit); ok && !isPrinting {
-		callees = append(callees, p.literals[literal])
-	} else if !isPrinting {
-		for _, signature := range signaturesIn(t) {
-			callees = append(callees, p.valuesOfType(signature)...)
-		}
-	}
-	if method, ok := ast.Unparen(value).(*ast.SelectorExpr); ok && p.mayBeOwnMember(method) {
-		callees = append(callees, p.methodsSelected(method)...)
-	}
-	if !isPrinting && p.linksToField(t) || isPointer(t) && p.mayBePointedField(pointee(t)) {
-		own = disturbs
-	}
-	if own |= p.lostCells(value); !isPrinting { // Printing a lost value may call methods that aren't known.
-		own |= p.cellsBehind(value)
-	}
-	methods := types.NewMethodSet(t)
-	for index := range methods.Len() {
-		method := methods.At(index).Obj().(*types.Func)
-		if method.Exported() && (!isPrinting || slices.Contains(methodsOfPrinting, method.Name())) {
-			callees = append(callees, p.implementations(method)...)
-		}
-	}
-	return own, callees
+	return types.NewPackage(path, name), errUnread
 }
 
 // isImported is true of the parts of atomicPointer. go/types finds no object for other imported names.
@@ -189,6 +64,74 @@ func (s *source) packageOf(selector *ast.SelectorExpr) string {
 	return ""
 }
 
+// callsImported reports whether an expression is a call of that package's function.
+func (s *source) callsImported(e ast.Expr, path, name string) bool {
+	call, ok := ast.Unparen(e).(*ast.CallExpr)
+	return ok && s.calledPackage(call) == path && s.calledName(call).Name == name
+}
+
+// The types that imports give, for restoring.go and for a lost type's makeup.
+
+const atomicPointer = `package atomic
+	type Pointer[T any] struct{}
+	func (*Pointer[T]) Load() *T { return nil }
+	func (*Pointer[T]) Store(*T) {}
+	func (*Pointer[T]) Swap(*T) *T { return nil }
+	func (*Pointer[T]) CompareAndSwap(_, _ *T) bool { return false }`
+
+func (s *source) namesAtomicPointer(selector *ast.SelectorExpr) bool {
+	return s.packageOf(selector) == "sync/atomic" && selector.Sel.Name == "Pointer"
+}
+
+// iteratesLikeRange is true of an iterator that gives a loop what its collection would, in some order.
+func (s *source) iteratesLikeRange(call *ast.CallExpr) bool {
+	return s.callsIterator(call, "All", "Backward", "Keys")
+}
+
+// iteratesOverValues is true of one that leaves out the keys.
+func (s *source) iteratesOverValues(call *ast.CallExpr) bool { return s.callsIterator(call, "Values") }
+
+func (s *source) callsIterator(call *ast.CallExpr, names ...string) bool {
+	path := s.calledPackage(call)
+	return (path == "slices" || path == "maps") && slices.Contains(names, s.calledName(call).Name)
+}
+
+// neverReturnsArgument reports whether a function's result is known not to be a controller that it's given.
+func neverReturnsArgument(path, name string) bool {
+	return isEncoderName(name) || path == "context" || slices.Contains(printingPackages, path)
+}
+
+// What calls do to a guard, for outside.go.
+
+var (
+	waitingMethods    = []string{"Lock", "RLock", "TryLock", "TryRLock", "Wait", "Acquire"}
+	printingPackages  = []string{"errors", "fmt", "log"}
+	methodsOfPrinting = []string{"Error", "Format", "GoString", "String", "Write"}
+	scanners          = regexp.MustCompile(`^(S|Fs|Ss)can`)
+	cleanups          = regexp.MustCompile(`(?i)(cancel|close|done|flush|release|stop|unlock)$`)
+)
+
+// isWaitingName is true of a method that lets other goroutines' work show.
+func isWaitingName(name string) bool { return slices.Contains(waitingMethods, name) }
+
+// isPrinting is true of a call that only formats its arguments. That's wrongly so of fmt.Append and its like.
+func (s *source) isPrinting(call *ast.CallExpr) bool {
+	return slices.Contains(printingPackages, s.calledPackage(call)) && !scanners.MatchString(s.calledName(call).Name)
+}
+
+// setsThroughPointer is true of the one call that counts as printing, and yet writes to its argument.
+func (s *source) setsThroughPointer(call *ast.CallExpr) bool {
+	return s.callsImported(call, "errors", "As")
+}
+
+func isCalledByPrinting(method string) bool { return slices.Contains(methodsOfPrinting, method) }
+
+// neverRecovers is true of a deferred call that can't stop a panic.
+func (s *source) neverRecovers(call *ast.CallExpr) bool {
+	name := s.calledName(call)
+	return name != nil && cleanups.MatchString(name.Name) || slices.Contains(printingPackages, s.calledPackage(call))
+}
+
 func (s *source) neverReturns(call *ast.CallExpr) bool {
 	name := s.calledName(call)
 	if builtin, ok := s.info.Uses[name].(*types.Builtin); ok {
@@ -201,4 +144,55 @@ func (s *source) neverReturns(call *ast.CallExpr) bool {
 		return strings.HasPrefix(name.Name, "Fatal") || strings.HasPrefix(name.Name, "Panic")
 	}
 	return false
+}
+
+// Errors and lookup tables.
+
+// callsErrorMaker is true of a call whose error is never nil.
+func (s *source) callsErrorMaker(e ast.Expr) bool {
+	return s.callsImported(e, "errors", "New") || s.callsImported(e, "fmt", "Errorf")
+}
+
+// callsContains is true of the only import that a fixed table may be given to. It calls no method of its arguments.
+func (s *source) callsContains(call *ast.CallExpr) bool {
+	return s.callsImported(call, "slices", "Contains")
+}
+
+// maySearchSlice reports whether a call may compare its second argument with the elements of its first.
+func (s *source) maySearchSlice(call *ast.CallExpr) bool {
+	return s.calledPackage(call) == "slices" && len(call.Args) == 2
+}
+
+// The imports that can overwrite a controller, for escapes.go and decoders.go.
+
+// isUnchecked is true of a package that lets code write to a field without naming its type.
+func isUnchecked(path string) bool { return path == "reflect" || path == "unsafe" }
+
+func (s *source) namesMapFiller(selector *ast.SelectorExpr) bool {
+	return s.packageOf(selector) == "maps" && (selector.Sel.Name == "Copy" || selector.Sel.Name == "Insert")
+}
+
+var (
+	decoderNames   = regexp.MustCompile(`^(?i:unmarshal|decode)|^Read$`)
+	encoderNames   = regexp.MustCompile(`^(?i:marshal|encode)`)
+	standardCodecs = regexp.MustCompile(`^encoding/(json|xml|binary)$`)
+)
+
+func isDecoderName(name string) bool { return decoderNames.MatchString(name) }
+
+func isEncoderName(name string) bool { return encoderNames.MatchString(name) }
+
+// isDecoderType is true of func(…, any) error.
+func isDecoderType(t types.Type) bool {
+	signature, ok := t.Underlying().(*types.Signature)
+	if !ok || signature.Params().Len() == 0 || signature.Results().Len() != 1 {
+		return false
+	}
+	last := signature.Params().At(signature.Params().Len() - 1)
+	return types.Identical(last.Type(), anyType) && types.Identical(signature.Results().At(0).Type(), errorType)
+}
+
+// onlyDecodesIntoLast is true of a decoder that leaves all but its last argument alone.
+func (s *source) onlyDecodesIntoLast(call *ast.CallExpr) bool {
+	return standardCodecs.MatchString(s.calledPackage(call))
 }

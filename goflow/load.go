@@ -194,39 +194,4 @@ var causedByImports = regexp.MustCompile(errUnread.Error() +
 // go/types drops these errors itself once an import has failed, but CheckExpr starts afresh.
 var followsFromImports = regexp.MustCompile(`invalid (type|operand)`)
 
-// unreadImports gives go/types an empty package along with an error. It then accepts any name from
-// that package, and gives it the invalid type.
-type unreadImports struct {
-	fset             *token.FileSet
-	hasAtomicPointer bool
-}
-
-const atomicPointer = `package atomic
-	type Pointer[T any] struct{}
-	func (*Pointer[T]) Load() *T { return nil }
-	func (*Pointer[T]) Store(*T) {}
-	func (*Pointer[T]) Swap(*T) *T { return nil }
-	func (*Pointer[T]) CompareAndSwap(_, _ *T) bool { return false }`
-
-var errUnread = errors.New("imports aren't read")
-
-// This finds the usual name in paths such as math/rand/v2, gopkg.in/yaml.v3 and x/go-gpio.
-var packageName = regexp.MustCompile(`(\w+?)(?:[./]v\d+|[.-]go)?$`)
-
-func (u unreadImports) Import(path string) (*types.Package, error) {
-	if path == "unsafe" {
-		return types.Unsafe, nil
-	}
-	if path == "sync/atomic" && u.hasAtomicPointer {
-		file, _ := parser.ParseFile(u.fset, "", atomicPointer, 0)
-		known, _ := new(types.Config).Check(path, u.fset, []*ast.File{file}, nil)
-		return known, errUnread
-	}
-	name := path
-	if match := packageName.FindStringSubmatch(path); match != nil {
-		name = match[1]
-	}
-	return types.NewPackage(path, name), errUnread
-}
-
 func (s *source) isLost(e ast.Expr) bool { return isLostType(s.typeOf(e)) }

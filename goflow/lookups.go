@@ -158,7 +158,7 @@ func (b *builder) contains(call *ast.CallExpr, isStale bool) *fact {
 }
 
 func (p *program) searchesTable(call *ast.CallExpr) bool {
-	return p.callsImported(call, "slices", "Contains") && len(call.Args) == 2 && p.formsAt(call.Args[0]) != nil
+	return p.callsContains(call) && len(call.Args) == 2 && p.formsAt(call.Args[0]) != nil
 }
 
 // findingsBy returns the finding for each value of a flag, or nil unless that flag alone settles it.

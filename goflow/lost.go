@@ -241,3 +241,14 @@ func (p *program) typeForLostField(field, value ast.Expr) {
 		p.info.Types[value] = known
 	}
 }
+
+// mayReturnArgument is false of an imported call whose result is known not to be a controller that it's given.
+// That of a method or a function value can't have its argument's type, as those aren't generic.
+func (p *program) mayReturnArgument(call *ast.CallExpr) bool {
+	name, path := p.outsideName(call.Fun), p.calledPackage(call)
+	_, isSelector := ast.Unparen(call.Fun).(*ast.SelectorExpr)
+	if name != "" && isSelector && path == "" || p.variableOrField(call.Fun) != nil {
+		return false
+	}
+	return !neverReturnsArgument(path, name)
+}

@@ -81,7 +81,7 @@ func (s *source) typeResults(node ast.Node, found standIns) {
 			found[&node.X] = typedAs(node.X, emptyInterface())
 		}
 	case *ast.SelectorExpr:
-		if s.packageOf(node) == "sync/atomic" && node.Sel.Name == "Pointer" {
+		if s.namesAtomicPointer(node) {
 			found[&node.X] = node.X // Any stand-in has the package checked with atomicPointer.
 		}
 	case *ast.RangeStmt:
@@ -89,11 +89,9 @@ func (s *source) typeResults(node ast.Node, found standIns) {
 		if !ok || node.Tok != token.DEFINE || len(call.Args) != 1 || !isCollection(s.typeOf(call.Args[0])) {
 			return
 		}
-		switch path := s.calledPackage(call); {
-		case path != "slices" && path != "maps":
-		case slices.Contains([]string{"All", "Backward", "Keys"}, s.calledName(call).Name):
+		if s.iteratesLikeRange(call) {
 			found[&node.X] = call.Args[0]
-		case s.calledName(call).Name == "Values":
+		} else if s.iteratesOverValues(call) {
 			found[&node.Key], found[&node.Value], found[&node.X] = ast.NewIdent("_"), node.Key, call.Args[0]
 		}
 	}

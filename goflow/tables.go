@@ -136,7 +136,7 @@ func (s *tableSearch) onlyReads(of *table, part ast.Expr, t types.Type, isOwn bo
 	case *ast.BinaryExpr:
 		return s.isNil(parent.X) || s.isNil(parent.Y)
 	case *ast.CallExpr:
-		return s.callsLen(parent) || s.callsImported(parent, "slices", "Contains")
+		return s.callsLen(parent) || s.callsContains(parent)
 	}
 	return false
 }

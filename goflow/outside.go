@@ -1,0 +1,132 @@
+package goflow
+
+import (
+	"go/ast"
+	"go/types"
+)
+
+// Outside code is what another package declares. This file works out what a call of it may do to this package, from
+// what the call is given. What's assumed of particular imports is in imported.go.
+
+// outsideEffects assumes that outside code only reaches this package through the call's arguments, and
+// through what the package has put in those or in the receiver.
+func (p *program) outsideEffects(call *ast.CallExpr) (own effect, callees []*routine) {
+	name := p.calledName(call)
+	ofCallee, ofArguments := handed, handed
+	if p.isPrinting(call) {
+		ofArguments = printed
+	} else if name == nil || p.info.Uses[name] != nil {
+		ofCallee = called
+	}
+	if ofArguments == handed || p.setsThroughPointer(call) {
+		own = pointed
+	}
+	if name != nil && isWaitingName(name.Name) {
+		own = disturbs
+	}
+	inCallee, fromCallee := p.inside(call.Fun).effectsIf(ofCallee)
+	inArguments, fromArguments := p.bundleOf(call.Args...).effectsIf(ofArguments)
+	return own | inCallee | inArguments, append(fromCallee, fromArguments...)
+}
+
+// mayLeavePackage is true of an exported method of an interface, and of most function values.
+func (p *program) mayLeavePackage(call *ast.CallExpr) bool {
+	switch object := p.info.Uses[p.calledName(call)].(type) {
+	case *types.Builtin:
+		return false
+	case *types.Func:
+		return p.staticCallee(call) == nil && (object.Exported() || object.Signature().Recv() == nil)
+	case *types.Var:
+		return !p.closures[object] || !p.isPrivate(object)
+	}
+	_, isLiteral := ast.Unparen(call.Fun).(*ast.FuncLit)
+	return !isLiteral && !p.info.Types[call.Fun].IsType()
+}
+
+// mayRecoverOutside reports whether a deferred call may be of outside code that stops a panic.
+func (p *program) mayRecoverOutside(call *ast.CallExpr) bool {
+	return p.mayLeavePackage(call) && !p.neverRecovers(call)
+}
+
+// A manner is how a value takes part in a call that may leave the package.
+type manner int
+
+const (
+	handed  manner = iota // outside code may do anything with it
+	printed               // outside code only formats it
+	called                // it's the callee, so it only leaves the package if it's an imported value
+)
+
+// A use stands for all that outside code may do with a variable's contents. Each has a routine with no
+// body, so that its effects are found once, along with those of the real ones.
+type use struct {
+	variable *types.Var
+	manner   manner
+}
+
+func (p *program) indexUses() {
+	p.uses = map[use]*routine{}
+	for v := range p.contents {
+		for _, manner := range []manner{handed, printed, called} {
+			p.uses[use{v, manner}] = &routine{}
+		}
+	}
+}
+
+// effectsIf returns what outside code may do with the bundle.
+func (b *bundle) effectsIf(manner manner) (own effect, callees []*routine) {
+	for _, v := range b.variables {
+		if r := b.uses[use{v, manner}]; r != nil {
+			callees = append(callees, r)
+		}
+	}
+	for _, part := range b.parts {
+		var more effect
+		var callbacks []*routine
+		if manner != called {
+			more, callbacks = b.effectsIfGiven(part, manner == printed)
+		} else if b.isLost(part) {
+			more, callbacks = b.inside(part).effectsIf(handed)
+		}
+		if b.isWaitingMethod(part) {
+			more |= disturbs
+		}
+		own, callees = own|more, append(callees, callbacks...)
+	}
+	return own, callees
+}
+
+// isWaitingMethod is true of a method value such as mu.Lock.
+func (p *program) isWaitingMethod(e ast.Expr) bool {
+	selector, ok := ast.Unparen(e).(*ast.SelectorExpr)
+	return ok && p.variableOf(selector.Sel) == nil && isWaitingName(selector.Sel.Name)
+}
+
+// effectsIfGiven returns what outside code may do with one value, going by its type.
+func (p *program) effectsIfGiven(value ast.Expr, isPrinting bool) (own effect, callees []*routine) {
+	t := p.typeOf(value)
+	if literal, ok := ast.Unparen(value).(*ast.FuncLit); ok && !isPrinting {
+		callees = append(callees, p.literals[literal])
+	} else if !isPrinting {
+		for _, signature := range signaturesIn(t) {
+			callees = append(callees, p.valuesOfType(signature)...)
+		}
+	}
+	if method, ok := ast.Unparen(value).(*ast.SelectorExpr); ok && p.mayBeOwnMember(method) {
+		callees = append(callees, p.methodsSelected(method)...)
+	}
+	if !isPrinting && p.linksToField(t) || isPointer(t) && p.mayBePointedField(pointee(t)) {
+		own = disturbs
+	}
+	if own |= p.lostCells(value); !isPrinting { // Printing a lost value may call methods that aren't known.
+		own |= p.cellsBehind(value)
+	}
+	methods := types.NewMethodSet(t)
+	for index := range methods.Len() {
+		method := methods.At(index).Obj().(*types.Func)
+		if method.Exported() && (!isPrinting || isCalledByPrinting(method.Name())) {
+			callees = append(callees, p.implementations(method)...)
+		}
+	}
+	return own, callees
+}

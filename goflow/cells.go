@@ -86,14 +86,6 @@ func (p *program) cellsIn(t types.Type) effect {
 	return cells
 }
 
-// lostCells returns those that a value may have or lead to, if its type is lost.
-func (p *program) lostCells(e ast.Expr) effect {
-	if p.lostMakeup(e)&ownType != 0 {
-		return allCells
-	}
-	return 0
-}
-
 // cellsBehind returns those that can be written by code that's given a copy of a value.
 func (p *program) cellsBehind(value ast.Expr) effect {
 	cells := p.lostCells(value)

@@ -167,7 +167,7 @@ func (p *program) modeCarriers(others map[*types.Var]bool) map[*types.Var]bool {
 }
 
 func (p *program) readsNamedMode(e ast.Expr) bool {
-	return (p.selectsField(e) || p.selectsLostField(e)) && (!p.hasOthers || p.ownerOfValue(e) != other)
+	return p.countsAsField(e) && (!p.hasOthers || p.ownerOfValue(e) != other)
 }
 
 func (p *program) hasMode(e ast.Expr, carriers map[*types.Var]bool) bool {

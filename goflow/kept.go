@@ -42,18 +42,6 @@ func (p *program) mayChangeItself(v *types.Var) bool {
 	return p.hasMembers[v] && isLostType(p.keptType(v))
 }
 
-// keptType is a variable's type, even if go/types lost it in err := errors.New("") or err := ErrBusy.
-func (p *program) keptType(v *types.Var) types.Type {
-	if value, ok := p.typedBy[v].(ast.Expr); ok && isLostType(v.Type()) {
-		if sentinel := p.variableOf(value); p.sentinels[sentinel] {
-			return p.keptType(sentinel)
-		} else if t := p.typeOfNewError(value); t != nil {
-			return t
-		}
-	}
-	return v.Type()
-}
-
 // formsFor returns the forms for the flag of a variable or a result, or nil if it needs no flag.
 func (p *program) formsFor(v *types.Var) []*form {
 	switch t := p.keptType(v); {

@@ -51,7 +51,7 @@ func load(files []File, tags []string) (*source, error) {
 	if len(s.files) == 0 {
 		return nil, errors.New("there are no Go files to build")
 	}
-	return s, s.check(nil)
+	return s, s.check(hints{})
 }
 
 // CheckAlone fails if one of the files beside a file is built, unless it's known to be in another package.
@@ -92,7 +92,7 @@ func matchesConstraints(file File, tags []string) (bool, error) {
 }
 
 // check returns the first type error that isn't just a result of leaving the imports unread.
-func (s *source) check(standIns standIns, more ...*ast.File) error {
+func (s *source) check(told hints, more ...*ast.File) error {
 	s.info = &types.Info{
 		Types:      map[ast.Expr]types.TypeAndValue{},
 		Instances:  map[*ast.Ident]types.Instance{},
@@ -103,12 +103,12 @@ func (s *source) check(standIns standIns, more ...*ast.File) error {
 	}
 	var problems []types.Error
 	config := types.Config{
-		Importer: unreadImports{s.fset, standIns != nil},
+		Importer: unreadImports{s.fset, told.usesAtomicPointer},
 		Error:    func(err error) { problems = append(problems, err.(types.Error)) },
 	}
-	standIns.swap()
+	told.standIns.swap()
 	s.pkg, _ = config.Check(s.files[0].Name.Name, s.fset, slices.Concat(s.files, more), s.info)
-	standIns.swap()
+	told.standIns.swap()
 	s.indexFields()
 
 	if err := s.firstRealError(problems); err != nil {
@@ -193,5 +193,3 @@ var causedByImports = regexp.MustCompile(errUnread.Error() +
 
 // go/types drops these errors itself once an import has failed, but CheckExpr starts afresh.
 var followsFromImports = regexp.MustCompile(`invalid (type|operand)`)
-
-func (s *source) isLost(e ast.Expr) bool { return isLostType(s.typeOf(e)) }

@@ -2,212 +2,66 @@ package goflow
 
 import (
 	"go/ast"
+	"go/token"
 	"go/types"
 	"slices"
 )
 
-// go/types loses the type of whatever depends on an import, such as the controllers in slices.Clone(all)
-// or in an atomic.Pointer[T]. Such a type can only be made of the types that went into working it out.
+// Imports aren't read, so go/types loses the type of whatever depends on one. Three things make up for that, in this
+// order, and each only sees what the ones before it have left.
+//
+//  1. restoring.go checks the package again with each type that the code shows for certain, such as that of
+//     ctx.Value(k).(*T) or of what's in an atomic.Pointer[T]. Those aren't lost any more, and need nothing below.
+//  2. typeLostFields gives the field's type to x.mode where x is still lost and may be a controller, and to the
+//     constants that meet it. After that, no expression's type is changed.
+//  3. What's still lost is judged where it's used. A value goes by its makeup (see makeups.go), and a selector by its
+//     name, as the rest of this file says.
+//
+// So a selector with the field's name is one of these, from the most certain to the least:
+//
+//   - selectsField: go/types looked it up.
+//   - selectsLostField: it's unexported, or it's taken from something that may be ours. It's read and assigned as the
+//     field is, and countsAsField is true of both.
+//   - sharesFieldsName: it may just as well be an import's, as a tar.Header's Mode is. It never narrows, but assigning
+//     it still counts.
 
-// A makeup says which of the package's types another type may be made of.
-type makeup uint8
+func (s *source) isLost(e ast.Expr) bool { return isLostType(s.typeOf(e)) }
 
-const (
-	ownType    makeup = 1 << iota // one that the package declares, and that isn't a number or a string
-	controller                    // one that holds the field, or leads to it
-	inPlace                       // one that holds the field, and isn't behind a pointer
-	decodable                     // as controller, but not by way of a call that only looks at it, such as json.Marshal
-)
-
-// examineDeclarations notes the code that each name gets its type from.
-func (p *program) examineDeclarations() {
-	p.typedBy, p.makeups = map[types.Object]ast.Node{}, map[types.Object]makeup{}
-	declare := func(name ast.Expr, source ast.Node) {
-		if ident, ok := name.(*ast.Ident); ok && p.info.Defs[ident] != nil {
-			p.typedBy[p.info.Defs[ident]] = source
+// typeLostFields is the second of those.
+func (p *program) typeLostFields() {
+	hasAny := false
+	p.inspect(func(node ast.Node) {
+		if e, ok := node.(ast.Expr); ok && p.selectsLostField(e) {
+			p.info.Types[e], hasAny = types.TypeAndValue{Type: p.field.Type()}, true
 		}
+	})
+	if !hasAny {
+		return
 	}
-	declareEach := func(names, sources []ast.Expr) {
-		for index, name := range names {
-			declare(name, sources[min(index, len(sources)-1)])
+	meet := func(field, value ast.Expr) {
+		if p.selectsLostField(field) {
+			p.typeAsMode(value)
 		}
 	}
 	p.inspect(func(node ast.Node) {
-		switch node := node.(type) {
-		case *ast.Field:
-			for _, name := range node.Names {
-				declare(name, node.Type)
-			}
-			if node.Names == nil { // An embedded field is declared by the name of its type.
-				for inner := range ast.Preorder(node.Type) {
-					if name, ok := inner.(*ast.Ident); ok {
-						declare(name, node.Type)
-					}
-				}
-			}
-		case *ast.TypeSpec:
-			declare(node.Name, node.Type)
-		case *ast.FuncDecl:
-			declare(node.Name, node.Type)
-		case *ast.ValueSpec:
-			if node.Type != nil {
-				declareEach(namesOf(node), []ast.Expr{node.Type})
-			} else if node.Values != nil {
-				declareEach(namesOf(node), node.Values)
-			}
-		case *ast.AssignStmt:
-			declareEach(node.Lhs, node.Rhs)
-		case *ast.RangeStmt:
-			declareEach(targetsOf(node), []ast.Expr{node.X})
-		case *ast.CaseClause:
-			if v := p.info.Implicits[node]; v != nil && len(node.List) == 1 {
-				p.typedBy[v] = node.List[0]
+		forEachEquality(node, meet)
+		if s, ok := node.(*ast.AssignStmt); ok && s.Tok == token.ASSIGN {
+			for index, target := range s.Lhs {
+				meet(target, sourceFor(s, index))
 			}
 		}
 	})
 }
 
-// lostMakeup is 0 for an expression whose type is known.
-func (p *program) lostMakeup(e ast.Expr) makeup {
-	if !p.isLost(e) {
-		return 0
+// typeAsMode gives the field's type to an untyped constant of its kind, as go/types would have.
+func (p *program) typeAsMode(value ast.Expr) {
+	known := p.info.Types[value]
+	basic, isBasic := known.Type.(*types.Basic)
+	isUntyped := isBasic && basic.Info()&types.IsUntyped != 0 && known.Value != nil
+	if isUntyped && known.Value.Kind() == p.zeroValue().Kind() {
+		known.Type = p.field.Type()
+		p.info.Types[value] = known
 	}
-	return p.makeupOf(e)
-}
-
-func (p *program) makeupOf(root ast.Node) (all makeup) {
-	ast.Inspect(root, func(node ast.Node) bool {
-		e, isExpression := node.(ast.Expr)
-		if !isExpression {
-			return true
-		}
-		found, isPartlyLost := p.makeupOfType(p.typeOf(e), map[types.Type]bool{})
-		if all |= found; !isPartlyLost {
-			return false
-		}
-		switch e := e.(type) {
-		case *ast.Ident:
-			all |= p.makeupOfName(p.info.Uses[e])
-		case *ast.SelectorExpr:
-			all |= p.makeupOfMember(e)
-		case *ast.TypeAssertExpr:
-			if e.Type != nil {
-				all |= p.makeupOf(e.Type)
-			}
-		case *ast.CompositeLit:
-			if e.Type != nil {
-				all |= p.makeupOf(e.Type)
-			}
-		case *ast.FuncLit:
-			all |= p.makeupOf(e.Type)
-		case *ast.CallExpr:
-			for _, argument := range e.Args {
-				found |= p.makeupOf(argument)
-			}
-			if !p.mayReturnArgument(e) {
-				found &^= decodable
-			}
-			all |= found | p.makeupOf(e.Fun)
-		default:
-			return true
-		}
-		return false
-	})
-	return all
-}
-
-func (p *program) makeupOfMember(selector *ast.SelectorExpr) (all makeup) {
-	t, fields := p.typeOf(selector.X), p.fields[selector.Sel.Name]
-	switch {
-	case p.info.Uses[selector.Sel] != nil:
-		return p.makeupOf(selector.Sel)
-	case !hidesContents(t): // It's promoted from an imported type.
-		fields = fieldsIn(t, (*types.Var).Embedded)
-		fields = slices.DeleteFunc(fields, func(field *types.Var) bool { return !isLostType(field.Type()) })
-	case selector.Sel.IsExported() || fields == nil:
-		return p.makeupOf(selector.X)
-	}
-	for _, field := range fields {
-		all |= p.makeupOfName(field)
-	}
-	return all
-}
-
-func (p *program) makeupOfName(object types.Object) makeup {
-	switch instance := object.(type) {
-	case *types.Var:
-		object = instance.Origin()
-	case *types.Func:
-		object = instance.Origin()
-	}
-	if _, ok := p.makeups[object]; !ok && p.typedBy[object] != nil {
-		p.makeups[object] = 0 // A type may refer to itself.
-		p.makeups[object] = p.makeupOf(p.typedBy[object])
-	}
-	return p.makeups[object]
-}
-
-func (p *program) makeupOfType(t types.Type, seen map[types.Type]bool) (found makeup, isPartlyLost bool) {
-	if isLostType(t) || seen[t] {
-		return 0, isLostType(t)
-	}
-	seen[t] = true
-	if _, isBasic := t.Underlying().(*types.Basic); isBasic {
-		return 0, false
-	}
-	if named, ok := types.Unalias(t).(*types.Named); ok && named.Obj().Pkg() == p.pkg || isTypeParameter(t) {
-		found |= ownType
-	}
-	if p.holdsField(t) {
-		found |= controller | decodable | inPlace
-	} else if p.linksToField(t) {
-		found |= controller | decodable
-	}
-
-	var inner []types.Type
-	switch shape := t.Underlying().(type) {
-	case *types.Signature:
-		inner = []types.Type{shape.Params(), shape.Results()}
-	case *types.Map:
-		inner = []types.Type{shape.Key(), shape.Elem()}
-	case *types.Tuple:
-		for index := range shape.Len() {
-			inner = append(inner, shape.At(index).Type())
-		}
-	default:
-		inner = []types.Type{elementType(t)}
-	}
-	for _, part := range inner {
-		more, isLost := p.makeupOfType(part, seen)
-		if isPointer(t) {
-			more &^= inPlace
-		}
-		found, isPartlyLost = found|more, isPartlyLost || isLost
-	}
-	return found, isPartlyLost
-}
-
-// lostTypeArguments returns the code that gives a generic function or type of ours its type arguments,
-// if go/types couldn't work all of them out.
-func (p *program) lostTypeArguments(node ast.Node) []ast.Expr {
-	var generic ast.Expr
-	var arguments []ast.Expr
-	switch node := node.(type) {
-	case *ast.CallExpr:
-		generic, arguments = p.calledName(node), node.Args
-	case *ast.IndexExpr:
-		generic, arguments = node.X, []ast.Expr{node.Index}
-	case *ast.IndexListExpr:
-		generic, arguments = node.X, node.Indices
-	}
-	name, _ := generic.(*ast.Ident)
-	if _, isKnown := p.info.Instances[name]; isKnown || p.info.Uses[name] == nil || p.variableOf(name) != nil {
-		return nil
-	}
-	if t, ok := p.info.Uses[name].Type().(interface{ TypeParams() *types.TypeParamList }); ok && t.TypeParams().Len() > 0 {
-		return arguments
-	}
-	return nil
 }
 
 // mayBeOwnMember reports whether a selector that go/types couldn't look up may name something of ours.
@@ -216,39 +70,84 @@ func (p *program) mayBeOwnMember(selector *ast.SelectorExpr) bool {
 		(!selector.Sel.IsExported() || types.IsInterface(p.typeOf(selector.X)) || p.lostMakeup(selector.X) != 0)
 }
 
-// selectsLostField reports whether an expression may select the field from a controller of lost type.
+// onlyFieldNamed returns nil unless the name is unexported, and just one of the package's structs has such a field.
+func (s *source) onlyFieldNamed(name *ast.Ident) *types.Var {
+	if fields := s.fields[name.Name]; len(fields) == 1 && !name.IsExported() {
+		return fields[0]
+	}
+	return nil
+}
+
 func (p *program) selectsLostField(e ast.Expr) bool {
 	selector, ok := ast.Unparen(e).(*ast.SelectorExpr)
 	return ok && selector.Sel.Name == p.field.Name() && p.mayBeOwnMember(selector)
 }
 
-// typeLostFields gives the field's type to each such expression.
-func (p *program) typeLostFields() {
-	p.inspect(func(node ast.Node) {
-		if e, ok := node.(ast.Expr); ok && p.selectsLostField(e) {
-			p.info.Types[e] = types.TypeAndValue{Type: p.field.Type()}
+func (p *program) countsAsField(e ast.Expr) bool { return p.selectsField(e) || p.selectsLostField(e) }
+
+func (p *program) sharesFieldsName(e ast.Expr) bool {
+	selector, ok := ast.Unparen(e).(*ast.SelectorExpr)
+	return ok && selector.Sel.Name == p.field.Name() && p.info.Uses[selector.Sel] == nil && p.packageOf(selector) == ""
+}
+
+// Each of the rest answers one later question, for a value, a selector or a variable that's still lost.
+
+// lostTargetMayHoldField says what an assignment overwrites. It's true of a controller, or a part with the field.
+func (p *program) lostTargetMayHoldField(target ast.Expr) bool {
+	switch e := ast.Unparen(target).(type) {
+	case *ast.StarExpr:
+		return p.lostMakeup(e)&controller != 0
+	case *ast.IndexExpr:
+		return p.lostMakeup(e)&inPlace != 0
+	case *ast.SelectorExpr:
+		return p.mayBeOwnMember(e) && slices.ContainsFunc(p.fields[e.Sel.Name], func(field *types.Var) bool {
+			return p.holdsField(field.Type())
+		})
+	}
+	return false
+}
+
+// pathOfLostMember says which place a selector names, for a guard. It may go through any embedded pointer.
+func (b *builder) pathOfLostMember(e *ast.SelectorExpr) path {
+	whole := b.pathOf(e.X)
+	if v := b.variableOf(e.X); v != nil && b.isLost(e.X) {
+		whole = path{v} // A parameter may be a copy that its own methods have changed.
+	}
+	if b.mayBeOwnMember(e) {
+		return whole.then(deref{}, unseen{}, deref{}, member(e.Sel.Name))
+	}
+	return whole.then(deref{}, unseen{e.Sel.Name})
+}
+
+// trailOfLostMember says which field a selector takes, for telling controllers apart.
+func (p *program) trailOfLostMember(whole trail, name *ast.Ident) trail {
+	found, indexes, _ := types.LookupFieldOrMethod(whole.valueType, true, p.pkg, name.Name)
+	if _, isField := found.(*types.Var); isField {
+		return whole.through(indexes...)
+	}
+	if field := p.onlyFieldNamed(name); field != nil {
+		return trail{path{nil, field}, field.Type()}
+	}
+	return unknownTrail(types.Typ[types.Invalid])
+}
+
+// lostCells says which indexes a value may hold or lead to. See cells.go.
+func (p *program) lostCells(e ast.Expr) effect {
+	if p.lostMakeup(e)&ownType != 0 {
+		return allCells
+	}
+	return 0
+}
+
+// keptType says which facts a variable can keep. It's its type, even if that's lost in err := errors.New("") or
+// err := ErrBusy.
+func (p *program) keptType(v *types.Var) types.Type {
+	if value, ok := p.typedBy[v].(ast.Expr); ok && isLostType(v.Type()) {
+		if sentinel := p.variableOf(value); p.sentinels[sentinel] {
+			return p.keptType(sentinel)
+		} else if t := p.typeOfNewError(value); t != nil {
+			return t
 		}
-	})
-}
-
-// typeForLostField gives the field's type to an untyped constant that meets it, as go/types would have.
-func (p *program) typeForLostField(field, value ast.Expr) {
-	known := p.info.Types[value]
-	basic, isBasic := known.Type.(*types.Basic)
-	isUntyped := isBasic && basic.Info()&types.IsUntyped != 0 && known.Value != nil
-	if isUntyped && known.Value.Kind() == p.zeroValue().Kind() && p.selectsLostField(field) {
-		known.Type = p.field.Type()
-		p.info.Types[value] = known
 	}
-}
-
-// mayReturnArgument is false of an imported call whose result is known not to be a controller that it's given.
-// That of a method or a function value can't have its argument's type, as those aren't generic.
-func (p *program) mayReturnArgument(call *ast.CallExpr) bool {
-	name, path := p.outsideName(call.Fun), p.calledPackage(call)
-	_, isSelector := ast.Unparen(call.Fun).(*ast.SelectorExpr)
-	if name != "" && isSelector && path == "" || p.variableOrField(call.Fun) != nil {
-		return false
-	}
-	return !neverReturnsArgument(path, name)
+	return v.Type()
 }

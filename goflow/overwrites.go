@@ -13,7 +13,7 @@ func (p *program) routesOverwritten(target, source ast.Expr) []path {
 	if ident, ok := ast.Unparen(target).(*ast.Ident); ok && p.info.Uses[ident] == nil {
 		return nil // It's a new variable, or _.
 	}
-	if p.selectsField(target) || p.selectsLostField(target) {
+	if p.countsAsField(target) {
 		return []path{{}}
 	}
 	if p.mayBeField(target) {
@@ -26,36 +26,16 @@ func (p *program) routesOverwritten(target, source ast.Expr) []path {
 	if isLostType(t) && source != nil {
 		t = p.typeOf(source)
 	}
-	if isLostType(t) && p.mayHoldField(target) {
+	if isLostType(t) && p.lostTargetMayHoldField(target) {
 		return []path{{anyElement}}
 	}
 	return p.routesIn(t)
 }
 
-// mayHoldField reports whether a target whose type is lost may be a controller, or a part with the field.
-func (p *program) mayHoldField(target ast.Expr) bool {
-	switch e := ast.Unparen(target).(type) {
-	case *ast.StarExpr:
-		return p.lostMakeup(e)&controller != 0
-	case *ast.IndexExpr:
-		return p.lostMakeup(e)&inPlace != 0
-	case *ast.SelectorExpr:
-		return p.mayBeOwnMember(e) && slices.ContainsFunc(p.fields[e.Sel.Name], func(field *types.Var) bool {
-			return p.holdsField(field.Type())
-		})
-	}
-	return false
-}
-
 // mayBeField reports whether an expression may be the field, though it doesn't plainly select it.
 func (p *program) mayBeField(e ast.Expr) bool {
-	switch e := ast.Unparen(e).(type) {
-	case *ast.SelectorExpr: // The struct came out of imported code, so its type isn't known.
-		return e.Sel.Name == p.field.Name() && p.info.Uses[e.Sel] == nil && p.packageOf(e) == ""
-	case *ast.StarExpr:
-		return p.mayBePointedField(p.typeOf(e))
-	}
-	return false
+	_, isPointed := ast.Unparen(e).(*ast.StarExpr)
+	return p.sharesFieldsName(e) || isPointed && p.mayBePointedField(p.typeOf(ast.Unparen(e)))
 }
 
 // mayBePointedField reports whether a pointer to this type may point at the field. It may have been

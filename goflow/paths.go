@@ -100,7 +100,7 @@ func (b *builder) pathOf(e ast.Expr) path {
 			place, _ := b.pathThrough(e.X, selection.Index())
 			return place
 		} else if b.info.Uses[e.Sel] == nil {
-			return b.lostPathOf(e)
+			return b.pathOfLostMember(e)
 		}
 	case *ast.IndexExpr:
 		if index, ok := b.indexOf(e.Index); ok {
@@ -124,16 +124,4 @@ func (b *builder) pathThrough(base ast.Expr, fields []int) (path, types.Type) {
 		place, t = place.then(member(field.Name())), field.Type()
 	}
 	return place, t
-}
-
-// lostPathOf takes a selector that go/types couldn't look up. It may go through any embedded pointer.
-func (b *builder) lostPathOf(e *ast.SelectorExpr) path {
-	whole := b.pathOf(e.X)
-	if v := b.variableOf(e.X); v != nil && b.isLost(e.X) {
-		whole = path{v} // A parameter may be a copy that its own methods have changed.
-	}
-	if b.mayBeOwnMember(e) {
-		return whole.then(deref{}, unseen{}, deref{}, member(e.Sel.Name))
-	}
-	return whole.then(deref{}, unseen{e.Sel.Name})
 }

@@ -10,8 +10,8 @@ import (
 	"slices"
 )
 
-// The code often shows what a lost type has to be. This file checks the package again, with a stand-in of that
-// type for the lost expression, so that go/types works out all that follows from it. Nothing is guessed.
+// The code often shows what a lost type has to be. This file restores it, by checking the package again with a stand-in
+// of that type for the lost expression, so that go/types works out all that follows from it. Nothing is guessed.
 
 // standIns has what go/types is to see at some places in the syntax.
 type standIns map[*ast.Expr]ast.Expr
@@ -23,35 +23,56 @@ func (s standIns) swap() {
 	}
 }
 
-func (s standIns) hasPlacesOf(other standIns) bool {
-	return maps.EqualFunc(s, other, func(_, _ ast.Expr) bool { return true })
+// hints are what one more check of the package is told.
+type hints struct {
+	standIns          standIns
+	isMode            map[token.Pos]bool // the lost variables that have the field's type, by where they're declared
+	usesAtomicPointer bool               // so its declaration is needed
+}
+
+// hintsAfter returns what the package's types show, now that it has been checked with the earlier hints.
+func (s *source) hintsAfter(earlier hints, field *types.Var) hints {
+	found := hints{standIns{}, map[token.Pos]bool{}, earlier.usesAtomicPointer}
+	maps.Copy(found.isMode, earlier.isMode)
+	for _, v := range s.lostVariablesStoredIn(field) {
+		found.isMode[v.Pos()] = true
+	}
+	s.inspect(func(node ast.Node) {
+		s.typeModes(node, found.isMode, found.standIns)
+		s.typeResults(node, found.standIns)
+		if selector, ok := node.(*ast.SelectorExpr); ok && s.namesAtomicPointer(selector) {
+			found.usesAtomicPointer = true
+		}
+	})
+	return found
+}
+
+func (h hints) addNothingTo(earlier hints) bool {
+	hasSamePlaces := maps.EqualFunc(h.standIns, earlier.standIns, func(_, _ ast.Expr) bool { return true })
+	return hasSamePlaces && len(h.isMode) == len(earlier.isMode) && h.usesAtomicPointer == earlier.usesAtomicPointer
 }
 
 // modeAlias is a name for the field's type that no variable hides.
 const modeAlias = "_statemapMode"
 
-// withTypesRestored leaves the types lost if the package can't be checked with them.
+// withTypesRestored goes on until there are no new hints, since one type may show the next. It leaves the types lost if
+// the package can't be checked with them.
 func (s *source) withTypesRestored(fieldName string) *source {
-	tried, isMode := standIns{}, map[token.Pos]bool{}
+	var tried hints
 	for {
 		chain, err := s.findField(fieldName)
 		if err != nil {
 			return s
 		}
-		field, modeCount, found := chain[len(chain)-1], len(isMode), standIns{}
-		for _, v := range s.lostVariablesStoredIn(field) {
-			isMode[v.Pos()] = true
-		}
-		s.inspect(func(node ast.Node) {
-			s.typeModes(node, isMode, found)
-			s.typeResults(node, found)
-		})
-		if len(isMode) == modeCount && found.hasPlacesOf(tried) {
+		field := chain[len(chain)-1]
+		found := s.hintsAfter(tried, field)
+		if found.addNothingTo(tried) {
 			return s
 		}
 
 		name := types.TypeString(field.Type(), types.RelativeTo(s.pkg))
-		alias, err := parser.ParseFile(s.fset, "", fmt.Sprintf("package %s; type %s = %s", s.pkg.Name(), modeAlias, name), 0)
+		declaration := fmt.Sprintf("package %s; type %s = %s", s.pkg.Name(), modeAlias, name)
+		alias, err := parser.ParseFile(s.fset, "", declaration, 0)
 		again := &source{fset: s.fset, files: s.files, skipped: s.skipped}
 		if err != nil || again.check(found, alias) != nil {
 			return s
@@ -73,16 +94,12 @@ func typedAs(e ast.Expr, results ...ast.Expr) ast.Expr {
 
 func emptyInterface() ast.Expr { return &ast.InterfaceType{Methods: &ast.FieldList{}} }
 
-// typeResults adds the stand-ins for what comes out of an assertion, an atomic.Pointer or a standard iterator.
+// typeResults adds the stand-ins for what comes out of an assertion or a standard iterator.
 func (s *source) typeResults(node ast.Node, found standIns) {
 	switch node := node.(type) {
 	case *ast.TypeAssertExpr:
 		if node.Type != nil && !s.isLost(node.Type) && s.isLost(node.X) {
 			found[&node.X] = typedAs(node.X, emptyInterface())
-		}
-	case *ast.SelectorExpr:
-		if s.namesAtomicPointer(node) {
-			found[&node.X] = node.X // Any stand-in has the package checked with atomicPointer.
 		}
 	case *ast.RangeStmt:
 		call, ok := ast.Unparen(node.X).(*ast.CallExpr)
@@ -196,8 +213,8 @@ func (s *source) variablesIn(values []ast.Expr) (found []*types.Var) {
 				continue
 			}
 		case *ast.SelectorExpr:
-			if fields := s.fields[e.Sel.Name]; s.info.Uses[e.Sel] == nil && !e.Sel.IsExported() && len(fields) == 1 {
-				found = append(found, fields[0])
+			if field := s.onlyFieldNamed(e.Sel); s.info.Uses[e.Sel] == nil && field != nil {
+				found = append(found, field)
 				continue
 			}
 		}

@@ -130,6 +130,23 @@ func isBlank(target ast.Expr) bool {
 	return target == nil || isName && name.Name == "_"
 }
 
+// forEachEquality visits the sides of == or != both ways round, and a switch's tag with each of its cases.
+func forEachEquality(node ast.Node, visit func(tested, value ast.Expr)) {
+	switch node := node.(type) {
+	case *ast.BinaryExpr:
+		if node.Op == token.EQL || node.Op == token.NEQ {
+			visit(node.X, node.Y)
+			visit(node.Y, node.X)
+		}
+	case *ast.SwitchStmt:
+		for _, clause := range node.Body.List {
+			for _, value := range clause.(*ast.CaseClause).List {
+				visit(node.Tag, value)
+			}
+		}
+	}
+}
+
 func isLogical(op token.Token) bool { return op == token.LAND || op == token.LOR }
 
 func isComparison(op token.Token) bool { return opposite[op] != token.ILLEGAL }

@@ -89,7 +89,7 @@ func (p *program) trailOf(e ast.Expr, given map[*types.Var]trail) trail {
 		t = p.trailOf(e.X, given)
 	case *ast.SelectorExpr:
 		if selection := p.info.Selections[e]; selection == nil {
-			t = p.lostMember(p.trailOf(e.X, given), e.Sel)
+			t = p.trailOfLostMember(p.trailOf(e.X, given), e.Sel)
 		} else if selection.Kind() == types.FieldVal {
 			t = p.trailOf(e.X, given).through(selection.Index()...)
 		}
@@ -99,18 +99,6 @@ func (p *program) trailOf(e ast.Expr, given map[*types.Var]trail) trail {
 		t.valueType = own
 	}
 	return t
-}
-
-// lostMember finds a field that go/types couldn't, because its struct came out of imported code.
-func (p *program) lostMember(whole trail, name *ast.Ident) trail {
-	found, indexes, _ := types.LookupFieldOrMethod(whole.valueType, true, p.pkg, name.Name)
-	if _, isField := found.(*types.Var); isField {
-		return whole.through(indexes...)
-	}
-	if fields := p.fields[name.Name]; len(fields) == 1 && !name.IsExported() {
-		return trail{path{nil, fields[0]}, fields[0].Type()}
-	}
-	return unknownTrail(types.Typ[types.Invalid])
 }
 
 // receiverTrail returns the trail of what a selector gives its method as the receiver.

@@ -14,11 +14,12 @@ func (p *program) usedModes() (modes []mention) {
 	copies := map[*types.Var]bool{}
 	assigned := map[ast.Node]bool{} // the code that gives an assignment its mode
 	compare := func(field, value ast.Expr) {
-		if p.typeForLostField(field, value); p.isCopyOfField(field, copies) {
+		if p.isCopyOfField(field, copies) {
 			modes = append(modes, p.constantsIn(value, func(v *types.Var) bool { return p.isFixed(v) && !v.IsField() })...)
 		}
 	}
 	p.inspect(func(node ast.Node) {
+		forEachEquality(node, compare)
 		switch node := node.(type) {
 		case *ast.AssignStmt:
 			for index, target := range node.Lhs {
@@ -26,22 +27,10 @@ func (p *program) usedModes() (modes []mention) {
 				if node.Tok != token.ASSIGN || source == nil || p.routesOverwritten(target, source) == nil {
 					continue
 				}
-				p.typeForLostField(target, source)
-				if mode, ok := p.mentionIn(source); ok && (p.selectsField(target) || p.selectsLostField(target)) {
+				if mode, ok := p.mentionIn(source); ok && p.countsAsField(target) {
 					modes = append(modes, mode)
 				}
 				walkOutsideLiterals(source, func(part ast.Node) { assigned[part] = true })
-			}
-		case *ast.BinaryExpr:
-			if node.Op == token.EQL || node.Op == token.NEQ {
-				compare(node.X, node.Y)
-				compare(node.Y, node.X)
-			}
-		case *ast.SwitchStmt:
-			for _, clause := range node.Body.List {
-				for _, value := range clause.(*ast.CaseClause).List {
-					compare(node.Tag, value)
-				}
 			}
 		case *ast.CompositeLit:
 			if structure, ok := pointee(p.typeOf(node)).Underlying().(*types.Struct); ok && p.declaresField(structure) {
@@ -59,7 +48,7 @@ func (p *program) usedModes() (modes []mention) {
 // isCopyOfField is true of the field, and of a local variable or a result that's never given anything
 // else. known is a cache.
 func (p *program) isCopyOfField(e ast.Expr, known map[*types.Var]bool) bool {
-	if p.selectsField(e) || p.selectsLostField(e) {
+	if p.countsAsField(e) {
 		return true
 	}
 	v := p.variableOf(e)

@@ -17,7 +17,7 @@ type update struct {
 func (b *builder) assign(targets, sources []ast.Expr) {
 	meanwhile := b.effectsIn(targets...) | b.effectsIn(sources...)
 	b.evaluate(targets...)
-	isKept := slices.ContainsFunc(targets, func(target ast.Expr) bool { return b.keepsFacts(b.variableOf(target)) })
+	isKept := slices.ContainsFunc(targets, func(target ast.Expr) bool { return b.canCarryFact(b.variableOf(target)) })
 	b.assignValues(targets, sources, b.operands(sources, len(targets), b.isDisturbedBy(meanwhile), isKept), meanwhile)
 }
 
@@ -77,7 +77,7 @@ func (b *builder) holdsSubject(target ast.Expr) bool {
 // variableUpdates gives a variable a value. If the subject's path depends on the variable, it then
 // names another controller, which is in the given mode.
 func (b *builder) variableUpdates(v *types.Var, value, mode Operand) (updates []update) {
-	if b.isPrivate(v) {
+	if b.isUnshared(v) {
 		updates = append(updates, update{value, func(value Operand) { b.give(v, value) }})
 	}
 	if b.subject.dependsOn(v) {
@@ -155,14 +155,14 @@ func (b *builder) release(slotCount, slotsTouched int) {
 // declare gives a slot to a variable, if it can hold a mode and all of its changes can be seen. It may
 // give it a flag too.
 func (b *builder) declare(v *types.Var) {
-	if !b.isPrivate(v) {
+	if !b.isUnshared(v) {
 		return
 	}
 	var slot Operand
 	if b.isModeType(v.Type()) {
 		slot = b.newSlot()
 	}
-	if b.rewritten[v] && b.keepsFacts(v) {
+	if b.usageOf(v).isReassigned && b.canCarryFact(v) {
 		if slot.fact = b.newFact(b.formsFor(v)...); slot.fact != nil {
 			slot.fact.isMutable = true
 		}

@@ -216,7 +216,7 @@ func (b *builder) receiver(method *ast.SelectorExpr, r *routine, isStale bool) a
 
 // standsFor reports whether a parameter has the value at that place, until there's one of these effects.
 func (p *program) standsFor(parameter *types.Var, place path) (until effect, ok bool) {
-	if place == nil || place.isOpaque() || !p.isFixed(parameter) {
+	if place == nil || place.isOpaque() || !p.keepsFirstValue(parameter) {
 		return 0, false
 	}
 	switch t := parameter.Type(); t.Underlying().(type) {
@@ -235,7 +235,7 @@ func (p *program) standsFor(parameter *types.Var, place path) (until effect, ok 
 			until |= yields
 		}
 		mayBeMode := len(place) > 1 && (place[len(place)-1] == member(p.field.Name()) || p.mayBePointedField(t))
-		return until, p.isInIndex[parameter] && !p.changedInPart[parameter] && !mayBeMode
+		return until, p.isInIndex[parameter] && p.onlyChangesAsWhole(parameter) && !mayBeMode
 	}
 	return 0, false
 }
@@ -268,7 +268,7 @@ func (b *builder) bind(parameter *types.Var, given argument) {
 		steady := *given.value.fact
 		steady.isMutable, given.value.fact = false, &steady
 	}
-	if given.value.Kind == Variable && b.isFixed(parameter) && b.isModeType(parameter.Type()) {
+	if given.value.Kind == Variable && b.keepsFirstValue(parameter) && b.isModeType(parameter.Type()) {
 		// Sharing the caller's variable lets the callee's tests narrow that too.
 		b.slots[parameter] = given.value
 	} else {

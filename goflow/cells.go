@@ -39,7 +39,7 @@ func (p *program) examineCells() {
 		}
 	}
 	p.isInIndex = p.originsOf(indexes, func(e ast.Expr) []ast.Expr {
-		if !p.isPrivate(p.variableOf(e)) {
+		if !p.isUnshared(p.variableOf(e)) {
 			list(p.stepTo(e))
 		}
 		switch e := ast.Unparen(e).(type) {
@@ -107,12 +107,9 @@ func (p *program) cellsBehind(value ast.Expr) effect {
 	return cells
 }
 
-// isSteady reports whether a variable only changes when it's assigned as a whole, so that it needs no cell.
-func (p *program) isSteady(v *types.Var) bool { return p.isPrivate(v) && !p.changedInPart[v] }
-
 // cellsWritten returns those that are changed by assigning to the target.
 func (p *program) cellsWritten(target ast.Expr) effect {
-	if isBlank(target) || p.isSteady(p.variableOf(target)) {
+	if isBlank(target) || p.onlyChangesAsWhole(p.variableOf(target)) {
 		return 0
 	}
 	cells := p.cellsIn(p.typeOf(target)) | p.lostCells(target)
@@ -136,11 +133,11 @@ func (p *program) cellsWritten(target ast.Expr) effect {
 func (p *program) cellsRead(place path) effect {
 	root, isVariable := place[0].(*types.Var)
 	cells := p.cellsDeciding(place)
-	if !isVariable || p.isSteady(root) && !slices.Contains(place, any(deref{})) {
+	if !isVariable || p.onlyChangesAsWhole(root) && !slices.Contains(place, any(deref{})) {
 		return cells
 	}
 	t := root.Type()
-	if !p.isPrivate(root) {
+	if !p.isUnshared(root) {
 		cells |= p.cellOf(root)
 	}
 	for _, step := range place[1:] {

@@ -33,14 +33,8 @@ type program struct {
 	pending  []*routine // the starters that are still to be built
 	routineIndex
 
-	addressed     owner // of the modes whose addresses are taken, if any are
-	reassigned    map[*types.Var]bool
-	shared        map[*types.Var]bool // the variables that can change through a pointer or in a closure
-	changedInPart map[*types.Var]bool // those with a field or an element that may be set
-	closures      map[*types.Var]bool // those that are declared with a function literal, and not assigned again
-	rewritten     map[*types.Var]bool // those that are assigned after their declarations
-	hasMembers    map[*types.Var]bool // those that a field or a method is selected from, other than Error
-	meetsNil      map[*types.Var]bool // those that are compared with nil
+	addressed owner // of the modes whose addresses are taken, if any are
+	usages    map[*types.Var]*usage
 
 	tables        []*table
 	hasFixedTable bool
@@ -96,9 +90,8 @@ func Describe(files []File, query Query) (Description, error) {
 		return Description{}, err
 	}
 	p := &program{source: source, field: chain[len(chain)-1], namedPointers: pointersIn(chain)}
-	p.examineVariables()
+	p.examineUsages()
 	p.examineDeclarations()
-	p.examineKeepers()
 	p.examineErrors()
 	p.examineTypeArguments()
 	p.typeLostFields()

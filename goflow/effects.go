@@ -158,7 +158,7 @@ func (p *program) movesBy(target ast.Expr) effect {
 
 // isRelink reports whether assigning to the target may make a fragile path name another controller.
 func (p *program) isRelink(target ast.Expr) bool {
-	return !p.isPrivate(p.variableOf(target)) && (p.linksToField(p.typeOf(target)) || p.lostMakeup(target)&controller != 0)
+	return !p.isUnshared(p.variableOf(target)) && (p.linksToField(p.typeOf(target)) || p.lostMakeup(target)&controller != 0)
 }
 
 func (p *program) callEffects(call *ast.CallExpr) (effect, []*routine) {

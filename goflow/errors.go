@@ -39,7 +39,8 @@ func (s *source) typeOfNewError(e ast.Expr) types.Type {
 func (p *program) examineErrors() {
 	p.sentinels, p.guesses = map[*types.Var]bool{}, map[*routine]guess{}
 	for v, value := range p.globals() {
-		p.sentinels[v] = p.typeOfNewError(value) != nil && !p.reassigned[v] && !p.shared[v] && !p.mayChangeItself(v)
+		mayChange := p.usageOf(v).isReassigned || p.usageOf(v).isShared || p.mayChangeItself(v)
+		p.sentinels[v] = p.typeOfNewError(value) != nil && !mayChange
 	}
 }
 
@@ -87,7 +88,7 @@ func (p *program) guessError(e ast.Expr) guess {
 		return p.guessErrors(p.staticCallee(call))
 	} else if p.isNil(e) {
 		return succeeds
-	} else if p.isNeverNil(e) || p.isPrivate(p.variableOf(e)) {
+	} else if p.isNeverNil(e) || p.isUnshared(p.variableOf(e)) {
 		return fails
 	}
 	return succeeds | fails

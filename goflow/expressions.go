@@ -84,7 +84,7 @@ func (b *builder) peek(e ast.Expr, isStale bool) Operand {
 		return value
 	}
 	if slot, ok := b.slots[b.variableOf(e)]; ok {
-		slot.isSteady = !b.rewritten[b.variableOf(e)]
+		slot.isSetOnce = !b.usageOf(b.variableOf(e)).isReassigned
 		return slot
 	}
 	if !isStale && b.isSubject(b.pathOf(e)) {

@@ -88,13 +88,13 @@ const (
 // An Operand's Index numbers a variable or a constant. While flows are being built, a constant's is
 // its position in program.mentions.
 type Operand struct {
-	Kind     OperandKind
-	IsEntry  bool // it's a Literal that was chosen earlier, with an entry of a table
-	isSteady bool // it's a variable of the code's that's never assigned again
-	Index    int
-	serial   int   // tells apart the variables that use the same Index in turn
-	fact     *fact // what's known of the value apart from which mode it is
-	tuple    *tuple
+	Kind      OperandKind
+	IsEntry   bool // it's a Literal that was chosen earlier, with an entry of a table
+	isSetOnce bool // it's a variable of the code's that's never assigned again
+	Index     int
+	serial    int   // tells apart the variables that use the same Index in turn
+	fact      *fact // what's known of the value apart from which mode it is
+	tuple     *tuple
 }
 
 // Other is the index of every constant that the field is never given.

@@ -252,7 +252,7 @@ func (p *program) collectionsAt(e ast.Expr) []*form {
 
 // formsIn is formsAt for a variable or a result.
 func (p *program) formsIn(v *types.Var) []*form {
-	if _, ok := p.forms[v]; !ok && p.hasFixedTable && p.isPrivate(v) {
+	if _, ok := p.forms[v]; !ok && p.hasFixedTable && p.isUnshared(v) {
 		p.forms[v] = nil // It may be given itself.
 		var found []*form
 		for _, source := range p.sources[v] {

@@ -1,46 +1,12 @@
 package goflow
 
 import (
-	"go/ast"
 	"go/types"
 	"slices"
 )
 
 // This file keeps facts in variables, parameters and results. A variable that's only set once stands for the
 // fact that it's given. Any other has a flag of its own.
-
-// examineKeepers finds the variables that can't simply stand for their first value.
-func (p *program) examineKeepers() {
-	p.rewritten, p.hasMembers = map[*types.Var]bool{}, map[*types.Var]bool{}
-	p.meetsNil = map[*types.Var]bool{}
-	p.inspect(func(node ast.Node) {
-		for _, target := range targetsOf(node) {
-			if v := p.variableOf(target); v != nil && v.Pos() != target.Pos() {
-				p.rewritten[v] = true
-			}
-		}
-		switch node := node.(type) {
-		case *ast.SelectorExpr:
-			if node.Sel.Name != "Error" {
-				p.hasMembers[p.variableOf(node.X)] = true
-			}
-		case *ast.BinaryExpr:
-			if p.isNil(node.X) || p.isNil(node.Y) {
-				p.meetsNil[p.variableOf(node.X)], p.meetsNil[p.variableOf(node.Y)] = true, true
-			}
-		}
-	})
-}
-
-// keepsFacts is true if all of a variable's changes can be seen.
-func (p *program) keepsFacts(v *types.Var) bool {
-	return p.isPrivate(v) && !p.changedInPart[v] && !p.mayChangeItself(v)
-}
-
-// mayChangeItself is true if a method of an imported type may take the variable's address.
-func (p *program) mayChangeItself(v *types.Var) bool {
-	return p.hasMembers[v] && isLostType(p.keptType(v))
-}
 
 // formsFor returns the forms for the flag of a variable or a result, or nil if it needs no flag.
 func (p *program) formsFor(v *types.Var) []*form {
@@ -49,7 +15,7 @@ func (p *program) formsFor(v *types.Var) []*form {
 		return []*form{nil, isFalse, isTrue}
 	case isErrorType(t):
 		return []*form{p.zeroOf(t), someError}
-	case isLostType(t) && p.meetsNil[v]:
+	case isLostType(t) && p.usageOf(v).meetsNil:
 		return []*form{typedNil, noError, someError}
 	case isLostType(t):
 		return []*form{nil, isFalse, isTrue, noError, someError}
@@ -64,7 +30,7 @@ func (p *program) formsFor(v *types.Var) []*form {
 // learns is true of a variable whose tests are worth following though its value isn't known. That makes the
 // error in `if err != nil { return err }` one that isn't nil, and makes a key pick the same entry twice.
 func (p *program) learns(v *types.Var) bool {
-	return p.keys[v] != nil || p.meetsNil[v] && (isErrorType(v.Type()) || isLostType(v.Type()))
+	return p.keys[v] != nil || p.usageOf(v).meetsNil && (isErrorType(v.Type()) || isLostType(v.Type()))
 }
 
 // convert returns what's still known of a value once it has a variable's type.
@@ -87,12 +53,12 @@ func (p *program) convert(value *fact, v *types.Var) *fact {
 
 // keep gives a variable the fact about its new value.
 func (b *builder) keep(v *types.Var, value Operand) {
-	if !b.keepsFacts(v) {
+	if !b.canCarryFact(v) {
 		return
 	}
 	slot, known := b.slots[v], b.convert(value.fact, v)
 	switch {
-	case b.rewritten[v]:
+	case b.usageOf(v).isReassigned:
 		b.record(slot.fact, known)
 	case b.learns(v) && (known == nil || slices.Contains(known.forms, nil)):
 		slot.fact = b.newFact(b.formsFor(v)...)
@@ -100,7 +66,7 @@ func (b *builder) keep(v *types.Var, value Operand) {
 	default:
 		slot.fact = b.lasting(known)
 	}
-	if !b.rewritten[v] && itemTypes(v.Type()) != nil {
+	if !b.usageOf(v).isReassigned && itemTypes(v.Type()) != nil {
 		slot.tuple = b.lastingTuple(value.tuple)
 	}
 	b.slots[v] = slot

@@ -125,7 +125,7 @@ func (p *program) examineKeys() {
 	var add func(key ast.Expr, whole *form)
 	add = func(key ast.Expr, whole *form) {
 		v := p.variableOf(key)
-		if !p.isPrivate(v) || !p.zeroOf(v.Type()).isConstant() || p.isModeType(v.Type()) && p.hasOwnType() {
+		if !p.isUnshared(v) || !p.zeroOf(v.Type()).isConstant() || p.isModeType(v.Type()) && p.hasOwnType() {
 			return
 		}
 		if !isBool(v.Type()) && !slices.Contains(p.keys[v], whole) {

@@ -263,5 +263,5 @@ func (b *builder) isInKeptEntry(e ast.Expr) bool {
 	case *ast.IndexExpr:
 		return b.info.Types[e.Index].Value != nil && b.isInKeptEntry(e.X)
 	}
-	return b.isPrivate(b.variableOf(e))
+	return b.isUnshared(b.variableOf(e))
 }

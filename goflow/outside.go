@@ -37,7 +37,7 @@ func (p *program) mayLeavePackage(call *ast.CallExpr) bool {
 	case *types.Func:
 		return p.staticCallee(call) == nil && (object.Exported() || object.Signature().Recv() == nil)
 	case *types.Var:
-		return !p.closures[object] || !p.isPrivate(object)
+		return !p.usageOf(object).startsAsLiteral || !p.keepsFirstValue(object)
 	}
 	_, isLiteral := ast.Unparen(call.Fun).(*ast.FuncLit)
 	return !isLiteral && !p.info.Types[call.Fun].IsType()

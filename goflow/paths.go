@@ -67,7 +67,7 @@ func (p *program) isFragile(place path) bool {
 		return false
 	}
 	root, _ := place[0].(*types.Var)
-	return place[1] == (deref{}) && !p.isPrivate(root) || slices.Contains(place[2:], any(deref{}))
+	return place[1] == (deref{}) && !p.isUnshared(root) || slices.Contains(place[2:], any(deref{}))
 }
 
 // movesOf returns the effects that may make a path name another place.

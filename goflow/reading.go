@@ -109,7 +109,7 @@ func (b *builder) read(e ast.Expr, isStale bool) Operand {
 			return Operand{fact: b.comparison(e, isStale)}
 		}
 	case *ast.Ident:
-		if v := b.variableOf(e); !b.isPrivate(v) && b.forms[v] != nil {
+		if v := b.variableOf(e); !b.isUnshared(v) && b.forms[v] != nil {
 			return Operand{fact: only(b.forms[v][0])}
 		}
 	case *ast.CompositeLit:

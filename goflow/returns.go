@@ -59,7 +59,7 @@ func (p *program) effectsAtReturn(r *routine) (all effect) {
 func (b *builder) returnStatement(s *ast.ReturnStmt) {
 	results := resultsOf(b.routine.signature)
 	switch {
-	case slices.ContainsFunc(results, func(v *types.Var) bool { return !b.isPrivate(v) }):
+	case slices.ContainsFunc(results, func(v *types.Var) bool { return !b.isUnshared(v) }):
 		// A deferred closure may still change a named result.
 		b.evaluate(s.Results...)
 		b.deliver(nil)

@@ -131,7 +131,7 @@ func (p *program) trailsGiven(call *ast.CallExpr, r *routine, given map[*types.V
 // copy, and stays one whatever it's given. But unlike a map's element, it may be pointed at.
 func (p *program) keptBy(parameter *types.Var, argument trail) trail {
 	isCopy := isStruct(parameter.Type())
-	if isCopy && !slices.Contains(argument.steps, any(mapElement{})) || !isCopy && p.isFixed(parameter) {
+	if isCopy && !slices.Contains(argument.steps, any(mapElement{})) || !isCopy && p.keepsFirstValue(parameter) {
 		return argument
 	}
 	return unknownTrail(parameter.Type())

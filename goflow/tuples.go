@@ -73,7 +73,7 @@ func (b *builder) lastingTuple(t *tuple) *tuple {
 
 func (b *builder) lastingItem(item Operand) Operand {
 	kept := item
-	if item.Kind == Field || item.Kind == Variable && !item.isSteady {
+	if item.Kind == Field || item.Kind == Variable && !item.isSetOnce {
 		kept = b.newLinked()
 		b.set(kept, item)
 	}

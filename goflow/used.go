@@ -15,7 +15,7 @@ func (p *program) usedModes() (modes []mention) {
 	assigned := map[ast.Node]bool{} // the code that gives an assignment its mode
 	compare := func(field, value ast.Expr) {
 		if p.isCopyOfField(field, copies) {
-			modes = append(modes, p.constantsIn(value, func(v *types.Var) bool { return p.isFixed(v) && !v.IsField() })...)
+			modes = append(modes, p.constantsIn(value, p.isFollowedFromTest)...)
 		}
 	}
 	p.inspect(func(node ast.Node) {
@@ -45,6 +45,12 @@ func (p *program) usedModes() (modes []mention) {
 	return modes
 }
 
+// isFollowedFromTest is true of the variables whose constants are modes if the field is compared with them: a
+// parameter, or one that's declared with var, if it's never assigned again.
+func (p *program) isFollowedFromTest(v *types.Var) bool {
+	return p.keepsFirstValue(v) && !p.usageOf(v).isShortDeclared && !v.IsField()
+}
+
 // isCopyOfField is true of the field, and of a local variable or a result that's never given anything
 // else. known is a cache.
 func (p *program) isCopyOfField(e ast.Expr, known map[*types.Var]bool) bool {
@@ -55,7 +61,7 @@ func (p *program) isCopyOfField(e ast.Expr, known map[*types.Var]bool) bool {
 	if result := p.resultOf(e); result != nil {
 		v = result
 	}
-	if _, ok := known[v]; !ok && p.isPrivate(v) {
+	if _, ok := known[v]; !ok && p.isUnshared(v) {
 		known[v] = false // It may be given itself.
 		known[v] = p.contents[v] != nil &&
 			!slices.ContainsFunc(p.contents[v], func(source ast.Expr) bool { return !p.isCopyOfField(source, known) })

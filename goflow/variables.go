@@ -5,41 +5,103 @@ import (
 	"go/types"
 )
 
-// examineVariables notes how each variable can change.
-func (p *program) examineVariables() {
-	p.shared, p.reassigned = map[*types.Var]bool{}, map[*types.Var]bool{}
-	p.closures, p.changedInPart = map[*types.Var]bool{}, map[*types.Var]bool{}
+// This file says how each variable can change. sources.go says what it's given.
+
+// A usage is what the package's code does with one variable.
+type usage struct {
+	isShortDeclared bool // by :=
+	startsAsLiteral bool // that gives it a function literal
+	isReassigned    bool // as a whole, after its declaration
+	isChangedInPart bool // a field or an element of it may be set
+	isShared        bool // its address is taken, or a closure assigns it
+	hasMembers      bool // a field or a method is selected from it, other than Error
+	meetsNil        bool // it's compared with nil
+}
+
+func (p *program) usageOf(v *types.Var) usage {
+	if known := p.usages[v]; known != nil {
+		return *known
+	}
+	return usage{}
+}
+
+func (p *program) examineUsages() {
+	p.usages = map[*types.Var]*usage{}
+	of := func(v *types.Var) *usage {
+		if p.usages[v] == nil {
+			p.usages[v] = &usage{}
+		}
+		return p.usages[v]
+	}
 	p.inspect(func(node ast.Node) {
-		p.changedInPart[p.wholeOf(p.addressTakenBy(node))] = true
-		if slice, ok := node.(*ast.SliceExpr); ok { // Slicing an array takes its address.
-			p.changedInPart[p.wholeOf(slice)] = true
+		if pointed := p.addressTakenBy(node); pointed != nil {
+			of(p.variableOf(pointed)).isShared = true
+			of(p.wholeOf(pointed)).isChangedInPart = true
 		}
-		p.shared[p.variableOf(p.addressTakenBy(node))] = true
 		for index, target := range targetsOf(node) {
-			v := p.variableOf(target)
-			p.changedInPart[p.wholeOf(target)] = true
-			_, isLiteral := sourceFor(node, index).(*ast.FuncLit)
-			p.reassigned[v], p.closures[v] = true, isLiteral && v != nil && v.Pos() == target.Pos()
+			of(p.wholeOf(target)).isChangedInPart = true
+			if v := p.variableOf(target); v != nil && v.Pos() == target.Pos() {
+				of(v).isShortDeclared = true
+				_, of(v).startsAsLiteral = sourceFor(node, index).(*ast.FuncLit)
+			} else {
+				of(v).isReassigned = true
+			}
 		}
-		if closure, ok := node.(*ast.FuncLit); ok {
-			for inner := range ast.Preorder(closure) {
-				for _, target := range targetsOf(inner) {
-					if v := p.variableOf(target); v != nil && (v.Pos() < closure.Pos() || v.Pos() >= closure.End()) {
-						p.shared[v] = true
-					}
-				}
+		switch node := node.(type) {
+		case *ast.SliceExpr: // Slicing an array takes its address.
+			of(p.wholeOf(node)).isChangedInPart = true
+		case *ast.SelectorExpr:
+			if node.Sel.Name != "Error" {
+				of(p.variableOf(node.X)).hasMembers = true
+			}
+		case *ast.BinaryExpr:
+			if p.isNil(node.X) || p.isNil(node.Y) {
+				of(p.variableOf(node.X)).meetsNil, of(p.variableOf(node.Y)).meetsNil = true, true
+			}
+		case *ast.FuncLit:
+			for _, v := range p.outerVariablesAssignedIn(node) {
+				of(v).isShared = true
 			}
 		}
 	})
-	delete(p.changedInPart, nil)
+	delete(p.usages, nil) // That stood for every expression that's no variable.
 }
 
-// isPrivate reports whether a variable only changes by assignments in its own function.
-func (p *program) isPrivate(v *types.Var) bool {
-	return v != nil && v.Parent() != p.pkg.Scope() && !p.shared[v]
+func (s *source) outerVariablesAssignedIn(closure *ast.FuncLit) (found []*types.Var) {
+	for node := range ast.Preorder(closure) {
+		for _, target := range targetsOf(node) {
+			if v := s.variableOf(target); v != nil && (v.Pos() < closure.Pos() || v.Pos() >= closure.End()) {
+				found = append(found, v)
+			}
+		}
+	}
+	return found
 }
 
-// isFixed reports whether a parameter keeps its argument's value.
-func (p *program) isFixed(parameter *types.Var) bool {
-	return p.isPrivate(parameter) && !p.reassigned[parameter]
+// A flow only trusts a variable as far as it can see its changes. These are the degrees of that, and each is false of
+// nil. The first is needed for the others, and the third for the fourth.
+
+// isUnshared is true if it's no global, and only its own function's statements can assign it. So it can hold a mode.
+func (p *program) isUnshared(v *types.Var) bool {
+	return v != nil && v.Parent() != p.pkg.Scope() && !p.usageOf(v).isShared
+}
+
+// keepsFirstValue is true if it's never assigned again. So a parameter can stand for its argument.
+func (p *program) keepsFirstValue(v *types.Var) bool {
+	return p.isUnshared(v) && !p.usageOf(v).isReassigned
+}
+
+// onlyChangesAsWhole is true if no field or element of it is set. So an index that's read from it needs no cell.
+func (p *program) onlyChangesAsWhole(v *types.Var) bool {
+	return p.isUnshared(v) && !p.usageOf(v).isChangedInPart
+}
+
+// canCarryFact is true if no imported method may change it either.
+func (p *program) canCarryFact(v *types.Var) bool {
+	return p.onlyChangesAsWhole(v) && !p.mayChangeItself(v)
+}
+
+// mayChangeItself is true if a method of an imported type may take the variable's address.
+func (p *program) mayChangeItself(v *types.Var) bool {
+	return p.usageOf(v).hasMembers && isLostType(p.keptType(v))
 }

@@ -26,7 +26,7 @@ func (p *program) changeableTables() (places []Place) {
 }
 
 func (p *program) givenToMode() []ast.Expr {
-	return slices.DeleteFunc(slices.Clone(p.sources[p.field]), func(e ast.Expr) bool { return p.isForOther[e] })
+	return slices.DeleteFunc(slices.Clone(p.sourcesOf(p.field)), func(e ast.Expr) bool { return p.isForOther[e] })
 }
 
 // otherModes returns the variables whose values the mode may be given, and all that have its own type.
@@ -92,7 +92,7 @@ func (p *program) originsOf(values []ast.Expr, inner func(ast.Expr) []ast.Expr) 
 	seen := map[*types.Var]bool{}
 	for pending := slices.Clone(values); len(pending) > 0; pending = pending[1:] {
 		if v := p.keeperOf(pending[0]); v != nil && !seen[v] {
-			seen[v], pending = true, append(pending, p.sources[v]...)
+			seen[v], pending = true, append(pending, p.sourcesOf(v)...)
 		}
 		if inner != nil {
 			pending = append(pending, inner(pending[0])...)
@@ -147,8 +147,8 @@ func (p *program) ingredientsOf(e ast.Expr) []ast.Expr {
 func (p *program) modeCarriers(others map[*types.Var]bool) map[*types.Var]bool {
 	pending := slices.Collect(maps.Keys(others))
 	givenTo := map[*types.Var][]*types.Var{}
-	for v, sources := range p.sources {
-		for parts := slices.Clone(sources); len(parts) > 0 && !v.IsField(); parts = parts[1:] {
+	for v, given := range p.sources {
+		for parts := slices.Clone(given.values); len(parts) > 0 && !v.IsField(); parts = parts[1:] {
 			if p.readsNamedMode(parts[0]) {
 				pending = append(pending, v)
 			} else if giver := p.keeperOf(parts[0]); giver != nil {

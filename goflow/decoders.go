@@ -71,7 +71,8 @@ func (p *program) outsideName(e ast.Expr) string {
 
 // isSuppliedDecoder reports whether another package may put a function in a variable that looks like a decoder.
 func (p *program) isSuppliedDecoder(v *types.Var) bool {
-	isSupplied := p.openParameters[v] || p.contents[v] == nil || v.Exported() && (v.IsField() || v.Parent() == p.pkg.Scope())
+	isOpen := p.openParameters[v] || v.Exported() && (v.IsField() || v.Parent() == p.pkg.Scope())
+	isSupplied := isOpen || len(p.contentsOf(v)) == 0
 	return isSupplied && !isEncoderName(v.Name()) &&
 		(isDecoderName(v.Name()) || slices.ContainsFunc(typesWithin(v.Type()), isDecoderType))
 }

@@ -48,9 +48,8 @@ type program struct {
 	sentinels map[*types.Var]bool // see examineErrors
 	guesses   map[*routine]guess  // a cache for guessErrors
 
-	namedPointers map[*types.Var]path       // see pointersIn
-	contents      map[*types.Var][]ast.Expr // see contents.go
-	sources       map[*types.Var][]ast.Expr
+	namedPointers map[*types.Var]path // see pointersIn
+	sources       map[*types.Var]sources
 	uses          map[use]*routine
 
 	cells       map[any]effect        // see cells.go
@@ -101,7 +100,7 @@ func Describe(files []File, query Query) (Description, error) {
 	p.examineChain(chain)
 	p.examineAddresses()
 	p.addLoopBodies()
-	p.examineContents()
+	p.examineSources()
 	if p.hasOthers {
 		p.markOthersValues()
 	}

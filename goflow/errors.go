@@ -72,7 +72,7 @@ func (p *program) guessErrors(r *routine) guess {
 		if !isReturn || index < 0 {
 			return
 		}
-		returned := p.sources[r.signature.Results().At(index)]
+		returned := p.sourcesOf(r.signature.Results().At(index))
 		if s.Results != nil {
 			returned = []ast.Expr{s.Results[min(index, len(s.Results)-1)]}
 		}

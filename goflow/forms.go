@@ -236,7 +236,7 @@ func (p *program) formsAt(e ast.Expr) (found []*form) {
 				}
 			}
 		}
-	case *ast.UnaryExpr: // This is the source of a loop's key.
+	case *ast.UnaryExpr: // See loopKey.
 		for _, whole := range p.collectionsAt(e.X) {
 			for _, entry := range whole.entries {
 				found = append(found, entry.key)
@@ -255,7 +255,7 @@ func (p *program) formsIn(v *types.Var) []*form {
 	if _, ok := p.forms[v]; !ok && p.hasFixedTable && p.isUnshared(v) {
 		p.forms[v] = nil // It may be given itself.
 		var found []*form
-		for _, source := range p.sources[v] {
+		for _, source := range p.sourcesOf(v) {
 			found = append(found, p.formsAt(source)...)
 		}
 		p.forms[v] = distinct(found)

@@ -52,7 +52,7 @@ func (b *bundle) unpack() {
 	for index := 0; index < len(b.variables); index++ {
 		if v := b.variables[index]; !seen[v] {
 			seen[v] = true
-			b.add(b.contents[v]...)
+			b.add(b.contentsOf(v)...)
 		}
 	}
 }

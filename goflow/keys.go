@@ -130,7 +130,7 @@ func (p *program) examineKeys() {
 		}
 		if !isBool(v.Type()) && !slices.Contains(p.keys[v], whole) {
 			p.keys[v] = append(p.keys[v], whole)
-			for _, source := range p.sources[v] {
+			for _, source := range p.sourcesOf(v) {
 				add(source, whole)
 			}
 		}

@@ -91,8 +91,8 @@ func (p *program) markOthersValues() {
 
 // ownerOfValue says whose mode an expression reads, or for a call, whose controllers it's given.
 func (p *program) ownerOfValue(e ast.Expr) (found owner) {
-	if sources := p.contents[p.variableOf(e)]; len(sources) == 1 {
-		e = sources[0]
+	if contents := p.contentsOf(p.variableOf(e)); len(contents) == 1 {
+		e = contents[0]
 	}
 	call, isCall := ast.Unparen(e).(*ast.CallExpr)
 	if !isCall || p.staticCallee(call) == nil {

@@ -66,7 +66,10 @@ type use struct {
 
 func (p *program) indexUses() {
 	p.uses = map[use]*routine{}
-	for v := range p.contents {
+	for v := range p.sources {
+		if len(p.contentsOf(v)) == 0 {
+			continue
+		}
 		for _, manner := range []manner{handed, printed, called} {
 			p.uses[use{v, manner}] = &routine{}
 		}

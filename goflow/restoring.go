@@ -148,9 +148,21 @@ func (s *source) typeModes(node ast.Node, isMode map[token.Pos]bool, found stand
 }
 
 // lostVariablesStoredIn returns those whose values get to the field with no conversion. Go only allows that if
-// they have the field's type.
+// they have the field's type. It can't go by their sources, which need the final types, and include what only may be
+// given.
 func (s *source) lostVariablesStoredIn(field *types.Var) (lost []*types.Var) {
-	givers := s.givers()
+	copiedTo := map[*types.Var][]*types.Var{}
+	s.forEachTransfer(func(t transfer) {
+		takers := s.certainTakers(t)
+		if len(takers) == 0 {
+			return
+		}
+		for index, v := range s.variablesIn(t.values) {
+			if index < len(takers) && takers[index] != nil && v != nil {
+				copiedTo[takers[index].Origin()] = append(copiedTo[takers[index].Origin()], v.Origin())
+			}
+		}
+	})
 	for pending := []*types.Var{field}; len(pending) > 0; pending = pending[1:] {
 		v := pending[0]
 		if isLostType(v.Type()) {
@@ -158,49 +170,27 @@ func (s *source) lostVariablesStoredIn(field *types.Var) (lost []*types.Var) {
 		} else if !types.Identical(v.Type(), field.Type()) {
 			continue
 		}
-		pending = append(pending, givers[v]...)
-		delete(givers, v)
+		pending = append(pending, copiedTo[v]...)
+		delete(copiedTo, v)
 	}
 	return lost
 }
 
-// givers returns the variables, fields and results that are copied to each one. Unlike a variable's sources, it
-// has none that only may be.
-func (s *source) givers() map[*types.Var][]*types.Var {
-	givers := map[*types.Var][]*types.Var{}
-	give := func(takers []*types.Var, values ...ast.Expr) {
-		for index, giver := range s.variablesIn(values) {
-			if index < len(takers) && takers[index] != nil && giver != nil {
-				givers[takers[index].Origin()] = append(givers[takers[index].Origin()], giver.Origin())
-			}
+// certainTakers returns the variables that a transfer is known to copy its values to, just as they are.
+func (s *source) certainTakers(t transfer) []*types.Var {
+	switch at := t.at.(type) {
+	case *ast.AssignStmt, *ast.ValueSpec:
+		targets, _ := targetsAndValues(at) // There are none for += and its like.
+		return s.variablesIn(targets)
+	case *ast.CompositeLit, *ast.FuncDecl:
+		return t.takers
+	case *ast.CallExpr:
+		if signature, ok := s.typeOf(at.Fun).(*types.Signature); ok {
+			parameters := parametersOf(signature)
+			return parameters[len(parameters)-signature.Params().Len():]
 		}
 	}
-	s.inspect(func(node ast.Node) {
-		targets, values := targetsAndValues(node)
-		give(s.variablesIn(targets), values...)
-		switch node := node.(type) {
-		case *ast.CallExpr:
-			if signature, ok := s.typeOf(node.Fun).(*types.Signature); ok {
-				parameters := parametersOf(signature)
-				give(parameters[len(parameters)-signature.Params().Len():], node.Args...)
-			}
-		case *ast.CompositeLit:
-			if structure, ok := pointee(s.typeOf(node)).Underlying().(*types.Struct); ok {
-				for _, field := range fieldsOf(structure) {
-					give([]*types.Var{field}, elementFor(node, structure, field.Name()))
-				}
-			}
-		case *ast.FuncDecl:
-			if signature, ok := s.typeOf(node.Name).(*types.Signature); ok && signature.Results() != nil {
-				walkOutsideLiterals(node, func(inner ast.Node) {
-					if statement, ok := inner.(*ast.ReturnStmt); ok {
-						give(resultsOf(signature), statement.Results...)
-					}
-				})
-			}
-		}
-	})
-	return givers
+	return nil
 }
 
 // variablesIn returns the variable, the field or the results that each expression is, or nil in its place.

@@ -63,8 +63,9 @@ func (p *program) isCopyOfField(e ast.Expr, known map[*types.Var]bool) bool {
 	}
 	if _, ok := known[v]; !ok && p.isUnshared(v) {
 		known[v] = false // It may be given itself.
-		known[v] = p.contents[v] != nil &&
-			!slices.ContainsFunc(p.contents[v], func(source ast.Expr) bool { return !p.isCopyOfField(source, known) })
+		contents := p.contentsOf(v)
+		known[v] = len(contents) > 0 &&
+			!slices.ContainsFunc(contents, func(source ast.Expr) bool { return !p.isCopyOfField(source, known) })
 	}
 	return known[v]
 }
@@ -84,10 +85,10 @@ func (p *program) constantsIn(e ast.Expr, isFollowed func(*types.Var) bool) (fou
 	for pending := []ast.Expr{e}; len(pending) > 0; pending = pending[1:] {
 		add(pending[0])
 		if v := p.variableOrField(pending[0]); v != nil && isFollowed(v) && !seen[v] {
-			seen[v], pending = true, append(pending, p.contents[v.Origin()]...)
+			seen[v], pending = true, append(pending, p.contentsOf(v)...)
 		}
 		// A function's parameters aren't followed from its result, as other callers may give it anything.
-		for _, returned := range p.contents[p.resultOf(pending[0])] {
+		for _, returned := range p.contentsOf(p.resultOf(pending[0])) {
 			add(returned)
 		}
 	}

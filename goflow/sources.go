@@ -4,13 +4,40 @@ import (
 	"go/ast"
 	"go/token"
 	"go/types"
+	"slices"
 )
 
-// An imported type, an interface or a function doesn't show what it holds. So this file notes all that
-// the package puts in each such variable, field, parameter and result, wherever and whenever it does so.
-// It does the same for those of the field's type. A variable's sources are the same, whatever its type.
+// A variable's sources are all that the package may give it, wherever and whenever it does so. Fields, parameters and
+// results count as variables. This is the only record of that.
+type sources struct {
+	values     []ast.Expr
+	hasLoopKey bool
+}
 
-// A filler collects a program's contents.
+// loopKey makes up the source of k in `for k := range collection`.
+func loopKey(collection ast.Expr) ast.Expr { return &ast.UnaryExpr{Op: token.RANGE, X: collection} }
+
+func isLoopKey(e ast.Expr) bool {
+	made, ok := e.(*ast.UnaryExpr)
+	return ok && made.Op == token.RANGE
+}
+
+func (p *program) sourcesOf(v *types.Var) []ast.Expr { return p.sources[v].values }
+
+// contentsOf returns the sources of a variable that may hold a mode, or whose type doesn't show what it holds. Any
+// other has none. A loop's key is left out, since it stands for no one value.
+func (p *program) contentsOf(v *types.Var) []ast.Expr {
+	if v == nil || !p.isModeType(v.Type()) && !hidesContents(v.Origin().Type()) {
+		return nil
+	}
+	all := p.sources[v.Origin()]
+	if all.hasLoopKey {
+		return slices.DeleteFunc(slices.Clone(all.values), isLoopKey)
+	}
+	return all.values
+}
+
+// A filler collects the sources.
 type filler struct {
 	*program
 	insertions []insertion
@@ -21,17 +48,10 @@ type filler struct {
 // An insertion puts a value inside another one, as h.Tick = f does.
 type insertion struct{ whole, value ast.Expr }
 
-func (p *program) examineContents() {
-	p.contents, p.sources = map[*types.Var][]ast.Expr{}, map[*types.Var][]ast.Expr{}
+func (p *program) examineSources() {
+	p.sources = map[*types.Var]sources{}
 	f := &filler{program: p}
-	p.inspect(f.examine)
-	for _, r := range p.routines {
-		walkOutsideLiterals(r.body, func(node ast.Node) {
-			if s, ok := node.(*ast.ReturnStmt); ok {
-				f.putEach(resultsOf(r.signature), s.Results)
-			}
-		})
-	}
+	p.forEachTransfer(f.follow)
 	for _, v := range f.ranging {
 		f.put(v, f.yielded...)
 	}
@@ -57,7 +77,7 @@ func (f *filler) shareInsertions() {
 	for index := 0; index < len(sharers); index++ {
 		v := sharers[index]
 		inserted := f.identFor(collectors[v])
-		for _, source := range f.contents[v] {
+		for _, source := range f.contentsOf(v) {
 			share(source, inserted)
 		}
 		f.put(v, inserted)
@@ -71,45 +91,44 @@ func (s *source) identFor(v *types.Var) ast.Expr {
 	return ident
 }
 
-func (f *filler) examine(node ast.Node) {
-	switch node := node.(type) {
-	case *ast.AssignStmt:
-		f.assign(node.Lhs, node.Rhs)
-	case *ast.ValueSpec:
-		f.assign(namesOf(node), node.Values)
-	case *ast.SendStmt:
-		f.insert(node.Chan, node.Value)
+func (f *filler) follow(t transfer) {
+	switch at := t.at.(type) {
+	case *ast.AssignStmt, *ast.ValueSpec:
+		f.assign(t.targets, t.values)
 	case *ast.CompositeLit:
-		f.construct(node)
+		if t.takers != nil {
+			f.put(t.takers[0], t.values...)
+		} else if hasHiddenKeys(pointee(f.typeOf(at))) {
+			f.yielded = append(f.yielded, t.values...)
+		}
+	case *ast.FuncDecl, *ast.FuncLit:
+		f.putEach(t.takers, t.values)
+	case *ast.TypeSwitchStmt:
+		f.put(t.takers[0], t.values...)
 	case *ast.CallExpr:
-		f.pass(node)
+		f.pass(at)
+	case *ast.SendStmt:
+		f.insert(t.targets[0], t.values...)
 	case *ast.SelectorExpr:
-		for _, method := range f.methodsSelected(node) {
-			f.put(method.signature.Recv(), node.X)
+		for _, method := range f.methodsSelected(at) {
+			f.put(method.signature.Recv(), at.X)
 		}
 	case *ast.RangeStmt:
-		f.iterate(node)
-	case *ast.TypeSwitchStmt:
-		for _, clause := range node.Body.List {
-			v, _ := f.info.Implicits[clause].(*types.Var)
-			f.put(v, switchedValue(node))
-		}
+		f.iterate(at)
 	}
 }
 
 func (f *filler) put(v *types.Var, values ...ast.Expr) {
-	if v == nil {
-		return
-	}
-	f.sources[v.Origin()] = append(f.sources[v.Origin()], values...)
-	if hidesContents(v.Origin().Type()) || f.isModeType(v.Type()) {
-		f.contents[v.Origin()] = append(f.contents[v.Origin()], values...)
+	if v != nil {
+		known := f.sources[v.Origin()]
+		hasLoopKey := known.hasLoopKey || slices.ContainsFunc(values, isLoopKey)
+		f.sources[v.Origin()] = sources{append(known.values, values...), hasLoopKey}
 	}
 }
 
 // putEach gives any values that are left over to the last variable, as a variadic call does.
-func (f *filler) putEach(variables []*types.Var, sources []ast.Expr) {
-	for index, values := range f.spread(sources, len(variables)) {
+func (f *filler) putEach(variables []*types.Var, given []ast.Expr) {
+	for index, values := range f.spread(given, len(variables)) {
 		if len(variables) > 0 {
 			f.put(variables[min(index, len(variables)-1)], values...)
 		}
@@ -117,14 +136,14 @@ func (f *filler) putEach(variables []*types.Var, sources []ast.Expr) {
 }
 
 // spread returns what each value of a list may be, where one call may stand for count of them.
-func (f *filler) spread(sources []ast.Expr, count int) (values [][]ast.Expr) {
-	for _, source := range sources {
+func (f *filler) spread(given []ast.Expr, count int) (values [][]ast.Expr) {
+	for _, source := range given {
 		values = append(values, []ast.Expr{source})
 	}
-	if !f.mayGiveSeveral(sources) {
+	if !f.mayGiveSeveral(given) {
 		return values
 	}
-	call := ast.Unparen(sources[0]).(*ast.CallExpr)
+	call := ast.Unparen(given[0]).(*ast.CallExpr)
 	if tuple, ok := f.typeOf(call).(*types.Tuple); ok {
 		values = make([][]ast.Expr, tuple.Len())
 	}
@@ -141,8 +160,8 @@ func (f *filler) spread(sources []ast.Expr, count int) (values [][]ast.Expr) {
 	return values
 }
 
-func (f *filler) assign(targets, sources []ast.Expr) {
-	for index, values := range f.spread(sources, len(targets)) {
+func (f *filler) assign(targets, given []ast.Expr) {
+	for index, values := range f.spread(given, len(targets)) {
 		if index < len(targets) {
 			f.store(targets[index], values...)
 		}
@@ -164,22 +183,6 @@ func (f *filler) insert(whole ast.Expr, values ...ast.Expr) {
 	for _, value := range values {
 		if f.info.Types[value].Value == nil {
 			f.insertions = append(f.insertions, insertion{whole, value})
-		}
-	}
-}
-
-func (f *filler) construct(literal *ast.CompositeLit) {
-	t := pointee(f.typeOf(literal))
-	structure, isStruct := t.Underlying().(*types.Struct)
-	for index, element := range literal.Elts {
-		pair, isKeyed := element.(*ast.KeyValueExpr)
-		switch {
-		case isStruct && isKeyed:
-			f.put(f.variableOf(pair.Key), pair.Value)
-		case isStruct:
-			f.put(structure.Field(index), element)
-		case isKeyed && hasHiddenKeys(t):
-			f.yielded = append(f.yielded, pair.Key)
 		}
 	}
 }
@@ -212,8 +215,8 @@ func (f *filler) iterate(s *ast.RangeStmt) {
 		if isKey || isFunction(t) || isLostType(t) {
 			f.ranging = append(f.ranging, f.variableOrField(target))
 		}
-		if v := f.variableOrField(target); v != nil && target == s.Key {
-			f.sources[v.Origin()] = append(f.sources[v.Origin()], &ast.UnaryExpr{Op: token.RANGE, X: s.X})
+		if target == s.Key {
+			f.put(f.variableOrField(target), loopKey(s.X))
 		}
 		if !isKey && !isFunction(t) {
 			element := &ast.IndexExpr{X: s.X, Index: &ast.BadExpr{}}

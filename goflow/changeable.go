@@ -75,74 +75,6 @@ func (p *program) metBy(others map[*types.Var]bool) map[*types.Var]bool {
 	return p.originsOf(met, p.wholesOf)
 }
 
-// keeperOf returns the variable, the field or the result that an expression reads, or nil.
-func (p *program) keeperOf(e ast.Expr) *types.Var {
-	v := p.variableOrField(e)
-	if call, ok := ast.Unparen(e).(*ast.CallExpr); ok {
-		v = p.resultOf(call)
-	}
-	if v == nil || p.isField(v) {
-		return nil
-	}
-	return v.Origin()
-}
-
-// originsOf follows values back through variables, and through the expressions that inner picks out.
-func (p *program) originsOf(values []ast.Expr, inner func(ast.Expr) []ast.Expr) map[*types.Var]bool {
-	seen := map[*types.Var]bool{}
-	for pending := slices.Clone(values); len(pending) > 0; pending = pending[1:] {
-		if v := p.keeperOf(pending[0]); v != nil && !seen[v] {
-			seen[v], pending = true, append(pending, p.sourcesOf(v)...)
-		}
-		if inner != nil {
-			pending = append(pending, inner(pending[0])...)
-		}
-	}
-	return seen
-}
-
-// wholesOf returns what a value is taken out of, unless that's a controller.
-func (p *program) wholesOf(e ast.Expr) []ast.Expr {
-	switch e := ast.Unparen(e).(type) {
-	case *ast.IndexExpr:
-		return []ast.Expr{e.X}
-	case *ast.SliceExpr:
-		return []ast.Expr{e.X}
-	case *ast.StarExpr:
-		return []ast.Expr{e.X}
-	case *ast.UnaryExpr:
-		return []ast.Expr{e.X}
-	case *ast.CompositeLit:
-		if !isCollection(p.typeOf(e)) { // Each field of a struct has sources of its own.
-			return nil
-		}
-	case *ast.SelectorExpr:
-		if !p.holdsField(pointee(p.typeOf(e.X))) {
-			return []ast.Expr{e.X}
-		}
-	}
-	return p.ingredientsOf(e)
-}
-
-// ingredientsOf returns the operands of a literal, a conversion or some arithmetic.
-func (p *program) ingredientsOf(e ast.Expr) []ast.Expr {
-	switch e := ast.Unparen(e).(type) {
-	case *ast.CompositeLit:
-		return e.Elts
-	case *ast.KeyValueExpr:
-		return []ast.Expr{e.Value}
-	case *ast.BinaryExpr:
-		if !isComparison(e.Op) {
-			return []ast.Expr{e.X, e.Y}
-		}
-	case *ast.CallExpr:
-		if p.info.Types[e.Fun].IsType() {
-			return e.Args
-		}
-	}
-	return nil
-}
-
 // modeCarriers returns the variables that may be given the mode, or one of the others.
 func (p *program) modeCarriers(others map[*types.Var]bool) map[*types.Var]bool {
 	pending := slices.Collect(maps.Keys(others))
@@ -151,7 +83,7 @@ func (p *program) modeCarriers(others map[*types.Var]bool) map[*types.Var]bool {
 		for parts := slices.Clone(given.values); len(parts) > 0 && !v.IsField(); parts = parts[1:] {
 			if p.readsNamedMode(parts[0]) {
 				pending = append(pending, v)
-			} else if giver := p.keeperOf(parts[0]); giver != nil {
+			} else if giver := p.variableReadBy(parts[0]); giver != nil {
 				givenTo[giver] = append(givenTo[giver], v)
 			}
 			parts = append(parts, p.ingredientsOf(parts[0])...)
@@ -171,6 +103,6 @@ func (p *program) readsNamedMode(e ast.Expr) bool {
 }
 
 func (p *program) hasMode(e ast.Expr, carriers map[*types.Var]bool) bool {
-	return p.readsNamedMode(e) || carriers[p.keeperOf(e)] ||
+	return p.readsNamedMode(e) || carriers[p.variableReadBy(e)] ||
 		slices.ContainsFunc(p.ingredientsOf(e), func(part ast.Expr) bool { return p.hasMode(part, carriers) })
 }

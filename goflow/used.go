@@ -104,13 +104,3 @@ func (p *program) entriesIn(e ast.Expr) (found []mention) {
 	}
 	return found
 }
-
-// resultOf returns nil unless an expression calls one of the package's functions that has one result.
-func (p *program) resultOf(e ast.Expr) *types.Var {
-	if call, ok := ast.Unparen(e).(*ast.CallExpr); ok {
-		if r := p.staticCallee(call); r != nil && r.signature.Results().Len() == 1 {
-			return r.signature.Results().At(0)
-		}
-	}
-	return nil
-}

@@ -1,7 +1,6 @@
 package goflow
 
 import (
-	"cmp"
 	"go/ast"
 	"go/token"
 	"go/types"
@@ -11,8 +10,9 @@ import (
 // A builder turns one starter into a flow. A flow follows one controller's field, its subject.
 type builder struct {
 	*program
-	goal         path      // the subject as its assignments name it, which may be through pins
-	subject      path      // the same at the current node
+	goal         path // the subject as its assignments name it, which may be through pins
+	subject      path // the same at the current node
+	isGoalPinned bool
 	owner        owner     // the subject's
 	assigned     []subject // every field that the starter assigns
 	flow         Flow
@@ -40,8 +40,9 @@ type frame struct {
 	outcome     outcome
 	slots       map[*types.Var]Operand
 	bound       map[*types.Var]path    // the parameters that stand for a caller's place
-	partedBy    map[*types.Var]effect  // what parts each pinned one from its place, or 0 once something has
-	notesLosses *bool                  // see undergo. The calls inside a call share its flag.
+	pins        []pinning              // those of them that may be parted from it
+	pinner      *frame                 // the innermost call, up to this one, that has pinned a parameter in the goal
+	hasUsedMode bool                   // if it's a pinner, whether it or a call inside it has tested, read or assigned the mode
 	given       map[*types.Var]trail   // the trails of the parameters' arguments
 	results     map[ast.Expr][]Operand // see prepare
 	exits       []exit
@@ -51,10 +52,7 @@ type frame struct {
 
 func (p *program) build(starter *routine, s subject) *builder {
 	b := &builder{program: p, goal: s.place, owner: s.owner, frame: newFrame(starter)}
-	if b.subject = b.now(b.goal); slices.Equal(b.subject, b.goal) {
-		always := true
-		b.notesLosses = &always
-	}
+	b.subject, b.isGoalPinned = b.now(b.goal), b.goal.hasPin()
 	b.followed.built, b.asked.built = map[*routine]bool{starter: true}, map[*routine]bool{}
 	b.at = b.newNode()
 	for _, parameter := range parametersOf(starter.signature) {
@@ -67,12 +65,11 @@ func (p *program) build(starter *routine, s subject) *builder {
 
 func newFrame(r *routine) *frame {
 	return &frame{
-		routine:  r,
-		slots:    map[*types.Var]Operand{},
-		bound:    map[*types.Var]path{},
-		partedBy: map[*types.Var]effect{},
-		results:  map[ast.Expr][]Operand{},
-		labels:   map[string]int{},
+		routine: r,
+		slots:   map[*types.Var]Operand{},
+		bound:   map[*types.Var]path{},
+		results: map[ast.Expr][]Operand{},
+		labels:  map[string]int{},
 	}
 }
 
@@ -84,9 +81,7 @@ func (b *builder) newNode() int {
 // edge leaves the current node as it is, so that several edges can start there.
 func (b *builder) edge(to int, step Step) {
 	b.flow.Edges = append(b.flow.Edges, Edge{From: b.at, To: to, Step: step})
-	if b.notesLosses != nil && (step.Kind == Assign || step.Left.Kind == Field || step.Right.Kind == Field) {
-		*b.notesLosses = true
-	}
+	b.noticeUse(step)
 }
 
 func (b *builder) step(step Step) {
@@ -103,21 +98,6 @@ func (b *builder) join(node int) {
 
 // stop makes the code that follows unreachable, up to the next join.
 func (b *builder) stop() { b.at = b.newNode() }
-
-// undergo forgets the mode if code that isn't followed may change it. Of a pinned subject, that's only noted inside
-// its call, once that has used the mode. The caller's guards are noted if the caller has assignments of its own.
-func (b *builder) undergo(effects effect, pos token.Pos) {
-	b.part(effects)
-	mayChange := effects&(changes|yields) != 0 || effects&changesOther != 0 && b.owner != named
-	switch moves := effects & b.movesOf(b.subject); {
-	case !mayChange && moves == 0:
-	case !mayChange && moves&relinks == 0, // It has another index, as it would after i++.
-		b.notesLosses == nil || !*b.notesLosses:
-		b.reset(Operand{})
-	default:
-		b.step(Step{Kind: Forget, Place: b.placeOf(cmp.Or(b.blamed, pos))})
-	}
-}
 
 func (b *builder) isSubject(place path) bool {
 	return !place.isOpaque() && slices.Equal(b.now(place), b.subject)

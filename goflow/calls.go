@@ -30,9 +30,8 @@ type outcome struct {
 
 // An argument has been evaluated, and is ready for its parameter.
 type argument struct {
-	value    Operand
-	place    path   // nil if it isn't known
-	partedBy effect // what the callee may do that parts the parameter from that place
+	value Operand
+	bond
 }
 
 // staticCallee returns nil unless the call names one of the package's functions or methods.
@@ -188,11 +187,7 @@ func (b *builder) arguments(call *ast.CallExpr, r *routine, meanwhile effect) []
 		if arguments[index].value.Kind == Field {
 			arguments[index].value = b.snapshot(arguments[index].value)
 		}
-		if until, ok := b.standsFor(parameter, arguments[index].place); ok && (own|meanwhile)&until == 0 {
-			arguments[index].partedBy = until & r.effects
-		} else {
-			arguments[index].place = nil
-		}
+		arguments[index].bond = b.bondFor(parameter, arguments[index].place, own|meanwhile, r.effects)
 	}
 	return arguments
 }
@@ -202,7 +197,7 @@ func (b *builder) receiver(method *ast.SelectorExpr, r *routine, isStale bool) a
 	embedding := b.info.Selections[method].Index()
 	place, t := b.pathThrough(method.X, embedding[:len(embedding)-1])
 	if wantsPointer := isPointer(r.signature.Recv().Type()); wantsPointer && !isPointer(t) {
-		return argument{place: place.then(address{})}
+		return argument{bond: bond{place: place.then(address{})}}
 	} else if !wantsPointer && isPointer(t) {
 		place = place.then(deref{})
 	}
@@ -211,40 +206,14 @@ func (b *builder) receiver(method *ast.SelectorExpr, r *routine, isStale bool) a
 	} else if fields := embedding[:len(embedding)-1]; len(fields) > 0 {
 		value = b.entryOfType(t, value.fact.mapped(func(f *form) *form { return f.member(fields...) }), true)
 	}
-	return argument{value: value, place: place}
-}
-
-// standsFor reports whether a parameter has the value at that place, until there's one of these effects.
-func (p *program) standsFor(parameter *types.Var, place path) (until effect, ok bool) {
-	if place == nil || place.isOpaque() || !p.keepsFirstValue(parameter) {
-		return 0, false
-	}
-	switch t := parameter.Type(); t.Underlying().(type) {
-	case *types.Pointer, *types.Slice, *types.Map:
-		return p.movesOf(place.then(deref{})), p.linksToField(t)
-	case *types.Struct, *types.Array: // It's a copy, so it's only the same until either one changes.
-		if until = relinks | yields | p.movesOf(place); p.isInIndex[parameter] {
-			until |= pointed | p.cellsIn(t) | p.cellsRead(place.parted())
-		}
-		if p.holdsField(t) {
-			until |= disturbs
-		}
-		return until, true
-	case *types.Basic:
-		if until = p.cellsRead(place.parted()); until != 0 {
-			until |= yields
-		}
-		mayBeMode := len(place) > 1 && (place[len(place)-1] == member(p.field.Name()) || p.mayBePointedField(t))
-		return until, p.isInIndex[parameter] && p.onlyChangesAsWhole(parameter) && !mayBeMode
-	}
-	return 0, false
+	return argument{value, bond{place: place}}
 }
 
 func (b *builder) enter(call *ast.CallExpr, r *routine, arguments []argument, want outcome) {
 	callee := newFrame(r)
 	callee.caller, callee.calls = b.frame, append(slices.Clone(b.calls), b.placeOf(call.Lparen))
 	callee.isAsked, callee.blamed = b.isAsked || want.isAsked, b.blamed
-	callee.notesLosses = b.notesLosses
+	callee.pinner = b.pinner
 	if want.isAsked && !b.seesMode(r) {
 		callee.blamed = cmp.Or(b.blamed, call.Pos())
 	}
@@ -256,36 +225,25 @@ func (b *builder) enter(call *ast.CallExpr, r *routine, arguments []argument, wa
 	}
 	b.frame = callee
 	for index, parameter := range parametersOf(r.signature) {
-		b.bind(parameter, arguments[index])
+		b.bindValue(parameter, arguments[index].value)
+		b.bindPlace(parameter, arguments[index].bond)
 	}
 	b.body(want)
 	b.frame = callee.caller
 	b.subject = b.now(b.goal)
 }
 
-func (b *builder) bind(parameter *types.Var, given argument) {
-	if given.value.fact != nil { // The caller can't assign its variables until the call returns.
-		steady := *given.value.fact
-		steady.isMutable, given.value.fact = false, &steady
+// bindValue gives a parameter its mode and its fact.
+func (b *builder) bindValue(parameter *types.Var, value Operand) {
+	if value.fact != nil { // The caller can't assign its variables until the call returns.
+		frozen := *value.fact
+		frozen.isMutable, value.fact = false, &frozen
 	}
-	if given.value.Kind == Variable && b.keepsFirstValue(parameter) && b.isModeType(parameter.Type()) {
+	if value.Kind == Variable && b.keepsFirstValue(parameter) && b.isModeType(parameter.Type()) {
 		// Sharing the caller's variable lets the callee's tests narrow that too.
-		b.slots[parameter] = given.value
+		b.slots[parameter] = value
 	} else {
 		b.declare(parameter)
-		b.give(parameter, given.value)
-	}
-	if given.place != nil && given.partedBy == 0 {
-		b.bound[parameter] = given.place
-		return
-	}
-	if b.subject.dependsOn(parameter) {
-		b.reset(Operand{})
-	}
-	if given.place != nil && given.partedBy&(changes|changesOther) == 0 { // A copy with its own mode is never the same.
-		b.bound[parameter], b.partedBy[parameter] = given.place.then(pin{parameter}), given.partedBy
-		if b.goal.parted().dependsOn(parameter) {
-			b.notesLosses = new(bool)
-		}
+		b.give(parameter, value)
 	}
 }

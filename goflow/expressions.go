@@ -6,15 +6,6 @@ import (
 	"go/token"
 )
 
-// mayDisturb reports whether evaluating the expressions may change a mode, or where a path leads.
-func (b *builder) mayDisturb(expressions ...ast.Expr) bool {
-	return b.isDisturbedBy(b.effectsIn(expressions...))
-}
-
-func (b *builder) isDisturbedBy(effects effect) bool {
-	return effects&(disturbs|b.movesOf(b.subject)) != 0
-}
-
 // evaluate adds the steps for the expressions' side effects, in the order that Go runs them.
 func (b *builder) evaluate(expressions ...ast.Expr) {
 	for _, e := range expressions {

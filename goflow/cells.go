@@ -57,7 +57,7 @@ func (p *program) examineCells() {
 }
 
 // stepTo returns the variable or the member that an expression's path ends in, or nil.
-func (s *source) stepTo(e ast.Expr) any {
+func (s *loadStage) stepTo(e ast.Expr) any {
 	if selector, ok := ast.Unparen(e).(*ast.SelectorExpr); ok {
 		return member(selector.Sel.Name)
 	} else if v := s.variableOf(e); v != nil {

@@ -53,22 +53,6 @@ func (p *program) searchDecoders(call *ast.CallExpr) bool {
 	return slices.ContainsFunc(held.variables, p.isSuppliedDecoder)
 }
 
-// outsideName returns "" unless an expression names an imported function, or a method that may be imported.
-func (p *program) outsideName(e ast.Expr) string {
-	if instance, ok := ast.Unparen(e).(*ast.IndexExpr); ok {
-		e = instance.X
-	}
-	selector, ok := ast.Unparen(e).(*ast.SelectorExpr)
-	if !ok || !selector.Sel.IsExported() || p.variableOf(selector.Sel) != nil {
-		return ""
-	}
-	method, isMethod := p.info.Uses[selector.Sel].(*types.Func)
-	if isMethod && p.declared[method.Origin()] != nil || p.mayBeOwnMember(selector) && p.fields[selector.Sel.Name] != nil {
-		return ""
-	}
-	return selector.Sel.Name
-}
-
 // isSuppliedDecoder reports whether another package may put a function in a variable that looks like a decoder.
 func (p *program) isSuppliedDecoder(v *types.Var) bool {
 	isOpen := p.openParameters[v] || v.Exported() && (v.IsField() || v.Parent() == p.pkg.Scope())

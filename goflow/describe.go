@@ -26,15 +26,13 @@ type Description struct {
 
 // A program is a package together with the field that holds its mode.
 type program struct {
-	*source
-	field    *types.Var
+	*fieldStage
 	mentions []mention  // the constants that the flows refer to
 	serials  int        // how many variables the flows have
 	pending  []*routine // the starters that are still to be built
 	routineIndex
 
 	addressed owner // of the modes whose addresses are taken, if any are
-	usages    map[*types.Var]*usage
 
 	tables        []*table
 	hasFixedTable bool
@@ -45,12 +43,10 @@ type program struct {
 	keyForms      map[*types.Var][]*form // a cache for formsForKey
 	isListed      map[any]bool           // the identities of the modes that tracking needn't find
 
-	sentinels map[*types.Var]bool // see examineErrors
-	guesses   map[*routine]guess  // a cache for guessErrors
+	guesses map[*routine]guess // a cache for guessErrors
 
-	namedPointers map[*types.Var]path // see pointersIn
-	sources       map[*types.Var]sources
-	uses          map[use]*routine
+	sources map[*types.Var]sources
+	uses    map[use]*routine
 
 	cells       map[any]effect        // see cells.go
 	cellsOfType map[types.Type]effect // a cache for cellsIn
@@ -70,34 +66,24 @@ type program struct {
 	mapFillers     map[*ast.Ident]bool // see examineMapFillers
 	hasFillerValue bool                // whether one of those is used other than by calling it
 
-	typedBy                              map[types.Object]ast.Node // see lost.go
-	makeups                              map[types.Object]makeup   // a cache for makeupOfName
-	routes                               map[types.Type][]path     // a cache for routesIn
-	links                                map[types.Type]bool       // a cache for linksToField
-	parametersMayHold, parametersMayLink bool                      // what type parameters may stand for
 }
 
 // Describe fails if the package doesn't compile, or has no such field.
 func Describe(files []File, query Query) (Description, error) {
-	source, err := load(files, query.Tags)
+	loaded, err := load(files, query.Tags)
 	if err != nil {
 		return Description{}, err
 	}
-	source = source.withTypesRestored(query.Field)
-	chain, err := source.findField(query.Field)
+	variables := newVariableStage(loaded.withTypesRestored(query.Field))
+	field, err := newFieldStage(variables, query.Field)
 	if err != nil {
 		return Description{}, err
 	}
-	p := &program{source: source, field: chain[len(chain)-1], namedPointers: pointersIn(chain)}
-	p.examineUsages()
-	p.examineDeclarations()
-	p.examineErrors()
-	p.examineTypeArguments()
-	p.typeLostFields()
+	p := &program{fieldStage: field, guesses: map[*routine]guess{}}
 	p.examineMapFillers()
 	p.indexRoutines()
 	p.examineOpenParameters()
-	p.examineChain(chain)
+	p.examineChain(p.chain)
 	p.examineAddresses()
 	p.addLoopBodies()
 	p.examineSources()
@@ -132,7 +118,7 @@ func Describe(files []File, query Query) (Description, error) {
 		Escapes:          escapes,
 		Unattributed:     p.unattributed,
 		ChangeableTables: p.changeableTables(),
-		UncheckedImports: source.uncheckedImports(),
-		Skipped:          source.skipped,
+		UncheckedImports: p.uncheckedImports(),
+		Skipped:          p.skipped,
 	}, nil
 }

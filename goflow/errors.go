@@ -17,7 +17,7 @@ var (
 
 // typeOfNewError returns nil unless the expression makes an error that's never nil. A literal of an imported
 // type may be one.
-func (s *source) typeOfNewError(e ast.Expr) types.Type {
+func (s *loadStage) typeOfNewError(e ast.Expr) types.Type {
 	if s.callsErrorMaker(e) {
 		return errorType
 	}
@@ -35,16 +35,15 @@ func (s *source) typeOfNewError(e ast.Expr) types.Type {
 	return nil
 }
 
-// examineErrors finds the package's variables that always hold an error.
-func (p *program) examineErrors() {
-	p.sentinels, p.guesses = map[*types.Var]bool{}, map[*routine]guess{}
+func (p *variableStage) findSentinels() {
+	p.sentinels = map[*types.Var]bool{}
 	for v, value := range p.globals() {
 		mayChange := p.usageOf(v).isReassigned || p.usageOf(v).isShared || p.mayChangeItself(v)
 		p.sentinels[v] = p.typeOfNewError(value) != nil && !mayChange
 	}
 }
 
-func (p *program) isNeverNil(e ast.Expr) bool {
+func (p *variableStage) isNeverNil(e ast.Expr) bool {
 	return p.sentinels[p.variableOf(e)] || p.typeOfNewError(e) != nil
 }
 

@@ -25,7 +25,7 @@ func escapeFlow(place Place) Flow {
 }
 
 // uncheckedImports returns those whose writes to the field are never seen.
-func (s *source) uncheckedImports() (places []Place) {
+func (s *loadStage) uncheckedImports() (places []Place) {
 	for _, file := range s.files {
 		for _, spec := range file.Imports {
 			if isUnchecked(strings.Trim(spec.Path.Value, "\"`")) {

@@ -106,7 +106,7 @@ type Place struct {
 }
 
 // placeOf ignores //line comments, so that it names a line of the files that were read.
-func (s *source) placeOf(pos token.Pos) Place {
+func (s *loadStage) placeOf(pos token.Pos) Place {
 	position := s.fset.PositionFor(pos, false)
 	return Place{File: position.Filename, Line: position.Line}
 }

@@ -25,7 +25,7 @@ func pointersIn(chain []*types.Var) map[*types.Var]path {
 }
 
 // routesIn returns the steps to each mode field that's stored inside a value of this type.
-func (p *program) routesIn(t types.Type) []path {
+func (p *fieldStage) routesIn(t types.Type) []path {
 	if routes, ok := p.routes[t]; ok {
 		return routes
 	}
@@ -56,17 +56,17 @@ func (p *program) routesIn(t types.Type) []path {
 	return routes
 }
 
-func (p *program) holdsField(t types.Type) bool { return len(p.routesIn(t)) > 0 }
+func (p *fieldStage) holdsField(t types.Type) bool { return len(p.routesIn(t)) > 0 }
 
 // linksToField reports whether a type leads to a mode field through a pointer, a slice or a map.
-func (p *program) linksToField(t types.Type) bool {
+func (p *fieldStage) linksToField(t types.Type) bool {
 	if _, ok := p.links[t]; !ok {
 		p.links[t] = p.searchLinks(t, map[types.Type]bool{})
 	}
 	return p.links[t]
 }
 
-func (p *program) searchLinks(t types.Type, seen map[types.Type]bool) bool {
+func (p *fieldStage) searchLinks(t types.Type, seen map[types.Type]bool) bool {
 	if seen[t] {
 		return false
 	}
@@ -86,11 +86,9 @@ func (p *program) searchLinks(t types.Type, seen map[types.Type]bool) bool {
 	return isTypeParameter(t) && p.parametersMayLink
 }
 
-// examineTypeArguments notes whether generic code is ever given a controller. If so, any type
-// parameter may stand for one.
-func (p *program) examineTypeArguments() {
-	p.routes, p.links = map[types.Type][]path{}, map[types.Type]bool{}
-	var mayHold, mayLink bool
+// searchTypeArguments reports whether generic code is ever given a controller, or a link to one. If so, any type
+// parameter may stand for that.
+func (p *fieldStage) searchTypeArguments() (mayHold, mayLink bool) {
 	for name, instance := range p.info.Instances {
 		if p.isImported(p.info.Uses[name]) {
 			continue
@@ -107,8 +105,5 @@ func (p *program) examineTypeArguments() {
 			}
 		}
 	})
-	p.parametersMayHold, p.parametersMayLink = mayHold, mayLink
-	clear(p.routes)
-	clear(p.links)
-	clear(p.makeups)
+	return mayHold, mayLink
 }

@@ -44,19 +44,19 @@ func (u unreadImports) Import(path string) (*types.Package, error) {
 }
 
 // isImported is true of the parts of atomicPointer. go/types finds no object for other imported names.
-func (s *source) isImported(object types.Object) bool {
+func (s *loadStage) isImported(object types.Object) bool {
 	return object != nil && object.Pkg() != nil && object.Pkg() != s.pkg
 }
 
 // calledPackage returns the import path for a call such as fmt.Println(), or else "".
-func (s *source) calledPackage(call *ast.CallExpr) string {
+func (s *loadStage) calledPackage(call *ast.CallExpr) string {
 	if selector, ok := ast.Unparen(call.Fun).(*ast.SelectorExpr); ok {
 		return s.packageOf(selector)
 	}
 	return ""
 }
 
-func (s *source) packageOf(selector *ast.SelectorExpr) string {
+func (s *loadStage) packageOf(selector *ast.SelectorExpr) string {
 	name, _ := selector.X.(*ast.Ident)
 	if imported, ok := s.info.Uses[name].(*types.PkgName); ok {
 		return imported.Imported().Path()
@@ -65,7 +65,7 @@ func (s *source) packageOf(selector *ast.SelectorExpr) string {
 }
 
 // callsImported reports whether an expression is a call of that package's function.
-func (s *source) callsImported(e ast.Expr, path, name string) bool {
+func (s *loadStage) callsImported(e ast.Expr, path, name string) bool {
 	call, ok := ast.Unparen(e).(*ast.CallExpr)
 	return ok && s.calledPackage(call) == path && s.calledName(call).Name == name
 }
@@ -79,19 +79,21 @@ const atomicPointer = `package atomic
 	func (*Pointer[T]) Swap(*T) *T { return nil }
 	func (*Pointer[T]) CompareAndSwap(_, _ *T) bool { return false }`
 
-func (s *source) namesAtomicPointer(selector *ast.SelectorExpr) bool {
+func (s *loadStage) namesAtomicPointer(selector *ast.SelectorExpr) bool {
 	return s.packageOf(selector) == "sync/atomic" && selector.Sel.Name == "Pointer"
 }
 
 // iteratesLikeRange is true of an iterator that gives a loop what its collection would, in some order.
-func (s *source) iteratesLikeRange(call *ast.CallExpr) bool {
+func (s *loadStage) iteratesLikeRange(call *ast.CallExpr) bool {
 	return s.callsIterator(call, "All", "Backward", "Keys")
 }
 
 // iteratesOverValues is true of one that leaves out the keys.
-func (s *source) iteratesOverValues(call *ast.CallExpr) bool { return s.callsIterator(call, "Values") }
+func (s *loadStage) iteratesOverValues(call *ast.CallExpr) bool {
+	return s.callsIterator(call, "Values")
+}
 
-func (s *source) callsIterator(call *ast.CallExpr, names ...string) bool {
+func (s *loadStage) callsIterator(call *ast.CallExpr, names ...string) bool {
 	path := s.calledPackage(call)
 	return (path == "slices" || path == "maps") && slices.Contains(names, s.calledName(call).Name)
 }
@@ -115,24 +117,24 @@ var (
 func isWaitingName(name string) bool { return slices.Contains(waitingMethods, name) }
 
 // isPrinting is true of a call that only formats its arguments. That's wrongly so of fmt.Append and its like.
-func (s *source) isPrinting(call *ast.CallExpr) bool {
+func (s *loadStage) isPrinting(call *ast.CallExpr) bool {
 	return slices.Contains(printingPackages, s.calledPackage(call)) && !scanners.MatchString(s.calledName(call).Name)
 }
 
 // setsThroughPointer is true of the one call that counts as printing, and yet writes to its argument.
-func (s *source) setsThroughPointer(call *ast.CallExpr) bool {
+func (s *loadStage) setsThroughPointer(call *ast.CallExpr) bool {
 	return s.callsImported(call, "errors", "As")
 }
 
 func isCalledByPrinting(method string) bool { return slices.Contains(methodsOfPrinting, method) }
 
 // neverRecovers is true of a deferred call that can't stop a panic.
-func (s *source) neverRecovers(call *ast.CallExpr) bool {
+func (s *loadStage) neverRecovers(call *ast.CallExpr) bool {
 	name := s.calledName(call)
 	return name != nil && cleanups.MatchString(name.Name) || slices.Contains(printingPackages, s.calledPackage(call))
 }
 
-func (s *source) neverReturns(call *ast.CallExpr) bool {
+func (s *loadStage) neverReturns(call *ast.CallExpr) bool {
 	name := s.calledName(call)
 	if builtin, ok := s.info.Uses[name].(*types.Builtin); ok {
 		return builtin.Name() == "panic"
@@ -149,17 +151,17 @@ func (s *source) neverReturns(call *ast.CallExpr) bool {
 // Errors and lookup tables.
 
 // callsErrorMaker is true of a call whose error is never nil.
-func (s *source) callsErrorMaker(e ast.Expr) bool {
+func (s *loadStage) callsErrorMaker(e ast.Expr) bool {
 	return s.callsImported(e, "errors", "New") || s.callsImported(e, "fmt", "Errorf")
 }
 
 // callsContains is true of the only import that a fixed table may be given to. It calls no method of its arguments.
-func (s *source) callsContains(call *ast.CallExpr) bool {
+func (s *loadStage) callsContains(call *ast.CallExpr) bool {
 	return s.callsImported(call, "slices", "Contains")
 }
 
 // maySearchSlice reports whether a call may compare its second argument with the elements of its first.
-func (s *source) maySearchSlice(call *ast.CallExpr) bool {
+func (s *loadStage) maySearchSlice(call *ast.CallExpr) bool {
 	return s.calledPackage(call) == "slices" && len(call.Args) == 2
 }
 
@@ -168,7 +170,7 @@ func (s *source) maySearchSlice(call *ast.CallExpr) bool {
 // isUnchecked is true of a package that lets code write to a field without naming its type.
 func isUnchecked(path string) bool { return path == "reflect" || path == "unsafe" }
 
-func (s *source) namesMapFiller(selector *ast.SelectorExpr) bool {
+func (s *loadStage) namesMapFiller(selector *ast.SelectorExpr) bool {
 	return s.packageOf(selector) == "maps" && (selector.Sel.Name == "Copy" || selector.Sel.Name == "Insert")
 }
 
@@ -193,6 +195,6 @@ func isDecoderType(t types.Type) bool {
 }
 
 // onlyDecodesIntoLast is true of a decoder that leaves all but its last argument alone.
-func (s *source) onlyDecodesIntoLast(call *ast.CallExpr) bool {
+func (s *loadStage) onlyDecodesIntoLast(call *ast.CallExpr) bool {
 	return standardCodecs.MatchString(s.calledPackage(call))
 }

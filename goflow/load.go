@@ -21,8 +21,8 @@ type File struct {
 	Content []byte
 }
 
-// A source is a package that has been parsed and type-checked.
-type source struct {
+// A loadStage is a package that has been parsed and type-checked.
+type loadStage struct {
 	fset    *token.FileSet
 	files   []*ast.File
 	skipped []string // the files that build constraints leave out
@@ -31,8 +31,8 @@ type source struct {
 	fields  map[string][]*types.Var // of every struct, by name
 }
 
-func load(files []File, tags []string) (*source, error) {
-	s := &source{fset: token.NewFileSet()}
+func load(files []File, tags []string) (*loadStage, error) {
+	s := &loadStage{fset: token.NewFileSet()}
 	for _, file := range files {
 		isBuilt, err := matchesConstraints(file, tags)
 		if err != nil {
@@ -92,7 +92,7 @@ func matchesConstraints(file File, tags []string) (bool, error) {
 }
 
 // check returns the first type error that isn't just a result of leaving the imports unread.
-func (s *source) check(told hints, more ...*ast.File) error {
+func (s *loadStage) check(told hints, more ...*ast.File) error {
 	s.info = &types.Info{
 		Types:      map[ast.Expr]types.TypeAndValue{},
 		Instances:  map[*ast.Ident]types.Instance{},
@@ -120,7 +120,7 @@ func (s *source) check(told hints, more ...*ast.File) error {
 	return s.firstRealError(s.checkSkipped())
 }
 
-func (s *source) firstRealError(problems []types.Error) error {
+func (s *loadStage) firstRealError(problems []types.Error) error {
 	// go/types can't find a member that's promoted from an imported type, such as sync.Mutex's Lock.
 	mayBePromoted := map[token.Pos]bool{}
 	s.inspect(func(node ast.Node) {
@@ -139,7 +139,7 @@ func (s *source) firstRealError(problems []types.Error) error {
 
 // checkSkipped checks each expression that go/types passed over because of an imported value beside it,
 // such as the bound in hw.Buffer[:t.next()].
-func (s *source) checkSkipped() (problems []types.Error) {
+func (s *loadStage) checkSkipped() (problems []types.Error) {
 	notExpressions := map[ast.Node]bool{}
 	s.inspect(func(node ast.Node) {
 		switch node := node.(type) {
@@ -163,7 +163,7 @@ func (s *source) checkSkipped() (problems []types.Error) {
 }
 
 // isSkipped reports whether an expression has names, and go/types has looked up none of them.
-func (s *source) isSkipped(e ast.Expr) (hasNames bool) {
+func (s *loadStage) isSkipped(e ast.Expr) (hasNames bool) {
 	for node := range ast.Preorder(e) {
 		if name, ok := node.(*ast.Ident); ok && name.Name != "_" {
 			if _, isDefined := s.info.Defs[name]; isDefined || s.info.Uses[name] != nil {
@@ -177,7 +177,7 @@ func (s *source) isSkipped(e ast.Expr) (hasNames bool) {
 
 // uncheckedLiteral fails if go/types skipped a function, as it does in the key of an imported map. It
 // can't be checked later, since CheckExpr stops at the first error.
-func (s *source) uncheckedLiteral() (err error) {
+func (s *loadStage) uncheckedLiteral() (err error) {
 	s.inspect(func(node ast.Node) {
 		if literal, ok := node.(*ast.FuncLit); ok && err == nil && s.isLost(literal) {
 			err = fmt.Errorf("%s: this function can't be checked without the imports", s.fset.Position(node.Pos()))

@@ -25,10 +25,10 @@ import (
 //   - sharesFieldsName: it may just as well be an import's, as a tar.Header's Mode is. It never narrows, but assigning
 //     it still counts.
 
-func (s *source) isLost(e ast.Expr) bool { return isLostType(s.typeOf(e)) }
+func (s *loadStage) isLost(e ast.Expr) bool { return isLostType(s.typeOf(e)) }
 
 // typeLostFields is the second of those.
-func (p *program) typeLostFields() {
+func (p *fieldStage) typeLostFields() {
 	hasAny := false
 	p.inspect(func(node ast.Node) {
 		if e, ok := node.(ast.Expr); ok && p.selectsLostField(e) {
@@ -54,7 +54,7 @@ func (p *program) typeLostFields() {
 }
 
 // typeAsMode gives the field's type to an untyped constant of its kind, as go/types would have.
-func (p *program) typeAsMode(value ast.Expr) {
+func (p *fieldStage) typeAsMode(value ast.Expr) {
 	known := p.info.Types[value]
 	basic, isBasic := known.Type.(*types.Basic)
 	isUntyped := isBasic && basic.Info()&types.IsUntyped != 0 && known.Value != nil
@@ -65,27 +65,45 @@ func (p *program) typeAsMode(value ast.Expr) {
 }
 
 // mayBeOwnMember reports whether a selector that go/types couldn't look up may name something of ours.
-func (p *program) mayBeOwnMember(selector *ast.SelectorExpr) bool {
+func (p *fieldStage) mayBeOwnMember(selector *ast.SelectorExpr) bool {
 	return p.info.Uses[selector.Sel] == nil &&
 		(!selector.Sel.IsExported() || types.IsInterface(p.typeOf(selector.X)) || p.lostMakeup(selector.X) != 0)
 }
 
+// outsideName returns "" unless an expression names an imported function, or a method that may be imported.
+func (p *fieldStage) outsideName(e ast.Expr) string {
+	if instance, ok := ast.Unparen(e).(*ast.IndexExpr); ok {
+		e = instance.X
+	}
+	selector, ok := ast.Unparen(e).(*ast.SelectorExpr)
+	if !ok || !selector.Sel.IsExported() || p.variableOf(selector.Sel) != nil {
+		return ""
+	}
+	method, isMethod := p.info.Uses[selector.Sel].(*types.Func)
+	if isMethod && p.ownMethods[method.Origin()] || p.mayBeOwnMember(selector) && p.fields[selector.Sel.Name] != nil {
+		return ""
+	}
+	return selector.Sel.Name
+}
+
 // onlyFieldNamed returns nil unless the name is unexported, and just one of the package's structs has such a field.
-func (s *source) onlyFieldNamed(name *ast.Ident) *types.Var {
+func (s *loadStage) onlyFieldNamed(name *ast.Ident) *types.Var {
 	if fields := s.fields[name.Name]; len(fields) == 1 && !name.IsExported() {
 		return fields[0]
 	}
 	return nil
 }
 
-func (p *program) selectsLostField(e ast.Expr) bool {
+func (p *fieldStage) selectsLostField(e ast.Expr) bool {
 	selector, ok := ast.Unparen(e).(*ast.SelectorExpr)
 	return ok && selector.Sel.Name == p.field.Name() && p.mayBeOwnMember(selector)
 }
 
-func (p *program) countsAsField(e ast.Expr) bool { return p.selectsField(e) || p.selectsLostField(e) }
+func (p *fieldStage) countsAsField(e ast.Expr) bool {
+	return p.selectsField(e) || p.selectsLostField(e)
+}
 
-func (p *program) sharesFieldsName(e ast.Expr) bool {
+func (p *fieldStage) sharesFieldsName(e ast.Expr) bool {
 	selector, ok := ast.Unparen(e).(*ast.SelectorExpr)
 	return ok && selector.Sel.Name == p.field.Name() && p.info.Uses[selector.Sel] == nil && p.packageOf(selector) == ""
 }
@@ -93,7 +111,7 @@ func (p *program) sharesFieldsName(e ast.Expr) bool {
 // Each of the rest answers one later question, for a value, a selector or a variable that's still lost.
 
 // lostTargetMayHoldField says what an assignment overwrites. It's true of a controller, or a part with the field.
-func (p *program) lostTargetMayHoldField(target ast.Expr) bool {
+func (p *fieldStage) lostTargetMayHoldField(target ast.Expr) bool {
 	switch e := ast.Unparen(target).(type) {
 	case *ast.StarExpr:
 		return p.lostMakeup(e)&controller != 0
@@ -120,7 +138,7 @@ func (b *builder) pathOfLostMember(e *ast.SelectorExpr) path {
 }
 
 // trailOfLostMember says which field a selector takes, for telling controllers apart.
-func (p *program) trailOfLostMember(whole trail, name *ast.Ident) trail {
+func (p *fieldStage) trailOfLostMember(whole trail, name *ast.Ident) trail {
 	found, indexes, _ := types.LookupFieldOrMethod(whole.valueType, true, p.pkg, name.Name)
 	if _, isField := found.(*types.Var); isField {
 		return whole.through(indexes...)
@@ -132,7 +150,7 @@ func (p *program) trailOfLostMember(whole trail, name *ast.Ident) trail {
 }
 
 // lostCells says which indexes a value may hold or lead to. See cells.go.
-func (p *program) lostCells(e ast.Expr) effect {
+func (p *fieldStage) lostCells(e ast.Expr) effect {
 	if p.lostMakeup(e)&ownType != 0 {
 		return allCells
 	}
@@ -141,7 +159,7 @@ func (p *program) lostCells(e ast.Expr) effect {
 
 // keptType says which facts a variable can keep. It's its type, even if that's lost in err := errors.New("") or
 // err := ErrBusy.
-func (p *program) keptType(v *types.Var) types.Type {
+func (p *variableStage) keptType(v *types.Var) types.Type {
 	if value, ok := p.typedBy[v].(ast.Expr); ok && isLostType(v.Type()) {
 		if sentinel := p.variableOf(value); p.sentinels[sentinel] {
 			return p.keptType(sentinel)

@@ -19,63 +19,15 @@ const (
 	decodable                     // as controller, but not by way of a call that only looks at it, such as json.Marshal
 )
 
-// examineDeclarations notes the code that each name gets its type from.
-func (p *program) examineDeclarations() {
-	p.typedBy, p.makeups = map[types.Object]ast.Node{}, map[types.Object]makeup{}
-	declare := func(name ast.Expr, source ast.Node) {
-		if ident, ok := name.(*ast.Ident); ok && p.info.Defs[ident] != nil {
-			p.typedBy[p.info.Defs[ident]] = source
-		}
-	}
-	declareEach := func(names, sources []ast.Expr) {
-		for index, name := range names {
-			declare(name, sources[min(index, len(sources)-1)])
-		}
-	}
-	p.inspect(func(node ast.Node) {
-		switch node := node.(type) {
-		case *ast.Field:
-			for _, name := range node.Names {
-				declare(name, node.Type)
-			}
-			if node.Names == nil { // An embedded field is declared by the name of its type.
-				for inner := range ast.Preorder(node.Type) {
-					if name, ok := inner.(*ast.Ident); ok {
-						declare(name, node.Type)
-					}
-				}
-			}
-		case *ast.TypeSpec:
-			declare(node.Name, node.Type)
-		case *ast.FuncDecl:
-			declare(node.Name, node.Type)
-		case *ast.ValueSpec:
-			if node.Type != nil {
-				declareEach(namesOf(node), []ast.Expr{node.Type})
-			} else if node.Values != nil {
-				declareEach(namesOf(node), node.Values)
-			}
-		case *ast.AssignStmt:
-			declareEach(node.Lhs, node.Rhs)
-		case *ast.RangeStmt:
-			declareEach(targetsOf(node), []ast.Expr{node.X})
-		case *ast.CaseClause:
-			if v := p.info.Implicits[node]; v != nil && len(node.List) == 1 {
-				p.typedBy[v] = node.List[0]
-			}
-		}
-	})
-}
-
 // lostMakeup is 0 for an expression whose type is known.
-func (p *program) lostMakeup(e ast.Expr) makeup {
+func (p *fieldStage) lostMakeup(e ast.Expr) makeup {
 	if !p.isLost(e) {
 		return 0
 	}
 	return p.makeupOf(e)
 }
 
-func (p *program) makeupOf(root ast.Node) (all makeup) {
+func (p *fieldStage) makeupOf(root ast.Node) (all makeup) {
 	ast.Inspect(root, func(node ast.Node) bool {
 		e, isExpression := node.(ast.Expr)
 		if !isExpression {
@@ -116,7 +68,7 @@ func (p *program) makeupOf(root ast.Node) (all makeup) {
 	return all
 }
 
-func (p *program) makeupOfMember(selector *ast.SelectorExpr) (all makeup) {
+func (p *fieldStage) makeupOfMember(selector *ast.SelectorExpr) (all makeup) {
 	t, fields := p.typeOf(selector.X), p.fields[selector.Sel.Name]
 	switch {
 	case p.info.Uses[selector.Sel] != nil:
@@ -133,7 +85,7 @@ func (p *program) makeupOfMember(selector *ast.SelectorExpr) (all makeup) {
 	return all
 }
 
-func (p *program) makeupOfName(object types.Object) makeup {
+func (p *fieldStage) makeupOfName(object types.Object) makeup {
 	switch instance := object.(type) {
 	case *types.Var:
 		object = instance.Origin()
@@ -147,7 +99,7 @@ func (p *program) makeupOfName(object types.Object) makeup {
 	return p.makeups[object]
 }
 
-func (p *program) makeupOfType(t types.Type, seen map[types.Type]bool) (found makeup, isPartlyLost bool) {
+func (p *fieldStage) makeupOfType(t types.Type, seen map[types.Type]bool) (found makeup, isPartlyLost bool) {
 	if isLostType(t) || seen[t] {
 		return 0, isLostType(t)
 	}
@@ -189,7 +141,7 @@ func (p *program) makeupOfType(t types.Type, seen map[types.Type]bool) (found ma
 
 // lostTypeArguments returns the code that gives a generic function or type of ours its type arguments,
 // if go/types couldn't work all of them out.
-func (p *program) lostTypeArguments(node ast.Node) []ast.Expr {
+func (p *fieldStage) lostTypeArguments(node ast.Node) []ast.Expr {
 	var generic ast.Expr
 	var arguments []ast.Expr
 	switch node := node.(type) {
@@ -212,7 +164,7 @@ func (p *program) lostTypeArguments(node ast.Node) []ast.Expr {
 
 // mayReturnArgument is false of an imported call whose result is known not to be a controller that it's given.
 // That of a method or a function value can't have its argument's type, as those aren't generic.
-func (p *program) mayReturnArgument(call *ast.CallExpr) bool {
+func (p *fieldStage) mayReturnArgument(call *ast.CallExpr) bool {
 	name, path := p.outsideName(call.Fun), p.calledPackage(call)
 	_, isSelector := ast.Unparen(call.Fun).(*ast.SelectorExpr)
 	if name != "" && isSelector && path == "" || p.variableOrField(call.Fun) != nil {

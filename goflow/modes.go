@@ -32,12 +32,6 @@ func (p *program) mentionIn(e ast.Expr) (mention, bool) {
 	return found, isConstant && p.isModeType(p.typeOf(e))
 }
 
-// hasOwnType is false if the field has a plain type such as int, whose constants may mean anything.
-func (p *program) hasOwnType() bool {
-	_, isNamed := types.Unalias(p.field.Type()).(*types.Named)
-	return isNamed
-}
-
 // declaredModes returns the package's constants of the field's own type, in source order.
 func (p *program) declaredModes() []mention {
 	if !p.hasOwnType() {
@@ -107,13 +101,6 @@ func (p *program) literal(m mention) Operand {
 }
 
 func (p *program) zero() Operand { return p.literal(mention{value: p.zeroValue()}) }
-
-func (p *program) zeroValue() constant.Value {
-	if p.field.Type().Underlying().(*types.Basic).Info()&types.IsString != 0 {
-		return constant.MakeString("")
-	}
-	return constant.MakeInt64(0)
-}
 
 // storedConstants returns the constants that the flows' assignments may get, even through variables.
 // That includes those that such a variable is tested for, unless they're excluded. storesAny says that

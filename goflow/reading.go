@@ -143,7 +143,7 @@ func (p *program) writtenFact(m mention) *fact {
 }
 
 // selected returns the field that a selector takes from a struct.
-func (s *source) selected(whole *form, selector *ast.SelectorExpr) *form {
+func (s *loadStage) selected(whole *form, selector *ast.SelectorExpr) *form {
 	if selection := s.info.Selections[selector]; selection != nil && selection.Kind() == types.FieldVal {
 		return whole.member(selection.Index()...)
 	}

@@ -31,7 +31,7 @@ type hints struct {
 }
 
 // hintsAfter returns what the package's types show, now that it has been checked with the earlier hints.
-func (s *source) hintsAfter(earlier hints, field *types.Var) hints {
+func (s *loadStage) hintsAfter(earlier hints, field *types.Var) hints {
 	found := hints{standIns{}, map[token.Pos]bool{}, earlier.usesAtomicPointer}
 	maps.Copy(found.isMode, earlier.isMode)
 	for _, v := range s.lostVariablesStoredIn(field) {
@@ -57,7 +57,7 @@ const modeAlias = "_statemapMode"
 
 // withTypesRestored goes on until there are no new hints, since one type may show the next. It leaves the types lost if
 // the package can't be checked with them.
-func (s *source) withTypesRestored(fieldName string) *source {
+func (s *loadStage) withTypesRestored(fieldName string) *loadStage {
 	var tried hints
 	for {
 		chain, err := s.findField(fieldName)
@@ -73,7 +73,7 @@ func (s *source) withTypesRestored(fieldName string) *source {
 		name := types.TypeString(field.Type(), types.RelativeTo(s.pkg))
 		declaration := fmt.Sprintf("package %s; type %s = %s", s.pkg.Name(), modeAlias, name)
 		alias, err := parser.ParseFile(s.fset, "", declaration, 0)
-		again := &source{fset: s.fset, files: s.files, skipped: s.skipped}
+		again := &loadStage{fset: s.fset, files: s.files, skipped: s.skipped}
 		if err != nil || again.check(found, alias) != nil {
 			return s
 		}
@@ -95,7 +95,7 @@ func typedAs(e ast.Expr, results ...ast.Expr) ast.Expr {
 func emptyInterface() ast.Expr { return &ast.InterfaceType{Methods: &ast.FieldList{}} }
 
 // typeResults adds the stand-ins for what comes out of an assertion or a standard iterator.
-func (s *source) typeResults(node ast.Node, found standIns) {
+func (s *loadStage) typeResults(node ast.Node, found standIns) {
 	switch node := node.(type) {
 	case *ast.TypeAssertExpr:
 		if node.Type != nil && !s.isLost(node.Type) && s.isLost(node.X) {
@@ -115,7 +115,7 @@ func (s *source) typeResults(node ast.Node, found standIns) {
 }
 
 // typeModes adds a stand-in for what the variables at these positions are declared from.
-func (s *source) typeModes(node ast.Node, isMode map[token.Pos]bool, found standIns) {
+func (s *loadStage) typeModes(node ast.Node, isMode map[token.Pos]bool, found standIns) {
 	isWanted := func(name ast.Expr) bool { return name != nil && isMode[name.Pos()] }
 	typeFor := func(name ast.Expr) ast.Expr {
 		if isWanted(name) {
@@ -150,7 +150,7 @@ func (s *source) typeModes(node ast.Node, isMode map[token.Pos]bool, found stand
 // lostVariablesStoredIn returns those whose values get to the field with no conversion. Go only allows that if
 // they have the field's type. It can't go by their sources, which need the final types, and include what only may be
 // given.
-func (s *source) lostVariablesStoredIn(field *types.Var) (lost []*types.Var) {
+func (s *loadStage) lostVariablesStoredIn(field *types.Var) (lost []*types.Var) {
 	copiedTo := map[*types.Var][]*types.Var{}
 	s.forEachTransfer(func(t transfer) {
 		takers := s.certainTakers(t)
@@ -177,7 +177,7 @@ func (s *source) lostVariablesStoredIn(field *types.Var) (lost []*types.Var) {
 }
 
 // certainTakers returns the variables that a transfer is known to copy its values to, just as they are.
-func (s *source) certainTakers(t transfer) []*types.Var {
+func (s *loadStage) certainTakers(t transfer) []*types.Var {
 	switch at := t.at.(type) {
 	case *ast.AssignStmt, *ast.ValueSpec:
 		targets, _ := targetsAndValues(at) // There are none for += and its like.
@@ -194,7 +194,7 @@ func (s *source) certainTakers(t transfer) []*types.Var {
 }
 
 // variablesIn returns the variable, the field or the results that each expression is, or nil in its place.
-func (s *source) variablesIn(values []ast.Expr) (found []*types.Var) {
+func (s *loadStage) variablesIn(values []ast.Expr) (found []*types.Var) {
 	for _, value := range values {
 		switch e := ast.Unparen(value).(type) {
 		case *ast.CallExpr:

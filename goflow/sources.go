@@ -85,7 +85,7 @@ func (f *filler) shareInsertions() {
 }
 
 // identFor makes up an expression for a variable that has no name.
-func (s *source) identFor(v *types.Var) ast.Expr {
+func (s *loadStage) identFor(v *types.Var) ast.Expr {
 	ident := ast.NewIdent("_")
 	s.info.Uses[ident] = v
 	return ident

@@ -11,7 +11,7 @@ import (
 // This file has the plain questions about the code, which need nothing but its syntax and what go/types made of it.
 
 // inspect visits every node of the package in source order.
-func (s *source) inspect(visit func(ast.Node)) {
+func (s *loadStage) inspect(visit func(ast.Node)) {
 	for _, file := range s.files {
 		for node := range ast.Preorder(file) {
 			visit(node)
@@ -30,7 +30,7 @@ func walkOutsideLiterals(root ast.Node, visit func(ast.Node)) {
 }
 
 // globals yields each of the package's variables that's declared with a value of its own.
-func (s *source) globals() iter.Seq2[*types.Var, ast.Expr] {
+func (s *loadStage) globals() iter.Seq2[*types.Var, ast.Expr] {
 	return func(yield func(*types.Var, ast.Expr) bool) {
 		for _, file := range s.files {
 			for _, declaration := range file.Decls {
@@ -47,6 +47,19 @@ func (s *source) globals() iter.Seq2[*types.Var, ast.Expr] {
 			}
 		}
 	}
+}
+
+func (s *loadStage) methodsWithBodies() map[*types.Func]bool {
+	found := map[*types.Func]bool{}
+	for _, file := range s.files {
+		for _, declaration := range file.Decls {
+			if function, ok := declaration.(*ast.FuncDecl); ok && function.Recv != nil && function.Body != nil {
+				method, _ := s.info.Defs[function.Name].(*types.Func)
+				found[method] = true
+			}
+		}
+	}
+	return found
 }
 
 func variableSpecs(s ast.Stmt) (specs []*ast.ValueSpec) {
@@ -158,7 +171,7 @@ var opposite = map[token.Token]token.Token{
 }
 
 // typeOf returns the invalid type for an expression whose type depends on an import.
-func (s *source) typeOf(e ast.Expr) types.Type {
+func (s *loadStage) typeOf(e ast.Expr) types.Type {
 	t := s.info.TypeOf(e)
 	if t == nil {
 		return types.Typ[types.Invalid]
@@ -171,14 +184,14 @@ func (s *source) typeOf(e ast.Expr) types.Type {
 	return t
 }
 
-func (s *source) isNil(e ast.Expr) bool {
+func (s *loadStage) isNil(e ast.Expr) bool {
 	name, _ := ast.Unparen(e).(*ast.Ident)
 	_, isNil := s.info.Uses[name].(*types.Nil)
 	return isNil
 }
 
 // variableOf returns the variable that an expression names or declares, or nil.
-func (s *source) variableOf(e ast.Expr) *types.Var {
+func (s *loadStage) variableOf(e ast.Expr) *types.Var {
 	ident, ok := ast.Unparen(e).(*ast.Ident)
 	if !ok {
 		return nil
@@ -188,7 +201,7 @@ func (s *source) variableOf(e ast.Expr) *types.Var {
 }
 
 // variableOrField is variableOf, but also returns the field that an expression selects.
-func (s *source) variableOrField(e ast.Expr) *types.Var {
+func (s *loadStage) variableOrField(e ast.Expr) *types.Var {
 	if selector, ok := ast.Unparen(e).(*ast.SelectorExpr); ok {
 		return s.variableOf(selector.Sel)
 	}
@@ -196,7 +209,7 @@ func (s *source) variableOrField(e ast.Expr) *types.Var {
 }
 
 // wholeOf returns k for k.floor, k[0] and k[:], if k may be a struct or an array.
-func (s *source) wholeOf(part ast.Expr) *types.Var {
+func (s *loadStage) wholeOf(part ast.Expr) *types.Var {
 	var whole ast.Expr
 	switch part := ast.Unparen(part).(type) {
 	case *ast.SelectorExpr:
@@ -220,7 +233,7 @@ func (s *source) wholeOf(part ast.Expr) *types.Var {
 }
 
 // addressTakenBy returns x for &x, and for x.f where the method f takes a pointer to x or into it.
-func (s *source) addressTakenBy(node ast.Node) ast.Expr {
+func (s *loadStage) addressTakenBy(node ast.Node) ast.Expr {
 	switch node := node.(type) {
 	case *ast.UnaryExpr:
 		if node.Op == token.AND {
@@ -237,7 +250,7 @@ func (s *source) addressTakenBy(node ast.Node) ast.Expr {
 }
 
 // calledName returns f for f(), f[T]() and x.f(). It's nil for T.f(x), which counts as calling a value.
-func (s *source) calledName(call *ast.CallExpr) *ast.Ident {
+func (s *loadStage) calledName(call *ast.CallExpr) *ast.Ident {
 	callee := ast.Unparen(call.Fun)
 	switch instance := callee.(type) {
 	case *ast.IndexExpr:
@@ -256,14 +269,14 @@ func (s *source) calledName(call *ast.CallExpr) *ast.Ident {
 	return nil
 }
 
-func (s *source) callsBuiltin(call *ast.CallExpr, name string) bool {
+func (s *loadStage) callsBuiltin(call *ast.CallExpr, name string) bool {
 	return s.info.Uses[s.calledName(call)] == types.Universe.Lookup(name)
 }
 
-func (s *source) callsLen(call *ast.CallExpr) bool { return s.callsBuiltin(call, "len") }
+func (s *loadStage) callsLen(call *ast.CallExpr) bool { return s.callsBuiltin(call, "len") }
 
 // mayGiveSeveral reports whether a call's arguments may be the results of one other call.
-func (s *source) mayGiveSeveral(arguments []ast.Expr) bool {
+func (s *loadStage) mayGiveSeveral(arguments []ast.Expr) bool {
 	if len(arguments) != 1 {
 		return false
 	}

@@ -26,7 +26,7 @@ type transfer struct {
 }
 
 // forEachTransfer goes in source order, but leaves the return statements until last.
-func (s *source) forEachTransfer(visit func(transfer)) {
+func (s *loadStage) forEachTransfer(visit func(transfer)) {
 	var returns []transfer
 	s.inspect(func(node ast.Node) {
 		switch node := node.(type) {
@@ -58,7 +58,7 @@ func (s *source) forEachTransfer(visit func(transfer)) {
 	}
 }
 
-func (s *source) forEachElement(literal *ast.CompositeLit, visit func(transfer)) {
+func (s *loadStage) forEachElement(literal *ast.CompositeLit, visit func(transfer)) {
 	structure, isStruct := pointee(s.typeOf(literal)).Underlying().(*types.Struct)
 	for index, element := range literal.Elts {
 		pair, isKeyed := element.(*ast.KeyValueExpr)

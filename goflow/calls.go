@@ -34,14 +34,6 @@ type argument struct {
 	bond
 }
 
-// staticCallee returns nil unless the call names one of the package's functions or methods.
-func (p *program) staticCallee(call *ast.CallExpr) *routine {
-	if function, ok := p.info.Uses[p.calledName(call)].(*types.Func); ok {
-		return p.declared[function.Origin()]
-	}
-	return nil
-}
-
 // calleeToFollow returns nil if following the call is of no use, or can't be done.
 func (b *builder) calleeToFollow(e ast.Expr, isResultWanted bool) (*ast.CallExpr, *routine) {
 	call, ok := ast.Unparen(e).(*ast.CallExpr)

@@ -25,12 +25,12 @@ func (p *program) changeableTables() (places []Place) {
 	return places
 }
 
-func (p *program) givenToMode() []ast.Expr {
+func (p *sourceStage) givenToMode() []ast.Expr {
 	return slices.DeleteFunc(slices.Clone(p.sourcesOf(p.field)), func(e ast.Expr) bool { return p.isForOther[e] })
 }
 
 // otherModes returns the variables whose values the mode may be given, and all that have its own type.
-func (p *program) otherModes() map[*types.Var]bool {
+func (p *sourceStage) otherModes() map[*types.Var]bool {
 	found := p.originsOf(p.givenToMode(), nil)
 	for v := range p.sources {
 		if p.hasOwnType() && p.isModeType(v.Type()) {
@@ -41,7 +41,7 @@ func (p *program) otherModes() map[*types.Var]bool {
 }
 
 // metBy returns the variables that meet the mode in those ways, or that meet these other variables.
-func (p *program) metBy(others map[*types.Var]bool) map[*types.Var]bool {
+func (p *sourceStage) metBy(others map[*types.Var]bool) map[*types.Var]bool {
 	met, carriers := p.givenToMode(), p.modeCarriers(others)
 	meet := func(a, b ast.Expr) {
 		if p.hasMode(a, carriers) {
@@ -76,7 +76,7 @@ func (p *program) metBy(others map[*types.Var]bool) map[*types.Var]bool {
 }
 
 // modeCarriers returns the variables that may be given the mode, or one of the others.
-func (p *program) modeCarriers(others map[*types.Var]bool) map[*types.Var]bool {
+func (p *sourceStage) modeCarriers(others map[*types.Var]bool) map[*types.Var]bool {
 	pending := slices.Collect(maps.Keys(others))
 	givenTo := map[*types.Var][]*types.Var{}
 	for v, given := range p.sources {
@@ -98,11 +98,11 @@ func (p *program) modeCarriers(others map[*types.Var]bool) map[*types.Var]bool {
 	return carriers
 }
 
-func (p *program) readsNamedMode(e ast.Expr) bool {
+func (p *sourceStage) readsNamedMode(e ast.Expr) bool {
 	return p.countsAsField(e) && (!p.hasOthers || p.ownerOfValue(e) != other)
 }
 
-func (p *program) hasMode(e ast.Expr, carriers map[*types.Var]bool) bool {
+func (p *sourceStage) hasMode(e ast.Expr, carriers map[*types.Var]bool) bool {
 	return p.readsNamedMode(e) || carriers[p.variableReadBy(e)] ||
 		slices.ContainsFunc(p.ingredientsOf(e), func(part ast.Expr) bool { return p.hasMode(part, carriers) })
 }

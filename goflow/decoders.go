@@ -9,7 +9,7 @@ import (
 // A decoder, such as json.Unmarshal, can set an exported field. README.md says what's taken for one.
 
 // decodedBy returns the arguments through which a call may decode into a controller.
-func (p *program) decodedBy(call *ast.CallExpr) []ast.Expr {
+func (p *escapeStage) decodedBy(call *ast.CallExpr) []ast.Expr {
 	if !p.field.Exported() || !p.mayLeavePackage(call) || !p.callsDecoder(call) {
 		return nil
 	}
@@ -20,7 +20,7 @@ func (p *program) decodedBy(call *ast.CallExpr) []ast.Expr {
 	return slices.DeleteFunc(targets, func(target ast.Expr) bool { return !p.mayLeadToField(target) })
 }
 
-func (p *program) callsDecoder(call *ast.CallExpr) bool {
+func (p *escapeStage) callsDecoder(call *ast.CallExpr) bool {
 	var callee any = call
 	if v := p.variableOrField(call.Fun); v != nil {
 		callee = v
@@ -31,13 +31,13 @@ func (p *program) callsDecoder(call *ast.CallExpr) bool {
 	return p.decodes[callee]
 }
 
-func (p *program) searchDecoders(call *ast.CallExpr) bool {
+func (p *escapeStage) searchDecoders(call *ast.CallExpr) bool {
 	name := p.calledName(call)
 	isNamedSo := name != nil && isDecoderName(name.Name)
 	if isNamedSo && name.IsExported() {
 		return true
 	}
-	held := &bundle{program: p, isCallee: true}
+	held := &bundle{sourceStage: p.sourceStage, isCallee: true}
 	held.add(call.Fun)
 	held.unpack()
 	looksSo := isNamedSo || isDecoderType(p.typeOf(call.Fun)) && (name == nil || !isEncoderName(name.Name))
@@ -54,7 +54,7 @@ func (p *program) searchDecoders(call *ast.CallExpr) bool {
 }
 
 // isSuppliedDecoder reports whether another package may put a function in a variable that looks like a decoder.
-func (p *program) isSuppliedDecoder(v *types.Var) bool {
+func (p *escapeStage) isSuppliedDecoder(v *types.Var) bool {
 	isOpen := p.openParameters[v] || v.Exported() && (v.IsField() || v.Parent() == p.pkg.Scope())
 	isSupplied := isOpen || len(p.contentsOf(v)) == 0
 	return isSupplied && !isEncoderName(v.Name()) &&
@@ -62,8 +62,8 @@ func (p *program) isSuppliedDecoder(v *types.Var) bool {
 }
 
 // examineOpenParameters finds those of the routines that other packages may call.
-func (p *program) examineOpenParameters() {
-	p.openParameters, p.decodes = map[*types.Var]bool{}, map[any]bool{}
+func (p *escapeStage) examineOpenParameters() {
+	p.openParameters = map[*types.Var]bool{}
 	open := slices.DeleteFunc(slices.Clone(p.routines), func(r *routine) bool { return !r.isPublic })
 	for _, value := range p.values {
 		open = append(open, value.routine)
@@ -76,7 +76,7 @@ func (p *program) examineOpenParameters() {
 }
 
 // mayLeadToField also looks at what the package has put inside the value.
-func (p *program) mayLeadToField(value ast.Expr) bool {
+func (p *escapeStage) mayLeadToField(value ast.Expr) bool {
 	given := p.bundleOf(value)
 	given.unpack()
 	return slices.ContainsFunc(given.parts, func(part ast.Expr) bool {

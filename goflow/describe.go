@@ -1,9 +1,6 @@
 package goflow
 
-import (
-	"go/ast"
-	"go/types"
-)
+import "go/types"
 
 // A Query says what to look for in a package.
 type Query struct {
@@ -26,13 +23,10 @@ type Description struct {
 
 // A program is a package together with the field that holds its mode.
 type program struct {
-	*fieldStage
+	*escapeStage
 	mentions []mention  // the constants that the flows refer to
 	serials  int        // how many variables the flows have
 	pending  []*routine // the starters that are still to be built
-	routineIndex
-
-	addressed owner // of the modes whose addresses are taken, if any are
 
 	tables        []*table
 	hasFixedTable bool
@@ -45,26 +39,13 @@ type program struct {
 
 	guesses map[*routine]guess // a cache for guessErrors
 
-	sources map[*types.Var]sources
-	uses    map[use]*routine
+	uses map[use]*routine
 
 	cells       map[any]effect        // see cells.go
 	cellsOfType map[types.Type]effect // a cache for cellsIn
 	isInIndex   map[*types.Var]bool   // the variables that a controller's index may come from
 
-	chainSteps   path                   // each field of the chain, and a deref after each pointer
-	hasOthers    bool                   // whether a field outside the chain holds a controller too
-	converted    map[*types.Var]bool    // the fields of the structs that a pointer is converted to
-	unnamed      map[*types.Var]bool    // those of the structs with no name, which may be declared again
-	passed       map[*types.Var][]trail // see examineArguments
-	answers      map[comparison]owner   // a cache for compareWithChain
-	isForOther   map[ast.Node]bool      // see markOthersValues
-	unattributed []Place                // the assignments that may be to either controller
-
-	openParameters map[*types.Var]bool // see examineOpenParameters
-	decodes        map[any]bool        // a cache for callsDecoder
-	mapFillers     map[*ast.Ident]bool // see examineMapFillers
-	hasFillerValue bool                // whether one of those is used other than by calling it
+	unattributed []Place // the assignments that may be to either controller
 
 }
 
@@ -79,17 +60,10 @@ func Describe(files []File, query Query) (Description, error) {
 	if err != nil {
 		return Description{}, err
 	}
-	p := &program{fieldStage: field, guesses: map[*routine]guess{}}
-	p.examineMapFillers()
-	p.indexRoutines()
-	p.examineOpenParameters()
-	p.examineChain(p.chain)
-	p.examineAddresses()
-	p.addLoopBodies()
-	p.examineSources()
-	if p.hasOthers {
-		p.markOthersValues()
-	}
+	routines := newRoutineStage(field)
+	owners := newOwnerStage(routines)
+	sources := newSourceStage(owners)
+	p := &program{escapeStage: newEscapeStage(sources), guesses: map[*routine]guess{}}
 	if p.examineTables(); p.hasFixedTable {
 		p.examineKeys()
 	}

@@ -67,7 +67,7 @@ func (p *program) findEffects() {
 		})
 	}
 	for u, r := range p.uses {
-		own, callees := p.bundleOf(p.contentsOf(u.variable)...).effectsIf(u.manner)
+		own, callees := p.effectsIf(p.bundleOf(p.contentsOf(u.variable)...), u.manner)
 		r.effects = own
 		for _, callee := range callees {
 			calls[callee] = append(calls[callee], call{r, ^visible})

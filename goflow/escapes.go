@@ -10,8 +10,25 @@ import (
 // An escape lets the field be written in a way that can't be followed. It counts as an assignment of
 // any mode in any mode, so that no transition is missed.
 
+// An escapeStage knows which calls may overwrite a controller unseen. It needs the sources, to see which function a
+// value may be, and what's inside its arguments.
+type escapeStage struct {
+	*sourceStage
+	mapFillers     map[*ast.Ident]bool // see examineMapFillers
+	hasFillerValue bool                // whether one of those is used other than by calling it
+	openParameters map[*types.Var]bool // see examineOpenParameters
+	decodes        map[any]bool        // a cache for callsDecoder
+}
+
+func newEscapeStage(sources *sourceStage) *escapeStage {
+	p := &escapeStage{sourceStage: sources, decodes: map[any]bool{}}
+	p.examineMapFillers()
+	p.examineOpenParameters()
+	return p
+}
+
 // escapes also covers the code that's outside every function. It leaves out those of other controllers.
-func (p *program) escapes() (places []Place) {
+func (p *escapeStage) escapes() (places []Place) {
 	p.inspect(func(node ast.Node) {
 		if p.isEscape(node) && p.ownerOfEscape(node) != other {
 			places = append(places, p.placeOf(node.Pos()))
@@ -36,7 +53,7 @@ func (s *loadStage) uncheckedImports() (places []Place) {
 	return places
 }
 
-func (p *program) isEscape(node ast.Node) bool {
+func (p *escapeStage) isEscape(node ast.Node) bool {
 	call, isCall := node.(*ast.CallExpr)
 	if !isCall || len(call.Args) == 0 {
 		return p.takesAddress(node)
@@ -51,18 +68,14 @@ func (p *program) isEscape(node ast.Node) bool {
 }
 
 // ownerOfEscape says whose mode an escape lets be written.
-func (p *program) ownerOfEscape(escape ast.Node) (found owner) {
+func (p *escapeStage) ownerOfEscape(escape ast.Node) (found owner) {
 	if !p.hasOthers {
 		return named
 	}
-	switch e := escape.(type) {
-	case *ast.UnaryExpr:
-		return p.ownerOf(p.trailOf(e.X, nil))
-	case *ast.SelectorExpr:
-		return p.ownerOf(p.receiverTrail(e, nil).pointee())
-	}
-	call := escape.(*ast.CallExpr)
-	if p.info.Types[call.Fun].IsType() {
+	call, isCall := escape.(*ast.CallExpr)
+	if !isCall {
+		return p.ownerOfAddress(escape)
+	} else if p.info.Types[call.Fun].IsType() {
 		return p.ownerOf(p.trailOf(call.Args[0], nil).pointee())
 	} else if p.overwritesElements(call) {
 		return p.ownerOf(p.trailOf(call.Args[0], nil).element())
@@ -76,21 +89,9 @@ func (p *program) ownerOfEscape(escape ast.Node) (found owner) {
 	return found
 }
 
-// examineAddresses notes whose modes a pointer may point at.
-func (p *program) examineAddresses() {
-	if p.promotesPointerMethod() {
-		p.addressed = either
-	}
-	p.inspect(func(node ast.Node) {
-		if p.takesAddress(node) {
-			p.addressed |= p.ownerOfEscape(node)
-		}
-	})
-}
-
 // overwritesElements reports whether a call may overwrite controllers in its first argument, which is a
 // slice or a map.
-func (p *program) overwritesElements(call *ast.CallExpr) bool {
+func (p *escapeStage) overwritesElements(call *ast.CallExpr) bool {
 	builtin, isBuiltin := p.info.Uses[p.calledName(call)].(*types.Builtin)
 	fillsSlice := isBuiltin && (builtin.Name() == "copy" || builtin.Name() == "clear")
 	if !fillsSlice && !p.mayFillMap(call) {
@@ -105,32 +106,8 @@ func (p *program) overwritesElements(call *ast.CallExpr) bool {
 	})
 }
 
-// takesAddress is true of &c.mode, and of selecting a method that takes a pointer to the mode. It's
-// true of &c.state too, if that's a pointer in the field's chain.
-func (p *program) takesAddress(node ast.Node) bool {
-	operand := p.addressTakenBy(node)
-	if p.selectsField(operand) || p.mayBeField(operand) || p.namedPointerRoute(operand) != nil {
-		return true
-	}
-	selector, _ := node.(*ast.SelectorExpr)
-	selection := p.info.Selections[selector]
-	if selection == nil || selection.Kind() == types.FieldVal || len(selection.Index()) == 1 {
-		return false
-	}
-	// The method is promoted, perhaps from the field itself.
-	method := selection.Obj().(*types.Func)
-	return p.field.Embedded() && hasPointerReceiver(method) && p.isModeType(pointee(method.Signature().Recv().Type()))
-}
-
-// promotesPointerMethod reports whether the field is embedded, and has a method that takes its address.
-// Other packages and interfaces can call that without the package selecting it.
-func (p *program) promotesPointerMethod() bool {
-	t := p.field.Type()
-	return p.field.Embedded() && types.NewMethodSet(types.NewPointer(t)).Len() > types.NewMethodSet(t).Len()
-}
-
 // examineMapFillers finds each mention of an imported function that fills a map.
-func (p *program) examineMapFillers() {
+func (p *escapeStage) examineMapFillers() {
 	p.mapFillers = map[*ast.Ident]bool{}
 	isCalled := map[*ast.Ident]bool{}
 	p.inspect(func(node ast.Node) {
@@ -147,7 +124,7 @@ func (p *program) examineMapFillers() {
 }
 
 // mayFillMap is true of a call of one of those, or of a function value that may be one.
-func (p *program) mayFillMap(call *ast.CallExpr) bool {
+func (p *escapeStage) mayFillMap(call *ast.CallExpr) bool {
 	name := p.calledName(call)
 	mayBeValue := p.hasFillerValue && (name == nil || p.variableOf(name) != nil) && p.mayLeavePackage(call)
 	return (p.mapFillers[name] || mayBeValue) && (len(call.Args) == 2 || p.mayGiveSeveral(call.Args))

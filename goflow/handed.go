@@ -10,21 +10,21 @@ import (
 
 // A bundle is what's inside some values.
 type bundle struct {
-	*program
+	*sourceStage
 	parts     []ast.Expr
 	variables []*types.Var // whose contents are inside too
 	isCallee  bool         // only the functions that it may be are wanted, and not what their receivers hold
 }
 
-func (p *program) bundleOf(values ...ast.Expr) *bundle {
-	b := &bundle{program: p}
+func (p *sourceStage) bundleOf(values ...ast.Expr) *bundle {
+	b := &bundle{sourceStage: p}
 	b.add(values...)
 	return b
 }
 
 // inside leaves out the values themselves.
-func (p *program) inside(values ...ast.Expr) *bundle {
-	b := &bundle{program: p}
+func (p *sourceStage) inside(values ...ast.Expr) *bundle {
+	b := &bundle{sourceStage: p}
 	for _, value := range values {
 		b.open(value)
 	}

@@ -8,7 +8,7 @@ import (
 )
 
 // iterationEffects returns what may happen between two turns of a range loop.
-func (p *program) iterationEffects(s *ast.RangeStmt) (own effect, callees []*routine) {
+func (p *routineStage) iterationEffects(s *ast.RangeStmt) (own effect, callees []*routine) {
 	t := p.typeOf(s.X)
 	if isChannel(t) || isVague(t) && s.Value == nil {
 		own = disturbs
@@ -35,7 +35,7 @@ func (p *program) passedToLoop(s *ast.RangeStmt) effect {
 }
 
 // addLoopBodies adds a function value for the yield of each iterator. It stands for any loop's body.
-func (p *program) addLoopBodies() {
+func (p *routineStage) addLoopBodies() {
 	for _, value := range p.values {
 		if isIterator(value.signature) && isYield(value.signature.Params().At(0).Type()) {
 			yield := value.signature.Params().At(0).Type().Underlying().(*types.Signature)

@@ -55,7 +55,7 @@ func (p *program) mayStartWithAny() (found bool) {
 }
 
 // markOthersValues finds the code that's only given to another controller, or compared with its mode.
-func (p *program) markOthersValues() {
+func (p *sourceStage) markOthersValues() {
 	p.isForOther = map[ast.Node]bool{}
 	mark := func(user owner, values ...ast.Expr) {
 		for _, value := range values {
@@ -90,7 +90,7 @@ func (p *program) markOthersValues() {
 }
 
 // ownerOfValue says whose mode an expression reads, or for a call, whose controllers it's given.
-func (p *program) ownerOfValue(e ast.Expr) (found owner) {
+func (p *sourceStage) ownerOfValue(e ast.Expr) (found owner) {
 	if contents := p.contentsOf(p.variableOf(e)); len(contents) == 1 {
 		e = contents[0]
 	}
@@ -105,7 +105,7 @@ func (p *program) ownerOfValue(e ast.Expr) (found owner) {
 }
 
 // ownerInside looks through pointers and collections. It returns no owner if there's no mode there.
-func (p *program) ownerInside(t trail) owner {
+func (p *ownerStage) ownerInside(t trail) owner {
 	for range typesWithin(t.valueType) {
 		if p.holdsField(t.valueType) || t.steps[len(t.steps)-1] == p.field {
 			return p.ownerOf(t)

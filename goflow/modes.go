@@ -23,7 +23,7 @@ type mention struct {
 	isForOther bool   // only another controller uses it here
 }
 
-func (p *program) mentionIn(e ast.Expr) (mention, bool) {
+func (p *sourceStage) mentionIn(e ast.Expr) (mention, bool) {
 	found := mention{value: p.info.Types[e].Value, isForOther: p.isForOther[e]}
 	if ident, ok := ast.Unparen(e).(*ast.Ident); ok {
 		found.name = ident.Name

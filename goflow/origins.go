@@ -10,7 +10,7 @@ import (
 // the mode (see changeable.go), and which variables an index may be made of (see cells.go).
 
 // originsOf follows values back through variables, and through the expressions that inner picks out.
-func (p *program) originsOf(values []ast.Expr, inner func(ast.Expr) []ast.Expr) map[*types.Var]bool {
+func (p *sourceStage) originsOf(values []ast.Expr, inner func(ast.Expr) []ast.Expr) map[*types.Var]bool {
 	seen := map[*types.Var]bool{}
 	for pending := slices.Clone(values); len(pending) > 0; pending = pending[1:] {
 		if v := p.variableReadBy(pending[0]); v != nil && !seen[v] {
@@ -24,7 +24,7 @@ func (p *program) originsOf(values []ast.Expr, inner func(ast.Expr) []ast.Expr) 
 }
 
 // variableReadBy returns the variable, the field or the result that an expression reads, or nil.
-func (p *program) variableReadBy(e ast.Expr) *types.Var {
+func (p *sourceStage) variableReadBy(e ast.Expr) *types.Var {
 	v := p.variableOrField(e)
 	if call, ok := ast.Unparen(e).(*ast.CallExpr); ok {
 		v = p.resultOf(call)
@@ -36,7 +36,7 @@ func (p *program) variableReadBy(e ast.Expr) *types.Var {
 }
 
 // resultOf returns nil unless an expression calls one of the package's functions that has one result.
-func (p *program) resultOf(e ast.Expr) *types.Var {
+func (p *routineStage) resultOf(e ast.Expr) *types.Var {
 	if call, ok := ast.Unparen(e).(*ast.CallExpr); ok {
 		if r := p.staticCallee(call); r != nil && r.signature.Results().Len() == 1 {
 			return r.signature.Results().At(0)
@@ -46,7 +46,7 @@ func (p *program) resultOf(e ast.Expr) *types.Var {
 }
 
 // wholesOf returns what a value is taken out of, unless that's a controller.
-func (p *program) wholesOf(e ast.Expr) []ast.Expr {
+func (p *sourceStage) wholesOf(e ast.Expr) []ast.Expr {
 	switch e := ast.Unparen(e).(type) {
 	case *ast.IndexExpr:
 		return []ast.Expr{e.X}
@@ -69,7 +69,7 @@ func (p *program) wholesOf(e ast.Expr) []ast.Expr {
 }
 
 // ingredientsOf returns the operands of a literal, a conversion or some arithmetic.
-func (p *program) ingredientsOf(e ast.Expr) []ast.Expr {
+func (p *sourceStage) ingredientsOf(e ast.Expr) []ast.Expr {
 	switch e := ast.Unparen(e).(type) {
 	case *ast.CompositeLit:
 		return e.Elts

@@ -24,13 +24,13 @@ func (p *program) outsideEffects(call *ast.CallExpr) (own effect, callees []*rou
 	if name != nil && isWaitingName(name.Name) {
 		own = disturbs
 	}
-	inCallee, fromCallee := p.inside(call.Fun).effectsIf(ofCallee)
-	inArguments, fromArguments := p.bundleOf(call.Args...).effectsIf(ofArguments)
+	inCallee, fromCallee := p.effectsIf(p.inside(call.Fun), ofCallee)
+	inArguments, fromArguments := p.effectsIf(p.bundleOf(call.Args...), ofArguments)
 	return own | inCallee | inArguments, append(fromCallee, fromArguments...)
 }
 
 // mayLeavePackage is true of an exported method of an interface, and of most function values.
-func (p *program) mayLeavePackage(call *ast.CallExpr) bool {
+func (p *routineStage) mayLeavePackage(call *ast.CallExpr) bool {
 	switch object := p.info.Uses[p.calledName(call)].(type) {
 	case *types.Builtin:
 		return false
@@ -44,7 +44,7 @@ func (p *program) mayLeavePackage(call *ast.CallExpr) bool {
 }
 
 // mayRecoverOutside reports whether a deferred call may be of outside code that stops a panic.
-func (p *program) mayRecoverOutside(call *ast.CallExpr) bool {
+func (p *routineStage) mayRecoverOutside(call *ast.CallExpr) bool {
 	return p.mayLeavePackage(call) && !p.neverRecovers(call)
 }
 
@@ -76,22 +76,22 @@ func (p *program) indexUses() {
 	}
 }
 
-// effectsIf returns what outside code may do with the bundle.
-func (b *bundle) effectsIf(manner manner) (own effect, callees []*routine) {
-	for _, v := range b.variables {
-		if r := b.uses[use{v, manner}]; r != nil {
+// effectsIf returns what outside code may do with a bundle.
+func (p *program) effectsIf(given *bundle, manner manner) (own effect, callees []*routine) {
+	for _, v := range given.variables {
+		if r := p.uses[use{v, manner}]; r != nil {
 			callees = append(callees, r)
 		}
 	}
-	for _, part := range b.parts {
+	for _, part := range given.parts {
 		var more effect
 		var callbacks []*routine
 		if manner != called {
-			more, callbacks = b.effectsIfGiven(part, manner == printed)
-		} else if b.isLost(part) {
-			more, callbacks = b.inside(part).effectsIf(handed)
+			more, callbacks = p.effectsIfGiven(part, manner == printed)
+		} else if p.isLost(part) {
+			more, callbacks = p.effectsIf(p.inside(part), handed)
 		}
-		if b.isWaitingMethod(part) {
+		if p.isWaitingMethod(part) {
 			more |= disturbs
 		}
 		own, callees = own|more, append(callees, callbacks...)

@@ -9,7 +9,7 @@ import (
 
 // routesOverwritten returns the steps from an assignment's target to each mode field that it sets.
 // That's no steps for c.mode, and one for *c. The source is nil if there's none of its own.
-func (p *program) routesOverwritten(target, source ast.Expr) []path {
+func (p *ownerStage) routesOverwritten(target, source ast.Expr) []path {
 	if ident, ok := ast.Unparen(target).(*ast.Ident); ok && p.info.Uses[ident] == nil {
 		return nil // It's a new variable, or _.
 	}
@@ -33,19 +33,13 @@ func (p *program) routesOverwritten(target, source ast.Expr) []path {
 }
 
 // mayBeField reports whether an expression may be the field, though it doesn't plainly select it.
-func (p *program) mayBeField(e ast.Expr) bool {
+func (p *ownerStage) mayBeField(e ast.Expr) bool {
 	_, isPointed := ast.Unparen(e).(*ast.StarExpr)
 	return p.sharesFieldsName(e) || isPointed && p.mayBePointedField(p.typeOf(ast.Unparen(e)))
 }
 
-// mayBePointedField reports whether a pointer to this type may point at the field. It may have been
-// converted, or passed to generic code.
-func (p *program) mayBePointedField(t types.Type) bool {
-	return p.addressed != 0 && (isTypeParameter(t) || types.Identical(t.Underlying(), p.field.Type().Underlying()))
-}
-
 // namedPointerRoute returns nil unless an expression selects one of the pointers in the field's chain.
-func (p *program) namedPointerRoute(e ast.Expr) path {
+func (p *ownerStage) namedPointerRoute(e ast.Expr) path {
 	if selector, ok := ast.Unparen(e).(*ast.SelectorExpr); ok {
 		if field, ok := p.info.Uses[selector.Sel].(*types.Var); ok {
 			return p.namedPointers[field.Origin()]

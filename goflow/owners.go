@@ -19,28 +19,49 @@ const (
 	either = other | named
 )
 
-// examineChain takes the fields that lead to the mode.
-func (p *program) examineChain(chain []*types.Var) {
-	for _, field := range chain {
+// An ownerStage knows whose mode an assignment or a pointer may change. It needs the routines, to follow a controller
+// from each call to its parameter.
+type ownerStage struct {
+	*routineStage
+	chainSteps path  // each field of the chain, and a deref after each pointer
+	hasOthers  bool  // whether a field outside the chain holds a controller too
+	addressed  owner // of the modes whose addresses are taken, if any are
+
+	// These are only made if it has others.
+	converted map[*types.Var]bool    // the fields of the structs that a pointer is converted to
+	unnamed   map[*types.Var]bool    // those of the structs with no name, which may be declared again
+	passed    map[*types.Var][]trail // see examineArguments
+	answers   map[comparison]owner   // a cache for compareWithChain
+}
+
+func newOwnerStage(routines *routineStage) *ownerStage {
+	p := &ownerStage{routineStage: routines}
+	p.examineChain()
+	if p.hasOthers {
+		p.answers = map[comparison]owner{}
+		p.examineStructs()
+		p.examineArguments()
+	}
+	p.examineAddresses() // This asks for owners, so it needs all of those.
+	return p
+}
+
+func (p *ownerStage) examineChain() {
+	for _, field := range p.chain {
 		if p.chainSteps = append(p.chainSteps, field); isPointer(field.Type()) {
 			p.chainSteps = append(p.chainSteps, deref{})
 		}
 	}
 	for _, fields := range p.fields {
 		for _, field := range fields {
-			p.hasOthers = p.hasOthers || !slices.Contains(chain, field) && p.mentionsPart(field, chain, nil)
+			p.hasOthers = p.hasOthers || !slices.Contains(p.chain, field) && p.mentionsPart(field, p.chain, nil)
 		}
-	}
-	if p.hasOthers {
-		p.answers = map[comparison]owner{}
-		p.examineStructs()
-		p.examineArguments()
 	}
 }
 
 // mentionsPart reports whether a field or a type holds, in any form, what one of the chain's fields does.
 // It doesn't look into other structs, since their fields are asked about in turn.
-func (p *program) mentionsPart(object types.Object, chain []*types.Var, seen []types.Object) (found bool) {
+func (p *ownerStage) mentionsPart(object types.Object, chain []*types.Var, seen []types.Object) (found bool) {
 	if p.typedBy[object] == nil || slices.Contains(seen, object) {
 		return false
 	}
@@ -65,7 +86,7 @@ func (p *program) mentionsPart(object types.Object, chain []*types.Var, seen []t
 }
 
 // examineStructs finds the fields that a pointer may confuse with those of another struct.
-func (p *program) examineStructs() {
+func (p *ownerStage) examineStructs() {
 	p.converted, p.unnamed = map[*types.Var]bool{}, map[*types.Var]bool{}
 	hasName := map[ast.Node]bool{}
 	p.inspect(func(node ast.Node) {
@@ -92,7 +113,7 @@ func (p *program) examineStructs() {
 }
 
 // mayBeSameField is true of a field and itself, and of those that (*Fan)(heater) would confuse.
-func (p *program) mayBeSameField(step, wanted any) bool {
+func (p *ownerStage) mayBeSameField(step, wanted any) bool {
 	a, _ := step.(*types.Var)
 	b, _ := wanted.(*types.Var)
 	return a != nil && b != nil && a.Name() == b.Name() &&
@@ -100,7 +121,7 @@ func (p *program) mayBeSameField(step, wanted any) bool {
 }
 
 // ownerOfStore says whose mode is at the end of one of an assignment's routes.
-func (p *program) ownerOfStore(target ast.Expr, route path, given map[*types.Var]trail) owner {
+func (p *ownerStage) ownerOfStore(target ast.Expr, route path, given map[*types.Var]trail) owner {
 	if !p.hasOthers {
 		return named
 	}
@@ -116,7 +137,7 @@ func (p *program) ownerOfStore(target ast.Expr, route path, given map[*types.Var
 }
 
 // ownerOf says whose modes are set by overwriting a place. It's only other if all of them are.
-func (p *program) ownerOf(place trail) (found owner) {
+func (p *ownerStage) ownerOf(place trail) (found owner) {
 	for _, route := range p.routesIn(place.valueType) {
 		found = max(found, p.ownerOfPart(place.along(route)))
 	}
@@ -127,7 +148,7 @@ func (p *program) ownerOf(place trail) (found owner) {
 }
 
 // ownerOfPart takes the trail of a mode, or of a pointer on the way to one.
-func (p *program) ownerOfPart(part trail) (found owner) {
+func (p *ownerStage) ownerOfPart(part trail) (found owner) {
 	if isVague(part.valueType) {
 		return either
 	}
@@ -152,7 +173,7 @@ type comparison struct {
 }
 
 // compareWithChain goes on from a parameter to each argument that it's ever given.
-func (p *program) compareWithChain(t trail, start comparison) owner {
+func (p *ownerStage) compareWithChain(t trail, start comparison) owner {
 	found, first := p.compareSteps(t, start)
 	if found = cmp.Or(found, p.answers[first]); found != 0 {
 		return found
@@ -172,7 +193,7 @@ func (p *program) compareWithChain(t trail, start comparison) owner {
 }
 
 // compareSteps returns no owner if that depends on the parameter that it has reached.
-func (p *program) compareSteps(t trail, c comparison) (owner, comparison) {
+func (p *ownerStage) compareSteps(t trail, c comparison) (owner, comparison) {
 	for _, step := range slices.Backward(t.steps[1:]) {
 		_, isField := step.(*types.Var)
 		switch wanted := p.chainSteps[c.left-1]; {

@@ -9,13 +9,15 @@ import (
 type routine struct {
 	body      *ast.BlockStmt
 	signature *types.Signature
-	effects   effect // its own, and those of all that it may call
+	effects   effect // its own, and those of all that it may call. The effect stage fills this in.
 	isPublic  bool   // it can be called from outside the package
 	isStarter bool
 }
 
-// A routineIndex finds the routines that a call may reach.
-type routineIndex struct {
+// A routineStage knows which routines a call may reach. It needs the makeups, to tell whether a method of a lost value
+// may be ours.
+type routineStage struct {
+	*fieldStage
 	routines    []*routine // in source order
 	declared    map[*types.Func]*routine
 	literals    map[*ast.FuncLit]*routine
@@ -26,13 +28,20 @@ type routineIndex struct {
 	hasGenerics bool
 }
 
+func newRoutineStage(field *fieldStage) *routineStage {
+	p := &routineStage{fieldStage: field}
+	p.indexRoutines()
+	p.addLoopBodies()
+	return p
+}
+
 // A functionValue is a routine that's used other than by calling it.
 type functionValue struct {
 	routine   *routine
 	signature *types.Signature // for T.f, it has T as its first parameter
 }
 
-func (p *program) indexRoutines() {
+func (p *routineStage) indexRoutines() {
 	p.declared, p.literals = map[*types.Func]*routine{}, map[*ast.FuncLit]*routine{}
 	p.methods = map[string][]*routine{}
 	isCalled := map[ast.Node]bool{}
@@ -73,7 +82,7 @@ func (p *program) indexRoutines() {
 }
 
 // addValues notes that an expression may be any of the routines.
-func (p *program) addValues(e ast.Expr, routines []*routine) {
+func (p *routineStage) addValues(e ast.Expr, routines []*routine) {
 	for _, r := range routines {
 		signature, isKnown := p.typeOf(e).(*types.Signature)
 		if !isKnown {
@@ -83,13 +92,21 @@ func (p *program) addValues(e ast.Expr, routines []*routine) {
 	}
 }
 
-func (p *program) addRoutine(body *ast.BlockStmt, signature *types.Signature) *routine {
+func (p *routineStage) addRoutine(body *ast.BlockStmt, signature *types.Signature) *routine {
 	p.routines = append(p.routines, &routine{body: body, signature: signature})
 	return p.routines[len(p.routines)-1]
 }
 
+// staticCallee returns nil unless the call names one of the package's functions or methods.
+func (p *routineStage) staticCallee(call *ast.CallExpr) *routine {
+	if function, ok := p.info.Uses[p.calledName(call)].(*types.Func); ok {
+		return p.declared[function.Origin()]
+	}
+	return nil
+}
+
 // implementations returns a function itself, or for an interface's method, each one of that name.
-func (p *program) implementations(function *types.Func) []*routine {
+func (p *routineStage) implementations(function *types.Func) []*routine {
 	if r := p.declared[function.Origin()]; r != nil {
 		return []*routine{r}
 	} else if p.isImported(function) {
@@ -99,7 +116,7 @@ func (p *program) implementations(function *types.Func) []*routine {
 }
 
 // methodsSelected goes by the name alone if the receiver's type isn't known.
-func (p *program) methodsSelected(selector *ast.SelectorExpr) []*routine {
+func (p *routineStage) methodsSelected(selector *ast.SelectorExpr) []*routine {
 	switch object := p.info.Uses[selector.Sel].(type) {
 	case *types.Func:
 		return p.implementations(object)
@@ -112,7 +129,7 @@ func (p *program) methodsSelected(selector *ast.SelectorExpr) []*routine {
 }
 
 // calleesOf returns the routines that a call may give its arguments to.
-func (p *program) calleesOf(call *ast.CallExpr) []*routine {
+func (p *routineStage) calleesOf(call *ast.CallExpr) []*routine {
 	callee, name := ast.Unparen(call.Fun), p.calledName(call)
 	switch object := p.info.Uses[name].(type) {
 	case *types.Builtin, *types.TypeName:
@@ -139,7 +156,7 @@ func (p *program) calleesOf(call *ast.CallExpr) []*routine {
 }
 
 // valuesOfType returns the routines that a function value of this type may be.
-func (p *program) valuesOfType(signature *types.Signature) []*routine {
+func (p *routineStage) valuesOfType(signature *types.Signature) []*routine {
 	return p.valuesWhere(func(other *types.Signature) bool {
 		if p.hasGenerics { // Either may be written with type parameters.
 			return other.Params().Len() == signature.Params().Len() && other.Results().Len() == signature.Results().Len()
@@ -148,7 +165,7 @@ func (p *program) valuesOfType(signature *types.Signature) []*routine {
 	})
 }
 
-func (p *program) valuesWhere(matches func(*types.Signature) bool) (found []*routine) {
+func (p *routineStage) valuesWhere(matches func(*types.Signature) bool) (found []*routine) {
 	for _, value := range p.values {
 		if matches(value.signature) {
 			found = append(found, value.routine)

@@ -14,6 +14,23 @@ type sources struct {
 	hasLoopKey bool
 }
 
+// A sourceStage knows where each variable's values come from, and which values are only for another controller. It
+// needs the routines for the first, and the owners for the second.
+type sourceStage struct {
+	*ownerStage
+	sources    map[*types.Var]sources
+	isForOther map[ast.Node]bool // see markOthersValues
+}
+
+func newSourceStage(owners *ownerStage) *sourceStage {
+	p := &sourceStage{ownerStage: owners}
+	p.examineSources()
+	if p.hasOthers {
+		p.markOthersValues()
+	}
+	return p
+}
+
 // loopKey makes up the source of k in `for k := range collection`.
 func loopKey(collection ast.Expr) ast.Expr { return &ast.UnaryExpr{Op: token.RANGE, X: collection} }
 
@@ -22,11 +39,11 @@ func isLoopKey(e ast.Expr) bool {
 	return ok && made.Op == token.RANGE
 }
 
-func (p *program) sourcesOf(v *types.Var) []ast.Expr { return p.sources[v].values }
+func (p *sourceStage) sourcesOf(v *types.Var) []ast.Expr { return p.sources[v].values }
 
 // contentsOf returns the sources of a variable that may hold a mode, or whose type doesn't show what it holds. Any
 // other has none. A loop's key is left out, since it stands for no one value.
-func (p *program) contentsOf(v *types.Var) []ast.Expr {
+func (p *sourceStage) contentsOf(v *types.Var) []ast.Expr {
 	if v == nil || !p.isModeType(v.Type()) && !hidesContents(v.Origin().Type()) {
 		return nil
 	}
@@ -39,7 +56,7 @@ func (p *program) contentsOf(v *types.Var) []ast.Expr {
 
 // A filler collects the sources.
 type filler struct {
-	*program
+	*sourceStage
 	insertions []insertion
 	yielded    []ast.Expr   // the keys of maps, and what iterators yield
 	ranging    []*types.Var // the loop variables that may get any of those
@@ -48,9 +65,9 @@ type filler struct {
 // An insertion puts a value inside another one, as h.Tick = f does.
 type insertion struct{ whole, value ast.Expr }
 
-func (p *program) examineSources() {
+func (p *sourceStage) examineSources() {
 	p.sources = map[*types.Var]sources{}
-	f := &filler{program: p}
+	f := &filler{sourceStage: p}
 	p.forEachTransfer(f.follow)
 	for _, v := range f.ranging {
 		f.put(v, f.yielded...)

@@ -66,7 +66,7 @@ func (t trail) along(route path) trail {
 }
 
 // trailOf takes the trails that a call has given to the parameters.
-func (p *program) trailOf(e ast.Expr, given map[*types.Var]trail) trail {
+func (p *ownerStage) trailOf(e ast.Expr, given map[*types.Var]trail) trail {
 	t := unknownTrail(p.typeOf(e))
 	switch e := ast.Unparen(e).(type) {
 	case *ast.Ident:
@@ -102,7 +102,7 @@ func (p *program) trailOf(e ast.Expr, given map[*types.Var]trail) trail {
 }
 
 // receiverTrail returns the trail of what a selector gives its method as the receiver.
-func (p *program) receiverTrail(method *ast.SelectorExpr, given map[*types.Var]trail) trail {
+func (p *ownerStage) receiverTrail(method *ast.SelectorExpr, given map[*types.Var]trail) trail {
 	selection := p.info.Selections[method]
 	embedding := selection.Index()
 	t := p.trailOf(method.X, given).through(embedding[:len(embedding)-1]...).pointee()
@@ -113,7 +113,7 @@ func (p *program) receiverTrail(method *ast.SelectorExpr, given map[*types.Var]t
 }
 
 // trailsGiven returns a trail for each of the parameters of a call's static callee.
-func (p *program) trailsGiven(call *ast.CallExpr, r *routine, given map[*types.Var]trail) map[*types.Var]trail {
+func (p *ownerStage) trailsGiven(call *ast.CallExpr, r *routine, given map[*types.Var]trail) map[*types.Var]trail {
 	trails, parameters := map[*types.Var]trail{}, r.signature.Params()
 	if receiver := r.signature.Recv(); receiver != nil {
 		trails[receiver] = p.keptBy(receiver, p.receiverTrail(ast.Unparen(call.Fun).(*ast.SelectorExpr), given))
@@ -129,7 +129,7 @@ func (p *program) trailsGiven(call *ast.CallExpr, r *routine, given map[*types.V
 
 // keptBy returns an argument's trail if its parameter stands for it throughout the call. A struct is a
 // copy, and stays one whatever it's given. But unlike a map's element, it may be pointed at.
-func (p *program) keptBy(parameter *types.Var, argument trail) trail {
+func (p *ownerStage) keptBy(parameter *types.Var, argument trail) trail {
 	isCopy := isStruct(parameter.Type())
 	if isCopy && !slices.Contains(argument.steps, any(mapElement{})) || !isCopy && p.keepsFirstValue(parameter) {
 		return argument
@@ -139,7 +139,7 @@ func (p *program) keptBy(parameter *types.Var, argument trail) trail {
 
 // examineArguments notes all that each parameter is given. That's for the code which isn't built as part
 // of one call, such as a closure in a helper.
-func (p *program) examineArguments() {
+func (p *ownerStage) examineArguments() {
 	p.passed = map[*types.Var][]trail{}
 	pass := func(parameter *types.Var, argument trail) {
 		if isPointer(parameter.Type()) {

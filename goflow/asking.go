@@ -27,11 +27,11 @@ func (b *builder) helperToAsk(call *ast.CallExpr, isAnswerWanted bool) *routine 
 }
 
 // isAnswer reports whether the caller may learn something from a result.
-func (p *program) isAnswer(result *types.Var) bool {
+func (p *tableStage) isAnswer(result *types.Var) bool {
 	return p.isModeType(result.Type()) || !isLostType(result.Type()) && p.formsFor(result) != nil
 }
 
-func (p *program) returnsEntry(r *routine) bool {
+func (p *tableStage) returnsEntry(r *routine) bool {
 	return slices.ContainsFunc(resultsOf(r.signature), func(v *types.Var) bool { return p.formsIn(v) != nil })
 }
 

@@ -12,7 +12,7 @@ import (
 
 // changeableTables returns the declarations of those that are looked up by the mode, and of those whose
 // entries the mode is compared with or given.
-func (p *program) changeableTables() (places []Place) {
+func (p *tableStage) changeableTables() (places []Place) {
 	if !slices.ContainsFunc(p.tables, func(t *table) bool { return t.mayChange }) {
 		return nil
 	}

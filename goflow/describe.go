@@ -23,19 +23,10 @@ type Description struct {
 
 // A program is a package together with the field that holds its mode.
 type program struct {
-	*escapeStage
+	*modeStage
 	mentions []mention  // the constants that the flows refer to
 	serials  int        // how many variables the flows have
 	pending  []*routine // the starters that are still to be built
-
-	tables        []*table
-	hasFixedTable bool
-	forms         map[*types.Var][]*form // each fixed table's, and a cache for formsIn
-	zeros         map[types.Type]*form   // a cache for zeroOf
-	tupleTypes    []types.Type           // the structs and the short arrays that are tables' keys or entries
-	keys          map[*types.Var][]*form // the collections that each variable is a key of
-	keyForms      map[*types.Var][]*form // a cache for formsForKey
-	isListed      map[any]bool           // the identities of the modes that tracking needn't find
 
 	guesses map[*routine]guess // a cache for guessErrors
 
@@ -63,18 +54,12 @@ func Describe(files []File, query Query) (Description, error) {
 	routines := newRoutineStage(field)
 	owners := newOwnerStage(routines)
 	sources := newSourceStage(owners)
-	p := &program{escapeStage: newEscapeStage(sources), guesses: map[*routine]guess{}}
-	if p.examineTables(); p.hasFixedTable {
-		p.examineKeys()
-	}
-	listed, err := p.listedModes(query.Excluded)
+	tables := newTableStage(newEscapeStage(sources))
+	modes, err := newModeStage(tables, query.Excluded)
 	if err != nil {
 		return Description{}, err
 	}
-	p.isListed = map[any]bool{}
-	for _, mode := range listed {
-		p.isListed[constantForm(mode).identity()] = true
-	}
+	p := &program{modeStage: modes, guesses: map[*routine]guess{}}
 	p.examineCells()
 	p.indexUses()
 	p.findEffects()
@@ -84,7 +69,7 @@ func Describe(files []File, query Query) (Description, error) {
 	for _, place := range escapes {
 		flows = append(flows, escapeFlow(place))
 	}
-	constants, others := p.chooseConstants(listed, flows, others, query.Excluded)
+	constants, others := p.chooseConstants(flows, others)
 	return Description{
 		Constants:        constants,
 		Flows:            flows,

@@ -101,7 +101,7 @@ func (f *form) size() *form {
 }
 
 // zeroOf returns the form of a type's zero value.
-func (p *program) zeroOf(t types.Type) *form {
+func (p *tableStage) zeroOf(t types.Type) *form {
 	if zero, ok := p.zeros[t]; ok || isTypeParameter(t) {
 		return zero
 	}
@@ -135,7 +135,7 @@ func (p *program) zeroOf(t types.Type) *form {
 
 // formOf reads a part of a table's literal. It goes by the type that's expected there, since go/types passes
 // over an entry whose key is imported.
-func (p *program) formOf(of *table, e ast.Expr, t types.Type) *form {
+func (p *tableStage) formOf(of *table, e ast.Expr, t types.Type) *form {
 	of.size++
 	e, zero := ast.Unparen(e), p.zeroOf(t)
 	if zero.isConstant() {
@@ -156,7 +156,7 @@ func (p *program) formOf(of *table, e ast.Expr, t types.Type) *form {
 	return nil
 }
 
-func (p *program) constantOfKind(e ast.Expr, kind constant.Kind) *form {
+func (p *tableStage) constantOfKind(e ast.Expr, kind constant.Kind) *form {
 	found, _ := p.mentionIn(e)
 	if literal, ok := e.(*ast.BasicLit); ok && found.value == nil {
 		found.value = constant.MakeFromLiteral(literal.Value, literal.Kind, 0)
@@ -167,7 +167,7 @@ func (p *program) constantOfKind(e ast.Expr, kind constant.Kind) *form {
 	return constantForm(found)
 }
 
-func (p *program) structForm(of *table, literal *ast.CompositeLit, structure *types.Struct) *form {
+func (p *tableStage) structForm(of *table, literal *ast.CompositeLit, structure *types.Struct) *form {
 	written := map[any]ast.Expr{}
 	for index, element := range literal.Elts {
 		if pair, isKeyed := element.(*ast.KeyValueExpr); isKeyed {
@@ -188,7 +188,7 @@ func (p *program) structForm(of *table, literal *ast.CompositeLit, structure *ty
 	return whole
 }
 
-func (p *program) collectionForm(of *table, literal *ast.CompositeLit, t types.Type) *form {
+func (p *tableStage) collectionForm(of *table, literal *ast.CompositeLit, t types.Type) *form {
 	whole := &form{shape: t.Underlying(), length: p.zeroOf(t).length}
 	for _, inner := range []types.Type{keyType(t), elementType(t)} {
 		if itemTypes(inner) != nil && !slices.Contains(p.tupleTypes, inner) {
@@ -216,7 +216,7 @@ func (p *program) collectionForm(of *table, literal *ast.CompositeLit, t types.T
 
 // formsAt returns the parts of fixed tables that an expression may be, anywhere and at any time. One that
 // it misses is only taken as unknown.
-func (p *program) formsAt(e ast.Expr) (found []*form) {
+func (p *tableStage) formsAt(e ast.Expr) (found []*form) {
 	switch e := ast.Unparen(e).(type) {
 	case *ast.Ident:
 		return p.formsIn(p.variableOf(e))
@@ -246,12 +246,12 @@ func (p *program) formsAt(e ast.Expr) (found []*form) {
 	return distinct(found)
 }
 
-func (p *program) collectionsAt(e ast.Expr) []*form {
+func (p *tableStage) collectionsAt(e ast.Expr) []*form {
 	return slices.DeleteFunc(slices.Clone(p.formsAt(e)), func(f *form) bool { return !f.isCollection() })
 }
 
 // formsIn is formsAt for a variable or a result.
-func (p *program) formsIn(v *types.Var) []*form {
+func (p *tableStage) formsIn(v *types.Var) []*form {
 	if _, ok := p.forms[v]; !ok && p.hasFixedTable && p.isUnshared(v) {
 		p.forms[v] = nil // It may be given itself.
 		var found []*form

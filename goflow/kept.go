@@ -9,7 +9,7 @@ import (
 // fact that it's given. Any other has a flag of its own.
 
 // formsFor returns the forms for the flag of a variable or a result, or nil if it needs no flag.
-func (p *program) formsFor(v *types.Var) []*form {
+func (p *tableStage) formsFor(v *types.Var) []*form {
 	switch t := p.keptType(v); {
 	case isBool(t):
 		return []*form{nil, isFalse, isTrue}
@@ -29,12 +29,12 @@ func (p *program) formsFor(v *types.Var) []*form {
 
 // learns is true of a variable whose tests are worth following though its value isn't known. That makes the
 // error in `if err != nil { return err }` one that isn't nil, and makes a key pick the same entry twice.
-func (p *program) learns(v *types.Var) bool {
+func (p *tableStage) learns(v *types.Var) bool {
 	return p.keys[v] != nil || p.usageOf(v).meetsNil && (isErrorType(v.Type()) || isLostType(v.Type()))
 }
 
 // convert returns what's still known of a value once it has a variable's type.
-func (p *program) convert(value *fact, v *types.Var) *fact {
+func (p *tableStage) convert(value *fact, v *types.Var) *fact {
 	t := p.keptType(v)
 	mayBeInterface := types.IsInterface(t) || isLostType(t)
 	return value.mapped(func(f *form) *form {

@@ -92,7 +92,7 @@ func (l leaf) valuesFor(keys []*form) (values []int) {
 }
 
 // needsNaming is true if a constant only becomes a mode once a variable is found equal to it, and stored.
-func (p *program) needsNaming(variable Operand, f *form) bool {
+func (p *modeStage) needsNaming(variable Operand, f *form) bool {
 	return variable.Kind == Variable && f.isConstant() && !p.isListed[f.identity()]
 }
 
@@ -120,8 +120,7 @@ func (b *builder) keyTests(key leaf, keys []*form, restOf *form) (steps []Step, 
 
 // examineKeys finds the variables that a fixed table is looked up by, and those that they get their values
 // from. One of the field's own type needs no flag, as it's tracked as a mode.
-func (p *program) examineKeys() {
-	p.keys, p.keyForms = map[*types.Var][]*form{}, map[*types.Var][]*form{}
+func (p *tableStage) examineKeys() {
 	var add func(key ast.Expr, whole *form)
 	add = func(key ast.Expr, whole *form) {
 		v := p.variableOf(key)
@@ -145,7 +144,7 @@ func (p *program) examineKeys() {
 }
 
 // formsForKey returns each constant that such a variable is known to meet, and a form for all the others.
-func (p *program) formsForKey(v *types.Var) []*form {
+func (p *tableStage) formsForKey(v *types.Var) []*form {
 	if p.keyForms[v] == nil {
 		met := slices.Clone(p.formsIn(v))
 		for _, whole := range p.keys[v] {

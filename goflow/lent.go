@@ -12,9 +12,10 @@ import (
 // they may get to the named one, as by p.heater = p.fan.
 
 // chooseConstants also returns the other controllers' flows, if tracking them may find another mode.
-func (p *program) chooseConstants(listed []mention, flows, others []Flow, excluded []string) ([]Constant, []Flow) {
-	stored, storesAny := p.storedConstants(flows, excluded)
-	lent, _ := p.storedConstants(others, excluded)
+func (p *program) chooseConstants(flows, others []Flow) ([]Constant, []Flow) {
+	listed := slices.Clone(p.listed)
+	stored, storesAny := p.storedConstants(flows)
+	lent, _ := p.storedConstants(others)
 	switch {
 	case !p.hasOthers || storesAny || p.mayStartWithAny():
 	case p.hasOwnType(): // The zero that p.fan = Unit{} stores isn't a constant of the code's.

@@ -157,7 +157,7 @@ func (b *builder) contains(call *ast.CallExpr, isStale bool) *fact {
 	return isFound
 }
 
-func (p *program) searchesTable(call *ast.CallExpr) bool {
+func (p *tableStage) searchesTable(call *ast.CallExpr) bool {
 	return p.callsContains(call) && len(call.Args) == 2 && p.formsAt(call.Args[0]) != nil
 }
 

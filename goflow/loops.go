@@ -40,7 +40,7 @@ func (p pass) after(position int) []int { return p.any()[position+1:][:1] }
 func (p pass) any() []int { return append(slices.Clone(p.turns), ended) }
 
 // turnsOver returns what a loop gets from a collection.
-func (p *program) turnsOver(whole *form) (turns []entry, isOrdered bool) {
+func (p *tableStage) turnsOver(whole *form) (turns []entry, isOrdered bool) {
 	if !whole.isCollection() {
 		return []entry{{}}, false
 	}

@@ -133,7 +133,7 @@ func (b *builder) read(e ast.Expr, isStale bool) Operand {
 }
 
 // writtenFact returns the fact about a constant. A number or a string is only of use to a fixed table.
-func (p *program) writtenFact(m mention) *fact {
+func (p *tableStage) writtenFact(m mention) *fact {
 	if m.value.Kind() == constant.Bool {
 		return only(constantForm(m))
 	} else if !p.hasFixedTable {

@@ -7,6 +7,34 @@ import (
 	"sync"
 )
 
+// A tableStage knows which lookup tables are fixed, and what's in them. It needs the sources, to follow a table's parts
+// through variables, and to see which tables meet the mode.
+type tableStage struct {
+	*escapeStage
+	tables        []*table
+	hasFixedTable bool
+	forms         map[*types.Var][]*form // each fixed table's, and a cache for formsIn
+	tupleTypes    []types.Type           // the structs and the short arrays that are tables' keys or entries
+	keys          map[*types.Var][]*form // the collections that each variable is a key of
+	keyForms      map[*types.Var][]*form // a cache for formsForKey
+	zeros         map[types.Type]*form   // a cache for zeroOf
+}
+
+func newTableStage(escapes *escapeStage) *tableStage {
+	p := &tableStage{
+		escapeStage: escapes,
+		forms:       map[*types.Var][]*form{},
+		keys:        map[*types.Var][]*form{},
+		keyForms:    map[*types.Var][]*form{},
+		zeros:       map[types.Type]*form{},
+	}
+	p.examineTables()
+	if p.hasFixedTable {
+		p.examineKeys()
+	}
+	return p
+}
+
 // A table is one of the package's variables that's declared with a map, an array or a slice literal.
 type table struct {
 	variable    *types.Var
@@ -26,15 +54,14 @@ type alias struct {
 
 // A tableSearch looks at each use of each alias.
 type tableSearch struct {
-	*program
+	*tableStage
 	parents map[ast.Node]ast.Node
 	named   map[types.Object][]*ast.Ident
 	seen    map[alias]bool
 }
 
 // examineTables finds the tables, and which of them may be changed.
-func (p *program) examineTables() {
-	p.forms, p.zeros = map[*types.Var][]*form{}, map[types.Type]*form{}
+func (p *tableStage) examineTables() {
 	for v, value := range p.globals() {
 		if literal, ok := ast.Unparen(value).(*ast.CompositeLit); ok && isCollection(p.typeOf(literal)) {
 			t := &table{variable: v, shape: p.typeOf(literal), mayChange: v.Exported() || p.mayChangeItself(v)}
@@ -59,7 +86,7 @@ func (p *program) examineTables() {
 // A table of more than this size, such as one of messages, is only worth following if it meets a mode.
 const smallTable = 64
 
-func (p *program) newTableSearch() *tableSearch {
+func (p *tableStage) newTableSearch() *tableSearch {
 	s := &tableSearch{p, map[ast.Node]ast.Node{}, map[types.Object][]*ast.Ident{}, map[alias]bool{}}
 	for _, file := range p.files {
 		stack := []ast.Node{nil}

@@ -15,7 +15,7 @@ type tuple struct {
 
 // tupleItems returns nil unless a literal has the type of some table's keys or entries. An item that's left
 // out is nil.
-func (p *program) tupleItems(literal *ast.CompositeLit) []ast.Expr {
+func (p *tableStage) tupleItems(literal *ast.CompositeLit) []ast.Expr {
 	t := p.typeOf(literal)
 	isSame := func(other types.Type) bool { return types.Identical(t, other) }
 	if !slices.ContainsFunc(p.tupleTypes, isSame) || p.holdsField(t) {
@@ -82,7 +82,7 @@ func (b *builder) lastingItem(item Operand) Operand {
 }
 
 // item returns a field of a struct, or an element of an array.
-func (p *program) item(whole *form, index int) *form {
+func (p *tableStage) item(whole *form, index int) *form {
 	if !whole.isCollection() {
 		return whole.member(index)
 	}
@@ -94,7 +94,7 @@ func (p *program) item(whole *form, index int) *form {
 	return p.zeroOf(elementType(whole.shape))
 }
 
-func (p *program) itemOf(whole Operand, index int) Operand {
+func (p *tableStage) itemOf(whole Operand, index int) Operand {
 	if whole.tuple != nil {
 		return whole.tuple.items[index]
 	}

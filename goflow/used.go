@@ -10,7 +10,7 @@ import (
 
 // usedModes returns the constants that the code gives the field, or tests it for. Those that it only
 // assigns through variables are left to tracking.
-func (p *program) usedModes() (modes []mention) {
+func (p *tableStage) usedModes() (modes []mention) {
 	copies := map[*types.Var]bool{}
 	assigned := map[ast.Node]bool{} // the code that gives an assignment its mode
 	compare := func(field, value ast.Expr) {
@@ -47,13 +47,13 @@ func (p *program) usedModes() (modes []mention) {
 
 // isFollowedFromTest is true of the variables whose constants are modes if the field is compared with them: a
 // parameter, or one that's declared with var, if it's never assigned again.
-func (p *program) isFollowedFromTest(v *types.Var) bool {
+func (p *tableStage) isFollowedFromTest(v *types.Var) bool {
 	return p.keepsFirstValue(v) && !p.usageOf(v).isShortDeclared && !v.IsField()
 }
 
 // isCopyOfField is true of the field, and of a local variable or a result that's never given anything
 // else. known is a cache.
-func (p *program) isCopyOfField(e ast.Expr, known map[*types.Var]bool) bool {
+func (p *tableStage) isCopyOfField(e ast.Expr, known map[*types.Var]bool) bool {
 	if p.countsAsField(e) {
 		return true
 	}
@@ -72,7 +72,7 @@ func (p *program) isCopyOfField(e ast.Expr, known map[*types.Var]bool) bool {
 
 // constantsIn returns the constant that an expression is, or those that are put in the variables that it
 // comes from. A zero that comes by a variable is left out, as it usually means that there's no value.
-func (p *program) constantsIn(e ast.Expr, isFollowed func(*types.Var) bool) (found []mention) {
+func (p *tableStage) constantsIn(e ast.Expr, isFollowed func(*types.Var) bool) (found []mention) {
 	if mode, ok := p.mentionIn(e); ok {
 		return []mention{mode}
 	}
@@ -96,7 +96,7 @@ func (p *program) constantsIn(e ast.Expr, isFollowed func(*types.Var) bool) (fou
 }
 
 // entriesIn returns the constants other than zero that an expression may take from fixed tables.
-func (p *program) entriesIn(e ast.Expr) (found []mention) {
+func (p *tableStage) entriesIn(e ast.Expr) (found []mention) {
 	for _, f := range p.formsAt(e) {
 		if f.isConstant() && f.value.Kind() == p.zeroValue().Kind() && compareValues(f.value, p.zeroValue()) != 0 {
 			found = append(found, mention{f.value, f.name, p.isForOther[e]})

@@ -9,7 +9,7 @@ import (
 
 // A builder turns one starter into a flow. A flow follows one controller's field, its subject.
 type builder struct {
-	*program
+	*flowStage
 	goal         path // the subject as its assignments name it, which may be through pins
 	subject      path // the same at the current node
 	isGoalPinned bool
@@ -50,8 +50,8 @@ type frame struct {
 	nextClause  int // where fallthrough leads
 }
 
-func (p *program) build(starter *routine, s subject) *builder {
-	b := &builder{program: p, goal: s.place, owner: s.owner, frame: newFrame(starter)}
+func (p *flowStage) build(starter *routine, s subject) *builder {
+	b := &builder{flowStage: p, goal: s.place, owner: s.owner, frame: newFrame(starter)}
 	b.subject, b.isGoalPinned = b.now(b.goal), b.goal.hasPin()
 	b.followed.built, b.asked.built = map[*routine]bool{starter: true}, map[*routine]bool{}
 	b.at = b.newNode()

@@ -70,15 +70,15 @@ func (b *builder) mayEnter(r *routine, spent *spending) bool {
 
 // isWorthFollowing is true of a callee that assigns the mode, and of one that looks at a mode and
 // then answers or panics.
-func (p *program) isWorthFollowing(r *routine, isResultWanted bool) bool {
+func (p *effectStage) isWorthFollowing(r *routine, isResultWanted bool) bool {
 	return r.effects&stores != 0 || p.seesMode(r) && (isResultWanted || r.effects&halts != 0)
 }
 
-func (p *program) seesMode(r *routine) bool {
+func (p *effectStage) seesMode(r *routine) bool {
 	return r.effects&reads != 0 || p.anyIsMode(parametersOf(r.signature)) || p.anyIsMode(resultsOf(r.signature))
 }
 
-func (p *program) anyIsMode(variables []*types.Var) bool {
+func (p *effectStage) anyIsMode(variables []*types.Var) bool {
 	return slices.ContainsFunc(variables, func(v *types.Var) bool { return p.isModeType(v.Type()) })
 }
 

@@ -11,7 +11,7 @@ import (
 // fields of one name, and writing to it is an effect. Parts may share a cell, which only cancels more guards.
 
 // examineCells gives a cell to each variable and field that a controller's index may come from.
-func (p *program) examineCells() {
+func (p *effectStage) examineCells() {
 	p.cells, p.cellsOfType = map[any]effect{}, map[types.Type]effect{}
 	var indexes []ast.Expr
 	p.inspect(func(node ast.Node) {
@@ -66,10 +66,10 @@ func (s *loadStage) stepTo(e ast.Expr) any {
 	return nil
 }
 
-func (p *program) cellOf(step any) effect { return cmp.Or(p.cells[step], unlisted) }
+func (p *effectStage) cellOf(step any) effect { return cmp.Or(p.cells[step], unlisted) }
 
 // cellsIn returns those of the fields and the elements that are stored inside a value.
-func (p *program) cellsIn(t types.Type) effect {
+func (p *effectStage) cellsIn(t types.Type) effect {
 	cells, ok := p.cellsOfType[t]
 	if ok {
 		return cells
@@ -87,7 +87,7 @@ func (p *program) cellsIn(t types.Type) effect {
 }
 
 // cellsBehind returns those that can be written by code that's given a copy of a value.
-func (p *program) cellsBehind(value ast.Expr) effect {
+func (p *effectStage) cellsBehind(value ast.Expr) effect {
 	cells := p.lostCells(value)
 	if len(p.isInIndex) == 0 {
 		return cells
@@ -108,7 +108,7 @@ func (p *program) cellsBehind(value ast.Expr) effect {
 }
 
 // cellsWritten returns those that are changed by assigning to the target.
-func (p *program) cellsWritten(target ast.Expr) effect {
+func (p *effectStage) cellsWritten(target ast.Expr) effect {
 	if isBlank(target) || p.onlyChangesAsWhole(p.variableOf(target)) {
 		return 0
 	}
@@ -130,7 +130,7 @@ func (p *program) cellsWritten(target ast.Expr) effect {
 }
 
 // cellsRead returns those that the value at a place depends on.
-func (p *program) cellsRead(place path) effect {
+func (p *effectStage) cellsRead(place path) effect {
 	root, isVariable := place[0].(*types.Var)
 	cells := p.cellsDeciding(place)
 	if !isVariable || p.onlyChangesAsWhole(root) && !slices.Contains(place, any(deref{})) {
@@ -162,7 +162,7 @@ func (p *program) cellsRead(place path) effect {
 }
 
 // cellsDeciding returns those that decide which place a path names, apart from its pointers.
-func (p *program) cellsDeciding(place path) (cells effect) {
+func (p *effectStage) cellsDeciding(place path) (cells effect) {
 	var add func(steps ...any)
 	add = func(steps ...any) {
 		for _, step := range steps {

@@ -15,17 +15,17 @@ type Constant struct {
 }
 
 // literal returns the operand for a constant.
-func (p *program) literal(m mention) Operand {
+func (p *flowStage) literal(m mention) Operand {
 	p.mentions = append(p.mentions, m)
 	return Operand{Kind: Literal, Index: len(p.mentions) - 1}
 }
 
-func (p *program) zero() Operand { return p.literal(mention{value: p.zeroValue()}) }
+func (p *flowStage) zero() Operand { return p.literal(mention{value: p.zeroValue()}) }
 
 // storedConstants returns the constants that the flows' assignments may get, even through variables.
 // That includes those that such a variable is tested for, unless they're excluded. storesAny says that
 // one may get a value that isn't a constant.
-func (p *program) storedConstants(flows []Flow) (stored []mention, storesAny bool) {
+func (p *flowStage) storedConstants(flows []Flow) (stored []mention, storesAny bool) {
 	var pending []Operand
 	sources := map[int][]Operand{}
 	tested := func(variable, value Operand) {
@@ -60,7 +60,7 @@ func (p *program) storedConstants(flows []Flow) (stored []mention, storesAny boo
 
 // numberConstants returns the listed and the stored constants in rising order, and makes the flows
 // refer to them by their positions.
-func (p *program) numberConstants(listed, stored []mention, flows []Flow) []Constant {
+func (p *flowStage) numberConstants(listed, stored []mention, flows []Flow) []Constant {
 	constants, values := rank(slices.Concat(listed, stored))
 
 	// A variable may start as zero or as a marker, and be given a real mode before it's stored.

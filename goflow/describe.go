@@ -1,7 +1,5 @@
 package goflow
 
-import "go/types"
-
 // A Query says what to look for in a package.
 type Query struct {
 	Field    string
@@ -21,25 +19,6 @@ type Description struct {
 	Skipped          []string
 }
 
-// A program is a package together with the field that holds its mode.
-type program struct {
-	*modeStage
-	mentions []mention  // the constants that the flows refer to
-	serials  int        // how many variables the flows have
-	pending  []*routine // the starters that are still to be built
-
-	guesses map[*routine]guess // a cache for guessErrors
-
-	uses map[use]*routine
-
-	cells       map[any]effect        // see cells.go
-	cellsOfType map[types.Type]effect // a cache for cellsIn
-	isInIndex   map[*types.Var]bool   // the variables that a controller's index may come from
-
-	unattributed []Place // the assignments that may be to either controller
-
-}
-
 // Describe fails if the package doesn't compile, or has no such field.
 func Describe(files []File, query Query) (Description, error) {
 	loaded, err := load(files, query.Tags)
@@ -54,30 +33,23 @@ func Describe(files []File, query Query) (Description, error) {
 	routines := newRoutineStage(field)
 	owners := newOwnerStage(routines)
 	sources := newSourceStage(owners)
-	tables := newTableStage(newEscapeStage(sources))
+	escapes := newEscapeStage(sources)
+	tables := newTableStage(escapes)
 	modes, err := newModeStage(tables, query.Excluded)
 	if err != nil {
 		return Description{}, err
 	}
-	p := &program{modeStage: modes, guesses: map[*routine]guess{}}
-	p.examineCells()
-	p.indexUses()
-	p.findEffects()
+	effects := newEffectStage(modes)
+	built := newFlowStage(effects)
 
-	flows, others := p.flows()
-	escapes := p.escapes()
-	for _, place := range escapes {
-		flows = append(flows, escapeFlow(place))
-	}
-	constants, others := p.chooseConstants(flows, others)
 	return Description{
-		Constants:        constants,
-		Flows:            flows,
-		OtherFlows:       others,
-		Escapes:          escapes,
-		Unattributed:     p.unattributed,
-		ChangeableTables: p.changeableTables(),
-		UncheckedImports: p.uncheckedImports(),
-		Skipped:          p.skipped,
+		Constants:        built.constants,
+		Flows:            built.flows,
+		OtherFlows:       built.otherFlows,
+		Escapes:          built.escaping,
+		Unattributed:     built.unattributed,
+		ChangeableTables: tables.changeableTables(),
+		UncheckedImports: loaded.uncheckedImports(),
+		Skipped:          loaded.skipped,
 	}, nil
 }

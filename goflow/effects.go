@@ -36,6 +36,25 @@ const (
 	visible = stores | reads | halts
 )
 
+// An effectStage knows what each routine, and each call of outside code, may do to a mode or to a path. It needs the
+// owners and the escapes for what's changed, the sources for what's handed out, and the tables for which calls only
+// read one.
+type effectStage struct {
+	*modeStage
+	cells       map[any]effect        // see cells.go
+	cellsOfType map[types.Type]effect // a cache for cellsIn
+	isInIndex   map[*types.Var]bool   // the variables that a controller's index may come from
+	uses        map[use]*routine
+}
+
+func newEffectStage(modes *modeStage) *effectStage {
+	p := &effectStage{modeStage: modes}
+	p.examineCells()
+	p.indexUses()
+	p.findEffects() // Writing to a cell is an effect, and each use has effects as a routine does.
+	return p
+}
+
 func changeOf(owner owner) effect {
 	if owner == other {
 		return changesOther
@@ -44,7 +63,7 @@ func changeOf(owner owner) effect {
 }
 
 // findEffects gives each routine its own effects, and passes them up to all of its callers.
-func (p *program) findEffects() {
+func (p *effectStage) findEffects() {
 	type call struct {
 		caller *routine
 		passes effect
@@ -96,7 +115,7 @@ func (p *program) findEffects() {
 }
 
 // effectsOf returns what one node may do, including what it calls, but not its children.
-func (p *program) effectsOf(node ast.Node) effect { return total(p.directEffects(node)) }
+func (p *effectStage) effectsOf(node ast.Node) effect { return total(p.directEffects(node)) }
 
 func total(own effect, callees []*routine) effect {
 	for _, callee := range callees {
@@ -106,14 +125,14 @@ func total(own effect, callees []*routine) effect {
 }
 
 // effectsIn returns what evaluating the expressions may do.
-func (p *program) effectsIn(expressions ...ast.Expr) (all effect) {
+func (p *effectStage) effectsIn(expressions ...ast.Expr) (all effect) {
 	for _, e := range expressions {
 		walkOutsideLiterals(e, func(node ast.Node) { all |= p.effectsOf(node) })
 	}
 	return all
 }
 
-func (p *program) directEffects(node ast.Node) (own effect, callees []*routine) {
+func (p *effectStage) directEffects(node ast.Node) (own effect, callees []*routine) {
 	switch node := node.(type) {
 	case *ast.CallExpr:
 		own, callees = p.callEffects(node)
@@ -149,7 +168,7 @@ func (p *program) directEffects(node ast.Node) (own effect, callees []*routine) 
 }
 
 // movesBy returns the effects of assigning to the target on where paths lead.
-func (p *program) movesBy(target ast.Expr) effect {
+func (p *effectStage) movesBy(target ast.Expr) effect {
 	if p.isRelink(target) {
 		return relinks | p.cellsWritten(target)
 	}
@@ -157,11 +176,11 @@ func (p *program) movesBy(target ast.Expr) effect {
 }
 
 // isRelink reports whether assigning to the target may make a fragile path name another controller.
-func (p *program) isRelink(target ast.Expr) bool {
+func (p *effectStage) isRelink(target ast.Expr) bool {
 	return !p.isUnshared(p.variableOf(target)) && (p.linksToField(p.typeOf(target)) || p.lostMakeup(target)&controller != 0)
 }
 
-func (p *program) callEffects(call *ast.CallExpr) (effect, []*routine) {
+func (p *effectStage) callEffects(call *ast.CallExpr) (effect, []*routine) {
 	name := p.calledName(call)
 	if builtin, ok := p.info.Uses[name].(*types.Builtin); ok {
 		return p.builtinEffects(builtin.Name(), call.Args), nil
@@ -181,7 +200,7 @@ func (p *program) callEffects(call *ast.CallExpr) (effect, []*routine) {
 	return own, callees
 }
 
-func (p *program) builtinEffects(name string, arguments []ast.Expr) effect {
+func (p *effectStage) builtinEffects(name string, arguments []ast.Expr) effect {
 	switch name {
 	case "recover":
 		return recovers

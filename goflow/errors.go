@@ -56,11 +56,11 @@ const (
 )
 
 // isOneSided is true of a routine that seems to always fail, or to never fail.
-func (p *program) isOneSided(r *routine) bool {
+func (p *flowStage) isOneSided(r *routine) bool {
 	return p.guessErrors(r) == succeeds || p.guessErrors(r) == fails
 }
 
-func (p *program) guessErrors(r *routine) guess {
+func (p *flowStage) guessErrors(r *routine) guess {
 	if known, ok := p.guesses[r]; ok {
 		return known
 	}
@@ -82,7 +82,7 @@ func (p *program) guessErrors(r *routine) guess {
 	return p.guesses[r]
 }
 
-func (p *program) guessError(e ast.Expr) guess {
+func (p *flowStage) guessError(e ast.Expr) guess {
 	if call, ok := ast.Unparen(e).(*ast.CallExpr); ok && p.staticCallee(call) != nil {
 		return p.guessErrors(p.staticCallee(call))
 	} else if p.isNil(e) {

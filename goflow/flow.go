@@ -86,7 +86,7 @@ const (
 )
 
 // An Operand's Index numbers a variable or a constant. While flows are being built, a constant's is
-// its position in program.mentions.
+// its position in flowStage.mentions.
 type Operand struct {
 	Kind      OperandKind
 	IsEntry   bool // it's a Literal that was chosen earlier, with an entry of a table

@@ -20,14 +20,14 @@ func (p *routineStage) iterationEffects(s *ast.RangeStmt) (own effect, callees [
 }
 
 // iteratorEffects returns what a loop's iterator may do, if it has one.
-func (p *program) iteratorEffects(s *ast.RangeStmt) effect {
+func (p *effectStage) iteratorEffects(s *ast.RangeStmt) effect {
 	_, iterators := p.iterationEffects(s)
 	return total(0, iterators) & p.passedToLoop(s)
 }
 
 // passedToLoop leaves out an iterator's yielding, since that runs this loop's own body. But inside
 // another iterator, it may run the body of that one's loop.
-func (p *program) passedToLoop(s *ast.RangeStmt) effect {
+func (p *effectStage) passedToLoop(s *ast.RangeStmt) effect {
 	if slices.ContainsFunc(p.yielding, func(r *routine) bool { return r.body.Pos() < s.Pos() && s.Pos() < r.body.End() }) {
 		return anything
 	}
@@ -52,7 +52,7 @@ func (p *routineStage) addLoopBodies() {
 
 // anyLoopDisturbs reports whether a loop over an iterator may change a mode, or a pointer or an index
 // that the iterator can see.
-func (p *program) anyLoopDisturbs() (found bool) {
+func (p *effectStage) anyLoopDisturbs() (found bool) {
 	p.inspect(func(node ast.Node) {
 		loop, ok := node.(*ast.RangeStmt)
 		if !ok || found {

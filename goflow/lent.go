@@ -12,7 +12,7 @@ import (
 // they may get to the named one, as by p.heater = p.fan.
 
 // chooseConstants also returns the other controllers' flows, if tracking them may find another mode.
-func (p *program) chooseConstants(flows, others []Flow) ([]Constant, []Flow) {
+func (p *flowStage) chooseConstants(flows, others []Flow) ([]Constant, []Flow) {
 	listed := slices.Clone(p.listed)
 	stored, storesAny := p.storedConstants(flows)
 	lent, _ := p.storedConstants(others)
@@ -33,14 +33,14 @@ func (p *program) chooseConstants(flows, others []Flow) ([]Constant, []Flow) {
 }
 
 // mayStartWithAny reports whether the named controller is ever made with a mode that isn't written out.
-func (p *program) mayStartWithAny() (found bool) {
+func (p *flowStage) mayStartWithAny() (found bool) {
 	route := slices.Clone(p.chainSteps)
 	for index, step := range route {
 		if field, ok := step.(*types.Var); ok {
 			route[index] = member(field.Name())
 		}
 	}
-	b := &builder{program: p, frame: newFrame(nil)}
+	b := &builder{flowStage: p, frame: newFrame(nil)}
 	makesIt := func(e ast.Expr) bool {
 		return slices.Contains(fieldsOf(pointee(p.typeOf(e))), p.chainSteps[0].(*types.Var))
 	}

@@ -10,7 +10,7 @@ import (
 
 // outsideEffects assumes that outside code only reaches this package through the call's arguments, and
 // through what the package has put in those or in the receiver.
-func (p *program) outsideEffects(call *ast.CallExpr) (own effect, callees []*routine) {
+func (p *effectStage) outsideEffects(call *ast.CallExpr) (own effect, callees []*routine) {
 	name := p.calledName(call)
 	ofCallee, ofArguments := handed, handed
 	if p.isPrinting(call) {
@@ -64,7 +64,7 @@ type use struct {
 	manner   manner
 }
 
-func (p *program) indexUses() {
+func (p *effectStage) indexUses() {
 	p.uses = map[use]*routine{}
 	for v := range p.sources {
 		if len(p.contentsOf(v)) == 0 {
@@ -77,7 +77,7 @@ func (p *program) indexUses() {
 }
 
 // effectsIf returns what outside code may do with a bundle.
-func (p *program) effectsIf(given *bundle, manner manner) (own effect, callees []*routine) {
+func (p *effectStage) effectsIf(given *bundle, manner manner) (own effect, callees []*routine) {
 	for _, v := range given.variables {
 		if r := p.uses[use{v, manner}]; r != nil {
 			callees = append(callees, r)
@@ -100,13 +100,13 @@ func (p *program) effectsIf(given *bundle, manner manner) (own effect, callees [
 }
 
 // isWaitingMethod is true of a method value such as mu.Lock.
-func (p *program) isWaitingMethod(e ast.Expr) bool {
+func (p *effectStage) isWaitingMethod(e ast.Expr) bool {
 	selector, ok := ast.Unparen(e).(*ast.SelectorExpr)
 	return ok && p.variableOf(selector.Sel) == nil && isWaitingName(selector.Sel.Name)
 }
 
 // effectsIfGiven returns what outside code may do with one value, going by its type.
-func (p *program) effectsIfGiven(value ast.Expr, isPrinting bool) (own effect, callees []*routine) {
+func (p *effectStage) effectsIfGiven(value ast.Expr, isPrinting bool) (own effect, callees []*routine) {
 	t := p.typeOf(value)
 	if literal, ok := ast.Unparen(value).(*ast.FuncLit); ok && !isPrinting {
 		callees = append(callees, p.literals[literal])

@@ -62,7 +62,7 @@ func mayBeSame(a, b path) bool {
 }
 
 // isFragile reports whether a path follows a pointer that other code could point elsewhere.
-func (p *program) isFragile(place path) bool {
+func (p *effectStage) isFragile(place path) bool {
 	if place = place.parted(); len(place) < 2 {
 		return false
 	}
@@ -71,7 +71,7 @@ func (p *program) isFragile(place path) bool {
 }
 
 // movesOf returns the effects that may make a path name another place.
-func (p *program) movesOf(place path) effect {
+func (p *effectStage) movesOf(place path) effect {
 	cells := p.cellsDeciding(place.parted())
 	if p.isFragile(place) {
 		return cells | relinks | yields

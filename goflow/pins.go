@@ -30,7 +30,7 @@ type pinning struct {
 type pin struct{ parameter *types.Var }
 
 // bondFor takes the argument's place, and what may happen before the callee starts and while it runs.
-func (p *program) bondFor(parameter *types.Var, place path, before, during effect) bond {
+func (p *effectStage) bondFor(parameter *types.Var, place path, before, during effect) bond {
 	if place == nil || place.isOpaque() || !p.mayStandFor(parameter, place) {
 		return bond{}
 	}
@@ -43,7 +43,7 @@ func (p *program) bondFor(parameter *types.Var, place path, before, during effec
 }
 
 // mayStandFor is true of a parameter that's never assigned, and that may be a part of a controller's path.
-func (p *program) mayStandFor(parameter *types.Var, place path) bool {
+func (p *effectStage) mayStandFor(parameter *types.Var, place path) bool {
 	if !p.keepsFirstValue(parameter) {
 		return false
 	}
@@ -60,7 +60,7 @@ func (p *program) mayStandFor(parameter *types.Var, place path) bool {
 }
 
 // whatParts returns the effects after which such a parameter may no longer have the value at the place.
-func (p *program) whatParts(parameter *types.Var, place path) effect {
+func (p *effectStage) whatParts(parameter *types.Var, place path) effect {
 	switch parameter.Type().Underlying().(type) {
 	case *types.Struct, *types.Array:
 		return p.whatPartsCopy(parameter, place)
@@ -71,7 +71,7 @@ func (p *program) whatParts(parameter *types.Var, place path) effect {
 }
 
 // whatPartsCopy returns what may change either the copy or the original, where that matters to a guard.
-func (p *program) whatPartsCopy(parameter *types.Var, place path) effect {
+func (p *effectStage) whatPartsCopy(parameter *types.Var, place path) effect {
 	parting := relinks | yields | p.movesOf(place)
 	if p.isInIndex[parameter] {
 		parting |= pointed | p.cellsIn(parameter.Type()) | p.cellsRead(place.parted())
@@ -82,7 +82,7 @@ func (p *program) whatPartsCopy(parameter *types.Var, place path) effect {
 	return parting
 }
 
-func (p *program) whatPartsIndex(place path) effect {
+func (p *effectStage) whatPartsIndex(place path) effect {
 	if cells := p.cellsRead(place.parted()); cells != 0 {
 		return cells | yields
 	}

@@ -41,7 +41,7 @@ func (b *builder) body(want outcome) {
 }
 
 // effectsAtReturn returns what deferred calls and unfinished iterators may do after a return.
-func (p *program) effectsAtReturn(r *routine) (all effect) {
+func (p *effectStage) effectsAtReturn(r *routine) (all effect) {
 	walkOutsideLiterals(r.body, func(node ast.Node) {
 		switch node := node.(type) {
 		case *ast.DeferStmt:

@@ -11,7 +11,6 @@ type routine struct {
 	signature *types.Signature
 	effects   effect // its own, and those of all that it may call. The effect stage fills this in.
 	isPublic  bool   // it can be called from outside the package
-	isStarter bool
 }
 
 // A routineStage knows which routines a call may reach. It needs the makeups, to tell whether a method of a lost value

@@ -5,8 +5,36 @@ import "go/ast"
 // A starter is a routine that a flow starts from, in any mode and with any arguments. The others are only built as
 // part of their callers.
 
-// flows returns a flow for each field that each starter assigns. Those of other controllers are apart.
-func (p *program) flows() (flows, others []Flow) {
+// A flowStage has the flows, and the constants that they refer to. It needs all of the other stages.
+type flowStage struct {
+	*effectStage
+	flows        []Flow
+	otherFlows   []Flow // of other controllers
+	constants    []Constant
+	escaping     []Place
+	unattributed []Place // the assignments that may be to either controller
+
+	// The builders share these.
+	pending   []*routine // the starters that are still to be built
+	isStarter map[*routine]bool
+	mentions  []mention          // the constants that the flows refer to, until they're numbered
+	serials   int                // how many variables the flows have
+	guesses   map[*routine]guess // a cache for guessErrors
+}
+
+func newFlowStage(effects *effectStage) *flowStage {
+	p := &flowStage{effectStage: effects, isStarter: map[*routine]bool{}, guesses: map[*routine]guess{}}
+	p.flows, p.otherFlows = p.buildFlows()
+	p.escaping = p.escapes()
+	for _, place := range p.escaping {
+		p.flows = append(p.flows, escapeFlow(place))
+	}
+	p.constants, p.otherFlows = p.chooseConstants(p.flows, p.otherFlows)
+	return p
+}
+
+// buildFlows returns a flow for each field that each starter assigns. Those of other controllers are apart.
+func (p *flowStage) buildFlows() (flows, others []Flow) {
 	p.findStarters()
 	isBuilt := map[*routine]bool{}
 	buildPending := func() {
@@ -37,15 +65,15 @@ func (p *program) flows() (flows, others []Flow) {
 	return flows, others
 }
 
-func (p *program) addStarter(r *routine) {
-	if !r.isStarter && r.effects&stores != 0 {
-		r.isStarter = true
+func (p *flowStage) addStarter(r *routine) {
+	if !p.isStarter[r] && r.effects&stores != 0 {
+		p.isStarter[r] = true
 		p.pending = append(p.pending, r)
 	}
 }
 
 // findStarters adds every routine but the unexported ones that are only ever called by name.
-func (p *program) findStarters() {
+func (p *flowStage) findStarters() {
 	isFollowable := map[ast.Node]bool{}
 	hasCaller := map[*routine]bool{}
 	for _, r := range p.routines {

@@ -10,9 +10,9 @@ import (
 // A builder turns one starter into a flow. A flow follows one controller's field, its subject.
 type builder struct {
 	*flowStage
-	goal         path // the subject as its assignments name it, which may be through pins
-	subject      path // the same at the current node
-	isGoalPinned bool
+	goal         path      // the subject as its assignments name it, which may be through pins
+	subject      path      // the same at the current node
+	isGoalPinned bool      // see pins.go
 	owner        owner     // the subject's
 	assigned     []subject // every field that the starter assigns
 	flow         Flow
@@ -42,7 +42,7 @@ type frame struct {
 	bound       map[*types.Var]path    // the parameters that stand for a caller's place
 	pins        []pinning              // those of them that may be parted from it
 	pinner      *frame                 // the innermost call, up to this one, that has pinned a parameter in the goal
-	hasUsedMode bool                   // if it's a pinner, whether it or a call inside it has tested, read or assigned the mode
+	hasUsedMode bool                   // whether a pinner, or a call inside it, has read or assigned the mode
 	given       map[*types.Var]trail   // the trails of the parameters' arguments
 	results     map[ast.Expr][]Operand // see prepare
 	exits       []exit

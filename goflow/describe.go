@@ -19,7 +19,7 @@ type Description struct {
 	Skipped          []string
 }
 
-// Describe fails if the package doesn't compile, or has no such field.
+// Describe fails if the package doesn't compile, or has no such field. doc.go says what each stage does.
 func Describe(files []File, query Query) (Description, error) {
 	loaded, err := load(files, query.Tags)
 	if err != nil {

@@ -1,4 +1,3 @@
-// Package goflow reads a Go package, and describes what its code does to one struct field.
 package goflow
 
 import (

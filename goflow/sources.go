@@ -54,7 +54,7 @@ func (p *sourceStage) contentsOf(v *types.Var) []ast.Expr {
 	return all.values
 }
 
-// A filler collects the sources.
+// A filler collects the sources, from each transfer.
 type filler struct {
 	*sourceStage
 	insertions []insertion

@@ -141,8 +141,8 @@ func (p *variableStage) examineDeclarations() {
 	})
 }
 
-// A flow only trusts a variable as far as it can see its changes. These are the degrees of that, and each is false of
-// nil. The first is needed for the others, and the third for the fourth.
+// A flow only trusts a variable as far as it can see its changes. These four say how far that is. Each of the others
+// implies isUnshared, which is false of nil.
 
 // isUnshared is true if it's no global, and only its own function's statements can assign it. So it can hold a mode.
 func (p *variableStage) isUnshared(v *types.Var) bool {
@@ -159,7 +159,7 @@ func (p *variableStage) onlyChangesAsWhole(v *types.Var) bool {
 	return p.isUnshared(v) && !p.usageOf(v).isChangedInPart
 }
 
-// canCarryFact is true if no imported method may change it either.
+// canCarryFact is true if it only changes as a whole, and no imported method may change it either.
 func (p *variableStage) canCarryFact(v *types.Var) bool {
 	return p.onlyChangesAsWhole(v) && !p.mayChangeItself(v)
 }

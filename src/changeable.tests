@@ -1,7 +1,5 @@
 // These tests tell the lookup tables that may be changed from those that are fixed.
-import ./machine
-import ./reader { Query, Reader }
-import ./samples { controller, machine_with }
+import ./samples { machine_of, machine_with }
 
 fn is_noted(declarations: Str, body: Str) -> Bool {
   found = machine_with(`import ("hw"; "maps"; "slices"); ` + declarations, body)
@@ -121,6 +119,5 @@ test "it isn't noted if it has nothing to do with the mode" {
   expect not is_noted(`var Zones = []T{{}}`, `was := Zones[0].mode; Zones[t.n].mode = was`)
 
   code = `var Next = map[M]M{}; type P struct{ heater, fan T }; func (p *P) F() { `
-  fan = controller(code + `p.fan.mode = Next[p.fan.mode] }`)
-  expect machine.extract(Reader.describe(fan, Query { field: "P.heater.mode" })).notes == []
+  expect machine_of(code + `p.fan.mode = Next[p.fan.mode] }`, "P.heater.mode").notes == []
 }

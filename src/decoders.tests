@@ -1,7 +1,5 @@
 // These tests cross the ways to come by a function with the ways to come by what it's given.
-import ./machine
-import ./reader { Query, Reader }
-import ./samples { controller }
+import ./samples { machine_of }
 
 const head: Str = `
   import ("cmp"; "context"; "encoding/json"; "fmt"; "hw"; "maps"; "slices"; "sync/atomic")
@@ -13,8 +11,7 @@ const head: Str = `
 
 // Whether the code counts as every transition, with its note. If it doesn't, it has to have no row.
 fn counts(body: Str, helpers: Str = "") -> Bool {
-  code = controller("{head}\n{helpers}\nfunc F(u *U, b []byte) \{ {body} }")
-  found = machine.extract(Reader.describe(code, Query { field: "U.Mode" }))
+  found = machine_of("{head}\n{helpers}\nfunc F(u *U, b []byte) \{ {body} }", "U.Mode")
   is_noted = found.notes.any(note => note.reason == :escape)
   expect found.transitions.size == if is_noted { 9 } else { 0 }
   is_noted

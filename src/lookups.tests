@@ -1,7 +1,5 @@
 // These tests take guards in fixed lookup tables from Go code to the table of transitions.
-import ./machine
-import ./reader { Query, Reader }
-import ./samples { conditions_with, machine_with, package, pairs_with }
+import ./samples { conditions_with, machine_from, machine_with, mode_names, package, pairs_with }
 
 test "a key that isn't known may pick any entry, or none" {
   helpers =
@@ -193,14 +191,6 @@ test "a value has the conditions of its lookup, and not those of a later use of 
     == ["t.on && m != A"]
 }
 
-// The modes of a field that's a plain string.
-fn plain_modes(code: Str) -> Text {
-  sources = package("import \"slices\"; type T struct\{ mode string }\n{code}")
-  found = machine.extract(Reader.describe(sources, Query { field: "mode" }))
-  expect found.notes == []
-  found.modes.map(mode => mode.names[0]).join(" ")
-}
-
 test "a table's constant is a mode exactly when it can get to the field" {
   head = `
     const hot = "h"; var next = map[string]string{"a": hot, "k": "b"}; var list = []string{"c", hot}
@@ -217,5 +207,7 @@ test "a table's constant is a mode exactly when it can get to the field" {
     (`first := next[m]; _ = &T{mode: first}`, `"a" "b" hot`),
     (`if ok[next[m]] { t.mode = "a" }`, `"a"`),
   )
-  expect plain_modes("{head}\nfunc (t *T) F(m string) \{ {body} }") == expected
+  code = "{head}\nfunc (t *T) F(m string) \{ {body} }"
+  found = machine_from(package("import \"slices\"; type T struct\{ mode string }\n{code}"), "mode")
+  expect mode_names(found).join(" ") == expected and found.notes == []
 }

@@ -1,12 +1,12 @@
 // A type that depends on an import is lost to go/types. These tests compare code that has one with
 // the same code whose types are written out.
 import ./machine { Machine }
-import ./reader { Query, Reader }
-import ./samples { package }
+import ./samples { machine_from, mode_names, package, starting_modes }
 
-fn machine_of(code: Str, field: Str = "T.mode") -> Machine {
+// The machine of a package that has this code, and imports all that it may need.
+fn importing(code: Str, field: Str = "T.mode") -> Machine {
   imports = `import ("context"; "encoding/json"; "fmt"; "hw"; "maps"; "slices"; "sync/atomic")`
-  machine.extract(Reader.describe(package("{imports}; {code}"), Query { field }))
+  machine_from(package("{imports}; {code}"), field)
 }
 
 test "a variable lets the same modes in, however it's declared" {
@@ -25,8 +25,8 @@ test "a variable lets the same modes in, however it's declared" {
     func (t *T) set(m M) \{ t.mode = m }; func isK(m M) bool \{ return m == K }; const K = {literal}
     func (t *T) F(given any) \{ BODY }
     """
-  plain = machine_of(code.replace("BODY", "var v M = hw.Get(); {use}"))
-  expect plain.modes.map(mode => mode.names[0]) == ["K"]
+  plain = importing(code.replace("BODY", "var v M = hw.Get(); {use}"))
+  expect mode_names(plain) == ["K"]
 
   declarations = [
     `v := hw.Get(); USE`,
@@ -44,38 +44,37 @@ test "a variable lets the same modes in, however it's declared" {
     `switch v := given.(type) { case M: USE }`,
   ]
   for declaration in declarations {
-    found = machine_of(code.replace("BODY", declaration.replace("USE", use)))
+    found = importing(code.replace("BODY", declaration.replace("USE", use)))
     expect found.modes == plain.modes
     expect found.transitions.map(row => row.change) == plain.transitions.map(row => row.change)
   }
 }
 
 test "such a variable may be returned by a helper" {
-  found = machine_of(`
+  found = importing(`
     type T struct{ mode string }
     func parse() (string, bool) { v := hw.Get(); return v, v == "eco" }
     func (t *T) F() { if m, ok := parse(); ok { t.mode = m } }
     `)
-  expect found.modes.map(mode => mode.names[0]) == [`"eco"`]
+  expect mode_names(found) == [`"eco"`]
 }
 
 test "one that never gets to the field lets no mode in" {
   use = each(`if v == "eco" { t.mode = m }`, `if v != "eco" { t.mode = v }`)
   code = "type T struct\{ mode string }; func (t *T) F(m string) \{ v := hw.Get(); {use} }"
-  expect machine_of(code).modes == []
+  expect importing(code).modes == []
 }
 
 // The modes that the rows to C start from, where USE in the source stands for the body.
-fn sources_with(source: Str, body: Str) -> Text {
+fn modes_before_c(source: Str, body: Str) -> Text {
   declarations = `
     type M int; const (A M = iota; B; C); type T struct{ mode M; n int }; type Zone struct{ *T }
     var (ctx context.Context; live atomic.Pointer[T]; all []*T; events chan M)
     func (t *T) Reset() { t.mode = A }; func (t *T) String() string { t.Reset(); return "" }
     func (t *T) set(m M) { t.mode = m }; func init() { new(T).set(A) }
     `
-  found = machine_of("{declarations}\nfunc F() \{ {source.replace("USE", body)} }")
-  rows = found.transitions.filter(row => row.change.to == 2)
-  rows.map(row => found.modes[row.change.from].names[0]).join("")
+  found = importing("{declarations}\nfunc F() \{ {source.replace("USE", body)} }")
+  starting_modes(found, row => row.change.to == 2)
 }
 
 const restored: List<Text> = [
@@ -95,18 +94,18 @@ test "a guard holds until the mode may change, wherever its controller came from
     `if t.mode == B { t.n++; fmt.Println(1); t.mode = C }`,
     `switch t.mode { case B: t.mode = C }`,
   ]
-  for body in kept { expect sources_with(source, body) == "B" }
+  for body in kept { expect modes_before_c(source, body) == "B" }
   for change in ["t.Reset()", "all[0].mode = A", "hw.Poke(t)", "fmt.Println(t)", "events <- A"] {
-    expect sources_with(source, "if t.mode == B \{ {change}; t.mode = C }").has('A')
+    expect modes_before_c(source, "if t.mode == B \{ {change}; t.mode = C }").has('A')
   }
 }
 
 test "where its type is restored, a guard also outlasts outside code and reaches a setter" {
-  expect sources_with(each(restored), `if t.mode == B { hw.Off(t.n); t.set(C) }`) == "B"
+  expect modes_before_c(each(restored), `if t.mode == B { hw.Off(t.n); t.set(C) }`) == "B"
 }
 
 test "two assignments in a row are two transitions, though the controller's type stays lost" {
-  found = machine_of(
+  found = importing(
     `
       type T struct{ Mode int }
       func F(all []*T) { if t := hw.First(all); t.Mode == 1 { t.Mode = 2; t.Mode = 3 } }
@@ -117,7 +116,7 @@ test "two assignments in a row are two transitions, though the controller's type
 }
 
 test "a fixed table narrows a variable that's converted from an import's result" {
-  found = machine_of(`
+  found = importing(`
     type M int; const (A M = iota; B); type T struct{ mode M }
     var allowed = map[M]map[M]bool{A: {B: true}}
     func (t *T) F() { n, _ := hw.Get(); m := M(n); if allowed[t.mode][m] { t.mode = m } }
@@ -126,9 +125,9 @@ test "a fixed table narrows a variable that's converted from an import's result"
 }
 
 test "a constant that's passed to the setter of a controller from an iterator is a mode" {
-  found = machine_of(`
+  found = importing(`
     type T struct{ mode string }; func (t *T) set(m string) { t.mode = m }
     func F(all map[int]*T) { for t := range maps.Values(all) { t.set("fault") } }
     `)
-  expect found.modes.map(mode => mode.names[0]) == [`"fault"`]
+  expect mode_names(found) == [`"fault"`]
 }

@@ -1,26 +1,9 @@
 // These tests take Go code through the real reader to the table.
 import ./reader { Query, Reader }
-import ./samples { controller, package, pairs_with }
-
-fn machine_of(code: Str, field: Str = "T.mode") -> Machine {
-  extract(Reader.describe(controller(code), Query { field }))
+import ./samples {
+  conditions_of, controller, every_pair, machine_from, machine_of, mode_names, package, pairs,
+  pairs_in, pairs_with,
 }
-
-fn Machine.name(self, mode: Mode) -> Str { @modes[mode].names[0] }
-
-// Returns the pairs of modes in the table, as in "AB BC" for A to B and B to C.
-fn pairs(code: Str, field: Str = "T.mode") -> Text {
-  machine = machine_of(code, field)
-  var found =
-    machine.transitions.map(row => "{machine.name(row.change.from)}{machine.name(row.change.to)}")
-  found.dedup()
-  found.join(" ")
-}
-
-// The same, for the body of one method.
-fn pairs_in(body: Str) -> Text { pairs("func (t *T) F(u *T, m M) \{ {body} }") }
-
-const every_pair: Str = "AA AB AC BA BB BC CA CB CC"
 
 test "an assignment with no known guard is possible from every mode" {
   expect pairs_in("t.mode = B") == "AB BB CB"
@@ -146,13 +129,9 @@ test "each clause of a select or a type switch starts from the same modes" {
 }
 
 // Returns the distinct conditions of the transitions to B.
-fn conditions(code: Str) -> List<Text> {
-  rows = machine_of(code).transitions.filter(row => row.change.to == 1)
-  Set.of(rows.map(row => row.conditions.join(" && "))).into_list()
-}
-
 fn conditions_in(body: Str) -> List<Text> {
-  conditions("func (t *T) F(x any, c chan M) \{ {body} }")
+  found = machine_of("func (t *T) F(x any, c chan M) \{ {body} }")
+  conditions_of(found.transitions.filter(row => row.change.to == 1))
 }
 
 test "a transition has the conditions that every run passes on the way to it" {
@@ -399,7 +378,7 @@ test "a value's conditions include those under which it was chosen" {
 
 fn plain_modes(body: Str) -> List<Text> {
   sources = package("type T struct\{ mode string }; func (t *T) F(on bool) \{ {body} }")
-  extract(Reader.describe(sources, Query { field: "mode" })).modes.map(mode => mode.names[0])
+  mode_names(machine_from(sources, "mode"))
 }
 
 test "an unnamed constant is a mode if it can be stored" {
@@ -418,8 +397,7 @@ test "a constant that only stands for no change isn't a mode" {
   expect pairs_in(choice.replace("NONE", "M(-1)")) == "AB BB CB"
 
   code = controller("const Stay M = -1; func (t *T) F() \{ {choice.replace("NONE", "Stay")} }")
-  expect extract(Reader.describe(code, Query { field: "T.mode", excluded: ["Stay"] })).modes.size
-    == 3
+  expect machine_from(code, excluded: ["Stay"]).modes.size == 3
 }
 
 // Whether the constant K is a mode of a plain field, for each type, and for zero and another value.
@@ -428,7 +406,7 @@ fn is_listed(code: Str, is_zero: Bool) -> Bool {
   (go_type, zero, nonzero) = each(("string", `""`, `"eco"`), ("int", "0", "-7"))
   literal = if is_zero { zero } else { nonzero }
   head = "type M = {go_type}; const K = {literal}; type T struct\{ mode M; on bool }; var unknown M"
-  machine = extract(Reader.describe(package("{head}\n{code}"), Query { field: "mode" }))
+  machine = machine_from(package("{head}\n{code}"), "mode")
   machine.modes.any(mode => mode.names.has(literal))
 }
 
@@ -516,8 +494,8 @@ test "a zero that stands for a constructor's default isn't a mode" {
 
 test "excluding a constant that the code stores doesn't hide it" {
   code = controller(`func (t *T) F() { if t.mode == A { t.mode = B; t.mode = C } }`)
-  machine = extract(Reader.describe(code, Query { field: "T.mode", excluded: ["B"] }))
-  expect machine.transitions.map(row => "{machine.name(row.change.to)}") == ["B", "C"]
+  machine = machine_from(code, excluded: ["B"])
+  expect machine.transitions.map(row => mode_names(machine)[row.change.to]) == ["B", "C"]
 }
 
 const setter: Str = `func (t *T) set(m M) { t.mode = m }; `
@@ -824,8 +802,8 @@ test "such a controller may be given an untyped constant" {
     import "hw"; type T struct\{ mode {go_type} }; var held hw.Pointer[T]; var all [hw.Count]T
     func F() \{ {target}.mode = {literal} }
     """)
-  machine = extract(Reader.describe(sources, Query { field: "mode" }))
-  expect machine.modes.map(mode => mode.names[0]) == [literal] and machine.notes == []
+  machine = machine_from(sources, "mode")
+  expect mode_names(machine) == [literal] and machine.notes == []
 }
 
 test "an untyped constant is a mode exactly when it meets such a controller's field" {
@@ -840,7 +818,7 @@ test "an untyped constant is a mode exactly when it meets such a controller's fi
     import "hw"; type T struct\{ Mode string }; var held hw.Pointer[T]; var all [hw.Count]T
     func F() \{ {use.replace("X", target)} }
     """)
-  expect extract(Reader.describe(sources, Query { field: "Mode" })).modes.is_empty() != is_field
+  expect machine_from(sources, "Mode").modes.is_empty() != is_field
 }
 
 test "such a controller may be overwritten" {
@@ -892,6 +870,6 @@ test "a lost guard is noted though only tracking finds the modes" {
     type T struct{ mode string }; func (t *T) set(m string) { t.mode = m }
     func (t *T) F(c chan int) { t.set("heat"); <-c; t.set("idle") }
     `)
-  machine = extract(Reader.describe(sources, Query { field: "mode" }))
+  machine = machine_from(sources, "mode")
   expect machine.notes == [Note { place: flow.Place { file: "t.go", line: 2 }, reason: :forgotten }]
 }

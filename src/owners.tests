@@ -1,12 +1,11 @@
 // These tests tell the named controller from others of its struct, where test/other_controllers.py
 // doesn't.
-import ./machine
-import ./reader { Query, Reader }
-import ./samples { controller, package }
+import ./reader { Source }
+import ./samples { controller, machine_from, machine_of, mode_names, package }
 
 // Says how the first line of `code` shows in the report.
 fn treatment(code: Str, field: Str = "P.heater.mode") -> Text {
-  found = machine.extract(Reader.describe(controller(code), Query { field }))
+  found = machine_of(code, field)
   notes = found.notes.filter(note => note.place.line == 1)
   if not found.transitions.any(row => row.site.place.line == 1) {
     return if notes.is_empty() { "left out" } else { "only noted" }
@@ -43,7 +42,7 @@ test "overwriting a struct only sets the heater to its own part of the value" {
     type P struct{ heater, fan T; more [2]T }
     func (p *P) F() { *p = P{heater: T{mode: B}, fan: T{mode: C}} }
     `
-  found = machine.extract(Reader.describe(controller(code), Query { field: "P.heater.mode" }))
+  found = machine_of(code, "P.heater.mode")
   expect found.transitions.map(row => row.change.to) == [1, 1, 1] and found.notes.is_empty()
   expect in_plant("heater, fan T", "var all [2]P; all = [2]P\{*p}; _ = all") == "counts"
 }
@@ -102,7 +101,7 @@ test "one helper may be called on both, where neither has a path" {
     type P struct{ heater, fan T }; func get() *P; func (t *T) set(m M) { t.mode = m }
     func F() { get().heater.set(B); get().fan.set(C) }
     `
-  found = machine.extract(Reader.describe(controller(code), Query { field: "P.heater.mode" }))
+  found = machine_of(code, "P.heater.mode")
   expect found.transitions.map(row => row.change.to) == [1, 1, 1] and found.notes.is_empty()
 }
 
@@ -198,8 +197,7 @@ test "changing the fan keeps the heater's guard, but not that of a unit which ma
       import "maps"; type P struct{ heater T; fans []T; saved map[int]T; n int }
       func (p *P) F(u *T) { if UNIT.mode == B { CHANGE; UNIT.mode = C } }
       `
-    sources = controller(code.replace("UNIT", unit).replace("CHANGE", change))
-    found = machine.extract(Reader.describe(sources, Query { field: "P.heater.mode" }))
+    found = machine_of(code.replace("UNIT", unit).replace("CHANGE", change), "P.heater.mode")
     expect if unit == "u" {
       found.transitions.any(row => row.change.from == 0)
     } else {
@@ -208,9 +206,8 @@ test "changing the fan keeps the heater's guard, but not that of a unit which ma
   }
 }
 
-fn modes_of(sources: [reader.Source]) -> Text {
-  found = machine.extract(Reader.describe(sources, Query { field: "P.heater.mode" }))
-  found.modes.map(mode => mode.names[0]).join(" ")
+fn modes_of(sources: [Source]) -> Text {
+  mode_names(machine_from(sources, "P.heater.mode")).join(" ")
 }
 
 test "a constant of the field's own type is a mode whichever controller uses it" {

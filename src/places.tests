@@ -1,5 +1,5 @@
 // These tests are about places that may come to name another controller.
-import ./samples { machine_with, pairs_with }
+import ./samples { machine_with, pairs_with, starting_modes }
 
 const globals: Str = `var heater, fan *T; var events chan M; `
 
@@ -76,23 +76,22 @@ const zones: Str = `
   `
 
 // The modes that the rows of G, which has this body, start from.
-fn sources_in(body: Str) -> Text {
+fn modes_left_by(body: Str) -> Text {
   found = machine_with("{zones}\nfunc (p *P) G(e Event, h hw.Event, i int) \{ {body} }", "")
   line = zones.count("\n") + 2
-  rows = found.transitions.filter(row => (row.site.calls.first() else row.site.place).line == line)
-  rows.map(row => found.modes[row.change.from].names[0]).join("")
+  starting_modes(found, row => (row.site.calls.first() else row.site.place).line == line)
 }
 
 test "an index narrows while other things change" {
   index = each("p.cur", "e.Zone", "h.Zone", "i+1", "len(p.zones)-1", "hw.Hall")
   between = each("", "p.next = p.cur", "p.last = e", "fmt.Println(p, e, h)", "j := i; j++")
-  expect sources_in("if p.zones[{index}].mode == A \{ {between}; p.zones[{index}].mode = B }")
+  expect modes_left_by("if p.zones[{index}].mode == A \{ {between}; p.zones[{index}].mode = B }")
     == "A"
 }
 
 test "outside code leaves an index alone if it can't reach it" {
   zone = "p.zones[{each("p.cur", "e.Zone")}]"
-  expect sources_in("if {zone}.mode == A \{ hw.Log(e, p.cur); {zone}.mode = B }") == "A"
+  expect modes_left_by("if {zone}.mode == A \{ hw.Log(e, p.cur); {zone}.mode = B }") == "A"
 }
 
 test "an index that's made of a local variable changes with it" {
@@ -108,7 +107,7 @@ test "an index that's made of a local variable changes with it" {
     ("hw.Current", "hw.Current++"),
     ("hw.Next()", ""),
   )
-  expect sources_in("if p.zones[{index}].mode == A \{ {change}; p.zones[{index}].mode = B }")
+  expect modes_left_by("if p.zones[{index}].mode == A \{ {change}; p.zones[{index}].mode = B }")
     == "ABC"
 }
 
@@ -119,7 +118,7 @@ test "an index may be passed to a helper" {
     `if p.zones[e.Zone].mode == A { p.on(e) }`,
     `if p.idle() { p.zones[p.cur].mode = B }`,
   )
-  expect sources_in(body) == "A"
+  expect modes_left_by(body) == "A"
 }
 
 test "a test by another index, or by an old or a changed copy of it, is no guard" {
@@ -134,5 +133,5 @@ test "a test by another index, or by an old or a changed copy of it, is no guard
     `for range func(y func() bool) { if p.zones[i+1].mode == A { y(); p.zones[i+1].mode = B } } { i++ }`,
     `for range func(y func() bool) { if p.idle() { y(); p.zones[p.cur].mode = B } } { p.cur++ }`,
   )
-  expect sources_in(body) == "ABC"
+  expect modes_left_by(body) == "ABC"
 }

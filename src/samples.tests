@@ -1,5 +1,5 @@
-// Builds small Go packages for the tests.
-import ./machine { Machine }
+// Builds small Go packages for the tests, and takes them through the real reader to their tables.
+import ./machine { Machine, Transition }
 import ./reader { Query, Reader, Source }
 
 pub fn source(name: Str, text: Str) -> Source { Source { name, content: copy text.bytes } }
@@ -13,23 +13,52 @@ pub fn controller(code: Str) -> List<Source> {
   package("{code}\n{declarations}")
 }
 
-// The machine of a controller that has the helpers, and on the next line one method with this body.
-pub fn machine_with(helpers: Str, body: Str) -> Machine {
-  code = controller("{helpers}\nfunc (t *T) F(u *T, m M) \{ {body} }")
-  machine.extract(Reader.describe(code, Query { field: "T.mode" }))
+pub fn machine_from(
+  sources: [Source],
+  field: Str = "T.mode",
+  excluded: List<Text> = [],
+) -> Machine {
+  machine.extract(Reader.describe(sources, Query { field, excluded }))
 }
 
-// Returns the pairs of modes in its table, as in "AB BC" for A to B and B to C.
-pub fn pairs_with(helpers: Str, body: Str) -> Text {
-  found = machine_with(helpers, body)
-  names = found.modes.map(mode => mode.names[0])
-  var pairs = found.transitions.map(row => names[row.change.from] + names[row.change.to])
-  pairs.dedup()
-  pairs.join(" ")
+// The machine of a controller that has this code.
+pub fn machine_of(code: Str, field: Str = "T.mode") -> Machine {
+  machine_from(controller(code), field)
 }
 
-// Returns the distinct conditions of its rows.
+// The code for the helpers, and on the next line one method with this body.
+fn method(helpers: Str, body: Str) -> Text { "{helpers}\nfunc (t *T) F(u *T, m M) \{ {body} }" }
+
+pub fn machine_with(helpers: Str, body: Str) -> Machine { machine_of(method(helpers, body)) }
+
+pub fn mode_names(found: Machine) -> List<Text> { found.modes.map(mode => mode.names[0]) }
+
+// Returns the pairs of modes in the table, as in "AB BC" for A to B and B to C.
+pub fn pairs(code: Str, field: Str = "T.mode") -> Text {
+  found = machine_of(code, field)
+  names = mode_names(found)
+  var changes = found.transitions.map(row => names[row.change.from] + names[row.change.to])
+  changes.dedup()
+  changes.join(" ")
+}
+
+pub fn pairs_with(helpers: Str, body: Str) -> Text { pairs(method(helpers, body)) }
+
+pub fn pairs_in(body: Str) -> Text { pairs_with("", body) }
+
+pub const every_pair: Str = "AA AB AC BA BB BC CA CB CC"
+
+// Returns the mode that each of the wanted rows starts from, as in "AB" for two rows.
+pub fn starting_modes(found: Machine, is_wanted: fn(Transition) -> Bool) -> Text {
+  names = mode_names(found)
+  found.transitions.filter(row => is_wanted(row)).map(row => names[row.change.from]).join("")
+}
+
+// Returns the distinct conditions of the rows.
+pub fn conditions_of(rows: [Transition]) -> List<Text> {
+  Set.of(rows.map(row => row.conditions.join(" && "))).into_list()
+}
+
 pub fn conditions_with(helpers: Str, body: Str) -> List<Text> {
-  Set.of(machine_with(helpers, body).transitions.map(row => row.conditions.join(" && ")))
-    .into_list()
+  conditions_of(machine_with(helpers, body).transitions)
 }

@@ -108,3 +108,28 @@ test "what other imported code makes of a controller may be that controller" {
   use = each(`json.Unmarshal(b, X)`, `v := X; hw.Decode(v, hw.Form)`, `load(X)`)
   expect counts(use.replace("X", target), `func load(v any) { json.Unmarshal(nil, v) }`)
 }
+
+test "a decoder may be given the controller by a helper" {
+  load = `import "hw"; type U struct{ Mode M }; func load(v any) { hw.Unmarshal(nil, v) }; `
+  expect machine_of(load + `func F(u *U) { load(u) }`, "U.Mode").transitions.size == 9
+}
+
+test "any decoder can write an exported field, exactly when it's given the controller" {
+  is_given = each(true, false)
+  target = if is_given { "u" } else { "new(int)" }
+  passed =
+    each("X", "any(X)", "same(X)", "[]any\{X}[0]", "&struct\{ In any }\{X}").replace("X", target)
+  call = each(
+    "hw.Unmarshal(nil, X)",
+    "hw.Unmarshal(X, hw.Strict)",
+    "hw.NewDecoder().Decode(X)",
+    "codec.Decode(X)",
+    "Unmarshal(X)",
+  )
+  declarations = `
+    import "hw"; type U struct{ Mode M }; func same(v any) any { return v }
+    var codec interface{ Decode(any) }; var Unmarshal func(any)
+    `
+  code = "{declarations}\nfunc F(u *U) \{ {call.replace("X", passed)} }"
+  expect machine_of(code, "U.Mode").transitions.size == if is_given { 9 } else { 0 }
+}

@@ -1,7 +1,10 @@
 // A type that depends on an import is lost to go/types. These tests compare code that has one with
 // the same code whose types are written out.
 import ./machine { Machine }
-import ./samples { machine_from, mode_names, package, starting_modes }
+import ./samples {
+  every_pair, keeps_guard, machine_from, mode_names, package, pairs, pairs_with, sets_a,
+  starting_modes,
+}
 
 // The machine of a package that has this code, and imports all that it may need.
 fn importing(code: Str, field: Str = "T.mode") -> Machine {
@@ -130,4 +133,88 @@ test "a constant that's passed to the setter of a controller from an iterator is
     func F(all map[int]*T) { for t := range maps.Values(all) { t.set("fault") } }
     `)
   expect mode_names(found) == [`"fault"`]
+}
+
+test "a controller that comes out of imported code is still seen" {
+  held = `import "sync/atomic"; var held atomic.Pointer[T]; `
+  expect pairs(held + `func F() { held.Load().mode = B }`) == "AB BB CB"
+  expect pairs(held + `func F() { *held.Load() = T{mode: B} }`) == "AB BB CB"
+  expect pairs(held + `func (t *T) b() { t.mode = B }; func F() { held.Load().b(); (&T{}).b() }`)
+    == "AB BB CB"
+}
+
+test "an exported method of such a controller may change the mode" {
+  expect not keeps_guard(
+    each(
+      `hw.Load().(*T).Reset()`,
+      `var held hw.Pointer[T]; held.Load().Reset()`,
+      `for _, u := range hw.Sorted([]*T{t}) { u.Reset() }`,
+      `var all [hw.Count]T; hw.Call(all[0].Reset)`,
+    ),
+    sets_a,
+  )
+}
+
+test "an imported value beside a controller isn't taken for one" {
+  declarations =
+    `type U struct{ T; hw.Port; log []hw.Time; timer *hw.Timer }; var all [hw.Count]U; `
+  expect keeps_guard(
+    each(
+      `all[0].timer.Reset()`,
+      `all[0].log[0] = hw.Now()`,
+      `u := new(U); u.Pins[0] = hw.High; u.Line.Reset()`,
+      `timer := hw.NewTimer(t.n, t.mode); timer.Reset()`,
+    ),
+    sets_a + declarations,
+  )
+}
+
+test "such a controller may be given an untyped constant" {
+  (go_type, literal) = each(("string", `"eco"`), ("int", "7"))
+  target = each("held.Load()", "all[0]", "hw.Load().(*T)")
+  sources = package("""
+    import "hw"; type T struct\{ mode {go_type} }; var held hw.Pointer[T]; var all [hw.Count]T
+    func F() \{ {target}.mode = {literal} }
+    """)
+  machine = machine_from(sources, "mode")
+  expect mode_names(machine) == [literal] and machine.notes == []
+}
+
+test "an untyped constant is a mode exactly when it meets such a controller's field" {
+  (target, is_field) = each(("held.Load()", true), ("all[0]", true), ("hw.Port", false))
+  use = each(
+    `X.Mode = "eco"`,
+    `_ = X.Mode == "eco"`,
+    `_ = "eco" != X.Mode`,
+    `switch X.Mode { case "eco": }`,
+  )
+  sources = package("""
+    import "hw"; type T struct\{ Mode string }; var held hw.Pointer[T]; var all [hw.Count]T
+    func F() \{ {use.replace("X", target)} }
+    """)
+  expect machine_from(sources, "Mode").modes.is_empty() != is_field
+}
+
+test "such a controller may be overwritten" {
+  head = `import "hw"; type S struct{ now *T }; func put[V any](p *V, v V, _ hw.Time) { *p = v }; `
+  body = each(
+    `var a, b hw.Pointer[T]; *a.Load() = *b.Load()`,
+    `var all [hw.Count]T; all[0] = all[1]`,
+    `clear(make([]T, hw.Count))`,
+    `put(t, T{}, hw.Now())`,
+  )
+  expect pairs_with(head, body) == every_pair
+  expect pairs(head + `func F() { hw.Load().(*S).now = &T{mode: B} }`, "S.now.mode") == "AB BB CB"
+}
+
+test "code beside an imported value is read, though go/types skips it" {
+  step = sets_a + `func step(t *T) int { t.Reset(); return 1 }`
+  expect not keeps_guard(each(`_ = hw.Buffer[:step(t)]`, `_ = hw.Table{step(t): 1}`), step)
+  expect pairs_with(`import "hw"`, `m = B; for _, m = range hw.Modes() {}; t.mode = m`)
+    == every_pair
+}
+
+test "one imported call may give a helper all of its arguments" {
+  helper = "import \"hw\"; func set(t *T, m M{each("", ", rest ...int")}) \{ t.mode = m }"
+  expect pairs_with(helper, `set(hw.Next())`) == every_pair
 }

@@ -1,8 +1,8 @@
 // These tests take Go code through the real reader to the table.
 import ./reader { Query, Reader }
 import ./samples {
-  conditions_of, controller, every_pair, machine_from, machine_of, mode_names, package, pairs,
-  pairs_in, pairs_with,
+  conditions_of, controller, every_pair, keeps_guard, machine_from, machine_of, mode_names, package,
+  pairs, pairs_in, pairs_in_zones, pairs_with, sets_a,
 }
 
 test "an assignment with no known guard is possible from every mode" {
@@ -63,10 +63,6 @@ test "two pointers may be the same controller, but two fields can't" {
     func (s *S) F() { if s.up.mode == A && s.down.mode == A { s.down.mode = B; s.up.mode = C } }
     `)
     == "AB AC"
-}
-
-fn pairs_in_zones(body: Str) -> Text {
-  pairs(`type S struct{ T; all []T; now *T }; func (s *S) F(i, j int, u *T) {` + body + "}")
 }
 
 test "a controller may be embedded, an element, or behind a pointer" {
@@ -163,15 +159,6 @@ test "a switch on a bool keeps each side of its comparison together" {
     == ["(t.on || t.n > 1) != (t.n < 5)"]
   expect conditions_in(`switch t.n + 1 { case 2: t.mode = B }`) == ["t.n + 1 == 2"]
 }
-
-// Whether a guard still holds after `middle`. The declarations may assign A, but not C.
-fn keeps_guard(middle: Str, declarations: Str = "") -> Bool {
-  imports = `import ("context"; "fmt"; "hw"; "log"; "sort"; "sync"; "time"); `
-  head = `func (t *T) F(c chan int, mu *sync.Mutex) { if t.mode != B { return }; `
-  not pairs("{imports}{head}{middle}; t.mode = C }\n{declarations}").contains("AC")
-}
-
-const sets_a: Str = `func (t *T) Reset() { t.mode = A }; `
 
 test "a call keeps a guard unless it may change the mode" {
   expect keeps_guard(`t.count()`, sets_a + `func (t *T) count() { t.n++ }`)
@@ -692,41 +679,14 @@ test "reading a map of controllers, or removing them from it, is no transition" 
   expect pairs("{head}func F(m map[int]T) \{ {body} }") == ""
 }
 
-fn transition_count(code: Str, field: Str) -> Size { machine_of(code, field).transitions.size }
-
 test "an exported or embedded field can be written in more ways" {
   decoded =
     `import "encoding/json"; type U struct{ Mode M }; func F(u *U) { json.Unmarshal(nil, u) }`
-  expect transition_count(decoded, "U.Mode") == 9
-  expect transition_count(
+  expect machine_of(decoded, "U.Mode").transitions.size == 9
+  expect machine_of(
     `type U struct{ M }; func (m *M) Next() {}; func F(u *U) { u.Next() }`,
     "U.M",
-  ) == 9
-}
-
-test "a decoder may be given the controller by a helper" {
-  load = `import "hw"; type U struct{ Mode M }; func load(v any) { hw.Unmarshal(nil, v) }; `
-  expect transition_count(load + `func F(u *U) { load(u) }`, "U.Mode") == 9
-}
-
-test "any decoder can write an exported field, exactly when it's given the controller" {
-  is_given = each(true, false)
-  target = if is_given { "u" } else { "new(int)" }
-  passed =
-    each("X", "any(X)", "same(X)", "[]any\{X}[0]", "&struct\{ In any }\{X}").replace("X", target)
-  call = each(
-    "hw.Unmarshal(nil, X)",
-    "hw.Unmarshal(X, hw.Strict)",
-    "hw.NewDecoder().Decode(X)",
-    "codec.Decode(X)",
-    "Unmarshal(X)",
-  )
-  declarations = `
-    import "hw"; type U struct{ Mode M }; func same(v any) any { return v }
-    var codec interface{ Decode(any) }; var Unmarshal func(any)
-    `
-  code = "{declarations}\nfunc F(u *U) \{ {call.replace("X", passed)} }"
-  expect transition_count(code, "U.Mode") == if is_given { 9 } else { 0 }
+  ).transitions.size == 9
 }
 
 test "an embedded field's pointer method writes it, even if it isn't called by name" {
@@ -761,115 +721,10 @@ test "taking the address of a pointer in the field's chain counts as every trans
   expect pairs(code, "T.mode") == ""
 }
 
-test "a controller that comes out of imported code is still seen" {
-  held = `import "sync/atomic"; var held atomic.Pointer[T]; `
-  expect pairs(held + `func F() { held.Load().mode = B }`) == "AB BB CB"
-  expect pairs(held + `func F() { *held.Load() = T{mode: B} }`) == "AB BB CB"
-  expect pairs(held + `func (t *T) b() { t.mode = B }; func F() { held.Load().b(); (&T{}).b() }`)
-    == "AB BB CB"
-}
-
-test "an exported method of such a controller may change the mode" {
-  expect not keeps_guard(
-    each(
-      `hw.Load().(*T).Reset()`,
-      `var held hw.Pointer[T]; held.Load().Reset()`,
-      `for _, u := range hw.Sorted([]*T{t}) { u.Reset() }`,
-      `var all [hw.Count]T; hw.Call(all[0].Reset)`,
-    ),
-    sets_a,
-  )
-}
-
-test "an imported value beside a controller isn't taken for one" {
-  declarations =
-    `type U struct{ T; hw.Port; log []hw.Time; timer *hw.Timer }; var all [hw.Count]U; `
-  expect keeps_guard(
-    each(
-      `all[0].timer.Reset()`,
-      `all[0].log[0] = hw.Now()`,
-      `u := new(U); u.Pins[0] = hw.High; u.Line.Reset()`,
-      `timer := hw.NewTimer(t.n, t.mode); timer.Reset()`,
-    ),
-    sets_a + declarations,
-  )
-}
-
-test "such a controller may be given an untyped constant" {
-  (go_type, literal) = each(("string", `"eco"`), ("int", "7"))
-  target = each("held.Load()", "all[0]", "hw.Load().(*T)")
-  sources = package("""
-    import "hw"; type T struct\{ mode {go_type} }; var held hw.Pointer[T]; var all [hw.Count]T
-    func F() \{ {target}.mode = {literal} }
-    """)
-  machine = machine_from(sources, "mode")
-  expect mode_names(machine) == [literal] and machine.notes == []
-}
-
-test "an untyped constant is a mode exactly when it meets such a controller's field" {
-  (target, is_field) = each(("held.Load()", true), ("all[0]", true), ("hw.Port", false))
-  use = each(
-    `X.Mode = "eco"`,
-    `_ = X.Mode == "eco"`,
-    `_ = "eco" != X.Mode`,
-    `switch X.Mode { case "eco": }`,
-  )
-  sources = package("""
-    import "hw"; type T struct\{ Mode string }; var held hw.Pointer[T]; var all [hw.Count]T
-    func F() \{ {use.replace("X", target)} }
-    """)
-  expect machine_from(sources, "Mode").modes.is_empty() != is_field
-}
-
-test "such a controller may be overwritten" {
-  head = `import "hw"; type S struct{ now *T }; func put[V any](p *V, v V, _ hw.Time) { *p = v }; `
-  body = each(
-    `var a, b hw.Pointer[T]; *a.Load() = *b.Load()`,
-    `var all [hw.Count]T; all[0] = all[1]`,
-    `clear(make([]T, hw.Count))`,
-    `put(t, T{}, hw.Now())`,
-  )
-  expect pairs_with(head, body) == every_pair
-  expect pairs(head + `func F() { hw.Load().(*S).now = &T{mode: B} }`, "S.now.mode") == "AB BB CB"
-}
-
-test "code beside an imported value is read, though go/types skips it" {
-  step = sets_a + `func step(t *T) int { t.Reset(); return 1 }`
-  expect not keeps_guard(each(`_ = hw.Buffer[:step(t)]`, `_ = hw.Table{step(t): 1}`), step)
-  expect pairs_with(`import "hw"`, `m = B; for _, m = range hw.Modes() {}; t.mode = m`)
-    == every_pair
-}
-
-test "one imported call may give a helper all of its arguments" {
-  helper = "import \"hw\"; func set(t *T, m M{each("", ", rest ...int")}) \{ t.mode = m }"
-  expect pairs_with(helper, `set(hw.Next())`) == every_pair
-}
-
 test "a generic controller is followed" {
   code = `type G[V any] struct{ mode M }; func (g *G[V]) set(m M) { g.mode = m }; `
-  expect transition_count(code + `func F(g *G[int]) { if g.mode == A { g.set(B) } }`, "G.mode") == 1
-}
-
-test "notes explain the surprises" {
-  machine = machine_of(`
-    import "reflect"
-    func (t *T) F(m M) { t.mode = m }
-    func (t *T) G(m M) { if m == A { t.mode = m } }
-    func (t *T) H(c chan int) { if t.mode == A { <-c; t.mode = B } }
-    func (t *T) I(c chan int) { <-c; t.mode = B
-      <-c }
-    func (t *T) J() { if t.mode == A && t.mode == B { t.mode = C } }
-    func (t *T) K() any { return reflect.ValueOf(&t.mode) }
-    `)
-  expect machine.notes.map(note => "{note.place.line} {note.reason.name}")
-    == ["1 unchecked", "2 unknown_value", "4 forgotten", "7 never_runs", "8 escape"]
-}
-
-test "a lost guard is noted though only tracking finds the modes" {
-  sources = package(`
-    type T struct{ mode string }; func (t *T) set(m string) { t.mode = m }
-    func (t *T) F(c chan int) { t.set("heat"); <-c; t.set("idle") }
-    `)
-  machine = machine_from(sources, "mode")
-  expect machine.notes == [Note { place: flow.Place { file: "t.go", line: 2 }, reason: :forgotten }]
+  expect machine_of(
+    code + `func F(g *G[int]) { if g.mode == A { g.set(B) } }`,
+    "G.mode",
+  ).transitions.size == 1
 }

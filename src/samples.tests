@@ -62,3 +62,17 @@ pub fn conditions_of(rows: [Transition]) -> List<Text> {
 pub fn conditions_with(helpers: Str, body: Str) -> List<Text> {
   conditions_of(machine_with(helpers, body).transitions)
 }
+
+// The pairs for the body of a method of S, which holds controllers in three forms.
+pub fn pairs_in_zones(body: Str) -> Text {
+  pairs(`type S struct{ T; all []T; now *T }; func (s *S) F(i, j int, u *T) {` + body + "}")
+}
+
+// Whether a guard still holds after `middle`. The declarations may assign A, but not C.
+pub fn keeps_guard(middle: Str, declarations: Str = "") -> Bool {
+  imports = `import ("context"; "fmt"; "hw"; "log"; "sort"; "sync"; "time"); `
+  head = `func (t *T) F(c chan int, mu *sync.Mutex) { if t.mode != B { return }; `
+  not pairs("{imports}{head}{middle}; t.mode = C }\n{declarations}").contains("AC")
+}
+
+pub const sets_a: Str = `func (t *T) Reset() { t.mode = A }; `

@@ -1,5 +1,5 @@
 // These tests are about places that may come to name another controller.
-import ./samples { machine_with, pairs_with, starting_modes }
+import ./samples { machine_with, pairs, pairs_in, pairs_in_zones, pairs_with, starting_modes }
 
 const globals: Str = `var heater, fan *T; var events chan M; `
 
@@ -134,4 +134,50 @@ test "a test by another index, or by an old or a changed copy of it, is no guard
     `for range func(y func() bool) { if p.idle() { y(); p.zones[p.cur].mode = B } } { p.cur++ }`,
   )
   expect modes_left_by(body) == "ABC"
+}
+
+test "a test of one controller doesn't guard another" {
+  expect pairs_in(`if u.mode == A { t.mode = B }`) == "AB BB CB"
+  expect pairs_in(`if t.mode == A { t = u; t.mode = B }`) == "AB BB CB"
+  expect pairs_in(`p := &t; if t.mode == A { *p = u; t.mode = B }`) == "AB BB CB"
+  expect pairs_in(`if t.mode == A { t, t.mode = u, B; t.mode = C }`) == "AB AC BC CC"
+}
+
+test "two pointers may be the same controller, but two fields can't" {
+  expect pairs_in(`if t.mode == A && u.mode == A { u.mode = B; t.mode = C }`) == "AB AC BC"
+  expect pairs(`
+    type S struct{ up, down T }
+    func (s *S) F() { if s.up.mode == A && s.down.mode == A { s.down.mode = B; s.up.mode = C } }
+    `)
+    == "AB AC"
+}
+
+test "a controller may be embedded, an element, or behind a pointer" {
+  expect pairs_in_zones(`if s.mode == A { (*s).T.mode = B }`) == "AB"
+  expect pairs_in_zones(`if s.all[i].mode == A { s.all[i].mode = B }`) == "AB"
+  expect pairs_in_zones(`if s.now.mode == A { s.now.mode = B }`) == "AB"
+  expect pairs_in_zones(`if s.all[i].mode == A { s.all[j].mode = B }`) == "AB BB CB"
+  expect pairs_in_zones(`if s.all[i].mode == A { i++; s.all[i].mode = B }`) == "AB BB CB"
+  expect pairs_in_zones(`if s.all[s.n].mode == A { s.n++; s.all[s.n].mode = B }`) == "AB BB CB"
+  expect pairs_in_zones(`if s.now.mode == A { s.now = u; s.now.mode = B }`) == "AB BB CB"
+}
+
+test "a key or an index that changes names another controller" {
+  head = `type K struct{ n int }; func F(all map[K]*T, k K, list []T, i int) { `
+  body = each(
+    `if all[k].mode == A { k.n++; all[k].mode = B } }`,
+    `p := &k.n; if all[k].mode == A { *p = 1; all[k].mode = B } }`,
+    `if list[i].mode == A { i, list = 0, list; list[i].mode = B } }`,
+  )
+  expect pairs(head + body) == "AB BB CB"
+  expect pairs(head + `if all[k].mode == A { all[k].mode = B } }`) == "AB"
+  above = `; func above(all map[K]*T, k K) M { k.n++; return all[k].mode }`
+  expect pairs(head + `if above(all, k) == A { all[k].mode = B } }` + above) == "AB BB CB"
+}
+
+test "a call may point a field at another controller" {
+  code = `type S struct{ now, next *T }; func (s *S) turn() M { s.now = s.next; return B }; `
+  expect pairs(code + `func (s *S) F() { if s.now.mode == A { s.turn(); s.now.mode = B } }`)
+    == "AB BB CB"
+  expect pairs(code + `func (s *S) F(t *T) { if t.mode == A { s.turn(); t.mode = B } }`) == "AB"
 }

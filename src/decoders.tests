@@ -1,4 +1,6 @@
 // These tests cross the ways to come by a function with the ways to come by what it's given.
+import server/scenarios
+import ./reports { expect_report, through_idle }
 import ./samples { machine_of }
 
 const head: Str = `
@@ -132,4 +134,162 @@ test "any decoder can write an exported field, exactly when it's given the contr
     `
   code = "{declarations}\nfunc F(u *U) \{ {call.replace("X", passed)} }"
   expect machine_of(code, "U.Mode").transitions.size == if is_given { 9 } else { 0 }
+}
+
+test "the decoder that UnmarshalYAML is given counts as every transition" with scenarios {
+  code = `
+    package stat
+
+    type Mode int
+
+    const (
+      Idle Mode = iota
+      Heating
+      Cooling
+    )
+
+    type T struct{ Mode Mode }
+
+    func (t *T) Stop() { t.Mode = Idle }
+
+    func (t *T) UnmarshalYAML(unmarshal func(any) error) error {
+      type plain T
+      return unmarshal((*plain)(t))
+    }
+    `
+  report = """
+    Modes: 3
+      Idle
+      Heating
+      Cooling
+
+    Transitions: 12
+      Idle     -> Idle     stat.go:13
+      Idle     -> Idle     stat.go:17
+      Idle     -> Heating  stat.go:17
+      Idle     -> Cooling  stat.go:17
+      Heating  -> Idle     stat.go:13
+      Heating  -> Idle     stat.go:17
+      Heating  -> Heating  stat.go:17
+      Heating  -> Cooling  stat.go:17
+      Cooling  -> Idle     stat.go:13
+      Cooling  -> Idle     stat.go:17
+      Cooling  -> Heating  stat.go:17
+      Cooling  -> Cooling  stat.go:17
+
+    Forbidden transitions: 2
+      Heating  -> Cooling  stat.go:17
+      Cooling  -> Heating  stat.go:17
+
+    Missing transitions: none
+
+    Modes with no way out: none
+
+    Notes: 1
+      stat.go:17: the field can be written unseen through this, so it counts as every transition
+    """
+  expect_report("stat.go", code, "T.Mode", 1, report, through_idle)
+}
+
+test "a decoder in a variable counts, and so does decoding into what an import hands back"
+    with scenarios {
+  code = `
+    package stat
+
+    import (
+      "context"
+      "encoding/json"
+      "sync/atomic"
+    )
+
+    type Mode int
+
+    const (
+      Idle Mode = iota
+      Heating
+      Cooling
+    )
+
+    type T struct{ Mode Mode }
+
+    func (t *T) Stop() { t.Mode = Idle }
+
+    func (t *T) Load(b []byte) error {
+      parse := json.Unmarshal
+      return parse(b, t)
+    }
+
+    func Put(ctx context.Context, b []byte) error {
+      t := ctx.Value("stat").(*T)
+      return json.Unmarshal(b, t)
+    }
+
+    var live atomic.Pointer[T]
+
+    func Reload(b []byte) error { return json.Unmarshal(b, live.Load()) }
+
+    func Save() ([]byte, error) { return json.Marshal(live.Load()) }
+
+    func Limit(b []byte) (n int, err error) {
+      parse := json.Unmarshal
+      err = parse(b, &n)
+      return
+    }
+    `
+  report = """
+    Modes: 3
+      Idle
+      Heating
+      Cooling
+
+    Transitions: 30
+      Idle     -> Idle     stat.go:19
+      Idle     -> Idle     stat.go:23
+      Idle     -> Idle     stat.go:28
+      Idle     -> Idle     stat.go:33
+      Idle     -> Heating  stat.go:23
+      Idle     -> Heating  stat.go:28
+      Idle     -> Heating  stat.go:33
+      Idle     -> Cooling  stat.go:23
+      Idle     -> Cooling  stat.go:28
+      Idle     -> Cooling  stat.go:33
+      Heating  -> Idle     stat.go:19
+      Heating  -> Idle     stat.go:23
+      Heating  -> Idle     stat.go:28
+      Heating  -> Idle     stat.go:33
+      Heating  -> Heating  stat.go:23
+      Heating  -> Heating  stat.go:28
+      Heating  -> Heating  stat.go:33
+      Heating  -> Cooling  stat.go:23
+      Heating  -> Cooling  stat.go:28
+      Heating  -> Cooling  stat.go:33
+      Cooling  -> Idle     stat.go:19
+      Cooling  -> Idle     stat.go:23
+      Cooling  -> Idle     stat.go:28
+      Cooling  -> Idle     stat.go:33
+      Cooling  -> Heating  stat.go:23
+      Cooling  -> Heating  stat.go:28
+      Cooling  -> Heating  stat.go:33
+      Cooling  -> Cooling  stat.go:23
+      Cooling  -> Cooling  stat.go:28
+      Cooling  -> Cooling  stat.go:33
+
+    Forbidden transitions: 6
+      Heating  -> Cooling  stat.go:23
+      Heating  -> Cooling  stat.go:28
+      Heating  -> Cooling  stat.go:33
+      Cooling  -> Heating  stat.go:23
+      Cooling  -> Heating  stat.go:28
+      Cooling  -> Heating  stat.go:33
+
+    Missing transitions: none
+
+    Modes with no way out: none
+
+    Notes: 3
+      stat.go:23: the field can be written unseen through this, so it counts as every transition
+      stat.go:28: the field can be written unseen through this, so it counts as every transition
+      stat.go:33: the field can be written unseen through this, so it counts as every transition
+    """
+  expect_report("stat.go", code, "T.Mode", 1, report, through_idle)
 }

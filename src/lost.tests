@@ -1,6 +1,8 @@
 // A type that depends on an import is lost to go/types. These tests compare code that has one with
 // the same code whose types are written out.
+import server/scenarios
 import ./machine { Machine }
+import ./reports { expect_report }
 import ./samples {
   every_pair, keeps_guard, machine_from, mode_names, package, pairs, pairs_with, sets_a,
   starting_modes,
@@ -217,4 +219,55 @@ test "code beside an imported value is read, though go/types skips it" {
 test "one imported call may give a helper all of its arguments" {
   helper = "import \"hw\"; func set(t *T, m M{each("", ", rest ...int")}) \{ t.mode = m }"
   expect pairs_with(helper, `set(hw.Next())`) == every_pair
+}
+
+test "a string that an imported call's result is tested for is a mode" with scenarios {
+  code = `
+    package stat
+
+    import (
+      "strings"
+    )
+
+    type T struct{ mode string }
+
+    func (t *T) Tick() {
+      if t.mode == "idle" {
+        t.mode = "heating"
+      } else {
+        t.mode = "idle"
+      }
+    }
+
+    func (t *T) Command(s string) {
+      cmd := strings.ToLower(s)
+      if cmd == "cooling" {
+        t.mode = cmd
+      }
+    }
+    `
+  report = """
+    Modes: 3
+      "cooling"
+      "heating"
+      "idle"
+
+    Transitions: 6
+      "cooling"  -> "cooling"  stat.go:20  when cmd == "cooling"
+      "cooling"  -> "idle"     stat.go:13  when t.mode != "idle"
+      "heating"  -> "cooling"  stat.go:20  when cmd == "cooling"
+      "heating"  -> "idle"     stat.go:13  when t.mode != "idle"
+      "idle"     -> "cooling"  stat.go:20  when cmd == "cooling"
+      "idle"     -> "heating"  stat.go:11  when t.mode == "idle"
+
+    Forbidden transitions: 3
+      "cooling"  -> "idle"     stat.go:13  when t.mode != "idle"
+      "heating"  -> "cooling"  stat.go:20  when cmd == "cooling"
+      "idle"     -> "cooling"  stat.go:20  when cmd == "cooling"
+
+    Missing transitions: none
+
+    Modes with no way out: none
+    """
+  expect_report("stat.go", code, "T.mode", 1, report, "idle -> heating\nheating -> idle\n")
 }

@@ -1,4 +1,6 @@
 // These tests are about the writes to a mode that don't name its field, such as by a pointer.
+import server/scenarios
+import ./reports { expect_report }
 import ./samples { every_pair, machine_of, pairs, pairs_in, pairs_in_zones }
 
 test "replacing a whole controller assigns its mode" {
@@ -130,4 +132,54 @@ test "taking the address of a pointer in the field's chain counts as every trans
   code = `type S struct{ now *T }; func (s *S) F() { p := &s.now; *p = &T{mode: C} }`
   expect pairs(code, "S.now.mode") == every_pair
   expect pairs(code, "T.mode") == ""
+}
+
+test "restoring a map of controllers counts as every transition" with scenarios {
+  code = `
+    package plant
+
+    import "maps"
+
+    type Mode int
+
+    const (
+      Off Mode = iota
+      On
+    )
+
+    type Unit struct{ mode Mode }
+
+    type House struct{ zones, saved map[string]Unit }
+
+    func (u *Unit) Start() {
+      if u.mode == Off {
+        u.mode = On
+      }
+    }
+
+    func (h *House) Restore() { maps.Copy(h.zones, h.saved) }
+    `
+  report = """
+    Modes: 2
+      Off
+      On
+
+    Transitions: 5
+      Off  -> Off  plant.go:22
+      Off  -> On   plant.go:18  when u.mode == Off
+      Off  -> On   plant.go:22
+      On   -> Off  plant.go:22
+      On   -> On   plant.go:22
+
+    Forbidden transitions: 1
+      On  -> Off  plant.go:22
+
+    Missing transitions: none
+
+    Modes with no way out: none
+
+    Notes: 1
+      plant.go:22: the field can be written unseen through this, so it counts as every transition
+    """
+  expect_report("plant.go", code, "Unit.mode", 1, report, "Off -> On\nfinal On\n")
 }

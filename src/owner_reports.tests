@@ -223,53 +223,3 @@ test "overwriting only the fan is left out" with scenarios {
     """
   expect_report("plant.go", "{head}\n\n{code}", "Plant.heater.mode", 0, report)
 }
-
-test "restoring a map of controllers counts as every transition" with scenarios {
-  code = `
-    package plant
-
-    import "maps"
-
-    type Mode int
-
-    const (
-      Off Mode = iota
-      On
-    )
-
-    type Unit struct{ mode Mode }
-
-    type House struct{ zones, saved map[string]Unit }
-
-    func (u *Unit) Start() {
-      if u.mode == Off {
-        u.mode = On
-      }
-    }
-
-    func (h *House) Restore() { maps.Copy(h.zones, h.saved) }
-    `
-  report = """
-    Modes: 2
-      Off
-      On
-
-    Transitions: 5
-      Off  -> Off  plant.go:22
-      Off  -> On   plant.go:18  when u.mode == Off
-      Off  -> On   plant.go:22
-      On   -> Off  plant.go:22
-      On   -> On   plant.go:22
-
-    Forbidden transitions: 1
-      On  -> Off  plant.go:22
-
-    Missing transitions: none
-
-    Modes with no way out: none
-
-    Notes: 1
-      plant.go:22: the field can be written unseen through this, so it counts as every transition
-    """
-  expect_report("plant.go", code, "Unit.mode", 1, report, "Off -> On\nfinal On\n")
-}

@@ -243,9 +243,7 @@ def main():
             for callback in ["Poke", "Rest"] if "$callback" in body + declarations else ["Poke"]:
                 packages[f"{kind.__name__}_{seed}_{callback}"] = package(body, declarations, layout, callback)
 
-    faults = list(filter(None, tracing.check_each(check_package, packages)))
-    assert not faults, f"{len(faults)} of {len(packages)} tables are wrong:\n" + "\n".join(faults[:10])
-    print(f"{len(packages)} tables have the transitions that happen")
+    tracing.expect_no_faults(check_package, packages, "have the transitions that happen")
 
 
 if __name__ == "__main__":

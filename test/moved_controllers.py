@@ -110,9 +110,7 @@ def check_package(name, _, stores, report):
 
 def main():
     packages = {f"moved_{seed}": draw_package(Random(seed)) for seed in tracing.seeds(300)}
-    faults = list(filter(None, tracing.check_each(check_package, packages)))
-    assert not faults, f"{len(faults)} of {len(packages)} tables are wrong:\n" + "\n".join(faults[:10])
-    print(f"{len(packages)} tables have just the transitions that happen")
+    tracing.expect_no_faults(check_package, packages, "have just the transitions that happen")
 
 
 if __name__ == "__main__":

@@ -191,9 +191,8 @@ def main():
         kind = "joined" if heater.pointed_at(fan) or fan.pointed_at(heater) else "apart"
         packages[f"plant_{seed}_{kind}"] = draw_package(heater, fan, Random(seed))
 
-    faults = list(filter(None, tracing.check_each(check_package, packages)))
-    assert not faults, f"{len(faults)} of {len(packages)} reports are wrong:\n" + "\n".join(faults[:10])
-    print(f"{len(packages)} tables have the heater's transitions, and none that's known to be the fan's")
+    tracing.expect_no_faults(check_package, packages,
+                             "have the heater's transitions, and none that's known to be the fan's")
 
 
 if __name__ == "__main__":

@@ -220,6 +220,13 @@ def check_each(check, packages):
         return list(pool.map(partial(check_one, check), packages.keys(), packages.values()))
 
 
+def expect_no_faults(check, packages, success):
+    """Takes a check that returns what's wrong with a package, if anything. `success` follows the number of tables."""
+    faults = list(filter(None, check_each(check, packages)))
+    assert not faults, f"{len(faults)} of {len(packages)} tables are wrong:\n" + "\n".join(faults[:10])
+    print(f"{len(packages)} tables {success}")
+
+
 def seeds(usual_count):
     """A script may be given [COUNT [FIRST_SEED]], to search further than the gate does."""
     count = int(sys.argv[1]) if len(sys.argv) > 1 else usual_count

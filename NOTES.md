@@ -1,7 +1,7 @@
 # Notes
 
 ## Open questions
-None.
+None about the spec. Some of README.md's known limits are bugs against the rules below, above all the first.
 
 ## Rules that must always hold
 1. No transition that the named controller can make is left out of the table, however it's reached, given what
@@ -29,8 +29,7 @@ None.
 - A package that can't be type-checked without its imports, as with a dot import, is refused.
 - A named file is refused if its folder, or the package clause of a Go file in it, can't be read.
 - A Go file that's a link to somewhere outside the package's folder is refused.
-- `_test.go` files aren't read. Build constraints are matched for the machine that runs the command.
-- A mode that only the design has is a fault.
+- Build constraints are matched for the machine that runs the command.
 
 ### Modes
 - Constants of equal value are one mode, which is shown by its first name. A value that isn't a mode has no rows.
@@ -52,9 +51,8 @@ None.
   standard `maps.Copy` or `maps.Insert` on a map that holds them by value, counts as every transition.
 - Once such an address is taken, any write through a pointer to the field's underlying type, or to a type parameter,
   counts as an assignment. The first doesn't if only another controller's address is taken.
-- A decoder's argument isn't taken for a controller if it's an `any` that only outside code fills, as in
-  `json.Unmarshal(b, ctx.Value(k))`. Nor is the result of an encoder, an imported method, a function value, `context`,
-  `errors`, `fmt` or `log`, just for being given one.
+- The result of an encoder, an imported method, a function value, `context`, `errors`, `fmt` or `log` isn't taken for a
+  controller that's decoded into, just because the call was given one.
 - An exported function, a function value, a deferred call and a goroutine may start in any mode. So may a recursive
   call, and a helper that's called again after one entry point has repeated 256 KB of source. The helpers that are only
   followed for an error or a stored test have 256 KB of their own, and after that their answers aren't known.
@@ -65,17 +63,11 @@ None.
 - Taking a lock or using a channel cancels a guard.
 - A call that may be outside code, as a function value or an interface's exported method may, cancels a guard if it's
   given a pointer to the controller, even in `fmt.Scan` or `hw.Set(t, T{})`. So it does if the package has put a
-  callback that may change the mode in its arguments or receiver, even by way of parameters, results and channels. One
-  that's handed over as a map's key, or that imported code keeps or wraps, as in `bus.Subscribe(t.Reset)` or
-  `w := hw.Wrap(t.Reset)`, is assumed not to run in the middle of a function. So `bus.Publish()` and `w.Fire()` keep a
-  guard.
+  callback that may change the mode in its arguments or receiver, even by way of parameters, results and channels.
 - Fields of one name count as one when an index may change. If the index is an element, is imported or has its address
   taken, so do all such values, and any outside call but printing may change it.
-- A cancelled guard gets a note, with two exceptions. One is where its index may change. The other is a caller's guard
-  that's cancelled before a setter's assignment, if the controller is behind a pointer field, a slice, a map or a global
-  pointer, and the setter may point that elsewhere, as it may by a send or a lock.
-- In a helper that's only followed for its error or for a stored test, the note is there if the helper sees a mode, and
-  otherwise at the call.
+- A guard that's cancelled in a helper that's only followed for its error or for a stored test is noted there if the
+  helper sees a mode, and otherwise at the call.
 
 ### Tables, errors and stored tests
 - A table or an error variable is assumed to have its declared value before any code reads it.

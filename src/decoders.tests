@@ -1,4 +1,5 @@
-// These tests cross the ways to come by a function with the ways to come by what it's given.
+// These tests say which calls decode into a controller. Most cross the ways to come by a function
+// with the ways to come by what it's given.
 import server/scenarios
 import ./reports { expect_report, through_idle }
 import ./samples { machine_of }

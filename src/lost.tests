@@ -1,5 +1,5 @@
-// A type that depends on an import is lost to go/types. These tests compare code that has one with
-// the same code whose types are written out.
+// A type that depends on an import is lost to go/types. These tests check that modes, guards and
+// assignments are still found in code that has one.
 import server/scenarios
 import ./machine { Machine }
 import ./reports { expect_report }

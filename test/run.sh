@@ -47,6 +47,13 @@ Modes with no way out: 1
   Fault
 END
 
+# README.md shows that whole report, and one row of the brief one.
+readme=$example/../README.md
+sed -n '/^Modes: /,/^```/p' "$readme" | sed '$d' | diff out -
+expect_exit 1 "$PROGRAM" "$example" Thermostat.mode --brief
+grep -F ' ways)' "$readme" > row
+grep -F ' ways)' out | diff row -
+
 expect_exit 2 "$PROGRAM" missing T.mode
 expect_text err 'no such file or folder'
 

@@ -37,7 +37,7 @@ func (p *escapeStage) searchDecoders(call *ast.CallExpr) bool {
 	if isNamedSo && name.IsExported() {
 		return true
 	}
-	held := &bundle{sourceStage: p.sourceStage, isCallee: true}
+	held := &bundle{sourceStage: &p.sourceStage, isCallee: true}
 	held.add(call.Fun)
 	held.unpack()
 	looksSo := isNamedSo || isDecoderType(p.typeOf(call.Fun)) && (name == nil || !isEncoderName(name.Name))

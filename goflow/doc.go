@@ -8,7 +8,7 @@
 // Describe runs these in order. Each is a type that embeds the one before it, and whose constructor makes its state. So
 // a method's receiver says how much has to be known before it's called, and the compiler keeps it from using more. The
 // stage is declared in the first of its files, with what it needs. A file goes by topic, so a few of its methods may
-// belong to another stage.
+// belong to another stage. They're embedded by value, so that the builder follows no chain of pointers.
 //
 //	stage     what it makes                              files
 //	load      the syntax and its types                   load.go, restoring.go

@@ -40,7 +40,7 @@ const (
 // owners and the escapes for what's changed, the sources for what's handed out, and the tables for which calls only
 // read one.
 type effectStage struct {
-	*modeStage
+	modeStage
 	cells       map[any]effect        // see cells.go
 	cellsOfType map[types.Type]effect // a cache for cellsIn
 	isInIndex   map[*types.Var]bool   // the variables that a controller's index may come from
@@ -48,7 +48,7 @@ type effectStage struct {
 }
 
 func newEffectStage(modes *modeStage) *effectStage {
-	p := &effectStage{modeStage: modes}
+	p := &effectStage{modeStage: *modes}
 	p.examineCells()
 	p.indexUses()
 	p.findEffects() // Writing to a cell is an effect, and each use has effects as a routine does.

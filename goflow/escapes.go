@@ -13,7 +13,7 @@ import (
 // An escapeStage knows which calls may overwrite a controller unseen. It needs the sources, to see which function a
 // value may be, and what's inside its arguments.
 type escapeStage struct {
-	*sourceStage
+	sourceStage
 	mapFillers     map[*ast.Ident]bool // see examineMapFillers
 	hasFillerValue bool                // whether one of those is used other than by calling it
 	openParameters map[*types.Var]bool // see examineOpenParameters
@@ -21,7 +21,7 @@ type escapeStage struct {
 }
 
 func newEscapeStage(sources *sourceStage) *escapeStage {
-	p := &escapeStage{sourceStage: sources, decodes: map[any]bool{}}
+	p := &escapeStage{sourceStage: *sources, decodes: map[any]bool{}}
 	p.examineMapFillers()
 	p.examineOpenParameters()
 	return p

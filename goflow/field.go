@@ -11,7 +11,7 @@ import (
 // A fieldStage knows which field holds the mode, and which types hold it or lead to it, even if they're lost. It needs
 // the declarations, to see what a lost type is made of.
 type fieldStage struct {
-	*variableStage
+	variableStage
 	chain         []*types.Var        // the fields that FIELD names, outermost first
 	field         *types.Var          // the last of those
 	namedPointers map[*types.Var]path // see pointersIn
@@ -29,7 +29,7 @@ func newFieldStage(variables *variableStage, name string) (*fieldStage, error) {
 	if err != nil {
 		return nil, err
 	}
-	p := &fieldStage{variableStage: variables, chain: chain, field: chain[len(chain)-1], namedPointers: pointersIn(chain)}
+	p := &fieldStage{variableStage: *variables, chain: chain, field: chain[len(chain)-1], namedPointers: pointersIn(chain)}
 	p.emptyCaches()
 	p.parametersMayHold, p.parametersMayLink = p.searchTypeArguments()
 	p.emptyCaches() // They were filled as if no type parameter could be a controller.

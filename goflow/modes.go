@@ -12,7 +12,7 @@ import (
 // A modeStage knows the modes that the code lists, by declaring or using them. Any others are left to tracking. It needs
 // the tables, since a controller may be made with one's entry.
 type modeStage struct {
-	*tableStage
+	tableStage
 	excluded []string
 	listed   []mention
 	isListed map[any]bool // by their identities as forms
@@ -23,7 +23,7 @@ func newModeStage(tables *tableStage, excluded []string) (*modeStage, error) {
 	if err != nil {
 		return nil, err
 	}
-	p := &modeStage{tables, excluded, listed, map[any]bool{}}
+	p := &modeStage{*tables, excluded, listed, map[any]bool{}}
 	for _, mode := range listed {
 		p.isListed[constantForm(mode).identity()] = true
 	}

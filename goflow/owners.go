@@ -22,7 +22,7 @@ const (
 // An ownerStage knows whose mode an assignment or a pointer may change. It needs the routines, to follow a controller
 // from each call to its parameter.
 type ownerStage struct {
-	*routineStage
+	routineStage
 	chainSteps path  // each field of the chain, and a deref after each pointer
 	hasOthers  bool  // whether a field outside the chain holds a controller too
 	addressed  owner // of the modes whose addresses are taken, if any are
@@ -35,7 +35,7 @@ type ownerStage struct {
 }
 
 func newOwnerStage(routines *routineStage) *ownerStage {
-	p := &ownerStage{routineStage: routines}
+	p := &ownerStage{routineStage: *routines}
 	p.examineChain()
 	if p.hasOthers {
 		p.answers = map[comparison]owner{}

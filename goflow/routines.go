@@ -16,7 +16,7 @@ type routine struct {
 // A routineStage knows which routines a call may reach. It needs the makeups, to tell whether a method of a lost value
 // may be ours.
 type routineStage struct {
-	*fieldStage
+	fieldStage
 	routines    []*routine // in source order
 	declared    map[*types.Func]*routine
 	literals    map[*ast.FuncLit]*routine
@@ -28,7 +28,7 @@ type routineStage struct {
 }
 
 func newRoutineStage(field *fieldStage) *routineStage {
-	p := &routineStage{fieldStage: field}
+	p := &routineStage{fieldStage: *field}
 	p.indexRoutines()
 	p.addLoopBodies()
 	return p

@@ -17,13 +17,13 @@ type sources struct {
 // A sourceStage knows where each variable's values come from, and which values are only for another controller. It
 // needs the routines for the first, and the owners for the second.
 type sourceStage struct {
-	*ownerStage
+	ownerStage
 	sources    map[*types.Var]sources
 	isForOther map[ast.Node]bool // see markOthersValues
 }
 
 func newSourceStage(owners *ownerStage) *sourceStage {
-	p := &sourceStage{ownerStage: owners}
+	p := &sourceStage{ownerStage: *owners}
 	p.examineSources()
 	if p.hasOthers {
 		p.markOthersValues()

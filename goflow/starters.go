@@ -7,7 +7,7 @@ import "go/ast"
 
 // A flowStage has the flows, and the constants that they refer to. It needs all of the other stages.
 type flowStage struct {
-	*effectStage
+	effectStage
 	flows        []Flow
 	otherFlows   []Flow // of other controllers
 	constants    []Constant
@@ -23,7 +23,7 @@ type flowStage struct {
 }
 
 func newFlowStage(effects *effectStage) *flowStage {
-	p := &flowStage{effectStage: effects, isStarter: map[*routine]bool{}, guesses: map[*routine]guess{}}
+	p := &flowStage{effectStage: *effects, isStarter: map[*routine]bool{}, guesses: map[*routine]guess{}}
 	p.flows, p.otherFlows = p.buildFlows()
 	p.escaping = p.escapes()
 	for _, place := range p.escaping {

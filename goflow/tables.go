@@ -10,7 +10,7 @@ import (
 // A tableStage knows which lookup tables are fixed, and what's in them. It needs the sources, to follow a table's parts
 // through variables, and to see which tables meet the mode.
 type tableStage struct {
-	*escapeStage
+	escapeStage
 	tables        []*table
 	hasFixedTable bool
 	forms         map[*types.Var][]*form // each fixed table's, and a cache for formsIn
@@ -22,7 +22,7 @@ type tableStage struct {
 
 func newTableStage(escapes *escapeStage) *tableStage {
 	p := &tableStage{
-		escapeStage: escapes,
+		escapeStage: *escapes,
 		forms:       map[*types.Var][]*form{},
 		keys:        map[*types.Var][]*form{},
 		keyForms:    map[*types.Var][]*form{},

@@ -9,14 +9,14 @@ import (
 
 // A variableStage knows how each name is declared and used. It only needs the loaded package.
 type variableStage struct {
-	*loadStage
+	loadStage
 	usages    map[*types.Var]*usage
 	typedBy   map[types.Object]ast.Node // the code that each name gets its type from
 	sentinels map[*types.Var]bool       // the globals that always hold an error
 }
 
 func newVariableStage(loaded *loadStage) *variableStage {
-	p := &variableStage{loadStage: loaded}
+	p := &variableStage{loadStage: *loaded}
 	p.examineUsages()
 	p.examineDeclarations()
 	p.findSentinels() // This needs both of those.
